@@ -1,0 +1,1 @@
+// Solves differential equations with adaptive steps, and handles the events on the way.
