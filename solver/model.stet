@@ -1,0 +1,13 @@
+// The functions that the simulator supplies.
+
+// Any of the simulator's functions can abandon the run by failing with this.
+pub data Canceled {}
+
+// Given a time and a state, writes the rate of change of each part of the state.
+pub type Rates = fn(F64, [F64], edit [F64]) fails Canceled
+
+// A rate that the simulator forgets to write is left as NaN, so that it can't pass for an answer.
+pub fn call_rates(rates: Rates, time: F64, state: [F64], edit found: [F64]) {
+  found.fill(F64.nan())
+  rates(time, state, edit found)
+}
