@@ -1,0 +1,60 @@
+// What the simulator asks for, and why that may be refused.
+
+export const default_relative_tolerance = 1e-8
+export const default_absolute_tolerance = 1e-10
+
+// Rounding swamps the error estimate below this, and the steps would shrink without end.
+const min_relative_tolerance = 1e-14
+
+pub data Options {
+  // Each step's estimated error in each part of the state is kept within
+  // absolute_tolerance + relative_tolerance * |that part|.
+  relative_tolerance: F64 = default_relative_tolerance,
+  absolute_tolerance: F64 = default_absolute_tolerance,
+  // The longest step to take, which may be infinite.
+  max_step: F64 = F64.infinity(),
+}
+
+pub data Problem {
+  start: F64,
+  end: F64,
+  // The state at the start.
+  state: List<F64>,
+  options: Options = Options {},
+}
+
+pub type Refusal =
+  | bad_span
+  | bad_state(Int)
+  | bad_relative_tolerance
+  | bad_absolute_tolerance
+  | bad_max_step
+
+pub Refusal is Shown {
+  fn text(self) -> Text {
+    match self {
+      :bad_span => "start and end must be finite, and end can't be before start"
+      :bad_state(index) => "state[{index}] must be finite"
+      :bad_relative_tolerance =>
+        "relative_tolerance must be finite, and at least {min_relative_tolerance}"
+      :bad_absolute_tolerance => "absolute_tolerance must be finite, and above 0"
+      :bad_max_step => "max_step must be above 0"
+    }
+  }
+}
+
+// Each test is worded so that a NaN fails it.
+pub fn Problem.check(self) fails Refusal {
+  if not (@start <= @end and (@end - @start).is_finite()) { fail :bad_span }
+  if @state.find_where(x => not x.is_finite()) is some(index) { fail :bad_state(index) }
+  @options.check()
+}
+
+fn Options.check(self) fails Refusal {
+  if not (min_relative_tolerance <= @relative_tolerance < F64.infinity()) {
+    fail :bad_relative_tolerance
+  }
+
+  if not (0.0 < @absolute_tolerance < F64.infinity()) { fail :bad_absolute_tolerance }
+  if not (@max_step > 0.0) { fail :bad_max_step }
+}

@@ -1,0 +1,14 @@
+// Small physical models that the tests share.
+
+import ../motion { Solution, solve }
+import ../solver/model { Rates }
+import ../solver/problem { Problem }
+
+// The state is a position and a velocity. From [1, 0], the position is cos t.
+pub fn spring(_time: F64, state: [F64], edit rates: [F64]) {
+  rates[0] = state[1]
+  rates[1] = -state[0]
+}
+
+// Solves a problem that has no events.
+pub fn solve_smooth(problem: Problem, rates: Rates) -> Solution { solve(problem, rates) }
