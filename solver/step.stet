@@ -43,12 +43,19 @@ const quartic_weights = [
 ]
 
 // A state, and its rates of change, at one time.
-pub data Point { time: F64, state: List<F64>, rates: List<F64> }
+pub data Point {
+  time: F64,
+  state: List<F64>,
+  rates: List<F64>,
+  // What rounding has left out of the state. Without this, a state at the edge of where its rates
+  // are defined could take steps that are too short to change it, for ever.
+  remainders: List<F64>,
+}
 
 pub fn Point.new(time: F64, take state: List<F64>, rates: Rates) -> Point {
   var found = List.filled(state.size, 0.0)
   call_rates(rates, time, state, edit found)
-  Point { time, state, rates: found }
+  Point { time, state, rates: found, remainders: List.filled(found.size, 0.0) }
 }
 
 pub fn Point.is_finite(self) -> Bool {
@@ -79,14 +86,16 @@ pub fn Step.attempt(from: Point, until: F64, rates: Rates) -> Step? {
 
   for stage in 1..stage_count {
     combine(stages, couplings[stage][..stage], length, edit changes)
-    for i in 0..size { state[i] = from.state[i] + changes[i] }
+    for i in 0..size { state[i] = from.state[i] + (changes[i] + from.remainders[i]) }
     if not state.all(x => x.is_finite()) { return none }
 
     time = if nodes[stage] == 1.0 { until } else { from.time + nodes[stage] * length }
     call_rates(rates, time, state, edit stages[stage * size..(stage + 1) * size])
   }
 
-  end = Point { time: until, state, rates: copy stages[(stage_count - 1) * size..] }
+  remainders =
+    List.filled_by(size, i => changes[i] + from.remainders[i] - (state[i] - from.state[i]))
+  end = Point { time: until, state, rates: copy stages[(stage_count - 1) * size..], remainders }
   if not end.is_finite() { return none }
 
   var errors = List.filled(size, 0.0), quartic_terms = List.filled(size, 0.0)

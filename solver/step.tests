@@ -38,7 +38,7 @@ test "the interpolant is exact at both ends" {
 }
 
 test "a step that meets a NaN is given up, and the NaN isn't passed on" {
-  from = Point { time: 0.0, state: [1.0], rates: [-1.0] }
+  from = Point { time: 0.0, state: [1.0], rates: [-1.0], remainders: [0.0] }
   step = Step.attempt(from, 10.0, (_, state, edit rates) => {
     expect state[0].is_finite()
     rates[0] = -state[0].sqrt()

@@ -76,6 +76,15 @@ test "rates that turn to NaN end the run at the last good state" {
   expect solution.state[0].is_near(limit.cos(), 1e-7)
 }
 
+test "a large state that reaches the edge of where its rates are defined ends the run" {
+  problem = Problem { start: 0.0, end: 1.0, state: [1000.0] }
+  solution = solve_smooth(problem, (_, state, edit rates) => {
+    if state[0] <= 1000.001 { rates[0] = 1.0 }
+  })
+
+  expect solution.ending == :rates_not_finite and solution.time.is_near(0.001, 1e-12)
+}
+
 test "a NaN that only an overlong step meets doesn't end the run" {
   options = Options { absolute_tolerance: 1e-3 }
   problem = Problem { start: 0.0, end: 100.0, state: [1.0], options }
