@@ -2,6 +2,7 @@
 
 import ./solver/ending { Ending }
 import ./solver/model { Canceled, Rates }
+import ./solver/outputs { Outputs }
 import ./solver/problem { Problem, Refusal }
 import ./solver/run { Run }
 
@@ -10,22 +11,33 @@ pub data Solution {
   // The time and the state at which the run ended.
   time: F64,
   state: List<F64>,
+  // The state at each output time that the run reached, in the same order.
+  values: List<List<F64>>,
   step_count: Int,
 }
 
 // Solves a problem. A run that ends early still returns all that it found up to then.
-export fn solve(problem: Problem, rates: Rates) -> Solution fails Refusal | Canceled {
+export fn solve(problem: Problem, output_times: [F64], rates: Rates) -> Solution
+    fails Refusal | Canceled {
   problem.check()
+  problem.check_output_times(output_times)
 
-  var run = Run.new(problem)
+  var run = Run.new(problem), outputs = Outputs.new(output_times)
   ending = {
-    run.finish(rates)
+    run.finish(rates, (step, until) => outputs.record_before(until, time => step.state_at(time)))
     Ending.finished
   } catch Ending(early) {
     early
   }
 
-  Solution { ending, time: run.time, state: run.state, step_count: run.step_count }
+  outputs.record_last(run.time, run.state)
+  Solution {
+    ending,
+    time: run.time,
+    state: run.state,
+    values: outputs.values,
+    step_count: run.step_count,
+  }
 }
 
 // Says why a run ended, and what to try if it ended badly.

@@ -29,6 +29,7 @@ pub type Refusal =
   | bad_relative_tolerance
   | bad_absolute_tolerance
   | bad_max_step
+  | bad_output_time(Int)
 
 pub Refusal is Shown {
   fn text(self) -> Text {
@@ -39,6 +40,8 @@ pub Refusal is Shown {
         "relative_tolerance must be finite, and at least {min_relative_tolerance}"
       :bad_absolute_tolerance => "absolute_tolerance must be finite, and above 0"
       :bad_max_step => "max_step must be above 0"
+      :bad_output_time(index) =>
+        "output_times[{index}] must be between start and end, and can't be before the one before it"
     }
   }
 }
@@ -48,6 +51,13 @@ pub fn Problem.check(self) fails Refusal {
   if not (@start <= @end and (@end - @start).is_finite()) { fail :bad_span }
   if @state.find_where(x => not x.is_finite()) is some(index) { fail :bad_state(index) }
   @options.check()
+}
+
+pub fn Problem.check_output_times(self, times: [F64]) fails Refusal {
+  for index, time in times {
+    earliest = if index == 0 { @start } else { times[index - 1] }
+    if not (earliest <= time <= @end) { fail :bad_output_time(index) }
+  }
 }
 
 fn Options.check(self) fails Refusal {

@@ -11,4 +11,11 @@ pub fn spring(_time: F64, state: [F64], edit rates: [F64]) {
 }
 
 // Solves a problem that has no events.
-pub fn solve_smooth(problem: Problem, rates: Rates) -> Solution { solve(problem, rates) }
+pub fn solve_smooth(problem: Problem, rates: Rates, output_times: [F64] = []) -> Solution {
+  solve(problem, output_times, rates)
+}
+
+// Evenly spaced times, from 0 to `end`.
+pub fn grid(end: F64, intervals: Int) -> List<F64> {
+  List.filled_by(intervals + 1, i => end * (F64(i) / F64(intervals)))
+}

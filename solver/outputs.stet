@@ -1,0 +1,20 @@
+// Collects the state at the requested times. It only reads steps that were already taken.
+
+pub type Outputs {
+  pub readonly times: List<F64>,
+  // The states at the first few of those times.
+  pub readonly values: List<List<F64>> = [],
+}
+  claim @values.size <= @times.size
+
+pub fn Outputs.new(times: [F64]) -> Outputs { Outputs { times } }
+
+// Records each remaining time that's before `limit`.
+pub fn Outputs.record_before(edit self, limit: F64, state_at: fn(F64) -> List<F64>) {
+  while @times.get(@values.size) is some(time) and time < limit { @values.push(state_at(time)) }
+}
+
+// Records each remaining time up to the one at which the run ended.
+pub fn Outputs.record_last(edit self, end: F64, state: [F64]) {
+  while @times.get(@values.size) is some(time) and time <= end { @values.push(state) }
+}
