@@ -1,0 +1,165 @@
+// The C++20 interface of motion. It only converts values and exceptions for the generated motion.h.
+#ifndef MOTION_HPP
+#define MOTION_HPP
+
+#include <cstdint>
+#include <exception>
+#include <functional>
+#include <limits>
+#include <new>
+#include <span>
+#include <stdexcept>
+#include <string>
+#include <vector>
+
+#include "motion.h"
+
+namespace motion {
+
+// These point into the library's memory, and only last until the function that gets them returns.
+using State = std::span<const double>;
+using Values = std::span<double>;
+
+struct Options {
+  // Each step's estimated error in each part of the state is kept within
+  // absolute_tolerance + relative_tolerance * |that part|.
+  double relative_tolerance = motion_default_relative_tolerance;
+  double absolute_tolerance = motion_default_absolute_tolerance;
+  double max_step = std::numeric_limits<double>::infinity();
+};
+
+struct Problem {
+  double start = 0;
+  double end = 0;
+  std::vector<double> state{};  // at the start
+  // Has to write the rate of change of every part of the state.
+  std::function<void(double time, State state, Values rates)> rates{};
+  std::vector<double> output_times{};  // in order, from start to end
+  Options options{};
+};
+
+enum class Ending {
+  finished = motion_Ending_finished,
+  rates_not_finite = motion_Ending_rates_not_finite,
+  step_too_small = motion_Ending_step_too_small,
+};
+
+struct Solution {
+  Ending ending;
+  std::string explanation;
+  // The time and the state at which the run ended.
+  double time;
+  std::vector<double> state;
+  // The state at each output time that the run reached.
+  std::vector<std::vector<double>> values;
+  std::int64_t step_count;
+};
+
+// The generated types are hidden, so whatever holds one has to be.
+#pragma GCC visibility push(hidden)
+namespace detail {
+
+// One call of solve. It owns all the memory that the library allocates for that call.
+class Call {
+ public:
+  explicit Call(const Problem& problem) : problem_(problem) {}
+  Call(const Call&) = delete;
+  Call& operator=(const Call&) = delete;
+  ~Call() { motion_free_heap(&heap_); }
+
+  Solution solve() {
+    if (!problem_.rates) throw std::invalid_argument("rates must be set");
+
+    const Options& options = problem_.options;
+    const motion_Problem problem{
+        .start = problem_.start,
+        .end = problem_.end,
+        // A capacity of 0 tells the library that it may only read the list.
+        .state = {const_cast<double*>(problem_.state.data()), problem_.state.size(), 0},
+        .options = {.relative_tolerance = options.relative_tolerance,
+                    .absolute_tolerance = options.absolute_tolerance,
+                    .max_step = options.max_step},
+    };
+    const motion_F64Slice times{problem_.output_times.data(), problem_.output_times.size()};
+
+    motion_SolutionOrCanceledOrRefusal result;
+    check(motion_try_solve(&heap_, &problem, times, rates, this, &result));
+    if (result.kind == motion_SolutionOrCanceledOrRefusal_ok) return convert(result.ok);
+    if (result.failed.kind == motion_CanceledOrRefusal_Canceled) std::rethrow_exception(thrown_);
+
+    motion_Text reason;
+    check(motion_try_explain_refusal(&heap_, &result.failed.Refusal, &reason));
+    throw std::invalid_argument(std::string(reason.data, reason.size));
+  }
+
+ private:
+  static void check(motion_TryStatus status) {
+    if (status == motion_OUT_OF_MEMORY) throw std::bad_alloc();
+    if (status != motion_RETURNED) throw std::runtime_error(motion_stopped());
+  }
+
+  // An exception mustn't unwind through the library, so it's kept until the call has ended.
+  template <typename Work>
+  bool attempt(Work work) noexcept {
+    try {
+      work();
+      return true;
+    } catch (...) {
+      thrown_ = std::current_exception();
+      return false;
+    }
+  }
+
+  static motion_NothingOrCanceled outcome(bool has_returned) {
+    motion_NothingOrCanceled result{};
+    result.kind = has_returned ? motion_NothingOrCanceled_ok : motion_NothingOrCanceled_failed;
+    return result;
+  }
+
+  static motion_NothingOrCanceled rates(void* context, double time, motion_F64Slice state,
+                                        motion_MutableF64Slice rates) {
+    Call& call = *static_cast<Call*>(context);
+    return outcome(call.attempt([&] {
+      call.problem_.rates(time, {state.data, state.size}, {rates.data, rates.size});
+    }));
+  }
+
+  static std::vector<double> convert(const motion_F64List& list) {
+    return {list.data, list.data + list.size};
+  }
+
+  Solution convert(const motion_Solution& found) {
+    motion_Text explanation;
+    check(motion_try_explain_ending(&heap_, found.ending, found.time, &explanation));
+
+    std::vector<std::vector<double>> values;
+    for (const auto& row : std::span(found.values.data, found.values.size)) {
+      values.push_back(convert(row));
+    }
+
+    return {
+        .ending = static_cast<Ending>(found.ending),
+        .explanation = {explanation.data, explanation.size},
+        .time = found.time,
+        .state = convert(found.state),
+        .values = std::move(values),
+        .step_count = found.step_count,
+    };
+  }
+
+  const Problem& problem_;
+  motion_Heap heap_{};
+  std::exception_ptr thrown_;
+};
+
+}  // namespace detail
+#pragma GCC visibility pop
+
+// Solves a problem. A run that ends early still returns all that it found, so check its `ending`.
+// Throws std::invalid_argument for a bad problem, and passes on whatever your functions throw.
+// Calls share nothing, so they may be nested, or run on several threads.
+[[nodiscard]] inline Solution solve(const Problem& problem) { return detail::Call(problem).solve(); }
+
+}  // namespace motion
+
+#endif

@@ -1,0 +1,112 @@
+// Tests the built library through its C++ interface.
+#include <cmath>
+#include <cstdio>
+#include <cstdlib>
+#include <thread>
+
+#include "motion.hpp"
+
+#define EXPECT(condition) expect(condition, #condition, __LINE__)
+
+namespace {
+
+using motion::Ending;
+using motion::Problem;
+using motion::State;
+using motion::Values;
+
+void expect(bool holds, const char* condition, int line) {
+  if (holds) return;
+  std::fprintf(stderr, "cpp/tests.cpp:%d: failed: %s\n", line, condition);
+  std::exit(1);
+}
+
+bool is_near(double a, double b, double tolerance) { return std::abs(a - b) <= tolerance; }
+
+// Returns the message of the exception that solving a problem throws.
+template <typename Exception>
+std::string thrown_by(const Problem& problem) {
+  try {
+    (void)motion::solve(problem);
+  } catch (const Exception& exception) {
+    return exception.what();
+  }
+  return "nothing was thrown";
+}
+
+Problem spring() {
+  return {
+      .end = 10,
+      .state = {1, 0},
+      .rates = [](double, State y, Values rates) { rates[0] = y[1], rates[1] = -y[0]; },
+  };
+}
+
+void values_come_back_for_each_time() {
+  Problem problem = spring();
+  problem.output_times = {0, 2.5, 10};
+  const auto solution = motion::solve(problem);
+
+  EXPECT(solution.ending == Ending::finished && solution.time == 10);
+  EXPECT(solution.explanation == "Reached the end, at t = 10.");
+  EXPECT(solution.values.size() == 3 && solution.values[0] == problem.state);
+  EXPECT(is_near(solution.values[1][0], std::cos(2.5), 1e-7));
+  EXPECT(solution.values[2] == solution.state);
+}
+
+void each_option_reaches_the_solver() {
+  const auto steps_with = [](motion::Options options) {
+    Problem problem = spring();
+    problem.options = options;
+    return motion::solve(problem).step_count;
+  };
+
+  EXPECT(steps_with({.relative_tolerance = 1e-3}) < steps_with({}) / 2);
+  EXPECT(steps_with({.absolute_tolerance = 1e-3}) < steps_with({}) / 2);
+  EXPECT(steps_with({.max_step = 0.01}) >= 1000);
+}
+
+void bad_problems_are_refused() {
+  Problem problem = spring();
+  problem.state[1] = NAN;
+  EXPECT(thrown_by<std::invalid_argument>(problem) == "state[1] must be finite");
+  EXPECT(thrown_by<std::invalid_argument>({}) == "rates must be set");
+}
+
+void a_forgotten_rate_ends_the_run() {
+  Problem problem = spring();
+  problem.rates = [](double, State y, Values rates) { rates[0] = y[1]; };
+  EXPECT(motion::solve(problem).ending == Ending::rates_not_finite);
+}
+
+void an_exception_from_the_rates_reaches_the_caller() {
+  Problem problem = spring();
+  problem.rates = [](double, State, Values) { throw std::out_of_range("off the table"); };
+  EXPECT(thrown_by<std::out_of_range>(problem) == "off the table");
+}
+
+void runs_can_be_nested_or_on_several_threads() {
+  const auto alone = motion::solve(spring()).state;
+  std::vector<std::jthread> threads;
+  for (int i = 0; i < 4; i++) {
+    threads.emplace_back([&] {
+      Problem outer = spring();
+      outer.rates = [&](double time, State y, Values rates) {
+        EXPECT(motion::solve(spring()).state == alone);
+        spring().rates(time, y, rates);
+      };
+      EXPECT(motion::solve(outer).state == alone);
+    });
+  }
+}
+
+}  // namespace
+
+int main() {
+  values_come_back_for_each_time();
+  each_option_reaches_the_solver();
+  bad_problems_are_refused();
+  a_forgotten_rate_ends_the_run();
+  an_exception_from_the_rates_reaches_the_caller();
+  runs_can_be_nested_or_on_several_threads();
+}
