@@ -1,0 +1,94 @@
+// Decides when a watch has crossed zero, and whether that's an event.
+
+pub type Direction = rising | falling
+
+// Which crossings of a watch are events.
+pub type Trigger =
+  | rising
+  | falling
+  // Every change of side, including the one when a handler turns the watch straight back.
+  | either
+  // Arriving at zero from either side. Rebounding from it isn't another event.
+  | impact
+
+pub data Watch {
+  trigger: Trigger,
+  // Of events at the same moment, the one with the higher priority is handled first.
+  priority: Int = 0,
+}
+
+// Where a watch stands. Just after a crossing, the sign of its value is only rounding, so a watch
+// keeps that crossing's direction and a margin until it's further than that from zero.
+pub type Stance =
+  | above
+  | below
+  | on_zero
+  // It has crossed, and is carrying on.
+  | passing(Direction, F64)
+  // It has crossed, and a handler has stopped it or turned it back.
+  | held(Direction, F64)
+
+pub fn Stance.of(value: F64) -> Stance {
+  if value > 0.0 { :above } else if value < 0.0 { :below } else { :on_zero }
+}
+
+pub fn Stance.is_clear(self) -> Bool { self is :above | :below }
+
+pub fn Stance.margin(self) -> F64 {
+  match self {
+    :above | :below | :on_zero => 0.0
+    :passing(_, margin) | :held(_, margin) => margin
+  }
+}
+
+// Which way a watch has left this stance, if it has. Reaching zero counts as crossing it.
+pub fn Stance.departure(self, value: F64) -> Direction? {
+  match self {
+    :above => if value <= 0.0 { :falling } else { none }
+    :below => if value >= 0.0 { :rising } else { none }
+    :on_zero | :passing(_, _) | :held(_, _) => direction_of(value, @margin())
+  }
+}
+
+// The direction of a change, unless it's within a margin.
+pub fn direction_of(change: F64, margin: F64) -> Direction? {
+  if change > margin { :rising } else if change < -margin { :falling } else { none }
+}
+
+// The stance of a watch that has moved on to this value.
+pub fn Stance.after(self, value: F64) -> Stance {
+  if @departure(value) is none { self } else { Stance.of(value) }
+}
+
+// The direction of the event that a watch has had, if it has moved from a stance to this value.
+pub fn Trigger.event(self, stance: Stance, value: F64) -> Direction? {
+  direction = try stance.departure(value)
+  if stance is :passing(last, _) and last == direction { return none }  // It's the same crossing.
+
+  is_wanted = match self {
+    :rising => direction == :rising
+    :falling => direction == :falling
+    :either => true
+    :impact => stance.is_clear() or (stance is :held(last, _) and last == direction)
+  }
+
+  if is_wanted { direction } else { none }
+}
+
+// A watch that fell from above to zero or below has an event, unless it only wants rising ones.
+pub proof fn a_fall_is_noticed(trigger: Trigger, earlier: F64, later: F64) {
+  require earlier > 0.0, later <= 0.0
+  claim (trigger.event(Stance.of(earlier), later) == :falling) == (trigger != :rising)
+}
+
+// A watch that rose from below to zero or above has an event, unless it only wants falling ones.
+pub proof fn a_rise_is_noticed(trigger: Trigger, earlier: F64, later: F64) {
+  require earlier < 0.0, later >= 0.0
+  claim (trigger.event(Stance.of(earlier), later) == :rising) == (trigger != :falling)
+}
+
+// A watch that stays on one side has no event.
+pub proof fn one_side_is_quiet(trigger: Trigger, earlier: F64, later: F64) {
+  require (earlier > 0.0 and later > 0.0) or (earlier < 0.0 and later < 0.0)
+  claim trigger.event(Stance.of(earlier), later) is none
+}
