@@ -1,7 +1,8 @@
 // Solves differential equations with adaptive steps, and handles the events on the way.
 
 import ./solver/ending { Ending }
-import ./solver/model { Canceled, Rates }
+import ./solver/events { Event, Handler }
+import ./solver/model { Canceled, Measure, Rates }
 import ./solver/outputs { Outputs }
 import ./solver/problem { Problem, Refusal }
 import ./solver/run { Run }
@@ -13,18 +14,30 @@ pub data Solution {
   state: List<F64>,
   // The state at each output time that the run reached, in the same order.
   values: List<List<F64>>,
+  // The events that were handled, in that order.
+  events: List<Event>,
+  // Events at the last moment that weren't handled, since an earlier one stopped the run.
+  skipped: List<Event>,
   step_count: Int,
 }
 
 // Solves a problem. A run that ends early still returns all that it found up to then.
-export fn solve(problem: Problem, output_times: [F64], rates: Rates) -> Solution
-    fails Refusal | Canceled {
+export fn solve(
+  problem: Problem,
+  output_times: [F64],
+  rates: Rates,
+  measure: Measure,
+  handler: Handler,
+) -> Solution fails Refusal | Canceled {
   problem.check()
   problem.check_output_times(output_times)
 
   var run = Run.new(problem), outputs = Outputs.new(output_times)
   ending = {
-    run.finish(rates, (step, until) => outputs.record_before(until, time => step.state_at(time)))
+    run.finish(rates, measure, handler, (step, until) => {
+      outputs.record_before(until, time => step.state_at(time))
+    })
+
     Ending.finished
   } catch Ending(early) {
     early
@@ -36,6 +49,8 @@ export fn solve(problem: Problem, output_times: [F64], rates: Rates) -> Solution
     time: run.time,
     state: run.state,
     values: outputs.values,
+    events: run.log.handled,
+    skipped: run.log.skipped,
     step_count: run.step_count,
   }
 }

@@ -20,6 +20,37 @@ namespace motion {
 using State = std::span<const double>;
 using Values = std::span<double>;
 
+enum class Direction { rising = motion_Direction_rising, falling = motion_Direction_falling };
+
+// Which crossings of a watch are events.
+enum class Trigger {
+  rising = motion_Trigger_rising,
+  falling = motion_Trigger_falling,
+  // Every change of side, including the one when a handler turns the watch straight back.
+  either = motion_Trigger_either,
+  // Arriving at zero from either side. Rebounding from it isn't another event.
+  impact = motion_Trigger_impact,
+};
+
+struct Watch {
+  Trigger trigger;
+  // Crosses zero when something happens. It's also called at times and states that the run only
+  // tries, so it mustn't change anything.
+  std::function<double(double time, State state)> value;
+  // Of events at the same moment, the one with the higher priority is handled first.
+  std::int64_t priority = 0;
+};
+
+struct Event {
+  double time;
+  std::size_t watch;  // its position in Problem::watches
+  Direction direction;
+
+  bool operator==(const Event&) const = default;
+};
+
+enum class Reply { proceed = motion_Reply_proceed, stop = motion_Reply_stop };
+
 struct Options {
   // Each step's estimated error in each part of the state is kept within
   // absolute_tolerance + relative_tolerance * |that part|.
@@ -34,12 +65,17 @@ struct Problem {
   std::vector<double> state{};  // at the start
   // Has to write the rate of change of every part of the state.
   std::function<void(double time, State state, Values rates)> rates{};
+  std::vector<Watch> watches{};
+  // May change the state, and whatever the rates and watches read. Without it, events are only logged.
+  std::function<Reply(const Event& event, Values state)> handler{};
   std::vector<double> output_times{};  // in order, from start to end
   Options options{};
 };
 
 enum class Ending {
   finished = motion_Ending_finished,
+  stopped = motion_Ending_stopped,
+  watch_not_finite = motion_Ending_watch_not_finite,
   rates_not_finite = motion_Ending_rates_not_finite,
   step_too_small = motion_Ending_step_too_small,
 };
@@ -52,6 +88,10 @@ struct Solution {
   std::vector<double> state;
   // The state at each output time that the run reached.
   std::vector<std::vector<double>> values;
+  // The events that were handled, in that order.
+  std::vector<Event> events;
+  // Events at the last moment that weren't handled, since an earlier one stopped the run.
+  std::vector<Event> skipped;
   std::int64_t step_count;
 };
 
@@ -70,12 +110,19 @@ class Call {
   Solution solve() {
     if (!problem_.rates) throw std::invalid_argument("rates must be set");
 
+    std::vector<motion_Watch> watches;
+    for (const Watch& watch : problem_.watches) {
+      if (!watch.value) throw std::invalid_argument("each watch's value must be set");
+      watches.push_back({static_cast<motion_Trigger>(watch.trigger), watch.priority});
+    }
+
     const Options& options = problem_.options;
     const motion_Problem problem{
         .start = problem_.start,
         .end = problem_.end,
         // A capacity of 0 tells the library that it may only read the list.
         .state = {const_cast<double*>(problem_.state.data()), problem_.state.size(), 0},
+        .watches = {watches.data(), watches.size(), 0},
         .options = {.relative_tolerance = options.relative_tolerance,
                     .absolute_tolerance = options.absolute_tolerance,
                     .max_step = options.max_step},
@@ -83,7 +130,7 @@ class Call {
     const motion_F64Slice times{problem_.output_times.data(), problem_.output_times.size()};
 
     motion_SolutionOrCanceledOrRefusal result;
-    check(motion_try_solve(&heap_, &problem, times, rates, this, &result));
+    check(motion_try_solve(&heap_, &problem, times, rates, this, measure, this, handle, this, &result));
     if (result.kind == motion_SolutionOrCanceledOrRefusal_ok) return convert(result.ok);
     if (result.failed.kind == motion_CanceledOrRefusal_Canceled) std::rethrow_exception(thrown_);
 
@@ -124,13 +171,47 @@ class Call {
     }));
   }
 
+  static motion_NothingOrCanceled measure(void* context, double time, motion_F64Slice state,
+                                          motion_MutableF64Slice values) {
+    Call& call = *static_cast<Call*>(context);
+    return outcome(call.attempt([&] {
+      for (std::size_t i = 0; i < values.size; i++) {
+        values.data[i] = call.problem_.watches.at(i).value(time, {state.data, state.size});
+      }
+    }));
+  }
+
+  static motion_ReplyOrCanceled handle(void* context, const motion_Event* event,
+                                       motion_MutableF64Slice state) {
+    Call& call = *static_cast<Call*>(context);
+    Reply reply = Reply::proceed;
+    const bool has_returned = !call.problem_.handler || call.attempt([&] {
+      reply = call.problem_.handler(convert(*event), {state.data, state.size});
+    });
+
+    motion_ReplyOrCanceled result{};
+    result.kind = has_returned ? motion_ReplyOrCanceled_ok : motion_ReplyOrCanceled_failed;
+    result.ok = static_cast<motion_Reply>(reply);
+    return result;
+  }
+
+  static Event convert(const motion_Event& event) {
+    return {event.time, static_cast<std::size_t>(event.watch), static_cast<Direction>(event.direction)};
+  }
+
+  static std::vector<Event> convert(const motion_EventList& list) {
+    std::vector<Event> events;
+    for (const auto& event : std::span(list.data, list.size)) events.push_back(convert(event));
+    return events;
+  }
+
   static std::vector<double> convert(const motion_F64List& list) {
     return {list.data, list.data + list.size};
   }
 
   Solution convert(const motion_Solution& found) {
     motion_Text explanation;
-    check(motion_try_explain_ending(&heap_, found.ending, found.time, &explanation));
+    check(motion_try_explain_ending(&heap_, &found.ending, found.time, &explanation));
 
     std::vector<std::vector<double>> values;
     for (const auto& row : std::span(found.values.data, found.values.size)) {
@@ -138,11 +219,13 @@ class Call {
     }
 
     return {
-        .ending = static_cast<Ending>(found.ending),
+        .ending = static_cast<Ending>(found.ending.kind),
         .explanation = {explanation.data, explanation.size},
         .time = found.time,
         .state = convert(found.state),
         .values = std::move(values),
+        .events = convert(found.events),
+        .skipped = convert(found.skipped),
         .step_count = found.step_count,
     };
   }

@@ -10,9 +10,13 @@
 
 namespace {
 
+using motion::Direction;
 using motion::Ending;
+using motion::Event;
 using motion::Problem;
+using motion::Reply;
 using motion::State;
+using motion::Trigger;
 using motion::Values;
 
 void expect(bool holds, const char* condition, int line) {
@@ -85,6 +89,48 @@ void an_exception_from_the_rates_reaches_the_caller() {
   EXPECT(thrown_by<std::out_of_range>(problem) == "off the table");
 }
 
+double one_second_timer(double time, State) { return time - 1; }
+
+void a_handler_can_change_the_state_and_stop() {
+  Problem problem = spring();
+  problem.watches = {{Trigger::rising, one_second_timer, -1},
+                     {Trigger::falling, one_second_timer, 9},
+                     {Trigger::either, one_second_timer, 0},
+                     {Trigger::impact, one_second_timer, 5}};
+  problem.handler = [](const Event& event, Values state) {
+    state[0] = event.watch == 3 ? 20 : state[0] + 1;
+    return event.watch == 2 ? Reply::stop : Reply::proceed;
+  };
+  const auto solution = motion::solve(problem);
+
+  const std::vector<Event> handled{{1, 3, Direction::rising}, {1, 2, Direction::rising}};
+  const std::vector<Event> skipped{{1, 0, Direction::rising}};
+  EXPECT(solution.ending == Ending::stopped && solution.state[0] == 21);
+  EXPECT(solution.events == handled && solution.skipped == skipped);
+}
+
+void events_are_logged_without_a_handler() {
+  const auto solution = motion::solve({
+      .end = 2,
+      .rates = [](double, State, Values) {},
+      .watches = {{Trigger::either, [](double time, State) { return 1 - time; }}},
+  });
+  EXPECT(solution.events == std::vector<Event>({{1, 0, Direction::falling}}));
+}
+
+void exceptions_from_watches_and_handlers_reach_the_caller() {
+  Problem problem = spring();
+  problem.watches = {{Trigger::rising, one_second_timer}};
+  problem.handler = [](const Event&, Values) -> Reply { throw std::logic_error("handler"); };
+  EXPECT(thrown_by<std::logic_error>(problem) == "handler");
+
+  problem.watches[0].value = [](double, State) -> double { throw std::logic_error("watch"); };
+  EXPECT(thrown_by<std::logic_error>(problem) == "watch");
+
+  problem.watches[0].value = nullptr;
+  EXPECT(thrown_by<std::invalid_argument>(problem) == "each watch's value must be set");
+}
+
 void runs_can_be_nested_or_on_several_threads() {
   const auto alone = motion::solve(spring()).state;
   std::vector<std::jthread> threads;
@@ -108,5 +154,8 @@ int main() {
   bad_problems_are_refused();
   a_forgotten_rate_ends_the_run();
   an_exception_from_the_rates_reaches_the_caller();
+  a_handler_can_change_the_state_and_stop();
+  events_are_logged_without_a_handler();
+  exceptions_from_watches_and_handlers_reach_the_caller();
   runs_can_be_nested_or_on_several_threads();
 }

@@ -1,14 +1,20 @@
 // Why a run ended.
 pub type Ending =
   | finished
+  // A handler asked to stop.
+  | stopped
   // The state or its rates weren't finite, however short the step.
   | rates_not_finite
   // The steps had to be too short for the time to tell their ends apart.
   | step_too_small
+  // This watch's value wasn't finite.
+  | watch_not_finite(Int)
 
 pub fn Ending.explain(self, time: F64) -> Text {
   match self {
     :finished => "Reached the end, at t = {time}."
+    :stopped => "A handler stopped the run at t = {time}."
+    :watch_not_finite(watch) => "Watch {watch} stops being finite at t = {time}."
     :rates_not_finite => "The state or its rates stop being finite at t = {time}. "
       + "Check that the rates function writes every rate, and is defined there."
     :step_too_small => "At t = {time}, the steps would have to be too short to advance the time. "

@@ -11,3 +11,17 @@ pub fn call_rates(rates: Rates, time: F64, state: [F64], edit found: [F64]) {
   found.fill(F64.nan())
   rates(time, state, edit found)
 }
+
+// Given a time and a state, writes the value of each watch.
+pub type Measure = fn(F64, [F64], edit [F64]) fails Canceled
+
+// Returns the watches' values, with NaN for any that's infinite or wasn't written.
+pub fn call_measure(measure: Measure, time: F64, state: [F64], count: Size) -> List<F64> {
+  var values = List.filled(count, F64.nan())
+  measure(time, state, edit values)
+  for edit value in values {
+    if not value.is_finite() { value = F64.nan() }
+  }
+
+  values
+}

@@ -1,5 +1,7 @@
 // What the simulator asks for, and why that may be refused.
 
+import ./watch { Watch }
+
 export const default_relative_tolerance = 1e-8
 export const default_absolute_tolerance = 1e-10
 
@@ -20,6 +22,7 @@ pub data Problem {
   end: F64,
   // The state at the start.
   state: List<F64>,
+  watches: List<Watch> = [],
   options: Options = Options {},
 }
 

@@ -1,7 +1,10 @@
 // Carries a problem from its start to its ending. Nothing here or below is given the output times,
 // which is why they can't change the steps.
 
-import ./model { Rates }
+import ./ending { Ending }
+import ./events { EventLog, Handler }
+import ./lookout { Lookout }
+import ./model { Measure, Rates }
 import ./problem { Problem }
 import ./step { Point, Step }
 import ./stepper { Stepper }
@@ -11,25 +14,46 @@ pub type Observer = fn(Step, F64)
 
 pub type Run {
   problem: Problem,
+  lookout: Lookout,
   // How far the run has come.
   pub readonly time: F64,
   pub readonly state: List<F64>,
+  pub readonly log: EventLog,
   pub readonly step_count: Int = 0,
 }
 
 pub fn Run.new(problem: Problem) -> Run {
-  Run { problem, time: problem.start, state: problem.state }
+  Run {
+    problem,
+    lookout: Lookout.new(problem.watches),
+    time: problem.start,
+    state: problem.state,
+    log: EventLog.new(),
+  }
 }
 
 // Runs to the end, or else fails with the Ending that came first.
-pub fn Run.finish(edit self, rates: Rates, observe: Observer) {
+pub fn Run.finish(edit self, rates: Rates, measure: Measure, handler: Handler, observe: Observer) {
+  while @time < @problem.end {
+    @advance(rates, measure, observe)
+    if @log.handle(@lookout.events(), edit @state, handler) is :stop { fail Ending.stopped }
+  }
+}
+
+// Takes steps until the next events, or the end. It starts afresh, since a handler may have changed
+// the simulator's physics even if it left the state alone.
+fn Run.advance(edit self, rates: Rates, measure: Measure, observe: Observer) {
   from = Point.new(@time, @state, rates)
   var stepper = Stepper.new(from, @problem.end, @problem.options, rates)
+  @lookout.resume(from, measure)
+
   while @time < @problem.end {
     step = stepper.next(rates)
+    pause = @lookout.scan(step, measure)
     @step_count += 1
-    observe(step, step.end.time)
-    @time = step.end.time
-    @state = step.end.state
+    @time = pause else step.end.time
+    @state = step.state_at(@time)
+    observe(step, @time)
+    if pause is not none { return }
   }
 }

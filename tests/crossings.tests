@@ -1,0 +1,73 @@
+import math { pi }
+import ../motion { explain_ending, solve }
+import ./models { carry_on, expect_event_times, position, spring, standstill, watched }
+
+test "each crossing of a spring is one event, whichever ways are watched" {
+  problem = watched(10.0, [1.0, 0.0], [:rising, :falling, :either])
+  solution = solve(problem, [], spring, position, carry_on)
+
+  expect_event_times(solution, [0.5, 0.5, 1.5, 1.5, 2.5, 2.5].map(turns => turns * pi), 1e-7)
+  expect solution.events.map(event => event.watch) == [1, 2, 0, 2, 1, 2]
+  expect solution.events[1].direction == :falling and solution.events[3].direction == :rising
+}
+
+test "a thermostat trips at its two set points, with the heater as part of the state" {
+  solution = solve(
+    watched(3.0, [19.0, 1.0], [:rising, :falling]),
+    [],
+    (_, state, edit rates) => rates.copy_from([10.0 + 20.0 * state[1] - state[0], 0.0]),
+    (_, state, edit values) => values.copy_from([state[0] - 21.0, state[0] - 19.0]),
+    (event, edit state) => {
+      state[1] = F64(event.watch)
+      :proceed
+    },
+  )
+
+  // Heating and cooling each take ln(11 / 9).
+  expect_event_times(solution, List.filled_by(14, i => F64(i + 1) * (11.0 / 9.0).ln()), 1e-6)
+}
+
+test "an output at an event's time is what the handler left, even at the end of the run" {
+  solution = solve(
+    watched(2.0, [0.0], [:rising]),
+    [0.5, 1.0, 2.0],
+    standstill,
+    (time, state, edit values) => values.fill(time - (state[0] + 1.0)),
+    (_, edit state) => {
+      state[0] += 1.0
+      :proceed
+    },
+  )
+
+  expect_event_times(solution, [1.0, 2.0], 0.0)
+  expect solution.ending == :finished and solution.values == [[0.0], [1.0], [2.0]]
+}
+
+test "a handler that stops the run ends its outputs there" {
+  problem = watched(10.0, [1.0, 0.0], [:falling])
+  solution = solve(problem, [1.0, 2.0], spring, position, (_, edit _state) => :stop)
+
+  expect solution.ending == :stopped and solution.time.is_near(pi / 2.0, 1e-7)
+  expect solution.values.size == 1 and -1e-15 < solution.state[0] <= 0.0
+}
+
+test "a handler's jump across zero isn't an event" {
+  solution = solve(watched(2.0, [1.0, 0.0], [:either]), [], spring, position, (_, edit state) => {
+    state[0] = 5.0
+    :proceed
+  })
+
+  expect_event_times(solution, [pi / 2.0], 1e-7)
+}
+
+test "a watch that stops being finite ends the run there" {
+  bad = each(F64.nan(), F64.infinity())
+  limit = each(0.0, 1.25)
+  solution = solve(watched(2.0, [], [:rising, :rising]), [], standstill, (time, _, edit values) => {
+    values.copy_from([1.0, if time < limit { -1.0 } else { bad }])
+  }, carry_on)
+
+  expect solution.ending == :watch_not_finite(1) and solution.time == limit
+  expect solution.events.is_empty()
+  expect explain_ending(solution.ending, limit) == "Watch 1 stops being finite at t = {limit}."
+}
