@@ -7,6 +7,7 @@
 #include <functional>
 #include <limits>
 #include <new>
+#include <optional>
 #include <span>
 #include <stdexcept>
 #include <string>
@@ -57,6 +58,9 @@ struct Options {
   double relative_tolerance = motion_default_relative_tolerance;
   double absolute_tolerance = motion_default_absolute_tolerance;
   double max_step = std::numeric_limits<double>::infinity();
+  // A watch's events are piling up if they keep coming this close together. By default it's a
+  // billionth of the time since the start.
+  std::optional<double> min_event_gap{};
 };
 
 struct Problem {
@@ -75,6 +79,7 @@ struct Problem {
 enum class Ending {
   finished = motion_Ending_finished,
   stopped = motion_Ending_stopped,
+  piled_up = motion_Ending_piled_up,
   watch_not_finite = motion_Ending_watch_not_finite,
   rates_not_finite = motion_Ending_rates_not_finite,
   step_too_small = motion_Ending_step_too_small,
@@ -83,6 +88,8 @@ enum class Ending {
 struct Solution {
   Ending ending;
   std::string explanation;
+  // The watch that piled up, or that wasn't finite.
+  std::optional<std::size_t> culprit;
   // The time and the state at which the run ended.
   double time;
   std::vector<double> state;
@@ -125,7 +132,9 @@ class Call {
         .watches = {watches.data(), watches.size(), 0},
         .options = {.relative_tolerance = options.relative_tolerance,
                     .absolute_tolerance = options.absolute_tolerance,
-                    .max_step = options.max_step},
+                    .max_step = options.max_step,
+                    .min_event_gap = {options.min_event_gap.has_value(),
+                                      options.min_event_gap.value_or(0)}},
     };
     const motion_F64Slice times{problem_.output_times.data(), problem_.output_times.size()};
 
@@ -209,6 +218,12 @@ class Call {
     return {list.data, list.data + list.size};
   }
 
+  static std::optional<std::size_t> culprit(const motion_Ending& ending) {
+    if (ending.kind == motion_Ending_piled_up) return ending.piled_up.watch;
+    if (ending.kind == motion_Ending_watch_not_finite) return ending.watch_not_finite;
+    return std::nullopt;
+  }
+
   Solution convert(const motion_Solution& found) {
     motion_Text explanation;
     check(motion_try_explain_ending(&heap_, &found.ending, found.time, &explanation));
@@ -221,6 +236,7 @@ class Call {
     return {
         .ending = static_cast<Ending>(found.ending.kind),
         .explanation = {explanation.data, explanation.size},
+        .culprit = culprit(found.ending),
         .time = found.time,
         .state = convert(found.state),
         .values = std::move(values),

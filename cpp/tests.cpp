@@ -131,6 +131,21 @@ void exceptions_from_watches_and_handlers_reach_the_caller() {
   EXPECT(thrown_by<std::invalid_argument>(problem) == "each watch's value must be set");
 }
 
+void a_bad_ending_names_its_watch() {
+  Problem problem = spring();
+  problem.watches = {{Trigger::rising, one_second_timer},
+                     {Trigger::either, [](double time, State) { return std::sin(10 * time); }}};
+  EXPECT(!motion::solve(problem).culprit);
+
+  problem.options.min_event_gap = 0.5;
+  const auto crowded = motion::solve(problem);
+  EXPECT(crowded.ending == Ending::piled_up && crowded.culprit == 1);
+
+  problem.watches[1].value = [](double, State) { return NAN; };
+  const auto broken = motion::solve(problem);
+  EXPECT(broken.ending == Ending::watch_not_finite && broken.culprit == 1);
+}
+
 void runs_can_be_nested_or_on_several_threads() {
   const auto alone = motion::solve(spring()).state;
   std::vector<std::jthread> threads;
@@ -157,5 +172,6 @@ int main() {
   a_handler_can_change_the_state_and_stop();
   events_are_logged_without_a_handler();
   exceptions_from_watches_and_handlers_reach_the_caller();
+  a_bad_ending_names_its_watch();
   runs_can_be_nested_or_on_several_threads();
 }

@@ -4,6 +4,8 @@ import ./ending { Ending }
 import ./events { Event }
 import ./locate { Bracket, Sample, narrow }
 import ./model { Measure, call_measure }
+import ./pile_up { Crowding }
+import ./problem { Problem }
 import ./step { Point, Step }
 import ./watch { Direction, Stance, Watch }
 
@@ -15,6 +17,8 @@ data Crossing {
   watch: Int,
   direction: Direction,
   is_event: Bool,
+  // Whether it came from a distance that rounding can't account for.
+  was_clear: Bool,
   // How much its value changed across the narrowest bracket.
   jump: F64,
 }
@@ -25,13 +29,16 @@ pub type Lookout {
   stances: List<Stance>,
   latest: Sample,
   crossings: List<Crossing> = [],
+  pub readonly crowding: Crowding,
 }
 
-pub fn Lookout.new(watches: [Watch]) -> Lookout {
+pub fn Lookout.new(problem: Problem) -> Lookout {
+  watches = problem.watches
   Lookout {
     watches,
     stances: List.filled(watches.size, Stance.on_zero),
-    latest: Sample { time: 0.0, values: List.filled(watches.size, 0.0) },
+    latest: Sample { time: problem.start, values: List.filled(watches.size, 0.0) },
+    crowding: Crowding.new(watches.size, problem.start, problem.options.min_event_gap),
   }
 }
 
@@ -59,6 +66,7 @@ pub fn Lookout.scan(edit self, step: Step, measure: Measure) -> F64? {
     if @is_alarming(sample) {
       @cross_before(sample, step, measure)
       @settle()
+      @note_crowding(step)
       return @latest.time
     }
 
@@ -117,11 +125,12 @@ fn Lookout.cross_before(edit self, alarming: Sample, step: Step, measure: Measur
   for watch, value in after.values {
     direction = @stances[watch].departure(value) else continue
     is_event = @event_of(watch, value) is not none
+    was_clear = @stances[watch].is_clear()
 
     // A crossing that isn't an event needs a margin too, or noise could make one by undoing it.
-    if is_event or @stances[watch].is_clear() {
+    if is_event or was_clear {
       jump = (value - before.values[watch]).abs()
-      @crossings.push(Crossing { watch, direction, is_event, jump })
+      @crossings.push(Crossing { watch, direction, is_event, was_clear, jump })
     }
   }
 
@@ -147,5 +156,13 @@ fn Lookout.settle(edit self) {
   for crossing in @crossings {
     margin = @latest.values[crossing.watch].abs() + margin_factor * crossing.jump
     @stances[crossing.watch] = :passing(crossing.direction, margin)
+  }
+}
+
+fn Lookout.note_crowding(edit self, step: Step) {
+  for crossing in @crossings {
+    if crossing.is_event {
+      @crowding.note(crossing.watch, @latest.time, crossing.was_clear, step.length())
+    }
   }
 }

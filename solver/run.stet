@@ -25,7 +25,7 @@ pub type Run {
 pub fn Run.new(problem: Problem) -> Run {
   Run {
     problem,
-    lookout: Lookout.new(problem.watches),
+    lookout: Lookout.new(problem),
     time: problem.start,
     state: problem.state,
     log: EventLog.new(),
@@ -37,6 +37,7 @@ pub fn Run.finish(edit self, rates: Rates, measure: Measure, handler: Handler, o
   while @time < @problem.end {
     @advance(rates, measure, observe)
     if @log.handle(@lookout.events(), edit @state, handler) is :stop { fail Ending.stopped }
+    if @lookout.crowding.pile_up is some(pile_up) { fail Ending.piled_up(pile_up) }
   }
 }
 
