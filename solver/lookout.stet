@@ -6,29 +6,48 @@ import ./locate { Bracket, Sample, narrow }
 import ./model { Measure, call_measure }
 import ./pile_up { Crowding }
 import ./problem { Problem }
+import ./sampling { quarter_times, rising_offsets }
 import ./step { Point, Step }
-import ./watch { Direction, Stance, Watch }
+import ./watch { Direction, Stance, Watch, direction_of }
 
 // A watch's margin is this many times its change across the narrowest bracket of its crossing.
 const margin_factor = 16.0
+
+// How a watch approached zero is judged over this fraction of the step.
+const approach_fraction = 1.0 / 64.0
+
+// A watch whose jump is less than this is taken to be continuous, however still it was before.
+const min_leap = 1e-8
 
 // A watch that has crossed zero at the moment that's being handled.
 data Crossing {
   watch: Int,
   direction: Direction,
   is_event: Bool,
-  // Whether it came from a distance that rounding can't account for.
-  was_clear: Bool,
-  // How much its value changed across the narrowest bracket.
+  // Its stance beforehand.
+  from: Stance,
+  // How much its value changed across the narrowest bracket, and on its approach to that.
   jump: F64,
+  approach: F64,
 }
+
+// Whether the watch is discontinuous here, as one that's only ever -1 or 1 is.
+fn Crossing.is_leap(self) -> Bool { @jump > max(@approach, min_leap) }
+
+fn Crossing.was_moving(self) -> Bool { @approach > margin_factor * @jump or @from is :held(_, _) }
 
 pub type Lookout {
   watches: List<Watch>,
+  // The run's span. The watches are never asked about a time outside it.
+  start: F64,
+  end: F64,
   // The watches' stances and values, as of the latest sample that they've been followed to.
   stances: List<Stance>,
   latest: Sample,
+  resumed_at: F64,
+  // The crossings at the latest pause, and the length of the step that they cut short.
   crossings: List<Crossing> = [],
+  paused_length: F64 = 0.0,
   pub readonly crowding: Crowding,
 }
 
@@ -36,8 +55,11 @@ pub fn Lookout.new(problem: Problem) -> Lookout {
   watches = problem.watches
   Lookout {
     watches,
+    start: problem.start,
+    end: problem.end,
     stances: List.filled(watches.size, Stance.on_zero),
     latest: Sample { time: problem.start, values: List.filled(watches.size, 0.0) },
+    resumed_at: problem.start,
     crowding: Crowding.new(watches.size, problem.start, problem.options.min_event_gap),
   }
 }
@@ -45,6 +67,7 @@ pub fn Lookout.new(problem: Problem) -> Lookout {
 // Takes up the watches at the start of the run, or after handlers have had their turn. A watch that
 // they've moved takes its new stance, and has no event for the jump.
 pub fn Lookout.resume(edit self, from: Point, measure: Measure) {
+  @resumed_at = from.time
   @latest = @sample(from.time, from.state, measure)
   for watch, value in @latest.values {
     if value.is_nan() { fail Ending.watch_not_finite(watch) }
@@ -53,7 +76,48 @@ pub fn Lookout.resume(edit self, from: Point, measure: Measure) {
     if stance.is_clear() or value.abs() > stance.margin() { @stances[watch] = Stance.of(value) }
   }
 
+  @crowding.see(@latest.values)
+  @hold_rebounds(from, measure)
   @crossings.clear()
+}
+
+// Marks each watch that has just crossed as held, if the handlers have turned it back or stopped it
+// dead. Otherwise a bounce that's too low to see would look like passing through the floor.
+fn Lookout.hold_rebounds(edit self, from: Point, measure: Measure) {
+  headings = @headings(from, measure)
+  for watch, edit stance in @stances {
+    :passing(direction, margin) = stance else continue
+    is_held = if headings[watch] is some(heading) {
+      heading != direction
+    } else {
+      @crossings.any(crossing => crossing.watch == watch and crossing.was_moving())
+    }
+
+    if is_held { stance = :held(direction, margin) }
+  }
+}
+
+// Which way each passing watch is going, if that shows. This looks along the state's tangent, where
+// gravity can't hide a slow rebound, and both ways, so that a curved wall can't either.
+fn Lookout.headings(self, from: Point, measure: Measure) -> List<Direction?> {
+  var headings = List<Direction?>.filled(@watches.size, none)
+  var unknown = List.filled_by(@watches.size, watch => watch)
+  unknown.retain(watch => @stances[watch] is :passing(_, _))
+
+  for offset in rising_offsets(from.time, @paused_length) {
+    if unknown.is_empty() { break }
+
+    ahead = @sample(from.time + offset, from.along_tangent(offset), measure)
+    behind = @sample(from.time - offset, from.along_tangent(-offset), measure)
+    for watch in unknown {
+      change = ahead.values[watch] - behind.values[watch]
+      headings[watch] = direction_of(change, @stances[watch].margin())
+    }
+
+    unknown.retain(watch => headings[watch] is none)
+  }
+
+  headings
 }
 
 // Follows the watches to the end of a step, or else returns the time at which the run has to pause.
@@ -61,12 +125,13 @@ pub fn Lookout.resume(edit self, from: Point, measure: Measure) {
 pub fn Lookout.scan(edit self, step: Step, measure: Measure) -> F64? {
   if @watches.is_empty() { return none }
 
-  for time in quarter_times(step) {
+  for time in @times_to_sample(step) {
     sample = @sample(time, step.state_at(time), measure)
     if @is_alarming(sample) {
       @cross_before(sample, step, measure)
       @settle()
       @note_crowding(step)
+      @paused_length = step.length()
       return @latest.time
     }
 
@@ -86,13 +151,20 @@ pub fn Lookout.events(self) -> List<Event> {
   })
 }
 
-fn quarter_times(step: Step) -> [F64; 4] {
-  quarter = step.length() / 4.0
-  [step.start + quarter, step.start + 2.0 * quarter, step.start + 3.0 * quarter, step.end.time]
+// A watch that resumes at zero may leave and come back in a tiny part of the step, so then there
+// are samples at every scale.
+fn Lookout.times_to_sample(self, step: Step) -> List<F64> {
+  var times = List<F64>()
+  if step.start == @resumed_at and not @stances.all(stance => stance.is_clear()) {
+    times = rising_offsets(step.start, step.length() / 8.0).map(offset => step.start + offset)
+  }
+
+  times.extend(quarter_times(step))
+  times
 }
 
 fn Lookout.sample(self, time: F64, state: [F64], measure: Measure) -> Sample {
-  Sample { time, values: call_measure(measure, time, state, @watches.size) }
+  Sample { time, values: call_measure(measure, time.clamp(@start, @end), state, @watches.size) }
 }
 
 fn Lookout.event_of(self, watch: Int, value: F64) -> Direction? {
@@ -109,6 +181,7 @@ fn Lookout.is_alarming(self, sample: Sample) -> Bool {
 
 fn Lookout.move_to(edit self, take sample: Sample) {
   for watch, edit stance in @stances { stance = stance.after(sample.values[watch]) }
+  @crowding.see(sample.values)
   @latest = sample
 }
 
@@ -121,16 +194,20 @@ fn Lookout.cross_before(edit self, alarming: Sample, step: Step, measure: Measur
     bracket => @first_event_fraction(bracket),
   )
 
+  approach_time = before.time - approach_fraction * step.length()
+  approaching = @sample(approach_time, step.state_at(approach_time), measure)
+
   @move_to(before)
   for watch, value in after.values {
-    direction = @stances[watch].departure(value) else continue
+    from = @stances[watch]
+    direction = from.departure(value) else continue
     is_event = @event_of(watch, value) is not none
-    was_clear = @stances[watch].is_clear()
 
     // A crossing that isn't an event needs a margin too, or noise could make one by undoing it.
-    if is_event or was_clear {
+    if is_event or from.is_clear() {
       jump = (value - before.values[watch]).abs()
-      @crossings.push(Crossing { watch, direction, is_event, was_clear, jump })
+      approach = (before.values[watch] - approaching.values[watch]).abs()
+      @crossings.push(Crossing { watch, direction, is_event, from, jump, approach })
     }
   }
 
@@ -151,9 +228,10 @@ fn Lookout.first_event_fraction(self, bracket: Bracket) -> F64 {
   first
 }
 
-// Gives a margin to each watch that has just crossed.
+// Gives a margin to each watch that has just crossed, unless it leapt clear.
 fn Lookout.settle(edit self) {
   for crossing in @crossings {
+    if crossing.is_leap() { continue }
     margin = @latest.values[crossing.watch].abs() + margin_factor * crossing.jump
     @stances[crossing.watch] = :passing(crossing.direction, margin)
   }
@@ -162,7 +240,8 @@ fn Lookout.settle(edit self) {
 fn Lookout.note_crowding(edit self, step: Step) {
   for crossing in @crossings {
     if crossing.is_event {
-      @crowding.note(crossing.watch, @latest.time, crossing.was_clear, step.length())
+      to = @stances[crossing.watch]
+      @crowding.note(crossing.watch, @latest.time, crossing.from, to, step.length())
     }
   }
 }

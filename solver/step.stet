@@ -62,6 +62,11 @@ pub fn Point.is_finite(self) -> Bool {
   @state.all(x => x.is_finite()) and @rates.all(x => x.is_finite())
 }
 
+// The state after this long, if its rates stayed as they are.
+pub fn Point.along_tangent(self, duration: F64) -> List<F64> {
+  List.filled_by(@state.size, i => @state[i] + duration * @rates[i])
+}
+
 pub type Step {
   pub readonly start: F64,
   pub readonly start_state: List<F64>,
@@ -121,7 +126,8 @@ fn combine(stages: [F64], weights: [F64], length: F64, edit sums: [F64]) {
 
 pub fn Step.length(self) -> F64 { @end.time - @start }
 
-// The state at any time in the step, to fourth order. It's exact at both ends.
+// The state at any time in the step, to fourth order. It's exact at both ends, and still good a
+// little way outside them.
 pub fn Step.state_at(self, time: F64) -> List<F64> {
   if time == @end.time { return @end.state }
 

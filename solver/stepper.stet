@@ -82,7 +82,7 @@ fn first_length(from: Point, end: F64, options: Options, rates: Rates) -> F64 {
 
   time = min(from.time + min(trial, options.max_step), end)
   length = time - from.time
-  state = List.filled_by(from.state.size, i => from.state[i] + length * from.rates[i])
+  state = from.along_tangent(length)
   if not state.all(x => x.is_finite()) { return length }
 
   var changes = List.filled(state.size, 0.0)

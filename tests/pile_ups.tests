@@ -1,5 +1,6 @@
 import ../motion { Solution, explain_ending, solve }
 import ../solver/problem { Options, Problem }
+import ../solver/watch { Trigger }
 import ./models { carry_on, standstill, watched }
 
 // Runs a timer until t = 3. It's first due at 1, and `gap_after` says how long to wait after so
@@ -56,4 +57,25 @@ test "many watches that trip one just after another aren't a pile-up" {
   }, carry_on)
 
   expect solution.ending == :finished and solution.events.size == 30
+}
+
+test "a thermostat with one set point chatters, however its watches are set up" {
+  set_point = each(0.0, 20.0, 293.15)
+  rate = each(1e-6, 1.0)
+  lead = each(0.0, 5.0)
+  triggers: List<Trigger> = if each(true, false) { [:either] } else { [:rising, :falling] }
+  solution = solve(
+    watched(10.0, [set_point - lead * rate, rate], triggers),
+    [],
+    (_, state, edit rates) => rates.copy_from([state[1], 0.0]),
+    (_, state, edit values) => {
+      for i, edit value in values { value = F64(1 + 2 * i) * (state[0] - set_point) }
+    },
+    (event, edit state) => {
+      state[1] = if event.direction is :rising { -2.0 * rate } else { rate }
+      :proceed
+    },
+  )
+
+  expect solution.ending is :piled_up(_) and solution.time.is_near(lead, 1e-3)
 }

@@ -1,0 +1,121 @@
+import ../motion { Solution, solve }
+import ../solver/watch { Trigger }
+import ./models { carry_on, expect_event_times, free_fall, gravity, grid, standstill, watched }
+
+// How long a ball takes to fall 1 m.
+const drop_time = (2.0 / gravity).sqrt()
+
+data Ball {
+  restitution: F64,
+  trigger: Trigger = :falling,
+  floor: F64 = 0.0,
+  height: F64 = 1.0,
+  // Whether the handler also puts the ball exactly on the floor.
+  snaps: Bool = false,
+}
+
+fn Ball.drop(self, end: F64) -> Solution {
+  solve(
+    watched(end, [@floor + @height, 0.0], [@trigger]),
+    grid(end, 100),
+    free_fall,
+    (_, state, edit values) => values.fill(state[0] - @floor),
+    (event, edit state) => {
+      if event.direction is :falling { state[1] *= -@restitution }
+      if @snaps { state[0] = @floor }
+      :proceed
+    },
+  )
+}
+
+test "each bounce is one event, at the time that theory gives" {
+  ball = Ball {
+    restitution: 0.8,
+    trigger: each(Trigger.falling, :impact),
+    snaps: each(true, false),
+  }
+
+  times = List.filled_by(11, n => drop_time * (9.0 - 8.0 * F64(0.8).powi(n)))
+  expect_event_times(ball.drop(3.7), times, 1e-12)
+}
+
+test "a ball's bounces pile up when theory says, and it never falls through the floor" {
+  ball = Ball {
+    restitution: each(0.0, 1e-9, 0.01, 0.5, 0.9),
+    trigger: each(Trigger.falling, :impact, :either),
+    floor: each(0.0, 1.0, -1000.0),
+    snaps: each(true, false),
+  }
+
+  solution = ball.drop(10.0)
+  limit = drop_time * (1.0 + ball.restitution) / (1.0 - ball.restitution)
+  expect solution.ending is :piled_up(_) and solution.time.is_near(limit, 1e-4)
+  expect solution.values.all(state => state[0] >= ball.floor - 1e-10)
+  expect solution.state[0].is_near(ball.floor, 1e-10)
+}
+
+test "a ball that starts at rest on the floor piles up at once" {
+  ball = Ball { restitution: each(0.0, 0.5), floor: each(0.0, 1000.0), height: 0.0 }
+  solution = ball.drop(1.0)
+  expect solution.ending is :piled_up(_) and solution.time < 1e-4
+}
+
+test "a handler that brings the ball to rest lets the run finish" {
+  solution = solve(
+    watched(10.0, [1.0, 0.0, gravity], [each(Trigger.falling, :impact)]),
+    [],
+    (_, state, edit rates) => rates.copy_from([state[1], -state[2], 0.0]),
+    (_, state, edit values) => values.fill(state[0]),
+    (_, edit state) => {
+      if state[1] > -1e-3 { state.fill(0.0) } else { state[1] *= -0.5 }
+      :proceed
+    },
+  )
+
+  expect solution.ending == :finished and solution.events.size == 14 and solution.state[0] == 0.0
+}
+
+test "a bead that skims around the inside of a hoop never leaves it" {
+  restitution = each(0.01, 0.5)
+  solution = solve(
+    watched(5.0, [0.6, 0.0, 0.0, 0.0], [each(Trigger.rising, :impact)]),
+    [],
+    (_, state, edit rates) => rates.copy_from([state[2], state[3], 0.0, -gravity]),
+    (_, state, edit values) => values.fill(state[0].hypot(state[1]) - 1.0),
+    (_, edit state) => {
+      push = (1.0 + restitution) * (state[0] * state[2] + state[1] * state[3])
+      state[2] -= push * state[0]
+      state[3] -= push * state[1]
+      :proceed
+    },
+  )
+
+  expect solution.ending is :piled_up(_)
+  expect solution.state[0].hypot(solution.state[1]).is_near(1.0, 1e-10)
+}
+
+test "a crossing that's only counted isn't repeated, however slow or flat it is" {
+  (offset, rate) = each((0.0, 1.0), (293.15, 1e-7))
+  power = each(0, 2)
+  solution = solve(
+    watched(2.0, [offset - rate / F64(power + 1), 0.0], [each(Trigger.rising, :either, :impact)]),
+    [],
+    (time, _, edit rates) => rates.copy_from([rate * (time - 1.0).powi(power), 0.0]),
+    (_, state, edit values) => values.fill(state[0] - offset),
+    (_, edit state) => {
+      state[1] += 1.0
+      :proceed
+    },
+  )
+
+  expect_event_times(solution, [1.0], 0.02)
+}
+
+test "a watch that's only ever one of two values has each of its events" {
+  off = each(-1.0, 0.0, -1e9)
+  solution = solve(watched(3.5, [], [:either]), [], standstill, (time, _, edit values) => {
+    values.fill(if 0.001 <= time < 1.0 or time >= 3.0 { 1.0 } else { off })
+  }, carry_on)
+
+  expect_event_times(solution, [0.001, 1.0, 3.0], 0.0)
+}
