@@ -16,7 +16,8 @@ const margin_factor = 16.0
 // How a watch approached zero is judged over this fraction of the step.
 const approach_fraction = 1.0 / 64.0
 
-// A watch whose jump is less than this is taken to be continuous, however still it was before.
+// A jump is put down to rounding if it's less than this, or than this fraction of the watch's
+// range.
 const min_leap = 1e-8
 
 // A watch that has crossed zero at the moment that's being handled.
@@ -32,17 +33,27 @@ data Crossing {
 }
 
 // Whether the watch is discontinuous here, as one that's only ever -1 or 1 is.
-fn Crossing.is_leap(self) -> Bool { @jump > max(@approach, min_leap) }
+fn Crossing.is_leap(self, range: F64) -> Bool { @jump > max(@approach, min_leap * max(range, 1.0)) }
 
-fn Crossing.was_moving(self) -> Bool { @approach > margin_factor * @jump or @from is :held(_, _) }
+fn Crossing.was_moving(self) -> Bool { @approach > margin_factor * @jump }
+
+// What's known about one watch.
+data Track {
+  watch: Watch,
+  stance: Stance = :on_zero,
+  // The furthest that it has been from zero, and whether it has ever been held.
+  range: F64 = 0.0,
+  has_rebounded: Bool = false,
+}
+
+fn Track.event(self, value: F64) -> Direction? { @watch.trigger.event(@stance, value) }
 
 pub type Lookout {
-  watches: List<Watch>,
+  tracks: List<Track>,
   // The run's span. The watches are never asked about a time outside it.
   start: F64,
   end: F64,
-  // The watches' stances and values, as of the latest sample that they've been followed to.
-  stances: List<Stance>,
+  // The sample that the tracks have been followed to.
   latest: Sample,
   resumed_at: F64,
   // The crossings at the latest pause, and the length of the step that they cut short.
@@ -54,10 +65,9 @@ pub type Lookout {
 pub fn Lookout.new(problem: Problem) -> Lookout {
   watches = problem.watches
   Lookout {
-    watches,
+    tracks: watches.map(watch => Track { watch }),
     start: problem.start,
     end: problem.end,
-    stances: List.filled(watches.size, Stance.on_zero),
     latest: Sample { time: problem.start, values: List.filled(watches.size, 0.0) },
     resumed_at: problem.start,
     crowding: Crowding.new(watches.size, problem.start, problem.options.min_event_gap),
@@ -72,8 +82,10 @@ pub fn Lookout.resume(edit self, from: Point, measure: Measure) {
   for watch, value in @latest.values {
     if value.is_nan() { fail Ending.watch_not_finite(watch) }
 
-    stance = @stances[watch]
-    if stance.is_clear() or value.abs() > stance.margin() { @stances[watch] = Stance.of(value) }
+    stance = @tracks[watch].stance
+    if stance.is_clear() or value.abs() > stance.margin() {
+      @tracks[watch].stance = Stance.of(value)
+    }
   }
 
   @crowding.see(@latest.values)
@@ -85,24 +97,29 @@ pub fn Lookout.resume(edit self, from: Point, measure: Measure) {
 // dead. Otherwise a bounce that's too low to see would look like passing through the floor.
 fn Lookout.hold_rebounds(edit self, from: Point, measure: Measure) {
   headings = @headings(from, measure)
-  for watch, edit stance in @stances {
-    :passing(direction, margin) = stance else continue
+  for watch, edit track in @tracks {
+    :passing(direction, margin) = track.stance else continue
     is_held = if headings[watch] is some(heading) {
       heading != direction
     } else {
-      @crossings.any(crossing => crossing.watch == watch and crossing.was_moving())
+      // It's too slow to tell, so go by what it did before.
+      track.has_rebounded
+        or @crossings.any(crossing => crossing.watch == watch and crossing.was_moving())
     }
 
-    if is_held { stance = :held(direction, margin) }
+    if is_held {
+      track.stance = :held(direction, margin)
+      track.has_rebounded = true
+    }
   }
 }
 
 // Which way each passing watch is going, if that shows. This looks along the state's tangent, where
 // gravity can't hide a slow rebound, and both ways, so that a curved wall can't either.
 fn Lookout.headings(self, from: Point, measure: Measure) -> List<Direction?> {
-  var headings = List<Direction?>.filled(@watches.size, none)
-  var unknown = List.filled_by(@watches.size, watch => watch)
-  unknown.retain(watch => @stances[watch] is :passing(_, _))
+  var headings = List<Direction?>.filled(@tracks.size, none)
+  var unknown = List.filled_by(@tracks.size, watch => watch)
+  unknown.retain(watch => @tracks[watch].stance is :passing(_, _))
 
   for offset in rising_offsets(from.time, @paused_length) {
     if unknown.is_empty() { break }
@@ -111,7 +128,7 @@ fn Lookout.headings(self, from: Point, measure: Measure) -> List<Direction?> {
     behind = @sample(from.time - offset, from.along_tangent(-offset), measure)
     for watch in unknown {
       change = ahead.values[watch] - behind.values[watch]
-      headings[watch] = direction_of(change, @stances[watch].margin())
+      headings[watch] = direction_of(change, @tracks[watch].stance.margin())
     }
 
     unknown.retain(watch => headings[watch] is none)
@@ -123,7 +140,7 @@ fn Lookout.headings(self, from: Point, measure: Measure) -> List<Direction?> {
 // Follows the watches to the end of a step, or else returns the time at which the run has to pause.
 // That's when one has an event, or stops being finite.
 pub fn Lookout.scan(edit self, step: Step, measure: Measure) -> F64? {
-  if @watches.is_empty() { return none }
+  if @tracks.is_empty() { return none }
 
   for time in @times_to_sample(step) {
     sample = @sample(time, step.state_at(time), measure)
@@ -146,7 +163,7 @@ pub fn Lookout.events(self) -> List<Event> {
   @crossings.filter(crossing => crossing.is_event).map(crossing => Event {
     time: @latest.time,
     watch: crossing.watch,
-    priority: @watches[crossing.watch].priority,
+    priority: @tracks[crossing.watch].watch.priority,
     direction: crossing.direction,
   })
 }
@@ -155,7 +172,7 @@ pub fn Lookout.events(self) -> List<Event> {
 // are samples at every scale.
 fn Lookout.times_to_sample(self, step: Step) -> List<F64> {
   var times = List<F64>()
-  if step.start == @resumed_at and not @stances.all(stance => stance.is_clear()) {
+  if step.start == @resumed_at and not @tracks.all(track => track.stance.is_clear()) {
     times = rising_offsets(step.start, step.length() / 8.0).map(offset => step.start + offset)
   }
 
@@ -164,23 +181,23 @@ fn Lookout.times_to_sample(self, step: Step) -> List<F64> {
 }
 
 fn Lookout.sample(self, time: F64, state: [F64], measure: Measure) -> Sample {
-  Sample { time, values: call_measure(measure, time.clamp(@start, @end), state, @watches.size) }
-}
-
-fn Lookout.event_of(self, watch: Int, value: F64) -> Direction? {
-  @watches[watch].trigger.event(@stances[watch], value)
+  Sample { time, values: call_measure(measure, time.clamp(@start, @end), state, @tracks.size) }
 }
 
 fn Lookout.is_alarming(self, sample: Sample) -> Bool {
   for watch, value in sample.values {
-    if value.is_nan() or @event_of(watch, value) is not none { return true }
+    if value.is_nan() or @tracks[watch].event(value) is not none { return true }
   }
 
   false
 }
 
 fn Lookout.move_to(edit self, take sample: Sample) {
-  for watch, edit stance in @stances { stance = stance.after(sample.values[watch]) }
+  for watch, edit track in @tracks {
+    track.stance = track.stance.after(sample.values[watch])
+    track.range = track.range.max_ignoring_nan(sample.values[watch].abs())
+  }
+
   @crowding.see(sample.values)
   @latest = sample
 }
@@ -199,9 +216,9 @@ fn Lookout.cross_before(edit self, alarming: Sample, step: Step, measure: Measur
 
   @move_to(before)
   for watch, value in after.values {
-    from = @stances[watch]
+    from = @tracks[watch].stance
     direction = from.departure(value) else continue
-    is_event = @event_of(watch, value) is not none
+    is_event = @tracks[watch].event(value) is not none
 
     // A crossing that isn't an event needs a margin too, or noise could make one by undoing it.
     if is_event or from.is_clear() {
@@ -218,8 +235,8 @@ fn Lookout.cross_before(edit self, alarming: Sample, step: Step, measure: Measur
 fn Lookout.first_event_fraction(self, bracket: Bracket) -> F64 {
   var first = F64.nan()
   for watch, value in bracket.after.values {
-    direction = @event_of(watch, value) else continue
-    margin = @stances[watch].margin()
+    direction = @tracks[watch].event(value) else continue
+    margin = @tracks[watch].stance.margin()
     level = if direction is :rising { margin } else { -margin }
     earlier = bracket.before.values[watch]
     first = first.min_ignoring_nan((level - earlier) / (value - earlier))
@@ -231,16 +248,16 @@ fn Lookout.first_event_fraction(self, bracket: Bracket) -> F64 {
 // Gives a margin to each watch that has just crossed, unless it leapt clear.
 fn Lookout.settle(edit self) {
   for crossing in @crossings {
-    if crossing.is_leap() { continue }
+    if crossing.is_leap(@tracks[crossing.watch].range) { continue }
     margin = @latest.values[crossing.watch].abs() + margin_factor * crossing.jump
-    @stances[crossing.watch] = :passing(crossing.direction, margin)
+    @tracks[crossing.watch].stance = :passing(crossing.direction, margin)
   }
 }
 
 fn Lookout.note_crowding(edit self, step: Step) {
   for crossing in @crossings {
     if crossing.is_event {
-      to = @stances[crossing.watch]
+      to = @tracks[crossing.watch].stance
       @crowding.note(crossing.watch, @latest.time, crossing.from, to, step.length())
     }
   }

@@ -16,6 +16,9 @@ const min_gap_floats = 64.0
 // since a handler that snaps a part to its floor can lift it by that much on each bounce, for ever.
 const rattle_margins = 16.0
 
+// A watch that lay at zero for more than this many steps' length was resting, and not chattering.
+const chatter_steps = 4.0
+
 pub data PileUp {
   watch: Int,
   // The time between its last two events.
@@ -59,7 +62,7 @@ pub fn Crowding.note(edit self, watch: Int, time: F64, from: Stance, to: Stance,
   resolution = min_gap_floats * F64.epsilon() * time.abs()
 
   // A watch that's coarsely rounded, or slow, chatters at gaps that are far above the least one.
-  is_chatter = last.peak <= rattle_margins * last.margin and gap <= step_length
+  is_chatter = last.peak <= rattle_margins * last.margin and gap <= chatter_steps * step_length
   least_gap = @min_event_gap else (default_gap_fraction * (time - @start))
   streak = if is_chatter or gap <= max(least_gap, resolution) { last.streak + 1 } else { 0 }
 

@@ -1,4 +1,5 @@
 import ../motion { Solution, solve }
+import ../solver/problem { Options, Problem }
 import ../solver/watch { Trigger }
 import ./models { carry_on, expect_event_times, free_fall, gravity, grid, standstill, watched }
 
@@ -12,14 +13,17 @@ data Ball {
   height: F64 = 1.0,
   // Whether the handler also puts the ball exactly on the floor.
   snaps: Bool = false,
+  // What the watch multiplies the height by.
+  gain: F64 = 1.0,
+  options: Options = Options {},
 }
 
 fn Ball.drop(self, end: F64) -> Solution {
   solve(
-    watched(end, [@floor + @height, 0.0], [@trigger]),
+    Problem { ..watched(end, [@floor + @height, 0.0], [@trigger]), options: @options },
     grid(end, 100),
     free_fall,
-    (_, state, edit values) => values.fill(state[0] - @floor),
+    (_, state, edit values) => values.fill(@gain * (state[0] - @floor)),
     (event, edit state) => {
       if event.direction is :falling { state[1] *= -@restitution }
       if @snaps { state[0] = @floor }
@@ -52,6 +56,21 @@ test "a ball's bounces pile up when theory says, and it never falls through the 
   expect solution.ending is :piled_up(_) and solution.time.is_near(limit, 1e-4)
   expect solution.values.all(state => state[0] >= ball.floor - 1e-10)
   expect solution.state[0].is_near(ball.floor, 1e-10)
+}
+
+// A loose tolerance makes the first step after a bounce very short, and a far floor makes the
+// height coarse, so that these bounces can hardly be seen at all.
+test "a coarsely measured ball doesn't fall through the floor, or sink for ever" {
+  ball = Ball {
+    restitution: each(0.0, 1e-12, 1e-6, 1e-3, 0.17),
+    trigger: each(Trigger.falling, :either),
+    floor: each(-2361.65, -25968.2),
+    gain: each(1.0, 1e6),
+    options: Options { relative_tolerance: each(3e-5, 9e-4) },
+  }
+
+  solution = ball.drop(10.0)
+  expect solution.ending is :piled_up(_) and solution.state[0].is_near(ball.floor, 1e-8)
 }
 
 test "a ball that starts at rest on the floor piles up at once" {
