@@ -58,6 +58,9 @@ struct Options {
   double relative_tolerance = motion_default_relative_tolerance;
   double absolute_tolerance = motion_default_absolute_tolerance;
   double max_step = std::numeric_limits<double>::infinity();
+  // Events that follow the first by no more than this are tied with it, and all are handled at the
+  // time of the last. It's never taken as less than rounding, or more than a sixteenth of the step.
+  double tie_window = 0;
   // A watch's events are piling up if they keep coming this close together. By default it's a
   // billionth of the time since the start.
   std::optional<double> min_event_gap{};
@@ -133,6 +136,7 @@ class Call {
         .options = {.relative_tolerance = options.relative_tolerance,
                     .absolute_tolerance = options.absolute_tolerance,
                     .max_step = options.max_step,
+                    .tie_window = options.tie_window,
                     .min_event_gap = {options.min_event_gap.has_value(),
                                       options.min_event_gap.value_or(0)}},
     };

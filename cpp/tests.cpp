@@ -109,6 +109,16 @@ void a_handler_can_change_the_state_and_stop() {
   EXPECT(solution.events == handled && solution.skipped == skipped);
 }
 
+void a_tie_window_joins_close_events() {
+  Problem problem = spring();
+  problem.watches = {{Trigger::rising, one_second_timer},
+                     {Trigger::rising, [](double time, State) { return time - 1.000001; }, 1}};
+  EXPECT(motion::solve(problem).events[0].watch == 0);
+
+  problem.options.tie_window = 1e-5;
+  EXPECT(motion::solve(problem).events[0].watch == 1);
+}
+
 void events_are_logged_without_a_handler() {
   const auto solution = motion::solve({
       .end = 2,
@@ -170,6 +180,7 @@ int main() {
   a_forgotten_rate_ends_the_run();
   an_exception_from_the_rates_reaches_the_caller();
   a_handler_can_change_the_state_and_stop();
+  a_tie_window_joins_close_events();
   events_are_logged_without_a_handler();
   exceptions_from_watches_and_handlers_reach_the_caller();
   a_bad_ending_names_its_watch();

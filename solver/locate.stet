@@ -6,6 +6,8 @@ const max_guesses = 30
 // The watches' values at one time.
 pub data Sample { time: F64, values: List<F64> }
 
+pub fn Sample.has_nan(self) -> Bool { @values.any(value => value.is_nan()) }
+
 // Something had happened by one sample, and hadn't by the other.
 pub data Bracket { before: Sample, after: Sample }
 

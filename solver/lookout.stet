@@ -6,7 +6,7 @@ import ./locate { Bracket, Sample, narrow }
 import ./model { Measure, call_measure }
 import ./pile_up { Crowding }
 import ./problem { Problem }
-import ./sampling { quarter_times, rising_offsets }
+import ./sampling { quarter_times, rising_offsets, tie_horizon }
 import ./step { Point, Step }
 import ./watch { Direction, Stance, Watch, direction_of }
 
@@ -53,6 +53,7 @@ pub type Lookout {
   // The run's span. The watches are never asked about a time outside it.
   start: F64,
   end: F64,
+  tie_window: F64,
   // The sample that the tracks have been followed to.
   latest: Sample,
   resumed_at: F64,
@@ -68,6 +69,7 @@ pub fn Lookout.new(problem: Problem) -> Lookout {
     tracks: watches.map(watch => Track { watch }),
     start: problem.start,
     end: problem.end,
+    tie_window: problem.options.tie_window,
     latest: Sample { time: problem.start, values: List.filled(watches.size, 0.0) },
     resumed_at: problem.start,
     crowding: Crowding.new(watches.size, problem.start, problem.options.min_event_gap),
@@ -146,6 +148,7 @@ pub fn Lookout.scan(edit self, step: Step, measure: Measure) -> F64? {
     sample = @sample(time, step.state_at(time), measure)
     if @is_alarming(sample) {
       @cross_before(sample, step, measure)
+      @cross_ties(step, measure)
       @settle()
       @note_crowding(step)
       @paused_length = step.length()
@@ -225,10 +228,25 @@ fn Lookout.cross_before(edit self, alarming: Sample, step: Step, measure: Measur
       jump = (value - before.values[watch]).abs()
       approach = (before.values[watch] - approaching.values[watch]).abs()
       @crossings.push(Crossing { watch, direction, is_event, from, jump, approach })
+
+      // It can't cross again until this moment is settled.
+      @tracks[watch].stance = :passing(direction, F64.infinity())
     }
   }
 
   @move_to(after)
+}
+
+// Moves on over any crossings that are tied with the first. A handler then always finds that its
+// watch has crossed.
+fn Lookout.cross_ties(edit self, step: Step, measure: Measure) {
+  time = min(tie_horizon(@latest.time, step, @tie_window), @end)
+  horizon = @sample(time, step.state_at(time), measure)
+  if horizon.has_nan() { return }
+
+  while @latest.time < horizon.time and not @latest.has_nan() and @is_alarming(horizon) {
+    @cross_before(horizon, step, measure)
+  }
 }
 
 // How far across a bracket its first event would be, if each watch moved in a straight line.
@@ -248,9 +266,13 @@ fn Lookout.first_event_fraction(self, bracket: Bracket) -> F64 {
 // Gives a margin to each watch that has just crossed, unless it leapt clear.
 fn Lookout.settle(edit self) {
   for crossing in @crossings {
-    if crossing.is_leap(@tracks[crossing.watch].range) { continue }
-    margin = @latest.values[crossing.watch].abs() + margin_factor * crossing.jump
-    @tracks[crossing.watch].stance = :passing(crossing.direction, margin)
+    edit track = @tracks[crossing.watch]
+    value = @latest.values[crossing.watch]
+    track.stance = if crossing.is_leap(track.range) {
+      Stance.of(value)
+    } else {
+      :passing(crossing.direction, value.abs() + margin_factor * crossing.jump)
+    }
   }
 }
 

@@ -15,6 +15,9 @@ pub data Options {
   absolute_tolerance: F64 = default_absolute_tolerance,
   // The longest step to take, which may be infinite.
   max_step: F64 = F64.infinity(),
+  // Events that follow the first by no more than this are tied with it, and all are handled at the
+  // time of the last. It's never taken as less than rounding, or more than a sixteenth of the step.
+  tie_window: F64 = 0.0,
   // A watch's events are piling up if they keep coming this close together. By default it's a
   // billionth of the time since the start.
   min_event_gap: F64? = none,
@@ -35,6 +38,7 @@ pub type Refusal =
   | bad_relative_tolerance
   | bad_absolute_tolerance
   | bad_max_step
+  | bad_tie_window
   | bad_min_event_gap
   | bad_output_time(Int)
 
@@ -47,6 +51,7 @@ pub Refusal is Shown {
         "relative_tolerance must be finite, and at least {min_relative_tolerance}"
       :bad_absolute_tolerance => "absolute_tolerance must be finite, and above 0"
       :bad_max_step => "max_step must be above 0"
+      :bad_tie_window => "tie_window must be finite, and at least 0"
       :bad_min_event_gap => "min_event_gap must be finite, and at least 0"
       :bad_output_time(index) =>
         "output_times[{index}] must be between start and end, and can't be before the one before it"
@@ -75,5 +80,6 @@ fn Options.check(self) fails Refusal {
 
   if not (0.0 < @absolute_tolerance < F64.infinity()) { fail :bad_absolute_tolerance }
   if not (@max_step > 0.0) { fail :bad_max_step }
+  if not (0.0 <= @tie_window < F64.infinity()) { fail :bad_tie_window }
   if @min_event_gap is some(gap) and not (0.0 <= gap < F64.infinity()) { fail :bad_min_event_gap }
 }

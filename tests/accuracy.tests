@@ -113,5 +113,6 @@ test "bad options are refused" {
   expect check_options(Options { relative_tolerance: bad }) fails :bad_relative_tolerance
   expect check_options(Options { absolute_tolerance: bad }) fails :bad_absolute_tolerance
   expect check_options(Options { max_step: bad }) fails :bad_max_step
+  expect check_options(Options { tie_window: bad - 1.0 }) fails :bad_tie_window
   expect check_options(Options { min_event_gap: bad - 1.0 }) fails :bad_min_event_gap
 }
