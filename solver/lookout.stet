@@ -6,6 +6,7 @@ import ./locate { Bracket, Sample, narrow }
 import ./model { Measure, call_measure }
 import ./pile_up { Crowding }
 import ./problem { Problem }
+import ./quartic { last_position, turns_near_zero }
 import ./sampling { quarter_times, rising_offsets, tie_horizon }
 import ./step { Point, Step }
 import ./watch { Direction, Stance, Watch, direction_of }
@@ -144,21 +145,35 @@ fn Lookout.headings(self, from: Point, measure: Measure) -> List<Direction?> {
 pub fn Lookout.scan(edit self, step: Step, measure: Measure) -> F64? {
   if @tracks.is_empty() { return none }
 
-  for time in @times_to_sample(step) {
-    sample = @sample(time, step.state_at(time), measure)
-    if @is_alarming(sample) {
-      @cross_before(sample, step, measure)
-      @cross_ties(step, measure)
-      @settle()
-      @note_crowding(step)
-      @paused_length = step.length()
-      return @latest.time
+  quarters = quarter_times(step).map(time => @sample(time, step.state_at(time), measure))
+  extra_times = @extra_times(step, quarters)
+  for quarter in quarters {
+    for time in extra_times {
+      if not (@latest.time < time < quarter.time) { continue }
+
+      sample = @sample(time, step.state_at(time), measure)
+      if @pauses_before(sample, step, measure) { return @latest.time }
     }
 
-    @move_to(sample)
+    if @pauses_before(quarter, step, measure) { return @latest.time }
   }
 
   none
+}
+
+// Moves on to a sample, or else to the first events before it, and then returns true.
+fn Lookout.pauses_before(edit self, sample: Sample, step: Step, measure: Measure) -> Bool {
+  if not @is_alarming(sample) {
+    @move_to(sample)
+    return false
+  }
+
+  @cross_before(sample, step, measure)
+  @cross_ties(step, measure)
+  @settle()
+  @note_crowding(step)
+  @paused_length = step.length()
+  true
 }
 
 // The events at the time that `scan` returned.
@@ -171,16 +186,29 @@ pub fn Lookout.events(self) -> List<Event> {
   })
 }
 
-// A watch that resumes at zero may leave and come back in a tiny part of the step, so then there
-// are samples at every scale.
-fn Lookout.times_to_sample(self, step: Step) -> List<F64> {
+// The times, in order, at which a watch might be across zero though the quarters don't show it.
+fn Lookout.extra_times(self, step: Step, quarters: [Sample]) -> List<F64> {
   var times = List<F64>()
+
+  // A watch that resumes at zero may leave and come back in a tiny part of the step.
   if step.start == @resumed_at and not @tracks.all(track => track.stance.is_clear()) {
     times = rising_offsets(step.start, step.length() / 8.0).map(offset => step.start + offset)
   }
 
-  times.extend(quarter_times(step))
-  times
+  for watch in 0..@tracks.size {
+    for position in turns_near_zero(@profile(watch, quarters)) {
+      times.push(step.start + step.length() * (position / last_position))
+    }
+  }
+
+  times.sorted()
+}
+
+// One watch's values at the start of a step and at its quarters.
+fn Lookout.profile(self, watch: Int, quarters: [Sample]) -> [F64; 5] {
+  var values = [@latest.values[watch]; 5]
+  for i, quarter in quarters { values[i + 1] = quarter.values[watch] }
+  values
 }
 
 fn Lookout.sample(self, time: F64, state: [F64], measure: Measure) -> Sample {

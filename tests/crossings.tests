@@ -1,6 +1,8 @@
 import math { pi }
 import ../motion { explain_ending, solve }
-import ./models { carry_on, expect_event_times, position, spring, standstill, watched }
+import ./models {
+  carry_on, expect_event_times, free_fall, gravity, position, spring, standstill, watched,
+}
 
 test "each crossing of a spring is one event, whichever ways are watched" {
   problem = watched(10.0, [1.0, 0.0], [:rising, :falling, :either])
@@ -70,4 +72,18 @@ test "a watch that stops being finite ends the run there" {
   expect solution.ending == :watch_not_finite(1) and solution.time == limit
   expect solution.events.is_empty()
   expect explain_ending(solution.ending, limit) == "Watch 1 stops being finite at t = {limit}."
+}
+
+test "a throw that only just clears a line crosses it twice within one step" {
+  clearance = each(1e-2, 1e-6, 1e-12)
+  problem = watched(3.0, [clearance - gravity / 2.0, gravity], [:either])
+  solution = solve(problem, [], free_fall, position, carry_on)
+
+  half_span = (2.0 * clearance / gravity).sqrt()
+  expect_event_times(solution, [1.0 - half_span, 1.0 + half_span], 1e-8)
+}
+
+test "a throw that only just misses a line has no event" {
+  problem = watched(3.0, [-1e-12 - gravity / 2.0, gravity], [:either])
+  expect solve(problem, [], free_fall, position, carry_on).events.is_empty()
 }
