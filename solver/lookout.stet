@@ -36,8 +36,6 @@ data Crossing {
 // Whether the watch is discontinuous here, as one that's only ever -1 or 1 is.
 fn Crossing.is_leap(self, range: F64) -> Bool { @jump > max(@approach, min_leap * max(range, 1.0)) }
 
-fn Crossing.was_moving(self) -> Bool { @approach > margin_factor * @jump }
-
 // What's known about one watch.
 data Track {
   watch: Watch,
@@ -58,9 +56,11 @@ pub type Lookout {
   // The sample that the tracks have been followed to.
   latest: Sample,
   resumed_at: F64,
-  // The crossings at the latest pause, and the length of the step that they cut short.
+  // The crossings at the latest pause, the watches' headings before its handlers ran, and how far
+  // to look for a heading.
   crossings: List<Crossing> = [],
-  paused_length: F64 = 0.0,
+  arrivals: List<Direction?> = [],
+  reach: F64 = 0.0,
   pub readonly crowding: Crowding,
 }
 
@@ -96,6 +96,11 @@ pub fn Lookout.resume(edit self, from: Point, measure: Measure) {
   @crossings.clear()
 }
 
+// Notes which way the watches are going at a pause, before any handler has run.
+pub fn Lookout.note_arrivals(edit self, at: Point, measure: Measure) {
+  @arrivals = @headings(at, measure)
+}
+
 // Marks each watch that has just crossed as held, if the handlers have turned it back or stopped it
 // dead. Otherwise a bounce that's too low to see would look like passing through the floor.
 fn Lookout.hold_rebounds(edit self, from: Point, measure: Measure) {
@@ -105,9 +110,8 @@ fn Lookout.hold_rebounds(edit self, from: Point, measure: Measure) {
     is_held = if headings[watch] is some(heading) {
       heading != direction
     } else {
-      // It's too slow to tell, so go by what it did before.
-      track.has_rebounded
-        or @crossings.any(crossing => crossing.watch == watch and crossing.was_moving())
+      // It has been stopped dead, or else it's too slow to tell, and we go by what it did before.
+      @arrivals[watch] == direction or track.has_rebounded
     }
 
     if is_held {
@@ -124,7 +128,7 @@ fn Lookout.headings(self, from: Point, measure: Measure) -> List<Direction?> {
   var unknown = List.filled_by(@tracks.size, watch => watch)
   unknown.retain(watch => @tracks[watch].stance is :passing(_, _))
 
-  for offset in rising_offsets(from.time, @paused_length) {
+  for offset in rising_offsets(from.time, @reach) {
     if unknown.is_empty() { break }
 
     ahead = @sample(from.time + offset, from.along_tangent(offset), measure)
@@ -172,7 +176,7 @@ fn Lookout.pauses_before(edit self, sample: Sample, step: Step, measure: Measure
   @cross_ties(step, measure)
   @settle()
   @note_crowding(step)
-  @paused_length = step.length()
+  @reach = @reach_after(step)
   true
 }
 
@@ -302,6 +306,19 @@ fn Lookout.settle(edit self) {
       :passing(crossing.direction, value.abs() + margin_factor * crossing.jump)
     }
   }
+}
+
+// A step's length is far enough to show a heading, unless the watch has hardly moved in the whole
+// run, as when a part starts at rest on its floor.
+fn Lookout.reach_after(self, step: Step) -> F64 {
+  var reach = step.length()
+  for crossing in @crossings {
+    track = @tracks[crossing.watch]
+    time_per_margin = (@latest.time - @resumed_at) * track.stance.margin() / track.range
+    reach = reach.max_ignoring_nan(margin_factor * time_per_margin)
+  }
+
+  reach
 }
 
 fn Lookout.note_crowding(edit self, step: Step) {

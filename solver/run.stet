@@ -55,6 +55,9 @@ fn Run.advance(edit self, rates: Rates, measure: Measure, observe: Observer) {
     @time = pause else step.end.time
     @state = step.state_at(@time)
     observe(step, @time)
-    if pause is not none { return }
+    if pause is not none {
+      @lookout.note_arrivals(Point.new(@time, @state, rates), measure)
+      return
+    }
   }
 }

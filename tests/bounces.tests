@@ -74,7 +74,8 @@ test "a coarsely measured ball doesn't fall through the floor, or sink for ever"
 }
 
 test "a ball that starts at rest on the floor piles up at once" {
-  ball = Ball { restitution: each(0.0, 0.5), floor: each(0.0, 1000.0), height: 0.0 }
+  options = Options { relative_tolerance: each(1e-8, 1e-3) }
+  ball = Ball { restitution: each(0.0, 0.5), floor: each(0.0, 1000.0), height: 0.0, options }
   solution = ball.drop(1.0)
   expect solution.ending is :piled_up(_) and solution.time < 1e-4
 }
