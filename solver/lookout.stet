@@ -7,7 +7,7 @@ import ./model { Measure, call_measure }
 import ./pile_up { Crowding }
 import ./problem { Problem }
 import ./quartic { last_position, turns_near_zero }
-import ./sampling { quarter_times, rising_offsets, tie_horizon }
+import ./sampling { growth_for, quarter_times, rising_offsets, tie_horizon }
 import ./step { Point, Step }
 import ./watch { Direction, Stance, Watch, direction_of }
 
@@ -20,6 +20,14 @@ const approach_fraction = 1.0 / 64.0
 // A jump is put down to rounding if it's less than this, or than this fraction of the watch's
 // range.
 const min_leap = 1e-8
+
+// Nothing is known of the watches at first, so the first step is this fraction of what the state
+// allows.
+const first_step_fraction = 1e-3
+
+// A watch that's only noise looks rough at every scale. So that it can't stall the run, no watch
+// may cut a step below this fraction of the time since the last event.
+const min_step_fraction = 1e-4
 
 // A watch that has crossed zero at the moment that's being handled.
 data Crossing {
@@ -56,6 +64,7 @@ pub type Lookout {
   // The sample that the tracks have been followed to.
   latest: Sample,
   resumed_at: F64,
+  longest_step: F64? = none,
   // The crossings at the latest pause, the watches' headings before its handlers ran, and how far
   // to look for a heading.
   crossings: List<Crossing> = [],
@@ -144,12 +153,19 @@ fn Lookout.headings(self, from: Point, measure: Measure) -> List<Direction?> {
   headings
 }
 
+// Shortens a proposed step to one that the watches can be followed through.
+pub fn Lookout.limit_step(self, length: F64) -> F64 {
+  if @tracks.is_empty() { return length }
+  min(length, @longest_step else (first_step_fraction * min(length, @end - @start)))
+}
+
 // Follows the watches to the end of a step, or else returns the time at which the run has to pause.
 // That's when one has an event, or stops being finite.
 pub fn Lookout.scan(edit self, step: Step, measure: Measure) -> F64? {
   if @tracks.is_empty() { return none }
 
   quarters = quarter_times(step).map(time => @sample(time, step.state_at(time), measure))
+  @longest_step = @longest_step_after(step, quarters)
   extra_times = @extra_times(step, quarters)
   for quarter in quarters {
     for time in extra_times {
@@ -206,6 +222,17 @@ fn Lookout.extra_times(self, step: Step, quarters: [Sample]) -> List<F64> {
   }
 
   times.sorted()
+}
+
+fn Lookout.longest_step_after(self, step: Step, quarters: [Sample]) -> F64 {
+  // Roughness can be low by chance, so it's never trusted for more than a doubling.
+  var longest = 2.0 * (@longest_step else step.length())
+  for watch, track in @tracks {
+    growth = growth_for(@profile(watch, quarters), track.range)
+    longest = longest.min_ignoring_nan(growth * step.length())
+  }
+
+  max(longest, min_step_fraction * (step.end.time - @resumed_at))
 }
 
 // One watch's values at the start of a step and at its quarters.

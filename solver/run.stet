@@ -49,7 +49,7 @@ fn Run.advance(edit self, rates: Rates, measure: Measure, observe: Observer) {
   @lookout.resume(from, measure)
 
   while @time < @problem.end {
-    step = stepper.next(rates)
+    step = stepper.next(@lookout.limit_step(stepper.length), rates)
     pause = @lookout.scan(step, measure)
     @step_count += 1
     @time = pause else step.end.time

@@ -1,10 +1,26 @@
 // Chooses the times at which to look at the watches.
 
+import ./quartic { fourth_difference }
 import ./step { Step }
+
+// The fourth difference to aim for, as a fraction of a watch's size. It gives a sine about sixteen
+// samples in each cycle.
+const target_roughness = 0.02
+
+// A watch that's this much nearer to zero than it has been is mostly rounding.
+const noise_fraction = 1e-6
 
 pub fn quarter_times(step: Step) -> [F64; 4] {
   quarter = step.length() / 4.0
   [step.start + quarter, step.start + 2.0 * quarter, step.start + 3.0 * quarter, step.end.time]
+}
+
+// How many times as long as this step the next may be, for its samples to keep up with a watch.
+// The error estimate can't say, since a watch may swing quickly while the state stands still.
+pub fn growth_for(profile: [F64; 5], range: F64) -> F64 {
+  var size = noise_fraction * range
+  for value in profile { size = max(size, value.abs()) }
+  (target_roughness * size / fourth_difference(profile).abs()).sqrt().sqrt()
 }
 
 // The latest time at which an event is tied with one at `first`. It may be a little past the step's

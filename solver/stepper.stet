@@ -13,8 +13,8 @@ const max_shrink = 0.2
 pub type Stepper {
   options: Options,
   end: F64,
-  // Where the next step starts, and the length to try first.
-  pub readonly from: Point,
+  // Where the next step starts, and the length that the error suggests for it.
+  from: Point,
   pub readonly length: F64,
 }
 
@@ -25,12 +25,12 @@ pub fn Stepper.new(take from: Point, end: F64, options: Options, rates: Rates) -
   Stepper { options, end, from, length }
 }
 
-// Takes the next step, trying shorter ones until one is accurate enough.
-pub fn Stepper.next(edit self, rates: Rates) -> Step {
+// Takes the next step, trying `proposed` and then shorter lengths until one is accurate enough.
+pub fn Stepper.next(edit self, proposed: F64, rates: Rates) -> Step {
   shortest = shortest_step(@from.time)
   if @options.max_step < shortest { fail Ending.step_too_small }
 
-  var length = @length.clamp(shortest, @options.max_step), growth_limit = max_growth
+  var length = proposed.clamp(shortest, @options.max_step), growth_limit = max_growth
   loop {
     until = min(@from.time + length, @end)
     attempt = Step.attempt(@from, until, rates)

@@ -87,3 +87,34 @@ test "a throw that only just misses a line has no event" {
   problem = watched(3.0, [-1e-12 - gravity / 2.0, gravity], [:either])
   expect solve(problem, [], free_fall, position, carry_on).events.is_empty()
 }
+
+test "a watch that swings quickly is followed, though the state would allow long steps" {
+  speed = each(1.0, 1e3, 1e6)
+  problem = watched(100.0 / speed, [1.0], [:either])
+  solution = solve(
+    problem,
+    [],
+    (_, _, edit rates) => rates.fill(1e-3),
+    (time, _, edit values) => values.fill((speed * time).cos()),
+    carry_on,
+  )
+
+  expect_event_times(solution, List.filled_by(32, i => (F64(i) + 0.5) * pi / speed), 1e-13 / speed)
+}
+
+test "a watch that swings ever faster, and only just crosses, is still followed" {
+  solution = solve(watched(20.0, [], [:rising]), [], standstill, (time, _, edit values) => {
+    values.fill((time * time).sin() - 0.999)
+  }, carry_on)
+
+  times = List.filled_by(64, i => (F64(0.999).asin() + 2.0 * pi * F64(i)).sqrt())
+  expect_event_times(solution, times, 1e-12)
+}
+
+test "a watch that's only noise can't stall the run" {
+  solution = solve(watched(0.01, [], [:either]), [], standstill, (time, _, edit values) => {
+    values.fill(0.1 + F64(time.bits() % 1009))
+  }, carry_on)
+
+  expect solution.ending == :finished and solution.events.is_empty()
+}
