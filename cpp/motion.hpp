@@ -29,7 +29,8 @@ enum class Trigger {
   falling = motion_Trigger_falling,
   // Every change of side, including the one when a handler turns the watch straight back.
   either = motion_Trigger_either,
-  // Arriving at zero from either side. Rebounding from it isn't another event.
+  // Arriving at zero from either side. Rebounding from it isn't another event. A watch that starts
+  // at zero is taken to be above it.
   impact = motion_Trigger_impact,
 };
 

@@ -17,9 +17,10 @@ const margin_factor = 16.0
 // How a watch approached zero is judged over this fraction of the step.
 const approach_fraction = 1.0 / 64.0
 
-// A jump is put down to rounding if it's less than this, or than this fraction of the watch's
+// A jump is put down to rounding unless it's more than this, and this fraction of the watch's
 // range.
-const min_leap = 1e-8
+const min_leap = 1e-4
+const min_leap_fraction = 1e-8
 
 // Nothing is known of the watches at first, so the first step is this fraction of what the state
 // allows.
@@ -42,7 +43,9 @@ data Crossing {
 }
 
 // Whether the watch is discontinuous here, as one that's only ever -1 or 1 is.
-fn Crossing.is_leap(self, range: F64) -> Bool { @jump > max(@approach, min_leap * max(range, 1.0)) }
+fn Crossing.is_leap(self, range: F64) -> Bool {
+  @jump > max(@approach, max(min_leap, min_leap_fraction * range))
+}
 
 // What's known about one watch.
 data Track {

@@ -8,7 +8,8 @@ pub type Trigger =
   | falling
   // Every change of side, including the one when a handler turns the watch straight back.
   | either
-  // Arriving at zero from either side. Rebounding from it isn't another event.
+  // Arriving at zero from either side. Rebounding from it isn't another event. A watch that starts
+  // at zero is taken to be above it.
   | impact
 
 pub data Watch {
@@ -69,7 +70,12 @@ pub fn Trigger.event(self, stance: Stance, value: F64) -> Direction? {
     :rising => direction == :rising
     :falling => direction == :falling
     :either => true
-    :impact => stance.is_clear() or (stance is :held(last, _) and last == direction)
+    :impact => match stance {
+      :above | :below => true
+      :on_zero => direction == :falling
+      :passing(_, _) => false
+      :held(last, _) => last == direction
+    }
   }
 
   if is_wanted { direction } else { none }

@@ -17,10 +17,11 @@ test events_along {
   :falling, :above, [0.0]                  => [:falling]
 }
 
-test "leaving zero is an event, but not an impact" {
+test "leaving zero is an event, but lifting off isn't an impact" {
   expect events_along(:rising, :on_zero, [0.0, 1.0]) == [:rising]
   expect events_along(:falling, :on_zero, [0.0, 1.0]).is_empty()
   expect events_along(:impact, :on_zero, [0.0, 1.0]).is_empty()
+  expect events_along(:impact, :on_zero, [0.0, -1.0]) == [:falling]
 }
 
 test "noise around a crossing doesn't repeat it" {

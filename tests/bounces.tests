@@ -74,8 +74,15 @@ test "a coarsely measured ball doesn't fall through the floor, or sink for ever"
 }
 
 test "a ball that starts at rest on the floor piles up at once" {
-  options = Options { relative_tolerance: each(1e-8, 1e-3) }
-  ball = Ball { restitution: each(0.0, 0.5), floor: each(0.0, 1000.0), height: 0.0, options }
+  ball = Ball {
+    restitution: each(0.0, 0.5),
+    trigger: each(Trigger.falling, :impact),
+    floor: each(0.0, 1000.0, -4864.56),
+    height: 0.0,
+    gain: each(1.0, 1e6),
+    options: Options { relative_tolerance: each(1e-8, 1e-3) },
+  }
+
   solution = ball.drop(1.0)
   expect solution.ending is :piled_up(_) and solution.time < 1e-4
 }
