@@ -1,0 +1,136 @@
+// Locates the crossings of one moment, and sets their watches up for what follows.
+
+part of lookout
+
+// A watch's margin is this many times its change across the narrowest bracket of its crossing.
+const margin_factor = 16.0
+
+// How a watch approached zero is judged over this fraction of the step.
+const approach_fraction = 1.0 / 64.0
+
+// A jump is put down to rounding unless it's more than this, and this fraction of the watch's
+// range.
+const min_leap = 1e-4
+const min_leap_fraction = 1e-8
+
+// A watch that has crossed zero at the moment that's being handled.
+data Crossing {
+  watch: Int,
+  direction: Direction,
+  is_event: Bool,
+  // Its stance beforehand.
+  from: Stance,
+  // How much its value changed across the narrowest bracket, and on its approach to that.
+  jump: F64,
+  approach: F64,
+}
+
+// Whether the watch is discontinuous here, as one that's only ever -1 or 1 is.
+fn Crossing.is_leap(self, range: F64) -> Bool {
+  @jump > max(@approach, max(min_leap, min_leap_fraction * range))
+}
+
+// Moves on to a sample, or else to the first events before it, and then returns true.
+fn Lookout.pauses_before(edit self, sample: Sample, step: Step, measure: Measure) -> Bool {
+  if not @is_alarming(sample) {
+    @move_to(sample)
+    return false
+  }
+
+  @cross_before(sample, step, measure)
+  @cross_ties(step, measure)
+  @settle()
+  @note_crowding(step)
+  @reach = @reach_after(step)
+  true
+}
+
+// Moves to the first alarming time before this sample, and notes the watches that cross there.
+fn Lookout.cross_before(edit self, alarming: Sample, step: Step, measure: Measure) {
+  Bracket { before, after } = narrow(
+    Bracket { before: @latest, after: alarming },
+    time => @sample(time, step.state_at(time), measure),
+    sample => @is_alarming(sample),
+    bracket => @first_event_fraction(bracket),
+  )
+
+  approach_time = before.time - approach_fraction * step.length()
+  approaching = @sample(approach_time, step.state_at(approach_time), measure)
+
+  @move_to(before)
+  for watch, value in after.values {
+    from = @tracks[watch].stance
+    direction = from.departure(value) else continue
+    is_event = @tracks[watch].event(value) is not none
+
+    // A crossing that isn't an event needs a margin too, or noise could make one by undoing it.
+    if is_event or from.is_clear() {
+      jump = (value - before.values[watch]).abs()
+      approach = (before.values[watch] - approaching.values[watch]).abs()
+      @crossings.push(Crossing { watch, direction, is_event, from, jump, approach })
+
+      // It can't cross again until this moment is settled.
+      @tracks[watch].stance = :passing(direction, F64.infinity())
+    }
+  }
+
+  @move_to(after)
+}
+
+// How far across a bracket its first event would be, if each watch moved in a straight line.
+fn Lookout.first_event_fraction(self, bracket: Bracket) -> F64 {
+  var first = F64.nan()
+  for watch, value in bracket.after.values {
+    direction = @tracks[watch].event(value) else continue
+    margin = @tracks[watch].stance.margin()
+    level = if direction is :rising { margin } else { -margin }
+    earlier = bracket.before.values[watch]
+    first = first.min_ignoring_nan((level - earlier) / (value - earlier))
+  }
+
+  first
+}
+
+// Moves on over any crossings that are tied with the first. A handler then always finds that its
+// watch has crossed.
+fn Lookout.cross_ties(edit self, step: Step, measure: Measure) {
+  time = min(tie_horizon(@latest.time, step, @tie_window), @end)
+  horizon = @sample(time, step.state_at(time), measure)
+  if horizon.has_nan() { return }
+
+  while @latest.time < horizon.time and not @latest.has_nan() and @is_alarming(horizon) {
+    @cross_before(horizon, step, measure)
+  }
+}
+
+// Gives a margin to each watch that has just crossed, unless it leapt clear.
+fn Lookout.settle(edit self) {
+  for crossing in @crossings {
+    edit track = @tracks[crossing.watch]
+    value = @latest.values[crossing.watch]
+    track.stance = if crossing.is_leap(track.range) {
+      Stance.of(value)
+    } else {
+      :passing(crossing.direction, value.abs() + margin_factor * crossing.jump)
+    }
+  }
+}
+
+fn Lookout.note_crowding(edit self, step: Step) {
+  for crossing in @crossings {
+    if crossing.is_event {
+      to = @tracks[crossing.watch].stance
+      @crowding.note(crossing.watch, @latest.time, crossing.from, to, step.length())
+    }
+  }
+}
+
+// The events at the time that `scan` returned.
+pub fn Lookout.events(self) -> List<Event> {
+  @crossings.filter(crossing => crossing.is_event).map(crossing => Event {
+    time: @latest.time,
+    watch: crossing.watch,
+    priority: @tracks[crossing.watch].watch.priority,
+    direction: crossing.direction,
+  })
+}
