@@ -1,7 +1,7 @@
 // Solves differential equations with adaptive steps, and handles the events on the way.
 
 import ./solver/ending { Ending }
-import ./solver/events { Event, Handler }
+import ./solver/events { Event, Handler, is_in_order }
 import ./solver/model { Canceled, Measure, Rates }
 import ./solver/outputs { Outputs }
 import ./solver/problem { Problem, Refusal }
@@ -29,6 +29,14 @@ export fn solve(
   measure: Measure,
   handler: Handler,
 ) -> Solution fails Refusal | Canceled {
+  claim if succeeds { is_in_order(result.events) }
+
+  // No output time that the run reached is left without a value.
+  claim if succeeds {
+    result.values.size <= output_times.size
+      and every time in output_times[result.values.size..] { not (time <= result.time) }
+  }
+
   problem.check()
   problem.check_output_times(output_times)
 

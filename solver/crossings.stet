@@ -15,7 +15,6 @@ const min_leap_fraction = 1e-8
 
 // A watch that has crossed zero at the moment that's being handled.
 data Crossing {
-  watch: Int,
   direction: Direction,
   is_event: Bool,
   // Its stance beforehand.
@@ -32,6 +31,9 @@ fn Crossing.is_leap(self, range: F64) -> Bool {
 
 // Moves on to a sample, or else to the first events before it, and then returns true.
 fn Lookout.pauses_before(edit self, sample: Sample, step: Step, measure: Measure) -> Bool {
+  proved require @latest.time < sample.time
+  claim if succeeds { @latest.time > old @latest.time }
+
   if not @is_alarming(sample) {
     @move_to(sample)
     return false
@@ -47,9 +49,12 @@ fn Lookout.pauses_before(edit self, sample: Sample, step: Step, measure: Measure
 
 // Moves to the first alarming time before this sample, and notes the watches that cross there.
 fn Lookout.cross_before(edit self, alarming: Sample, step: Step, measure: Measure) {
+  proved require @latest.time < alarming.time
+  claim if succeeds { @latest.time > old @latest.time }
+
   Bracket { before, after } = narrow(
     Bracket { before: @latest, after: alarming },
-    time => @sample(time, step.state_at(time), measure),
+    time => @sample(time, step.state_at(time), measure).values,
     sample => @is_alarming(sample),
     bracket => @first_event_fraction(bracket),
   )
@@ -67,7 +72,7 @@ fn Lookout.cross_before(edit self, alarming: Sample, step: Step, measure: Measur
     if is_event or from.is_clear() {
       jump = (value - before.values[watch]).abs()
       approach = (before.values[watch] - approaching.values[watch]).abs()
-      @crossings.push(Crossing { watch, direction, is_event, from, jump, approach })
+      @tracks[watch].crossing = Crossing { direction, is_event, from, jump, approach }
 
       // It can't cross again until this moment is settled.
       @tracks[watch].stance = :passing(direction, F64.infinity())
@@ -94,20 +99,25 @@ fn Lookout.first_event_fraction(self, bracket: Bracket) -> F64 {
 // Moves on over any crossings that are tied with the first. A handler then always finds that its
 // watch has crossed.
 fn Lookout.cross_ties(edit self, step: Step, measure: Measure) {
+  proved require not @latest.time.is_nan()
+  claim if succeeds { @latest.time >= old @latest.time }
+
   time = min(tie_horizon(@latest.time, step, @tie_window), @end)
   horizon = @sample(time, step.state_at(time), measure)
   if horizon.has_nan() { return }
 
   while @latest.time < horizon.time and not @latest.has_nan() and @is_alarming(horizon) {
+    invariant @latest.time >= old @latest.time
+
     @cross_before(horizon, step, measure)
   }
 }
 
 // Gives a margin to each watch that has just crossed, unless it leapt clear.
 fn Lookout.settle(edit self) {
-  for crossing in @crossings {
-    edit track = @tracks[crossing.watch]
-    value = @latest.values[crossing.watch]
+  for watch, edit track in @tracks {
+    crossing = track.crossing else continue
+    value = @latest.values[watch]
     track.stance = if crossing.is_leap(track.range) {
       Stance.of(value)
     } else {
@@ -117,20 +127,27 @@ fn Lookout.settle(edit self) {
 }
 
 fn Lookout.note_crowding(edit self, step: Step) {
-  for crossing in @crossings {
-    if crossing.is_event {
-      to = @tracks[crossing.watch].stance
-      @crowding.note(crossing.watch, @latest.time, crossing.from, to, step.length())
+  for watch, track in @tracks {
+    if track.crossing is some(crossing) and crossing.is_event {
+      @crowding.note(watch, @latest.time, crossing.from, track.stance, step.length())
     }
   }
 }
 
 // The events at the time that `scan` returned.
 pub fn Lookout.events(self) -> List<Event> {
-  @crossings.filter(crossing => crossing.is_event).map(crossing => Event {
-    time: @latest.time,
-    watch: crossing.watch,
-    priority: @tracks[crossing.watch].watch.priority,
-    direction: crossing.direction,
-  })
+  claim if not @latest.time.is_nan() { is_moment(result, @latest.time) }
+
+  var events = List<Event>()
+  for watch, track in @tracks {
+    invariant every event in events { event.watch < watch }
+    invariant if not @latest.time.is_nan() { is_moment(events, @latest.time) }
+
+    if track.crossing is some(crossing) and crossing.is_event {
+      priority = track.watch.priority
+      events.push(Event { time: @latest.time, watch, priority, direction: crossing.direction })
+    }
+  }
+
+  events
 }

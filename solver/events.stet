@@ -23,23 +23,67 @@ pub spec fn precedes(a: Event, b: Event) -> Bool {
       and (a.priority > b.priority or (a.priority == b.priority and a.watch < b.watch)))
 }
 
+pub spec fn is_in_order(events: [Event]) -> Bool {
+  every i in 1..events.size { precedes(events[i - 1], events[i]) }
+}
+
+// Events at one time, each from a different watch.
+pub spec fn is_moment(events: [Event], time: F64) -> Bool {
+  (every event in events { event.time == time }) and every i in 0..events.size {
+    every j in 0..i { events[i].watch != events[j].watch }
+  }
+}
+
 pub type EventLog {
   pub readonly handled: List<Event> = [],
   // Events that were still waiting their turn when a handler stopped the run.
   pub readonly skipped: List<Event> = [],
 }
+  claim is_in_order(@handled)
 
 pub fn EventLog.new() -> EventLog { EventLog {} }
 
 // Handles the events of one moment. Each handler sees the state that the one before it left.
-pub fn EventLog.handle(edit self, events: [Event], edit state: [F64], handler: Handler) -> Reply {
+pub fn EventLog.handle(
+  edit self,
+  time: F64,
+  events: [Event],
+  edit state: [F64],
+  handler: Handler,
+) -> Reply {
+  proved require is_moment(events, time)
+  proved require every event in @handled { event.time < time }
+
+  spec first = (old @handled).size
+
+  // The handler is only called for these events, in strict order, so never twice for one.
+  claim before call_handler(event, _, _) {
+    events.has(event) and every call_handler(earlier, _, _) returned reply {
+      precedes(earlier, event) and reply is :proceed
+    }
+  }
+
+  // Each event is handled and logged, unless a stop comes before its turn.
+  claim if succeeds { call_handler.calls.size == @handled.size - first }
+  claim if succeeds { identical(@handled[..first], old @handled) }
+  claim if succeeds and result is :proceed { is_permutation(@handled[first..], events) }
+  claim if succeeds and result is :stop { is_permutation(@handled[first..] + @skipped, events) }
+  claim if succeeds { (result is :stop) == (call_handler returned :stop) }
+  claim every event in @handled { event.time <= time }
+
   var queue = copy events
   queue.sort_with(
     (a, b) => a.priority > b.priority or (a.priority == b.priority and a.watch < b.watch)
   )
 
   for turn, event in queue {
-    reply = handler(event, edit state)
+    invariant identical(@handled, old @handled + queue[..turn])
+    invariant call_handler.calls.size == turn
+    invariant every call_handler(earlier, _, _) returned reply {
+      queue[..turn].has(earlier) and reply is :proceed
+    }
+
+    reply = call_handler(event, edit state, handler)
     @handled.push(event)
     if reply is :stop {
       @skipped = queue[turn + 1..]
@@ -48,4 +92,9 @@ pub fn EventLog.handle(edit self, events: [Event], edit state: [F64], handler: H
   }
 
   :proceed
+}
+
+// A claim can't name a closure's calls, so they all go through here.
+fn call_handler(event: Event, edit state: [F64], handler: Handler) -> Reply {
+  handler(event, edit state)
 }

@@ -7,7 +7,7 @@ fn tied(priorities: [Int]) -> List<Event> {
 test "ties go by priority and then by watch, and each handler sees the last one's change" {
   var log = EventLog.new(), state: List<F64> = [9.0]
   events = tied([0, Int.max_value(), Int.min_value(), 0]).reversed()
-  reply = log.handle(events, edit state, (event, edit digits) => {
+  reply = log.handle(1.0, events, edit state, (event, edit digits) => {
     digits[0] = 10.0 * digits[0] + F64(event.watch)
     :proceed
   })
@@ -18,7 +18,7 @@ test "ties go by priority and then by watch, and each handler sees the last one'
 
 test "a stop skips the events that come after it" {
   var log = EventLog.new(), calls: List<F64> = [0.0]
-  reply = log.handle(tied([1, 2, 3]), edit calls, (event, edit count) => {
+  reply = log.handle(1.0, tied([1, 2, 3]), edit calls, (event, edit count) => {
     count[0] += 1.0
     if event.watch == 1 { :stop } else { :proceed }
   })

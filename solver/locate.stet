@@ -18,10 +18,14 @@ pub data Bracket { before: Sample, after: Sample }
 // bracket to look, and a poor estimate only costs more samples.
 pub fn narrow<E>(
   take wide: Bracket,
-  sample_at: fn(F64) -> Sample fails E,
+  values_at: fn(F64) -> List<F64> fails E,
   has_happened: fn(Sample) -> Bool,
   estimate: fn(Bracket) -> F64,
 ) -> Bracket fails E {
+  proved require wide.before.time < wide.after.time
+  spec earliest = (old wide).before.time
+  claim if succeeds { earliest <= result.before.time < result.after.time }
+
   var bracket = wide
   min_width = (bracket.after.time - bracket.before.time) * F64.epsilon() * F64.epsilon()
 
@@ -34,6 +38,8 @@ pub fn narrow<E>(
   var bias = 1.0, did_after_move: Bool? = none, guesses = 0
 
   loop {
+    invariant earliest <= bracket.before.time < bracket.after.time
+
     low = bracket.before.time
     high = bracket.after.time
     width = high - low
@@ -51,7 +57,7 @@ pub fn narrow<E>(
       if low < cleared < high { time = cleared }
     }
 
-    sample = sample_at(time)
+    sample = Sample { time, values: values_at(time) }
     is_after = has_happened(sample)
     if is_after { bracket.after = sample } else { bracket.before = sample }
 

@@ -11,7 +11,7 @@ fn find_rise(f: fn(F64) -> F64) -> (Bracket, Int) {
     wide,
     time => {
       count += 1
-      Sample { time, values: [f(time)] }
+      [f(time)]
     },
     sample => sample.values[0] >= 0.0,
     ends => ends.before.values[0] / (ends.before.values[0] - ends.after.values[0]),

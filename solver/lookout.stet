@@ -3,7 +3,7 @@
 part crossings, pacing, rebounds
 
 import ./ending { Ending }
-import ./events { Event }
+import ./events { Event, is_moment }
 import ./locate { Bracket, Sample, narrow }
 import ./model { Measure, call_measure }
 import ./pile_up { Crowding }
@@ -20,6 +20,8 @@ data Track {
   // The furthest that it has been from zero, and whether it has ever been held.
   range: F64 = 0.0,
   has_rebounded: Bool = false,
+  // Its crossing at the latest pause, if it had one.
+  crossing: Crossing? = none,
 }
 
 fn Track.event(self, value: F64) -> Direction? { @watch.trigger.event(@stance, value) }
@@ -31,12 +33,10 @@ pub type Lookout {
   end: F64,
   tie_window: F64,
   // The sample that the tracks have been followed to.
-  latest: Sample,
+  pub readonly latest: Sample,
   resumed_at: F64,
   longest_step: F64? = none,
-  // The crossings at the latest pause, the watches' headings before its handlers ran, and how far
-  // to look for a heading.
-  crossings: List<Crossing> = [],
+  // The watches' headings at the latest pause before its handlers ran, and how far to look for one.
   arrivals: List<Direction?> = [],
   reach: F64 = 0.0,
   pub readonly crowding: Crowding,
@@ -58,6 +58,8 @@ pub fn Lookout.new(problem: Problem) -> Lookout {
 // Takes up the watches at the start of the run, or after handlers have had their turn. A watch that
 // they've moved takes its new stance, and has no event for the jump.
 pub fn Lookout.resume(edit self, from: Point, measure: Measure) {
+  claim if succeeds { identical(@latest.time, from.time) }
+
   @resumed_at = from.time
   @latest = @sample(from.time, from.state, measure)
   for watch, value in @latest.values {
@@ -71,26 +73,38 @@ pub fn Lookout.resume(edit self, from: Point, measure: Measure) {
 
   @crowding.see(@latest.values)
   @hold_rebounds(from, measure)
-  @crossings.clear()
+  for edit track in @tracks { track.crossing = none }
 }
 
 // Follows the watches to the end of a step, or else returns the time at which the run has to pause.
 // That's when one has an event, or stops being finite.
 pub fn Lookout.scan(edit self, step: Step, measure: Measure) -> F64? {
+  proved require not @latest.time.is_nan()
+  claim if succeeds { @latest.time >= old @latest.time }
+  claim if succeeds and result is some(time) {
+    identical(time, @latest.time) and time > old @latest.time
+  }
+
   if @tracks.is_empty() { return none }
 
   quarters = quarter_times(step).map(time => @sample(time, step.state_at(time), measure))
   @longest_step = @longest_step_after(step, quarters)
   extra_times = @extra_times(step, quarters)
   for quarter in quarters {
+    invariant @latest.time >= old @latest.time
+
     for time in extra_times {
+      invariant @latest.time >= old @latest.time
+
       if not (@latest.time < time < quarter.time) { continue }
 
       sample = @sample(time, step.state_at(time), measure)
       if @pauses_before(sample, step, measure) { return @latest.time }
     }
 
-    if @pauses_before(quarter, step, measure) { return @latest.time }
+    if @latest.time < quarter.time and @pauses_before(quarter, step, measure) {
+      return @latest.time
+    }
   }
 
   none

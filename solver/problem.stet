@@ -67,6 +67,12 @@ pub fn Problem.check(self) fails Refusal {
 }
 
 pub fn Problem.check_output_times(self, times: [F64]) fails Refusal {
+  claim if succeeds {
+    every i in 0..times.size {
+      every j in 0..=i { times[j] <= times[i] }
+    }
+  }
+
   for index, time in times {
     earliest = if index == 0 { @start } else { times[index - 1] }
     if not (earliest <= time <= @end) { fail :bad_output_time(index) }

@@ -54,8 +54,8 @@ fn Lookout.headings(self, from: Point, measure: Measure) -> List<Direction?> {
 // run, as when a part starts at rest on its floor.
 fn Lookout.reach_after(self, step: Step) -> F64 {
   var reach = step.length()
-  for crossing in @crossings {
-    track = @tracks[crossing.watch]
+  for track in @tracks {
+    if track.crossing is none { continue }
     time_per_margin = (@latest.time - @resumed_at) * track.stance.margin() / track.range
     reach = reach.max_ignoring_nan(margin_factor * time_per_margin)
   }

@@ -2,7 +2,7 @@
 // which is why they can't change the steps.
 
 import ./ending { Ending }
-import ./events { EventLog, Handler }
+import ./events { Event, EventLog, Handler, is_moment }
 import ./lookout { Lookout }
 import ./model { Measure, Rates }
 import ./problem { Problem }
@@ -34,21 +34,30 @@ pub fn Run.new(problem: Problem) -> Run {
 
 // Runs to the end, or else fails with the Ending that came first.
 pub fn Run.finish(edit self, rates: Rates, measure: Measure, handler: Handler, observe: Observer) {
+  proved require @log.handled.is_empty()
+
   while @time < @problem.end {
-    @advance(rates, measure, observe)
-    if @log.handle(@lookout.events(), edit @state, handler) is :stop { fail Ending.stopped }
+    invariant every event in @log.handled { event.time <= @time }
+
+    events = @advance(rates, measure, observe) else return
+    if @log.handle(@time, events, edit @state, handler) is :stop { fail Ending.stopped }
     if @lookout.crowding.pile_up is some(pile_up) { fail Ending.piled_up(pile_up) }
   }
 }
 
-// Takes steps until the next events, or the end. It starts afresh, since a handler may have changed
-// the simulator's physics even if it left the state alone.
-fn Run.advance(edit self, rates: Rates, measure: Measure, observe: Observer) {
+// Takes steps until the next events and returns them, or until the end. It starts afresh, since a
+// handler may have changed the simulator's physics even if it left the state alone.
+fn Run.advance(edit self, rates: Rates, measure: Measure, observe: Observer) -> List<Event>? {
+  proved require @time < @problem.end
+  claim if succeeds and result is some(events) { @time > old @time and is_moment(events, @time) }
+
   from = Point.new(@time, @state, rates)
   var stepper = Stepper.new(from, @problem.end, @problem.options, rates)
   @lookout.resume(from, measure)
 
   while @time < @problem.end {
+    invariant @lookout.latest.time >= old @time
+
     step = stepper.next(@lookout.limit_step(stepper.length), rates)
     pause = @lookout.scan(step, measure)
     @step_count += 1
@@ -57,7 +66,9 @@ fn Run.advance(edit self, rates: Rates, measure: Measure, observe: Observer) {
     observe(step, @time)
     if pause is not none {
       @lookout.note_arrivals(Point.new(@time, @state, rates), measure)
-      return
+      return @lookout.events()
     }
   }
+
+  none
 }
