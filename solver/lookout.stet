@@ -36,8 +36,8 @@ pub type Lookout {
   pub readonly latest: Sample,
   resumed_at: F64,
   longest_step: F64? = none,
-  // The watches' headings at the latest pause before its handlers ran, and how far to look for one.
-  arrivals: List<Direction?> = [],
+  arrival: Arrival? = none,
+  // How far to look for a watch's heading.
   reach: F64 = 0.0,
   pub readonly crowding: Crowding,
 }

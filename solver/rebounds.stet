@@ -2,29 +2,45 @@
 
 part of lookout
 
-// Notes which way the watches are going at a pause, before any handler has run.
-pub fn Lookout.note_arrivals(edit self, at: Point, measure: Measure) {
-  @arrivals = @headings(at, measure)
+// The state and the watches' headings at the latest pause, before any handler had run.
+data Arrival { point: Point, headings: List<Direction?> }
+
+pub fn Lookout.note_arrival(edit self, point: Point, measure: Measure) {
+  @arrival = Arrival { point, headings: @headings(point, measure) }
 }
 
 // Marks each watch that has just crossed as held, if the handlers have turned it back or stopped it
 // dead. Otherwise a bounce that's too low to see would look like passing through the floor.
 fn Lookout.hold_rebounds(edit self, from: Point, measure: Measure) {
+  arrival = @arrival.take() else return
+  replayed = @headings(with_modes_of(arrival.point, from.state), measure)
   headings = @headings(from, measure)
   for watch, edit track in @tracks {
-    :passing(direction, margin) = track.stance else continue
+    :passing(crossed, margin) = track.stance else continue
+    was_moving = arrival.headings[watch] == crossed
+
+    // A change of mode may have mirrored the watch, as in `if is_on { high - t } else { t - low }`.
+    // Then the same arrival now reads the other way.
+    direction = if was_moving { replayed[watch] else crossed } else { crossed }
+
+    // With no heading, it was either stopped dead, or is too slow to tell and may be bouncing
+    // again.
     is_held = if headings[watch] is some(heading) {
       heading != direction
     } else {
-      // It has been stopped dead, or else it's too slow to tell, and we go by what it did before.
-      @arrivals[watch] == direction or track.has_rebounded
+      was_moving or track.has_rebounded
     }
 
-    if is_held {
-      track.stance = :held(direction, margin)
-      track.has_rebounded = true
-    }
+    track.stance = if is_held { :held(direction, margin) } else { :passing(direction, margin) }
+    if is_held { track.has_rebounded = true }
   }
+}
+
+// A point, but with the parts that had no rate of change taken from another state.
+fn with_modes_of(point: Point, state: [F64]) -> Point {
+  mixed =
+    List.filled_by(state.size, i => if point.rates[i] == 0.0 { state[i] } else { point.state[i] })
+  Point { ..point, state: mixed }
 }
 
 // Which way each passing watch is going, if that shows. This looks along the state's tangent, where

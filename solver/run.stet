@@ -65,7 +65,7 @@ fn Run.advance(edit self, rates: Rates, measure: Measure, observe: Observer) -> 
     @state = step.state_at(@time)
     observe(step, @time)
     if pause is not none {
-      @lookout.note_arrivals(Point.new(@time, @state, rates), measure)
+      @lookout.note_arrival(Point.new(@time, @state, rates), measure)
       return @lookout.events()
     }
   }

@@ -79,3 +79,23 @@ test "a thermostat with one set point chatters, however its watches are set up" 
 
   expect solution.ending is :piled_up(_) and solution.time.is_near(lead, 1e-3)
 }
+
+test "a thermostat whose one watch depends on its mode chatters only without a dead band" {
+  band = each(0.0, 1.0)
+  solution = solve(
+    watched(2.0, [19.0, 1.0], [each(Trigger.falling, :either)]),
+    [],
+    (_, state, edit rates) => rates.copy_from([20.0 + 10.0 * state[1] - state[0], 0.0]),
+    (_, state, edit values) => values.fill(band + state[1] * (20.0 - state[0])),
+    (_, edit state) => {
+      state[1] = -state[1]
+      :proceed
+    },
+  )
+
+  if band == 0.0 {
+    expect solution.ending is :piled_up(_) and solution.time.is_near(F64(1.1).ln(), 1e-7)
+  } else {
+    expect solution.ending == :finished and solution.events.size == 9
+  }
+}
