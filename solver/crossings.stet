@@ -134,13 +134,22 @@ fn Lookout.note_crowding(edit self, step: Step) {
   }
 }
 
+spec fn Track.has_event(self) -> Bool { @crossing is some(crossing) and crossing.is_event }
+
 // The events at the time that `scan` returned.
 pub fn Lookout.events(self) -> List<Event> {
   claim if not @latest.time.is_nan() { is_moment(result, @latest.time) }
+  claim every watch in 0..@tracks.size {
+    @tracks[watch].has_event() == result.any(event => event.watch == watch)
+  }
 
   var events = List<Event>()
   for watch, track in @tracks {
     invariant every event in events { event.watch < watch }
+    invariant every earlier in 0..watch {
+      @tracks[earlier].has_event() == events.any(event => event.watch == earlier)
+    }
+
     invariant if not @latest.time.is_nan() { is_moment(events, @latest.time) }
 
     if track.crossing is some(crossing) and crossing.is_event {
