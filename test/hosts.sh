@@ -1,6 +1,6 @@
 #!/bin/sh
 set -eu
-# Builds the library, and runs its C++ tests. It runs in the package's folder.
+# Builds the library, and runs its C++ tests and demo. It runs in the package's folder.
 
 stet build --lib c motion.stet -o dist/c
 for part in motion_rt motion_try; do
@@ -14,3 +14,10 @@ compile() {
 
 compile cpp/tests.cpp -o dist/tests
 dist/tests
+
+compile examples/demo.cpp -o dist/demo
+dist/demo > dist/demo.txt
+grep -q '29 impacts, the last at 4.0567 s. Reached the end' dist/demo.txt
+grep -q 'Events pile up at t = 4.06371' dist/demo.txt
+grep -q '0.5108 h: heater off' dist/demo.txt
+grep -q 'A handler stopped the run at t = 1\.$' dist/demo.txt

@@ -1,0 +1,80 @@
+// A small simulator: a bouncing ball, and a room with a thermostat.
+#include <cstdio>
+
+#include "motion.hpp"
+
+using motion::Event;
+using motion::Reply;
+using motion::State;
+using motion::Trigger;
+using motion::Values;
+
+// Drops a ball from 1 m. It comes to rest when it lands slower than rest_speed.
+static void drop_ball(double rest_speed) {
+  enum { height, velocity };
+  bool is_resting = false;
+
+  const auto solution = motion::solve({
+      .end = 5,
+      .state = {1, 0},
+      .rates =
+          [&](double, State y, Values rates) {
+            rates[height] = y[velocity];
+            rates[velocity] = is_resting ? 0 : -9.81;
+          },
+      .watches = {{Trigger::falling, [](double, State y) { return y[height]; }}},
+      .handler =
+          [&](const Event&, Values y) {
+            is_resting = -y[velocity] < rest_speed;
+            y[velocity] = is_resting ? 0 : -0.8 * y[velocity];
+            y[height] = 0;
+            return Reply::proceed;
+          },
+  });
+
+  std::printf("  %zu impacts, the last at %.4f s. %s\n", solution.events.size(),
+              solution.events.back().time, solution.explanation.c_str());
+}
+
+// Heats a room to between 19 and 21 °C, until a timer ends the run. Times are in hours.
+static void heat_room() {
+  enum { too_warm, too_cold, timer };
+  const char* const labels[] = {"heater off", "heater on", "time's up"};
+  bool is_heating = true;
+
+  const std::vector<double> times{0, 0.25, 0.5, 0.75, 1};
+  const auto solution = motion::solve({
+      .end = 24,
+      .state = {15},
+      .rates = [&](double, State y, Values rates) { rates[0] = (is_heating ? 30 : 10) - y[0]; },
+      .watches = {{Trigger::rising, [](double, State y) { return y[0] - 21; }},
+                  {Trigger::falling, [](double, State y) { return y[0] - 19; }},
+                  {.trigger = Trigger::rising,
+                   .value = [](double time, State) { return time - 1; },
+                   .priority = 1}},
+      .handler =
+          [&](const Event& event, Values) {
+            if (event.watch == timer) return Reply::stop;
+            is_heating = event.watch == too_cold;
+            return Reply::proceed;
+          },
+      .output_times = times,
+  });
+
+  for (std::size_t i = 0; i < solution.values.size(); i++) {
+    std::printf("  %.2f h: %.3f °C\n", times[i], solution.values[i][0]);
+  }
+  for (const Event& event : solution.events) {
+    std::printf("  %.4f h: %s\n", event.time, labels[event.watch]);
+  }
+  std::printf("  %s\n", solution.explanation.c_str());
+}
+
+int main() {
+  std::puts("A ball that comes to rest:");
+  drop_ball(0.01);
+  std::puts("A ball that never does:");
+  drop_ball(0);
+  std::puts("A thermostat:");
+  heat_room();
+}
