@@ -102,7 +102,7 @@ fn Lookout.cross_ties(edit self, step: Step, measure: Measure) {
   proved require not @latest.time.is_nan()
   claim if succeeds { @latest.time >= old @latest.time }
 
-  time = min(tie_horizon(@latest.time, step, @tie_window), @end)
+  time = min(tie_horizon(@latest.time, step, @options.tie_window), @end)
   horizon = @sample(time, step.state_at(time), measure)
   if horizon.has_nan() { return }
 
@@ -118,10 +118,11 @@ fn Lookout.settle(edit self) {
   for watch, edit track in @tracks {
     crossing = track.crossing else continue
     value = @latest.values[watch]
-    track.stance = if crossing.is_leap(track.range) {
-      Stance.of(value)
+    if crossing.is_leap(track.range) {
+      track.stance = Stance.of(value)
     } else {
-      :passing(crossing.direction, value.abs() + margin_factor * crossing.jump)
+      track.noise = margin_factor * crossing.jump
+      track.stance = :passing(crossing.direction, value.abs() + track.noise)
     }
   }
 }

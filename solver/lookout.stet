@@ -7,7 +7,7 @@ import ./events { Event, is_moment }
 import ./locate { Bracket, Sample, narrow }
 import ./model { Measure, call_measure }
 import ./pile_up { Crowding }
-import ./problem { Problem }
+import ./problem { Options, Problem }
 import ./quartic { last_position, turns_near_zero }
 import ./sampling { growth_for, quarter_times, rising_offsets, tie_horizon }
 import ./step { Point, Step }
@@ -20,6 +20,8 @@ data Track {
   // The furthest that it has been from zero, and whether it has ever been held.
   range: F64 = 0.0,
   has_rebounded: Bool = false,
+  // How much of its value near zero may be rounding, when that was last measured.
+  noise: F64 = 0.0,
   // Its crossing at the latest pause, if it had one.
   crossing: Crossing? = none,
 }
@@ -31,7 +33,7 @@ pub type Lookout {
   // The run's span. The watches are never asked about a time outside it.
   start: F64,
   end: F64,
-  tie_window: F64,
+  options: Options,
   // The sample that the tracks have been followed to.
   pub readonly latest: Sample,
   resumed_at: F64,
@@ -48,7 +50,7 @@ pub fn Lookout.new(problem: Problem) -> Lookout {
     tracks: watches.map(watch => Track { watch }),
     start: problem.start,
     end: problem.end,
-    tie_window: problem.options.tie_window,
+    options: problem.options,
     latest: Sample { time: problem.start, values: List.filled(watches.size, 0.0) },
     resumed_at: problem.start,
     crowding: Crowding.new(watches.size, problem.start, problem.options.min_event_gap),
@@ -71,6 +73,7 @@ pub fn Lookout.resume(edit self, from: Point, measure: Measure) {
     }
   }
 
+  @hold_at_zero(from, measure)
   @crowding.see(@latest.values)
   @hold_rebounds(from, measure)
   for edit track in @tracks { track.crossing = none }

@@ -20,7 +20,7 @@ fn Lookout.longest_step_after(self, step: Step, quarters: [Sample]) -> F64 {
   // Roughness can be low by chance, so it's never trusted for more than a doubling.
   var longest = 2.0 * (@longest_step else step.length())
   for watch, track in @tracks {
-    growth = growth_for(@profile(watch, quarters), track.range)
+    growth = growth_for(@profile(watch, quarters), track.range, track.noise)
     longest = longest.min_ignoring_nan(growth * step.length())
   }
 

@@ -2,6 +2,44 @@
 
 part of lookout
 
+// A part of the state that's near 0 is taken to be uncertain by this fraction of the absolute
+// tolerance.
+const jitter_fraction = 1e-6
+
+const golden_ratio = 1.618033988749895
+
+// Holds each watch that starts the run within rounding of zero, or that a handler has put there, as
+// if it had just landed. Otherwise noise could trip it before it had begun to move, and its real
+// departure would then pass for the same crossing.
+fn Lookout.hold_at_zero(edit self, from: Point, measure: Measure) {
+  is_start = from.time == @start
+  if not (is_start or @tracks.any(track => track.stance is :on_zero)) { return }
+
+  jittered = @sample(from.time, jitter(from, @options.absolute_tolerance), measure)
+  for watch, edit track in @tracks {
+    value = @latest.values[watch]
+    jump = (jittered.values[watch] - value).abs()
+    noise = margin_factor * jump
+    if jump <= min_leap and (track.stance is :on_zero or (is_start and value.abs() <= noise)) {
+      track.noise = noise
+      track.stance = :held(:falling, noise)
+    }
+  }
+}
+
+// Moves each part of a state by a few times its rounding. They move by different amounts, so that
+// the changes don't cancel in a watch that subtracts one from another. A whole number with no rate
+// of change is left alone, since it may be a mode.
+fn jitter(point: Point, absolute_tolerance: F64) -> List<F64> {
+  List.filled_by(point.state.size, i => {
+    part = point.state[i]
+    if point.rates[i] == 0.0 and part == part.round() { return part }
+
+    rounding = F64.epsilon() * part.abs() + jitter_fraction * absolute_tolerance
+    part + rounding * (1.0 + 8.0 * (F64(i) * golden_ratio).floor_mod(1.0))
+  })
+}
+
 // The state and the watches' headings at the latest pause, before any handler had run.
 data Arrival { point: Point, headings: List<Direction?> }
 

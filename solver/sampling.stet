@@ -17,8 +17,8 @@ pub fn quarter_times(step: Step) -> [F64; 4] {
 
 // How many times as long as this step the next may be, for its samples to keep up with a watch.
 // The error estimate can't say, since a watch may swing quickly while the state stands still.
-pub fn growth_for(profile: [F64; 5], range: F64) -> F64 {
-  var size = noise_fraction * range
+pub fn growth_for(profile: [F64; 5], range: F64, noise: F64) -> F64 {
+  var size = max(noise_fraction * range, noise / target_roughness)
   for value in profile { size = max(size, value.abs()) }
   (target_roughness * size / fourth_difference(profile).abs()).sqrt().sqrt()
 }

@@ -32,6 +32,7 @@ test "noise around a crossing doesn't repeat it" {
 test "turning back is an event for a switch, but not for an impact" {
   expect events_along(:either, :held(:falling, 1e-9), [1.0]) == [:rising]
   expect events_along(:impact, :held(:falling, 1e-9), [1.0]).is_empty()
+  expect events_along(:impact, :passing(:falling, 1e-9), [1.0]).is_empty()
 }
 
 test "a rebound that's too small to see still ends in an event" {

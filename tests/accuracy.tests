@@ -67,9 +67,9 @@ test "a max_step that can't advance the time ends the run" {
 }
 
 test "rates that turn to NaN end the run at the last good state" {
-  limit = each(0.0, 2.0)
+  limit = each(0.0, 1e-300, 2.0)
   solution = solve_smooth(released, (time, state, edit rates) => {
-    if time <= limit { spring(time, state, edit rates) }
+    if time < limit { spring(time, state, edit rates) }
   })
 
   expect solution.ending == :rates_not_finite and solution.time.is_near(limit, 1e-12)

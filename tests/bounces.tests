@@ -146,3 +146,23 @@ test "a watch that's only ever one of two values has each of its events" {
 
   expect_event_times(solution, [0.001, 1.0, 3.0], 0.0)
 }
+
+test "a ball that starts on a moving floor, or a rounding below it, doesn't fall through" {
+  (floor, height) = each((0.0, 0.0), (-25967.7, -25967.7), (0.1 + 0.2, 0.3))
+  lift = each(0.0, -0.956865, 0.377654)
+  restitution = each(1e-12, 0.95)
+  snaps = each(true, false)
+  solution = solve(
+    watched(1.0, [height, lift, floor], [:falling]),
+    [],
+    (_, state, edit rates) => rates.copy_from([state[1], -gravity, lift]),
+    (_, state, edit values) => values.fill(state[0] - state[2]),
+    (_, edit state) => {
+      state[1] = lift - restitution * (state[1] - lift)
+      if snaps { state[0] = state[2] }
+      :proceed
+    },
+  )
+
+  expect solution.ending is :piled_up(_) and solution.time < 1e-3
+}

@@ -118,3 +118,21 @@ test "a watch that's only noise can't stall the run" {
 
   expect solution.ending == :finished and solution.events.is_empty()
 }
+
+test "the watches are only asked about times in the run, and modes that a handler set" {
+  solution = solve(
+    watched(1.0, [0.0, 1.0], [:either]),
+    [],
+    (_, state, edit rates) => rates.copy_from([state[1], 0.0]),
+    (time, state, edit values) => {
+      expect 0.0 <= time <= 1.0 and (state[1] == 1.0 or state[1] == 2.0)
+      values.fill(state[0])
+    },
+    (_, edit state) => {
+      state[1] = 2.0
+      :proceed
+    },
+  )
+
+  expect_event_times(solution, [0.0], 1e-12)
+}
