@@ -71,10 +71,12 @@ struct Problem {
   double start = 0;
   double end = 0;
   std::vector<double> state{};  // at the start
-  // Has to write the rate of change of every part of the state.
+  // Has to write the rate of change of every part of the state. Like a watch, it's also called at
+  // times and states that the run only tries.
   std::function<void(double time, State state, Values rates)> rates{};
   std::vector<Watch> watches{};
-  // May change the state, and whatever the rates and watches read. Without it, events are only logged.
+  // May change the state, and whatever the rates and watches read. If it's left out, events are
+  // only logged.
   std::function<Reply(const Event& event, Values state)> handler{};
   std::vector<double> output_times{};  // in order, from start to end
   Options options{};
@@ -144,7 +146,8 @@ class Call {
     const motion_F64Slice times{problem_.output_times.data(), problem_.output_times.size()};
 
     motion_SolutionOrCanceledOrRefusal result;
-    check(motion_try_solve(&heap_, &problem, times, rates, this, measure, this, handle, this, &result));
+    check(motion_try_solve(&heap_, &problem, times, rates, this, measure, this, handle, this,
+                           &result));
     if (result.kind == motion_SolutionOrCanceledOrRefusal_ok) return convert(result.ok);
     if (result.failed.kind == motion_CanceledOrRefusal_Canceled) std::rethrow_exception(thrown_);
 
@@ -210,7 +213,8 @@ class Call {
   }
 
   static Event convert(const motion_Event& event) {
-    return {event.time, static_cast<std::size_t>(event.watch), static_cast<Direction>(event.direction)};
+    return {event.time, static_cast<std::size_t>(event.watch),
+            static_cast<Direction>(event.direction)};
   }
 
   static std::vector<Event> convert(const motion_EventList& list) {
@@ -262,7 +266,9 @@ class Call {
 // Solves a problem. A run that ends early still returns all that it found, so check its `ending`.
 // Throws std::invalid_argument for a bad problem, and passes on whatever your functions throw.
 // Calls share nothing, so they may be nested, or run on several threads.
-[[nodiscard]] inline Solution solve(const Problem& problem) { return detail::Call(problem).solve(); }
+[[nodiscard]] inline Solution solve(const Problem& problem) {
+  return detail::Call(problem).solve();
+}
 
 }  // namespace motion
 

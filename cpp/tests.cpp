@@ -1,12 +1,9 @@
 // Tests the built library through its C++ interface.
 #include <cmath>
-#include <cstdio>
-#include <cstdlib>
 #include <thread>
 
+#include "expect.hpp"
 #include "motion.hpp"
-
-#define EXPECT(condition) expect(condition, #condition, __LINE__)
 
 namespace {
 
@@ -18,14 +15,6 @@ using motion::Reply;
 using motion::State;
 using motion::Trigger;
 using motion::Values;
-
-void expect(bool holds, const char* condition, int line) {
-  if (holds) return;
-  std::fprintf(stderr, "cpp/tests.cpp:%d: failed: %s\n", line, condition);
-  std::exit(1);
-}
-
-bool is_near(double a, double b, double tolerance) { return std::abs(a - b) <= tolerance; }
 
 // Returns the message of the exception that solving a problem throws.
 template <typename Exception>

@@ -15,6 +15,9 @@ compile() {
 compile cpp/tests.cpp -o dist/tests
 dist/tests
 
+compile cpp/load.cpp -o dist/load
+dist/load
+
 compile examples/demo.cpp -o dist/demo
 dist/demo > dist/demo.txt
 grep -q '29 impacts, the last at 4.0567 s. Reached the end' dist/demo.txt
