@@ -3,11 +3,27 @@
 ## Open questions
 - **Does a stop cancel the other events of the same moment?** Here it does, so that a trip with a high priority can keep the rest from acting. They're returned as `skipped`, so none is lost in silence.
 - **Is it an event when a handler makes a watch jump across zero?** Here it isn't. A watch that depends on a mode jumps whenever the mode changes, and would otherwise undo its own event.
+- **What if a handler stops a part dead, and the rates still push it onward?** Here it trips its watch again, and so piles up, since that's a bounce with no restitution and the other choice is to fall through the floor in silence. To let a part sink, the handler has to switch its watch off.
+- **Should a run go backward in time?** Here an end before the start is refused.
 
 ## Rules that must always hold
-1. Each event that's detected is handled once: never twice, and never dropped.
+1. Each event that's detected is handled once: never twice, and never dropped in silence.
 2. Events are handled in time order, and those at the same moment in order of priority.
 3. Asking for more output times never changes the steps, the events or the other values.
 4. Events that pile up end the run with an explanation. The run doesn't hang, and a bouncing part doesn't fall through its floor.
 5. Each requested time that the run reaches gets one value, from steps that met my tolerance.
 6. A run that can't go on says why and when. Bad input and NaNs never crash my simulator or pass for an answer.
+
+## Other rules that a user would notice
+- An event's time is the first at which its watch has reached zero, so a handler may find the state a rounding past it.
+- An event exactly at the end is handled. An output at an event's time is the state that its handlers left.
+- Output times have to be in order and within the run, and may repeat.
+- A watch that starts at zero, or within rounding of it, has an event when it moves off in a direction that its trigger wants. So a thermostat that starts on its set point still trips.
+- Every event of a moment is handled, even if an earlier handler has moved its watch away from zero.
+- It's a pile-up when ten of one watch's events in a row are crowded. One is crowded if it's within `min_event_gap` of the last, or if the watch has hardly left zero since the last, within a few steps. Gaps that shrink so fast that the next would be lost in rounding are a pile-up at once.
+- The event that completes a pile-up is still handled, and its handler may stop the run first.
+- A watch may be discontinuous, such as -1 or 1, if it jumps by more than 0.0001. A smaller jump is taken for rounding.
+- A watch that's infinite or NaN ends the run. Rates that are only end it if no shorter step avoids them. A rate that isn't written counts as NaN.
+- A quickly swinging watch can't cut a step below a ten-thousandth of the time since the last event. So one that swings for more than about 2,000 cycles without any event needs `max_step`.
+- There's no limit on steps or events. To abandon a long run, throw from any of its functions.
+- The relative tolerance can't be under 1e-14, where rounding would swamp it.
