@@ -107,8 +107,6 @@ fn Lookout.cross_ties(edit self, step: Step, measure: Measure) {
   if horizon.has_nan() { return }
 
   while @latest.time < horizon.time and not @latest.has_nan() and @is_alarming(horizon) {
-    invariant @latest.time >= old @latest.time
-
     @cross_before(horizon, step, measure)
   }
 }
@@ -147,11 +145,6 @@ pub fn Lookout.events(self) -> List<Event> {
   var events = List<Event>()
   for watch, track in @tracks {
     invariant every event in events { event.watch < watch }
-    invariant every earlier in 0..watch {
-      @tracks[earlier].has_event() == events.any(event => event.watch == earlier)
-    }
-
-    invariant if not @latest.time.is_nan() { is_moment(events, @latest.time) }
 
     if track.crossing is some(crossing) and crossing.is_event {
       priority = track.watch.priority

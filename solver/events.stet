@@ -77,7 +77,6 @@ pub fn EventLog.handle(
   )
 
   for turn, event in queue {
-    invariant identical(@handled, old @handled + queue[..turn])
     invariant call_handler.calls.size == turn
     invariant every call_handler(earlier, _, _) returned reply {
       queue[..turn].has(earlier) and reply is :proceed

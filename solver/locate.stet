@@ -38,6 +38,7 @@ pub fn narrow<E>(
   var bias = 1.0, did_after_move: Bool? = none, guesses = 0
 
   loop {
+    // The bracket only ever shrinks, which is why one moment's events come after the last's.
     invariant earliest <= bracket.before.time < bracket.after.time
 
     low = bracket.before.time

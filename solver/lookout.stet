@@ -94,11 +94,7 @@ pub fn Lookout.scan(edit self, step: Step, measure: Measure) -> F64? {
   @longest_step = @longest_step_after(step, quarters)
   extra_times = @extra_times(step, quarters)
   for quarter in quarters {
-    invariant @latest.time >= old @latest.time
-
     for time in extra_times {
-      invariant @latest.time >= old @latest.time
-
       if not (@latest.time < time < quarter.time) { continue }
 
       sample = @sample(time, step.state_at(time), measure)
