@@ -23,7 +23,7 @@
 - It's a pile-up when ten of one watch's events in a row are crowded. One is crowded if it's within `min_event_gap` of the last, or if the watch has hardly left zero since the last, within a few steps. Gaps that shrink so fast that the next would be lost in rounding are a pile-up at once.
 - The event that completes a pile-up is still handled, and its handler may stop the run first.
 - A watch may be discontinuous, such as -1 or 1, if it jumps by more than 0.0001. A smaller jump is taken for rounding.
-- A watch that's infinite or NaN ends the run. Rates that are only end it if no shorter step avoids them. A rate that isn't written counts as NaN.
+- A watch that's infinite or NaN ends the run. So do such rates, if no shorter step avoids them. A rate that isn't written counts as NaN.
 - A quickly swinging watch can't cut a step below a ten-thousandth of the time since the last event. So one that swings for more than about 2,000 cycles without any event needs `max_step`.
 - There's no limit on steps or events. To abandon a long run, throw from any of its functions.
 - The relative tolerance can't be under 1e-14, where rounding would swamp it.

@@ -65,6 +65,10 @@ pub fn EventLog.handle(
 
   // Each event is handled and logged, unless a stop comes before its turn.
   claim if succeeds { call_handler.calls.size == @handled.size - first }
+  claim if succeeds {
+    every call_handler(event, _, _) returned _ { @handled[first..].has(event) }
+  }
+
   claim if succeeds { identical(@handled[..first], old @handled) }
   claim if succeeds and result is :proceed { is_permutation(@handled[first..], events) }
   claim if succeeds and result is :stop { is_permutation(@handled[first..] + @skipped, events) }
