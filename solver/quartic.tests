@@ -1,5 +1,3 @@
-import arrays
-
 fn sampled(f: fn(F64) -> F64) -> [F64; 5] { [f(0.0), f(1.0), f(2.0), f(3.0), f(4.0)] }
 
 test "three turns are found, even between the same two samples" {
@@ -15,7 +13,9 @@ test "a watch that's straight, flat, far from zero or not finite has no turns" {
 }
 
 test "the samples and the turns show a quartic's dip below zero" (values: [u8; 5]) {
-  samples = arrays.map(values, value => F64(value) + 0.5)
+  var samples = [0.0; 5]
+  for i, value in values { samples[i] = F64(value) + 0.5 }
+
   quartic = fit(samples)
   dips = List.filled_by(400, i => F64(i) / 100.0).any(x => is_negative_at(quartic, x))
   if dips {
