@@ -1,11 +1,5 @@
 # Notes
 
-## Open questions
-- **Does a stop cancel the other events of the same moment?** Here it does, so that a trip with a high priority can keep the rest from acting. They're returned as `skipped`, so none is lost in silence.
-- **Is it an event when a handler makes a watch jump across zero?** Here it isn't. A watch that depends on a mode jumps whenever the mode changes, and would otherwise undo its own event.
-- **What if a handler stops a part dead, and the rates still push it onward?** Here it trips its watch again, and so piles up, since that's a bounce with no restitution and the other choice is to fall through the floor in silence. To let a part sink, the handler has to switch its watch off.
-- **Should a run go backward in time?** Here an end before the start is refused.
-
 ## Rules that must always hold
 1. Each event that's detected is handled once: never twice, and never dropped in silence.
 2. Events are handled in time order, and those at the same moment in order of priority.
@@ -15,6 +9,10 @@
 6. A run that can't go on says why and when. Bad input and NaNs never crash my simulator or pass for an answer.
 
 ## Other rules that a user would notice
+- A stop cancels the remaining events of its moment, so that a trip with a high priority can keep the rest from acting. They're returned as `skipped`.
+- It isn't an event when a handler makes a watch jump across zero. A watch that depends on a mode would otherwise undo its own event.
+- A part that a handler stops dead trips its watch again if the rates still push it onward, and so piles up. To let a part sink, the handler has to switch its watch off.
+- A run can't go backward in time. An end before the start is refused.
 - An event's time is the first at which its watch has reached zero, so a handler may find the state a rounding past it.
 - An event exactly at the end is handled. An output at an event's time is the state that its handlers left.
 - Output times have to be in order and within the run, and may repeat.
