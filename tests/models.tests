@@ -23,6 +23,11 @@ pub fn free_fall(_time: F64, state: [F64], edit rates: [F64]) {
 // Nothing changes, so the steps grow as fast as they can.
 pub fn standstill(_time: F64, _state: [F64], edit rates: [F64]) { rates.fill(0.0) }
 
+// The state is each part's position and then its velocity, which doesn't change.
+pub fn coast(_time: F64, state: [F64], edit rates: [F64]) {
+  for i, edit rate in rates { rate = if i % 2 == 0 { state[i + 1] } else { 0.0 } }
+}
+
 // Every watch is the first part of the state.
 pub fn position(_time: F64, state: [F64], edit values: [F64]) { values.fill(state[0]) }
 
@@ -41,6 +46,11 @@ pub fn watched(end: F64, state: [F64], triggers: [Trigger]) -> Problem {
 pub fn expect_event_times(solution: Solution, times: [F64], tolerance: F64) {
   expect solution.events.size == times.size
   for i, event in solution.events { expect event.time.is_near(times[i], tolerance) }
+}
+
+pub fn expect_state(solution: Solution, state: [F64], tolerance: F64) {
+  expect solution.ending == :finished
+  for i, part in solution.state { expect part.is_near(state[i], tolerance) }
 }
 
 // Evenly spaced times, from 0 to `end`.
