@@ -67,25 +67,41 @@ void a_thousand_balls_each_bounce_on_time() {
   EXPECT(solution.ending == Ending::finished && std::ranges::min(due) > problem.end);
 }
 
+// Draws the parts of a random problem.
+class Dice {
+ public:
+  explicit Dice(unsigned seed) : random_(seed) {}
+
+  double between(double low, double high) { return low + (high - low) * random_() / 0x1p32; }
+  double magnitude(double low, double high) { return std::pow(10, between(low, high)); }
+
+  template <typename T>
+  T one_of(std::initializer_list<T> choices) {
+    return choices.begin()[random_() % choices.size()];
+  }
+
+ private:
+  std::mt19937 random_;
+};
+
+void expect_of_draw(bool holds, const char* kind, unsigned seed, const motion::Solution& solution) {
+  if (holds) return;
+  std::fprintf(stderr, "%s %u went wrong: %s\n", kind, seed, solution.explanation.c_str());
+  std::exit(1);
+}
+
 // Drops a ball on a floor that may be far off and moving, with a random start, drag and tolerance.
 void a_random_drop_piles_up_on_its_floor(unsigned seed) {
-  std::mt19937 random(seed);
-  const auto between = [&](double low, double high) {
-    return low + (high - low) * random() / 0x1p32;
-  };
-  const auto one_of = [&]<typename T>(std::initializer_list<T> choices) {
-    return choices.begin()[random() % choices.size()];
-  };
-  const auto magnitude = [&](double low, double high) { return std::pow(10, between(low, high)); };
-
-  const double restitution = one_of({0.0, 1e-12, 1e-6, 1e-3, between(0, 0.9), 0.95, 0.99});
-  const double floor = one_of({0.0, magnitude(-3, 5), -magnitude(-3, 5)});
-  const double start = one_of({0.0, magnitude(-2, 6), -magnitude(-2, 6)});
-  const double height = one_of({0.0, 1.0, magnitude(-2, 2), magnitude(-2, 2)});
-  const double lift = one_of({0.0, between(-1, 1)});
-  const double drag = one_of({0.0, between(0, 1)});
-  const double gain = one_of({1.0, 1e6});
-  const bool snaps = one_of({false, true});
+  Dice dice(seed);
+  const double restitution =
+      dice.one_of({0.0, 1e-12, 1e-6, 1e-3, dice.between(0, 0.9), 0.95, 0.99});
+  const double floor = dice.one_of({0.0, dice.magnitude(-3, 5), -dice.magnitude(-3, 5)});
+  const double start = dice.one_of({0.0, dice.magnitude(-2, 6), -dice.magnitude(-2, 6)});
+  const double height = dice.one_of({0.0, 1.0, dice.magnitude(-2, 2), dice.magnitude(-2, 2)});
+  const double lift = dice.one_of({0.0, dice.between(-1, 1)});
+  const double drag = dice.one_of({0.0, dice.between(0, 1)});
+  const double gain = dice.one_of({1.0, 1e6});
+  const bool snaps = dice.one_of({false, true});
   int bounces = 0;
 
   const auto solution = motion::solve({
@@ -98,7 +114,7 @@ void a_random_drop_piles_up_on_its_floor(unsigned seed) {
             rates[1] = -gravity - drag * (y[1] - lift) * std::abs(y[1] - lift);
             rates[2] = lift;
           },
-      .watches = {{one_of({Trigger::falling, Trigger::impact, Trigger::either}),
+      .watches = {{dice.one_of({Trigger::falling, Trigger::impact, Trigger::either}),
                    [&](double, State y) { return gain * (y[0] - y[2]); }}},
       .handler =
           [&](const Event& event, Values y) {
@@ -106,13 +122,55 @@ void a_random_drop_piles_up_on_its_floor(unsigned seed) {
             if (snaps) y[0] = y[2];
             return ++bounces < 20'000 ? Reply::proceed : Reply::stop;
           },
-      .options = {.relative_tolerance = magnitude(-12, -3)},
+      .options = {.relative_tolerance = dice.magnitude(-12, -3)},
   });
 
   const bool is_on_floor = is_near(solution.state[0], solution.state[2], 1e-7);
-  if (solution.ending == Ending::piled_up && is_on_floor) return;
-  std::fprintf(stderr, "drop %u went wrong: %s\n", seed, solution.explanation.c_str());
-  std::exit(1);
+  expect_of_draw(solution.ending == Ending::piled_up && is_on_floor, "drop", seed, solution);
+}
+
+// Lines up balls with whole-number places and speeds, so that many of their hits are tied.
+void a_random_row_of_balls_keeps_its_order(unsigned seed) {
+  Dice dice(seed);
+  const std::size_t count = dice.one_of({3, 4, 5, 6, 7});
+  const double width = dice.one_of({1.0, 0.37, 1e-3, 1e3});
+  const double restitution = dice.one_of({1.0, 1.0, 0.9, 0.5, 0.0});
+  const double window = dice.one_of({0.0, 0.0, 1e-9, 1e-6});
+  const auto trigger =
+      dice.one_of({Trigger::falling, Trigger::rising, Trigger::impact, Trigger::either});
+  const auto gap = [=](State y, std::size_t i) { return y[2 * i + 2] - y[2 * i] - width; };
+
+  Problem problem{.end = 5, .options = {.tie_window = window}};
+  double place = dice.one_of({0.0, 0.3, 1000.1});
+  for (std::size_t i = 0; i < count; i++) {
+    place += dice.one_of({1, 2, 3}) + dice.one_of({0.0, dice.between(0, window)});
+    problem.state.push_back(width * place);
+    problem.state.push_back(width * dice.one_of({-2, -1, 0, 1, 2}));
+  }
+  for (std::size_t i = 0; i + 1 < count; i++) {
+    const double sign = trigger == Trigger::rising ? -1 : 1;
+    problem.watches.push_back(
+        {trigger, [=](double, State y) { return sign * gap(y, i); }, dice.one_of({0, 0, 1})});
+  }
+  for (int i = 0; i <= 50; i++) problem.output_times.push_back(i / 10.0);
+  problem.rates = [](double, State y, Values rates) {
+    for (std::size_t i = 0; i < y.size(); i += 2) rates[i] = y[i + 1], rates[i + 1] = 0;
+  };
+  problem.handler = [&](const Event& event, Values y) {
+    const std::size_t left = 2 * event.watch;
+    const double push = (1 + restitution) / 2 * std::max(y[left + 1] - y[left + 3], 0.0);
+    y[left + 1] -= push, y[left + 3] += push;
+    return Reply::proceed;
+  };
+  const auto solution = motion::solve(problem);
+
+  // Balls that lose energy can have endless hits.
+  bool is_right = solution.ending == Ending::finished ||
+                  (solution.ending == Ending::piled_up && restitution < 1);
+  for (const auto& y : solution.values) {
+    for (std::size_t i = 0; i + 1 < count; i++) is_right &= gap(y, i) > -1e-4 * width;
+  }
+  expect_of_draw(is_right, "row", seed, solution);
 }
 
 }  // namespace
@@ -121,4 +179,5 @@ int main() {
   a_thermostat_trips_a_million_times();
   a_thousand_balls_each_bounce_on_time();
   for (unsigned seed = 0; seed < 3000; seed++) a_random_drop_piles_up_on_its_floor(seed);
+  for (unsigned seed = 0; seed < 5000; seed++) a_random_row_of_balls_keeps_its_order(seed);
 }

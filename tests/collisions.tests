@@ -113,3 +113,111 @@ test "a point that's dropped into a groove comes straight back out" {
   expect_event_times(solution, [0.451524, 0.451524, 0.451524], 1e-6)
   expect_state(solution, [0.0, 0.999954, 0.0, 0.029894], 1e-6)
 }
+
+// Small whole numbers make ties common.
+type Space = Int where 0 <= it <= 1
+type Speed = Int where -1 <= it <= 1
+data Ball { space: Space, speed: Speed, is_late: Bool }
+type Balls = List<Ball> where 3 <= it.size <= 6
+type Gap = Int where 0 <= it <= 4
+
+// A late ball has this much more space before it, which only a tie window makes up for.
+const lateness = 3e-9
+
+fn line_up(balls: [Ball]) -> List<F64> {
+  var state = List<F64>(), place = 0.0
+  for ball in balls {
+    place += 1.0 + F64(ball.space) + (if ball.is_late { lateness } else { 0.0 })
+    state.extend([place, F64(ball.speed)])
+  }
+
+  state
+}
+
+// Equal balls that swap speeds go where points would that passed through each other, but keep their
+// order.
+fn Row.expect_exact_places(self) {
+  solution = @run()
+  expect solution.ending == :finished
+
+  for row, time in grid(3.0, 30) {
+    points = List.filled_by(@state.size / 2, i => @state[2 * i] - F64(i) + time * @state[2 * i + 1])
+    for i, point in points.sorted() {
+      expect solution.values[row][2 * i].is_near(point + F64(i), 1e-6)
+    }
+  }
+}
+
+test "elastic balls go just where theory says" (
+  balls: Balls,
+  trigger: Trigger,
+  favorite: Gap?,
+  has_window: Bool,
+) {
+  options = Options { tie_window: if has_window { 1e-8 } else { 0.0 } }
+  Row { state: line_up(balls), trigger, favorite, is_careful: true, options }.expect_exact_places()
+}
+
+table Kick | speed: F64 {
+  onward   | -1.0
+  faster   | -50.0
+  slower   | -1e-4
+  stop     | 0.0
+  creep    | 1e-4
+  back     | 1.0
+}
+
+type Kicks = List<Kick> where 1 <= it.size <= 4
+
+// A part reaches its wall at t = 1, just as some timers are due, and each of that moment's handlers
+// sets its speed.
+test "a part has a second hit just if one handler turns it back and the last sends it on" (
+  kicks: Kicks,
+  turn: u8,
+  is_impact: Bool,
+  has_window: Bool,
+) {
+  wall = Int(turn) % kicks.size
+  window = if has_window { 1e-3 } else { 0.0 }
+  triggers = List<Trigger>.filled(kicks.size, if is_impact { :impact } else { :falling })
+  problem = watched(2.0, [1.0, -1.0, 0.0, 0.0], triggers)
+  solution = solve(
+    Problem { ..problem, options: Options { tie_window: window } },
+    [],
+    coast,
+    (time, state, edit values) => {
+      values.fill(1.0 + window / 16.0 - time)
+      values[wall] = state[0]
+    },
+    (event, edit state) => {
+      // The second part only counts the events.
+      state[1] = if state[2] < F64(kicks.size) { kicks[event.watch].speed } else { 1.0 }
+      state[2] += 1.0
+      :proceed
+    },
+  )
+
+  is_hit_again = kicks.any(kick => kick.speed >= 0.0) and kicks[kicks.size - 1].speed < 0.0
+  first_moment = List.filled_by(kicks.size, watch => watch)
+  expect watches_of(solution) == (if is_hit_again { first_moment + [wall] } else { first_moment })
+  expect solution.ending == :finished
+  expect solution.events.all(event => event.time.is_near(solution.events[0].time, 1e-9))
+}
+
+test "a ball piles up when two walls close on it at once" {
+  solution = solve(
+    watched(1.0, [0.0, 1.0], List.filled(2, each(Trigger.falling, :impact))),
+    [],
+    coast,
+    (time, state, edit values) => {
+      slack = max(0.5 - 2.0 * time, 0.0)
+      values.copy_from([slack - state[0] + 0.25, slack + state[0] - 0.25])
+    },
+    (event, edit state) => {
+      state[1] = if event.watch == 0 { -1.0 } else { 1.0 }
+      :proceed
+    },
+  )
+
+  expect solution.ending is :piled_up(_) and solution.state[0].is_near(0.25, 1e-9)
+}

@@ -25,7 +25,9 @@ pub fn standstill(_time: F64, _state: [F64], edit rates: [F64]) { rates.fill(0.0
 
 // The state is each part's position and then its velocity, which doesn't change.
 pub fn coast(_time: F64, state: [F64], edit rates: [F64]) {
-  for i, edit rate in rates { rate = if i % 2 == 0 { state[i + 1] } else { 0.0 } }
+  for i, edit rate in rates {
+    rate = if i % 2 == 0 { state[i + 1] } else { 0.0 }
+  }
 }
 
 // Every watch is the first part of the state.
