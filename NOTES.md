@@ -1,12 +1,13 @@
 # Notes
 
 ## Rules that must always hold
-1. Each event that's detected is handled once: never twice, and never dropped in silence.
+1. Each event that's detected is handled once: never twice, and never dropped in silence. A crossing that no handler turned back or stopped is one event, whatever is tied with it.
 2. Events are handled in time order, and those at the same moment in order of priority.
 3. Asking for more output times never changes the steps, the events or the other values.
 4. Events that pile up end the run with an explanation. The run doesn't hang, and a bouncing part doesn't fall through its floor.
 5. Each requested time that the run reaches gets one value, from steps that met my tolerance.
 6. A run that can't go on says why and when. Bad input and NaNs never crash my simulator or pass for an answer.
+7. A part whose every hit is turned back by the handler never ends up through its neighbor or a wall while the run carries on, within the limit that README.md gives.
 
 ## Other rules that a user would notice
 - A stop cancels the remaining events of its moment, so that a trip with a high priority can keep the rest from acting. They're returned as `skipped`.
@@ -18,6 +19,8 @@
 - Output times have to be in order and within the run, and may repeat.
 - A watch that starts at zero, or within rounding of it, has an event when it moves off in a direction that its trigger wants. So a thermostat that starts on its set point still trips.
 - Every event of a moment is handled, even if an earlier handler has moved its watch away from zero.
+- If one handler turns a watch back or stops it, and that moment's handlers end by sending it at zero again, that's a new hit with its own event. It comes after all the events of that moment, a rounding later. This goes for `either` watches too.
+- The rates and watches are also called between the handlers of one moment. If the rates aren't finite there, that look is ignored.
 - It's a pile-up when ten of one watch's events in a row are crowded. One is crowded if it's within `min_event_gap` of the last, or if the watch has hardly left zero since the last, within a few steps. Gaps that shrink so fast that the next would be lost in rounding are a pile-up at once.
 - The event that completes a pile-up is still handled, and its handler may stop the run first.
 - A watch may be discontinuous, such as -1 or 1, if it jumps by more than 0.0001. A smaller jump is taken for rounding.

@@ -119,8 +119,11 @@ fn Lookout.settle(edit self) {
     if crossing.is_leap(track.range) {
       track.stance = Stance.of(value)
     } else {
-      track.noise = margin_factor * crossing.jump
-      track.stance = :passing(crossing.direction, value.abs() + track.noise)
+      noise = margin_factor * crossing.jump
+      track.stance = :passing(crossing.direction, value.abs() + noise)
+
+      // One bracket can be narrow by chance, so a watch that hasn't left zero keeps what it knew.
+      track.noise = if crossing.from.is_clear() { noise } else { max(track.noise, noise) }
     }
   }
 }

@@ -24,9 +24,13 @@ data Track {
   noise: F64 = 0.0,
   // Its crossing at the latest pause, if it had one.
   crossing: Crossing? = none,
+  // Whether one of that pause's handlers has turned it back or stopped it, whatever the rest did.
+  was_turned_back: Bool = false,
 }
 
 fn Track.event(self, value: F64) -> Direction? { @watch.trigger.event(@stance, value) }
+
+fn Track.is_passing(self) -> Bool { @stance is :passing(_, _) }
 
 pub type Lookout {
   tracks: List<Track>,
@@ -76,7 +80,7 @@ pub fn Lookout.resume(edit self, from: Point, measure: Measure) {
   @hold_at_zero(from, measure)
   @crowding.see(@latest.values)
   @hold_rebounds(from, measure)
-  for edit track in @tracks { track.crossing = none }
+  for edit track in @tracks { (track.crossing, track.was_turned_back) = (none, false) }
 }
 
 // Follows the watches to the end of a step, or else returns the time at which the run has to pause.

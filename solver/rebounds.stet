@@ -44,27 +44,44 @@ fn jitter(point: Point, absolute_tolerance: F64) -> List<F64> {
 data Arrival { point: Point, headings: List<Direction?> }
 
 pub fn Lookout.note_arrival(edit self, point: Point, measure: Measure) {
-  @arrival = Arrival { point, headings: @headings(point, measure) }
+  @arrival = Arrival { point, headings: @headings(point, measure, Track.is_passing) }
 }
 
-// Marks each watch that has just crossed as held, if the handlers have turned it back or stopped it
+// Looks at the watches between two handlers of one moment. If the second undoes a rebound, nothing
+// afterward would tell that new hit from the first one carrying on.
+pub fn Lookout.note_turns(edit self, point: Point, measure: Measure) {
+  // The state may only make sense once all of the handlers have had their turn.
+  if not point.is_finite() { return }
+
+  arrival = @arrival else return
+  headings = @headings(point, measure, track => track.is_passing() and not track.was_turned_back)
+  for watch, edit track in @tracks {
+    :passing(crossed, _) = track.stance else continue
+    if arrival.headings[watch] == crossed and headings[watch] != crossed {
+      track.was_turned_back = true
+    }
+  }
+}
+
+// Marks each watch that has just crossed as held, if any handler has turned it back or stopped it
 // dead. Otherwise a bounce that's too low to see would look like passing through the floor.
 fn Lookout.hold_rebounds(edit self, from: Point, measure: Measure) {
   arrival = @arrival.take() else return
-  replayed = @headings(with_modes_of(arrival.point, from.state), measure)
-  headings = @headings(from, measure)
+  replayed = @headings(with_modes_of(arrival.point, from.state), measure, Track.is_passing)
+  headings = @headings(from, measure, Track.is_passing)
   for watch, edit track in @tracks {
     :passing(crossed, margin) = track.stance else continue
     was_moving = arrival.headings[watch] == crossed
+    is_hit_again = track.was_turned_back and headings[watch] == crossed
 
     // A change of mode may have mirrored the watch, as in `if is_on { high - t } else { t - low }`.
     // Then the same arrival now reads the other way.
-    direction = if was_moving { replayed[watch] else crossed } else { crossed }
+    direction = if was_moving and not is_hit_again { replayed[watch] else crossed } else { crossed }
 
     // With no heading, it was either stopped dead, or is too slow to tell and may be bouncing
     // again.
     is_held = if headings[watch] is some(heading) {
-      heading != direction
+      heading != direction or is_hit_again
     } else {
       was_moving or track.has_rebounded
     }
@@ -81,12 +98,17 @@ fn with_modes_of(point: Point, state: [F64]) -> Point {
   Point { ..point, state: mixed }
 }
 
-// Which way each passing watch is going, if that shows. This looks along the state's tangent, where
+// Which way each wanted watch is going, if that shows. This looks along the state's tangent, where
 // gravity can't hide a slow rebound, and both ways, so that a curved wall can't either.
-fn Lookout.headings(self, from: Point, measure: Measure) -> List<Direction?> {
+fn Lookout.headings(
+  self,
+  from: Point,
+  measure: Measure,
+  is_wanted: fn(Track) -> Bool,
+) -> List<Direction?> {
   var headings = List<Direction?>.filled(@tracks.size, none)
   var unknown = List.filled_by(@tracks.size, watch => watch)
-  unknown.retain(watch => @tracks[watch].stance is :passing(_, _))
+  unknown.retain(watch => is_wanted(@tracks[watch]))
 
   for offset in rising_offsets(from.time, @reach) {
     if unknown.is_empty() { break }
@@ -94,8 +116,9 @@ fn Lookout.headings(self, from: Point, measure: Measure) -> List<Direction?> {
     ahead = @sample(from.time + offset, from.along_tangent(offset), measure)
     behind = @sample(from.time - offset, from.along_tangent(-offset), measure)
     for watch in unknown {
+      // The margin won't do here, since a tie window widens it until a slow watch seems stopped.
       change = ahead.values[watch] - behind.values[watch]
-      headings[watch] = direction_of(change, @tracks[watch].stance.margin())
+      headings[watch] = direction_of(change, @tracks[watch].noise)
     }
 
     unknown.retain(watch => headings[watch] is none)

@@ -40,7 +40,17 @@ pub fn Run.finish(edit self, rates: Rates, measure: Measure, handler: Handler, o
     invariant every event in @log.handled { event.time <= @time }
 
     events = @advance(rates, measure, observe) else return
-    if @log.handle(@time, events, edit @state, handler) is :stop { fail Ending.stopped }
+    var is_first = true
+    reply = @log.handle(@time, events, edit @state, (event, edit state) => {
+      if not is_first {
+        @lookout.note_turns(Point.new(event.time, state, rates), measure)
+      }
+
+      is_first = false
+      handler(event, edit state)
+    })
+
+    if reply is :stop { fail Ending.stopped }
     if @lookout.crowding.pile_up is some(pile_up) { fail Ending.piled_up(pile_up) }
   }
 }

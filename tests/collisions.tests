@@ -3,7 +3,7 @@
 import ../motion { Solution, solve }
 import ../solver/problem { Options, Problem }
 import ../solver/watch { Trigger, Watch }
-import ./models { coast, expect_event_times, expect_state, gravity, grid, watched }
+import ./models { coast, expect_event_times, expect_state, gravity, grid, position, watched }
 
 // Equal balls of width 1 on a line, with a watch for each gap. They run until t = 3.
 data Row {
@@ -202,6 +202,21 @@ test "a part has a second hit just if one handler turns it back and the last sen
   expect watches_of(solution) == (if is_hit_again { first_moment + [wall] } else { first_moment })
   expect solution.ending == :finished
   expect solution.events.all(event => event.time.is_near(solution.events[0].time, 1e-9))
+}
+
+test "a state that only makes sense after the last handler doesn't repeat a crossing" {
+  solution = solve(
+    watched(2.0, [1.0, -1.0], [:falling, :falling]),
+    [],
+    coast,
+    position,
+    (event, edit state) => {
+      state[1] = if event.watch == 0 { F64.nan() } else { -1.0 }
+      :proceed
+    },
+  )
+
+  expect watches_of(solution) == [0, 1] and solution.ending == :finished
 }
 
 test "a ball piles up when two walls close on it at once" {
