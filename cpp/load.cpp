@@ -2,6 +2,7 @@
 #include <algorithm>
 #include <cmath>
 #include <cstdio>
+#include <optional>
 #include <random>
 
 #include "expect.hpp"
@@ -136,6 +137,10 @@ void a_random_row_of_balls_keeps_its_order(unsigned seed) {
   const double width = dice.one_of({1.0, 0.37, 1e-3, 1e3});
   const double restitution = dice.one_of({1.0, 1.0, 0.9, 0.5, 0.0});
   const double window = dice.one_of({0.0, 0.0, 1e-9, 1e-6});
+  const double drift = width * dice.one_of({0.0, 0.0, 0.7, 30.0});
+  const double pull = width * dice.one_of({0.0, 0.0, -gravity});
+  // The handler may undo the overlap, and this is the left ball's share of that move.
+  const auto snap = dice.one_of<std::optional<double>>({{}, {}, {}, 0.0, 0.5, 1.0});
   const auto trigger =
       dice.one_of({Trigger::falling, Trigger::rising, Trigger::impact, Trigger::either});
   const auto gap = [=](State y, std::size_t i) { return y[2 * i + 2] - y[2 * i] - width; };
@@ -145,7 +150,7 @@ void a_random_row_of_balls_keeps_its_order(unsigned seed) {
   for (std::size_t i = 0; i < count; i++) {
     place += dice.one_of({1, 2, 3}) + dice.one_of({0.0, dice.between(0, window)});
     problem.state.push_back(width * place);
-    problem.state.push_back(width * dice.one_of({-2, -1, 0, 1, 2}));
+    problem.state.push_back(drift + width * dice.one_of({-2, -1, 0, 1, 2}));
   }
   for (std::size_t i = 0; i + 1 < count; i++) {
     const double sign = trigger == Trigger::rising ? -1 : 1;
@@ -153,13 +158,15 @@ void a_random_row_of_balls_keeps_its_order(unsigned seed) {
         {trigger, [=](double, State y) { return sign * gap(y, i); }, dice.one_of({0, 0, 1})});
   }
   for (int i = 0; i <= 50; i++) problem.output_times.push_back(i / 10.0);
-  problem.rates = [](double, State y, Values rates) {
-    for (std::size_t i = 0; i < y.size(); i += 2) rates[i] = y[i + 1], rates[i + 1] = 0;
+  problem.rates = [&](double, State y, Values rates) {
+    for (std::size_t i = 0; i < y.size(); i += 2) rates[i] = y[i + 1], rates[i + 1] = pull;
   };
   problem.handler = [&](const Event& event, Values y) {
     const std::size_t left = 2 * event.watch;
     const double push = (1 + restitution) / 2 * std::max(y[left + 1] - y[left + 3], 0.0);
     y[left + 1] -= push, y[left + 3] += push;
+    const double overlap = -gap(y, event.watch);
+    if (snap) y[left] -= *snap * overlap, y[left + 2] += (1 - *snap) * overlap;
     return Reply::proceed;
   };
   const auto solution = motion::solve(problem);
@@ -173,6 +180,42 @@ void a_random_row_of_balls_keeps_its_order(unsigned seed) {
   expect_of_draw(is_right, "row", seed, solution);
 }
 
+// Drops a point on the bottom of a groove that may be far from the origin, or just beside it.
+void a_random_drop_stays_in_its_groove(unsigned seed) {
+  Dice dice(seed);
+  const double slope = dice.one_of({1.0, std::sqrt(3), 2 + std::sqrt(3), dice.between(0.2, 4)});
+  const double restitution = dice.one_of({1.0, 0.8, 0.3, 0.0});
+  const double x = dice.one_of({0.0, 0.3, 1000.0, 1000.7});
+  const double floor = dice.one_of({0.0, 0.3, -500.7});
+  const double start = dice.one_of({0.0, 100.0});
+  const auto trigger = dice.one_of({Trigger::falling, Trigger::impact});
+  const auto height = [&](State y, double normal) { return y[1] - floor + normal * (y[0] - x); };
+
+  const auto solution = motion::solve({
+      .start = start,
+      .end = start + 2,
+      .state = {x + dice.one_of({0.0, dice.magnitude(-16, -6)}), floor + 1, 0, 0},
+      .rates =
+          [](double, State y, Values rates) {
+            rates[0] = y[2], rates[1] = y[3], rates[2] = 0, rates[3] = -gravity;
+          },
+      .watches = {{trigger, [&](double, State y) { return height(y, -slope); }},
+                  {trigger, [&](double, State y) { return height(y, slope); }}},
+      .handler =
+          [&](const Event& event, Values y) {
+            const double normal = event.watch == 0 ? -slope : slope;
+            const double push = (1 + restitution) * (normal * y[2] + y[3]) / (1 + slope * slope);
+            if (push < 0) y[2] -= push * normal, y[3] -= push;
+            return Reply::proceed;
+          },
+      .options = {.tie_window = dice.one_of({0.0, 0.0, 1e-9, 1e-7})},
+  });
+
+  const double clearance = std::min(height(solution.state, -slope), height(solution.state, slope));
+  const bool has_ended = solution.ending == Ending::finished || solution.ending == Ending::piled_up;
+  expect_of_draw(clearance > -1e-4 && has_ended, "groove", seed, solution);
+}
+
 }  // namespace
 
 int main() {
@@ -180,4 +223,5 @@ int main() {
   a_thousand_balls_each_bounce_on_time();
   for (unsigned seed = 0; seed < 3000; seed++) a_random_drop_piles_up_on_its_floor(seed);
   for (unsigned seed = 0; seed < 5000; seed++) a_random_row_of_balls_keeps_its_order(seed);
+  for (unsigned seed = 0; seed < 2000; seed++) a_random_drop_stays_in_its_groove(seed);
 }

@@ -5,10 +5,11 @@ import ../solver/problem { Options, Problem }
 import ../solver/watch { Trigger, Watch }
 import ./models { coast, expect_event_times, expect_state, gravity, grid, position, watched }
 
-// Equal balls of width 1 on a line, with a watch for each gap. They run until t = 3.
+// Equal balls on a line, with a watch for each gap. They run until t = 3.
 data Row {
   // Each ball's place and then its speed.
   state: List<F64>,
+  width: F64 = 1.0,
   trigger: Trigger = :falling,
   // The gap whose watch has a higher priority than the rest.
   favorite: Int? = none,
@@ -16,10 +17,10 @@ data Row {
   transfer: F64 = 1.0,
   // Whether the handler leaves a gap alone unless it's closing.
   is_careful: Bool = false,
+  // Whether it also sets the right ball exactly against the left one.
+  snaps: Bool = false,
   options: Options = Options {},
 }
-
-fn gap_in(state: [F64], gap: Int) -> F64 { state[2 * gap + 2] - state[2 * gap] - 1.0 }
 
 fn Row.run(self) -> Solution {
   watches = List.filled_by(@state.size / 2 - 1, gap => {
@@ -32,7 +33,9 @@ fn Row.run(self) -> Solution {
     grid(3.0, 30),
     coast,
     (_, state, edit values) => {
-      for gap, edit value in values { value = sign * gap_in(state, gap) }
+      for gap, edit value in values {
+        value = sign * (state[2 * gap + 2] - state[2 * gap] - @width)
+      }
     },
     (event, edit state) => {
       left = 2 * event.watch
@@ -42,6 +45,7 @@ fn Row.run(self) -> Solution {
         state[left + 3] += @transfer * closing
       }
 
+      if @snaps { state[left + 2] = state[left] + @width }
       :proceed
     },
   )
@@ -86,19 +90,22 @@ test "hits from both ends pass through three balls that touch" {
   expect_state(solution, [-3.0, -1.0, 0.0, 0.0, 1.0, 0.0, 2.0, 0.0, 5.0, 1.0], 1e-12)
 }
 
-// Drops a point from 1 above the bottom of a groove, whose sides have this slope.
-fn drop_in_groove(slope: F64) -> Solution {
+// A point is dropped from 1 above the bottom of a groove.
+data Groove { slope: F64, bottom: (F64, F64) = (0.0, 0.0), restitution: F64 = 1.0 }
+
+fn Groove.drop(self, end: F64) -> Solution {
+  (x, y) = @bottom
   solve(
-    watched(0.9, [0.0, 1.0, 0.0, 0.0], [:falling, :falling]),
+    watched(end, [x, y + 1.0, 0.0, 0.0], [:falling, :falling]),
     [],
     (_, state, edit rates) => rates.copy_from([state[2], state[3], 0.0, -gravity]),
     (_, state, edit values) => {
-      rise = slope * state[0]
-      values.copy_from([state[1] - rise, state[1] + rise])
+      rise = @slope * (state[0] - x)
+      values.copy_from([state[1] - y - rise, state[1] - y + rise])
     },
     (event, edit state) => {
-      normal = if event.watch == 0 { -slope } else { slope }
-      push = 2.0 * (normal * state[2] + state[3]) / (1.0 + slope * slope)
+      normal = if event.watch == 0 { -@slope } else { @slope }
+      push = (1.0 + @restitution) * (normal * state[2] + state[3]) / (1.0 + @slope * @slope)
       state[2] -= push * normal
       state[3] -= push
       :proceed
@@ -107,11 +114,35 @@ fn drop_in_groove(slope: F64) -> Solution {
 }
 
 test "a point that's dropped into a groove comes straight back out" {
-  solution = drop_in_groove(F64(3).sqrt())
+  solution = Groove { slope: F64(3).sqrt() }.drop(0.9)
 
   expect watches_of(solution) == [0, 1, 0]
   expect_event_times(solution, [0.451524, 0.451524, 0.451524], 1e-6)
   expect_state(solution, [0.0, 0.999954, 0.0, 0.029894], 1e-6)
+}
+
+test "a point stays in a groove that's far from the origin" {
+  x = each(1000.0, 1000.7)
+  solution = Groove { slope: F64(3).sqrt(), bottom: (x, 0.0), restitution: 0.3 }.drop(2.0)
+  expect solution.ending is :piled_up(_) and solution.state[1].is_near(0.0, 1e-6)
+}
+
+test "a handler that sets a ball against one neighbor doesn't push it through the other" {
+  options = Options { tie_window: each(0.0, 1e-8) }
+  state = [-2.3, 1.0, 0.1, 0.0, 1.1, 0.0, 2.1, 0.0, 4.5 + lateness, -1.0]
+  Row {
+    state,
+    trigger: each(Trigger.all),
+    is_careful: true,
+    snaps: true,
+    options,
+  }.expect_exact_places()
+}
+
+test "two balls that travel together can still hit each other" {
+  speed = each(300.0, 1000.1)
+  state = [0.0, speed, 0.37, speed, 3.0, speed - 1.0]
+  Row { state, width: 0.37, trigger: each(Trigger.all), is_careful: true }.expect_exact_places()
 }
 
 // Small whole numbers make ties common.
@@ -141,9 +172,12 @@ fn Row.expect_exact_places(self) {
   expect solution.ending == :finished
 
   for row, time in grid(3.0, 30) {
-    points = List.filled_by(@state.size / 2, i => @state[2 * i] - F64(i) + time * @state[2 * i + 1])
+    points = List.filled_by(
+      @state.size / 2,
+      i => @state[2 * i] - F64(i) * @width + time * @state[2 * i + 1],
+    )
     for i, point in points.sorted() {
-      expect solution.values[row][2 * i].is_near(point + F64(i), 1e-6)
+      expect solution.values[row][2 * i].is_near(point + F64(i) * @width, 1e-6)
     }
   }
 }
