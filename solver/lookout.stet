@@ -68,6 +68,10 @@ pub fn Lookout.resume(edit self, from: Point, measure: Measure) {
 
   @resumed_at = from.time
   @latest = @sample(from.time, from.state, measure)
+  if @arrival is some(arrival) and arrival.has_woken(from) {
+    @widen_margins(from, @latest.values, measure)
+  }
+
   for watch, value in @latest.values {
     if value.is_nan() { fail Ending.watch_not_finite(watch) }
 

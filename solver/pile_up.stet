@@ -54,6 +54,9 @@ pub fn Crowding.see(edit self, values: [F64]) {
   for watch, edit history in @histories { history.peak = max(history.peak, values[watch].abs()) }
 }
 
+// Notes that a watch's last crossing has turned out to need a wider margin.
+pub fn Crowding.widen(edit self, watch: Int, margin: F64) { @histories[watch].margin = margin }
+
 // Notes an event, and the stances that its watch had before and after it.
 pub fn Crowding.note(edit self, watch: Int, time: F64, from: Stance, to: Stance, step_length: F64) {
   last = @histories[watch]

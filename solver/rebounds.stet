@@ -6,6 +6,9 @@ part of lookout
 // tolerance.
 const jitter_fraction = 1e-6
 
+// A margin is at least this many times the change that jittering the moving parts makes.
+const jitter_margin_factor = 4.0
+
 const golden_ratio = 1.618033988749895
 
 // Holds each watch that starts the run within rounding of zero, or that a handler has put there, as
@@ -27,23 +30,58 @@ fn Lookout.hold_at_zero(edit self, from: Point, measure: Measure) {
   }
 }
 
-// Moves each part of a state by a few times its rounding. They move by different amounts, so that
-// the changes don't cancel in a watch that subtracts one from another. A whole number with no rate
-// of change is left alone, since it may be a mode.
+// Moves each part of a state by a few times its rounding. A whole number with no rate of change is
+// left alone, since it may be a mode.
 fn jitter(point: Point, absolute_tolerance: F64) -> List<F64> {
   List.filled_by(point.state.size, i => {
     part = point.state[i]
     if point.rates[i] == 0.0 and part == part.round() { return part }
 
     rounding = F64.epsilon() * part.abs() + jitter_fraction * absolute_tolerance
-    part + rounding * (1.0 + 8.0 * (F64(i) * golden_ratio).floor_mod(1.0))
+    part + rounding * jitter_scale(i)
   })
+}
+
+// The parts move by different amounts, so that the changes don't cancel in a watch that subtracts
+// one from another.
+fn jitter_scale(part: Int) -> F64 { 1.0 + 8.0 * (F64(part) * golden_ratio).floor_mod(1.0) }
+
+// The narrowest bracket of a crossing may only show the rounding of the finest part of the state.
+// This widens the margins for all that are moving, such as the x of a ball that has hit a slope.
+fn Lookout.widen_margins(edit self, point: Point, values: [F64], measure: Measure) {
+  state = List.filled_by(point.state.size, i => {
+    part = point.state[i]
+    if point.rates[i] == 0.0 { part } else { part + F64.epsilon() * part.abs() * jitter_scale(i) }
+  })
+
+  jittered = @sample(point.time, state, measure)
+  for watch, edit track in @tracks {
+    noise = jitter_margin_factor * (jittered.values[watch] - values[watch]).abs()
+    if track.stance.is_clear() or not (noise <= min_leap) { continue }
+
+    margin = if track.crossing is none { noise } else { values[watch].abs() + noise }
+    track.noise = max(track.noise, noise)
+    if margin > track.stance.margin() {
+      track.stance = track.stance.with_margin(margin)
+      @crowding.widen(watch, margin)
+    }
+  }
 }
 
 // The state and the watches' headings at the latest pause, before any handler had run.
 data Arrival { point: Point, headings: List<Direction?> }
 
+// Whether the handlers have set a part of the state moving that was still.
+fn Arrival.has_woken(self, point: Point) -> Bool {
+  for i, rate in point.rates {
+    if rate != 0.0 and @point.rates[i] == 0.0 { return true }
+  }
+
+  false
+}
+
 pub fn Lookout.note_arrival(edit self, point: Point, measure: Measure) {
+  @widen_margins(point, @latest.values, measure)
   @arrival = Arrival { point, headings: @headings(point, measure, Track.is_passing) }
 }
 
@@ -54,6 +92,10 @@ pub fn Lookout.note_turns(edit self, point: Point, measure: Measure) {
   if not point.is_finite() { return }
 
   arrival = @arrival else return
+  if arrival.has_woken(point) {
+    @widen_margins(point, @sample(point.time, point.state, measure).values, measure)
+  }
+
   headings = @headings(point, measure, track => track.is_passing() and not track.was_turned_back)
   for watch, edit track in @tracks {
     :passing(crossed, _) = track.stance else continue

@@ -42,6 +42,14 @@ pub fn Stance.margin(self) -> F64 {
   }
 }
 
+pub fn Stance.with_margin(self, margin: F64) -> Stance {
+  match self {
+    :above | :below | :on_zero => self
+    :passing(direction, _) => :passing(direction, margin)
+    :held(direction, _) => :held(direction, margin)
+  }
+}
+
 // Which way a watch has left this stance, if it has. Reaching zero counts as crossing it.
 pub fn Stance.departure(self, value: F64) -> Direction? {
   match self {

@@ -123,8 +123,11 @@ test "a point that's dropped into a groove comes straight back out" {
 
 test "a point stays in a groove that's far from the origin" {
   x = each(1000.0, 1000.7)
-  solution = Groove { slope: F64(3).sqrt(), bottom: (x, 0.0), restitution: 0.3 }.drop(2.0)
-  expect solution.ending is :piled_up(_) and solution.state[1].is_near(0.0, 1e-6)
+  slope = F64(3).sqrt()
+  solution = Groove { slope, bottom: (x, 0.0), restitution: 0.3 }.drop(2.0)
+
+  expect solution.ending is :piled_up(_)
+  expect solution.state[1].is_near(slope * (solution.state[0] - x).abs(), 1e-6)
 }
 
 test "a handler that sets a ball against one neighbor doesn't push it through the other" {
