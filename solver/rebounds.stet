@@ -9,6 +9,9 @@ const jitter_fraction = 1e-6
 // A margin is at least this many times the change that jittering the moving parts makes.
 const jitter_margin_factor = 4.0
 
+// A watch that has never been further from zero than this many times its noise has been resting.
+const resting_factor = 1000.0
+
 const golden_ratio = 1.618033988749895
 
 // Holds each watch that starts the run within rounding of zero, or that a handler has put there, as
@@ -121,16 +124,22 @@ fn Lookout.hold_rebounds(edit self, from: Point, measure: Measure) {
     direction = if was_moving and not is_hit_again { replayed[watch] else crossed } else { crossed }
 
     // With no heading, it was either stopped dead, or is too slow to tell and may be bouncing
-    // again.
+    // again, or was only tripped by noise.
     is_held = if headings[watch] is some(heading) {
       heading != direction or is_hit_again
     } else {
-      was_moving or track.has_rebounded
+      was_moving or track.has_rebounded or track.was_tripped_at_rest()
     }
 
     track.stance = if is_held { :held(direction, margin) } else { :passing(direction, margin) }
     if is_held { track.has_rebounded = true }
   }
+}
+
+// Noise can trip the gap between two parts that travel together. They haven't passed through each
+// other, and may yet collide.
+fn Track.was_tripped_at_rest(self) -> Bool {
+  @crossing is not none and @range <= resting_factor * @noise
 }
 
 // A point, but with the parts that had no rate of change taken from another state.
