@@ -67,18 +67,16 @@ pub fn Lookout.resume(edit self, from: Point, measure: Measure) {
   claim if succeeds { identical(@latest.time, from.time) }
 
   @resumed_at = from.time
-  @latest = @sample(from.time, from.state, measure)
+  arrived = replace(edit @latest, @sample(from.time, from.state, measure))
   if @arrival is some(arrival) and arrival.has_woken(from) {
     @widen_margins(from, @latest.values, measure)
   }
 
+  largest_nudge = @largest_nudge(arrived)
   for watch, value in @latest.values {
     if value.is_nan() { fail Ending.watch_not_finite(watch) }
 
-    stance = @tracks[watch].stance
-    if stance.is_clear() or value.abs() > stance.margin() {
-      @tracks[watch].stance = Stance.of(value)
-    }
+    @tracks[watch].follow_handlers(arrived.values[watch], value, largest_nudge)
   }
 
   @hold_at_zero(from, measure)

@@ -71,6 +71,48 @@ fn Lookout.widen_margins(edit self, point: Point, values: [F64], measure: Measur
   }
 }
 
+// A handler that sets a part back on its wall moves it by about a margin, and so may nudge it into
+// a neighbor. The factor allows for a chain of those, and for watches with different gains.
+fn Lookout.largest_nudge(self, arrived: Sample) -> F64 {
+  var largest = 0.0
+  for watch, track in @tracks {
+    nudge = margin_factor * track.stance.margin()
+    change = (@latest.values[watch] - arrived.values[watch]).abs()
+    if track.crossing is not none and 0.0 < change <= nudge { largest = max(largest, nudge) }
+  }
+
+  largest
+}
+
+// Follows a watch that the handlers have moved from one value to another. If they've only nudged it
+// over zero, it hasn't left its side, and can still be hit from there.
+fn Track.follow_handlers(edit self, from: F64, to: F64, largest_nudge: F64) {
+  if to == from { return }
+
+  // If they've undone the overlap that a tie window left, the next hit mustn't wait for as much.
+  margin = to.abs() + @noise
+  direction = @stance.departure(to) else {
+    @stance = @stance.with_margin(min(margin, @stance.margin()))
+    return
+  }
+
+  // Only a jump that would swallow a hit is refused, so a timer can still be set a little later.
+  would_lose_hit = if @stance is :passing(last, _) {
+    has_just_arrived = @crossing is some(crossing) and crossing.from.is_clear()
+    last == direction or (@event(to) is not none and not has_just_arrived)
+  } else {
+    @event(to) is not none
+  }
+
+  @stance = if not (would_lose_hit and (to - from).abs() < largest_nudge) {
+    Stance.of(to)
+  } else if @stance.is_clear() {
+    :held(direction, margin)
+  } else {
+    @stance.with_margin(margin)
+  }
+}
+
 // The state and the watches' headings at the latest pause, before any handler had run.
 data Arrival { point: Point, headings: List<Direction?> }
 
