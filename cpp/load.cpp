@@ -212,7 +212,8 @@ void a_random_drop_stays_in_its_groove(unsigned seed) {
   });
 
   const double clearance = std::min(height(solution.state, -slope), height(solution.state, slope));
-  const bool has_ended = solution.ending == Ending::finished || solution.ending == Ending::piled_up;
+  const bool has_ended = solution.ending == Ending::finished ||
+                         (solution.ending == Ending::piled_up && restitution < 1);
   expect_of_draw(clearance > -1e-4 && has_ended, "groove", seed, solution);
 }
 

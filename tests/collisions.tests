@@ -91,12 +91,18 @@ test "hits from both ends pass through three balls that touch" {
 }
 
 // A point is dropped from 1 above the bottom of a groove.
-data Groove { slope: F64, bottom: (F64, F64) = (0.0, 0.0), restitution: F64 = 1.0 }
+data Groove {
+  slope: F64,
+  bottom: (F64, F64) = (0.0, 0.0),
+  restitution: F64 = 1.0,
+  // How far to the side of the bottom it's dropped.
+  miss: F64 = 0.0,
+}
 
 fn Groove.drop(self, end: F64) -> Solution {
   (x, y) = @bottom
   solve(
-    watched(end, [x, y + 1.0, 0.0, 0.0], [:falling, :falling]),
+    watched(end, [x + @miss, y + 1.0, 0.0, 0.0], [:falling, :falling]),
     [],
     (_, state, edit rates) => rates.copy_from([state[2], state[3], 0.0, -gravity]),
     (_, state, edit values) => {
@@ -128,6 +134,20 @@ test "a point stays in a groove that's far from the origin" {
 
   expect solution.ending is :piled_up(_)
   expect solution.state[1].is_near(slope * (solution.state[0] - x).abs(), 1e-6)
+}
+
+test "a point stays in a groove when rounding trips the side that it's leaving" {
+  slope = each(0.55, 0.5713)
+  solution = Groove { slope, bottom: (0.0, -500.7), miss: each(2e-16, 7e-16) }.drop(2.0)
+
+  expect solution.ending == :finished
+  expect solution.state[1] + 500.7 > slope * solution.state[0].abs()
+}
+
+test "a few hits at each visit to a narrow groove aren't a pile-up" {
+  slope = 2.0 + F64(3).sqrt()
+  solution = Groove { slope }.drop(each(2.0, 5.0))
+  expect solution.ending == :finished and solution.events.size % 6 == 0
 }
 
 test "a handler that sets a ball against one neighbor doesn't push it through the other" {
