@@ -127,7 +127,22 @@ fn Arrival.has_woken(self, point: Point) -> Bool {
 
 pub fn Lookout.note_arrival(edit self, point: Point, measure: Measure) {
   @widen_margins(point, @latest.values, measure)
-  @arrival = Arrival { point, headings: @headings(point, measure, Track.is_passing) }
+  headings = @headings(point, measure, Track.is_passing)
+  for watch, edit track in @tracks {
+    track.was_turned_back = track.is_false_start(headings[watch])
+  }
+
+  @arrival = Arrival { point, headings }
+}
+
+// Whether a watch that has crossed isn't really on its way through, even before the handlers run.
+fn Track.is_false_start(self, heading: Direction?) -> Bool {
+  :passing(crossed, _) = @stance else return false
+  if heading is some(way) { return way != crossed }
+
+  // It's too slow to tell. It may be bouncing again, or noise may have tripped the gap between two
+  // parts that travel together.
+  @has_rebounded or (@crossing is not none and @range <= resting_factor * @noise)
 }
 
 // Looks at the watches between two handlers of one moment. If the second undoes a rebound, nothing
@@ -165,23 +180,16 @@ fn Lookout.hold_rebounds(edit self, from: Point, measure: Measure) {
     // Then the same arrival now reads the other way.
     direction = if was_moving and not is_hit_again { replayed[watch] else crossed } else { crossed }
 
-    // With no heading, it was either stopped dead, or is too slow to tell and may be bouncing
-    // again, or was only tripped by noise.
+    // If it was moving and now has no heading, it was stopped dead.
     is_held = if headings[watch] is some(heading) {
       heading != direction or is_hit_again
     } else {
-      was_moving or track.has_rebounded or track.was_tripped_at_rest()
+      was_moving or track.was_turned_back
     }
 
     track.stance = if is_held { :held(direction, margin) } else { :passing(direction, margin) }
     if is_held { track.has_rebounded = true }
   }
-}
-
-// Noise can trip the gap between two parts that travel together. They haven't passed through each
-// other, and may yet collide.
-fn Track.was_tripped_at_rest(self) -> Bool {
-  @crossing is not none and @range <= resting_factor * @noise
 }
 
 // A point, but with the parts that had no rate of change taken from another state.
