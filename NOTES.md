@@ -22,7 +22,7 @@
 - Every event of a moment is handled, even if an earlier handler has moved its watch away from zero.
 - If one handler turns a watch back or stops it, and that moment's handlers end by sending it at zero again, that's a new hit with its own event. It comes after all the events of that moment, a rounding later. This goes for `either` watches too.
 - The rates and watches are also called between the handlers of one moment. If the rates aren't finite there, that look is ignored.
-- It's a pile-up when ten of one watch's events in a row are crowded. One is crowded if it's within `min_event_gap` of the last, or if the watch has hardly left zero since the last, within a few steps. Gaps that shrink so fast that the next would be lost in rounding are a pile-up at once.
+- It's a pile-up when ten of one watch's events in a row are crowded. One is crowded if it's within `min_event_gap` of the last, or if the watch has hardly left zero since the last, within a few steps. Gaps that shrink so fast that the next would be lost in rounding are a pile-up at once, unless the watch has rebounded and other watches' events come between its own.
 - The event that completes a pile-up is still handled, and its handler may stop the run first.
 - A watch may be discontinuous, such as -1 or 1, if it jumps by more than 0.0001. A smaller jump is taken for rounding.
 - A watch that's infinite or NaN ends the run. So do such rates, if no shorter step avoids them. A rate that isn't written counts as NaN.

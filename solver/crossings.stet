@@ -131,7 +131,14 @@ fn Lookout.settle(edit self) {
 fn Lookout.note_crowding(edit self, step: Step) {
   for watch, track in @tracks {
     if track.crossing is some(crossing) and crossing.is_event {
-      @crowding.note(watch, @latest.time, crossing.from, track.stance, step.length())
+      @crowding.note(
+        watch,
+        @latest.time,
+        crossing.from,
+        track.stance,
+        track.has_rebounded,
+        step.length(),
+      )
     }
   }
 }

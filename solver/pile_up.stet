@@ -42,6 +42,8 @@ pub type Crowding {
   start: F64,
   min_event_gap: F64?,
   histories: List<History>,
+  // The watch that had the latest event.
+  latest_watch: Int? = none,
   pub readonly pile_up: PileUp? = none,
 }
 
@@ -58,7 +60,15 @@ pub fn Crowding.see(edit self, values: [F64]) {
 pub fn Crowding.widen(edit self, watch: Int, margin: F64) { @histories[watch].margin = margin }
 
 // Notes an event, and the stances that its watch had before and after it.
-pub fn Crowding.note(edit self, watch: Int, time: F64, from: Stance, to: Stance, step_length: F64) {
+pub fn Crowding.note(
+  edit self,
+  watch: Int,
+  time: F64,
+  from: Stance,
+  to: Stance,
+  has_rebounded: Bool,
+  step_length: F64,
+) {
   last = @histories[watch]
   gap = if last.time.is_finite() { time - last.time } else { F64.nan() }
   ratio = gap / last.gap
@@ -70,10 +80,13 @@ pub fn Crowding.note(edit self, watch: Int, time: F64, from: Stance, to: Stance,
   streak = if is_chatter or gap <= max(least_gap, resolution) { last.streak + 1 } else { 0 }
 
   // Gaps that shrink quickly run out of floats before they make a streak, and the next event would
-  // be lost in rounding.
+  // be lost in rounding. But a part that's knocked between its neighbors has gaps that shrink by
+  // chance, and its hits can't be lost, since it's held after each one.
   trend = max(ratio, last.ratio)
-  is_collapsing = from.is_clear() and trend < 1.0 and gap * trend <= resolution
+  is_jostled = has_rebounded and @latest_watch != watch
+  is_collapsing = from.is_clear() and trend < 1.0 and gap * trend <= resolution and not is_jostled
 
+  @latest_watch = watch
   @histories[watch] = History { time, gap, ratio, streak, margin: to.margin() }
   if (streak >= streak_limit or is_collapsing) and @pile_up is none {
     @pile_up = PileUp { watch, gap }
