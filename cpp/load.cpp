@@ -217,6 +217,62 @@ void a_random_drop_stays_in_its_groove(unsigned seed) {
   expect_of_draw(clearance > -1e-4 && has_ended, "groove", seed, solution);
 }
 
+// Rolls three small balls around a unit table. Each has an x, a y and their rates.
+void random_billiard_balls_never_overlap(unsigned seed) {
+  Dice dice(seed);
+  const double radius = dice.one_of({0.012, 0.012, 0.05, 1e-3});
+  constexpr std::size_t pairs[][2] = {{0, 4}, {0, 8}, {4, 8}};
+  constexpr std::size_t coordinates[] = {0, 1, 4, 5, 8, 9};
+
+  Problem problem{.end = 30};
+  for (int i = 0; i < 3; i++) {
+    problem.state.insert(problem.state.end(), {(i + dice.between(0.3, 0.7)) / 3,
+                                               dice.between(0.1, 0.9), dice.between(-1, 1),
+                                               dice.between(-1, 1)});
+  }
+  for (const auto& pair : pairs) {
+    problem.watches.push_back({Trigger::falling, [=, a = pair[0], b = pair[1]](double, State y) {
+                                 return std::hypot(y[a] - y[b], y[a + 1] - y[b + 1]) - 2 * radius;
+                               }});
+  }
+  for (const std::size_t i : coordinates) {
+    problem.watches.push_back(
+        {Trigger::falling, [=](double, State y) { return 0.5 - radius - std::abs(y[i] - 0.5); }});
+  }
+  problem.rates = [&](double, State y, Values rates) {
+    for (const std::size_t i : coordinates) rates[i] = y[i + 2], rates[i + 2] = 0;
+  };
+
+  // The balls go straight between events, so their nearest approach in that time is known.
+  double nearest = 1, last_time = 0;
+  const auto look_back = [&](double time, State y) {
+    for (const auto& [a, b] : pairs) {
+      const double dx = y[a] - y[b], dy = y[a + 1] - y[b + 1];
+      const double du = y[a + 2] - y[b + 2], dv = y[a + 3] - y[b + 3];
+      const double ago =
+          std::clamp((dx * du + dy * dv) / (du * du + dv * dv), 0.0, time - last_time);
+      nearest = std::min(nearest, std::hypot(dx - ago * du, dy - ago * dv));
+    }
+    last_time = time;
+  };
+  problem.handler = [&](const Event& event, Values y) {
+    look_back(event.time, y);
+    if (event.watch >= 3) return y[coordinates[event.watch - 3] + 2] *= -1, Reply::proceed;
+
+    const auto [a, b] = pairs[event.watch];
+    const double dx = y[a] - y[b], dy = y[a + 1] - y[b + 1];
+    const double push =
+        (dx * (y[a + 2] - y[b + 2]) + dy * (y[a + 3] - y[b + 3])) / (dx * dx + dy * dy);
+    y[a + 2] -= push * dx, y[a + 3] -= push * dy, y[b + 2] += push * dx, y[b + 3] += push * dy;
+    return Reply::proceed;
+  };
+  const auto solution = motion::solve(problem);
+  look_back(solution.time, solution.state);
+
+  const bool is_right = solution.ending == Ending::finished && nearest > 2 * radius - 1e-9;
+  expect_of_draw(is_right, "table", seed, solution);
+}
+
 }  // namespace
 
 int main() {
@@ -225,4 +281,5 @@ int main() {
   for (unsigned seed = 0; seed < 3000; seed++) a_random_drop_piles_up_on_its_floor(seed);
   for (unsigned seed = 0; seed < 5000; seed++) a_random_row_of_balls_keeps_its_order(seed);
   for (unsigned seed = 0; seed < 2000; seed++) a_random_drop_stays_in_its_groove(seed);
+  for (unsigned seed = 0; seed < 300; seed++) random_billiard_balls_never_overlap(seed);
 }

@@ -31,3 +31,71 @@ test "a puck that misses a post has no event" {
   offset = each(0.11, 0.1 + 1e-12)
   expect slide(20.0, :either, x => (x - 10.0).hypot(offset) - 0.1).events.is_empty()
 }
+
+// Ways to say how near a post is. Each is negative just within its radius.
+type Gauge = distance | squared | root | leveling | rippled | lopsided(Bool) | capped
+
+// The puck is `ahead` past the post's center, and passes `aside` from it.
+fn Gauge.read(self, ahead: F64, aside: F64, radius: F64) -> F64 {
+  distance = ahead.hypot(aside)
+  gap = distance - radius
+  match self {
+    :distance => gap
+    :squared => distance * distance - radius * radius
+    :root => distance.sqrt() - radius.sqrt()
+    :leveling => gap.atan()
+    :rippled => gap * (2.0 + (5.0 * ahead).sin())
+    :lopsided(is_steep_first) => if (ahead < 0.0) == is_steep_first { 1e3 * gap } else { gap }
+    :capped => if ahead < 0.0 { gap } else { min(1e3 * gap, 0.02) }
+  }
+}
+
+type Digits = Int where 2 <= it <= 9
+type Eighths = Int where 0 <= it <= 12
+
+// A post between x = 1 and 2. The puck misses it if it's more than eight eighths of a radius aside.
+data Post { place: u8, digits: Digits, aside: Eighths } where aside != 8
+
+// What else happens near the post.
+type Company = nothing | event_before | event_inside | end_after
+
+test "every post that's hit has its events, and no other does" (
+  post: Post,
+  gauge: Gauge,
+  is_negated: Bool,
+  company: Company,
+) {
+  trigger = each(Trigger.all)
+  center = 1.0 + F64(post.place) / 255.0
+  radius = F64(10).powi(-post.digits)
+  aside = radius * F64(post.aside) / 8.0
+  due = match company {
+    :event_before => center - 1.01 * radius
+    :event_inside => center
+    :nothing | :end_after => 9.0
+  }
+
+  end = if company is :end_after { center + 1.01 * radius } else { 5.0 }
+  sign = if is_negated { -1.0 } else { 1.0 }
+  problem = watched(end, [0.0, 1.0], [trigger, :rising])
+  solution = solve(problem, [], coast, (time, state, edit values) => {
+    values.copy_from([sign * gauge.read(state[0] - center, aside, radius), time - due])
+  }, carry_on)
+
+  var times = List<F64>()
+  if aside < radius {
+    half_chord = (radius * radius - aside * aside).sqrt()
+    (way_in, way_out): (Trigger, Trigger) = if is_negated {
+      (:rising, :falling)
+    } else {
+      (:falling, :rising)
+    }
+
+    if trigger != way_out { times.push(center - half_chord) }
+    if trigger != way_in { times.push(center + half_chord) }
+  }
+
+  expect solution.ending == :finished
+  events = solution.events.filter(event => event.watch == 0)
+  expect_event_times(Solution { ..solution, events }, times, 1e-12)
+}
