@@ -24,6 +24,7 @@
 - The rates and watches are also called between the handlers of one moment. If the rates aren't finite there, that look is ignored.
 - It's a pile-up when ten of one watch's events in a row are crowded. One is crowded if it's within `min_event_gap` of the last, or if the watch has hardly left zero since the last, within a few steps. Gaps that shrink so fast that the next would be lost in rounding are a pile-up at once, unless the watch has rebounded and other watches' events come between its own.
 - The event that completes a pile-up is still handled, and its handler may stop the run first.
+- A watch that closes on zero and draws away has its crossings found from either side, for every trigger, if the dip is deeper than rounding. A near miss has no event.
 - A watch may be discontinuous, such as -1 or 1, if it jumps by more than 0.0001. A smaller jump is taken for rounding.
 - A watch that's infinite or NaN ends the run. So do such rates, if no shorter step avoids them. A rate that isn't written counts as NaN.
 - A quickly swinging watch can't cut a step below a ten-thousandth of the time since the last event. So one that swings for more than about 2,000 cycles without any event needs `max_step`.

@@ -30,7 +30,13 @@ fn Crossing.is_leap(self, range: F64) -> Bool {
 }
 
 // Moves on to a sample, or else to the first events before it, and then returns true.
-fn Lookout.pauses_before(edit self, sample: Sample, step: Step, measure: Measure) -> Bool {
+fn Lookout.pauses_before(
+  edit self,
+  sample: Sample,
+  extra_times: [F64],
+  step: Step,
+  measure: Measure,
+) -> Bool {
   proved require @latest.time < sample.time
   claim if succeeds { @latest.time > old @latest.time }
 
@@ -40,7 +46,7 @@ fn Lookout.pauses_before(edit self, sample: Sample, step: Step, measure: Measure
   }
 
   @cross_before(sample, step, measure)
-  @cross_ties(step, measure)
+  @cross_ties(extra_times, step, measure)
   @settle()
   @note_crowding(step)
   @reach = @reach_after(step)
@@ -98,16 +104,19 @@ fn Lookout.first_event_fraction(self, bracket: Bracket) -> F64 {
 
 // Moves on over any crossings that are tied with the first. A handler then always finds that its
 // watch has crossed.
-fn Lookout.cross_ties(edit self, step: Step, measure: Measure) {
+fn Lookout.cross_ties(edit self, extra_times: [F64], step: Step, measure: Measure) {
   proved require not @latest.time.is_nan()
   claim if succeeds { @latest.time >= old @latest.time }
 
-  time = min(tie_horizon(@latest.time, step, @options.tie_window), @end)
-  horizon = @sample(time, step.state_at(time), measure)
-  if horizon.has_nan() { return }
+  // A dip may be over before the horizon.
+  horizon = min(tie_horizon(@latest.time, step, @options.tie_window), @end)
+  for time in extra_times.filter(extra => @latest.time < extra < horizon) + [horizon] {
+    sample = @sample(time, step.state_at(time), measure)
+    if sample.has_nan() { return }
 
-  while @latest.time < horizon.time and not @latest.has_nan() and @is_alarming(horizon) {
-    @cross_before(horizon, step, measure)
+    while @latest.time < sample.time and not @latest.has_nan() and @is_alarming(sample) {
+      @cross_before(sample, step, measure)
+    }
   }
 }
 

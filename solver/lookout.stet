@@ -1,6 +1,6 @@
 // Follows the watches along each step, and finds the first moment at which any has an event.
 
-part crossings, pacing, rebounds
+part crossings, dips, pacing, rebounds
 
 import ./ending { Ending }
 import ./events { Event, is_moment }
@@ -8,8 +8,9 @@ import ./locate { Bracket, Sample, narrow }
 import ./model { Measure, call_measure }
 import ./pile_up { Crowding }
 import ./problem { Options, Problem }
-import ./quartic { last_position, turns_near_zero }
-import ./sampling { growth_for, quarter_times, rising_offsets, tie_horizon }
+import ./quartic { last_position }
+import ./sampling { finest_spacing, growth_for, quarter_times, rising_offsets, tie_horizon }
+import ./shape { Shape }
 import ./step { Point, Step }
 import ./watch { Direction, Stance, Watch, direction_of }
 
@@ -96,18 +97,19 @@ pub fn Lookout.scan(edit self, step: Step, measure: Measure) -> F64? {
 
   if @tracks.is_empty() { return none }
 
-  quarters = quarter_times(step).map(time => @sample(time, step.state_at(time), measure))
-  @longest_step = @longest_step_after(step, quarters)
-  extra_times = @extra_times(step, quarters)
-  for quarter in quarters {
+  var span: List<Sample> = [@latest]
+  for time in quarter_times(step) { span.push(@sample(time, step.state_at(time), measure)) }
+  @longest_step = @longest_step_after(step, span)
+  extra_times = @extra_times(step, span, measure)
+  for quarter in span[1..] {
     for time in extra_times {
       if not (@latest.time < time < quarter.time) { continue }
 
       sample = @sample(time, step.state_at(time), measure)
-      if @pauses_before(sample, step, measure) { return @latest.time }
+      if @pauses_before(sample, extra_times, step, measure) { return @latest.time }
     }
 
-    if @latest.time < quarter.time and @pauses_before(quarter, step, measure) {
+    if @latest.time < quarter.time and @pauses_before(quarter, extra_times, step, measure) {
       return @latest.time
     }
   }
@@ -116,28 +118,15 @@ pub fn Lookout.scan(edit self, step: Step, measure: Measure) -> F64? {
 }
 
 // The times, in order, at which a watch might be across zero though the quarters don't show it.
-fn Lookout.extra_times(self, step: Step, quarters: [Sample]) -> List<F64> {
-  var times = List<F64>()
+fn Lookout.extra_times(self, step: Step, span: Span, measure: Measure) -> List<F64> {
+  var times = @dip_times(span, step, measure)
 
   // A watch that resumes at zero may leave and come back in a tiny part of the step.
   if step.start == @resumed_at and not @tracks.all(track => track.stance.is_clear()) {
-    times = rising_offsets(step.start, step.length() / 8.0).map(offset => step.start + offset)
-  }
-
-  for watch in 0..@tracks.size {
-    for position in turns_near_zero(@profile(watch, quarters)) {
-      times.push(step.start + step.length() * (position / last_position))
-    }
+    times += rising_offsets(step.start, step.length() / 8.0).map(offset => step.start + offset)
   }
 
   times.sorted()
-}
-
-// One watch's values at the start of a step and at its quarters.
-fn Lookout.profile(self, watch: Int, quarters: [Sample]) -> [F64; 5] {
-  var values = [@latest.values[watch]; 5]
-  for i, quarter in quarters { values[i + 1] = quarter.values[watch] }
-  values
 }
 
 fn Lookout.sample(self, time: F64, state: [F64], measure: Measure) -> Sample {

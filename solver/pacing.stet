@@ -16,13 +16,17 @@ pub fn Lookout.limit_step(self, length: F64) -> F64 {
   min(length, @longest_step else (first_step_fraction * min(length, @end - @start)))
 }
 
-fn Lookout.longest_step_after(self, step: Step, quarters: [Sample]) -> F64 {
+fn Lookout.longest_step_after(self, step: Step, span: Span) -> F64 {
   // Roughness can be low by chance, so it's never trusted for more than a doubling.
   var longest = 2.0 * (@longest_step else step.length())
   for watch, track in @tracks {
-    growth = growth_for(@profile(watch, quarters), track.range, track.noise)
+    growth = growth_for(profile(span, watch), track.range, track.noise)
     longest = longest.min_ignoring_nan(growth * step.length())
   }
 
-  max(longest, min_step_fraction * (step.end.time - @resumed_at))
+  max(longest, @shortest_step_after(step))
+}
+
+fn Lookout.shortest_step_after(self, step: Step) -> F64 {
+  min_step_fraction * (step.end.time - @resumed_at)
 }

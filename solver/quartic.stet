@@ -30,6 +30,8 @@ pub fn turns_near_zero(values: [F64; 5]) -> List<F64> {
   splits
 }
 
+pub fn value_at(values: [F64; 5], position: F64) -> F64 { evaluate(fit(values), position) }
+
 // Expands Newton's forward differences into powers.
 fn fit(values: [F64; 5]) -> Polynomial {
   first = values[1] - values[0]
@@ -47,9 +49,9 @@ fn fit(values: [F64; 5]) -> Polynomial {
 
 fn derivative(p: Polynomial) -> Polynomial { [p[1], 2.0 * p[2], 3.0 * p[3], 4.0 * p[4], 0.0] }
 
-fn is_negative_at(p: Polynomial, x: F64) -> Bool {
-  p[0] + x * (p[1] + x * (p[2] + x * (p[3] + x * p[4]))) < 0.0
-}
+fn evaluate(p: Polynomial, x: F64) -> F64 { p[0] + x * (p[1] + x * (p[2] + x * (p[3] + x * p[4]))) }
+
+fn is_negative_at(p: Polynomial, x: F64) -> Bool { evaluate(p, x) < 0.0 }
 
 // Where a polynomial changes sign, given the positions at which its derivative does.
 fn roots(p: Polynomial, turns: [F64]) -> List<F64> {

@@ -49,15 +49,20 @@ fn jitter(point: Point, absolute_tolerance: F64) -> List<F64> {
 // one from another.
 fn jitter_scale(part: Int) -> F64 { 1.0 + 8.0 * (F64(part) * golden_ratio).floor_mod(1.0) }
 
+fn jitter_moving(state: [F64], rates: [F64]) -> List<F64> {
+  List.filled_by(state.size, i => {
+    if rates[i] == 0.0 {
+      state[i]
+    } else {
+      state[i] + F64.epsilon() * state[i].abs() * jitter_scale(i)
+    }
+  })
+}
+
 // The narrowest bracket of a crossing may only show the rounding of the finest part of the state.
 // This widens the margins for all that are moving, such as the x of a ball that has hit a slope.
 fn Lookout.widen_margins(edit self, point: Point, values: [F64], measure: Measure) {
-  state = List.filled_by(point.state.size, i => {
-    part = point.state[i]
-    if point.rates[i] == 0.0 { part } else { part + F64.epsilon() * part.abs() * jitter_scale(i) }
-  })
-
-  jittered = @sample(point.time, state, measure)
+  jittered = @sample(point.time, jitter_moving(point.state, point.rates), measure)
   for watch, edit track in @tracks {
     noise = jitter_margin_factor * (jittered.values[watch] - values[watch]).abs()
     if track.stance.is_clear() or not (noise <= min_leap) { continue }
@@ -142,8 +147,10 @@ fn Track.is_false_start(self, heading: Direction?) -> Bool {
 
   // It's too slow to tell. It may be bouncing again, or noise may have tripped the gap between two
   // parts that travel together.
-  @has_rebounded or (@crossing is not none and @range <= resting_factor * @noise)
+  @has_rebounded or (@crossing is not none and @is_resting())
 }
+
+fn Track.is_resting(self) -> Bool { @range <= resting_factor * @noise }
 
 // Looks at the watches between two handlers of one moment. If the second undoes a rebound, nothing
 // afterward would tell that new hit from the first one carrying on.
@@ -216,10 +223,24 @@ fn Lookout.headings(
 
     ahead = @sample(from.time + offset, from.along_tangent(offset), measure)
     behind = @sample(from.time - offset, from.along_tangent(-offset), measure)
+
+    // A resting watch is followed a long way, to where the state may be rounded far more coarsely.
+    jittered: Sample? = if unknown.any(watch => @tracks[watch].is_resting()) {
+      @sample(ahead.time, jitter_moving(from.along_tangent(offset), from.rates), measure)
+    } else {
+      none
+    }
+
     for watch in unknown {
+      var noise = @tracks[watch].noise
+      if jittered is some(sample) {
+        noise =
+          max(noise, jitter_margin_factor * (sample.values[watch] - ahead.values[watch]).abs())
+      }
+
       // The margin won't do here, since a tie window widens it until a slow watch seems stopped.
       change = ahead.values[watch] - behind.values[watch]
-      headings[watch] = direction_of(change, @tracks[watch].noise)
+      headings[watch] = direction_of(change, noise)
     }
 
     unknown.retain(watch => headings[watch] is none)

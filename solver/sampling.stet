@@ -15,6 +15,11 @@ pub fn quarter_times(step: Step) -> [F64; 4] {
   [step.start + quarter, step.start + 2.0 * quarter, step.start + 3.0 * quarter, step.end.time]
 }
 
+// Samples that are any closer have too few floats between them to be halved.
+pub fn finest_spacing(step: Step) -> F64 {
+  2.0 * F64.epsilon() * (step.start.abs() + step.length())
+}
+
 // How many times as long as this step the next may be, for its samples to keep up with a watch.
 // The error estimate can't say, since a watch may swing quickly while the state stands still.
 pub fn growth_for(profile: [F64; 5], range: F64, noise: F64) -> F64 {

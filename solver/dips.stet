@@ -1,0 +1,81 @@
+// Looks between a step's quarters, for watches that dip across zero and come back.
+
+part of lookout
+
+// Five evenly spaced samples.
+type Span = [Sample]
+
+fn profile(span: Span, watch: Int) -> [F64; 5] {
+  var values = [0.0; 5]
+  for i, sample in span { values[i] = sample.values[watch] }
+  values
+}
+
+fn spacing(span: Span) -> F64 { (span[4].time - span[0].time) / last_position }
+
+fn time_at(span: Span, position: F64) -> F64 { span[0].time + position * spacing(span) }
+
+// A search of one step.
+data Search {
+  // The times that it has found at which a watch is on a new side of zero, or may be.
+  times: List<F64> = [],
+  // How many more spans it may halve for a watch that turns several times in them. Noise does that
+  // at every scale, and would be halved for ever. A single valley is followed to any depth.
+  spare_halvings: F64,
+}
+
+// The times in a step at which a watch might be across zero though the quarters don't show it.
+fn Lookout.dip_times(self, span: Span, step: Step, measure: Measure) -> List<F64> {
+  var search = Search { spare_halvings: step.length() / @shortest_step_after(step) }
+  @search_span(span, List.filled_by(@tracks.size, watch => watch), step, measure, edit search)
+  search.times
+}
+
+// Halves a span until the quartic through each watch's samples can be trusted to show its dips.
+fn Lookout.search_span(
+  self,
+  span: Span,
+  watches: [Int],
+  step: Step,
+  measure: Measure,
+  edit search: Search,
+) {
+  can_halve = spacing(span) > finest_spacing(step)
+  is_whole_step = span[0].time == step.start and span[4].time == step.end.time
+  var unsettled = List<Int>(), is_tangled = false
+  for watch in watches {
+    values = profile(span, watch)
+    shape = Shape.new(values, @tracks[watch].stance.margin(), @tracks[watch].noise)
+    if can_halve and shape.is_too_rough() and (shape.is_valley() or search.spare_halvings > 0.0) {
+      unsettled.push(watch)
+      if not shape.is_valley() { is_tangled = true }
+      continue
+    }
+
+    for position in shape.turns { search.times.push(time_at(span, position)) }
+    if is_whole_step { continue }
+    for i in 1..5 {
+      if Stance.of(values[i]) != Stance.of(values[i - 1]) { search.times.push(span[i].time) }
+    }
+  }
+
+  if unsettled.is_empty() { return }
+  if is_tangled { search.spare_halvings -= 1.0 }
+  for first in [0, 2] {
+    half = [
+      span[first],
+      @sample_at(span, F64(first) + 0.5, step, measure),
+      span[first + 1],
+      @sample_at(span, F64(first) + 1.5, step, measure),
+      span[first + 2],
+    ]
+
+    // allow(may-not-terminate): It stops at the finest spacing, about 50 halvings down.
+    @search_span(half, unsettled, step, measure, edit search)
+  }
+}
+
+fn Lookout.sample_at(self, span: Span, position: F64, step: Step, measure: Measure) -> Sample {
+  time = time_at(span, position)
+  @sample(time, step.state_at(time), measure)
+}
