@@ -51,7 +51,7 @@ It prints three heights and the first impact, and explains that the bounces pile
 - **Check `ending`.** A run that piles up, blows up or meets a NaN returns what it found up to then, with an explanation. A bad problem throws `std::invalid_argument`, and an exception from your own functions reaches your caller.
 - **Ties** go to the higher `priority`, and then to the earlier watch. Times that differ only by rounding are tied, and `tie_window` widens that.
 - **Change modes only in the handler.** The rates and watches are also called at times that the run only tries, including some past a crossing, so they have to be defined there.
-- **A dip needs a warning.** A watch that heads steadily for zero and then draws away, as a distance does, has its crossings found however brief they are. If yours can stay level, or nearly so, until shortly before it dips, as a narrow pulse does, **set `max_step` below the time that it spends heading for zero.** The least of many distances is such a watch, so give each pair of parts its own.
+- **A dip needs sloping sides.** A watch that heads steadily for zero and then draws steadily away, as a distance does, has its crossings found however brief they are. For any other watch, **set `max_step` below the time that the shorter side of its V lasts.** That goes for a narrow pulse, for `1 - radius / distance`, and for the least of many distances, so it's best to give each pair of parts its own watch.
 - **A part can be hit again in the same moment,** when one handler turns it back and a later one sends it at its watch again. That's a new event, a rounding later. Ten in a row on one watch are a pile-up.
 
 An event costs about 4 µs with a small state. Each one restarts the whole system, so 1,000 balls in one problem take about 0.4 ms for each bounce, or 0.03 ms if they all land at once.
