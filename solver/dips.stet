@@ -27,14 +27,17 @@ data Search {
 // The times in a step at which a watch might be across zero though the quarters don't show it.
 fn Lookout.dip_times(self, span: Span, step: Step, measure: Measure) -> List<F64> {
   var search = Search { spare_halvings: step.length() / @shortest_step_after(step) }
-  @search_span(span, List.filled_by(@tracks.size, watch => watch), step, measure, edit search)
+  watches = List.filled_by(@tracks.size, watch => watch)
+  @search_span(span, @earlier, watches, step, measure, edit search)
   search.times
 }
 
 // Halves a span until the quartic through each watch's samples can be trusted to show its dips.
+// `earlier` is a sample from before the span, which shows how the watches were closing on zero.
 fn Lookout.search_span(
   self,
   span: Span,
+  earlier: Sample,
   watches: [Int],
   step: Step,
   measure: Measure,
@@ -46,7 +49,11 @@ fn Lookout.search_span(
   for watch in watches {
     values = profile(span, watch)
     shape = Shape.new(values, @tracks[watch].stance.margin(), @tracks[watch].noise)
-    if can_halve and shape.is_too_rough() and (shape.is_valley() or search.spare_halvings > 0.0) {
+    speed = (earlier.values[watch].abs() - values[0].abs()) / (span[0].time - earlier.time)
+    is_clear = values[0].abs() > @tracks[watch].stance.margin()
+    may_dip =
+      shape.is_too_rough() or (is_clear and shape.has_slowed_suddenly(speed * spacing(span)))
+    if can_halve and may_dip and (shape.is_valley() or search.spare_halvings > 0.0) {
       unsettled.push(watch)
       if not shape.is_valley() { is_tangled = true }
       continue
@@ -61,6 +68,7 @@ fn Lookout.search_span(
 
   if unsettled.is_empty() { return }
   if is_tangled { search.spare_halvings -= 1.0 }
+  var before_half = copy earlier
   for first in [0, 2] {
     half = [
       span[first],
@@ -71,7 +79,8 @@ fn Lookout.search_span(
     ]
 
     // allow(may-not-terminate): It stops at the finest spacing, about 50 halvings down.
-    @search_span(half, unsettled, step, measure, edit search)
+    @search_span(half, before_half, unsettled, step, measure, edit search)
+    before_half = half[3]
   }
 }
 

@@ -41,6 +41,8 @@ pub type Lookout {
   options: Options,
   // The sample that the tracks have been followed to.
   pub readonly latest: Sample,
+  // The third quarter of the last step that was followed to its end.
+  earlier: Sample,
   resumed_at: F64,
   longest_step: F64? = none,
   arrival: Arrival? = none,
@@ -57,6 +59,7 @@ pub fn Lookout.new(problem: Problem) -> Lookout {
     end: problem.end,
     options: problem.options,
     latest: Sample { time: problem.start, values: List.filled(watches.size, 0.0) },
+    earlier: Sample { time: -F64.infinity(), values: List.filled(watches.size, 0.0) },
     resumed_at: problem.start,
     crowding: Crowding.new(watches.size, problem.start, problem.options.min_event_gap),
   }
@@ -114,6 +117,7 @@ pub fn Lookout.scan(edit self, step: Step, measure: Measure) -> F64? {
     }
   }
 
+  @earlier = span[3]
   none
 }
 

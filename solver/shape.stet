@@ -43,6 +43,14 @@ pub fn Shape.is_too_rough(self) -> Bool {
   @roughness > @noise and @clearance < clearance_factor * min(@roughness, @pace())
 }
 
+// Whether it was closing fast enough to reach zero before the second value, and seems to have
+// slowed. It may instead have dipped and come back level. `drop` is how much nearer to zero it
+// would come between two values, at the speed that it had before the first.
+pub fn Shape.has_slowed_suddenly(self, drop: F64) -> Bool {
+  height = @values[0].abs()
+  @noise < height < 2.0 * drop and height - @values[1].abs() < drop / 2.0
+}
+
 // The most that it changes from one value to the next, apart from one jump with values on both
 // sides to show that it wasn't heading for zero. A jump is rough at every scale, but hides nothing.
 fn Shape.pace(self) -> F64 {

@@ -32,6 +32,12 @@ test "a puck that misses a post has no event" {
   expect slide(20.0, :either, x => (x - 10.0).hypot(offset) - 0.1).events.is_empty()
 }
 
+test "a watch that levels off just after its dip still has its event" {
+  center = 1.0 + 149.0 / 255.0
+  solution = slide(5.0, :falling, x => Gauge.capped.read(x - center, 0.0, 1e-3))
+  expect_event_times(solution, [center - 1e-3], 1e-12)
+}
+
 // Ways to say how near a post is. Each is negative just within its radius.
 type Gauge = distance | squared | root | leveling | rippled | lopsided(Bool) | capped
 
