@@ -3,7 +3,7 @@
 import ../motion { Solution, solve }
 import ../solver/problem { Options, Problem }
 import ../solver/watch { Trigger, Watch }
-import ./models { coast, expect_event_times, expect_state, gravity, grid, position, watched }
+import ./models { coast, expect_event_times, expect_state, gravity, grid, position, watched, watches_of }
 
 // Equal balls on a line, with a watch for each gap. They run until t = 3.
 data Row {
@@ -50,8 +50,6 @@ fn Row.run(self) -> Solution {
     },
   )
 }
-
-fn watches_of(solution: Solution) -> List<Int> { solution.events.map(event => event.watch) }
 
 const three_balls: List<F64> = [-2.0, 1.0, 0.0, 0.0, 2.0, -1.0]
 

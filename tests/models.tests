@@ -45,6 +45,8 @@ pub fn watched(end: F64, state: [F64], triggers: [Trigger]) -> Problem {
   Problem { start: 0.0, end, state, watches: triggers.map(trigger => Watch { trigger }) }
 }
 
+pub fn watches_of(solution: Solution) -> List<Int> { solution.events.map(event => event.watch) }
+
 pub fn expect_event_times(solution: Solution, times: [F64], tolerance: F64) {
   expect solution.events.size == times.size
   for i, event in solution.events { expect event.time.is_near(times[i], tolerance) }

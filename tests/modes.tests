@@ -1,0 +1,154 @@
+// Plants whose handlers reset, switch and start things, and so leave their watches clear of zero.
+
+import math { pi }
+import ../motion { Solution, solve }
+import ../solver/problem { Problem }
+import ../solver/watch { Trigger, Watch }
+import ./models { coast, expect_event_times, expect_state, watched, watches_of }
+
+// A timer turns a pump on and off. The pump starts off, and raises its level at 1.
+data Pump { period: F64, watch: Watch = Watch { trigger: :rising } }
+
+// The state has each pump's level, whether it's on, and its timer's setting.
+fn run_pumps(pumps: [Pump], end: F64) -> Solution {
+  var problem = Problem { start: 0.0, end, state: [] }
+  for pump in pumps {
+    problem.state.extend([0.0, 0.0, pump.period])
+    problem.watches.push(pump.watch)
+  }
+
+  solve(
+    problem,
+    [],
+    (_, state, edit rates) => {
+      for i, edit rate in rates {
+        rate = if i % 3 == 0 { state[i + 1] } else { 0.0 }
+      }
+    },
+    (time, state, edit values) => {
+      for i, edit value in values { value = time - state[3 * i + 2] }
+    },
+    (event, edit state) => {
+      state[3 * event.watch + 1] = 1.0 - state[3 * event.watch + 1]
+      state[3 * event.watch + 2] += pumps[event.watch].period
+      :proceed
+    },
+  )
+}
+
+test "a timer turns a pump on and off each second" {
+  watch = Watch { trigger: each(Trigger.rising, :either, :impact) }
+  solution = run_pumps([Pump { period: 1.0, watch }], 6.5)
+
+  expect_event_times(solution, [1.0, 2.0, 3.0, 4.0, 5.0, 6.0], 1e-12)
+  expect_state(solution, [3.0, 0.0, 7.0], 1e-12)
+}
+
+test "two pumps keep time when their timers are tied" {
+  second = Pump { period: 2.0, watch: Watch { trigger: :rising, priority: 1 } }
+  solution = run_pumps([Pump { period: 1.0 }, second], 4.5)
+
+  expect watches_of(solution) == [0, 1, 0, 0, 1, 0]
+  expect_event_times(solution, [1.0, 2.0, 2.0, 3.0, 4.0, 4.0], 1e-12)
+  expect_state(solution, [2.0, 0.0, 5.0, 2.0, 0.0, 6.0], 1e-12)
+}
+
+test "a sampled controller that starts from rest takes every sample" {
+  solution = solve(
+    watched(1.05, [0.0, 0.0, 0.1], [:rising]),
+    [],
+    (_, state, edit rates) => rates.copy_from([state[1], 0.0, 0.0]),
+    (time, state, edit values) => values.fill(time - state[2]),
+    (_, edit state) => {
+      state[1] = 5.0 * (1.0 - state[0])
+      state[2] += 0.1
+      :proceed
+    },
+  )
+
+  expect_event_times(solution, List.filled_by(10, i => F64(i + 1) / 10.0), 1e-12)
+  expect_state(solution, [0.998535, 0.009766, 1.1], 1e-6)
+}
+
+test "a thermostat keeps to its band when a meter runs with the heater" {
+  solution = solve(
+    watched(9.5, [20.0, 0.0, 0.0], [:falling]),
+    [],
+    (_, state, edit rates) => rates.copy_from([3.0 * state[2] - 1.0, 3.0 * state[2], 0.0]),
+    (_, state, edit values) => {
+      values.fill(if state[2] == 1.0 { 21.0 - state[0] } else { state[0] - 19.0 })
+    },
+    (_, edit state) => {
+      state[2] = 1.0 - state[2]
+      :proceed
+    },
+  )
+
+  expect_event_times(solution, [1.0, 2.0, 4.0, 5.0, 7.0, 8.0], 1e-12)
+  expect_state(solution, [19.5, 9.0, 0.0], 1e-12)
+}
+
+test "a bucket is tipped into a tank each time that it fills" {
+  solution = solve(
+    watched(3.5, [0.0, 0.0], [:rising]),
+    [],
+    (_, state, edit rates) => rates.copy_from([1.0, -state[1]]),
+    (_, state, edit values) => values.fill(state[0] - 1.0),
+    (_, edit state) => {
+      state[0] = 0.0
+      state[1] += 1.0
+      :proceed
+    },
+  )
+
+  expect_event_times(solution, [1.0, 2.0, 3.0], 1e-12)
+  expect_state(solution, [0.5, 0.911746], 1e-6)
+}
+
+test "a block that's dragged by a spring sticks and slips on time" {
+  // The state is the block's place, its speed, and whether it's sliding.
+  solution = solve(
+    watched(100.0, [0.0, 0.0, 0.0], [:rising, :falling]),
+    [],
+    (time, state, edit rates) => {
+      rates.copy_from([state[1], state[2] * (0.1 * time - state[0] - 0.5), 0.0])
+    },
+    (time, state, edit values) => {
+      pull = 0.1 * time - state[0]
+      values.copy_from(if state[2] == 1.0 { [-1.0, state[1]] } else { [pull - 1.0, 1.0] })
+    },
+    (event, edit state) => {
+      if event.watch == 0 { state[2] = 1.0 } else { state[1..].fill(0.0) }
+      :proceed
+    },
+  )
+
+  // It sticks for 10, and then slides for 3.536384.
+  slide = 2.0 * (pi - F64(5).atan())
+  times = List.filled_by(14, i => 10.0 * F64(i / 2 + 1) + slide * F64((i + 1) / 2))
+  expect_event_times(solution, times, 1e-6)
+  expect_state(solution, [9.475469, 0.0, 0.0], 1e-6)
+}
+
+test "a ball that's knocked clear of its neighbor hits it again on time" {
+  solution = solve(
+    watched(7.25, [0.0, 1.0, 2.0, 0.0], [:falling, :falling]),
+    [],
+    coast,
+    (_, state, edit values) => values.copy_from([state[2] - state[0] - 1.0, 5.0 - state[2]]),
+    (event, edit state) => {
+      if event.watch == 0 {
+        state.swap(1, 3)
+        state[2] += 0.5
+      } else {
+        state[3] = -state[3]
+      }
+
+      :proceed
+    },
+  )
+
+  expect watches_of(solution) == [0, 1, 0]
+  expect_event_times(solution, [1.0, 3.5, 6.5], 1e-12)
+  expect_state(solution, [0.25, -1.0, 2.5, 0.0], 1e-12)
+}
