@@ -75,6 +75,7 @@ class Dice {
 
   double between(double low, double high) { return low + (high - low) * random_() / 0x1p32; }
   double magnitude(double low, double high) { return std::pow(10, between(low, high)); }
+  bool one_in(unsigned count) { return random_() % count == 0; }
 
   template <typename T>
   T one_of(std::initializer_list<T> choices) {
@@ -273,6 +274,146 @@ void random_billiard_balls_never_overlap(unsigned seed) {
   expect_of_draw(is_right, "table", seed, solution);
 }
 
+// A plant whose handlers reset, switch, start and stop things at random. Its state is each part's
+// level and then its speed, so every watch goes straight from one moment to the next.
+class RandomPlant {
+ public:
+  explicit RandomPlant(unsigned seed) : dice_(seed) {
+    problem_.start = dice_.one_of({0.0, 0.0, -3.0, 100.0});
+    problem_.end = problem_.start + 10;
+    for (std::size_t i = 0; i < part_count; i++) {
+      problem_.state.insert(problem_.state.end(), {dice_.one_of({0.0, 0.3, 20.0}), draw_speed()});
+    }
+    gauges_.resize(dice_.one_of({1, 2, 3, 5}));
+    for (Gauge& gauge : gauges_) {
+      const auto trigger =
+          dice_.one_of({Trigger::falling, Trigger::rising, Trigger::impact, Trigger::either});
+      problem_.watches.push_back({trigger, [&](double time, State y) { return gauge.at(time, y); },
+                                  dice_.one_of({0, 0, 1})});
+      set(gauge, trigger, problem_.start, problem_.state);
+    }
+    problem_.rates = [](double, State y, Values rates) {
+      for (std::size_t i = 0; i < y.size(); i += 2) rates[i] = y[i + 1], rates[i + 1] = 0;
+    };
+    problem_.handler = [&](const Event& event, Values y) { return handle(event, y); };
+  }
+
+  motion::Solution run() {
+    forecast(problem_.start, problem_.state);
+    return motion::solve(problem_);
+  }
+
+  // Whether each watch that a moment left clear had its event just when it next reached zero.
+  bool was_on_time() const {
+    for (std::size_t i = 0; i < moments_.size(); i++) {
+      const bool is_last = i + 1 == moments_.size();
+      const double time = is_last ? problem_.end : moments_[i + 1].time;
+      for (std::size_t watch = 0; watch < gauges_.size(); watch++) {
+        const std::optional<double> due = moments_[i].due[watch];
+        if (!due) continue;
+
+        const auto count = is_last ? 0 : std::ranges::count(moments_[i + 1].tripped, watch);
+        const bool is_right = count == 0 ? *due > time - 1e-10
+                                         : count == 1 && is_near(*due, time, 1e-10);
+        if (!is_right) return false;
+      }
+    }
+    return true;
+  }
+
+ private:
+  static constexpr std::size_t part_count = 3;
+
+  // What a watch measures: how far the time or a part's level is past a mark.
+  struct Gauge {
+    std::optional<std::size_t> part;
+    double mark = 0, gain = 1;
+    std::optional<double> when_off;
+
+    double reading(double time, State y) const { return part ? y[2 * *part] : time; }
+    double speed(State y) const { return part ? y[2 * *part + 1] : 1; }
+    double at(double time, State y) const {
+      return when_off.value_or(gain * (reading(time, y) - mark));
+    }
+  };
+
+  struct Moment {
+    double time;
+    std::vector<std::size_t> tripped{};
+    // When each watch's next event is due, unless it was left within rounding of zero.
+    std::vector<std::optional<double>> due{};
+  };
+
+  double draw_speed() { return dice_.one_of({0.0, 0.0, 1.0, -1.0, dice_.between(0.1, 3)}); }
+
+  // Switches a watch off, or has it measure something that's usually due in a while.
+  void set(Gauge& gauge, Trigger trigger, double time, Values y) {
+    if (dice_.one_in(2)) {
+      gauge.part = dice_.one_of<std::optional<std::size_t>>({{}, {}, 0, 1, 2});
+    }
+    const double speed = gauge.speed(y) == 0 ? 1 : gauge.speed(y);
+    const double sign = trigger == Trigger::rising    ? 1
+                        : trigger == Trigger::falling ? -1
+                                                      : dice_.one_of({1, -1});
+    gauge.gain = std::copysign(gauge.gain, sign * speed);
+    gauge.when_off.reset();
+    if (dice_.one_in(12)) gauge.when_off = dice_.one_of({1, -1});
+
+    const double wait = dice_.one_of({0.25, 0.5, dice_.between(0.01, 1), dice_.magnitude(-8, -1)});
+    const double lead = (dice_.one_in(12) ? -wait : wait) * speed;
+    if (gauge.part && dice_.one_in(2)) {
+      y[2 * *gauge.part] = gauge.mark - lead;
+    } else {
+      gauge.mark = gauge.reading(time, y) + lead;
+    }
+  }
+
+  Reply handle(const Event& event, Values y) {
+    if (event.time != moments_.back().time) moments_.push_back({event.time});
+    moments_.back().tripped.push_back(event.watch);
+
+    for (std::size_t i = 0; i < part_count; i++) {
+      if (dice_.one_in(3)) y[2 * i + 1] = draw_speed();
+    }
+    for (std::size_t watch = 0; watch < gauges_.size(); watch++) {
+      const bool is_set = watch == event.watch ? !dice_.one_in(12) : dice_.one_in(4);
+      if (is_set) set(gauges_[watch], problem_.watches[watch].trigger, event.time, y);
+    }
+    forecast(event.time, y);
+    return Reply::proceed;
+  }
+
+  void forecast(double time, State y) {
+    if (moments_.empty()) moments_.push_back({time});
+    moments_.back().due.clear();
+    for (std::size_t watch = 0; watch < gauges_.size(); watch++) {
+      moments_.back().due.push_back(due(gauges_[watch], problem_.watches[watch].trigger, time, y));
+    }
+  }
+
+  static std::optional<double> due(const Gauge& gauge, Trigger trigger, double time, State y) {
+    if (gauge.when_off) return INFINITY;
+    const double distance = gauge.mark - gauge.reading(time, y);
+    if (std::abs(distance) < 1e-10) return std::nullopt;
+
+    const Trigger unwanted = gauge.at(time, y) > 0 ? Trigger::rising : Trigger::falling;
+    const bool is_closing = distance * gauge.speed(y) > 0;
+    return is_closing && trigger != unwanted ? time + distance / gauge.speed(y) : INFINITY;
+  }
+
+  Dice dice_;
+  Problem problem_;
+  std::vector<Gauge> gauges_;
+  std::vector<Moment> moments_;
+};
+
+void a_random_plant_has_each_event_on_time(unsigned seed) {
+  RandomPlant plant(seed);
+  const auto solution = plant.run();
+  const bool is_right = solution.ending == Ending::finished && plant.was_on_time();
+  expect_of_draw(is_right, "plant", seed, solution);
+}
+
 }  // namespace
 
 int main() {
@@ -282,4 +423,5 @@ int main() {
   for (unsigned seed = 0; seed < 5000; seed++) a_random_row_of_balls_keeps_its_order(seed);
   for (unsigned seed = 0; seed < 2000; seed++) a_random_drop_stays_in_its_groove(seed);
   for (unsigned seed = 0; seed < 300; seed++) random_billiard_balls_never_overlap(seed);
+  for (unsigned seed = 0; seed < 5000; seed++) a_random_plant_has_each_event_on_time(seed);
 }

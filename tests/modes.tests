@@ -152,3 +152,116 @@ test "a ball that's knocked clear of its neighbor hits it again on time" {
   expect_event_times(solution, [1.0, 3.5, 6.5], 1e-12)
   expect_state(solution, [0.25, -1.0, 2.5, 0.0], 1e-12)
 }
+
+// What a switch's watch measures, and so what has to be changed to set it.
+type Gauge =
+  // The time, less a setting that's moved later.
+  | timer
+  // A level that rises at 1, and is lowered.
+  | bucket
+  // A timer that reads -1 while its own pump is on, which only another switch can then turn off.
+  | interlocked
+
+// Small whole numbers make ties common.
+type Ticks = Int where 1 <= it <= 3
+type Pick = Int where 0 <= it <= 3
+
+// When a switch trips, it sets itself later, flips one switch's pump, and may put off another.
+data Switch {
+  gauge: Gauge,
+  trigger: Trigger,
+  is_urgent: Bool,
+  period: Ticks,
+  flips: Pick,
+  delays: Pick?,
+}
+
+type Plant = List<Switch> where 1 <= it.size <= 4
+
+const last_tick = 9
+
+// The state has four parts for each switch: its pump's level, whether that's on, its setting and
+// its bucket.
+fn run_plant(plant: [Switch], tick: F64) -> Solution {
+  var problem = Problem { start: 0.0, end: (F64(last_tick) + 0.5) * tick, state: [] }
+  for switch in plant {
+    wait = F64(switch.period) * tick
+    problem.state.extend([0.0, 0.0, wait, -wait])
+    problem.watches.push(Watch { trigger: switch.trigger, priority: Int(switch.is_urgent) })
+  }
+
+  solve(
+    problem,
+    [],
+    (_, state, edit rates) => {
+      for i in 0..plant.size {
+        rates[4 * i..4 * i + 4].copy_from([state[4 * i + 1], 0.0, 0.0, 1.0])
+      }
+    },
+    (time, state, edit values) => {
+      for i, switch in plant {
+        value = match switch.gauge {
+          :bucket => state[4 * i + 3]
+          :interlocked if state[4 * i + 1] == 1.0 => -1.0
+          :timer | :interlocked => time - state[4 * i + 2]
+        }
+
+        values[i] = if switch.trigger is :falling { -value } else { value }
+      }
+    },
+    (event, edit state) => {
+      switch = plant[event.watch]
+      for i in switch.put_off(event.watch, plant.size) {
+        state[4 * i + 2] += F64(switch.period) * tick
+        state[4 * i + 3] -= F64(switch.period) * tick
+      }
+
+      pump = switch.flips % plant.size
+      state[4 * pump + 1] = 1.0 - state[4 * pump + 1]
+      if plant[pump].gauge is :interlocked { state[4 * pump + 2] = event.time + tick }
+      :proceed
+    },
+  )
+}
+
+// The switches that this one sets later, by its own period.
+fn Switch.put_off(self, own: Int, count: Int) -> List<Int> {
+  if @delays is some(other) { [own, other % count] } else { [own] }
+}
+
+// Each trip's tick and its switch, and each pump's last level, by counting ticks.
+fn count_ticks(plant: [Switch]) -> (List<(Int, Int)>, List<F64>) {
+  var trips = List<(Int, Int)>(), due = plant.map(switch => Int(switch.period))
+  var is_on = List.filled(plant.size, false), levels = List.filled(plant.size, 0.0)
+  for tick in 1..=last_tick {
+    var tripped = List.filled_by(plant.size, i => i)
+    tripped.retain(i => due[i] == tick and not (plant[i].gauge is :interlocked and is_on[i]))
+    for i in tripped.sorted_by(i => not plant[i].is_urgent) {
+      trips.push((tick, i))
+      for later in plant[i].put_off(i, plant.size) { due[later] += plant[i].period }
+      pump = plant[i].flips % plant.size
+      is_on[pump] = not is_on[pump]
+      if plant[pump].gauge is :interlocked { due[pump] = tick + 1 }
+    }
+
+    for i, edit level in levels {
+      if is_on[i] {
+        level += if tick == last_tick { 0.5 } else { 1.0 }
+      }
+    }
+  }
+
+  (trips, levels)
+}
+
+test "a plant's switches trip just when counting ticks says" (plant: Plant, is_brief: Bool) {
+  tick = if is_brief { 1e-5 } else { 1.0 }
+  solution = run_plant(plant, tick)
+  (trips, levels) = count_ticks(plant)
+
+  expect solution.ending == :finished and watches_of(solution) == trips.map(trip => trip.1)
+  expect_event_times(solution, trips.map(trip => F64(trip.0) * tick), 1e-12 * tick)
+  for i, level in levels {
+    expect solution.state[4 * i].is_near(level * tick, 1e-12 * tick)
+  }
+}
