@@ -8,6 +8,7 @@
 5. Each requested time that the run reaches gets one value, from steps that met my tolerance.
 6. A run that can't go on says why and when. Bad input and NaNs never crash my simulator or pass for an answer.
 7. A part whose every hit is turned back by the handler never ends up through its neighbor or a wall while the run carries on, within the limit that README.md gives.
+8. A watch that a moment's handlers leave clear of zero, by more than rounding, has its next event when it next reaches zero, within that same limit. That holds for every trigger and for tied events, whatever else they reset, switch, start or stop.
 
 ## Other rules that a user would notice
 - A stop cancels the remaining events of its moment, so that a trip with a high priority can keep the rest from acting. They're returned as `skipped`.

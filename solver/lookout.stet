@@ -71,18 +71,19 @@ pub fn Lookout.resume(edit self, from: Point, measure: Measure) {
   claim if succeeds { identical(@latest.time, from.time) }
 
   @resumed_at = from.time
-  arrived = replace(edit @latest, @sample(from.time, from.state, measure))
+  resumed = @sample(from.time, from.state, measure)
   if @arrival is some(arrival) and arrival.has_woken(from) {
-    @widen_margins(from, @latest.values, measure)
+    @widen_margins(from, resumed.values, measure)
   }
 
-  largest_nudge = @largest_nudge(arrived)
-  for watch, value in @latest.values {
+  largest_nudge = @largest_nudge(resumed)
+  for watch, value in resumed.values {
     if value.is_nan() { fail Ending.watch_not_finite(watch) }
 
-    @tracks[watch].follow_handlers(arrived.values[watch], value, largest_nudge)
+    @tracks[watch].follow_handlers(@latest.values[watch], value, largest_nudge)
   }
 
+  @latest = resumed
   @hold_at_zero(from, measure)
   @crowding.see(@latest.values)
   @hold_rebounds(from, measure)

@@ -67,7 +67,8 @@ fn Lookout.widen_margins(edit self, point: Point, values: [F64], measure: Measur
     noise = jitter_margin_factor * (jittered.values[watch] - values[watch]).abs()
     if track.stance.is_clear() or not (noise <= min_leap) { continue }
 
-    margin = if track.crossing is none { noise } else { values[watch].abs() + noise }
+    // The overlap is what the watch arrived with. How far a handler has moved it isn't rounding.
+    margin = if track.crossing is none { noise } else { @latest.values[watch].abs() + noise }
     track.noise = max(track.noise, noise)
     if margin > track.stance.margin() {
       track.stance = track.stance.with_margin(margin)
@@ -78,11 +79,11 @@ fn Lookout.widen_margins(edit self, point: Point, values: [F64], measure: Measur
 
 // A handler that sets a part back on its wall moves it by about a margin, and so may nudge it into
 // a neighbor. The factor allows for a chain of those, and for watches with different gains.
-fn Lookout.largest_nudge(self, arrived: Sample) -> F64 {
+fn Lookout.largest_nudge(self, resumed: Sample) -> F64 {
   var largest = 0.0
   for watch, track in @tracks {
     nudge = margin_factor * track.stance.margin()
-    change = (@latest.values[watch] - arrived.values[watch]).abs()
+    change = (resumed.values[watch] - @latest.values[watch]).abs()
     if track.crossing is not none and 0.0 < change <= nudge { largest = max(largest, nudge) }
   }
 
