@@ -1,0 +1,48 @@
+// A tie window carries a watch past zero by far more than rounding. That overlap mustn't hide the
+// watch's next event, or delay it.
+
+import ../motion { Solution, solve }
+import ../solver/events { Handler }
+import ../solver/problem { Options, Problem }
+import ../solver/watch { Trigger }
+import ./models { coast, expect_event_times, expect_state, watched, watches_of }
+
+const overlap = 1e-4
+const tie = 1.0 + overlap
+
+// A part rises through zero at t = 1. Its watch is tied with a timer's, which holds up its handler
+// until `tie`. The state is its place and speed, and then those of an idle part with its own watch.
+fn run_tied(trigger: Trigger, idle_place: F64, handler: Handler) -> Solution {
+  problem = watched(2.0, [-1.0, 1.0, idle_place, 0.0], [trigger, :rising, trigger])
+  solve(
+    Problem { ..problem, options: Options { tie_window: 2.0 * overlap } },
+    [],
+    coast,
+    (time, state, edit values) => values.copy_from([state[0], time - tie, state[2]]),
+    (event, edit state) => if event.watch != 1 and event.time <= tie {
+      handler(event, edit state)
+    } else {
+      :proceed
+    },
+  )
+}
+
+test "a watch that's set back by little more than its overlap has its next event" {
+  wait = each(0.01, 0.5, 1.0) * overlap
+  solution = run_tied(each(Trigger.rising, :either, :impact), -1.0, (_, edit state) => {
+    state[0] = -wait
+    :proceed
+  })
+
+  expect watches_of(solution) == [0, 1, 0]
+  expect_event_times(solution, [tie, tie, tie + wait], 1e-12)
+}
+
+test "a switch that's turned back in its overlap trips when it gets to zero" {
+  solution = run_tied(:either, -1.0, (_, edit state) => {
+    state[1] = -0.001
+    :proceed
+  })
+
+  expect_event_times(solution, [tie, tie, tie + 0.1], 1e-10)
+}
