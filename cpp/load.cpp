@@ -281,6 +281,7 @@ class RandomPlant {
   explicit RandomPlant(unsigned seed) : dice_(seed) {
     problem_.start = dice_.one_of({0.0, 0.0, -3.0, 100.0});
     problem_.end = problem_.start + 10;
+    problem_.options.tie_window = dice_.one_of({0.0, 0.0, 1e-6, 1e-3, 0.02});
     for (std::size_t i = 0; i < part_count; i++) {
       problem_.state.insert(problem_.state.end(), {dice_.one_of({0.0, 0.3, 20.0}), draw_speed()});
     }
@@ -299,6 +300,7 @@ class RandomPlant {
   }
 
   motion::Solution run() {
+    moments_.push_back({problem_.start});
     forecast(problem_.start, problem_.state);
     return motion::solve(problem_);
   }
@@ -313,9 +315,9 @@ class RandomPlant {
         if (!due) continue;
 
         const auto count = is_last ? 0 : std::ranges::count(moments_[i + 1].tripped, watch);
-        const bool is_right = count == 0 ? *due > time - 1e-10
-                                         : count == 1 && is_near(*due, time, 1e-10);
-        if (!is_right) return false;
+        const double delay = time - *due;
+        const bool is_due = -1e-10 < delay && delay < problem_.options.tie_window + 1e-10;
+        if (!(count == 0 ? delay < 1e-10 : count == 1 && is_due)) return false;
       }
     }
     return true;
@@ -329,18 +331,27 @@ class RandomPlant {
     std::optional<std::size_t> part;
     double mark = 0, gain = 1;
     std::optional<double> when_off;
+    // Its value as the latest moment began, and as the handlers left it.
+    double arrived = 0, left = 0;
+    // Whether that was within an overlap, and whether a nudge had put it there.
+    bool arrived_in_overlap = false, is_in_overlap = false;
+    bool arrived_nudged = false, is_nudged = false;
 
     double reading(double time, State y) const { return part ? y[2 * *part] : time; }
     double speed(State y) const { return part ? y[2 * *part + 1] : 1; }
     double at(double time, State y) const {
       return when_off.value_or(gain * (reading(time, y) - mark));
     }
+    bool is_at_zero(double value) const { return std::abs(value / gain) < 1e-10; }
+    bool is_within(double value, double overlap) const {
+      return is_at_zero(value - std::clamp(value, std::min(overlap, 0.0), std::max(overlap, 0.0)));
+    }
   };
 
   struct Moment {
     double time;
     std::vector<std::size_t> tripped{};
-    // When each watch's next event is due, unless it was left within rounding of zero.
+    // When each watch's next event is due, unless the rules leave that open.
     std::vector<std::optional<double>> due{};
   };
 
@@ -369,7 +380,7 @@ class RandomPlant {
   }
 
   Reply handle(const Event& event, Values y) {
-    if (event.time != moments_.back().time) moments_.push_back({event.time});
+    if (event.time != moments_.back().time) arrive(event.time, y);
     moments_.back().tripped.push_back(event.watch);
 
     for (std::size_t i = 0; i < part_count; i++) {
@@ -383,22 +394,50 @@ class RandomPlant {
     return Reply::proceed;
   }
 
+  void arrive(double time, State y) {
+    moments_.push_back({time});
+    for (Gauge& gauge : gauges_) {
+      gauge.arrived = gauge.at(time, y);
+      const double reach = std::abs(gauge.gain * gauge.speed(y)) * problem_.options.tie_window;
+      const bool has_crossed = gauge.left * gauge.arrived < 0 || gauge.is_at_zero(gauge.left);
+      const bool has_stayed = gauge.is_in_overlap && gauge.is_within(gauge.arrived, gauge.left);
+      gauge.arrived_in_overlap = has_stayed || (has_crossed && std::abs(gauge.arrived) <= reach);
+      gauge.arrived_nudged = has_stayed && gauge.is_nudged;
+    }
+  }
+
+  // Whether the rule on nudges covers the way that a watch has been moved.
+  bool may_be_nudged(const Gauge& gauge) const {
+    return gauge.left != gauge.arrived && std::ranges::any_of(gauges_, [&](const Gauge& other) {
+      const double overlap = other.arrived_in_overlap ? std::abs(other.arrived) : 0;
+      const bool is_undone = other.left != other.arrived && std::abs(other.left) <= overlap;
+      return &other != &gauge && is_undone && std::abs(gauge.left - gauge.arrived) <= 16 * overlap;
+    });
+  }
+
   void forecast(double time, State y) {
-    if (moments_.empty()) moments_.push_back({time});
+    for (Gauge& gauge : gauges_) gauge.left = gauge.at(time, y);
     moments_.back().due.clear();
     for (std::size_t watch = 0; watch < gauges_.size(); watch++) {
-      moments_.back().due.push_back(due(gauges_[watch], problem_.watches[watch].trigger, time, y));
+      Gauge& gauge = gauges_[watch];
+      const bool has_stayed = gauge.arrived_in_overlap && gauge.is_within(gauge.left, gauge.arrived);
+      gauge.is_nudged = (has_stayed && gauge.arrived_nudged) || may_be_nudged(gauge);
+      gauge.is_in_overlap = has_stayed || gauge.is_nudged;
+      moments_.back().due.push_back(due(gauge, problem_.watches[watch].trigger, time, y));
     }
   }
 
   static std::optional<double> due(const Gauge& gauge, Trigger trigger, double time, State y) {
     if (gauge.when_off) return INFINITY;
-    const double distance = gauge.mark - gauge.reading(time, y);
-    if (std::abs(distance) < 1e-10) return std::nullopt;
+    if (gauge.is_at_zero(gauge.left) || gauge.is_nudged) return std::nullopt;
 
-    const Trigger unwanted = gauge.at(time, y) > 0 ? Trigger::rising : Trigger::falling;
-    const bool is_closing = distance * gauge.speed(y) > 0;
-    return is_closing && trigger != unwanted ? time + distance / gauge.speed(y) : INFINITY;
+    const double distance = gauge.mark - gauge.reading(time, y);
+    const Trigger unwanted = gauge.left > 0 ? Trigger::rising : Trigger::falling;
+    const bool is_coming = distance * gauge.speed(y) > 0 && trigger != unwanted;
+
+    // A part in its overlap may be hit again by going on, and has no impact on its way back out.
+    if (gauge.is_in_overlap && (!is_coming || trigger == Trigger::impact)) return std::nullopt;
+    return is_coming ? time + distance / gauge.speed(y) : INFINITY;
   }
 
   Dice dice_;
