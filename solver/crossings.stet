@@ -81,7 +81,7 @@ fn Lookout.cross_before(edit self, alarming: Sample, step: Step, measure: Measur
       @tracks[watch].crossing = Crossing { direction, is_event, from, jump, approach }
 
       // It can't cross again until this moment is settled.
-      @tracks[watch].stance = :passing(direction, F64.infinity())
+      @tracks[watch].stance = :passing(direction, Band.new(0.0, F64.infinity()))
     }
   }
 
@@ -93,8 +93,8 @@ fn Lookout.first_event_fraction(self, bracket: Bracket) -> F64 {
   var first = F64.nan()
   for watch, value in bracket.after.values {
     direction = @tracks[watch].event(value) else continue
-    margin = @tracks[watch].stance.margin()
-    level = if direction is :rising { margin } else { -margin }
+    band = @tracks[watch].stance.band()
+    level = if direction is :rising { band.high } else { band.low }
     earlier = bracket.before.values[watch]
     first = first.min_ignoring_nan((level - earlier) / (value - earlier))
   }
@@ -120,7 +120,7 @@ fn Lookout.cross_ties(edit self, extra_times: [F64], step: Step, measure: Measur
   }
 }
 
-// Gives a margin to each watch that has just crossed, unless it leapt clear.
+// Gives a band to each watch that has just crossed, unless it leapt clear.
 fn Lookout.settle(edit self) {
   for watch, edit track in @tracks {
     crossing = track.crossing else continue
@@ -129,10 +129,11 @@ fn Lookout.settle(edit self) {
       track.stance = Stance.of(value)
     } else {
       noise = margin_factor * crossing.jump
-      track.stance = :passing(crossing.direction, value.abs() + noise)
 
       // One bracket can be narrow by chance, so a watch that hasn't left zero keeps what it knew.
       track.noise = if crossing.from.is_clear() { noise } else { max(track.noise, noise) }
+      band = Band.new(value, noise).union(Band.new(0.0, track.noise))
+      track.stance = :passing(crossing.direction, band)
     }
   }
 }

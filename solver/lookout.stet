@@ -12,7 +12,7 @@ import ./quartic { last_position }
 import ./sampling { finest_spacing, growth_for, quarter_times, rising_offsets, tie_horizon }
 import ./shape { Shape }
 import ./step { Point, Step }
-import ./watch { Direction, Stance, Watch, direction_of }
+import ./watch { Band, Direction, Stance, Watch }
 
 // What's known about one watch.
 data Track {

@@ -28,7 +28,7 @@ fn Lookout.hold_at_zero(edit self, from: Point, measure: Measure) {
     noise = margin_factor * jump
     if jump <= min_leap and (track.stance is :on_zero or (is_start and value.abs() <= noise)) {
       track.noise = noise
-      track.stance = :held(:falling, noise)
+      track.stance = :held(:falling, Band.new(0.0, noise))
     }
   }
 }
@@ -68,12 +68,11 @@ fn Lookout.widen_margins(edit self, point: Point, values: [F64], measure: Measur
     if track.stance.is_clear() or not (noise <= min_leap) { continue }
 
     // The overlap is what the watch arrived with. How far a handler has moved it isn't rounding.
-    margin = if track.crossing is none { noise } else { @latest.values[watch].abs() + noise }
+    overlap = if track.crossing is none { 0.0 } else { @latest.values[watch] }
+    margin = track.stance.margin()
     track.noise = max(track.noise, noise)
-    if margin > track.stance.margin() {
-      track.stance = track.stance.with_margin(margin)
-      @crowding.widen(watch, margin)
-    }
+    track.stance = track.stance.with_band(track.stance.band().union(Band.new(overlap, noise)))
+    if track.stance.margin() > margin { @crowding.widen(watch, track.stance.margin()) }
   }
 }
 
@@ -96,9 +95,9 @@ fn Track.follow_handlers(edit self, from: F64, to: F64, largest_nudge: F64) {
   if to == from { return }
 
   // If they've undone the overlap that a tie window left, the next hit mustn't wait for as much.
-  margin = to.abs() + @noise
+  band = Band.new(to, @noise)
   direction = @stance.departure(to) else {
-    @stance = @stance.with_margin(min(margin, @stance.margin()))
+    @stance = @stance.with_band(band.intersection(@stance.band()))
     return
   }
 
@@ -113,9 +112,9 @@ fn Track.follow_handlers(edit self, from: F64, to: F64, largest_nudge: F64) {
   @stance = if not (would_lose_hit and (to - from).abs() < largest_nudge) {
     Stance.of(to)
   } else if @stance.is_clear() {
-    :held(direction, margin)
+    :held(direction, band)
   } else {
-    @stance.with_margin(margin)
+    @stance.with_band(band)
   }
 }
 
@@ -180,7 +179,7 @@ fn Lookout.hold_rebounds(edit self, from: Point, measure: Measure) {
   replayed = @headings(with_modes_of(arrival.point, from.state), measure, Track.is_passing)
   headings = @headings(from, measure, Track.is_passing)
   for watch, edit track in @tracks {
-    :passing(crossed, margin) = track.stance else continue
+    :passing(crossed, band) = track.stance else continue
     was_moving = arrival.headings[watch] == crossed
     is_hit_again = track.was_turned_back and headings[watch] == crossed
 
@@ -195,7 +194,7 @@ fn Lookout.hold_rebounds(edit self, from: Point, measure: Measure) {
       was_moving or track.was_turned_back
     }
 
-    track.stance = if is_held { :held(direction, margin) } else { :passing(direction, margin) }
+    track.stance = if is_held { :held(direction, band) } else { :passing(direction, band) }
     if is_held { track.has_rebounded = true }
   }
 }
@@ -241,7 +240,7 @@ fn Lookout.headings(
 
       // The margin won't do here, since a tie window widens it until a slow watch seems stopped.
       change = ahead.values[watch] - behind.values[watch]
-      headings[watch] = direction_of(change, noise)
+      headings[watch] = Band.new(0.0, noise).departure(change)
     }
 
     unknown.retain(watch => headings[watch] is none)

@@ -18,16 +18,37 @@ pub data Watch {
   priority: Int = 0,
 }
 
+// The values at which a watch is still at its last crossing. They're those from zero to its
+// overlap, which is how far past zero it was handled, give or take rounding.
+pub data Band { low: F64, high: F64 }
+
+pub fn Band.new(overlap: F64, noise: F64) -> Band {
+  Band { low: min(overlap, 0.0) - noise, high: max(overlap, 0.0) + noise }
+}
+
+pub fn Band.union(self, other: Band) -> Band {
+  Band { low: min(@low, other.low), high: max(@high, other.high) }
+}
+
+pub fn Band.intersection(self, other: Band) -> Band {
+  Band { low: max(@low, other.low), high: min(@high, other.high) }
+}
+
+// Which way a value has left the band, if it has.
+pub fn Band.departure(self, value: F64) -> Direction? {
+  if value > @high { :rising } else if value < @low { :falling } else { none }
+}
+
 // Where a watch stands. Just after a crossing, the sign of its value is only rounding, so a watch
-// keeps that crossing's direction and a margin until it's further than that from zero.
+// keeps that crossing's direction until it leaves a band around zero.
 pub type Stance =
   | above
   | below
   | on_zero
   // It has crossed, and is carrying on.
-  | passing(Direction, F64)
+  | passing(Direction, Band)
   // It has crossed, and a handler has stopped it or turned it back.
-  | held(Direction, F64)
+  | held(Direction, Band)
 
 pub fn Stance.of(value: F64) -> Stance {
   if value > 0.0 { :above } else if value < 0.0 { :below } else { :on_zero }
@@ -35,18 +56,21 @@ pub fn Stance.of(value: F64) -> Stance {
 
 pub fn Stance.is_clear(self) -> Bool { self is :above | :below }
 
-pub fn Stance.margin(self) -> F64 {
+pub fn Stance.band(self) -> Band {
   match self {
-    :above | :below | :on_zero => 0.0
-    :passing(_, margin) | :held(_, margin) => margin
+    :above | :below | :on_zero => Band { low: 0.0, high: 0.0 }
+    :passing(_, band) | :held(_, band) => band
   }
 }
 
-pub fn Stance.with_margin(self, margin: F64) -> Stance {
+// The furthest from zero that its band reaches.
+pub fn Stance.margin(self) -> F64 { max(-@band().low, @band().high) }
+
+pub fn Stance.with_band(self, band: Band) -> Stance {
   match self {
     :above | :below | :on_zero => self
-    :passing(direction, _) => :passing(direction, margin)
-    :held(direction, _) => :held(direction, margin)
+    :passing(direction, _) => :passing(direction, band)
+    :held(direction, _) => :held(direction, band)
   }
 }
 
@@ -55,13 +79,8 @@ pub fn Stance.departure(self, value: F64) -> Direction? {
   match self {
     :above => if value <= 0.0 { :falling } else { none }
     :below => if value >= 0.0 { :rising } else { none }
-    :on_zero | :passing(_, _) | :held(_, _) => direction_of(value, @margin())
+    :on_zero | :passing(_, _) | :held(_, _) => @band().departure(value)
   }
-}
-
-// The direction of a change, unless it's within a margin.
-pub fn direction_of(change: F64, margin: F64) -> Direction? {
-  if change > margin { :rising } else if change < -margin { :falling } else { none }
 }
 
 // The stance of a watch that has moved on to this value.

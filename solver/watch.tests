@@ -1,3 +1,5 @@
+const band = Band.new(0.0, 1e-9)
+
 // The directions of the events that a watch has as it takes these values.
 fn events_along(trigger: Trigger, start: Stance, values: [F64]) -> List<Direction> {
   var stance = start, events = List<Direction>()
@@ -26,16 +28,16 @@ test "leaving zero is an event, but lifting off isn't an impact" {
 
 test "noise around a crossing doesn't repeat it" {
   trigger = each(Trigger.all)
-  expect events_along(trigger, :passing(:falling, 1e-9), [1e-10, -1e-10, 0.0, -1.0]).is_empty()
+  expect events_along(trigger, :passing(:falling, band), [1e-10, -1e-10, 0.0, -1.0]).is_empty()
 }
 
 test "turning back is an event for a switch, but not for an impact" {
-  expect events_along(:either, :held(:falling, 1e-9), [1.0]) == [:rising]
-  expect events_along(:impact, :held(:falling, 1e-9), [1.0]).is_empty()
-  expect events_along(:impact, :passing(:falling, 1e-9), [1.0]).is_empty()
+  expect events_along(:either, :held(:falling, band), [1.0]) == [:rising]
+  expect events_along(:impact, :held(:falling, band), [1.0]).is_empty()
+  expect events_along(:impact, :passing(:falling, band), [1.0]).is_empty()
 }
 
 test "a rebound that's too small to see still ends in an event" {
   trigger = each(Trigger.falling, :either, :impact)
-  expect events_along(trigger, :held(:falling, 1e-9), [0.0, -1.0]) == [:falling]
+  expect events_along(trigger, :held(:falling, band), [0.0, -1.0]) == [:falling]
 }
