@@ -5,7 +5,7 @@ import ../motion { Solution, solve }
 import ../solver/events { Handler }
 import ../solver/problem { Options, Problem }
 import ../solver/watch { Trigger }
-import ./models { coast, expect_event_times, expect_state, watched, watches_of }
+import ./models { coast, expect_event_times, watched, watches_of }
 
 const overlap = 1e-4
 const tie = 1.0 + overlap
@@ -45,4 +45,35 @@ test "a switch that's turned back in its overlap trips when it gets to zero" {
   })
 
   expect_event_times(solution, [tie, tie, tie + 0.1], 1e-10)
+}
+
+test "setting a watch later isn't undoing its overlap, so another's jump is still no event" {
+  wait = each(2.0, 10.0) * overlap
+  solution = run_tied(each(Trigger.rising, :either, :impact), -overlap, (_, edit state) => {
+    state.copy_from([-wait, 1.0, overlap, 1.0])
+    :proceed
+  })
+
+  expect watches_of(solution) == [0, 1, 0]
+  expect_event_times(solution, [tie, tie, tie + wait], 1e-12)
+}
+
+test "a part that's carried well past its overlap has an impact when it comes back" {
+  solution = run_tied(:impact, -1.0, (_, edit state) => {
+    state[..2].copy_from([10.0 * overlap, -1.0])
+    :proceed
+  })
+
+  expect_event_times(solution, [tie, tie, tie + 10.0 * overlap], 1e-12)
+}
+
+test "undoing or mirroring an overlap may nudge another watch, which keeps its side" {
+  place = each(0.0, -overlap)
+  solution = run_tied(:rising, -overlap, (_, edit state) => {
+    state.copy_from([place, -1.0, overlap, 1.0])
+    :proceed
+  })
+
+  expect watches_of(solution) == [0, 1, 2]
+  expect_event_times(solution, [tie, tie, tie], 1e-12)
 }
