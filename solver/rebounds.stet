@@ -81,12 +81,17 @@ fn Lookout.widen_margins(edit self, point: Point, values: [F64], measure: Measur
 fn Lookout.largest_nudge(self, resumed: Sample) -> F64 {
   var largest = 0.0
   for watch, track in @tracks {
-    nudge = margin_factor * track.stance.margin()
-    change = (resumed.values[watch] - @latest.values[watch]).abs()
-    if track.crossing is not none and 0.0 < change <= nudge { largest = max(largest, nudge) }
+    if track.has_undone_overlap(@latest.values[watch], resumed.values[watch]) {
+      largest = max(largest, margin_factor * track.stance.margin())
+    }
   }
 
   largest
+}
+
+// A watch that has been moved further from zero than its overlap has been reset instead.
+fn Track.has_undone_overlap(self, from: F64, to: F64) -> Bool {
+  @crossing is not none and to != from and to.abs() <= from.abs() + margin_factor * @noise
 }
 
 // Follows a watch that the handlers have moved from one value to another. If they've only nudged it
