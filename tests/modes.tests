@@ -4,7 +4,7 @@ import math { pi }
 import ../motion { Solution, solve }
 import ../solver/problem { Problem }
 import ../solver/watch { Trigger, Watch }
-import ./models { coast, expect_event_times, expect_state, watched, watches_of }
+import ./models { coast, expect_event_times, expect_state, standstill, watched, watches_of }
 
 // A timer turns a pump on and off. The pump starts off, and raises its level at 1.
 data Pump { period: F64, watch: Watch = Watch { trigger: :rising } }
@@ -264,4 +264,71 @@ test "a plant's switches trip just when counting ticks says" (plant: Plant, is_b
   for i, level in levels {
     expect solution.state[4 * i].is_near(level * tick, 1e-12 * tick)
   }
+}
+
+test "a watch that's switched to something far finer doesn't keep its old rounding" {
+  // A tank is full at t = 1. Then, or after a rest until the timer trips, its watch is switched to
+  // a valve that takes 1 to close. The state is the level, the valve's travel and the mode.
+  rests = each(false, true)
+  solution = solve(
+    watched(3.0, [0.0, 0.0, 0.0], [each(Trigger.rising, :either, :impact), :rising]),
+    [],
+    (_, state, edit rates) => {
+      rates.copy_from([
+        if state[2] == 0.0 { 1e9 } else { 0.0 },
+        if state[2] == 2.0 { 1e-6 } else { 0.0 },
+        0.0,
+      ])
+    },
+    (time, state, edit values) => {
+      values.copy_from([if state[2] == 2.0 { state[1] - 1e-6 } else { state[0] - 1e9 }, time - 1.5])
+    },
+    (event, edit state) => {
+      state[2] = if rests and event.time < 1.25 { 1.0 } else { 2.0 }
+      :proceed
+    },
+  )
+
+  expect_event_times(solution, [1.0, 1.5, if rests { 2.5 } else { 2.0 }], 1e-12)
+}
+
+test "a watch that's switched off by a huge value is as good as new when it's switched on" {
+  // The watch is off until the timer trips, and then a square wave whose handler inverts it.
+  solution = solve(
+    watched(4.5, [0.0], [:rising, :falling]),
+    [],
+    standstill,
+    (time, state, edit values) => {
+      wave = if time < state[0] { 1.0 } else { -1.0 }
+      values.copy_from([time - 1.0, if state[0] == 0.0 { 1e30 } else { wave }])
+    },
+    (event, edit state) => {
+      state[0] = event.time + 1.0
+      :proceed
+    },
+  )
+
+  expect_event_times(solution, [1.0, 2.0, 3.0, 4.0], 1e-12)
+}
+
+test "a watch doesn't keep the rounding of a mode that only lasted between tied handlers" {
+  // The state is a level, its rate, the timer's setting, and how much of the level it reads.
+  solution = solve(
+    watched(2.0, [1e9, 0.0, 1.0, 0.0], [:rising, :rising]),
+    [],
+    (_, state, edit rates) => rates.copy_from([state[1], 0.0, 0.0, 0.0]),
+    (time, state, edit values) => values.copy_from([
+      time - state[2] + state[3] * state[0],
+      time - 1.0,
+    ]),
+    (event, edit state) => {
+      if event.time == 1.0 {
+        state[1..].copy_from([1.0, 1.0 + 1e-7, if event.watch == 0 { 1.0 } else { 0.0 }])
+      }
+
+      :proceed
+    },
+  )
+
+  expect_event_times(solution, [1.0, 1.0, 1.0 + 1e-7], 1e-12)
 }

@@ -5,7 +5,7 @@ import ../motion { Solution, solve }
 import ../solver/events { Handler }
 import ../solver/problem { Options, Problem }
 import ../solver/watch { Trigger }
-import ./models { coast, expect_event_times, watched, watches_of }
+import ./models { coast, expect_event_times, standstill, watched, watches_of }
 
 const overlap = 1e-4
 const tie = 1.0 + overlap
@@ -76,4 +76,21 @@ test "undoing or mirroring an overlap may nudge another watch, which keeps its s
 
   expect watches_of(solution) == [0, 1, 2]
   expect_event_times(solution, [tie, tie, tie], 1e-12)
+}
+
+test "a watch that's mirrored isn't in its overlap, and has its next event" {
+  // The state is the timer's setting and its sign.
+  problem = watched(2.0, [1.0, 1.0], [each(Trigger.either, :impact), :rising])
+  solution = solve(
+    Problem { ..problem, options: Options { tie_window: 2.0 * overlap } },
+    [],
+    standstill,
+    (time, state, edit values) => values.copy_from([state[1] * (time - state[0]), time - tie]),
+    (_, edit state) => {
+      state.copy_from([tie + overlap / 2.0, -1.0])
+      :proceed
+    },
+  )
+
+  expect_event_times(solution, [tie, tie, tie + overlap / 2.0], 1e-12)
 }
