@@ -325,6 +325,7 @@ class RandomPlant {
 
  private:
   static constexpr std::size_t part_count = 3;
+  static constexpr double top_speed = 3;
 
   // What a watch measures: how far the time or a part's level is past a mark.
   struct Gauge {
@@ -355,7 +356,7 @@ class RandomPlant {
     std::vector<std::optional<double>> due{};
   };
 
-  double draw_speed() { return dice_.one_of({0.0, 0.0, 1.0, -1.0, dice_.between(0.1, 3)}); }
+  double draw_speed() { return dice_.one_of({0.0, 0.0, 1.0, -1.0, dice_.between(0.1, top_speed)}); }
 
   // Switches a watch off, or has it measure something that's usually due in a while.
   void set(Gauge& gauge, Trigger trigger, double time, Values y) {
@@ -366,11 +367,12 @@ class RandomPlant {
     const double sign = trigger == Trigger::rising    ? 1
                         : trigger == Trigger::falling ? -1
                                                       : dice_.one_of({1, -1});
+    if (dice_.one_in(3)) gauge.gain = dice_.one_of({1.0, 1.0, 1e-6, 1e3, 1e9});
     gauge.gain = std::copysign(gauge.gain, sign * speed);
     gauge.when_off.reset();
-    if (dice_.one_in(12)) gauge.when_off = dice_.one_of({1, -1});
+    if (dice_.one_in(12)) gauge.when_off = dice_.one_of({1.0, -1.0, 1e-9, -1e30});
 
-    const double wait = dice_.one_of({0.25, 0.5, dice_.between(0.01, 1), dice_.magnitude(-8, -1)});
+    const double wait = dice_.one_of({0.25, 0.5, dice_.between(0.01, 1), dice_.magnitude(-7, -1)});
     const double lead = (dice_.one_in(12) ? -wait : wait) * speed;
     if (gauge.part && dice_.one_in(2)) {
       y[2 * *gauge.part] = gauge.mark - lead;
@@ -406,11 +408,18 @@ class RandomPlant {
     }
   }
 
+  // No overlap is larger than this, in the units that a watch has been left with.
+  bool is_near_zero(const Gauge& gauge) const {
+    const double reach = 2 * top_speed * problem_.options.tie_window + 1e-10;
+    return !gauge.when_off && std::abs(gauge.left / gauge.gain) <= reach;
+  }
+
   // Whether the rule on nudges covers the way that a watch has been moved.
   bool may_be_nudged(const Gauge& gauge) const {
     return gauge.left != gauge.arrived && std::ranges::any_of(gauges_, [&](const Gauge& other) {
       const double overlap = other.arrived_in_overlap ? std::abs(other.arrived) : 0;
-      const bool is_undone = other.left != other.arrived && std::abs(other.left) <= overlap;
+      const bool is_undone =
+          other.left != other.arrived && is_near_zero(other) && std::abs(other.left) <= overlap;
       return &other != &gauge && is_undone && std::abs(gauge.left - gauge.arrived) <= 16 * overlap;
     });
   }
@@ -420,9 +429,10 @@ class RandomPlant {
     moments_.back().due.clear();
     for (std::size_t watch = 0; watch < gauges_.size(); watch++) {
       Gauge& gauge = gauges_[watch];
-      const bool has_stayed = gauge.arrived_in_overlap && gauge.is_within(gauge.left, gauge.arrived);
+      const bool has_stayed =
+          gauge.arrived_in_overlap && gauge.is_within(gauge.left, gauge.arrived);
       gauge.is_nudged = (has_stayed && gauge.arrived_nudged) || may_be_nudged(gauge);
-      gauge.is_in_overlap = has_stayed || gauge.is_nudged;
+      gauge.is_in_overlap = (has_stayed && is_near_zero(gauge)) || gauge.is_nudged;
       moments_.back().due.push_back(due(gauge, problem_.watches[watch].trigger, time, y));
     }
   }
