@@ -1,6 +1,6 @@
 // Follows the watches along each step, and finds the first moment at which any has an event.
 
-part crossings, dips, pacing, rebounds
+part crossings, dips, pacing, rebounds, switches
 
 import ./ending { Ending }
 import ./events { Event, is_moment }
@@ -72,9 +72,8 @@ pub fn Lookout.resume(edit self, from: Point, measure: Measure) {
 
   @resumed_at = from.time
   resumed = @sample(from.time, from.state, measure)
-  if @arrival is some(arrival) and arrival.has_woken(from) {
-    @widen_margins(from, resumed.values, measure)
-  }
+  last_arrival = @arrival.take()
+  if last_arrival is some(arrival) { @refit_bands(arrival, from, resumed, measure) }
 
   largest_nudge = @largest_nudge(resumed)
   for watch, value in resumed.values {
@@ -86,7 +85,7 @@ pub fn Lookout.resume(edit self, from: Point, measure: Measure) {
   @latest = resumed
   @hold_at_zero(from, measure)
   @crowding.see(@latest.values)
-  @hold_rebounds(from, measure)
+  if last_arrival is some(arrival) { @hold_rebounds(arrival, from, measure) }
   for edit track in @tracks { (track.crossing, track.was_turned_back) = (none, false) }
 }
 

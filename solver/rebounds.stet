@@ -99,12 +99,16 @@ fn Track.has_undone_overlap(self, from: F64, to: F64) -> Bool {
 fn Track.follow_handlers(edit self, from: F64, to: F64, largest_nudge: F64) {
   if to == from { return }
 
+  @stance = @stance_after_jump(from, to, largest_nudge)
+
+  // It may now measure something else, so it starts afresh.
+  if @stance.is_clear() { (@range, @noise) = (to.abs(), 0.0) }
+}
+
+fn Track.stance_after_jump(self, from: F64, to: F64, largest_nudge: F64) -> Stance {
   // If they've undone the overlap that a tie window left, the next hit mustn't wait for as much.
   band = Band.new(to, @noise)
-  direction = @stance.departure(to) else {
-    @stance = @stance.with_band(band.intersection(@stance.band()))
-    return
-  }
+  direction = @stance.departure(to) else return @stance.with_band(band.intersection(@stance.band()))
 
   // Only a jump that would swallow a hit is refused, so a timer can still be set a little later.
   would_lose_hit = if @stance is :passing(last, _) {
@@ -114,7 +118,7 @@ fn Track.follow_handlers(edit self, from: F64, to: F64, largest_nudge: F64) {
     @event(to) is not none
   }
 
-  @stance = if not (would_lose_hit and (to - from).abs() < largest_nudge) {
+  if not (would_lose_hit and (to - from).abs() < largest_nudge) {
     Stance.of(to)
   } else if @stance.is_clear() {
     :held(direction, band)
@@ -123,8 +127,8 @@ fn Track.follow_handlers(edit self, from: F64, to: F64, largest_nudge: F64) {
   }
 }
 
-// The state and the watches' headings at the latest pause, before any handler had run.
-data Arrival { point: Point, headings: List<Direction?> }
+// The state and the watches' headings and slopes at the latest pause, before any handler had run.
+data Arrival { point: Point, headings: List<Direction?>, slopes: List<F64> }
 
 // Whether the handlers have set a part of the state moving that was still.
 fn Arrival.has_woken(self, point: Point) -> Bool {
@@ -142,7 +146,8 @@ pub fn Lookout.note_arrival(edit self, point: Point, measure: Measure) {
     track.was_turned_back = track.is_false_start(headings[watch])
   }
 
-  @arrival = Arrival { point, headings }
+  slopes = @slopes(@latest, point.state, point.rates, measure)
+  @arrival = Arrival { point, headings, slopes }
 }
 
 // Whether a watch that has crossed isn't really on its way through, even before the handlers run.
@@ -164,11 +169,13 @@ pub fn Lookout.note_turns(edit self, point: Point, measure: Measure) {
   if not point.is_finite() { return }
 
   arrival = @arrival else return
-  if arrival.has_woken(point) {
-    @widen_margins(point, @sample(point.time, point.state, measure).values, measure)
-  }
+  headings = @headings(
+    point,
+    measure,
+    track => track.is_passing() and not track.was_turned_back,
+    has_woken: arrival.has_woken(point),
+  )
 
-  headings = @headings(point, measure, track => track.is_passing() and not track.was_turned_back)
   for watch, edit track in @tracks {
     :passing(crossed, _) = track.stance else continue
     if arrival.headings[watch] == crossed and headings[watch] != crossed {
@@ -179,8 +186,7 @@ pub fn Lookout.note_turns(edit self, point: Point, measure: Measure) {
 
 // Marks each watch that has just crossed as held, if any handler has turned it back or stopped it
 // dead. Otherwise a bounce that's too low to see would look like passing through the floor.
-fn Lookout.hold_rebounds(edit self, from: Point, measure: Measure) {
-  arrival = @arrival.take() else return
+fn Lookout.hold_rebounds(edit self, arrival: Arrival, from: Point, measure: Measure) {
   replayed = @headings(with_modes_of(arrival.point, from.state), measure, Track.is_passing)
   headings = @headings(from, measure, Track.is_passing)
   for watch, edit track in @tracks {
@@ -218,6 +224,7 @@ fn Lookout.headings(
   from: Point,
   measure: Measure,
   is_wanted: fn(Track) -> Bool,
+  has_woken: Bool = false,
 ) -> List<Direction?> {
   var headings = List<Direction?>.filled(@tracks.size, none)
   var unknown = List.filled_by(@tracks.size, watch => watch)
@@ -230,7 +237,8 @@ fn Lookout.headings(
     behind = @sample(from.time - offset, from.along_tangent(-offset), measure)
 
     // A resting watch is followed a long way, to where the state may be rounded far more coarsely.
-    jittered: Sample? = if unknown.any(watch => @tracks[watch].is_resting()) {
+    // So may a part that has only just been set moving.
+    jittered: Sample? = if has_woken or unknown.any(watch => @tracks[watch].is_resting()) {
       @sample(ahead.time, jitter_moving(from.along_tangent(offset), from.rates), measure)
     } else {
       none

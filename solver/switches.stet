@@ -1,0 +1,92 @@
+// Notices when handlers have switched a watch that's near zero to measuring something else. Its old
+// overlap and rounding could then hide its next event.
+
+part of lookout
+
+// A watch whose slope is now under this fraction of what it was has been switched.
+const min_slope_ratio = 0.5
+
+// How much each watch has gained over a short run up to a state, at the given rates.
+fn Lookout.slopes(self, at: Sample, state: [F64], rates: [F64], measure: Measure) -> List<F64> {
+  run_up = approach_fraction * @reach
+  earlier_state = List.filled_by(state.size, i => state[i] - run_up * rates[i])
+  earlier = @sample(at.time - run_up, earlier_state, measure)
+  List.filled_by(@tracks.size, watch => at.values[watch] - earlier.values[watch])
+}
+
+// Fits the bands to what the watches measure once the handlers have had their turn.
+fn Lookout.refit_bands(
+  edit self,
+  arrival: Arrival,
+  from: Point,
+  resumed: Sample,
+  measure: Measure,
+) {
+  var moving = List<Int>(), resting = List<Int>()
+  for watch, track in @tracks {
+    value = resumed.values[watch]
+    if not (value.abs() < margin_factor * track.stance.margin()) { continue }
+
+    // A value of exactly zero can be the same by chance.
+    has_changed = value != @latest.values[watch]
+    if arrival.slopes[watch].abs() > track.noise {
+      if has_changed or value == 0.0 { moving.push(watch) }
+    } else if has_changed and track.crossing is none {
+      resting.push(watch)
+    }
+  }
+
+  switched = @rescale(moving, arrival, from, resumed, measure)
+  @remeasure(resting, from, resumed, measure)
+  if arrival.has_woken(from) or not switched.is_empty() {
+    @widen_margins(from, resumed.values, measure)
+  }
+
+  // Being switched is neither a nudge nor the undoing of an overlap.
+  for watch in switched {
+    @tracks[watch].stance = @tracks[watch].stance.after(resumed.values[watch])
+  }
+}
+
+// Returns those of these watches that have been switched, and shrinks their bands to the new scale.
+// The motion that they arrived with gives the others the same slope as before.
+fn Lookout.rescale(
+  edit self,
+  watches: [Int],
+  arrival: Arrival,
+  from: Point,
+  resumed: Sample,
+  measure: Measure,
+) -> List<Int> {
+  if watches.is_empty() { return [] }
+
+  slopes = @slopes(resumed, from.state, arrival.point.rates, measure)
+  var switched = List<Int>()
+  for watch in watches {
+    ratio = slopes[watch] / arrival.slopes[watch]
+    if not (ratio < min_slope_ratio) { continue }
+
+    // A mirrored watch has no overlap on the side where it had one.
+    @latest.values[watch] *= max(ratio, 0.0)
+    @tracks[watch].narrow(@latest.values[watch], ratio.abs() * @tracks[watch].noise)
+    switched.push(watch)
+  }
+
+  switched
+}
+
+// Measures the rounding of these watches again, since they had no slope to compare.
+fn Lookout.remeasure(edit self, watches: [Int], from: Point, resumed: Sample, measure: Measure) {
+  if watches.is_empty() { return }
+
+  jittered = @sample(from.time, jitter(from, @options.absolute_tolerance), measure)
+  for watch in watches {
+    noise = margin_factor * (jittered.values[watch] - resumed.values[watch]).abs()
+    @tracks[watch].narrow(@latest.values[watch], noise)
+  }
+}
+
+fn Track.narrow(edit self, overlap: F64, noise: F64) {
+  @noise = @noise.min_ignoring_nan(noise)
+  @stance = @stance.with_band(@stance.band().intersection(Band.new(overlap, @noise)))
+}
