@@ -94,3 +94,22 @@ test "a watch that's mirrored isn't in its overlap, and has its next event" {
 
   expect_event_times(solution, [tie, tie, tie + overlap / 2.0], 1e-12)
 }
+
+test "a switch that's turned back, and then set back a little, isn't nudged by itself" {
+  // The part is turned back at `tie`, and its return to zero is tied with a second timer.
+  again = tie + 2.0 * overlap
+  problem = watched(2.0, [-1.0, 1.0], [:either, :rising, :rising])
+  solution = solve(
+    Problem { ..problem, options: Options { tie_window: 1.5 * overlap } },
+    [],
+    coast,
+    (time, state, edit values) => values.copy_from([state[0], time - tie, time - again]),
+    (event, edit state) => {
+      if event.watch == 1 { state[1] = -1.0 }
+      if event.watch == 2 { state[0] = overlap / 2.0 }
+      :proceed
+    },
+  )
+
+  expect_event_times(solution, [tie, tie, again, again, again + overlap / 2.0], 1e-12)
+}
