@@ -72,16 +72,14 @@ pub fn Lookout.resume(edit self, from: Point, measure: Measure) {
 
   @resumed_at = from.time
   resumed = @sample(from.time, from.state, measure)
+  if resumed.values.find_where(value => value.is_nan()) is some(watch) {
+    fail Ending.watch_not_finite(watch)
+  }
+
   last_arrival = @arrival.take()
   if last_arrival is some(arrival) { @refit_bands(arrival, from, resumed, measure) }
 
-  largest_nudge = @largest_nudge(resumed)
-  for watch, value in resumed.values {
-    if value.is_nan() { fail Ending.watch_not_finite(watch) }
-
-    @tracks[watch].follow_handlers(@latest.values[watch], value, largest_nudge)
-  }
-
+  @follow_handlers(resumed)
   @latest = resumed
   @hold_at_zero(from, measure)
   @crowding.see(@latest.values)

@@ -76,17 +76,22 @@ fn Lookout.widen_margins(edit self, point: Point, values: [F64], measure: Measur
   }
 }
 
+// How far the undoing of one watch's overlap may have moved the others.
+data Nudge { source: Int, size: F64 }
+
 // A handler that sets a part back on its wall moves it by about a margin, and so may nudge it into
-// a neighbor. The factor allows for a chain of those, and for watches with different gains.
-fn Lookout.largest_nudge(self, resumed: Sample) -> F64 {
-  var largest = 0.0
+// a neighbor. The factor allows for a chain of those, and for watches with different gains. The
+// largest comes first.
+fn Lookout.nudges(self, resumed: Sample) -> List<Nudge> {
+  var nudges = List<Nudge>()
   for watch, track in @tracks {
     if track.has_undone_overlap(@latest.values[watch], resumed.values[watch]) {
-      largest = max(largest, margin_factor * track.stance.margin())
+      nudges.push(Nudge { source: watch, size: margin_factor * track.stance.margin() })
     }
   }
 
-  largest
+  nudges.sort_by(nudge => -nudge.size)
+  nudges
 }
 
 // A watch that has been moved further from zero than its overlap has been reset instead.
@@ -94,17 +99,26 @@ fn Track.has_undone_overlap(self, from: F64, to: F64) -> Bool {
   @crossing is not none and to != from and to.abs() <= from.abs() + margin_factor * @noise
 }
 
-// Follows a watch that the handlers have moved from one value to another. If they've only nudged it
-// over zero, it hasn't left its side, and can still be hit from there.
-fn Track.follow_handlers(edit self, from: F64, to: F64, largest_nudge: F64) {
-  if to == from { return }
+// Follows each watch that the handlers have moved to its new value.
+fn Lookout.follow_handlers(edit self, resumed: Sample) {
+  nudges = @nudges(resumed)
+  for watch, edit track in @tracks {
+    (from, to) = (@latest.values[watch], resumed.values[watch])
+    if to == from { continue }
 
-  @stance = @stance_after_jump(from, to, largest_nudge)
+    // Undoing its own overlap only takes a watch as far as zero, give or take rounding.
+    has_undone = track.has_undone_overlap(from, to)
+    by_itself = if has_undone { from.abs() + margin_factor * track.noise } else { 0.0 }
+    by_others = nudges.first_where(nudge => nudge.source != watch)?.size else 0.0
+    track.stance = track.stance_after_jump(from, to, by_itself + by_others)
 
-  // It may now measure something else, so it starts afresh.
-  if @stance.is_clear() { (@range, @noise) = (to.abs(), 0.0) }
+    // It may now measure something else, so it starts afresh.
+    if track.stance.is_clear() { (track.range, track.noise) = (to.abs(), 0.0) }
+  }
 }
 
+// A watch that has only been nudged over zero hasn't left its side, and can still be hit from
+// there.
 fn Track.stance_after_jump(self, from: F64, to: F64, largest_nudge: F64) -> Stance {
   // If they've undone the overlap that a tie window left, the next hit mustn't wait for as much.
   band = Band.new(to, @noise)
