@@ -93,7 +93,8 @@ void expect_of_draw(bool holds, const char* kind, unsigned seed, const motion::S
 }
 
 // Drops a ball on a floor that may be far off and moving, with a random start, drag and tolerance.
-void a_random_drop_piles_up_on_its_floor(unsigned seed) {
+// The handler may mirror the ball's height in the floor.
+void a_random_drop_piles_up_on_its_floor(unsigned seed, bool mirrors = false) {
   Dice dice(seed);
   const double restitution =
       dice.one_of({0.0, 1e-12, 1e-6, 1e-3, dice.between(0, 0.9), 0.95, 0.99});
@@ -121,7 +122,8 @@ void a_random_drop_piles_up_on_its_floor(unsigned seed) {
       .handler =
           [&](const Event& event, Values y) {
             if (event.direction == Direction::falling) y[1] = lift - restitution * (y[1] - lift);
-            if (snaps) y[0] = y[2];
+            if (mirrors) y[0] += 2 * std::max(y[2] - y[0], 0.0);
+            if (snaps && !mirrors) y[0] = y[2];
             return ++bounces < 20'000 ? Reply::proceed : Reply::stop;
           },
       .options = {.relative_tolerance = dice.magnitude(-12, -3)},
@@ -469,6 +471,7 @@ int main() {
   a_thermostat_trips_a_million_times();
   a_thousand_balls_each_bounce_on_time();
   for (unsigned seed = 0; seed < 3000; seed++) a_random_drop_piles_up_on_its_floor(seed);
+  for (unsigned seed = 0; seed < 1100; seed++) a_random_drop_piles_up_on_its_floor(seed, true);
   for (unsigned seed = 0; seed < 5000; seed++) a_random_row_of_balls_keeps_its_order(seed);
   for (unsigned seed = 0; seed < 2000; seed++) a_random_drop_stays_in_its_groove(seed);
   for (unsigned seed = 0; seed < 300; seed++) random_billiard_balls_never_overlap(seed);

@@ -21,6 +21,8 @@ data Row {
   is_careful: Bool = false,
   // Whether it also sets the right ball exactly against the left one.
   snaps: Bool = false,
+  // Or whether it moves each ball back by their overlap.
+  mirrors: Bool = false,
   options: Options = Options {},
 }
 
@@ -48,6 +50,12 @@ fn Row.run(self) -> Solution {
       }
 
       if @snaps { state[left + 2] = state[left] + @width }
+      if @mirrors {
+        overlap = max(state[left] + @width - state[left + 2], 0.0)
+        state[left] -= overlap
+        state[left + 2] += overlap
+      }
+
       :proceed
     },
   )
@@ -159,6 +167,20 @@ test "a handler that sets a ball against one neighbor doesn't push it through th
     is_careful: true,
     snaps: true,
     options,
+  }.expect_exact_places()
+}
+
+test "a handler that mirrors an overlap doesn't push a ball through its other neighbor" {
+  // The gaps' overlaps differ, since the last pair of balls holds up their handlers.
+  (left, right) = each((1e-7, 2e-7), (2e-7, 1e-7))
+  state = [-2.0 + left, 1.0, 0.0, 0.0, 2.0 - right, -1.0, 20.0, 1.0, 22.0, 0.0]
+  Row {
+    state,
+    trigger: each(Trigger.all),
+    favorite: each(0, 1),
+    is_careful: true,
+    mirrors: true,
+    options: Options { tie_window: 1e-6 },
   }.expect_exact_places()
 }
 
