@@ -410,9 +410,9 @@ class RandomPlant {
     }
   }
 
-  // No overlap is larger than this, in the units that a watch has been left with.
-  bool is_near_zero(const Gauge& gauge) const {
-    const double reach = 2 * top_speed * problem_.options.tie_window + 1e-10;
+  // Whether a watch could be within so many overlaps of zero, in the units that it's left with.
+  bool is_near_zero(const Gauge& gauge, double overlaps) const {
+    const double reach = overlaps * top_speed * problem_.options.tie_window + 1e-10;
     return !gauge.when_off && std::abs(gauge.left / gauge.gain) <= reach;
   }
 
@@ -420,8 +420,8 @@ class RandomPlant {
   bool may_be_nudged(const Gauge& gauge) const {
     return gauge.left != gauge.arrived && std::ranges::any_of(gauges_, [&](const Gauge& other) {
       const double overlap = other.arrived_in_overlap ? std::abs(other.arrived) : 0;
-      const bool is_undone =
-          other.left != other.arrived && is_near_zero(other) && std::abs(other.left) <= overlap;
+      const bool is_undone = other.left != other.arrived && is_near_zero(other, 4) &&
+                             std::abs(other.left) <= 4 * overlap;
       return &other != &gauge && is_undone && std::abs(gauge.left - gauge.arrived) <= 16 * overlap;
     });
   }
@@ -434,7 +434,7 @@ class RandomPlant {
       const bool has_stayed =
           gauge.arrived_in_overlap && gauge.is_within(gauge.left, gauge.arrived);
       gauge.is_nudged = (has_stayed && gauge.arrived_nudged) || may_be_nudged(gauge);
-      gauge.is_in_overlap = (has_stayed && is_near_zero(gauge)) || gauge.is_nudged;
+      gauge.is_in_overlap = (has_stayed && is_near_zero(gauge, 2)) || gauge.is_nudged;
       moments_.back().due.push_back(due(gauge, problem_.watches[watch].trigger, time, y));
     }
   }

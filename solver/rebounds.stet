@@ -12,6 +12,10 @@ const jitter_margin_factor = 4.0
 // A watch that has never been further from zero than this many times its noise has been resting.
 const resting_factor = 1000.0
 
+// A watch that's left more than this many overlaps from zero has been reset. One isn't enough,
+// since a handler may mirror an overlap that its neighbors' handlers have just deepened.
+const undo_factor = 4.0
+
 const golden_ratio = 1.618033988749895
 
 // Holds each watch that starts the run within rounding of zero, or that a handler has put there, as
@@ -94,9 +98,9 @@ fn Lookout.nudges(self, resumed: Sample) -> List<Nudge> {
   nudges
 }
 
-// A watch that has been moved further from zero than its overlap has been reset instead.
 fn Track.has_undone_overlap(self, from: F64, to: F64) -> Bool {
-  @crossing is not none and to != from and to.abs() <= from.abs() + margin_factor * @noise
+  reach = undo_factor * from.abs() + margin_factor * @noise
+  @crossing is not none and to != from and to.abs() <= reach
 }
 
 // Follows each watch that the handlers have moved to its new value.
@@ -113,7 +117,8 @@ fn Lookout.follow_handlers(edit self, resumed: Sample) {
     track.stance = track.stance_after_jump(from, to, by_itself + by_others)
 
     // It may now measure something else, so it starts afresh.
-    if track.stance.is_clear() { (track.range, track.noise) = (to.abs(), 0.0) }
+    is_reset = track.stance.is_clear() and not has_undone and (to - from).abs() >= by_others
+    if is_reset { (track.range, track.noise) = (to.abs(), 0.0) }
   }
 }
 

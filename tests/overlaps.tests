@@ -48,7 +48,7 @@ test "a switch that's turned back in its overlap trips when it gets to zero" {
 }
 
 test "setting a watch later isn't undoing its overlap, so another's jump is still no event" {
-  wait = each(2.0, 10.0) * overlap
+  wait = each(4.5, 10.0) * overlap
   solution = run_tied(each(Trigger.rising, :either, :impact), -overlap, (_, edit state) => {
     state.copy_from([-wait, 1.0, overlap, 1.0])
     :proceed
