@@ -332,3 +332,29 @@ test "a watch doesn't keep the rounding of a mode that only lasted between tied 
 
   expect_event_times(solution, [1.0, 1.0, 1.0 + 1e-7], 1e-12)
 }
+
+test "a watch that rests a rounding past zero has no overlap to hide what it's switched to" {
+  // A tank fills and rests. At t = 1.5, its watch is switched to a valve that takes 1 to close, and
+  // reads less than the tank's rounding. The state is the level, the valve's gap and the mode.
+  solution = solve(
+    watched(3.0, [0.0, 1e-9, 0.0], [each(Trigger.either, :impact), :rising]),
+    [],
+    (_, state, edit rates) => {
+      rates.copy_from([
+        if state[2] == 0.0 { 1e9 } else { 0.0 },
+        if state[2] == 2.0 { -1e-9 } else { 0.0 },
+        0.0,
+      ])
+    },
+    (time, state, edit values) => {
+      excess = state[0] - 1e9 - 1e-8
+      values.copy_from([if state[2] == 2.0 { state[1] } else { excess }, time - 1.5])
+    },
+    (event, edit state) => {
+      state[2] = if event.time < 1.25 { 1.0 } else { 2.0 }
+      :proceed
+    },
+  )
+
+  expect_event_times(solution, [1.0, 1.5, 2.5], 1e-12)
+}
