@@ -82,7 +82,11 @@ fn Lookout.remeasure(edit self, watches: [Int], from: Point, resumed: Sample, me
   jittered = @sample(from.time, jitter(from, @options.absolute_tolerance), measure)
   for watch in watches {
     noise = margin_factor * (jittered.values[watch] - resumed.values[watch]).abs()
-    @tracks[watch].narrow(@latest.values[watch], noise)
+
+    // A value that was only rounding is no overlap on the new scale.
+    rested_at = @latest.values[watch]
+    overlap = if rested_at.abs() <= @tracks[watch].noise { 0.0 } else { rested_at }
+    @tracks[watch].narrow(overlap, noise)
   }
 }
 
