@@ -119,6 +119,30 @@ test "a watch that's only noise can't stall the run" {
   expect solution.ending == :finished and solution.events.is_empty()
 }
 
+// A coin toss that's always the same for one time.
+fn is_heads(time: F64) -> Bool {
+  residue = time.bits() % 1_000_003
+  residue * residue % 1009 % 2 == 0
+}
+
+test "a watch that flickers by a rounding on each side of zero can't stall the run" {
+  onset = 1.0 + F64(each(0..8)) / 10.0
+  var calls = 0
+  solution = solve(
+    watched(3.0, [], [:falling]),
+    [],
+    standstill,
+    (time, _, edit values) => {
+      calls += 1
+      expect calls < 100_000
+      values.fill(if time < onset or is_heads(time) { 1e-12 } else { -1e-12 })
+    },
+    (_, edit _state) => :stop,
+  )
+
+  expect solution.ending == :stopped and solution.time >= onset
+}
+
 test "the watches are only asked about times in the run, and modes that a handler set" {
   solution = solve(
     watched(1.0, [0.0, 1.0], [:either]),
