@@ -60,14 +60,16 @@ fn Shape.pace(self) -> F64 {
 
 // Whether it only closes on zero and then draws away, or does just one of those.
 pub fn Shape.is_valley(self) -> Bool {
-  var is_drawing_away = false
+  var is_drawing_away = false, crossings = 0
   for i in 1..5 {
     change = @values[i].abs() - @values[i - 1].abs()
     if change < 0.0 and is_drawing_away { return false }
     if change > 0.0 { is_drawing_away = true }
+    if (@values[i] < 0.0) != (@values[i - 1] < 0.0) { crossings += 1 }
   }
 
-  true
+  // Going across and back is closing on zero twice, even if the values are all of one size.
+  crossings <= 1
 }
 
 // The most that a watch changes from one value to the next.
