@@ -58,13 +58,14 @@ test "setting a watch later isn't undoing its overlap, so another's jump is stil
   expect_event_times(solution, [tie, tie, tie + wait], 1e-12)
 }
 
-test "a part that's carried well past its overlap has an impact when it comes back" {
+test "a part that's carried past its overlap has an impact when it comes back" {
+  place = each(1.1, 1.9, 3.0, 10.0) * overlap
   solution = run_tied(:impact, -1.0, (_, edit state) => {
-    state[..2].copy_from([10.0 * overlap, -1.0])
+    state[..2].copy_from([place, -1.0])
     :proceed
   })
 
-  expect_event_times(solution, [tie, tie, tie + 10.0 * overlap], 1e-12)
+  expect_event_times(solution, [tie, tie, tie + place], 1e-12)
 }
 
 test "undoing or mirroring an overlap may nudge another watch, which keeps its side" {
