@@ -110,9 +110,10 @@ fn Lookout.follow_handlers(edit self, resumed: Sample) {
     (from, to) = (@latest.values[watch], resumed.values[watch])
     if to == from { continue }
 
-    // Undoing its own overlap only takes a watch as far as zero, give or take rounding.
+    // Undoing its own overlap only takes a watch back as far as zero, give or take rounding.
     has_undone = track.has_undone_overlap(from, to)
-    by_itself = if has_undone { from.abs() + margin_factor * track.noise } else { 0.0 }
+    way_back = if (to < from) == (from > 0.0) { from.abs() } else { 0.0 }
+    by_itself = if has_undone { way_back + margin_factor * track.noise } else { 0.0 }
     by_others = nudges.first_where(nudge => nudge.source != watch)?.size else 0.0
     track.stance = track.stance_after_jump(from, to, by_itself + by_others)
 
