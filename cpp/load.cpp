@@ -134,7 +134,7 @@ void a_random_drop_piles_up_on_its_floor(unsigned seed, bool mirrors = false) {
 }
 
 // Lines up balls with whole-number places and speeds, so that many of their hits are tied.
-void a_random_row_of_balls_keeps_its_order(unsigned seed) {
+void a_random_row_of_balls_keeps_its_order(unsigned seed, bool mirrors = false) {
   Dice dice(seed);
   const std::size_t count = dice.one_of({3, 4, 5, 6, 7});
   const double width = dice.one_of({1.0, 0.37, 1e-3, 1e3});
@@ -142,8 +142,9 @@ void a_random_row_of_balls_keeps_its_order(unsigned seed) {
   const double window = dice.one_of({0.0, 0.0, 1e-9, 1e-6});
   const double drift = width * dice.one_of({0.0, 0.0, 0.7, 30.0});
   const double pull = width * dice.one_of({0.0, 0.0, -gravity});
-  // The handler may undo the overlap, and this is the left ball's share of that move.
-  const auto snap = dice.one_of<std::optional<double>>({{}, {}, {}, 0.0, 0.5, 1.0});
+  // The handler may undo or mirror the overlap, and this is the left ball's share of that move.
+  auto snap = dice.one_of<std::optional<double>>({{}, {}, {}, 0.0, 0.5, 1.0});
+  if (mirrors && !snap) snap = 0.5;
   const auto trigger =
       dice.one_of({Trigger::falling, Trigger::rising, Trigger::impact, Trigger::either});
   const auto gap = [=](State y, std::size_t i) { return y[2 * i + 2] - y[2 * i] - width; };
@@ -169,7 +170,8 @@ void a_random_row_of_balls_keeps_its_order(unsigned seed) {
     const double push = (1 + restitution) / 2 * std::max(y[left + 1] - y[left + 3], 0.0);
     y[left + 1] -= push, y[left + 3] += push;
     const double overlap = -gap(y, event.watch);
-    if (snap) y[left] -= *snap * overlap, y[left + 2] += (1 - *snap) * overlap;
+    const double move = mirrors ? 2 * std::max(overlap, 0.0) : overlap;
+    if (snap) y[left] -= *snap * move, y[left + 2] += (1 - *snap) * move;
     return Reply::proceed;
   };
   const auto solution = motion::solve(problem);
@@ -473,6 +475,7 @@ int main() {
   for (unsigned seed = 0; seed < 3000; seed++) a_random_drop_piles_up_on_its_floor(seed);
   for (unsigned seed = 0; seed < 1100; seed++) a_random_drop_piles_up_on_its_floor(seed, true);
   for (unsigned seed = 0; seed < 5000; seed++) a_random_row_of_balls_keeps_its_order(seed);
+  for (unsigned seed = 0; seed < 16000; seed++) a_random_row_of_balls_keeps_its_order(seed, true);
   for (unsigned seed = 0; seed < 2000; seed++) a_random_drop_stays_in_its_groove(seed);
   for (unsigned seed = 0; seed < 300; seed++) random_billiard_balls_never_overlap(seed);
   for (unsigned seed = 0; seed < 5000; seed++) a_random_plant_has_each_event_on_time(seed);

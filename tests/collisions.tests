@@ -190,6 +190,21 @@ test "two balls that travel together can still hit each other" {
   Row { state, width: 0.37, trigger: each(Trigger.all), is_careful: true }.expect_exact_places()
 }
 
+test "two balls that mirrored overlaps have left together can still hit each other" {
+  // The third ball hits the second, and is left touching it. The fourth hits it at about t = 2.
+  // The last pair holds up the first hit, so that there's an overlap to mirror.
+  speed = each(0.259, 3.3, 300.0, 1000.1)
+  balls = [(0.0, 0.0), (0.37, 0.0), (1.74 - 2e-7, -1.0), (3.11, -1.0), (20.0, 1.0), (21.37, 0.0)]
+  Row {
+    state: balls.flat_map(((place, relative_speed)) => [place, speed + relative_speed]),
+    width: 0.37,
+    trigger: each(Trigger.all),
+    is_careful: true,
+    mirrors: true,
+    options: Options { tie_window: 1e-6 },
+  }.expect_exact_places()
+}
+
 // Small whole numbers make ties common.
 type Space = Int where 0 <= it <= 1
 type Speed = Int where -1 <= it <= 1

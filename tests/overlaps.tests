@@ -114,3 +114,28 @@ test "a switch that's turned back, and then set back a little, isn't nudged by i
 
   expect_event_times(solution, [tie, tie, again, again, again + overlap / 2.0], 1e-12)
 }
+
+test "an overlap that's passed to a neighbor and back is still only a nudge" {
+  // Each handler mirrors its own watch, and moves the other onward by as much. The second's own
+  // overlap is slight, so most of what it mirrors came from the first.
+  problem = watched(2.0, [-1.0, 1.0, -1.0 - 0.9 * overlap, 1.0], [:rising, :rising, :rising])
+  solution = solve(
+    Problem { ..problem, options: Options { tie_window: 2.0 * overlap } },
+    [],
+    coast,
+    (time, state, edit values) => values.copy_from([state[0], state[2], time - tie]),
+    (event, edit state) => {
+      if event.watch < 2 and event.time <= tie {
+        (own, other) = (2 * event.watch, 2 - 2 * event.watch)
+        state[other] += 2.0 * state[own]
+        state[own] = -state[own]
+        (state[own + 1], state[other + 1]) = (-1.0, 1.0)
+      }
+
+      :proceed
+    },
+  )
+
+  expect watches_of(solution) == [0, 1, 2, 0]
+  expect_event_times(solution, [tie, tie, tie, tie], 1e-12)
+}
