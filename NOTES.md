@@ -13,7 +13,7 @@
 ## Other rules that a user would notice
 - A stop cancels the remaining events of its moment, so that a trip with a high priority can keep the rest from acting. They're returned as `skipped`.
 - It isn't an event when a handler makes a watch jump across zero. A watch that depends on a mode would otherwise undo its own event.
-- A handler that only undoes an overlap may nudge another watch over zero, by up to 16 times that overlap and its rounding. That watch hasn't changed sides, and has its event if it goes any further. A watch that's left more than four overlaps from zero has been reset, and makes no other jump a nudge.
+- A handler that only undoes an overlap may nudge another watch over zero, by up to 16 times that overlap and its rounding. That watch hasn't changed sides, and has its event if it goes any further. A watch has been reset, and makes no other jump a nudge, if it's left further from zero than four times its own overlap and any other that was undone with it.
 - A part that a handler stops dead trips its watch again if the rates still push it onward, and so piles up. To let a part sink, the handler has to switch its watch off.
 - A run can't go backward in time. An end before the start is refused.
 - An event's time is the first at which its watch has reached zero, so a handler may find the state a rounding past it.

@@ -87,10 +87,19 @@ data Nudge { source: Int, size: F64 }
 // a neighbor. The factor allows for a chain of those, and for watches with different gains. The
 // largest comes first.
 fn Lookout.nudges(self, resumed: Sample) -> List<Nudge> {
+  var deepest = 0.0
+  for watch, track in @tracks {
+    (from, to) = (@latest.values[watch], resumed.values[watch])
+    if track.has_undone_overlap(from, to) { deepest = max(deepest, from.abs()) }
+  }
+
+  // That overlap may have been passed to a neighbor, whose own handler then mirrored it.
   var nudges = List<Nudge>()
   for watch, track in @tracks {
-    if track.has_undone_overlap(@latest.values[watch], resumed.values[watch]) {
-      nudges.push(Nudge { source: watch, size: margin_factor * track.stance.margin() })
+    (from, to) = (@latest.values[watch], resumed.values[watch])
+    if track.has_undone_overlap(from, to, passed_on: deepest) {
+      overlap = max(track.stance.margin(), min(to.abs(), deepest))
+      nudges.push(Nudge { source: watch, size: margin_factor * overlap })
     }
   }
 
@@ -98,8 +107,8 @@ fn Lookout.nudges(self, resumed: Sample) -> List<Nudge> {
   nudges
 }
 
-fn Track.has_undone_overlap(self, from: F64, to: F64) -> Bool {
-  reach = undo_factor * from.abs() + margin_factor * @noise
+fn Track.has_undone_overlap(self, from: F64, to: F64, passed_on: F64 = 0.0) -> Bool {
+  reach = undo_factor * max(from.abs(), passed_on) + margin_factor * @noise
   @crossing is not none and to != from and to.abs() <= reach
 }
 
