@@ -126,6 +126,9 @@ fn Lookout.follow_handlers(edit self, resumed: Sample) {
     by_others = nudges.first_where(nudge => nudge.source != watch)?.size else 0.0
     track.stance = track.stance_after_jump(from, to, by_itself + by_others)
 
+    // It won't be held, but if noise trips it later, that mustn't pass for going through.
+    if has_undone and track.stance.is_clear() { track.has_rebounded = true }
+
     // It may now measure something else, so it starts afresh.
     is_reset = track.stance.is_clear() and not has_undone and (to - from).abs() >= by_others
     if is_reset { (track.range, track.noise) = (to.abs(), 0.0) }
