@@ -358,3 +358,26 @@ test "a watch that rests a rounding past zero has no overlap to hide what it's s
 
   expect_event_times(solution, [1.0, 1.5, 2.5], 1e-12)
 }
+
+test "a watch that's reset to a few roundings from zero doesn't slow the run" {
+  // A timer closes the gap between two parts that travel together. Rounding then makes it flicker.
+  gap = each(5e-12, 1e-11, -5e-12)
+  var calls = 0
+  solution = solve(
+    watched(5.0, [0.0, 1000.1, 2.0, 1000.1], [:falling, :rising]),
+    [],
+    coast,
+    (time, state, edit values) => {
+      calls += 1
+      expect calls < 2000
+      values.copy_from([state[2] - state[0] - 0.37, time - 1.0])
+    },
+    (_, edit state) => {
+      state[0] = state[2] - 0.37 - gap
+      :proceed
+    },
+  )
+
+  expect solution.ending == :finished
+  expect_event_times(solution, [1.0], 1e-12)
+}
