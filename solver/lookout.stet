@@ -79,8 +79,9 @@ pub fn Lookout.resume(edit self, from: Point, measure: Measure) {
   last_arrival = @arrival.take()
   if last_arrival is some(arrival) { @refit_bands(arrival, from, resumed, measure) }
 
-  @follow_handlers(resumed)
+  reset = @follow_handlers(resumed)
   @latest = resumed
+  @start_afresh(reset, from, measure)
   @hold_at_zero(from, measure)
   @crowding.see(@latest.values)
   if last_arrival is some(arrival) { @hold_rebounds(arrival, from, measure) }

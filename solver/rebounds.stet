@@ -112,9 +112,11 @@ fn Track.has_undone_overlap(self, from: F64, to: F64, passed_on: F64 = 0.0) -> B
   @crossing is not none and to != from and to.abs() <= reach
 }
 
-// Follows each watch that the handlers have moved to its new value.
-fn Lookout.follow_handlers(edit self, resumed: Sample) {
+// Follows each watch that the handlers have moved to its new value, and returns those that they've
+// reset.
+fn Lookout.follow_handlers(edit self, resumed: Sample) -> List<Int> {
   nudges = @nudges(resumed)
+  var reset = List<Int>()
   for watch, edit track in @tracks {
     (from, to) = (@latest.values[watch], resumed.values[watch])
     if to == from { continue }
@@ -125,14 +127,17 @@ fn Lookout.follow_handlers(edit self, resumed: Sample) {
     by_itself = if has_undone { way_back + margin_factor * track.noise } else { 0.0 }
     by_others = nudges.first_where(nudge => nudge.source != watch)?.size else 0.0
     track.stance = track.stance_after_jump(from, to, by_itself + by_others)
+    if not track.stance.is_clear() { continue }
 
-    // It won't be held, but if noise trips it later, that mustn't pass for going through.
-    if has_undone and track.stance.is_clear() { track.has_rebounded = true }
-
-    // It may now measure something else, so it starts afresh.
-    is_reset = track.stance.is_clear() and not has_undone and (to - from).abs() >= by_others
-    if is_reset { (track.range, track.noise) = (to.abs(), 0.0) }
+    if has_undone {
+      // It won't be held, but if noise trips it later, that mustn't pass for going through.
+      track.has_rebounded = true
+    } else if (to - from).abs() >= by_others {
+      reset.push(watch)
+    }
   }
+
+  reset
 }
 
 // A watch that has only been nudged over zero hasn't left its side, and can still be hit from

@@ -1,5 +1,5 @@
-// Notices when handlers have switched a watch that's near zero to measuring something else. Its old
-// overlap and rounding could then hide its next event.
+// Notices when handlers have switched a watch to measuring something else. Its old overlap and
+// rounding could then hide its next event.
 
 part of lookout
 
@@ -93,4 +93,20 @@ fn Lookout.remeasure(edit self, watches: [Int], from: Point, resumed: Sample, me
 fn Track.narrow(edit self, overlap: F64, noise: F64) {
   @noise = @noise.min_ignoring_nan(noise)
   @stance = @stance.with_band(@stance.band().intersection(Band.new(overlap, @noise)))
+}
+
+// Forgets the scale of watches that have been reset, since they may now measure something else.
+fn Lookout.start_afresh(edit self, watches: [Int], from: Point, measure: Measure) {
+  if watches.is_empty() { return }
+
+  jittered = @sample(from.time, jitter_moving(from.state, from.rates), measure)
+  for watch in watches {
+    edit track = @tracks[watch]
+    value = @latest.values[watch]
+    track.range = value.abs()
+    track.noise = margin_factor * (jittered.values[watch] - value).abs()
+
+    // Far from zero, its rounding may be coarse enough to hide a dip.
+    if not (track.is_resting() and track.noise <= min_leap) { track.noise = 0.0 }
+  }
 }
