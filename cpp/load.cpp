@@ -476,6 +476,10 @@ int main() {
   for (unsigned seed = 0; seed < 1100; seed++) a_random_drop_piles_up_on_its_floor(seed, true);
   for (unsigned seed = 0; seed < 5000; seed++) a_random_row_of_balls_keeps_its_order(seed);
   for (unsigned seed = 0; seed < 16000; seed++) a_random_row_of_balls_keeps_its_order(seed, true);
+  // In these, a nudge closes a gap to a rounding, and noise trips it before its next hit.
+  for (const unsigned seed : {134469, 240928, 256761, 298213}) {
+    a_random_row_of_balls_keeps_its_order(seed, true);
+  }
   for (unsigned seed = 0; seed < 2000; seed++) a_random_drop_stays_in_its_groove(seed);
   for (unsigned seed = 0; seed < 300; seed++) random_billiard_balls_never_overlap(seed);
   for (unsigned seed = 0; seed < 5000; seed++) a_random_plant_has_each_event_on_time(seed);
