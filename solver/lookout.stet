@@ -18,7 +18,8 @@ import ./watch { Band, Direction, Stance, Watch }
 data Track {
   watch: Watch,
   stance: Stance = :on_zero,
-  // The furthest that it has been from zero, and whether a handler has ever turned it back.
+  // The furthest that it has been from zero, and whether it has ever been held, or been moved
+  // about within an overlap of zero.
   range: F64 = 0.0,
   has_rebounded: Bool = false,
   // How much of its value near zero may be rounding, when that was last measured.

@@ -129,8 +129,8 @@ fn Lookout.follow_handlers(edit self, resumed: Sample) -> List<Int> {
     track.stance = track.stance_after_jump(from, to, by_itself + by_others)
     if not track.stance.is_clear() { continue }
 
-    if has_undone {
-      // It won't be held, but if noise trips it later, that mustn't pass for going through.
+    if has_undone or max(from.abs(), to.abs()) < by_others {
+      // Its parts are as good as touching. If noise trips it, that mustn't pass for going through.
       track.has_rebounded = true
     } else if (to - from).abs() >= by_others {
       reset.push(watch)
