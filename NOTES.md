@@ -1,5 +1,8 @@
 # Notes
 
+## Open question
+Should the rule on nudges outrank rule 8? It does for now, since parts would otherwise pass through each other. A nudge is sized in the other watch's units, and from what a whole moment's handlers did. So with a tie window, or with watches whose scales differ about a billionfold, a small reset can pass for a nudge, and its next event can be lost or misplaced.
+
 ## Rules that must always hold
 1. Each event that's detected is handled once: never twice, and never dropped in silence. A crossing that no handler turned back or stopped is one event, whatever is tied with it.
 2. Events are handled in time order, and those at the same moment in order of priority.
@@ -8,12 +11,13 @@
 5. Each requested time that the run reaches gets one value, from steps that met my tolerance.
 6. A run that can't go on says why and when. Bad input and NaNs never crash my simulator or pass for an answer.
 7. A part whose every hit is turned back by the handler never ends up through its neighbor or a wall while the run carries on, within the limit that README.md gives.
-8. A watch that a moment's handlers leave clear of zero, by more than rounding, has its next event when it next reaches zero, within that same limit. That holds for every trigger and for tied events, whatever else they reset, switch, start or stop.
+8. A watch that a moment's handlers leave clear of zero, by more than rounding, has its next event when it next reaches zero, within that same limit. That holds for every trigger and for tied events, whatever else they reset, switch, start or stop. A watch that's only been nudged, or is still in its overlap, isn't clear.
 
 ## Other rules that a user would notice
 - A stop cancels the remaining events of its moment, so that a trip with a high priority can keep the rest from acting. They're returned as `skipped`.
 - It isn't an event when a handler makes a watch jump across zero. A watch that depends on a mode would otherwise undo its own event.
 - A handler that only undoes an overlap may nudge another watch over zero, by up to 16 times that overlap and its rounding. That watch hasn't changed sides, and has its event if it goes any further. A watch has been reset, and makes no other jump a nudge, if it's left further from zero than four times its own overlap and any other that was undone with it.
+- A watch that's left between zero and its overlap is still at that crossing. Coming back out is an event if its trigger wants that direction, but it isn't an impact.
 - A part that a handler stops dead trips its watch again if the rates still push it onward, and so piles up. To let a part sink, the handler has to switch its watch off.
 - A run can't go backward in time. An end before the start is refused.
 - An event's time is the first at which its watch has reached zero, so a handler may find the state a rounding past it.

@@ -51,6 +51,7 @@ It prints three heights and the first impact, and explains that the bounces pile
 - **Check `ending`.** A run that piles up, blows up or meets a NaN returns what it found up to then, with an explanation. A bad problem throws `std::invalid_argument`, and an exception from your own functions reaches your caller.
 - **Ties** go to the higher `priority`, and then to the earlier watch. Times that differ only by rounding are tied, and `tie_window` widens that.
 - **Change modes only in the handler.** The rates and watches are also called at times that the run only tries, including some past a crossing, so they have to be defined there.
+- **A handler may reset, switch, start or stop anything.** The jump is no event, and a watch that's left clear of zero has its next event when it next gets there. The exception is a watch that's handled a little past zero: setting it back may nudge others over zero by up to 16 times that overlap, and they keep their sides. A `tie_window` makes overlaps larger, so keep it far below your shortest wait, and keep your watches on similar scales.
 - **A dip needs sloping sides.** A watch that heads steadily for zero and then draws steadily away, as a distance does, has its crossings found however brief they are. For any other watch, **set `max_step` below the time that the shorter side of its V lasts.** That goes for a narrow pulse, for `1 - radius / distance`, and for the least of many distances, so it's best to give each pair of parts its own watch.
 - **A part can be hit again in the same moment,** when one handler turns it back and a later one sends it at its watch again. That's a new event, a rounding later. Ten in a row on one watch are a pile-up.
 
@@ -68,6 +69,7 @@ An event costs about 4 µs with a small state. Each one restarts the whole syste
 **Only tested:**
 - The accuracy of steps, values and event times, against exact solutions.
 - Finding crossings, including brief and sharp ones, and not finding the same one again a moment later.
+- That timers and switches have each event on time, whatever their handlers reset, switch, start or stop, in thousands of random plants.
 - That parts don't pass through each other, in thousands of random rows of balls, grooves and billiard tables.
 - That pile-ups end the run, and that a ball never falls through its floor, in thousands of random drops.
 - Refusing bad input, the endings for NaNs and blow-ups, and the C++ header.
