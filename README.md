@@ -62,7 +62,7 @@ An event costs about 4 µs with a small state. Each one restarts the whole syste
 - The log is in strict order of time, then priority, then watch, so it never has an entry twice.
 - Once a moment's events are listed, each is given to the handler once, in that order, and logged, unless a stop comes first and it's set aside as `skipped`. That the list has the right events is only tested.
 - Every output time that the run reached has a value. That it's the right value is only tested.
-- The rule that compares two samples of a watch calls it an event just when the watch has gone from one side to zero or across, in a direction that its trigger wants. This doesn't cover a watch that's at zero, or still within rounding of its last crossing.
+- The rule that compares two samples of a watch calls it an event just when the watch has gone from one side to zero or across, in a direction that its trigger wants. This doesn't cover a watch that's at zero, nudged over it, or still within the rounding or overlap of its last crossing. Which side the handlers have left a watch on is only tested.
 
 **By construction,** output times can't change the steps, since the code that steps and finds events is never given them. A test also compares every call of the simulator's functions, with and without extra times.
 
