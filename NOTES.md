@@ -32,6 +32,7 @@ Should the rule on nudges outrank rule 8? It does for now, since parts would oth
 - A watch that closes on zero and draws away has its crossings found from either side, for every trigger, if the dip is deeper than rounding. A near miss has no event.
 - A watch may be discontinuous, such as -1 or 1, if it jumps by more than 0.0001. A smaller jump is taken for rounding.
 - A watch that's infinite or NaN ends the run. So do such rates, if no shorter step avoids them. A rate that isn't written counts as NaN.
+- A moment's handlers that leave a NaN or an infinity in the state end the run as `rates_not_finite`, even at its end or with a stop. The state and any output at that time are as they left them.
 - A quickly swinging watch can't cut a step below a ten-thousandth of the time since the last event. So one that swings for more than about 2,000 cycles without any event needs `max_step`.
 - There's no limit on steps or events. To abandon a long run, throw from any of its functions.
 - The relative tolerance can't be under 1e-14, where rounding would swamp it.

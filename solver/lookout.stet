@@ -72,11 +72,7 @@ pub fn Lookout.resume(edit self, from: Point, measure: Measure) {
   claim if succeeds { identical(@latest.time, from.time) }
 
   @resumed_at = from.time
-  resumed = @sample(from.time, from.state, measure)
-  if resumed.values.find_where(value => value.is_nan()) is some(watch) {
-    fail Ending.watch_not_finite(watch)
-  }
-
+  resumed = @finite_sample(from.time, from.state, measure)
   last_arrival = @arrival.take()
   if last_arrival is some(arrival) { @refit_bands(arrival, from, resumed, measure) }
 
@@ -135,6 +131,16 @@ fn Lookout.extra_times(self, step: Step, span: Span, measure: Measure) -> List<F
 
 fn Lookout.sample(self, time: F64, state: [F64], measure: Measure) -> Sample {
   Sample { time, values: call_measure(measure, time.clamp(@start, @end), state, @tracks.size) }
+}
+
+// Samples the watches, and ends the run if any isn't finite.
+pub fn Lookout.finite_sample(self, time: F64, state: [F64], measure: Measure) -> Sample {
+  sample = @sample(time, state, measure)
+  if sample.values.find_where(value => value.is_nan()) is some(watch) {
+    fail Ending.watch_not_finite(watch)
+  }
+
+  sample
 }
 
 fn Lookout.is_alarming(self, sample: Sample) -> Bool {

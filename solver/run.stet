@@ -50,8 +50,13 @@ pub fn Run.finish(edit self, rates: Rates, measure: Measure, handler: Handler, o
       handler(event, edit state)
     })
 
+    // This comes first, since a stopped or finished run passes for an answer.
+    if not @state.all(x => x.is_finite()) { fail Ending.rates_not_finite }
     if reply is :stop { fail Ending.stopped }
     if @lookout.crowding.pile_up is some(pile_up) { fail Ending.piled_up(pile_up) }
+
+    // At any other time, the watches are checked as the run resumes.
+    if @time == @problem.end { _ = @lookout.finite_sample(@time, @state, measure) }
   }
 }
 

@@ -1,0 +1,123 @@
+// Generated runs that may end in any way, with handlers that write anything at any time.
+
+import ../motion { Solution, solve }
+import ../solver/events { Reply }
+import ../solver/problem { Options, Problem }
+import ../solver/watch { Trigger }
+import ./models { free_fall, grid, spring, standstill, watched }
+
+// The state is a position and a velocity.
+type Physics =
+  | smooth
+  | falling
+  // A force comes on suddenly, so steps across that time are rejected.
+  | kicked
+  | blowing_up
+  // The rates are NaN from some time on.
+  | undefined
+
+fn Physics.rates(self, time: F64, state: [F64], edit rates: [F64]) {
+  match self {
+    :smooth => spring(time, state, edit rates)
+    :falling => free_fall(time, state, edit rates)
+    :kicked => rates.copy_from([state[1], if time < 0.7 { 0.0 } else { -50.0 }])
+    :blowing_up => rates.copy_from([state[0] * state[0], 0.0])
+    :undefined => if time < 1.3 { spring(time, state, edit rates) }
+  }
+}
+
+const end = 2.0
+
+// Timers are due at a few times, so that they're often tied, or at the very start or end.
+type Halves = Int where 0 <= it <= 4
+type Gauge = position | timer(Halves) | undefined_from(Halves)
+
+fn Gauge.read(self, time: F64, state: [F64]) -> F64 {
+  match self {
+    :position => state[0]
+    :timer(due) => time - F64(due) / 2.0
+    :undefined_from(due) => if time < F64(due) / 2.0 { 1.0 } else { F64.nan() }
+  }
+}
+
+table Number | value: F64 {
+  zero       | 0.0
+  one        | 1.0
+  huge       | 1e308
+  infinite   | -F64.infinity()
+  undefined  | F64.nan()
+}
+
+type Part = Int where 0 <= it <= 1
+type Deed = nothing | bounce | write(Part, Number)
+
+// A watch, and what its handler does.
+data Switch { gauge: Gauge, trigger: Trigger, deed: Deed = :nothing, reply: Reply = :proceed }
+type Switches = List<Switch> where it.size <= 4
+
+data Scene { physics: Physics, switches: Switches = [], has_tie_window: Bool = false }
+
+fn Scene.run(self, output_times: [F64]) -> Solution {
+  problem = watched(end, [1.0, 0.0], @switches.map(switch => switch.trigger))
+  options = Options {
+    relative_tolerance: 1e-3,
+    tie_window: if @has_tie_window { 0.01 } else { 0.0 },
+  }
+
+  solve(
+    Problem { ..problem, options },
+    output_times,
+    (time, state, edit rates) => @physics.rates(time, state, edit rates),
+    (time, state, edit values) => {
+      for i, switch in @switches { values[i] = switch.gauge.read(time, state) }
+    },
+    (event, edit state) => {
+      switch = @switches[event.watch]
+      match switch.deed {
+        :nothing => {}
+        :bounce => state[1] *= -0.1
+        :write(part, number) => state[part] = number.value
+      }
+
+      switch.reply
+    },
+  )
+}
+
+fn is_finite(state: [F64]) -> Bool { state.all(part => part.abs() < F64.infinity()) }
+
+test "a run's state and values are finite, unless its ending says that they aren't" (scene: Scene) {
+  times = grid(end, 8)
+  solution = scene.run(times)
+
+  expect is_finite(solution.state) or solution.ending == :rates_not_finite
+  expect solution.values.size == times.count(time => time <= solution.time)
+  for i, value in solution.values {
+    expect is_finite(value) or (times[i] == solution.time and not is_finite(solution.state))
+  }
+}
+
+test "a handler that writes a NaN or an infinity ends the run there, even if it's ending anyway" {
+  due = each(1, 4)
+  deed = Deed.write(each(0, 1), each(Number.infinite, :undefined))
+  switch = Switch { gauge: :timer(due), trigger: :rising, deed, reply: each(Reply.all) }
+  solution = Scene { physics: :smooth, switches: [switch] }.run([])
+
+  expect solution.ending == :rates_not_finite and solution.time == F64(due) / 2.0
+  expect solution.events.size == 1
+}
+
+test "a NaN that a tied handler mends doesn't end the run" {
+  spoils = Switch { gauge: :timer(each(1, 4)), trigger: :rising, deed: :write(0, :undefined) }
+  mends = Switch { ..spoils, deed: :write(0, :one) }
+  solution = Scene { physics: :smooth, switches: [spoils, mends] }.run([])
+
+  expect solution.ending == :finished and solution.events.size == 2
+}
+
+test "a watch that stops being finite at the very end is still reported" {
+  switch = Switch { gauge: :undefined_from(4), trigger: :either }
+  solution = Scene { physics: :smooth, switches: [switch] }.run([])
+
+  expect solution.ending == :watch_not_finite(0) and solution.time == end
+}
