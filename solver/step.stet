@@ -77,7 +77,8 @@ pub type Step {
   curves: List<[F64; 4]>,
 }
 
-// Takes one step, however large its error is. Returns none if it meets a number that isn't finite.
+// Takes one step, however large its error is. Returns none if it meets a number that isn't finite,
+// or its interpolant might.
 pub fn Step.attempt(from: Point, until: F64, rates: Rates) -> Step? {
   claim if succeeds and result is some(step) {
     identical(step.start, from.time) and identical(step.end.time, until)
@@ -111,7 +112,18 @@ pub fn Step.attempt(from: Point, until: F64, rates: Rates) -> Step? {
     [changes[i], bend, changes[i] - length * end.rates[i] - bend, quartic_terms[i]]
   })
 
+  for i, curve in curves {
+    if may_overflow(from.state[i], curve) { return none }
+  }
+
   Step { start: from.time, start_state: from.state, end, errors, curves }
+}
+
+// A curve can overflow between ends that are finite. Its terms are doubled, since a tie may follow
+// it a little past its end.
+fn may_overflow(start: F64, curve: [F64; 4]) -> Bool {
+  [a, b, c, d] = curve
+  not (start.abs() + 2.0 * (a.abs() + b.abs() + c.abs() + d.abs())).is_finite()
 }
 
 // Sets `sums` to the step's length times a weighted sum of the first few stages.

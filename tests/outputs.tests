@@ -1,4 +1,4 @@
-import ../solver/problem { Problem }
+import ../solver/problem { Options, Problem }
 import ./models { grid, solve_smooth, spring }
 
 const released = Problem { start: 0.0, end: 10.0, state: [1.0, 0.0] }
@@ -29,4 +29,17 @@ test "output times that are out of range or out of order are refused" {
   bad = each(F64.nan(), 0.5, 10.5)
   expect solve_smooth(released, spring, [1.0, bad]) fails :bad_output_time(1)
   expect solve_smooth(released, spring, [-0.1]) fails :bad_output_time(0)
+}
+
+test "a swing that overflows between the ends of a step ends the run, with no infinite value" {
+  top = F64.max_value()
+  swing = each(1.001, 1.01) * 0.01 * top
+  options = Options { relative_tolerance: each(1e-2, 1e-6) }
+  problem = Problem { start: 0.0, end: 3.0, state: [0.99 * top], options }
+  solution =
+    solve_smooth(problem, (time, _, edit rates) => rates.fill(swing * time.cos()), grid(3.0, 300))
+
+  expect solution.values.all(value => value[0].is_finite())
+  expect solution.ending == :rates_not_finite
+  expect solution.time.is_near((0.01 * top / swing).asin(), 1e-3)
 }
