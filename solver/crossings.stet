@@ -13,6 +13,10 @@ const approach_fraction = 1.0 / 64.0
 const min_leap = 1e-4
 const min_leap_fraction = 1e-8
 
+// A larger jump may be rounding too, if this many roundings of the time and state move the watch by
+// more than twice as much.
+const steepness_roundings = 4096.0
+
 // A watch that has crossed zero at the moment that's being handled.
 data Crossing {
   direction: Direction,
@@ -22,12 +26,20 @@ data Crossing {
   // How much its value changed across the narrowest bracket, and on its approach to that.
   jump: F64,
   approach: F64,
+  // How much it changed over many roundings just before, if any jump was large enough to ask.
+  steepness: F64,
 }
 
 // Whether the watch is discontinuous here, as one that's only ever -1 or 1 is.
-fn Crossing.is_leap(self, range: F64) -> Bool {
-  @jump > max(@approach, max(min_leap, min_leap_fraction * range))
+fn Crossing.is_leap(self, range: F64) -> Bool { @jump > max(@approach, largest_rounding(range)) }
+
+// How much of its jump was rounding. A coarse sensor has other jumps on its approach, so it doesn't
+// leap, but it's flat between them.
+fn Crossing.rounding(self, range: F64) -> F64 {
+  if @jump <= largest_rounding(range) or @steepness > 2.0 * @jump { @jump } else { 0.0 }
 }
+
+fn largest_rounding(range: F64) -> F64 { max(min_leap, min_leap_fraction * range) }
 
 // Moves on to a sample, or else to the first events before it, and then returns true.
 fn Lookout.pauses_before(
@@ -67,6 +79,7 @@ fn Lookout.cross_before(edit self, alarming: Sample, step: Step, measure: Measur
 
   approach_time = before.time - approach_fraction * step.length()
   approaching = @sample(approach_time, step.state_at(approach_time), measure)
+  steepness = @steepness(before, after, step, measure)
 
   @move_to(before)
   for watch, value in after.values {
@@ -78,7 +91,14 @@ fn Lookout.cross_before(edit self, alarming: Sample, step: Step, measure: Measur
     if is_event or from.is_clear() {
       jump = (value - before.values[watch]).abs()
       approach = (before.values[watch] - approaching.values[watch]).abs()
-      @tracks[watch].crossing = Crossing { direction, is_event, from, jump, approach }
+      @tracks[watch].crossing = Crossing {
+        direction,
+        is_event,
+        from,
+        jump,
+        approach,
+        steepness: steepness[watch],
+      }
 
       // It can't cross again until this moment is settled.
       @tracks[watch].stance = :passing(direction, Band.new(0.0, F64.infinity()))
@@ -86,6 +106,29 @@ fn Lookout.cross_before(edit self, alarming: Sample, step: Step, measure: Measur
   }
 
   @move_to(after)
+}
+
+// How much each watch changes over many roundings, up to the narrowest bracket of a crossing. That
+// takes a sample, so it's left as 0 if every jump across the bracket is small.
+fn Lookout.steepness(
+  self,
+  before: Sample,
+  after: Sample,
+  step: Step,
+  measure: Measure,
+) -> List<F64> {
+  if changes_between(before, after).all(jump => jump <= min_leap) {
+    return List.filled(@tracks.size, 0.0)
+  }
+
+  run_up = steepness_roundings * finest_spacing(step)
+  earlier = Point { ..step.end, state: step.state_at(before.time) }.along_tangent(-run_up)
+  jittered = jitter_moving(earlier, step.end.rates, steepness_roundings)
+  changes_between(@sample(before.time - run_up, jittered, measure), before)
+}
+
+fn changes_between(a: Sample, b: Sample) -> List<F64> {
+  List.filled_by(a.values.size, watch => (b.values[watch] - a.values[watch]).abs())
 }
 
 // How far across a bracket its first event would be, if each watch moved in a straight line.
@@ -128,7 +171,7 @@ fn Lookout.settle(edit self) {
     if crossing.is_leap(track.range) {
       track.stance = Stance.of(value)
     } else {
-      noise = margin_factor * crossing.jump
+      noise = margin_factor * crossing.rounding(track.range)
 
       // One bracket can be narrow by chance, so a watch that hasn't left zero keeps what it knew.
       track.noise = if crossing.from.is_clear() { noise } else { max(track.noise, noise) }

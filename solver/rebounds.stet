@@ -53,12 +53,12 @@ fn jitter(point: Point, absolute_tolerance: F64) -> List<F64> {
 // one from another.
 fn jitter_scale(part: Int) -> F64 { 1.0 + 8.0 * (F64(part) * golden_ratio).floor_mod(1.0) }
 
-fn jitter_moving(state: [F64], rates: [F64]) -> List<F64> {
+fn jitter_moving(state: [F64], rates: [F64], roundings: F64 = 1.0) -> List<F64> {
   List.filled_by(state.size, i => {
     if rates[i] == 0.0 {
       state[i]
     } else {
-      state[i] + F64.epsilon() * state[i].abs() * jitter_scale(i)
+      state[i] + roundings * F64.epsilon() * state[i].abs() * jitter_scale(i)
     }
   })
 }

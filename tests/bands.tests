@@ -1,0 +1,60 @@
+// A watch has no event while it's within a band around its last crossing. These check, from
+// outside, that the band is no wider than rounding calls for.
+
+import ../motion { solve }
+import ../solver/watch { Trigger }
+import ./models { carry_on, coast, expect_event_times, free_fall, standstill, watched }
+
+// What a sensor reads, if it only shows whole multiples of `least`.
+fn coarsely(value: F64, least: F64) -> F64 { (value / least).floor() * least }
+
+test "a thermostat with a coarse sensor keeps to its set points, however cold it starts" {
+  least = each(0.1, 0.01, 0.001)
+  start = each(19.0, 10.0, -100.0)
+  swing = each(1.0, 3.0, 10.0) * least
+  first = 20.0 + least - start
+  solution = solve(
+    watched(first + 7.5 * swing, [start, 1.0], [:rising, :falling]),
+    [],
+    coast,
+    (_, state, edit values) => {
+      excess = coarsely(state[0], least) - (20.0 + least / 2.0)
+      values.copy_from([excess, excess + swing])
+    },
+    (_, edit state) => {
+      state[1] = -state[1]
+      :proceed
+    },
+  )
+
+  expect solution.ending == :finished
+  expect_event_times(solution, List.filled_by(8, i => first + F64(i) * swing), 1e-9)
+}
+
+test "a watch that's only ever one of two values isn't deaf after a brief pulse" {
+  width = each(1e-2, 1e-4, 1e-6, 1e-9)
+  problem = watched(10.0, [], [:either, :rising])
+  solution = solve(problem, [], standstill, (time, _, edit values) => {
+    // The timer makes sure that the pulse is seen.
+    is_on = 1.0 <= time < 1.0 + width or time >= 5.0
+    values.copy_from([if is_on { 1.0 } else { -1.0 }, time - 1.0])
+  }, carry_on)
+
+  expect_event_times(solution, [1.0, 1.0, 1.0 + width, 5.0], 0.0)
+}
+
+test "a ball whose height is read coarsely has its small bounces" {
+  least = each(1e-2, 1e-3, 2e-4)
+  solution = solve(
+    watched(10.0, [each(1.0, 10.0), 0.0], [each(Trigger.falling, :impact)]),
+    [],
+    free_fall,
+    (_, state, edit values) => values.fill(coarsely(state[0], least) + least / 2.0),
+    (_, edit state) => {
+      state[1] *= -0.5
+      :proceed
+    },
+  )
+
+  expect solution.ending is :piled_up(_) and solution.state[0].is_near(0.0, 1e-9)
+}
