@@ -30,7 +30,7 @@ Should the rule on nudges outrank rule 8? It does for now, since parts would oth
 - It's a pile-up when ten of one watch's events in a row are crowded. One is crowded if it's within `min_event_gap` of the last, or if the watch has hardly left zero since the last, within a few steps. Gaps that shrink so fast that the next would be lost in rounding are a pile-up at once, unless the watch has rebounded and other watches' events come between its own.
 - The event that completes a pile-up is still handled, and its handler may stop the run first.
 - A watch that closes on zero and draws away has its crossings found from either side, for every trigger, if the dip is deeper than rounding. A near miss has no event.
-- A watch may be discontinuous, such as -1 or 1, if it jumps by more than 0.0001. A smaller jump is taken for rounding.
+- A watch may be discontinuous, such as -1 or 1, if it jumps by more than 0.0001. A smaller jump is taken for rounding. So is one under a hundred-millionth of the furthest that the watch has been from zero, and one that a few thousand roundings of the time and state would more than double.
 - A watch that's infinite or NaN ends the run. So do such rates, if no shorter step avoids them. A rate that isn't written counts as NaN.
 - A moment's handlers that leave a NaN or an infinity in the state end the run as `rates_not_finite`, even at its end or with a stop. The state and any output at that time are as they left them.
 - A quickly swinging watch can't cut a step below a ten-thousandth of the time since the last event. So one that swings for more than about 2,000 cycles without any event needs `max_step`.

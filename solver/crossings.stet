@@ -30,16 +30,14 @@ data Crossing {
   steepness: F64,
 }
 
-// Whether the watch is discontinuous here, as one that's only ever -1 or 1 is.
-fn Crossing.is_leap(self, range: F64) -> Bool { @jump > max(@approach, largest_rounding(range)) }
-
-// How much of its jump was rounding. A coarse sensor has other jumps on its approach, so it doesn't
-// leap, but it's flat between them.
-fn Crossing.rounding(self, range: F64) -> F64 {
-  if @jump <= largest_rounding(range) or @steepness > 2.0 * @jump { @jump } else { 0.0 }
+// Whether its jump is small, or the watch is steep enough for rounding to explain it.
+fn Crossing.is_rounding(self, range: F64) -> Bool {
+  @jump <= max(min_leap, min_leap_fraction * range) or @steepness > 2.0 * @jump
 }
 
-fn largest_rounding(range: F64) -> F64 { max(min_leap, min_leap_fraction * range) }
+// Whether the watch is discontinuous here, as one that's only ever -1 or 1 is. A coarse sensor's
+// jump isn't a leap if there were others on its approach, but it isn't rounding either.
+fn Crossing.is_leap(self, range: F64) -> Bool { @jump > @approach and not @is_rounding(range) }
 
 // Moves on to a sample, or else to the first events before it, and then returns true.
 fn Lookout.pauses_before(
@@ -171,7 +169,7 @@ fn Lookout.settle(edit self) {
     if crossing.is_leap(track.range) {
       track.stance = Stance.of(value)
     } else {
-      noise = margin_factor * crossing.rounding(track.range)
+      noise = if crossing.is_rounding(track.range) { margin_factor * crossing.jump } else { 0.0 }
 
       // One bracket can be narrow by chance, so a watch that hasn't left zero keeps what it knew.
       track.noise = if crossing.from.is_clear() { noise } else { max(track.noise, noise) }

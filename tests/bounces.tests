@@ -73,6 +73,19 @@ test "a coarsely measured ball doesn't fall through the floor, or sink for ever"
   expect solution.ending is :piled_up(_) and solution.state[0].is_near(ball.floor, 1e-8)
 }
 
+test "a ball doesn't fall through the floor when its watch's rounding is far above 0.0001" {
+  ball = Ball {
+    restitution: each(0.0, 1e-3, 0.5),
+    floor: each(1.0, -4864.56, 1e5),
+    height: each(0.0, 1e-9, 1e-6, 1e-3),
+    gain: each(1e9, 1e15),
+    options: Options { relative_tolerance: each(1e-8, 1e-3) },
+  }
+
+  solution = ball.drop(1.0)
+  expect solution.ending is :piled_up(_) and solution.state[0].is_near(ball.floor, 1e-7)
+}
+
 test "a ball that starts at rest on the floor piles up at once" {
   ball = Ball {
     restitution: each(0.0, 0.5),
