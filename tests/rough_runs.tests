@@ -1,7 +1,7 @@
 // Generated runs that may end in any way, with handlers that write anything at any time.
 
-import ../motion { Solution, solve }
-import ../solver/events { Reply }
+import ../motion { Solution, explain_ending, solve }
+import ../solver/events { Event, Reply }
 import ../solver/problem { Options, Problem }
 import ../solver/watch { Trigger }
 import ./models { free_fall, grid, spring, standstill, watched }
@@ -57,6 +57,15 @@ type Switches = List<Switch> where it.size <= 4
 
 data Scene { physics: Physics, switches: Switches = [], has_tie_window: Bool = false }
 
+// Each call that the solver makes is noted here, by its numbers' bits, so that NaNs compare too.
+port Calls {
+  note(function: Function, numbers: List<u64>)
+}
+
+type Function = rates | measure | handler(Event)
+
+fn bits(numbers: [F64]) -> List<u64> { numbers.map(number => number.bits()) }
+
 fn Scene.run(self, output_times: [F64]) -> Solution {
   problem = watched(end, [1.0, 0.0], @switches.map(switch => switch.trigger))
   options = Options {
@@ -67,11 +76,16 @@ fn Scene.run(self, output_times: [F64]) -> Solution {
   solve(
     Problem { ..problem, options },
     output_times,
-    (time, state, edit rates) => @physics.rates(time, state, edit rates),
+    (time, state, edit rates) => {
+      Calls.note(:rates, bits([time]) + bits(state))
+      @physics.rates(time, state, edit rates)
+    },
     (time, state, edit values) => {
+      Calls.note(:measure, bits([time]) + bits(state))
       for i, switch in @switches { values[i] = switch.gauge.read(time, state) }
     },
     (event, edit state) => {
+      Calls.note(:handler(event), bits(state))
       switch = @switches[event.watch]
       match switch.deed {
         :nothing => {}
@@ -120,4 +134,58 @@ test "a watch that stops being finite at the very end is still reported" {
   solution = Scene { physics: :smooth, switches: [switch] }.run([])
 
   expect solution.ending == :watch_not_finite(0) and solution.time == end
+}
+
+// Runs a scene with no output times, with a few and with many, and expects the same of each.
+fn expect_outputs_change_nothing(scene: Scene, picks: [u8]) {
+  bare = scene.run([])
+  calls = Calls.note.calls.map(call => call.args)
+
+  // The extra times include those of the events and the ending, and the floats beside them.
+  few = grid(end, 3)
+  var many = few + picks.map(pick => F64(pick) / 128.0)
+  for time in bare.events.map(event => event.time) + [bare.time] {
+    many.extend([time.nextafter(0.0), time, time.nextafter(end)])
+  }
+
+  many.sort()
+  (sparse, dense) = (scene.run(few), scene.run(many))
+
+  expect Calls.note.calls.map(call => call.args) == calls + calls + calls
+  for solution in [sparse, dense] { expect "{Solution { ..solution, values: [] }}" == "{bare}" }
+
+  expect dense.values.size == many.count(time => time <= bare.time)
+  for row, value in dense.values {
+    if few.find(many[row]) is some(at) { expect bits(value) == bits(sparse.values[at]) }
+  }
+}
+
+test "output times change no call, event, ending or value" (scene: Scene, picks: List<u8>) {
+  expect_outputs_change_nothing(scene, picks)
+}
+
+test "that holds for each way that a run can end" {
+  floor = Switch { gauge: :position, trigger: :falling, deed: :bounce }
+  stop = Switch { gauge: :timer(3), trigger: :rising, reply: :stop }
+  broken = Switch { gauge: :undefined_from(3), trigger: :either }
+  (scene, explanation) = each(
+    (Scene { physics: :kicked }, "Reached the end"),
+    (Scene { physics: :kicked, switches: [stop, stop] }, "A handler stopped"),
+    (Scene { physics: :kicked, switches: [floor] }, "Events pile up"),
+    (Scene { physics: :kicked, switches: [broken] }, "Watch 0 stops being finite"),
+    (Scene { physics: :undefined }, "its rates stop being finite"),
+    (Scene { physics: :blowing_up }, "too short"),
+  )
+
+  expect_outputs_change_nothing(scene, List.filled_by(64, i => u8(4 * i)))
+  solution = scene.run([])
+  expect explain_ending(solution.ending, solution.time).contains(explanation)
+}
+
+test "the sudden force does have steps rejected" {
+  solution = Scene { physics: :kicked }.run([])
+
+  // The run starts with two calls of the rates, and each step that's tried makes six.
+  tried = (Calls.note.calls.count(call => call.args.function is :rates) - 2) / 6
+  expect tried > solution.step_count
 }
