@@ -31,10 +31,19 @@ export fn solve(
 ) -> Solution fails Refusal | Canceled {
   claim if succeeds { is_in_order(result.events) }
 
-  // No output time that the run reached is left without a value.
+  // The run ends within its span, and only says that it has finished at the end of that.
+  claim if succeeds { problem.start <= result.time <= problem.end }
+  claim if succeeds and result.ending is :finished { result.time == problem.end }
+
+  // Each event lies within the run.
+  claim if succeeds {
+    every event in result.events { problem.start < event.time <= result.time }
+  }
+
+  // An output time has a value just if the run reached it.
   claim if succeeds {
     result.values.size <= output_times.size
-      and every time in output_times[result.values.size..] { not (time <= result.time) }
+      and every i, time in output_times { (i < result.values.size) == (time <= result.time) }
   }
 
   problem.check()
@@ -42,9 +51,14 @@ export fn solve(
 
   var run = Run.new(problem), outputs = Outputs.new(output_times)
   ending = {
-    run.finish(rates, measure, handler, (step, until) => {
-      outputs.record_before(until, time => step.state_at(time))
-    })
+    while run.time < problem.end {
+      invariant identical(run.problem, problem) and identical(outputs.times, output_times)
+      invariant every i in 0..outputs.values.size { output_times[i] <= run.time }
+
+      stride = run.advance(rates, measure)
+      outputs.record_before(run.time, time => stride.step.state_at(time))
+      if stride.events is some(events) { run.handle(events, rates, measure, handler) }
+    }
 
     Ending.finished
   } catch Ending(early) {

@@ -47,8 +47,10 @@ fn Lookout.pauses_before(
   step: Step,
   measure: Measure,
 ) -> Bool {
-  proved require @latest.time < sample.time
-  claim if succeeds { @latest.time > old @latest.time }
+  proved require @latest.time < sample.time <= @end
+  claim if succeeds { old @latest.time < @latest.time <= @end }
+  claim identical(@end, old @end)
+  claim if succeeds and not result { identical(@latest.time, sample.time) }
 
   if not @is_alarming(sample) {
     @move_to(sample)
@@ -66,7 +68,7 @@ fn Lookout.pauses_before(
 // Moves to the first alarming time before this sample, and notes the watches that cross there.
 fn Lookout.cross_before(edit self, alarming: Sample, step: Step, measure: Measure) {
   proved require @latest.time < alarming.time
-  claim if succeeds { @latest.time > old @latest.time }
+  claim if succeeds { old @latest.time < @latest.time <= alarming.time }
 
   Bracket { before, after } = narrow(
     Bracket { before: @latest, after: alarming },
@@ -146,8 +148,8 @@ fn Lookout.first_event_fraction(self, bracket: Bracket) -> F64 {
 // Moves on over any crossings that are tied with the first. A handler then always finds that its
 // watch has crossed.
 fn Lookout.cross_ties(edit self, extra_times: [F64], step: Step, measure: Measure) {
-  proved require not @latest.time.is_nan()
-  claim if succeeds { @latest.time >= old @latest.time }
+  proved require @latest.time <= @end
+  claim if succeeds { old @latest.time <= @latest.time <= @end }
 
   // A dip may be over before the horizon.
   horizon = min(tie_horizon(@latest.time, step, @options.tie_window), @end)

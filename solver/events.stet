@@ -69,11 +69,12 @@ pub fn EventLog.handle(
     every call_handler(event, _, _) returned _ { @handled[first..].has(event) }
   }
 
-  claim if succeeds { identical(@handled[..first], old @handled) }
+  claim first <= @handled.size and identical(@handled[..first], old @handled)
   claim if succeeds and result is :proceed { is_permutation(@handled[first..], events) }
   claim if succeeds and result is :stop { is_permutation(@handled[first..] + @skipped, events) }
   claim if succeeds { (result is :stop) == (call_handler returned :stop) }
   claim every event in @handled { event.time <= time }
+  claim first <= @handled.size and every event in @handled[first..] { event.time == time }
 
   var queue = copy events
   queue.sort_with(

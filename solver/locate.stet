@@ -24,7 +24,8 @@ pub fn narrow<E>(
 ) -> Bracket fails E {
   proved require wide.before.time < wide.after.time
   spec earliest = (old wide).before.time
-  claim if succeeds { earliest <= result.before.time < result.after.time }
+  spec latest = (old wide).after.time
+  claim if succeeds { earliest <= result.before.time < result.after.time <= latest }
 
   var bracket = wide
   min_width = (bracket.after.time - bracket.before.time) * F64.epsilon() * F64.epsilon()
@@ -39,7 +40,7 @@ pub fn narrow<E>(
 
   loop {
     // The bracket only ever shrinks, which is why one moment's events come after the last's.
-    invariant earliest <= bracket.before.time < bracket.after.time
+    invariant earliest <= bracket.before.time < bracket.after.time <= latest
 
     low = bracket.before.time
     high = bracket.after.time

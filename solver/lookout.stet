@@ -38,7 +38,7 @@ pub type Lookout {
   tracks: List<Track>,
   // The run's span. The watches are never asked about a time outside it.
   start: F64,
-  end: F64,
+  pub readonly end: F64,
   options: Options,
   // The sample that the tracks have been followed to.
   pub readonly latest: Sample,
@@ -69,6 +69,7 @@ pub fn Lookout.new(problem: Problem) -> Lookout {
 // Takes up the watches at the start of the run, or after handlers have had their turn. A watch that
 // they've moved takes its new stance, and has no event for the jump.
 pub fn Lookout.resume(edit self, from: Point, measure: Measure) {
+  claim identical(@end, old @end)
   claim if succeeds { identical(@latest.time, from.time) }
 
   @resumed_at = from.time
@@ -88,20 +89,26 @@ pub fn Lookout.resume(edit self, from: Point, measure: Measure) {
 // Follows the watches to the end of a step, or else returns the time at which the run has to pause.
 // That's when one has an event, or stops being finite.
 pub fn Lookout.scan(edit self, step: Step, measure: Measure) -> F64? {
-  proved require not @latest.time.is_nan()
-  claim if succeeds { @latest.time >= old @latest.time }
-  claim if succeeds and result is some(time) {
-    identical(time, @latest.time) and time > old @latest.time
+  proved require @latest.time < step.end.time <= @end
+  claim identical(@end, old @end)
+  claim if succeeds { old @latest.time < @latest.time <= @end }
+  claim if succeeds { @latest.time == (result else step.end.time) }
+
+  if @tracks.is_empty() {
+    @latest.time = step.end.time
+    return none
   }
 
-  if @tracks.is_empty() { return none }
-
-  var span: List<Sample> = [@latest]
-  for time in quarter_times(step) { span.push(@sample(time, step.state_at(time), measure)) }
+  span = @span_of(step, measure)
   @longest_step = @longest_step_after(step, span)
   extra_times = @extra_times(step, span, measure)
-  for quarter in span[1..] {
+  for done, quarter in span[1..] {
+    invariant identical(@end, old @end) and old @latest.time <= @latest.time <= step.end.time
+    invariant if done == 4 { @latest.time == step.end.time }
+
     for time in extra_times {
+      invariant identical(@end, old @end) and old @latest.time <= @latest.time <= step.end.time
+
       if not (@latest.time < time < quarter.time) { continue }
 
       sample = @sample(time, step.state_at(time), measure)
@@ -115,6 +122,21 @@ pub fn Lookout.scan(edit self, step: Step, measure: Measure) -> F64? {
 
   @earlier = span[3]
   none
+}
+
+// The latest sample, and one at each of a step's quarters.
+fn Lookout.span_of(self, step: Step, measure: Measure) -> List<Sample> {
+  claim if succeeds {
+    result.size == 5 and identical(result[4].time, step.end.time)
+  }
+
+  claim if succeeds {
+    every i in 1..5 { not (result[i].time > step.end.time) }
+  }
+
+  var span: List<Sample> = [@latest]
+  for time in quarter_times(step) { span.push(@sample(time, step.state_at(time), measure)) }
+  span
 }
 
 // The times, in order, at which a watch might be across zero though the quarters don't show it.

@@ -11,10 +11,18 @@ pub fn Outputs.new(times: [F64]) -> Outputs { Outputs { times } }
 
 // Records each remaining time that's before `limit`.
 pub fn Outputs.record_before(edit self, limit: F64, state_at: fn(F64) -> List<F64>) {
+  claim identical(@times, old @times)
+  claim (old @values).size <= @values.size
+  claim every i in (old @values).size..@values.size { @times[i] < limit }
+
   while @times.get(@values.size) is some(time) and time < limit { @values.push(state_at(time)) }
 }
 
 // Records each remaining time up to the one at which the run ended.
 pub fn Outputs.record_last(edit self, end: F64, state: [F64]) {
+  claim (old @values).size <= @values.size
+  claim every i in (old @values).size..@values.size { @times[i] <= end }
+  claim @values.size == @times.size or not (@times[@values.size] <= end)
+
   while @times.get(@values.size) is some(time) and time <= end { @values.push(state) }
 }

@@ -9,20 +9,26 @@ import ./problem { Problem }
 import ./step { Point, Step }
 import ./stepper { Stepper }
 
-// Is shown each step, and the time up to which the run followed it.
-pub type Observer = fn(Step, F64)
-
 pub type Run {
-  problem: Problem,
+  pub readonly problem: Problem,
   lookout: Lookout,
+  // There's none at the start, or after a pause for events.
+  stepper: Stepper? = none,
   // How far the run has come.
   pub readonly time: F64,
   pub readonly state: List<F64>,
   pub readonly log: EventLog,
   pub readonly step_count: Int = 0,
 }
+  claim @problem.start <= @time <= @problem.end and identical(@lookout.end, @problem.end)
+  claim every event in @log.handled { @problem.start < event.time <= @time }
+  claim if @stepper is some(stepper) {
+    stepper.from.time == @time == @lookout.latest.time and identical(stepper.end, @problem.end)
+  }
 
 pub fn Run.new(problem: Problem) -> Run {
+  proved require problem.start <= problem.end
+
   Run {
     problem,
     lookout: Lookout.new(problem),
@@ -32,58 +38,66 @@ pub fn Run.new(problem: Problem) -> Run {
   }
 }
 
-// Runs to the end, or else fails with the Ending that came first.
-pub fn Run.finish(edit self, rates: Rates, measure: Measure, handler: Handler, observe: Observer) {
-  proved require @log.handled.is_empty()
+// A step, and the events that the run has paused for, if it didn't simply follow that to its end.
+pub data Stride { step: Step, events: List<Event>? }
 
-  while @time < @problem.end {
-    invariant every event in @log.handled { event.time <= @time }
+// Takes one step, as far as its first events. Fails with an Ending if the run can't go on.
+pub fn Run.advance(edit self, rates: Rates, measure: Measure) -> Stride {
+  proved require @time < @problem.end
+  claim identical(@problem, old @problem) and identical(@log, old @log)
+  claim if succeeds { @time > old @time } else { identical(@time, old @time) }
+  claim if succeeds and result.events is some(events) { is_moment(events, @time) }
+  claim never fails Ending.finished
 
-    events = @advance(rates, measure, observe) else return
-    var is_first = true
-    reply = @log.handle(@time, events, edit @state, (event, edit state) => {
-      if not is_first {
-        @lookout.note_turns(Point.new(event.time, state, rates), measure)
-      }
-
-      is_first = false
-      handler(event, edit state)
-    })
-
-    // This comes first, since a stopped or finished run passes for an answer.
-    if not @state.all(x => x.is_finite()) { fail Ending.rates_not_finite }
-    if reply is :stop { fail Ending.stopped }
-    if @lookout.crowding.pile_up is some(pile_up) { fail Ending.piled_up(pile_up) }
-
-    // At any other time, the watches are checked as the run resumes.
-    if @time == @problem.end { _ = @lookout.finite_sample(@time, @state, measure) }
+  // It starts afresh after a pause, since a handler may have changed the simulator's physics even
+  // if it left the state alone.
+  var stepper = @stepper.take() else @resume(rates, measure)
+  step = stepper.next(@lookout.limit_step(stepper.length), rates)
+  pause = @lookout.scan(step, measure)
+  time = pause else step.end.time
+  state = step.state_at(time)
+  if pause is none {
+    @stepper = stepper
+  } else {
+    @lookout.note_arrival(Point.new(time, state, rates), measure)
   }
+
+  (@time, @state) = (time, state)
+  @step_count += 1
+  Stride { step, events: if pause is none { none } else { @lookout.events() } }
 }
 
-// Takes steps until the next events and returns them, or until the end. It starts afresh, since a
-// handler may have changed the simulator's physics even if it left the state alone.
-fn Run.advance(edit self, rates: Rates, measure: Measure, observe: Observer) -> List<Event>? {
-  proved require @time < @problem.end
-  claim if succeeds and result is some(events) { @time > old @time and is_moment(events, @time) }
+fn Run.resume(edit self, rates: Rates, measure: Measure) -> Stepper {
+  proved require @stepper is none
 
   from = Point.new(@time, @state, rates)
-  var stepper = Stepper.new(from, @problem.end, @problem.options, rates)
+  stepper = Stepper.new(from, @problem.end, @problem.options, rates)
   @lookout.resume(from, measure)
+  stepper
+}
 
-  while @time < @problem.end {
-    invariant @lookout.latest.time >= old @time
+// Handles the events that the run has paused for. Fails with an Ending if they end it.
+pub fn Run.handle(edit self, events: [Event], rates: Rates, measure: Measure, handler: Handler) {
+  proved require is_moment(events, @time) and @problem.start < @time
+  proved require every event in @log.handled { event.time < @time }
+  claim identical(@problem, old @problem) and identical(@time, old @time)
+  claim never fails Ending.finished
 
-    step = stepper.next(@lookout.limit_step(stepper.length), rates)
-    pause = @lookout.scan(step, measure)
-    @step_count += 1
-    @time = pause else step.end.time
-    @state = step.state_at(@time)
-    observe(step, @time)
-    if pause is not none {
-      @lookout.note_arrival(Point.new(@time, @state, rates), measure)
-      return @lookout.events()
+  var is_first = true
+  reply = @log.handle(@time, events, edit @state, (event, edit state) => {
+    if not is_first {
+      @lookout.note_turns(Point.new(event.time, state, rates), measure)
     }
-  }
 
-  none
+    is_first = false
+    handler(event, edit state)
+  })
+
+  // This comes first, since a stopped or finished run passes for an answer.
+  if not @state.all(x => x.is_finite()) { fail Ending.rates_not_finite }
+  if reply is :stop { fail Ending.stopped }
+  if @lookout.crowding.pile_up is some(pile_up) { fail Ending.piled_up(pile_up) }
+
+  // At any other time, the watches are checked as the run resumes.
+  if @time == @problem.end { _ = @lookout.finite_sample(@time, @state, measure) }
 }

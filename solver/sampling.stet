@@ -11,8 +11,11 @@ const target_roughness = 0.02
 const noise_fraction = 1e-6
 
 pub fn quarter_times(step: Step) -> [F64; 4] {
-  quarter = step.length() / 4.0
-  [step.start + quarter, step.start + 2.0 * quarter, step.start + 3.0 * quarter, step.end.time]
+  claim every time in result { not (time > step.end.time) }
+  claim identical(result[3], step.end.time)
+
+  (start, end, quarter) = (step.start, step.end.time, step.length() / 4.0)
+  [min(start + quarter, end), min(start + 2.0 * quarter, end), min(start + 3.0 * quarter, end), end]
 }
 
 // Samples that are any closer have too few floats between them to be halved.

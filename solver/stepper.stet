@@ -12,13 +12,17 @@ const max_shrink = 0.2
 
 pub type Stepper {
   options: Options,
-  end: F64,
+  pub readonly end: F64,
   // Where the next step starts, and the length that the error suggests for it.
-  from: Point,
+  pub readonly from: Point,
   pub readonly length: F64,
 }
 
 pub fn Stepper.new(take from: Point, end: F64, options: Options, rates: Rates) -> Stepper {
+  claim if succeeds {
+    identical(result.from, old from) and identical(result.end, end)
+  }
+
   if not from.is_finite() { fail Ending.rates_not_finite }
 
   length = first_length(from, end, options, rates)
@@ -27,12 +31,21 @@ pub fn Stepper.new(take from: Point, end: F64, options: Options, rates: Rates) -
 
 // Takes the next step, trying `proposed` and then shorter lengths until one is accurate enough.
 pub fn Stepper.next(edit self, proposed: F64, rates: Rates) -> Step {
+  claim identical(@end, old @end)
+  claim if succeeds {
+    identical(result.start, old @from.time) and identical(@from, result.end)
+  }
+
+  claim if succeeds { result.start < result.end.time <= @end }
+
   shortest = shortest_step(@from.time)
   if @options.max_step < shortest { fail Ending.step_too_small }
 
   var length = proposed.clamp(shortest, @options.max_step), growth_limit = max_growth
   loop {
     until = min(@from.time + length, @end)
+    if not (until > @from.time) { fail Ending.step_too_small }
+
     attempt = Step.attempt(@from, until, rates)
     ratio = if attempt is some(step) { error_ratio(step, @options) } else { F64.infinity() }
     factor = (safety * ratio.pow(-1.0 / 5.0)).max_ignoring_nan(max_shrink)
