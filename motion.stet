@@ -1,7 +1,9 @@
 // Solves differential equations with adaptive steps, and handles the events on the way.
 
 import ./solver/ending { Ending }
-import ./solver/events { Event, Handler, is_in_order }
+import ./solver/events {
+  Event, Handler, call_handler, is_at, is_in_order, match_the_calls, may_handle, was_told_to_stop,
+}
 import ./solver/model { Canceled, Measure, Rates }
 import ./solver/outputs { Outputs }
 import ./solver/problem { Problem, Refusal }
@@ -29,7 +31,17 @@ export fn solve(
   measure: Measure,
   handler: Handler,
 ) -> Solution fails Refusal | Canceled {
-  claim if succeeds { is_in_order(result.events) }
+  // The handler is called in strict order, and never after a stop. The log is just those calls.
+  claim before call_handler(event, _, _) { may_handle(event) }
+  claim if succeeds {
+    match_the_calls(result.events) and is_in_order(result.events)
+  }
+
+  // Only a handler's stop skips events, or ends a run as stopped.
+  claim if succeeds { result.skipped.is_empty() or was_told_to_stop() }
+  claim if succeeds and result.ending is not :rates_not_finite {
+    (result.ending is :stopped) == was_told_to_stop()
+  }
 
   // The run ends within its span, and only says that it has finished at the end of that.
   claim if succeeds { problem.start <= result.time <= problem.end }
@@ -39,6 +51,8 @@ export fn solve(
   claim if succeeds {
     every event in result.events { problem.start < event.time <= result.time }
   }
+
+  claim if succeeds { is_at(result.skipped, result.time) }
 
   // An output time has a value just if the run reached it.
   claim if succeeds {
@@ -53,6 +67,8 @@ export fn solve(
   ending = {
     while run.time < problem.end {
       invariant identical(run.problem, problem) and identical(outputs.times, output_times)
+      invariant match_the_calls(run.log.handled)
+      invariant run.log.skipped.is_empty() and not was_told_to_stop()
       invariant every i in 0..outputs.values.size { output_times[i] <= run.time }
 
       stride = run.advance(rates, measure)

@@ -27,9 +27,13 @@ pub spec fn is_in_order(events: [Event]) -> Bool {
   every i in 1..events.size { precedes(events[i - 1], events[i]) }
 }
 
+pub spec fn is_at(events: [Event], time: F64) -> Bool {
+  every event in events { event.time == time }
+}
+
 // Events at one time, each from a different watch.
 pub spec fn is_moment(events: [Event], time: F64) -> Bool {
-  (every event in events { event.time == time }) and every i in 0..events.size {
+  is_at(events, time) and every i in 0..events.size {
     every j in 0..i { events[i].watch != events[j].watch }
   }
 }
@@ -43,13 +47,30 @@ pub type EventLog {
 
 pub fn EventLog.new() -> EventLog { EventLog {} }
 
-// Handles the events of one moment. Each handler sees the state that the one before it left.
+// Whether there are as many of these events as calls of the handler, and each call's is among them.
+pub spec fn match_the_calls(events: [Event]) -> Bool {
+  call_handler.calls.size == events.size
+    and every call_handler(event, _, _) returned _ { events.has(event) }
+}
+
+// Whether each call of the handler so far was for an earlier event, and let the run go on.
+pub spec fn may_handle(event: Event) -> Bool {
+  every call_handler(earlier, _, _) returned reply {
+    precedes(earlier, event) and reply is :proceed
+  }
+}
+
+pub spec fn was_told_to_stop() -> Bool { call_handler returned :stop }
+
+// Handles the events of one moment. Each handler sees the state that the one before it left, and so
+// does `between`.
 pub fn EventLog.handle(
   edit self,
   time: F64,
   events: [Event],
   edit state: [F64],
   handler: Handler,
+  between: fn([F64]) fails Canceled,
 ) -> Reply {
   proved require is_moment(events, time)
   proved require every event in @handled { event.time < time }
@@ -57,24 +78,18 @@ pub fn EventLog.handle(
   spec first = (old @handled).size
 
   // The handler is only called for these events, in strict order, so never twice for one.
-  claim before call_handler(event, _, _) {
-    events.has(event) and every call_handler(earlier, _, _) returned reply {
-      precedes(earlier, event) and reply is :proceed
-    }
-  }
+  claim before call_handler(event, _, _) { events.has(event) and may_handle(event) }
 
   // Each event is handled and logged, unless a stop comes before its turn.
-  claim if succeeds { call_handler.calls.size == @handled.size - first }
-  claim if succeeds {
-    every call_handler(event, _, _) returned _ { @handled[first..].has(event) }
-  }
-
+  claim if succeeds { match_the_calls(@handled[first..]) }
   claim first <= @handled.size and identical(@handled[..first], old @handled)
   claim if succeeds and result is :proceed { is_permutation(@handled[first..], events) }
   claim if succeeds and result is :stop { is_permutation(@handled[first..] + @skipped, events) }
   claim if succeeds { (result is :stop) == (call_handler returned :stop) }
+  claim if fails or result is :proceed { identical(@skipped, old @skipped) }
+  claim identical(@skipped, old @skipped) or is_at(@skipped, time)
   claim every event in @handled { event.time <= time }
-  claim first <= @handled.size and every event in @handled[first..] { event.time == time }
+  claim first <= @handled.size and is_at(@handled[first..], time)
 
   var queue = copy events
   queue.sort_with(
@@ -87,6 +102,7 @@ pub fn EventLog.handle(
       queue[..turn].has(earlier) and reply is :proceed
     }
 
+    if turn > 0 { between(state) }
     reply = call_handler(event, edit state, handler)
     @handled.push(event)
     if reply is :stop {
@@ -99,6 +115,6 @@ pub fn EventLog.handle(
 }
 
 // A claim can't name a closure's calls, so they all go through here.
-fn call_handler(event: Event, edit state: [F64], handler: Handler) -> Reply {
+pub fn call_handler(event: Event, edit state: [F64], handler: Handler) -> Reply {
   handler(event, edit state)
 }

@@ -2,9 +2,12 @@
 // which is why they can't change the steps.
 
 import ./ending { Ending }
-import ./events { Event, EventLog, Handler, is_moment }
+import ./events {
+  Event, EventLog, Handler, call_handler, is_at, is_moment, match_the_calls, may_handle,
+  was_told_to_stop,
+}
 import ./lookout { Lookout }
-import ./model { Measure, Rates }
+import ./model { Canceled, Measure, Rates }
 import ./problem { Problem }
 import ./step { Point, Step }
 import ./stepper { Stepper }
@@ -28,6 +31,8 @@ pub type Run {
 
 pub fn Run.new(problem: Problem) -> Run {
   proved require problem.start <= problem.end
+  claim identical(result.problem, problem) and identical(result.time, problem.start)
+  claim result.log.handled.is_empty() and result.log.skipped.is_empty()
 
   Run {
     problem,
@@ -48,6 +53,8 @@ pub fn Run.advance(edit self, rates: Rates, measure: Measure) -> Stride {
   claim if succeeds { @time > old @time } else { identical(@time, old @time) }
   claim if succeeds and result.events is some(events) { is_moment(events, @time) }
   claim never fails Ending.finished
+  claim never fails Ending.stopped
+  claim call_handler never called
 
   // It starts afresh after a pause, since a handler may have changed the simulator's physics even
   // if it left the state alone.
@@ -83,14 +90,18 @@ pub fn Run.handle(edit self, events: [Event], rates: Rates, measure: Measure, ha
   claim identical(@problem, old @problem) and identical(@time, old @time)
   claim never fails Ending.finished
 
-  var is_first = true
-  reply = @log.handle(@time, events, edit @state, (event, edit state) => {
-    if not is_first {
-      @lookout.note_turns(Point.new(event.time, state, rates), measure)
-    }
+  spec first = (old @log.handled).size
+  claim before call_handler(event, _, _) { event.time == old @time and may_handle(event) }
+  claim first <= @log.handled.size and identical(@log.handled[..first], old @log.handled)
+  claim fails Canceled {} or match_the_calls(@log.handled[first..])
+  claim was_told_to_stop() or identical(@log.skipped, old @log.skipped)
+  claim identical(@log.skipped, old @log.skipped) or is_at(@log.skipped, @time)
+  claim if succeeds { not was_told_to_stop() }
+  claim if fails Ending.stopped { was_told_to_stop() }
+  claim not was_told_to_stop() or fails Ending.stopped or fails Ending.rates_not_finite
 
-    is_first = false
-    handler(event, edit state)
+  reply = @log.handle(@time, events, edit @state, handler, state => {
+    @lookout.note_turns(Point.new(@time, state, rates), measure)
   })
 
   // This comes first, since a stopped or finished run passes for an answer.
