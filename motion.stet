@@ -4,7 +4,7 @@ import ./solver/ending { Ending }
 import ./solver/events {
   Event, Handler, call_handler, is_at, is_in_order, match_the_calls, may_handle, was_told_to_stop,
 }
-import ./solver/model { Canceled, Measure, Rates }
+import ./solver/model { Canceled, Measure, Rates, is_finite }
 import ./solver/outputs { Outputs }
 import ./solver/problem { Problem, Refusal }
 import ./solver/run { Run }
@@ -60,6 +60,13 @@ export fn solve(
       and every i, time in output_times { (i < result.values.size) == (time <= result.time) }
   }
 
+  // The state is finite unless the ending says otherwise, and so is each value, unless it's that
+  // same state.
+  claim if succeeds and result.ending is not :rates_not_finite { is_finite(result.state) }
+  claim if succeeds {
+    every value in result.values { is_finite(value) or identical(value, result.state) }
+  }
+
   problem.check()
   problem.check_output_times(output_times)
 
@@ -69,6 +76,7 @@ export fn solve(
       invariant identical(run.problem, problem) and identical(outputs.times, output_times)
       invariant match_the_calls(run.log.handled)
       invariant run.log.skipped.is_empty() and not was_told_to_stop()
+      invariant is_finite(run.state) and every value in outputs.values { is_finite(value) }
       invariant every i in 0..outputs.values.size { output_times[i] <= run.time }
 
       stride = run.advance(rates, measure)

@@ -3,6 +3,10 @@
 // Any of the simulator's functions can abandon the run by failing with this.
 pub data Canceled {}
 
+pub spec fn is_finite(state: [F64]) -> Bool {
+  every part in state { -F64.infinity() < part < F64.infinity() }
+}
+
 // Given a time and a state, writes the rate of change of each part of the state.
 pub type Rates = fn(F64, [F64], edit [F64]) fails Canceled
 

@@ -1,5 +1,6 @@
 // What the simulator asks for, and why that may be refused.
 
+import ./model { is_finite }
 import ./watch { Watch }
 
 export const default_relative_tolerance = 1e-8
@@ -61,6 +62,8 @@ pub Refusal is Shown {
 
 // Each test is worded so that a NaN fails it.
 pub fn Problem.check(self) fails Refusal {
+  claim if succeeds { @start <= @end and is_finite(@state) }
+
   if not (@start <= @end and (@end - @start).is_finite()) { fail :bad_span }
   if @state.find_where(x => not x.is_finite()) is some(index) { fail :bad_state(index) }
   @options.check()

@@ -7,7 +7,7 @@ import ./events {
   was_told_to_stop,
 }
 import ./lookout { Lookout }
-import ./model { Canceled, Measure, Rates }
+import ./model { Canceled, Measure, Rates, is_finite }
 import ./problem { Problem }
 import ./step { Point, Step }
 import ./stepper { Stepper }
@@ -32,6 +32,7 @@ pub type Run {
 pub fn Run.new(problem: Problem) -> Run {
   proved require problem.start <= problem.end
   claim identical(result.problem, problem) and identical(result.time, problem.start)
+  claim identical(result.state, problem.state)
   claim result.log.handled.is_empty() and result.log.skipped.is_empty()
 
   Run {
@@ -51,6 +52,8 @@ pub fn Run.advance(edit self, rates: Rates, measure: Measure) -> Stride {
   proved require @time < @problem.end
   claim identical(@problem, old @problem) and identical(@log, old @log)
   claim if succeeds { @time > old @time } else { identical(@time, old @time) }
+  claim if fails { identical(@state, old @state) }
+  claim if succeeds and result.events is none { is_finite(@state) }
   claim if succeeds and result.events is some(events) { is_moment(events, @time) }
   claim never fails Ending.finished
   claim never fails Ending.stopped
@@ -89,6 +92,7 @@ pub fn Run.handle(edit self, events: [Event], rates: Rates, measure: Measure, ha
   proved require every event in @log.handled { event.time < @time }
   claim identical(@problem, old @problem) and identical(@time, old @time)
   claim never fails Ending.finished
+  claim is_finite(@state) or fails Ending.rates_not_finite or fails Canceled {}
 
   spec first = (old @log.handled).size
   claim before call_handler(event, _, _) { event.time == old @time and may_handle(event) }

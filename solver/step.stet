@@ -1,7 +1,7 @@
 // One step of the Dormand-Prince 5(4) method, with its error estimate and its interpolant.
 // The coefficients are from Hairer, Nørsett and Wanner, Solving Ordinary Differential Equations I.
 
-import ./model { Rates, call_rates }
+import ./model { Rates, call_rates, is_finite }
 
 const stage_count = 7
 
@@ -76,6 +76,7 @@ pub type Step {
   // The state's whole change, and three terms that bend the straight line between its ends.
   curves: List<[F64; 4]>,
 }
+  claim is_finite(@end.state)
 
 // Takes one step, however large its error is. Returns none if it meets a number that isn't finite,
 // or its interpolant might.
@@ -141,6 +142,8 @@ pub fn Step.length(self) -> F64 { @end.time - @start }
 // The state at any time in the step, to fourth order. It's exact at both ends, and still good a
 // little way outside them.
 pub fn Step.state_at(self, time: F64) -> List<F64> {
+  claim if time == @end.time { identical(result, @end.state) }
+
   if time == @end.time { return @end.state }
 
   done = (time - @start) / @length()
