@@ -6,7 +6,7 @@ import ./solver/events {
 }
 import ./solver/model { Canceled, Measure, Rates, is_finite }
 import ./solver/outputs { Outputs }
-import ./solver/problem { Problem, Refusal }
+import ./solver/problem { Problem, Refusal, is_valid }
 import ./solver/run { Run }
 
 pub data Solution {
@@ -31,6 +31,9 @@ export fn solve(
   measure: Measure,
   handler: Handler,
 ) -> Solution fails Refusal | Canceled {
+  // A problem is refused just if it isn't valid.
+  claim (fails Refusal(_)) == not is_valid(problem, output_times)
+
   // The handler is called in strict order, and never after a stop. The log is just those calls.
   claim before call_handler(event, _, _) { may_handle(event) }
   claim if succeeds {

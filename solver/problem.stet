@@ -60,9 +60,34 @@ pub Refusal is Shown {
   }
 }
 
+// Whether a problem and its output times are as cpp/motion.hpp and NOTES.md say they have to be.
+pub spec fn is_valid(problem: Problem, times: [F64]) -> Bool {
+  problem.is_valid() and problem.has_times_in_order(times)
+}
+
+spec fn Problem.is_valid(self) -> Bool {
+  options = @options
+  gap = options.min_event_gap else 0.0
+  is_finite([@start, @end, @end - @start])
+    and @start <= @end
+    and is_finite(@state)
+    and is_finite([options.relative_tolerance, options.absolute_tolerance, options.tie_window, gap])
+    and options.relative_tolerance >= 1e-14
+    and options.absolute_tolerance > 0.0
+    and options.max_step > 0.0
+    and options.tie_window >= 0.0
+    and gap >= 0.0
+}
+
+spec fn Problem.has_times_in_order(self, times: [F64]) -> Bool {
+  every i in 0..times.size {
+    @start <= times[i] <= @end and every j in 0..i { times[j] <= times[i] }
+  }
+}
+
 // Each test is worded so that a NaN fails it.
 pub fn Problem.check(self) fails Refusal {
-  claim if succeeds { @start <= @end and is_finite(@state) }
+  claim succeeds == @is_valid()
 
   if not (@start <= @end and (@end - @start).is_finite()) { fail :bad_span }
   if @state.find_where(x => not x.is_finite()) is some(index) { fail :bad_state(index) }
@@ -70,11 +95,7 @@ pub fn Problem.check(self) fails Refusal {
 }
 
 pub fn Problem.check_output_times(self, times: [F64]) fails Refusal {
-  claim if succeeds {
-    every i in 0..times.size {
-      every j in 0..=i { times[j] <= times[i] }
-    }
-  }
+  claim succeeds == @has_times_in_order(times)
 
   for index, time in times {
     earliest = if index == 0 { @start } else { times[index - 1] }

@@ -10,7 +10,7 @@ import ./lookout { Lookout }
 import ./model { Canceled, Measure, Rates, is_finite }
 import ./problem { Problem }
 import ./step { Point, Step }
-import ./stepper { Stepper }
+import ./stepper { Stepper, meets_tolerance }
 
 pub type Run {
   pub readonly problem: Problem,
@@ -26,7 +26,8 @@ pub type Run {
   claim @problem.start <= @time <= @problem.end and identical(@lookout.end, @problem.end)
   claim every event in @log.handled { @problem.start < event.time <= @time }
   claim if @stepper is some(stepper) {
-    stepper.from.time == @time == @lookout.latest.time and identical(stepper.end, @problem.end)
+    stepper.from.time == @time == @lookout.latest.time
+      and identical((stepper.end, stepper.options), (@problem.end, @problem.options))
   }
 
 pub fn Run.new(problem: Problem) -> Run {
@@ -52,6 +53,10 @@ pub fn Run.advance(edit self, rates: Rates, measure: Measure) -> Stride {
   proved require @time < @problem.end
   claim identical(@problem, old @problem) and identical(@log, old @log)
   claim if succeeds { @time > old @time } else { identical(@time, old @time) }
+  claim if succeeds {
+    result.step.start == old @time and meets_tolerance(result.step, @problem.options)
+  }
+
   claim if fails { identical(@state, old @state) }
   claim if succeeds and result.events is none { is_finite(@state) }
   claim if succeeds and result.events is some(events) { is_moment(events, @time) }

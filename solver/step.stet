@@ -77,6 +77,7 @@ pub type Step {
   curves: List<[F64; 4]>,
 }
   claim is_finite(@end.state)
+  claim @errors.size == @start_state.size == @end.state.size
 
 // Takes one step, however large its error is. Returns none if it meets a number that isn't finite,
 // or its interpolant might.

@@ -11,16 +11,25 @@ const max_growth = 10.0
 const max_shrink = 0.2
 
 pub type Stepper {
-  options: Options,
+  pub readonly options: Options,
   pub readonly end: F64,
   // Where the next step starts, and the length that the error suggests for it.
   pub readonly from: Point,
   pub readonly length: F64,
 }
 
+// Whether a step's estimated error in each part of the state is within the tolerances, for the size
+// of that part at one end or the other.
+pub spec fn meets_tolerance(step: Step, options: Options) -> Bool {
+  every i, error in step.errors {
+    size = max(step.start_state[i].abs(), step.end.state[i].abs())
+    error.abs() / (options.absolute_tolerance + options.relative_tolerance * size) <= 1.0
+  }
+}
+
 pub fn Stepper.new(take from: Point, end: F64, options: Options, rates: Rates) -> Stepper {
   claim if succeeds {
-    identical(result.from, old from) and identical(result.end, end)
+    identical(result.from, old from) and identical((result.end, result.options), (end, options))
   }
 
   if not from.is_finite() { fail Ending.rates_not_finite }
@@ -31,7 +40,8 @@ pub fn Stepper.new(take from: Point, end: F64, options: Options, rates: Rates) -
 
 // Takes the next step, trying `proposed` and then shorter lengths until one is accurate enough.
 pub fn Stepper.next(edit self, proposed: F64, rates: Rates) -> Step {
-  claim identical(@end, old @end)
+  claim identical(@end, old @end) and identical(@options, old @options)
+  claim if succeeds { meets_tolerance(result, @options) }
   claim if succeeds {
     identical(result.start, old @from.time) and identical(@from, result.end)
   }
@@ -76,6 +86,8 @@ fn allowed_error(options: Options, magnitude: F64) -> F64 {
 // The worst error, as a multiple of what's allowed. An average would let many idle parts of the
 // state hide the error of a busy one.
 fn error_ratio(step: Step, options: Options) -> F64 {
+  claim if result <= 1.0 { meets_tolerance(step, options) }
+
   var worst = 0.0
   for i, error in step.errors {
     magnitude = max(step.start_state[i].abs(), step.end.state[i].abs())
