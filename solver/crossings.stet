@@ -18,7 +18,7 @@ const min_leap_fraction = 1e-8
 const steepness_roundings = 4096.0
 
 // A watch that has crossed zero at the moment that's being handled.
-data Crossing {
+type Crossing {
   direction: Direction,
   is_event: Bool,
   // Its stance beforehand.
@@ -29,6 +29,7 @@ data Crossing {
   // How much it changed over many roundings just before, if any jump was large enough to ask.
   steepness: F64,
 }
+  claim not (@jump < 0.0)
 
 // Whether its jump is small, or the watch is steep enough for rounding to explain it.
 fn Crossing.is_rounding(self, range: F64) -> Bool {

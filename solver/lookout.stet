@@ -15,7 +15,7 @@ import ./step { Point, Step }
 import ./watch { Band, Direction, Stance, Watch }
 
 // What's known about one watch.
-data Track {
+type Track {
   watch: Watch,
   stance: Stance = :on_zero,
   // The furthest that it has been from zero, and whether it has ever been held, or been moved
@@ -29,6 +29,8 @@ data Track {
   // Whether one of that pause's handlers has turned it back or stopped it, whatever the rest did.
   was_turned_back: Bool = false,
 }
+  // Its band always includes zero, and is never NaN.
+  claim @noise >= 0.0 and @stance.band().low <= 0.0 <= @stance.band().high
 
 fn Track.event(self, value: F64) -> Direction? { @watch.trigger.event(@stance, value) }
 
@@ -71,6 +73,7 @@ pub fn Lookout.new(problem: Problem) -> Lookout {
 pub fn Lookout.resume(edit self, from: Point, measure: Measure) {
   claim identical(@end, old @end)
   claim if succeeds { identical(@latest.time, from.time) }
+  claim if fails Ending(ending) { ending is :watch_not_finite(_) }
 
   @resumed_at = from.time
   resumed = @finite_sample(from.time, from.state, measure)

@@ -197,7 +197,9 @@ fn Track.is_false_start(self, heading: Direction?) -> Bool {
   @has_rebounded or (@crossing is not none and @is_resting())
 }
 
-fn Track.is_resting(self) -> Bool { @range <= resting_factor * @noise }
+fn Track.is_resting(self) -> Bool { is_resting(@range, @noise) }
+
+fn is_resting(range: F64, noise: F64) -> Bool { range <= resting_factor * noise }
 
 // Looks at the watches between two handlers of one moment. If the second undoes a rebound, nothing
 // afterward would tell that new hit from the first one carrying on.

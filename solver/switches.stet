@@ -91,6 +91,8 @@ fn Lookout.remeasure(edit self, watches: [Int], from: Point, resumed: Sample, me
 }
 
 fn Track.narrow(edit self, overlap: F64, noise: F64) {
+  proved require not (noise < 0.0)
+
   @noise = @noise.min_ignoring_nan(noise)
   @stance = @stance.with_band(@stance.band().intersection(Band.new(overlap, @noise)))
 }
@@ -104,9 +106,9 @@ fn Lookout.start_afresh(edit self, watches: [Int], from: Point, measure: Measure
     edit track = @tracks[watch]
     value = @latest.values[watch]
     track.range = value.abs()
-    track.noise = margin_factor * (jittered.values[watch] - value).abs()
+    noise = margin_factor * (jittered.values[watch] - value).abs()
 
     // Far from zero, its rounding may be coarse enough to hide a dip.
-    if not (track.is_resting() and track.noise <= min_leap) { track.noise = 0.0 }
+    track.noise = if is_resting(track.range, noise) and noise <= min_leap { noise } else { 0.0 }
   }
 }

@@ -22,8 +22,11 @@ pub data Watch {
 // overlap, which is how far past zero it was handled, give or take rounding.
 pub data Band { low: F64, high: F64 }
 
+// A watch that wasn't finite has no overlap. No value could ever leave a band of NaNs.
 pub fn Band.new(overlap: F64, noise: F64) -> Band {
-  Band { low: min(overlap, 0.0) - noise, high: max(overlap, 0.0) + noise }
+  claim if noise >= 0.0 { result.low <= 0.0 <= result.high }
+
+  Band { low: overlap.min_ignoring_nan(0.0) - noise, high: overlap.max_ignoring_nan(0.0) + noise }
 }
 
 pub fn Band.union(self, other: Band) -> Band {

@@ -2,6 +2,7 @@
 // outside, that the band is no wider than rounding calls for.
 
 import ../motion { solve }
+import ../solver/problem { Options, Problem }
 import ../solver/watch { Trigger }
 import ./models { carry_on, coast, expect_event_times, free_fall, standstill, watched }
 
@@ -57,4 +58,24 @@ test "a ball whose height is read coarsely has its small bounces" {
   )
 
   expect solution.ending is :piled_up(_) and solution.state[0].is_near(0.0, 1e-9)
+}
+
+test "a watch that's undefined for a part of its tie window isn't deaf once it's switched" {
+  // Its handler sets it later, where it's always defined. The state is its setting.
+  problem = watched(3.0, [1.0], [:rising, :rising])
+  solution = solve(
+    Problem { ..problem, options: Options { tie_window: 1e-3 } },
+    [],
+    standstill,
+    (time, state, edit values) => {
+      is_defined = state[0] > 1.0 or not (1.0001 <= time < 1.0009)
+      values.copy_from([if is_defined { time - state[0] } else { F64.nan() }, time - 1.0005])
+    },
+    (event, edit state) => {
+      if event.watch == 0 { state[0] += 1.5 }
+      :proceed
+    },
+  )
+
+  expect_event_times(solution, [1.0001, 1.0005, 2.5], 1e-12)
 }
