@@ -166,20 +166,38 @@ fn Lookout.cross_ties(edit self, extra_times: [F64], step: Step, measure: Measur
 
 // Gives a band to each watch that has just crossed, unless it leapt clear.
 fn Lookout.settle(edit self) {
-  for watch, edit track in @tracks {
-    crossing = track.crossing else continue
-    value = @latest.values[watch]
-    if crossing.is_leap(track.range) {
-      track.stance = Stance.of(value)
-    } else {
-      noise = if crossing.is_rounding(track.range) { margin_factor * crossing.jump } else { 0.0 }
-
-      // One bracket can be narrow by chance, so a watch that hasn't left zero keeps what it knew.
-      track.noise = if crossing.from.is_clear() { noise } else { max(track.noise, noise) }
-      band = Band.new(value, noise).union(Band.new(0.0, track.noise))
-      track.stance = :passing(crossing.direction, band)
-    }
+  claim @tracks.size == (old @tracks).size
+  claim every watch, track in @tracks {
+    track.has_settled((old @tracks)[watch], @latest.value(watch))
   }
+
+  for watch, edit track in @tracks { track.settle(@latest.values[watch]) }
+}
+
+fn Track.settle(edit self, value: F64) {
+  claim @has_settled(old self, value)
+
+  crossing = @crossing else return
+  if crossing.is_leap(@range) {
+    @stance = Stance.of(value)
+    return
+  }
+
+  noise = if crossing.is_rounding(@range) { margin_factor * crossing.jump } else { 0.0 }
+
+  // One bracket can be narrow by chance, so a watch that hasn't left zero keeps what it knew.
+  @noise = if crossing.from.is_clear() { noise } else { max(@noise, noise) }
+  @stance = :passing(crossing.direction, Band.new(value, noise).union(Band.new(0.0, @noise)))
+}
+
+// A band is no wider than its watch's overlap and noise. That noise is at most 16 of the watch's
+// jumps, and only if such a jump could be rounding.
+spec fn Track.has_settled(self, earlier: Track, overlap: F64) -> Bool {
+  crossing = earlier.crossing else return identical(self, earlier)
+  jump = crossing.jump
+  may_be_rounding = jump <= 1e-4 or jump <= 1e-8 * earlier.range or crossing.steepness > 2.0 * jump
+  @stance.band().is_within(overlap, @noise)
+    and (@noise <= earlier.noise or (may_be_rounding and @noise <= 16.0 * jump))
 }
 
 fn Lookout.note_crowding(edit self, step: Step) {

@@ -6,6 +6,8 @@ const max_guesses = 30
 // The watches' values at one time.
 pub data Sample { time: F64, values: List<F64> }
 
+pub spec fn Sample.value(self, watch: Int) -> F64 { @values.get(watch) else F64.nan() }
+
 pub fn Sample.has_nan(self) -> Bool { @values.any(value => value.is_nan()) }
 
 // Something had happened by one sample, and hadn't by the other.

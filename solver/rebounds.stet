@@ -66,18 +66,40 @@ fn jitter_moving(state: [F64], rates: [F64], roundings: F64 = 1.0) -> List<F64> 
 // The narrowest bracket of a crossing may only show the rounding of the finest part of the state.
 // This widens the margins for all that are moving, such as the x of a ball that has hit a slope.
 fn Lookout.widen_margins(edit self, point: Point, values: [F64], measure: Measure) {
+  claim @tracks.size == (old @tracks).size and identical(@latest, old @latest)
+  claim every watch, track in @tracks {
+    track.has_widened((old @tracks)[watch], @latest.value(watch))
+  }
+
   jittered = @sample(point.time, jitter_moving(point.state, point.rates), measure)
   for watch, edit track in @tracks {
     noise = jitter_margin_factor * (jittered.values[watch] - values[watch]).abs()
-    if track.stance.is_clear() or not (noise <= min_leap) { continue }
-
-    // The overlap is what the watch arrived with. How far a handler has moved it isn't rounding.
-    overlap = if track.crossing is none { 0.0 } else { @latest.values[watch] }
     margin = track.stance.margin()
-    track.noise = max(track.noise, noise)
-    track.stance = track.stance.with_band(track.stance.band().union(Band.new(overlap, noise)))
+    track.widen(@latest.values[watch], noise)
     if track.stance.margin() > margin { @crowding.widen(watch, track.stance.margin()) }
   }
+}
+
+fn Track.widen(edit self, arrived: F64, noise: F64) {
+  proved require not (noise < 0.0)
+  claim @has_widened(old self, arrived)
+
+  if @stance.is_clear() or not (noise <= min_leap) { return }
+
+  // The overlap is what the watch arrived with. How far a handler has moved it isn't rounding.
+  overlap = if @crossing is none { 0.0 } else { arrived }
+  @noise = max(@noise, noise)
+  @stance = @stance.with_band(@stance.band().union(Band.new(overlap, noise)))
+}
+
+// A band only grows by rounding of up to 0.0001, around zero and the value that its watch arrived
+// with if it has just crossed.
+spec fn Track.has_widened(self, earlier: Track, arrived: F64) -> Bool {
+  overlap = if earlier.crossing is none { 0.0 } else { arrived }
+  @stance.band().has_grown_within(earlier.stance.band(), overlap, @noise)
+    and earlier.noise <= @noise <= max(earlier.noise, 1e-4)
+    and identical(@stance, earlier.stance.with_band(@stance.band()))
+    and identical(@crossing, earlier.crossing)
 }
 
 // How far the undoing of one watch's overlap may have moved the others.

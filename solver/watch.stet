@@ -24,9 +24,22 @@ pub data Band { low: F64, high: F64 }
 
 // A watch that wasn't finite has no overlap. No value could ever leave a band of NaNs.
 pub fn Band.new(overlap: F64, noise: F64) -> Band {
-  claim if noise >= 0.0 { result.low <= 0.0 <= result.high }
+  claim if noise >= 0.0 {
+    result.low <= 0.0 <= result.high and result.is_within(overlap, noise)
+  }
 
   Band { low: overlap.min_ignoring_nan(0.0) - noise, high: overlap.max_ignoring_nan(0.0) + noise }
+}
+
+// Whether it reaches no further than `noise` beyond zero and `overlap`.
+pub spec fn Band.is_within(self, overlap: F64, noise: F64) -> Bool {
+  (@low >= -noise or @low >= overlap - noise) and (@high <= noise or @high <= overlap + noise)
+}
+
+// Whether it only reaches further than that where an earlier band did.
+pub spec fn Band.has_grown_within(self, earlier: Band, overlap: F64, noise: F64) -> Bool {
+  (@low >= earlier.low or @low >= -noise or @low >= overlap - noise)
+    and (@high <= earlier.high or @high <= noise or @high <= overlap + noise)
 }
 
 pub fn Band.union(self, other: Band) -> Band {
