@@ -1,6 +1,6 @@
 // Follows the watches along each step, and finds the first moment at which any has an event.
 
-part crossings, dips, pacing, rebounds, switches
+part crossings, dips, jump_rules, pacing, rebounds, switches
 
 import ./ending { Ending }
 import ./events { Event, is_moment }
@@ -160,6 +160,8 @@ fn Lookout.sample(self, time: F64, state: [F64], measure: Measure) -> Sample {
 
 // Samples the watches, and ends the run if any isn't finite.
 pub fn Lookout.finite_sample(self, time: F64, state: [F64], measure: Measure) -> Sample {
+  claim if succeeds { not result.has_nan() and identical(result.time, time) }
+
   sample = @sample(time, state, measure)
   if sample.values.find_where(value => value.is_nan()) is some(watch) {
     fail Ending.watch_not_finite(watch)

@@ -109,8 +109,14 @@ data Nudge { source: Int, size: F64 }
 // a neighbor. The factor allows for a chain of those, and for watches with different gains. The
 // largest comes first.
 fn Lookout.nudges(self, resumed: Sample) -> List<Nudge> {
+  claim every nudge in result { @allows(nudge, resumed) }
+
   var deepest = 0.0
   for watch, track in @tracks {
+    invariant deepest == 0.0 or any other in 0..@tracks.size {
+      @tracks[other].crossing is not none and deepest == @latest.value(other).abs()
+    }
+
     (from, to) = (@latest.values[watch], resumed.values[watch])
     if track.has_undone_overlap(from, to) { deepest = max(deepest, from.abs()) }
   }
@@ -118,9 +124,14 @@ fn Lookout.nudges(self, resumed: Sample) -> List<Nudge> {
   // That overlap may have been passed to a neighbor, whose own handler then mirrored it.
   var nudges = List<Nudge>()
   for watch, track in @tracks {
+    invariant every nudge in nudges { @allows(nudge, resumed) }
+
     (from, to) = (@latest.values[watch], resumed.values[watch])
     if track.has_undone_overlap(from, to, passed_on: deepest) {
       overlap = max(track.stance.margin(), min(to.abs(), deepest))
+      prove @may_have_undone(watch, resumed)
+      prove overlap <= max(track.stance.margin(), to.abs())
+      prove margin_factor * overlap <= @largest_nudge_by(watch, resumed)
       nudges.push(Nudge { source: watch, size: margin_factor * overlap })
     }
   }
@@ -137,9 +148,18 @@ fn Track.has_undone_overlap(self, from: F64, to: F64, passed_on: F64 = 0.0) -> B
 // Follows each watch that the handlers have moved to its new value, and returns those that they've
 // reset.
 fn Lookout.follow_handlers(edit self, resumed: Sample) -> List<Int> {
+  proved require not resumed.has_nan()
+  claim @tracks.size == (old @tracks).size
+  claim every watch, track in @tracks { (old self).has_followed(watch, resumed, track) }
+  claim every watch in result {
+    0 <= watch < @tracks.size and @tracks[watch].stance.is_clear()
+  }
+
   nudges = @nudges(resumed)
   var reset = List<Int>()
   for watch, edit track in @tracks {
+    invariant every done in 0..watch { (old self).has_followed(done, resumed, @tracks[done]) }
+
     (from, to) = (@latest.values[watch], resumed.values[watch])
     if to == from { continue }
 
@@ -148,6 +168,8 @@ fn Lookout.follow_handlers(edit self, resumed: Sample) -> List<Int> {
     way_back = if (to < from) == (from > 0.0) { from.abs() } else { 0.0 }
     by_itself = if has_undone { way_back + margin_factor * track.noise } else { 0.0 }
     by_others = nudges.first_where(nudge => nudge.source != watch)?.size else 0.0
+    prove if has_undone { (old self).may_have_undone(watch, resumed) }
+    proof a_nudge_is_small(old self, watch, resumed, nudges, by_itself)
     track.stance = track.stance_after_jump(from, to, by_itself + by_others)
     if not track.stance.is_clear() { continue }
 
@@ -165,6 +187,20 @@ fn Lookout.follow_handlers(edit self, resumed: Sample) -> List<Int> {
 // A watch that has only been nudged over zero hasn't left its side, and can still be hit from
 // there.
 fn Track.stance_after_jump(self, from: F64, to: F64, largest_nudge: F64) -> Stance {
+  proved require not to.is_nan()
+  spec is_nudge = (to - from).abs() < largest_nudge
+
+  claim result.band().low <= 0.0 <= result.band().high and result.band().is_within(to, @noise)
+  claim identical(result, Stance.of(to)) or @stance.covers(to) or is_nudge
+
+  // A nudge never costs a watch its hit. That comes as soon as it goes further than its rounding.
+  claim if is_nudge and @stance is :above | :below | :held(_, _) and @event(to) is some(direction) {
+    every further: F64 {
+      is_further = if direction is :rising { further > to + @noise } else { further < to - @noise }
+      not is_further or @watch.trigger.event(result, further) == direction
+    }
+  }
+
   // If they've undone the overlap that a tie window left, the next hit mustn't wait for as much.
   band = Band.new(to, @noise)
   direction = @stance.departure(to) else return @stance.with_band(band.intersection(@stance.band()))

@@ -79,6 +79,11 @@ pub fn Stance.band(self) -> Band {
   }
 }
 
+// Whether a watch with this value is still at zero, or at its last crossing.
+pub spec fn Stance.covers(self, value: F64) -> Bool {
+  not @is_clear() and @band().low <= value <= @band().high
+}
+
 // The furthest from zero that its band reaches.
 pub fn Stance.margin(self) -> F64 { max(-@band().low, @band().high) }
 
