@@ -74,18 +74,41 @@ pub fn Lookout.resume(edit self, from: Point, measure: Measure) {
   claim identical(@end, old @end)
   claim if succeeds { identical(@latest.time, from.time) }
   claim if fails Ending(ending) { ending is :watch_not_finite(_) }
+  claim @tracks.size == (old @tracks).size
+
+  // A band only grows to reach where its watch was left, give or take noise. However far the
+  // handlers have moved a watch, that's never taken for noise.
+  claim if succeeds { @has_bands_within(old self, @latest) }
+
+  // If they've undone no overlap, each watch that they've moved clear takes the side that it's on.
+  claim if succeeds and (old self).is_all_reset(@latest) {
+    every watch, track in @tracks {
+      left = @latest.value(watch)
+      not (old @tracks)[watch].is_moved_clear((old @latest).value(watch), left)
+        or identical(track.stance, Stance.of(left))
+    }
+  }
 
   @resumed_at = from.time
   resumed = @finite_sample(from.time, from.state, measure)
   last_arrival = @arrival.take()
   if last_arrival is some(arrival) { @refit_bands(arrival, from, resumed, measure) }
 
+  spec refitted = self
   reset = @follow_handlers(resumed)
+  proof if (old self).is_all_reset(resumed) {
+    resets_nudge_nothing(old self, refitted, self, resumed)
+  }
+
+  prove @has_bands_within(old self, resumed)
   @latest = resumed
   @start_afresh(reset, from, measure)
+  prove @has_bands_within(old self, @latest)
   @hold_at_zero(from, measure)
+  prove @has_bands_within(old self, @latest)
   @crowding.see(@latest.values)
   if last_arrival is some(arrival) { @hold_rebounds(arrival, from, measure) }
+  prove @has_bands_within(old self, @latest)
   for edit track in @tracks { (track.crossing, track.was_turned_back) = (none, false) }
 }
 
@@ -161,6 +184,7 @@ fn Lookout.sample(self, time: F64, state: [F64], measure: Measure) -> Sample {
 // Samples the watches, and ends the run if any isn't finite.
 pub fn Lookout.finite_sample(self, time: F64, state: [F64], measure: Measure) -> Sample {
   claim if succeeds { not result.has_nan() and identical(result.time, time) }
+  claim if fails Ending(ending) { ending is :watch_not_finite(_) }
 
   sample = @sample(time, state, measure)
   if sample.values.find_where(value => value.is_nan()) is some(watch) {

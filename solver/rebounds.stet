@@ -22,6 +22,13 @@ const golden_ratio = 1.618033988749895
 // if it had just landed. Otherwise noise could trip it before it had begun to move, and its real
 // departure would then pass for the same crossing.
 fn Lookout.hold_at_zero(edit self, from: Point, measure: Measure) {
+  claim @tracks.size == (old @tracks).size and identical(@latest, old @latest)
+  claim every watch, track in @tracks {
+    earlier = (old @tracks)[watch]
+    is_at_zero = earlier.stance is :on_zero or @latest.value(watch).abs() <= track.noise
+    identical(track, earlier) or (is_at_zero and track.stance.margin() <= track.noise <= 0.0016)
+  }
+
   is_start = from.time == @start
   if not (is_start or @tracks.any(track => track.stance is :on_zero)) { return }
 
@@ -284,6 +291,13 @@ pub fn Lookout.note_turns(edit self, point: Point, measure: Measure) {
 // Marks each watch that has just crossed as held, if any handler has turned it back or stopped it
 // dead. Otherwise a bounce that's too low to see would look like passing through the floor.
 fn Lookout.hold_rebounds(edit self, arrival: Arrival, from: Point, measure: Measure) {
+  claim @tracks.size == (old @tracks).size and identical(@latest, old @latest)
+  claim every watch, track in @tracks {
+    earlier = (old @tracks)[watch]
+    identical((track.stance.band(), track.noise), (earlier.stance.band(), earlier.noise))
+      and (earlier.stance is :passing(_, _) or identical(track.stance, earlier.stance))
+  }
+
   replayed = @headings(with_modes_of(arrival.point, from.state), measure, Track.is_passing)
   headings = @headings(from, measure, Track.is_passing)
   for watch, edit track in @tracks {

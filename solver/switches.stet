@@ -22,6 +22,19 @@ fn Lookout.refit_bands(
   resumed: Sample,
   measure: Measure,
 ) {
+  proved require not resumed.has_nan()
+  claim @tracks.size == (old @tracks).size
+  claim if succeeds {
+    every watch, track in @tracks {
+      track.has_refitted(
+        (old @tracks)[watch],
+        (old @latest).value(watch),
+        @latest.value(watch),
+        resumed.value(watch),
+      )
+    }
+  }
+
   var moving = List<Int>(), resting = List<Int>()
   for watch, track in @tracks {
     value = resumed.values[watch]
@@ -43,7 +56,15 @@ fn Lookout.refit_bands(
   }
 
   // Being switched is neither a nudge nor the undoing of an overlap.
-  for watch in switched {
+  spec refitted = @tracks
+  for done, watch in switched {
+    invariant every i, track in @tracks {
+      identical((track.noise, track.crossing), (refitted[i].noise, refitted[i].crossing))
+        and (identical(track.stance, refitted[i].stance)
+          or identical(track.stance, Stance.of(resumed.value(i))))
+        and (not switched[..done].has(i) or track.stance.departure(resumed.value(i)) is none)
+    }
+
     @tracks[watch].stance = @tracks[watch].stance.after(resumed.values[watch])
   }
 }
@@ -58,6 +79,15 @@ fn Lookout.rescale(
   resumed: Sample,
   measure: Measure,
 ) -> List<Int> {
+  claim @tracks.size == (old @tracks).size
+  claim every watch, track in @tracks { track.has_narrowed((old @tracks)[watch]) }
+  claim if succeeds {
+    every watch in 0..@tracks.size {
+      (arrived, rescaled) = ((old @latest).value(watch), @latest.value(watch))
+      identical(rescaled, arrived) or (result.has(watch) and not (rescaled.abs() > arrived.abs()))
+    }
+  }
+
   if watches.is_empty() { return [] }
 
   slopes = @slopes(resumed, from.state, arrival.point.rates, measure)
@@ -77,6 +107,9 @@ fn Lookout.rescale(
 
 // Measures the rounding of these watches again, since they had no slope to compare.
 fn Lookout.remeasure(edit self, watches: [Int], from: Point, resumed: Sample, measure: Measure) {
+  claim @tracks.size == (old @tracks).size and identical(@latest, old @latest)
+  claim every watch, track in @tracks { track.has_narrowed((old @tracks)[watch]) }
+
   if watches.is_empty() { return }
 
   jittered = @sample(from.time, jitter(from, @options.absolute_tolerance), measure)
@@ -92,13 +125,31 @@ fn Lookout.remeasure(edit self, watches: [Int], from: Point, resumed: Sample, me
 
 fn Track.narrow(edit self, overlap: F64, noise: F64) {
   proved require not (noise < 0.0)
+  claim @has_narrowed(old self)
 
   @noise = @noise.min_ignoring_nan(noise)
   @stance = @stance.with_band(@stance.band().intersection(Band.new(overlap, @noise)))
 }
 
+spec fn Track.has_narrowed(self, earlier: Track) -> Bool {
+  (band, earlier_band) = (@stance.band(), earlier.stance.band())
+  earlier_band.low <= band.low
+    and band.high <= earlier_band.high
+    and @noise <= earlier.noise
+    and identical(@stance, earlier.stance.with_band(band))
+    and identical(@crossing, earlier.crossing)
+}
+
 // Forgets the scale of watches that have been reset, since they may now measure something else.
 fn Lookout.start_afresh(edit self, watches: [Int], from: Point, measure: Measure) {
+  claim @tracks.size == (old @tracks).size and identical(@latest, old @latest)
+  claim every watch, track in @tracks {
+    earlier = (old @tracks)[watch]
+    identical(track.stance, earlier.stance)
+      and track.noise <= max(earlier.noise, 1e-4)
+      and (identical(track.noise, earlier.noise) or watches.has(watch))
+  }
+
   if watches.is_empty() { return }
 
   jittered = @sample(from.time, jitter_moving(from.state, from.rates), measure)
