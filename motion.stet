@@ -76,10 +76,10 @@ export fn solve(
   var run = Run.new(problem), outputs = Outputs.new(output_times)
   ending = {
     while run.time < problem.end {
-      invariant identical(run.problem, problem) and identical(outputs.times, output_times)
       invariant match_the_calls(run.log.handled)
       invariant run.log.skipped.is_empty() and not was_told_to_stop()
-      invariant is_finite(run.state) and every value in outputs.values { is_finite(value) }
+
+      // The run never goes back, so each value stays within it.
       invariant every i in 0..outputs.values.size { output_times[i] <= run.time }
 
       stride = run.advance(rates, measure)

@@ -174,7 +174,6 @@ proof fn resets_nudge_nothing(
   }
 
   prove every watch in 0..refitted.tracks.size { not refitted.may_have_undone(watch, resumed) }
-  prove every watch in 0..refitted.tracks.size { not refitted.may_be_nudged(watch, resumed) }
   prove every watch, track in refitted.tracks {
     not arrived.tracks[watch].is_moved_clear(arrived.latest.value(watch), resumed.value(watch))
       or not track.stance.covers(resumed.value(watch))

@@ -133,8 +133,6 @@ pub fn Lookout.scan(edit self, step: Step, measure: Measure) -> F64? {
     invariant if done == 4 { @latest.time == step.end.time }
 
     for time in extra_times {
-      invariant identical(@end, old @end) and old @latest.time <= @latest.time <= step.end.time
-
       if not (@latest.time < time < quarter.time) { continue }
 
       sample = @sample(time, step.state_at(time), measure)

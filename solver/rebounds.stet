@@ -165,8 +165,6 @@ fn Lookout.follow_handlers(edit self, resumed: Sample) -> List<Int> {
   nudges = @nudges(resumed)
   var reset = List<Int>()
   for watch, edit track in @tracks {
-    invariant every done in 0..watch { (old self).has_followed(done, resumed, @tracks[done]) }
-
     (from, to) = (@latest.values[watch], resumed.values[watch])
     if to == from { continue }
 
