@@ -6,6 +6,60 @@ import ../solver/problem { Options, Problem }
 import ../solver/watch { Trigger }
 import ./models { carry_on, coast, expect_event_times, free_fall, standstill, watched }
 
+type Power = Int where -6 <= it <= 6
+
+// A part rises through a mark after a second. Its handler may also start an idle part.
+data Approach {
+  trigger: Trigger,
+  gain: Power,
+  speed: Power,
+  mark: Power?,
+  start: Power?,
+  wakes: Bool,
+}
+
+fn scale(power: Int?) -> F64 {
+  if power is some(n) { F64(10).powi(n) / 3.0 } else { 0.0 }
+}
+
+test "a part that's set back by 500 roundings has its next event" (approach: Approach) {
+  (mark, speed, start) = (scale(approach.mark), scale(approach.speed), scale(approach.start))
+  trigger = if approach.trigger is :falling { Trigger.rising } else { approach.trigger }
+
+  // This is how long the part takes to move by a rounding of its place and of the time.
+  rounding = F64.epsilon() * (mark / speed + start + 1.0)
+  var is_first = true
+  solution = solve(
+    Problem { ..watched(start + 2.0, [mark - speed, speed, 7.0, 0.0], [trigger]), start },
+    [],
+    coast,
+    (_, state, edit values) => values.fill(scale(approach.gain) * (state[0] - mark)),
+    (_, edit state) => {
+      if is_first { state[0] = mark - 500.0 * rounding * speed }
+      if approach.wakes { state[3] = 1.0 }
+      is_first = false
+      :proceed
+    },
+  )
+
+  expect solution.ending == :finished
+  expect_event_times(solution, [start + 1.0, start + 1.0 + 500.0 * rounding], 10.0 * rounding)
+}
+
+test "a part that starts 500 roundings from its mark has its event there" {
+  mark = each(1e-3, 0.3, 1e6)
+  gap = 500.0 * F64.epsilon() * max(mark, 1.0)
+  solution = solve(
+    watched(1.0, [mark - gap, 1.0], [each(Trigger.rising, :either, :impact)]),
+    [],
+    coast,
+    (_, state, edit values) => values.fill(state[0] - mark),
+    carry_on,
+  )
+
+  expect_event_times(solution, [gap], gap / 100.0)
+}
+
 // What a sensor reads, if it only shows whole multiples of `least`.
 fn coarsely(value: F64, least: F64) -> F64 { (value / least).floor() * least }
 
