@@ -2,8 +2,10 @@
 #include <algorithm>
 #include <cmath>
 #include <cstdio>
+#include <map>
 #include <optional>
 #include <random>
+#include <set>
 
 #include "expect.hpp"
 #include "motion.hpp"
@@ -278,11 +280,26 @@ void random_billiard_balls_never_overlap(unsigned seed) {
   expect_of_draw(is_right, "table", seed, solution);
 }
 
+// A rare case that NOTES.md's rules on overlaps cover. A forecast makes no allowance for these
+// unless it's asked to, so that it holds the library to more than those rules do.
+enum class Allowance {
+  // A reset counts as undoing an overlap, since it's within four of another that was undone.
+  shared_overlap,
+  // The overlap that was undone had been made by a nudge, so it's deeper than the tie window.
+  nudged_overlap,
+  // A watch came part of the way out of its overlap, and is hit again at that overlap's full depth.
+  lasting_overlap,
+  // A watch was switched to another scale, and left within the overlap that it had on the old one.
+  switched_overlap,
+};
+
+using Allowances = std::set<Allowance>;
+
 // A plant whose handlers reset, switch, start and stop things at random. Its state is each part's
 // level and then its speed, so every watch goes straight from one moment to the next.
 class RandomPlant {
  public:
-  explicit RandomPlant(unsigned seed) : dice_(seed) {
+  RandomPlant(unsigned seed, Allowances allowances) : dice_(seed), allowances_(allowances) {
     problem_.start = dice_.one_of({0.0, 0.0, -3.0, 100.0});
     problem_.end = problem_.start + 10;
     problem_.options.tie_window = dice_.one_of({0.0, 0.0, 1e-6, 1e-3, 0.02});
@@ -310,10 +327,10 @@ class RandomPlant {
   }
 
   // Whether each watch that a moment left clear had its event just when it next reached zero.
-  bool was_on_time() const {
+  bool was_on_time(double end) const {
     for (std::size_t i = 0; i < moments_.size(); i++) {
       const bool is_last = i + 1 == moments_.size();
-      const double time = is_last ? problem_.end : moments_[i + 1].time;
+      const double time = is_last ? end : moments_[i + 1].time;
       for (std::size_t watch = 0; watch < gauges_.size(); watch++) {
         const std::optional<double> due = moments_[i].due[watch];
         if (!due) continue;
@@ -341,6 +358,9 @@ class RandomPlant {
     // Whether that was within an overlap, and whether a nudge had put it there.
     bool arrived_in_overlap = false, is_in_overlap = false;
     bool arrived_nudged = false, is_nudged = false;
+    // Whether it was nudged before the latest moment, and its value when it was last moved or hit.
+    bool was_nudged = false;
+    double depth = 0;
 
     double reading(double time, State y) const { return part ? y[2 * *part] : time; }
     double speed(State y) const { return part ? y[2 * *part + 1] : 1; }
@@ -359,6 +379,8 @@ class RandomPlant {
     // When each watch's next event is due, unless the rules leave that open.
     std::vector<std::optional<double>> due{};
   };
+
+  bool allows(Allowance allowance) const { return allowances_.contains(allowance); }
 
   double draw_speed() { return dice_.one_of({0.0, 0.0, 1.0, -1.0, dice_.between(0.1, top_speed)}); }
 
@@ -406,9 +428,11 @@ class RandomPlant {
       gauge.arrived = gauge.at(time, y);
       const double reach = std::abs(gauge.gain * gauge.speed(y)) * problem_.options.tie_window;
       const bool has_crossed = gauge.left * gauge.arrived < 0 || gauge.is_at_zero(gauge.left);
-      const bool has_stayed = gauge.is_in_overlap && gauge.is_within(gauge.arrived, gauge.left);
+      const double depth = allows(Allowance::lasting_overlap) ? gauge.depth : gauge.left;
+      const bool has_stayed = gauge.is_in_overlap && gauge.is_within(gauge.arrived, depth);
       gauge.arrived_in_overlap = has_stayed || (has_crossed && std::abs(gauge.arrived) <= reach);
       gauge.arrived_nudged = has_stayed && gauge.is_nudged;
+      gauge.was_nudged = gauge.is_nudged;
     }
   }
 
@@ -418,13 +442,36 @@ class RandomPlant {
     return !gauge.when_off && std::abs(gauge.left / gauge.gain) <= reach;
   }
 
+  bool has_tripped(const Gauge& gauge) const {
+    return std::ranges::count(moments_.back().tripped, &gauge - gauges_.data()) > 0;
+  }
+
+  // The overlap of its own that a watch's move has undone, or else 0.
+  double undone_overlap(const Gauge& gauge) const {
+    const bool was_deep =
+        allows(Allowance::nudged_overlap) && gauge.was_nudged && has_tripped(gauge);
+    const bool is_undone = gauge.left != gauge.arrived &&
+                           std::abs(gauge.left) <= 4 * std::abs(gauge.arrived) &&
+                           (was_deep || (gauge.arrived_in_overlap && is_near_zero(gauge, 4)));
+    return is_undone ? std::abs(gauge.arrived) : 0;
+  }
+
+  // How much of the deepest overlap that was undone a watch's move may have mirrored.
+  double shared_overlap(const Gauge& gauge) const {
+    if (!allows(Allowance::shared_overlap)) return 0;
+
+    double deepest = 0;
+    for (const Gauge& other : gauges_) deepest = std::max(deepest, undone_overlap(other));
+    const bool is_undone =
+        has_tripped(gauge) && gauge.left != gauge.arrived && std::abs(gauge.left) <= 4 * deepest;
+    return is_undone ? std::min(std::abs(gauge.left), deepest) : 0;
+  }
+
   // Whether the rule on nudges covers the way that a watch has been moved.
   bool may_be_nudged(const Gauge& gauge) const {
     return gauge.left != gauge.arrived && std::ranges::any_of(gauges_, [&](const Gauge& other) {
-      const double overlap = other.arrived_in_overlap ? std::abs(other.arrived) : 0;
-      const bool is_undone = other.left != other.arrived && is_near_zero(other, 4) &&
-                             std::abs(other.left) <= 4 * overlap;
-      return &other != &gauge && is_undone && std::abs(gauge.left - gauge.arrived) <= 16 * overlap;
+      const double overlap = std::max(undone_overlap(other), shared_overlap(other));
+      return &other != &gauge && std::abs(gauge.left - gauge.arrived) <= 16 * overlap;
     });
   }
 
@@ -436,7 +483,9 @@ class RandomPlant {
       const bool has_stayed =
           gauge.arrived_in_overlap && gauge.is_within(gauge.left, gauge.arrived);
       gauge.is_nudged = (has_stayed && gauge.arrived_nudged) || may_be_nudged(gauge);
-      gauge.is_in_overlap = (has_stayed && is_near_zero(gauge, 2)) || gauge.is_nudged;
+      const bool is_near = is_near_zero(gauge, 2) || allows(Allowance::switched_overlap);
+      gauge.is_in_overlap = (has_stayed && is_near) || gauge.is_nudged;
+      if (gauge.left != gauge.arrived || has_tripped(gauge)) gauge.depth = gauge.left;
       moments_.back().due.push_back(due(gauge, problem_.watches[watch].trigger, time, y));
     }
   }
@@ -455,21 +504,57 @@ class RandomPlant {
   }
 
   Dice dice_;
+  Allowances allowances_;
   Problem problem_;
   std::vector<Gauge> gauges_;
   std::vector<Moment> moments_;
 };
 
+// Of the first 600,000 plants, these are the ones that need allowances.
+const std::map<unsigned, Allowances> rare_plants{
+    {35088, {Allowance::switched_overlap}},
+    {170120, {Allowance::shared_overlap, Allowance::nudged_overlap}},
+    {303873, {Allowance::lasting_overlap}},
+    {349182, {Allowance::shared_overlap}},
+    {387837, {Allowance::nudged_overlap}},
+    {409804, {Allowance::lasting_overlap}},
+    {494150, {Allowance::nudged_overlap}},
+};
+
+// This one's handler sets a watch a rounding from its last event, so its gaps collapse.
+constexpr unsigned piling_plant = 173239;
+
 void a_random_plant_has_each_event_on_time(unsigned seed) {
-  RandomPlant plant(seed);
+  RandomPlant plant(seed, rare_plants.contains(seed) ? rare_plants.at(seed) : Allowances{});
   const auto solution = plant.run();
-  const bool is_right = solution.ending == Ending::finished && plant.was_on_time();
+  const Ending ending = seed == piling_plant ? Ending::piled_up : Ending::finished;
+  const bool is_right = solution.ending == ending && plant.was_on_time(solution.time);
   expect_of_draw(is_right, "plant", seed, solution);
+}
+
+// A rare plant agrees with its forecast given its allowances, and not if any one of them is left
+// out. That shows that they're the cause.
+void a_rare_plant_needs_just_its_allowances(unsigned seed, const Allowances& allowances) {
+  a_random_plant_has_each_event_on_time(seed);
+  for (const Allowance left_out : allowances) {
+    Allowances others = allowances;
+    others.erase(left_out);
+    RandomPlant plant(seed, others);
+    const auto solution = plant.run();
+    expect_of_draw(!plant.was_on_time(solution.time), "the allowance for plant", seed, solution);
+  }
 }
 
 }  // namespace
 
-int main() {
+// Given a number, this only runs that many plants.
+int main(int count, char** arguments) {
+  if (count == 2) {
+    const unsigned plants = std::stoul(arguments[1]);
+    for (unsigned seed = 0; seed < plants; seed++) a_random_plant_has_each_event_on_time(seed);
+    return 0;
+  }
+
   a_thermostat_trips_a_million_times();
   a_thousand_balls_each_bounce_on_time();
   for (unsigned seed = 0; seed < 3000; seed++) a_random_drop_piles_up_on_its_floor(seed);
@@ -483,4 +568,8 @@ int main() {
   for (unsigned seed = 0; seed < 2000; seed++) a_random_drop_stays_in_its_groove(seed);
   for (unsigned seed = 0; seed < 300; seed++) random_billiard_balls_never_overlap(seed);
   for (unsigned seed = 0; seed < 5000; seed++) a_random_plant_has_each_event_on_time(seed);
+  a_random_plant_has_each_event_on_time(piling_plant);
+  for (const auto& [seed, allowances] : rare_plants) {
+    a_rare_plant_needs_just_its_allowances(seed, allowances);
+  }
 }
