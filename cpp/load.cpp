@@ -283,13 +283,14 @@ void random_billiard_balls_never_overlap(unsigned seed) {
 // A rare case that NOTES.md's rules on overlaps cover. A forecast makes no allowance for these
 // unless it's asked to, so that it holds the library to more than those rules do.
 enum class Allowance {
-  // A reset counts as undoing an overlap, since it's within four of another that was undone.
+  // A reset counts as undoing an overlap, since it's within four of another that was undone. The
+  // nudge that it allows comes on top of that other overlap.
   shared_overlap,
-  // The overlap that was undone had been made by a nudge, so it's deeper than the tie window.
+  // A nudge has made an overlap that's deeper than the tie window would, and undoing that counts.
   nudged_overlap,
-  // A watch came part of the way out of its overlap, and is hit again at that overlap's full depth.
+  // A watch has come part of the way out of its overlap, which still reaches as deep as it did.
   lasting_overlap,
-  // A watch was switched to another scale, and left within the overlap that it had on the old one.
+  // A watch is switched to another scale, and left within the overlap that it had on the old one.
   switched_overlap,
 };
 
@@ -358,9 +359,8 @@ class RandomPlant {
     // Whether that was within an overlap, and whether a nudge had put it there.
     bool arrived_in_overlap = false, is_in_overlap = false;
     bool arrived_nudged = false, is_nudged = false;
-    // Whether it was nudged before the latest moment, and its value when it was last moved or hit.
-    bool was_nudged = false;
-    double depth = 0;
+    // How deep that overlap went, as the latest moment began and as the handlers left it.
+    double arrived_depth = 0, depth = 0;
 
     double reading(double time, State y) const { return part ? y[2 * *part] : time; }
     double speed(State y) const { return part ? y[2 * *part + 1] : 1; }
@@ -428,11 +428,14 @@ class RandomPlant {
       gauge.arrived = gauge.at(time, y);
       const double reach = std::abs(gauge.gain * gauge.speed(y)) * problem_.options.tie_window;
       const bool has_crossed = gauge.left * gauge.arrived < 0 || gauge.is_at_zero(gauge.left);
-      const double depth = allows(Allowance::lasting_overlap) ? gauge.depth : gauge.left;
-      const bool has_stayed = gauge.is_in_overlap && gauge.is_within(gauge.arrived, depth);
-      gauge.arrived_in_overlap = has_stayed || (has_crossed && std::abs(gauge.arrived) <= reach);
-      gauge.arrived_nudged = has_stayed && gauge.is_nudged;
-      gauge.was_nudged = gauge.is_nudged;
+      const bool has_stayed = gauge.is_in_overlap && gauge.is_within(gauge.arrived, gauge.depth);
+      const bool has_deepened = allows(Allowance::nudged_overlap) && gauge.is_nudged &&
+                                std::abs(gauge.arrived - gauge.depth) <= reach;
+      gauge.arrived_in_overlap =
+          has_stayed || has_deepened || (has_crossed && std::abs(gauge.arrived) <= reach);
+      gauge.arrived_nudged = (has_stayed || has_deepened) && gauge.is_nudged;
+      const bool lasts = has_stayed && allows(Allowance::lasting_overlap);
+      gauge.arrived_depth = lasts ? gauge.depth : gauge.arrived;
     }
   }
 
@@ -448,11 +451,10 @@ class RandomPlant {
 
   // The overlap of its own that a watch's move has undone, or else 0.
   double undone_overlap(const Gauge& gauge) const {
-    const bool was_deep =
-        allows(Allowance::nudged_overlap) && gauge.was_nudged && has_tripped(gauge);
-    const bool is_undone = gauge.left != gauge.arrived &&
+    const bool is_deep = allows(Allowance::nudged_overlap) && gauge.arrived_nudged;
+    const bool is_undone = gauge.arrived_in_overlap && gauge.left != gauge.arrived &&
                            std::abs(gauge.left) <= 4 * std::abs(gauge.arrived) &&
-                           (was_deep || (gauge.arrived_in_overlap && is_near_zero(gauge, 4)));
+                           (is_deep || is_near_zero(gauge, 4));
     return is_undone ? std::abs(gauge.arrived) : 0;
   }
 
@@ -469,9 +471,12 @@ class RandomPlant {
 
   // Whether the rule on nudges covers the way that a watch has been moved.
   bool may_be_nudged(const Gauge& gauge) const {
-    return gauge.left != gauge.arrived && std::ranges::any_of(gauges_, [&](const Gauge& other) {
+    const bool has_own = allows(Allowance::shared_overlap) && has_tripped(gauge);
+    const double own = has_own ? undone_overlap(gauge) : 0;
+    const double jump = std::abs(gauge.left - gauge.arrived);
+    return jump > 0 && std::ranges::any_of(gauges_, [&](const Gauge& other) {
       const double overlap = std::max(undone_overlap(other), shared_overlap(other));
-      return &other != &gauge && std::abs(gauge.left - gauge.arrived) <= 16 * overlap;
+      return &other != &gauge && overlap > 0 && jump <= own + 16 * overlap;
     });
   }
 
@@ -481,11 +486,11 @@ class RandomPlant {
     for (std::size_t watch = 0; watch < gauges_.size(); watch++) {
       Gauge& gauge = gauges_[watch];
       const bool has_stayed =
-          gauge.arrived_in_overlap && gauge.is_within(gauge.left, gauge.arrived);
+          gauge.arrived_in_overlap && gauge.is_within(gauge.left, gauge.arrived_depth);
       gauge.is_nudged = (has_stayed && gauge.arrived_nudged) || may_be_nudged(gauge);
       const bool is_near = is_near_zero(gauge, 2) || allows(Allowance::switched_overlap);
       gauge.is_in_overlap = (has_stayed && is_near) || gauge.is_nudged;
-      if (gauge.left != gauge.arrived || has_tripped(gauge)) gauge.depth = gauge.left;
+      gauge.depth = gauge.left == gauge.arrived ? gauge.arrived_depth : gauge.left;
       moments_.back().due.push_back(due(gauge, problem_.watches[watch].trigger, time, y));
     }
   }
@@ -513,7 +518,7 @@ class RandomPlant {
 // Of the first 600,000 plants, these are the ones that need allowances.
 const std::map<unsigned, Allowances> rare_plants{
     {35088, {Allowance::switched_overlap}},
-    {170120, {Allowance::shared_overlap, Allowance::nudged_overlap}},
+    {170120, {Allowance::nudged_overlap}},
     {303873, {Allowance::lasting_overlap}},
     {349182, {Allowance::shared_overlap}},
     {387837, {Allowance::nudged_overlap}},
