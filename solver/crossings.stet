@@ -26,7 +26,7 @@ type Crossing {
   // How much its value changed across the narrowest bracket, and on its approach to that.
   jump: F64,
   approach: F64,
-  // How much it changed over many roundings just before, if any jump was large enough to ask.
+  // How much it changed over many roundings just before, if its jump was large enough to ask.
   steepness: F64,
 }
   claim not (@jump < 0.0)
@@ -80,7 +80,7 @@ fn Lookout.cross_before(edit self, alarming: Sample, step: Step, measure: Measur
 
   approach_time = before.time - approach_fraction * step.length()
   approaching = @sample(approach_time, step.state_at(approach_time), measure)
-  steepness = @steepness(before, after, step, measure)
+  var nearby: Sample? = none
 
   @move_to(before)
   for watch, value in after.values {
@@ -92,14 +92,12 @@ fn Lookout.cross_before(edit self, alarming: Sample, step: Step, measure: Measur
     if is_event or from.is_clear() {
       jump = (value - before.values[watch]).abs()
       approach = (before.values[watch] - approaching.values[watch]).abs()
-      @tracks[watch].crossing = Crossing {
-        direction,
-        is_event,
-        from,
-        jump,
-        approach,
-        steepness: steepness[watch],
+      if jump > min_leap and nearby is none {
+        nearby = @sample_short_of(before.time, step, measure)
       }
+
+      steepness = nearby.map(sample => (before.values[watch] - sample.values[watch]).abs()) else 0.0
+      @tracks[watch].crossing = Crossing { direction, is_event, from, jump, approach, steepness }
 
       // It can't cross again until this moment is settled.
       @tracks[watch].stance = :passing(direction, Band.new(0.0, F64.infinity()))
@@ -109,27 +107,11 @@ fn Lookout.cross_before(edit self, alarming: Sample, step: Step, measure: Measur
   @move_to(after)
 }
 
-// How much each watch changes over many roundings, up to the narrowest bracket of a crossing. That
-// takes a sample, so it's left as 0 if every jump across the bracket is small.
-fn Lookout.steepness(
-  self,
-  before: Sample,
-  after: Sample,
-  step: Step,
-  measure: Measure,
-) -> List<F64> {
-  if changes_between(before, after).all(jump => jump <= min_leap) {
-    return List.filled(@tracks.size, 0.0)
-  }
-
+// Samples the watches many roundings short of a crossing, to show how steep they are there.
+fn Lookout.sample_short_of(self, time: F64, step: Step, measure: Measure) -> Sample {
   run_up = steepness_roundings * finest_spacing(step)
-  earlier = Point { ..step.end, state: step.state_at(before.time) }.along_tangent(-run_up)
-  jittered = jitter_moving(earlier, step.end.rates, steepness_roundings)
-  changes_between(@sample(before.time - run_up, jittered, measure), before)
-}
-
-fn changes_between(a: Sample, b: Sample) -> List<F64> {
-  List.filled_by(a.values.size, watch => (b.values[watch] - a.values[watch]).abs())
+  earlier = Point { ..step.end, state: step.state_at(time) }.along_tangent(-run_up)
+  @sample(time - run_up, jitter_moving(earlier, step.end.rates, steepness_roundings), measure)
 }
 
 // How far across a bracket its first event would be, if each watch moved in a straight line.

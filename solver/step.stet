@@ -109,15 +109,15 @@ pub fn Step.attempt(from: Point, until: F64, rates: Rates) -> Step? {
   var errors = List.filled(size, 0.0), quartic_terms = List.filled(size, 0.0)
   combine(stages, error_weights, length, edit errors)
   combine(stages, quartic_weights, length, edit quartic_terms)
+  var is_bounded = true
   curves = List.filled_by(size, i => {
     bend = length * from.rates[i] - changes[i]
-    [changes[i], bend, changes[i] - length * end.rates[i] - bend, quartic_terms[i]]
+    curve = [changes[i], bend, changes[i] - length * end.rates[i] - bend, quartic_terms[i]]
+    if may_overflow(from.state[i], curve) { is_bounded = false }
+    curve
   })
 
-  for i, curve in curves {
-    if may_overflow(from.state[i], curve) { return none }
-  }
-
+  if not is_bounded { return none }
   Step { start: from.time, start_state: from.state, end, errors, curves }
 }
 
