@@ -7,7 +7,7 @@ import ./solver/events {
 import ./solver/model { Canceled, Measure, Rates, is_finite }
 import ./solver/outputs { Outputs }
 import ./solver/problem { Problem, Refusal, is_valid }
-import ./solver/run { Run }
+import ./solver/run { Run, has_every_event_found }
 
 pub data Solution {
   ending: Ending,
@@ -39,6 +39,9 @@ export fn solve(
   claim if succeeds {
     match_the_calls(result.events) and is_in_order(result.events)
   }
+
+  // No event that the run finds is dropped.
+  claim if succeeds { has_every_event_found(result.events + result.skipped) }
 
   // Only a handler's stop skips events, or ends a run as stopped.
   claim if succeeds { result.skipped.is_empty() or was_told_to_stop() }
@@ -76,7 +79,14 @@ export fn solve(
   var run = Run.new(problem), outputs = Outputs.new(output_times)
   ending = {
     while run.time < problem.end {
+      // The prover can find these by itself, but that takes it ten times as long.
+      invariant identical(run.problem, problem) and identical(outputs.times, output_times)
+
+      // So too for this one.
+      invariant is_finite(run.state) and every value in outputs.values { is_finite(value) }
+
       invariant match_the_calls(run.log.handled)
+      invariant has_every_event_found(run.log.handled)
       invariant run.log.skipped.is_empty() and not was_told_to_stop()
 
       // The run never goes back, so each value stays within it.

@@ -48,6 +48,15 @@ pub fn Run.new(problem: Problem) -> Run {
 // A step, and the events that the run has paused for, if it didn't simply follow that to its end.
 pub data Stride { step: Step, events: List<Event>? }
 
+// Whether these include each event that the run has paused for so far.
+pub spec fn has_every_event_found(events: [Event]) -> Bool {
+  every Run.advance returned stride {
+    if stride.events is some(found) {
+      every event in found { events.has(event) }
+    }
+  }
+}
+
 // Takes one step, as far as its first events. Fails with an Ending if the run can't go on.
 pub fn Run.advance(edit self, rates: Rates, measure: Measure) -> Stride {
   proved require @time < @problem.end
@@ -103,6 +112,10 @@ pub fn Run.handle(edit self, events: [Event], rates: Rates, measure: Measure, ha
   claim before call_handler(event, _, _) { event.time == old @time and may_handle(event) }
   claim first <= @log.handled.size and identical(@log.handled[..first], old @log.handled)
   claim fails Canceled {} or match_the_calls(@log.handled[first..])
+  claim fails Canceled {} or every event in events {
+    @log.handled.has(event) or (was_told_to_stop() and @log.skipped.has(event))
+  }
+
   claim was_told_to_stop() or identical(@log.skipped, old @log.skipped)
   claim identical(@log.skipped, old @log.skipped) or is_at(@log.skipped, @time)
   claim if succeeds { not was_told_to_stop() }
