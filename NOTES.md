@@ -1,7 +1,11 @@
 # Notes
 
-## Open question
-Should the rule on nudges outrank rule 8? It does for now, since parts would otherwise pass through each other. A nudge is sized in the other watch's units, and from what a whole moment's handlers did. So with a tie window, or with watches whose scales differ about a billionfold, a small reset can pass for a nudge, and its next event can be lost or misplaced.
+## Open questions
+Should the rule on nudges outrank rule 8? It does for now, since parts would otherwise pass through each other. A nudge is sized in the other watch's units, and from what a whole moment's handlers did. So with a tie window, or with watches whose scales differ about a billionfold, a small reset can pass for a nudge, and its next event can be lost or misplaced. The overlap that a nudge leaves can be far deeper than the window's, and undoing it allows further nudges.
+
+Is a watch still in its overlap once it's been switched to another scale? It is for now, if it was resting there and its new value lies between zero and the old one, since that looks just like a part that's been pushed back. It can then have an event though it never reaches zero. Only a tie window leaves an overlap that's deep enough to matter.
+
+Should rules 4 and 7 cover a floor whose watch is discontinuous? They aren't met there. A part that's stopped dead, or whose rebound is too small to change the watch, can sink with no further event, and an `impact` watch may count the rebound as one. A watch of -1 or 1 can't show that a part is going deeper.
 
 ## Rules that must always hold
 1. Each event that's detected is handled once: never twice, and never dropped in silence. A crossing that no handler turned back or stopped is one event, whatever is tied with it.
@@ -17,7 +21,7 @@ Should the rule on nudges outrank rule 8? It does for now, since parts would oth
 - A stop cancels the remaining events of its moment, so that a trip with a high priority can keep the rest from acting. They're returned as `skipped`.
 - It isn't an event when a handler makes a watch jump across zero. A watch that depends on a mode would otherwise undo its own event.
 - A handler that only undoes an overlap may nudge another watch over zero, by up to 16 times that overlap and its rounding. That watch hasn't changed sides, and has its event if it goes any further. A watch has been reset, and makes no other jump a nudge, if it's left further from zero than four times its own overlap and any other that was undone with it.
-- A watch that's left between zero and its overlap is still at that crossing. Coming back out is an event if its trigger wants that direction, but it isn't an impact.
+- A watch that's left between zero and its overlap is still at that crossing. If it moves part of the way out by itself and turns back, it's only hit again at the overlap's full depth. Coming back out is an event if its trigger wants that direction, but it isn't an impact.
 - A part that a handler stops dead trips its watch again if the rates still push it onward, and so piles up. To let a part sink, the handler has to switch its watch off.
 - A run can't go backward in time. An end before the start is refused.
 - An event's time is the first at which its watch has reached zero, so a handler may find the state a rounding past it.
@@ -31,7 +35,7 @@ Should the rule on nudges outrank rule 8? It does for now, since parts would oth
 - The event that completes a pile-up is still handled, and its handler may stop the run first.
 - A watch that closes on zero and draws away has its crossings found from either side, for every trigger, if the dip is deeper than rounding. A near miss has no event.
 - A watch may be discontinuous, such as -1 or 1, if it jumps by more than 0.0001. A smaller jump is taken for rounding. So is one under a hundred-millionth of the furthest that the watch has been from zero, and one that a few thousand roundings of the time and state would more than double.
-- A watch that's infinite or NaN ends the run. So do such rates, if no shorter step avoids them. A rate that isn't written counts as NaN.
+- A watch that's infinite or NaN ends the run. So do such rates, or a state that would overflow, if no shorter step avoids them. A rate that isn't written counts as NaN.
 - A moment's handlers that leave a NaN or an infinity in the state end the run as `rates_not_finite`, even at its end or with a stop. The state and any output at that time are as they left them.
 - A quickly swinging watch can't cut a step below a ten-thousandth of the time since the last event. So one that swings for more than about 2,000 cycles without any event needs `max_step`.
 - There's no limit on steps or events. To abandon a long run, throw from any of its functions.

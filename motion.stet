@@ -79,10 +79,10 @@ export fn solve(
   var run = Run.new(problem), outputs = Outputs.new(output_times)
   ending = {
     while run.time < problem.end {
-      // The prover can find these by itself, but that takes it ten times as long.
+      // The prover can find this by itself, but far more slowly.
       invariant identical(run.problem, problem) and identical(outputs.times, output_times)
 
-      // So too for this one.
+      // A state that isn't finite ends the run.
       invariant is_finite(run.state) and every value in outputs.values { is_finite(value) }
 
       invariant match_the_calls(run.log.handled)

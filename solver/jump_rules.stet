@@ -1,5 +1,5 @@
-// The terms for claims about where handlers leave the watches. Their numbers are from NOTES.md, and
-// not from the code's constants, so that a slip in one of those is caught.
+// The terms for claims about where handlers leave the watches. Their numbers are written out, and
+// don't use the code's constants, so that a slip in one of those is caught.
 
 part of lookout
 
