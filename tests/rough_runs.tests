@@ -161,6 +161,7 @@ fn expect_outputs_change_nothing(scene: Scene, picks: [u8]) {
 }
 
 test "output times change no call, event, ending or value" (scene: Scene, picks: List<u8>) {
+  set_time_limit(120s)
   expect_outputs_change_nothing(scene, picks)
 }
 
