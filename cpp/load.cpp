@@ -4,9 +4,9 @@
 #include <cstdio>
 #include <map>
 #include <optional>
-#include <random>
 #include <set>
 
+#include "dice.hpp"
 #include "expect.hpp"
 #include "motion.hpp"
 
@@ -68,30 +68,6 @@ void a_thousand_balls_each_bounce_on_time() {
     due[event.watch] += 2 * drop_time(event.watch);
   }
   EXPECT(solution.ending == Ending::finished && std::ranges::min(due) > problem.end);
-}
-
-// Draws the parts of a random problem.
-class Dice {
- public:
-  explicit Dice(unsigned seed) : random_(seed) {}
-
-  double between(double low, double high) { return low + (high - low) * random_() / 0x1p32; }
-  double magnitude(double low, double high) { return std::pow(10, between(low, high)); }
-  bool one_in(unsigned count) { return random_() % count == 0; }
-
-  template <typename T>
-  T one_of(std::initializer_list<T> choices) {
-    return choices.begin()[random_() % choices.size()];
-  }
-
- private:
-  std::mt19937 random_;
-};
-
-void expect_of_draw(bool holds, const char* kind, unsigned seed, const motion::Solution& solution) {
-  if (holds) return;
-  std::fprintf(stderr, "%s %u went wrong: %s\n", kind, seed, solution.explanation.c_str());
-  std::exit(1);
 }
 
 // Drops a ball on a floor that may be far off and moving, with a random start, drag and tolerance.

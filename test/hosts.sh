@@ -18,6 +18,9 @@ dist/tests
 compile cpp/load.cpp -o dist/load
 dist/load
 
+compile cpp/curves.cpp -o dist/curves
+dist/curves 5000
+
 compile examples/demo.cpp -o dist/demo
 dist/demo > dist/demo.txt
 grep -q '29 impacts, the last at 4.0567 s. Reached the end' dist/demo.txt

@@ -1,0 +1,135 @@
+// Random problems whose watches aren't straight in the state and the time.
+#include <algorithm>
+#include <cmath>
+#include <numbers>
+#include <string>
+
+#include "dice.hpp"
+#include "motion.hpp"
+
+namespace {
+
+using motion::Ending;
+using motion::Event;
+using motion::Problem;
+using motion::Reply;
+using motion::State;
+using motion::Trigger;
+using motion::Values;
+
+constexpr double gravity = 9.81;
+constexpr double pi = std::numbers::pi;
+
+// A run of three seconds, with a random start and options.
+Problem draw_span(Dice& dice) {
+  Problem problem{.start = dice.one_of({0.0, 0.0, -2.0, 1000.0})};
+  problem.end = problem.start + 3;
+  problem.options = {
+      .relative_tolerance = dice.one_of({1e-8, dice.magnitude(-12, -3)}),
+      .absolute_tolerance = dice.one_of({1e-10, dice.magnitude(-14, -4)}),
+      .max_step = dice.one_of<double>({INFINITY, INFINITY, dice.magnitude(-2, 0)}),
+      .tie_window = dice.one_of({0.0, 0.0, 1e-9, 1e-6}),
+  };
+  return problem;
+}
+
+void ask_for_values(Problem& problem, double from, int intervals) {
+  for (int i = 0; i <= intervals; i++) {
+    problem.output_times.push_back(std::lerp(from, problem.end, double(i) / intervals));
+  }
+}
+
+double draw_restitution(Dice& dice) { return dice.one_of({0.0, 1e-3, dice.between(0, 0.9), 0.9}); }
+
+// The run may pile up, but no watch may be below zero at any time that it reaches.
+void expect_nothing_to_sink(Problem problem, const char* kind, unsigned seed) {
+  ask_for_values(problem, problem.start, 300);
+  const auto solution = motion::solve(problem);
+
+  bool is_right = solution.ending == Ending::finished || solution.ending == Ending::piled_up;
+  for (const motion::Watch& watch : problem.watches) {
+    is_right &= watch.value(solution.time, solution.state) > -1e-4;
+    for (std::size_t i = 0; i < solution.values.size(); i++) {
+      is_right &= watch.value(problem.output_times[i], solution.values[i]) > -1e-4;
+    }
+  }
+  expect_of_draw(is_right, kind, seed, solution);
+}
+
+// Drops a ball on a floor that's wavy, or shakes, or both. It may start out riding on the floor.
+void a_random_ball_stays_above_its_wave(unsigned seed) {
+  Dice dice(seed);
+  Problem problem = draw_span(dice);
+  const double restitution = draw_restitution(dice);
+  const double floor = dice.one_of({0.0, 1.0, 100.0});
+  const double size = dice.magnitude(-3, -0.5);
+  const double ripple = dice.one_of({0.0, dice.magnitude(-1, 1)});
+  const double shake = dice.one_of({0.0, dice.magnitude(0, 2)});
+  const double phase = dice.one_of({0.0, pi / 2, dice.between(0, 2 * pi)});
+  const bool only_pushes = dice.one_in(2);
+  const auto angle = [=, start = problem.start](double time, double x) {
+    return ripple * x + shake * (time - start) + phase;
+  };
+
+  // The state is x, y and their rates.
+  const double height = dice.one_of({0.0, 1.0, dice.magnitude(-6, 0)});
+  const double drift = dice.one_of({0.0, dice.between(-3, 3)});
+  const double climb = dice.one_of({0.0, size * (ripple * drift + shake) * std::cos(phase)});
+  problem.state = {0, floor + size * std::sin(phase) + height, drift, climb};
+  problem.rates = [](double, State y, Values rates) {
+    rates[0] = y[2], rates[1] = y[3], rates[2] = 0, rates[3] = -gravity;
+  };
+  problem.watches = {{dice.one_of({Trigger::falling, Trigger::impact}), [&](double time, State y) {
+                        return y[1] - floor - size * std::sin(angle(time, y[0]));
+                      }}};
+  problem.handler = [&](const Event& event, Values y) {
+    const double tilt = size * std::cos(angle(event.time, y[0]));
+    const double normal = -tilt * ripple;
+    const double speed = normal * y[2] + y[3] - tilt * shake;
+    const double push = (1 + restitution) * speed / (1 + normal * normal);
+    if (push < 0 || !only_pushes) y[2] -= push * normal, y[3] -= push;
+    return Reply::proceed;
+  };
+  expect_nothing_to_sink(problem, "wave", seed);
+}
+
+// Drops a spinning rod that's 1 m long, with a watch for each end.
+void a_random_rod_stays_above_its_floor(unsigned seed) {
+  Dice dice(seed);
+  Problem problem = draw_span(dice);
+  const double restitution = draw_restitution(dice);
+  const double floor = dice.one_of({0.0, 1.0, 100.0});
+  const double tilt = dice.one_of({0.0, 1e-9, dice.between(-1, 1)});
+  const double height = dice.one_of({0.0, 1.0, dice.magnitude(-6, 0)});
+  const auto trigger = dice.one_of({Trigger::falling, Trigger::impact});
+  constexpr double ends[] = {0.5, -0.5};
+
+  // The state is its middle's height and its tilt, each followed by its rate.
+  problem.state = {floor + height + std::abs(std::sin(tilt)) / 2, 0, tilt,
+                   dice.one_of({0.0, dice.between(-5, 5)})};
+  problem.rates = [](double, State y, Values rates) {
+    rates[0] = y[1], rates[1] = -gravity, rates[2] = y[3], rates[3] = 0;
+  };
+  for (const double end : ends) {
+    problem.watches.push_back(
+        {trigger, [=](double, State y) { return y[0] - floor + end * std::sin(y[2]); }});
+  }
+  problem.handler = [&](const Event& event, Values y) {
+    const double arm = ends[event.watch] * std::cos(y[2]);
+    const double push = (1 + restitution) * (y[1] + arm * y[3]) / (1 + 12 * arm * arm);
+    if (push < 0) y[1] -= push, y[3] -= 12 * push * arm;
+    return Reply::proceed;
+  };
+  expect_nothing_to_sink(problem, "rod", seed);
+}
+
+}  // namespace
+
+// Takes how many problems of each kind to draw.
+int main(int, char** arguments) {
+  const unsigned count = std::stoul(arguments[1]);
+  for (unsigned seed = 0; seed < count; seed++) {
+    a_random_ball_stays_above_its_wave(seed);
+    a_random_rod_stays_above_its_floor(seed);
+  }
+}
