@@ -1,6 +1,6 @@
 // Follows the watches along each step, and finds the first moment at which any has an event.
 
-part crossings, dips, jump_rules, pacing, rebounds, switches
+part crossings, dips, headings, jump_rules, pacing, rebounds, switches
 
 import ./ending { Ending }
 import ./events { Event, is_moment }
@@ -9,7 +9,9 @@ import ./model { Measure, call_measure }
 import ./pile_up { Crowding }
 import ./problem { Options, Problem }
 import ./quartic { last_position }
-import ./sampling { finest_spacing, growth_for, quarter_times, rising_offsets, tie_horizon }
+import ./sampling {
+  finest_spacing, growth_for, offset_ratio, quarter_times, rising_offsets, tie_horizon,
+}
 import ./shape { Shape }
 import ./step { Point, Step }
 import ./watch { Band, Direction, Stance, Watch }

@@ -228,7 +228,7 @@ fn Track.stance_after_jump(self, from: F64, to: F64, largest_nudge: F64) -> Stan
 }
 
 // The state and the watches' headings and slopes at the latest pause, before any handler had run.
-data Arrival { point: Point, headings: List<Direction?>, slopes: List<F64> }
+data Arrival { point: Point, headings: List<Heading?>, slopes: List<F64> }
 
 // Whether the handlers have set a part of the state moving that was still.
 fn Arrival.has_woken(self, point: Point) -> Bool {
@@ -243,7 +243,7 @@ pub fn Lookout.note_arrival(edit self, point: Point, measure: Measure) {
   @widen_margins(point, @latest.values, measure)
   headings = @headings(point, measure, Track.is_passing)
   for watch, edit track in @tracks {
-    track.was_turned_back = track.is_false_start(headings[watch])
+    track.was_turned_back = track.is_false_start(headings[watch]?.direction)
   }
 
   slopes = @slopes(@latest, point.state, point.rates, measure)
@@ -280,7 +280,8 @@ pub fn Lookout.note_turns(edit self, point: Point, measure: Measure) {
 
   for watch, edit track in @tracks {
     :passing(crossed, _) = track.stance else continue
-    if arrival.headings[watch] == crossed and headings[watch] != crossed {
+    arrived = arrival.headings[watch]
+    if arrived?.direction == crossed and track.way_on(arrived, headings[watch]) != crossed {
       track.was_turned_back = true
     }
   }
@@ -300,16 +301,21 @@ fn Lookout.hold_rebounds(edit self, arrival: Arrival, from: Point, measure: Meas
   headings = @headings(from, measure, Track.is_passing)
   for watch, edit track in @tracks {
     :passing(crossed, band) = track.stance else continue
-    was_moving = arrival.headings[watch] == crossed
-    is_hit_again = track.was_turned_back and headings[watch] == crossed
+    was_moving = arrival.headings[watch]?.direction == crossed
+    way_on = track.way_on(arrival.headings[watch], headings[watch])
+    is_hit_again = track.was_turned_back and way_on == crossed
 
     // A change of mode may have mirrored the watch, as in `if is_on { high - t } else { t - low }`.
     // Then the same arrival now reads the other way.
-    direction = if was_moving and not is_hit_again { replayed[watch] else crossed } else { crossed }
+    direction = if was_moving and not is_hit_again {
+      replayed[watch]?.direction else crossed
+    } else {
+      crossed
+    }
 
     // If it was moving and now has no heading, it was stopped dead.
-    is_held = if headings[watch] is some(heading) {
-      heading != direction or is_hit_again
+    is_held = if way_on is some(way) {
+      way != direction or is_hit_again
     } else {
       was_moving or track.was_turned_back
     }
@@ -324,51 +330,6 @@ fn with_modes_of(point: Point, state: [F64]) -> Point {
   mixed =
     List.filled_by(state.size, i => if point.rates[i] == 0.0 { state[i] } else { point.state[i] })
   Point { ..point, state: mixed }
-}
-
-// Which way each wanted watch is going, if that shows. This looks along the state's tangent, where
-// gravity can't hide a slow rebound, and both ways, so that a curved wall can't either.
-fn Lookout.headings(
-  self,
-  from: Point,
-  measure: Measure,
-  is_wanted: fn(Track) -> Bool,
-  has_woken: Bool = false,
-) -> List<Direction?> {
-  var headings = List<Direction?>.filled(@tracks.size, none)
-  var unknown = List.filled_by(@tracks.size, watch => watch)
-  unknown.retain(watch => is_wanted(@tracks[watch]))
-
-  for offset in rising_offsets(from.time, @reach) {
-    if unknown.is_empty() { break }
-
-    ahead = @sample(from.time + offset, from.along_tangent(offset), measure)
-    behind = @sample(from.time - offset, from.along_tangent(-offset), measure)
-
-    // A resting watch is followed a long way, to where the state may be rounded far more coarsely.
-    // So may a part that has only just been set moving.
-    jittered: Sample? = if has_woken or unknown.any(watch => @tracks[watch].is_resting()) {
-      @sample(ahead.time, jitter_moving(from.along_tangent(offset), from.rates), measure)
-    } else {
-      none
-    }
-
-    for watch in unknown {
-      var noise = @tracks[watch].noise
-      if jittered is some(sample) {
-        noise =
-          max(noise, jitter_margin_factor * (sample.values[watch] - ahead.values[watch]).abs())
-      }
-
-      // The margin won't do here, since a tie window widens it until a slow watch seems stopped.
-      change = ahead.values[watch] - behind.values[watch]
-      headings[watch] = Band.new(0.0, noise).departure(change)
-    }
-
-    unknown.retain(watch => headings[watch] is none)
-  }
-
-  headings
 }
 
 // A step's length is far enough to show a heading, unless the watch has hardly moved in the whole

@@ -38,13 +38,15 @@ pub fn tie_horizon(first: F64, step: Step, tie_window: F64) -> F64 {
   first + min(max(tie_window, rounding), step.length() / 16.0)
 }
 
-// Offsets that grow eightfold, from about the smallest that changes a time up to `largest`.
+pub const offset_ratio = 8.0
+
+// Offsets that grow by that ratio, from about the smallest that changes a time up to `largest`.
 pub fn rising_offsets(time: F64, largest: F64) -> List<F64> {
   smallest = 4.0 * F64.epsilon() * (time.abs() + largest)
   var offsets = List<F64>(), offset = largest
   while offset > smallest {
     offsets.push(offset)
-    offset /= 8.0
+    offset /= offset_ratio
   }
 
   offsets.reversed()
