@@ -111,7 +111,8 @@ fn Lookout.cross_before(edit self, alarming: Sample, step: Step, measure: Measur
 fn Lookout.sample_short_of(self, time: F64, step: Step, measure: Measure) -> Sample {
   run_up = steepness_roundings * finest_spacing(step)
   earlier = Point { ..step.end, state: step.state_at(time) }.along_tangent(-run_up)
-  @sample(time - run_up, jitter_moving(earlier, step.end.rates, steepness_roundings), measure)
+  sizes = moving_sizes(earlier, step.end.rates).map(size => steepness_roundings * size)
+  @sample(time - run_up, jitter(earlier, sizes, jitters[0]), measure)
 }
 
 // How far across a bracket its first event would be, if each watch moved in a straight line.

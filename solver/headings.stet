@@ -49,8 +49,7 @@ fn Lookout.headings(
     roundings = if has_woken or unknown.any(watch => @tracks[watch].is_resting()) {
       state = from.along_tangent(offset)
       ahead = @sample(from.time + offset, state, measure)
-      jittered = @sample(ahead.time, jitter_moving(state, from.rates), measure)
-      List.filled_by(@tracks.size, watch => (jittered.values[watch] - ahead.values[watch]).abs())
+      @roundings(ahead.time, state, moving_sizes(state, from.rates), ahead.values, measure)
     } else {
       List.filled(@tracks.size, 0.0)
     }

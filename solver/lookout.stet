@@ -1,6 +1,6 @@
 // Follows the watches along each step, and finds the first moment at which any has an event.
 
-part crossings, dips, headings, jump_rules, pacing, rebounds, switches
+part crossings, dips, headings, jump_rules, pacing, rebounds, rounding, switches
 
 import ./ending { Ending }
 import ./events { Event, is_moment }

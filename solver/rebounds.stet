@@ -2,10 +2,6 @@
 
 part of lookout
 
-// A part of the state that's near 0 is taken to be uncertain by this fraction of the absolute
-// tolerance.
-const jitter_fraction = 1e-6
-
 // A margin is at least this many times the change that jittering the moving parts makes.
 const jitter_margin_factor = 4.0
 
@@ -15,8 +11,6 @@ const resting_factor = 1000.0
 // A watch that's left more than this many overlaps from zero has been reset. One isn't enough,
 // since a handler may mirror an overlap that its neighbors' handlers have just deepened.
 const undo_factor = 4.0
-
-const golden_ratio = 1.618033988749895
 
 // Holds each watch that starts the run within rounding of zero, or that a handler has put there, as
 // if it had just landed. Otherwise noise could trip it before it had begun to move, and its real
@@ -32,42 +26,16 @@ fn Lookout.hold_at_zero(edit self, from: Point, measure: Measure) {
   is_start = from.time == @start
   if not (is_start or @tracks.any(track => track.stance is :on_zero)) { return }
 
-  jittered = @sample(from.time, jitter(from, @options.absolute_tolerance), measure)
+  jumps = @roundings(from.time, from.state, @uncertainties(from), @latest.values, measure)
   for watch, edit track in @tracks {
     value = @latest.values[watch]
-    jump = (jittered.values[watch] - value).abs()
+    jump = jumps[watch]
     noise = margin_factor * jump
     if jump <= min_leap and (track.stance is :on_zero or (is_start and value.abs() <= noise)) {
       track.noise = noise
       track.stance = :held(:falling, Band.new(0.0, noise))
     }
   }
-}
-
-// Moves each part of a state by a few times its rounding. A whole number with no rate of change is
-// left alone, since it may be a mode.
-fn jitter(point: Point, absolute_tolerance: F64) -> List<F64> {
-  List.filled_by(point.state.size, i => {
-    part = point.state[i]
-    if point.rates[i] == 0.0 and part == part.round() { return part }
-
-    rounding = F64.epsilon() * part.abs() + jitter_fraction * absolute_tolerance
-    part + rounding * jitter_scale(i)
-  })
-}
-
-// The parts move by different amounts, so that the changes don't cancel in a watch that subtracts
-// one from another.
-fn jitter_scale(part: Int) -> F64 { 1.0 + 8.0 * (F64(part) * golden_ratio).floor_mod(1.0) }
-
-fn jitter_moving(state: [F64], rates: [F64], roundings: F64 = 1.0) -> List<F64> {
-  List.filled_by(state.size, i => {
-    if rates[i] == 0.0 {
-      state[i]
-    } else {
-      state[i] + roundings * F64.epsilon() * state[i].abs() * jitter_scale(i)
-    }
-  })
 }
 
 // The narrowest bracket of a crossing may only show the rounding of the finest part of the state.
@@ -78,9 +46,9 @@ fn Lookout.widen_margins(edit self, point: Point, values: [F64], measure: Measur
     track.has_widened((old @tracks)[watch], @latest.value(watch))
   }
 
-  jittered = @sample(point.time, jitter_moving(point.state, point.rates), measure)
+  roundings = @moving_roundings(point, values, measure)
   for watch, edit track in @tracks {
-    noise = jitter_margin_factor * (jittered.values[watch] - values[watch]).abs()
+    noise = jitter_margin_factor * roundings[watch]
     margin = track.stance.margin()
     track.widen(@latest.values[watch], noise)
     if track.stance.margin() > margin { @crowding.widen(watch, track.stance.margin()) }

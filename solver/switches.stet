@@ -112,9 +112,9 @@ fn Lookout.remeasure(edit self, watches: [Int], from: Point, resumed: Sample, me
 
   if watches.is_empty() { return }
 
-  jittered = @sample(from.time, jitter(from, @options.absolute_tolerance), measure)
+  roundings = @roundings(from.time, from.state, @uncertainties(from), resumed.values, measure)
   for watch in watches {
-    noise = margin_factor * (jittered.values[watch] - resumed.values[watch]).abs()
+    noise = margin_factor * roundings[watch]
 
     // A value that was only rounding is no overlap on the new scale.
     rested_at = @latest.values[watch]
@@ -152,12 +152,11 @@ fn Lookout.start_afresh(edit self, watches: [Int], from: Point, measure: Measure
 
   if watches.is_empty() { return }
 
-  jittered = @sample(from.time, jitter_moving(from.state, from.rates), measure)
+  roundings = @moving_roundings(from, @latest.values, measure)
   for watch in watches {
     edit track = @tracks[watch]
-    value = @latest.values[watch]
-    track.range = value.abs()
-    noise = margin_factor * (jittered.values[watch] - value).abs()
+    track.range = @latest.values[watch].abs()
+    noise = margin_factor * roundings[watch]
 
     // Far from zero, its rounding may be coarse enough to hide a dip.
     track.noise = if is_resting(track.range, noise) and noise <= min_leap { noise } else { 0.0 }

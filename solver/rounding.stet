@@ -1,0 +1,77 @@
+// Measures the watches' rounding, by how much they change when the time and the state are jittered.
+
+part of lookout
+
+// A part of the state that's near 0 is taken to be uncertain by this fraction of the absolute
+// tolerance.
+const jitter_fraction = 1e-6
+
+// One way to jitter a point. Each part of the state moves by one to nine times its rounding, and an
+// irrational stride makes those differ, for a watch that subtracts one part from another.
+data Jitter { time_roundings: F64, stride: F64, phase: F64 }
+
+// The moves of one jitter can still cancel in a watch by chance, so there are two.
+const jitters = [
+  Jitter { time_roundings: 1.0, stride: 1.618033988749895, phase: 0.0 },
+  Jitter { time_roundings: -1.0, stride: 1.4142135623730951, phase: 0.75 },
+]
+
+fn jitter(state: [F64], sizes: [F64], way: Jitter) -> List<F64> {
+  List.filled_by(state.size, i => {
+    if sizes[i] == 0.0 { return state[i] }
+    state[i] + sizes[i] * (1.0 + 8.0 * (way.phase + F64(i) * way.stride).floor_mod(1.0))
+  })
+}
+
+// How far jittering moves each watch from these values, given the rounding of each part.
+fn Lookout.roundings(
+  self,
+  time: F64,
+  state: [F64],
+  sizes: [F64],
+  values: [F64],
+  measure: Measure,
+) -> List<F64> {
+  claim if succeeds {
+    every rounding in result { not (rounding < 0.0) }
+  }
+
+  // A watch may count its time from the start of the run.
+  tick = F64.epsilon() * max(time.abs(), time - @start)
+  var roundings = List.filled(values.size, 0.0)
+  for way in jitters {
+    jittered = @sample(time + way.time_roundings * tick, jitter(state, sizes, way), measure)
+    for watch, edit rounding in roundings {
+      rounding = max(rounding, (jittered.values[watch] - values[watch]).abs())
+    }
+  }
+
+  roundings
+}
+
+fn Lookout.moving_roundings(self, point: Point, values: [F64], measure: Measure) -> List<F64> {
+  claim if succeeds {
+    every rounding in result { not (rounding < 0.0) }
+  }
+
+  @roundings(point.time, point.state, moving_sizes(point.state, point.rates), values, measure)
+}
+
+// The rounding of each part of a state, or 0 for one that's still.
+fn moving_sizes(state: [F64], rates: [F64]) -> List<F64> {
+  List.filled_by(state.size, i => if rates[i] == 0.0 {
+    0.0
+  } else {
+    F64.epsilon() * state[i].abs()
+  })
+}
+
+// A whole number with no rate of change is left alone, since it may be a mode.
+fn Lookout.uncertainties(self, point: Point) -> List<F64> {
+  List.filled_by(point.state.size, i => {
+    part = point.state[i]
+    if point.rates[i] == 0.0 and part == part.round() { return 0.0 }
+
+    F64.epsilon() * part.abs() + jitter_fraction * @options.absolute_tolerance
+  })
+}
