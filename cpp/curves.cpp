@@ -132,4 +132,8 @@ int main(int, char** arguments) {
     a_random_ball_stays_above_its_wave(seed);
     a_random_rod_stays_above_its_floor(seed);
   }
+
+  // In these, a rounding of the ball's speed or of the wave's angle, or a far part of the wave,
+  // looks like a steady speed through the floor.
+  for (const unsigned seed : {9669, 48256, 77682, 138005}) a_random_ball_stays_above_its_wave(seed);
 }
