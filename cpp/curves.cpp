@@ -135,5 +135,7 @@ int main(int, char** arguments) {
 
   // In these, a rounding of the ball's speed or of the wave's angle, or a far part of the wave,
   // looks like a steady speed through the floor.
-  for (const unsigned seed : {9669, 48256, 77682, 138005}) a_random_ball_stays_above_its_wave(seed);
+  for (const unsigned seed : {9669, 48256, 77682, 81869, 138005, 189713}) {
+    a_random_ball_stays_above_its_wave(seed);
+  }
 }

@@ -6,26 +6,36 @@ part of lookout
 // A steady speed makes a change that grows in step with the look. One that grows much faster is the
 // watch's curve, and one that hardly grows is its rounding.
 const min_growth_factor = 0.5
-const max_growth_factor = 4.0
+const max_growth_factor = 2.5
+
+// Rounding may be this many times what it was measured to be, if a watch has large constants.
+const hidden_rounding_factor = 16.0
+
+// A speed counts for nothing if it takes this many times longer to show than a watch took to trip.
+const creep_factor = 1000.0
 
 data Heading {
   direction: Direction,
-  // Its change over the shortest look that shows one, and how many times as large that gets from
+  // The shortest look that shows a change, that change, and how many times as large it gets from
   // one look to the next.
+  look: F64,
   change: F64,
   growth: F64,
 }
 
 // Takes a watch's changes over three looks in a row, of which the second is the first to show one.
-fn Heading.new(direction: Direction, changes: [F64; 3], noise: F64) -> Heading {
+fn Heading.of(direction: Direction, look: F64, changes: [F64; 3], noise: F64) -> Heading? {
   [shorter, change, longer] = changes
+  growth = longer / change
+  is_rounding =
+    growth < min_growth_factor * offset_ratio and change.abs() < hidden_rounding_factor * noise
+  if is_rounding { return none }
 
   // A curve's terms can cancel in the longer look, so it counts too if the change came suddenly.
   // A watch with no noise may just be coarse.
   onset = change.abs() / (shorter.abs() + noise)
   is_sudden = noise > 0.0 and onset > max_growth_factor * offset_ratio
-  growth = longer / change
-  Heading { direction, change, growth: if is_sudden { max(growth, onset) } else { growth } }
+  Heading { direction, look, change, growth: if is_sudden { max(growth, onset) } else { growth } }
 }
 
 // Which way each wanted watch is going, if that shows.
@@ -65,7 +75,7 @@ fn Lookout.headings(
       }
 
       headings[watch] =
-        Heading.new(direction, [shorter[watch], changes[watch], longer[watch]], noise)
+        Heading.of(direction, offset, [shorter[watch], changes[watch], longer[watch]], noise)
     }
 
     unknown.retain(watch => headings[watch] is none)
@@ -103,12 +113,16 @@ fn Lookout.values_along(self, point: Point, offset: F64, measure: Measure) -> Li
 
 // Which way a watch is going once handlers have run, given the heading that it arrived with. A part
 // that has no speed toward its wall can still show a change, from the wall's curve or its rounding.
-fn Track.way_on(self, arrived: Heading?, now: Heading?) -> Direction? {
+fn Track.way_on(self, arrived: Heading?, now: Heading?, waited: F64) -> Direction? {
   heading = try now
+  is_from_clear = @crossing is some(crossing) and crossing.from.is_clear()
+
+  // If it may be rattling, what a handler has left of its speed has to be more than a creep.
+  may_be_rattling = @crossing is not none and (@has_rebounded or not is_from_clear)
+  if may_be_rattling and arrived != heading and heading.look > creep_factor * waited { return none }
 
   // A watch that's flat or sheer at zero isn't steady at any speed. Its arrival shows how it grows,
   // unless that may have been too slow to show a speed either.
-  is_from_clear = @crossing is some(crossing) and crossing.from.is_clear()
   is_untouched = not @has_rebounded and arrived == heading
   usual = if is_from_clear or is_untouched { arrived?.growth else F64.nan() } else { F64.nan() }
 

@@ -195,8 +195,9 @@ fn Track.stance_after_jump(self, from: F64, to: F64, largest_nudge: F64) -> Stan
   }
 }
 
-// The state and the watches' headings and slopes at the latest pause, before any handler had run.
-data Arrival { point: Point, headings: List<Heading?>, slopes: List<F64> }
+// The state and the watches' headings and slopes at the latest pause, before any handler had run,
+// and the time since the pause before it.
+data Arrival { point: Point, headings: List<Heading?>, slopes: List<F64>, waited: F64 }
 
 // Whether the handlers have set a part of the state moving that was still.
 fn Arrival.has_woken(self, point: Point) -> Bool {
@@ -210,18 +211,22 @@ fn Arrival.has_woken(self, point: Point) -> Bool {
 pub fn Lookout.note_arrival(edit self, point: Point, measure: Measure) {
   @widen_margins(point, @latest.values, measure)
   headings = @headings(point, measure, Track.is_passing)
+  ahead = @values_along(point, approach_fraction * @reach, measure)
   for watch, edit track in @tracks {
-    track.was_turned_back = track.is_false_start(headings[watch]?.direction)
+    track.was_turned_back = track.is_false_start(headings[watch]?.direction, ahead[watch])
   }
 
   slopes = @slopes(@latest, point.state, point.rates, measure)
-  @arrival = Arrival { point, headings, slopes }
+  @arrival = Arrival { point, headings, slopes, waited: point.time - @resumed_at }
 }
 
 // Whether a watch that has crossed isn't really on its way through, even before the handlers run.
-fn Track.is_false_start(self, heading: Direction?) -> Bool {
-  :passing(crossed, _) = @stance else return false
+fn Track.is_false_start(self, heading: Direction?, value_ahead: F64) -> Bool {
+  :passing(crossed, band) = @stance else return false
   if heading is some(way) { return way != crossed }
+
+  // One that only touches zero is the same on both sides, so it has no heading.
+  if band.departure(value_ahead) is some(way) and way != crossed { return true }
 
   // It's too slow to tell. It may be bouncing again, or noise may have tripped the gap between two
   // parts that travel together.
@@ -249,9 +254,8 @@ pub fn Lookout.note_turns(edit self, point: Point, measure: Measure) {
   for watch, edit track in @tracks {
     :passing(crossed, _) = track.stance else continue
     arrived = arrival.headings[watch]
-    if arrived?.direction == crossed and track.way_on(arrived, headings[watch]) != crossed {
-      track.was_turned_back = true
-    }
+    way_on = track.way_on(arrived, headings[watch], arrival.waited)
+    if arrived?.direction == crossed and way_on != crossed { track.was_turned_back = true }
   }
 }
 
@@ -270,7 +274,7 @@ fn Lookout.hold_rebounds(edit self, arrival: Arrival, from: Point, measure: Meas
   for watch, edit track in @tracks {
     :passing(crossed, band) = track.stance else continue
     was_moving = arrival.headings[watch]?.direction == crossed
-    way_on = track.way_on(arrival.headings[watch], headings[watch])
+    way_on = track.way_on(arrival.headings[watch], headings[watch], arrival.waited)
     is_hit_again = track.was_turned_back and way_on == crossed
 
     // A change of mode may have mirrored the watch, as in `if is_on { high - t } else { t - low }`.
