@@ -133,3 +133,25 @@ test "a watch that's undefined for a part of its tie window isn't deaf once it's
 
   expect_event_times(solution, [1.0001, 1.0005, 2.5], 1e-12)
 }
+
+test "a coarse sensor that reads just its set point for a while trips once" {
+  least = each(1.0, 0.5, 0.125)
+  solution = solve(
+    watched(10.0, [15.0, 1.0], [each(Trigger.rising, :either, :impact)]),
+    [],
+    coast,
+    (_, state, edit values) => values.fill(coarsely(state[0], least) - 21.0),
+    carry_on,
+  )
+
+  expect_event_times(solution, [6.0], 1e-9)
+}
+
+test "a watch that's the sign of a timer trips once" {
+  problem = watched(3.0, [], [each(Trigger.rising, :either, :impact)])
+  solution = solve(problem, [], standstill, (time, _, edit values) => {
+    values.fill(if time == 1.0 { 0.0 } else { F64(1).copysign(time - 1.0) })
+  }, carry_on)
+
+  expect_event_times(solution, [1.0], 0.0)
+}
