@@ -9,6 +9,7 @@
 
 namespace {
 
+using motion::Direction;
 using motion::Ending;
 using motion::Event;
 using motion::Problem;
@@ -123,6 +124,63 @@ void a_random_rod_stays_above_its_floor(unsigned seed) {
   expect_nothing_to_sink(problem, "rod", seed);
 }
 
+// Ways to read a value, which all keep its sign or else show zero.
+enum class Sensor { exact, cubed, cube_root, saturating, dead_zone, two_valued, sign, coarse };
+
+double read(Sensor sensor, double value) {
+  constexpr double least = 0.01;
+  switch (sensor) {
+    case Sensor::exact: return value;
+    case Sensor::cubed: return value * value * value;
+    case Sensor::cube_root: return std::cbrt(value);
+    case Sensor::saturating: return std::tanh(value / least);
+    case Sensor::dead_zone: return value - std::clamp(value, -least, least);
+    case Sensor::two_valued: return value > 0 ? 1 : -1;
+    case Sensor::sign: return (value > 0) - (value < 0);
+    case Sensor::coarse: return least * std::round(value / least);
+  }
+  return NAN;
+}
+
+// A cam lifts a lever past a mark and lowers it again on each turn. The handler may change its
+// speed, but never stops it or turns it back.
+void a_random_cam_has_one_event_for_each_crossing(unsigned seed) {
+  Dice dice(seed);
+  Problem problem = draw_span(dice);
+  const auto sensor = static_cast<Sensor>(dice.one_of({0, 1, 2, 3, 4, 5, 6, 7}));
+  const auto trigger =
+      dice.one_of({Trigger::falling, Trigger::rising, Trigger::impact, Trigger::either});
+  const double mark = dice.one_of({0.0, dice.between(-0.7, 0.7)});
+  const double top_speed = dice.magnitude(2, 4);
+  const bool varies = dice.one_in(2);
+  const double first_angle = 2 * pi * dice.one_of({0, 15, 15'000});
+  constexpr std::size_t turns = 5;
+  enum { lever, last_turn };
+
+  // The state is its angle and speed.
+  problem.state = {first_angle, top_speed};
+  problem.rates = [](double, State y, Values rates) { rates[0] = y[1], rates[1] = 0; };
+  problem.watches = {
+      {trigger, [&](double, State y) { return read(sensor, -std::cos(y[0]) - mark); }},
+      {Trigger::rising, [&](double, State y) { return y[0] - first_angle - 2 * pi * turns; }},
+  };
+  problem.handler = [&](const Event& event, Values y) {
+    if (varies) y[1] = top_speed * dice.between(0.2, 1);
+    return event.watch == last_turn ? Reply::stop : Reply::proceed;
+  };
+  const auto solution = motion::solve(problem);
+
+  const auto count = [&](Direction direction) -> std::size_t {
+    return std::ranges::count_if(solution.events, [&](const Event& event) {
+      return event.watch == lever && event.direction == direction;
+    });
+  };
+  const bool is_right = solution.ending == Ending::stopped &&
+                        count(Direction::rising) == (trigger == Trigger::falling ? 0 : turns) &&
+                        count(Direction::falling) == (trigger == Trigger::rising ? 0 : turns);
+  expect_of_draw(is_right, "cam", seed, solution);
+}
+
 }  // namespace
 
 // Takes how many problems of each kind to draw.
@@ -131,6 +189,7 @@ int main(int, char** arguments) {
   for (unsigned seed = 0; seed < count; seed++) {
     a_random_ball_stays_above_its_wave(seed);
     a_random_rod_stays_above_its_floor(seed);
+    a_random_cam_has_one_event_for_each_crossing(seed);
   }
 
   // In these, a rounding of the ball's speed or of the wave's angle, or a far part of the wave,

@@ -160,6 +160,19 @@ fn Lookout.settle(edit self) {
 fn Track.settle(edit self, value: F64) {
   claim @has_settled(old self, value)
 
+  // A crossing is one event. Going on from there, however far, isn't another.
+  claim if old @crossing is some(crossed) {
+    every further: F64 {
+      is_onward = if crossed.direction is :rising {
+        0.0 <= value <= further
+      } else {
+        further <= value <= 0.0
+      }
+
+      not is_onward or @event(further) is none
+    }
+  }
+
   crossing = @crossing else return
   if crossing.is_leap(@range) {
     @stance = Stance.of(value)
