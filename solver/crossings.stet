@@ -175,7 +175,13 @@ fn Track.settle(edit self, value: F64) {
 
   crossing = @crossing else return
   if crossing.is_leap(@range) {
-    @stance = Stance.of(value)
+    // One that lands on zero is still at this crossing.
+    @stance = if value == 0.0 {
+      :passing(crossing.direction, Band.new(0.0, 0.0))
+    } else {
+      Stance.of(value)
+    }
+
     return
   }
 
