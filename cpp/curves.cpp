@@ -157,6 +157,11 @@ void a_random_cam_has_one_event_for_each_crossing(unsigned seed) {
   constexpr std::size_t turns = 5;
   enum { lever, last_turn };
 
+  // A sensor that's flat away from zero has no slope to follow, so README.md asks for max_step.
+  if (sensor == Sensor::saturating || sensor == Sensor::two_valued || sensor == Sensor::sign) {
+    problem.options.max_step = 1 / top_speed;
+  }
+
   // The state is its angle and speed.
   problem.state = {first_angle, top_speed};
   problem.rates = [](double, State y, Values rates) { rates[0] = y[1], rates[1] = 0; };

@@ -121,6 +121,11 @@ fn Track.way_on(self, arrived: Heading?, now: Heading?, waited: F64) -> Directio
   may_be_rattling = @crossing is not none and (@has_rebounded or not is_from_clear)
   if may_be_rattling and arrived != heading and heading.look > creep_factor * waited { return none }
 
+  // One that has kept most of its speed hasn't been stopped, whatever its shape.
+  if is_from_clear and arrived is some(before) and heading.look <= offset_ratio * before.look {
+    return heading.direction
+  }
+
   // A watch that's flat or sheer at zero isn't steady at any speed. Its arrival shows how it grows,
   // unless that may have been too slow to show a speed either.
   is_untouched = not @has_rebounded and arrived == heading
