@@ -142,8 +142,8 @@ double read(Sensor sensor, double value) {
   return NAN;
 }
 
-// A cam lifts a lever past a mark and lowers it again on each turn. The handler may change its
-// speed, but never stops it or turns it back.
+// A cam lifts a lever past a mark and lowers it again on each turn. A timer may start it. The
+// handler may change its speed, but never stops it or turns it back.
 void a_random_cam_has_one_event_for_each_crossing(unsigned seed) {
   Dice dice(seed);
   Problem problem = draw_span(dice);
@@ -154,8 +154,9 @@ void a_random_cam_has_one_event_for_each_crossing(unsigned seed) {
   const double top_speed = dice.magnitude(2, 4);
   const bool varies = dice.one_in(2);
   const double first_angle = 2 * pi * dice.one_of({0, 15, 15'000});
+  const double wait = dice.one_of({0.0, dice.between(0.5, 1)});
   constexpr std::size_t turns = 5;
-  enum { lever, last_turn };
+  enum { lever, last_turn, timer };
 
   // A sensor that's flat away from zero has no slope to follow, so README.md asks for max_step.
   if (sensor == Sensor::saturating || sensor == Sensor::two_valued || sensor == Sensor::sign) {
@@ -163,13 +164,15 @@ void a_random_cam_has_one_event_for_each_crossing(unsigned seed) {
   }
 
   // The state is its angle and speed.
-  problem.state = {first_angle, top_speed};
+  problem.state = {first_angle, wait == 0 ? top_speed : 0};
   problem.rates = [](double, State y, Values rates) { rates[0] = y[1], rates[1] = 0; };
   problem.watches = {
       {trigger, [&](double, State y) { return read(sensor, -std::cos(y[0]) - mark); }},
       {Trigger::rising, [&](double, State y) { return y[0] - first_angle - 2 * pi * turns; }},
+      {Trigger::rising, [&](double time, State) { return time - problem.start - wait; }},
   };
   problem.handler = [&](const Event& event, Values y) {
+    if (event.watch == timer) y[1] = top_speed;
     if (varies) y[1] = top_speed * dice.between(0.2, 1);
     return event.watch == last_turn ? Reply::stop : Reply::proceed;
   };
