@@ -89,7 +89,7 @@ fn Lookout.headings(
 // most of a wall's curve.
 fn Lookout.changes_across(self, point: Point, offset: F64, measure: Measure) -> List<F64> {
   // The state has to move for just as long as the time does, or a moving floor would seem to slip.
-  exact = (point.time.abs() + offset) - point.time.abs()
+  exact = point.exact_offset(offset)
   var changes = @values_along(point, exact, measure)
   for watch, behind in @values_along(point, -exact, measure) { changes[watch] -= behind }
   changes

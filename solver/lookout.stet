@@ -8,7 +8,7 @@ import ./locate { Bracket, Sample, narrow }
 import ./model { Measure, call_measure }
 import ./pile_up { Crowding }
 import ./problem { Options, Problem }
-import ./quartic { last_position }
+import ./quartic { fourth_difference, last_position }
 import ./sampling {
   finest_spacing, growth_for, offset_ratio, quarter_times, rising_offsets, tie_horizon,
 }

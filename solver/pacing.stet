@@ -16,6 +16,37 @@ pub fn Lookout.limit_step(self, length: F64) -> F64 {
   min(length, @longest_step else (first_step_fraction * min(length, @end - @start)))
 }
 
+// Handlers may have set a watch swinging far faster than before, which a whole step's samples could
+// miss. So this tries the watches over as small a part of the proposed step as a run begins with.
+pub fn Lookout.check_pace(edit self, from: Point, proposed: F64, measure: Measure) {
+  if @longest_step is none { return }
+
+  // A coarse watch can look smooth over so short a time, so there's a longer try too.
+  for fraction in [first_step_fraction, first_step_fraction.sqrt()] {
+    span = @span_along(from, fraction * min(proposed, @end - from.time), measure)
+    for watch, track in @tracks {
+      values = profile(span, watch)
+      if not (fourth_difference(values).abs() > margin_factor * track.noise) { continue }
+
+      growth = max(growth_for(values, track.range, track.noise), 1.0)
+      longest = growth * last_position * spacing(span)
+      if longest < @limit_step(proposed) { @longest_step = longest }
+    }
+  }
+}
+
+// The latest sample, and four more that are evenly spaced along its tangent.
+fn Lookout.span_along(self, from: Point, length: F64, measure: Measure) -> List<Sample> {
+  quarter = from.exact_offset(length / last_position)
+  var span: List<Sample> = [@latest]
+  for i in 1..5 {
+    offset = F64(i) * quarter
+    span.push(@sample(from.time + offset, from.along_tangent(offset), measure))
+  }
+
+  span
+}
+
 fn Lookout.longest_step_after(self, step: Step, span: Span) -> F64 {
   // Roughness can be low by chance, so it's never trusted for more than a doubling.
   var longest = 2.0 * (@longest_step else step.length())

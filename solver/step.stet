@@ -67,6 +67,9 @@ pub fn Point.along_tangent(self, duration: F64) -> List<F64> {
   List.filled_by(@state.size, i => @state[i] + duration * @rates[i])
 }
 
+// The nearest offset that moves its time either way with no rounding, to keep the state in step.
+pub fn Point.exact_offset(self, offset: F64) -> F64 { (@time.abs() + offset) - @time.abs() }
+
 pub type Step {
   pub readonly start: F64,
   pub readonly start_state: List<F64>,
