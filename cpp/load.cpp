@@ -499,6 +499,7 @@ const std::map<unsigned, Allowances> rare_plants{
     {349182, {Allowance::shared_overlap}},
     {387837, {Allowance::nudged_overlap}},
     {409804, {Allowance::lasting_overlap}},
+    {493220, {Allowance::nudged_overlap}},
     {494150, {Allowance::nudged_overlap}},
 };
 
