@@ -100,6 +100,24 @@ test "a ball that starts at rest on the floor piles up at once" {
   expect solution.ending is :piled_up(_) and solution.time < 1e-4
 }
 
+test "a ball that starts at rest on the floor piles up, though its overlaps are mirrored" {
+  restitution = each(0.276, 0.51, 0.58)
+  var bounces = 0
+  solution = solve(
+    watched(1.0, [0.0, 0.0], [:falling]),
+    [],
+    free_fall,
+    (_, state, edit values) => values.fill(state[0]),
+    (_, edit state) => {
+      state.copy_from([state[0].abs(), -restitution * state[1]])
+      bounces += 1
+      if bounces < 1000 { :proceed } else { :stop }
+    },
+  )
+
+  expect solution.ending is :piled_up(_)
+}
+
 test "a handler that brings the ball to rest lets the run finish" {
   solution = solve(
     watched(10.0, [1.0, 0.0, gravity], [each(Trigger.falling, :impact)]),
