@@ -111,6 +111,30 @@ void a_random_drop_piles_up_on_its_floor(unsigned seed, bool mirrors = false) {
   expect_of_draw(solution.ending == Ending::piled_up && is_on_floor, "drop", seed, solution);
 }
 
+// Starts a ball at rest where the time and its height are both zero, so that neither has a rounding
+// to stop its bounces from being ever so small. The handler may undo any share of the overlap.
+void a_random_ball_at_the_origin_soon_piles_up(unsigned seed) {
+  Dice dice(seed);
+  const double restitution = dice.between(0, 0.99);
+  const double pull = dice.one_of({gravity, dice.magnitude(-3, 3)});
+  const double set_back = dice.one_of({0.0, 1.0, 2.0, dice.between(0, 2)});
+  int bounces = 0;
+
+  const auto solution = motion::solve({
+      .end = dice.magnitude(-3, 3),
+      .state = {0, 0},
+      .rates = [&](double, State y, Values rates) { rates[0] = y[1], rates[1] = -pull; },
+      .watches = {{dice.one_of({Trigger::falling, Trigger::impact}),
+                   [](double, State y) { return y[0]; }}},
+      .handler =
+          [&](const Event&, Values y) {
+            y[0] -= set_back * std::min(y[0], 0.0), y[1] *= -restitution;
+            return ++bounces < 5000 ? Reply::proceed : Reply::stop;
+          },
+  });
+  expect_of_draw(solution.ending == Ending::piled_up, "origin", seed, solution);
+}
+
 // Lines up balls with whole-number places and speeds, so that many of their hits are tied.
 void a_random_row_of_balls_keeps_its_order(unsigned seed, bool mirrors = false) {
   Dice dice(seed);
@@ -541,6 +565,7 @@ int main(int count, char** arguments) {
   a_thousand_balls_each_bounce_on_time();
   for (unsigned seed = 0; seed < 3000; seed++) a_random_drop_piles_up_on_its_floor(seed);
   for (unsigned seed = 0; seed < 1100; seed++) a_random_drop_piles_up_on_its_floor(seed, true);
+  for (unsigned seed = 0; seed < 3000; seed++) a_random_ball_at_the_origin_soon_piles_up(seed);
   for (unsigned seed = 0; seed < 5000; seed++) a_random_row_of_balls_keeps_its_order(seed);
   for (unsigned seed = 0; seed < 16000; seed++) a_random_row_of_balls_keeps_its_order(seed, true);
   // In these, a nudge closes a gap to a rounding, and noise trips it before its next hit.
