@@ -12,6 +12,9 @@ const default_gap_fraction = 1e-9
 // Events that are fewer floats apart than this can't reliably be told apart.
 const min_gap_floats = 64.0
 
+// Within this fraction of a step's start, its interpolant's rounding can keep a part bouncing.
+const min_gap_step_fraction = 1e-11
+
 // A watch that stays within this many margins of zero is only rattling. One margin isn't enough,
 // since a handler that snaps a part to its floor can lift it by that much on each bounce, for ever.
 const rattle_margins = 16.0
@@ -77,7 +80,8 @@ pub fn Crowding.note(
   // A watch that's coarsely rounded, or slow, chatters at gaps that are far above the least one.
   is_chatter = last.peak <= rattle_margins * last.margin and gap <= chatter_steps * step_length
   least_gap = @min_event_gap else (default_gap_fraction * (time - @start))
-  streak = if is_chatter or gap <= max(least_gap, resolution) { last.streak + 1 } else { 0 }
+  is_close = gap <= max(least_gap, max(resolution, min_gap_step_fraction * step_length))
+  streak = if is_chatter or is_close { last.streak + 1 } else { 0 }
 
   // Gaps that shrink quickly run out of floats before they make a streak, and the next event would
   // be lost in rounding. But a part that's knocked between its neighbors has gaps that shrink by
