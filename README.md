@@ -53,10 +53,10 @@ It prints three heights and the first impact, and explains that the bounces pile
 - **Change modes only in the handler.** The rates and watches are also called at times that the run only tries, including some past a crossing, so they have to be defined there.
 - **A handler may reset, switch, start or stop anything.** The jump is no event, and a watch that's left clear of zero has its next event when it next gets there. The exception is a watch that's handled a little past zero: setting it back may nudge others over zero by up to 16 times that overlap, and they keep their sides. A `tie_window` makes overlaps larger, so keep it far below your shortest wait, and keep your watches on similar scales.
 - **A dip needs sloping sides.** A watch that heads steadily for zero and then draws steadily away, as a distance does, has its crossings found however brief they are. For any other watch, **set `max_step` below the time that the shorter side of its V lasts.** That goes for a narrow pulse, for `1 - radius / distance`, and for the least of many distances, so it's best to give each pair of parts its own watch.
-- **Give a floor or a wall a continuous watch,** such as a distance. One that jumps, as a coarse sensor does, suits a switch, but can't show a small rebound, so a part may sink through it.
+- **Give a floor or a wall a continuous watch that goes negative beyond it,** such as a signed distance. It may be curved or moving. One that jumps, as a coarse sensor does, or that's clamped at zero, suits a switch, but a part may sink through it.
 - **A part can be hit again in the same moment,** when one handler turns it back and a later one sends it at its watch again. That's a new event, a rounding later. Ten in a row on one watch are a pile-up.
 
-An event costs about 4 µs with a small state. Each one restarts the whole system, so 1,000 balls in one problem take about 0.4 ms for each bounce, or 0.03 ms if they all land at once.
+An event costs about 5 µs with a small state. Each one restarts the whole system, so 1,000 balls in one problem take about 0.5 ms for each bounce, or 0.03 ms if they all land at once.
 
 ## How sure it is
 The proofs are of the library's Stet code, for any rates, watches and handler. Those about a solution cover the calls that return one. That every run comes to an end is only tested.
@@ -72,6 +72,7 @@ The proofs are of the library's Stet code, for any rates, watches and handler. T
 
 **Proved of the steps that decide on a crossing.** Just after one, a watch has no event while it stays in a *band*, which spans zero and its overlap, give or take its *noise*.
 - Comparing two samples of a watch finds an event just when it has gone from one side to zero or across, in a direction that its trigger wants. This doesn't cover a watch that's at zero or in its band.
+- A crossing leaves its watch with no second event for going on the same way, even if it jumped to exactly zero. Handlers can then stop it, so that it can be hit again. Telling whether they have is only tested.
 - A band always includes zero, and is never NaN. The band that a crossing is given spans no more than its overlap and noise. That noise is at most the largest of what the watch had before, 0.0001, and 16 of the jumps that NOTES.md takes for rounding.
 - Once the handlers have run, a band only grows to where they left the watch, give or take noise. However far they move it, they can't raise its noise above 0.0016. That's in the watch's units, so that the noise really is as small as rounding is only tested.
 - A watch that the handlers move takes the side that it's left on, unless it's still in its band or within noise of zero, or the jump is small enough for NOTES.md's rule on nudges. If a nudge takes the place of an event, by carrying a watch over zero or deeper after a rebound, it has that event once it goes further by more than noise. That the jumps that should be nudges are taken for them is only tested.
@@ -84,8 +85,10 @@ These don't add up to a proof of NOTES.md's rules 7 and 8, which also depend on 
 - The accuracy of steps, values and event times, against exact solutions.
 - Finding crossings, including brief and sharp ones, and not finding the same one again a moment later.
 - That a part that's set back by 500 roundings has its next event, over twelve orders of magnitude of gain, speed, place and time.
-- That timers and switches have each event on time, whatever their handlers reset, switch, start or stop, in 5,000 random plants. slow/plants.sh runs 600,000. Seven of those have an event lost or misplaced, and the tests show that each is a case of NOTES.md's first two open questions.
+- That timers and switches have each event on time, whatever their handlers reset, switch, start or stop, in 5,000 random plants. slow/plants.sh runs 600,000. Eight of those have an event lost or misplaced, and the tests show that each is a case of NOTES.md's first two open questions.
 - That parts don't pass through each other, in thousands of random rows of balls, grooves and billiard tables.
+- That a ball stays above a wavy or shaking floor, and a spinning rod above a flat one, in 5,000 random drops of each. In longer runs about one ball in 100,000 sinks, which is an open question in NOTES.md.
+- That each crossing is one event, in 5,000 random cams that may be started partway through, read by eight kinds of sensor. In longer runs, a coarse sensor with no `max_step` sometimes loses events.
 - That pile-ups end the run, and that a ball never falls through its floor, in thousands of random drops.
 - Which ending a NaN or a blow-up gets, its explanation, and the C++ header.
 
