@@ -9,7 +9,7 @@ Should rules 4 and 7 cover a floor whose watch is discontinuous, or is flat bene
 
 Should a jump under 0.0001 ever count as a real one? It's taken for rounding for now, so a watch that's only ever -0.00001 or 0.00001 has its first event and no more. The alternative is for the simulator to say each watch's scale.
 
-Is it enough that rule 7 very rarely fails on a curved floor? A watch's rounding is measured from outside, and a constant inside it, such as a wave's phase, can make it coarser than it seems. A part that's been stopped then looks as if it's passing through, as in about one in 100,000 of the tests' random waves. The alternative is a trigger for floors that never lets a part pass.
+Is it enough that rule 7 very rarely fails on a curved floor? A watch's rounding is measured from outside, and a constant inside it, such as a wave's phase, can make it coarser than it seems. A part that's been stopped then looks as if it's passing through, as in about one in 60,000 of the tests' random waves. The alternative is a trigger for floors that never lets a part pass.
 
 ## Rules that must always hold
 1. Each event that's detected is handled once: never twice, and never dropped in silence. A crossing that no handler turned back or stopped is one event, whatever is tied with it.

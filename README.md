@@ -87,7 +87,7 @@ These don't add up to a proof of NOTES.md's rules 7 and 8, which also depend on 
 - That a part that's set back by 500 roundings has its next event, over twelve orders of magnitude of gain, speed, place and time.
 - That timers and switches have each event on time, whatever their handlers reset, switch, start or stop, in 5,000 random plants. slow/plants.sh runs 600,000. Eight of those have an event lost or misplaced, and the tests show that each is a case of NOTES.md's first two open questions.
 - That parts don't pass through each other, in thousands of random rows of balls, grooves and billiard tables.
-- That a ball stays above a wavy or shaking floor, and a spinning rod above a flat one, in 5,000 random drops of each. In longer runs about one ball in 100,000 sinks, which is an open question in NOTES.md.
+- That a ball stays above a wavy or shaking floor, and a spinning rod above a flat one, in 5,000 random drops of each. In longer runs about one ball in 60,000 sinks, which is an open question in NOTES.md.
 - That each crossing is one event, in 5,000 random cams that may be started partway through, read by eight kinds of sensor. In longer runs, a coarse sensor with no `max_step` sometimes loses events.
 - That pile-ups end the run, and that a ball never falls through its floor, in thousands of random drops.
 - Which ending a NaN or a blow-up gets, its explanation, and the C++ header.
