@@ -32,6 +32,8 @@ enum class Trigger {
   // Arriving at zero from either side. Rebounding from it isn't another event. A watch that starts
   // at zero is taken to be above it.
   impact = motion_Trigger_impact,
+  // A floor, wall or neighbor that nothing may pass, with the free side above zero.
+  barrier = motion_Trigger_barrier,
 };
 
 struct Watch {

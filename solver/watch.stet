@@ -11,6 +11,8 @@ pub type Trigger =
   // Arriving at zero from either side. Rebounding from it isn't another event. A watch that starts
   // at zero is taken to be above it.
   | impact
+  // A floor, wall or neighbor that nothing may pass, with the free side above zero.
+  | barrier
 
 pub data Watch {
   trigger: Trigger,
@@ -116,7 +118,7 @@ pub fn Trigger.event(self, stance: Stance, value: F64) -> Direction? {
 
   is_wanted = match self {
     :rising => direction == :rising
-    :falling => direction == :falling
+    :falling | :barrier => direction == :falling
     :either => true
     :impact => match stance {
       :above | :below => true
@@ -138,7 +140,8 @@ pub proof fn a_fall_is_noticed(trigger: Trigger, earlier: F64, later: F64) {
 // A watch that rose from below to zero or above has an event, unless it only wants falling ones.
 pub proof fn a_rise_is_noticed(trigger: Trigger, earlier: F64, later: F64) {
   require earlier < 0.0, later >= 0.0
-  claim (trigger.event(Stance.of(earlier), later) == :rising) == (trigger != :falling)
+  claim (trigger.event(Stance.of(earlier), later) == :rising)
+    == (trigger is not :falling | :barrier)
 }
 
 // A watch that stays on one side has no event.

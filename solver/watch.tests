@@ -27,7 +27,7 @@ test "leaving zero is an event, but lifting off isn't an impact" {
 }
 
 test "noise around a crossing doesn't repeat it" {
-  trigger = each(Trigger.all)
+  trigger = each(Trigger.rising, :falling, :either, :impact)
   expect events_along(trigger, :passing(:falling, band), [1e-10, -1e-10, 0.0, -1.0]).is_empty()
 }
 

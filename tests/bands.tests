@@ -4,13 +4,13 @@
 import ../motion { solve }
 import ../solver/problem { Options, Problem }
 import ../solver/watch { Trigger }
-import ./models { carry_on, coast, expect_event_times, free_fall, standstill, watched }
+import ./models { Passable, carry_on, coast, expect_event_times, free_fall, standstill, watched }
 
 type Power = Int where -6 <= it <= 6
 
 // A part rises through a mark after a second. Its handler may also start an idle part.
 data Approach {
-  trigger: Trigger,
+  trigger: Passable,
   gain: Power,
   speed: Power,
   mark: Power?,

@@ -71,7 +71,7 @@ test "every post that's hit has its events, and no other does" (
   is_negated: Bool,
   company: Company,
 ) {
-  trigger = each(Trigger.all)
+  trigger = each(Trigger.rising, :falling, :either, :impact)
   center = 1.0 + F64(post.place) / 255.0
   radius = F64(10).powi(-post.digits)
   aside = radius * F64(post.aside) / 8.0

@@ -6,6 +6,9 @@ import ../solver/model { Rates }
 import ../solver/problem { Problem }
 import ../solver/watch { Trigger, Watch }
 
+// The triggers that let a watch go on through zero.
+pub type Passable = Trigger where it != :barrier
+
 // The state is a position and a velocity. From [1, 0], the position is cos t.
 pub fn spring(_time: F64, state: [F64], edit rates: [F64]) {
   rates[0] = state[1]

@@ -4,7 +4,9 @@ import math { pi }
 import ../motion { Solution, solve }
 import ../solver/problem { Problem }
 import ../solver/watch { Trigger, Watch }
-import ./models { coast, expect_event_times, expect_state, standstill, watched, watches_of }
+import ./models {
+  Passable, coast, expect_event_times, expect_state, standstill, watched, watches_of,
+}
 
 // A timer turns a pump on and off. The pump starts off, and raises its level at 1.
 data Pump { period: F64, watch: Watch = Watch { trigger: :rising } }
@@ -169,7 +171,7 @@ type Pick = Int where 0 <= it <= 3
 // When a switch trips, it sets itself later, flips one switch's pump, and may put off another.
 data Switch {
   gauge: Gauge,
-  trigger: Trigger,
+  trigger: Passable,
   is_urgent: Bool,
   period: Ticks,
   flips: Pick,
