@@ -58,7 +58,7 @@ void expect_nothing_to_sink(Problem problem, const char* kind, unsigned seed) {
 }
 
 // Drops a ball on a floor that's wavy, or shakes, or both. It may start out riding on the floor.
-void a_random_ball_stays_above_its_wave(unsigned seed) {
+void a_random_ball_stays_above_its_wave(unsigned seed, Walls walls) {
   Dice dice(seed);
   Problem problem = draw_span(dice);
   const double restitution = draw_restitution(dice);
@@ -80,7 +80,8 @@ void a_random_ball_stays_above_its_wave(unsigned seed) {
   problem.rates = [](double, State y, Values rates) {
     rates[0] = y[2], rates[1] = y[3], rates[2] = 0, rates[3] = -gravity;
   };
-  problem.watches = {{dice.one_of({Trigger::falling, Trigger::impact}), [&](double time, State y) {
+  const auto trigger = trigger_for(walls, dice.one_of({Trigger::falling, Trigger::impact}));
+  problem.watches = {{trigger, [&](double time, State y) {
                         return y[1] - floor - size * std::sin(angle(time, y[0]));
                       }}};
   problem.handler = [&](const Event& event, Values y) {
@@ -94,15 +95,46 @@ void a_random_ball_stays_above_its_wave(unsigned seed) {
   expect_nothing_to_sink(problem, "wave", seed);
 }
 
+// Drops a ball near the bottom of a trough, whose watch is rounded far more coarsely than the
+// ball's height is. The handler may set the ball a little way clear.
+void a_random_ball_stays_in_its_trough(unsigned seed) {
+  Dice dice(seed);
+  Problem problem = draw_span(dice);
+  const double restitution = draw_restitution(dice);
+  const double depth = dice.one_of({1.0, dice.magnitude(-2, 2)});
+  const double ripple = dice.one_of({1.0, dice.magnitude(-1, 1)});
+  const double clearance = dice.one_of({0.0, 0.0, 1e-9});
+  const auto ground = [=](double x) { return depth * (1 - std::cos(ripple * x)); };
+
+  // A clearance would keep the ball hopping steadily for ever.
+  if (clearance > 0) problem.options.min_event_gap = 1e-3;
+
+  // The state is x, y and their rates.
+  const double x = dice.one_of({0.0, dice.magnitude(-6, -1), dice.magnitude(-4, -2)});
+  problem.state = {x, ground(x) + dice.one_of({0.0, 0.1, dice.magnitude(-6, 0)}), 0, 0};
+  problem.rates = [](double, State y, Values rates) {
+    rates[0] = y[2], rates[1] = y[3], rates[2] = 0, rates[3] = -gravity;
+  };
+  problem.watches = {{Trigger::barrier, [&](double, State y) { return y[1] - ground(y[0]); }}};
+  problem.handler = [&](const Event&, Values y) {
+    const double normal = -depth * ripple * std::sin(ripple * y[0]);
+    const double push = (1 + restitution) * (normal * y[2] + y[3]) / (1 + normal * normal);
+    if (push < 0) y[2] -= push * normal, y[3] -= push;
+    if (clearance > 0) y[1] = ground(y[0]) + clearance;
+    return Reply::proceed;
+  };
+  expect_nothing_to_sink(problem, "trough", seed);
+}
+
 // Drops a spinning rod that's 1 m long, with a watch for each end.
-void a_random_rod_stays_above_its_floor(unsigned seed) {
+void a_random_rod_stays_above_its_floor(unsigned seed, Walls walls) {
   Dice dice(seed);
   Problem problem = draw_span(dice);
   const double restitution = draw_restitution(dice);
   const double floor = dice.one_of({0.0, 1.0, 100.0});
   const double tilt = dice.one_of({0.0, 1e-9, dice.between(-1, 1)});
   const double height = dice.one_of({0.0, 1.0, dice.magnitude(-6, 0)});
-  const auto trigger = dice.one_of({Trigger::falling, Trigger::impact});
+  const auto trigger = trigger_for(walls, dice.one_of({Trigger::falling, Trigger::impact}));
   constexpr double ends[] = {0.5, -0.5};
 
   // The state is its middle's height and its tilt, each followed by its rate.
@@ -195,14 +227,22 @@ void a_random_cam_has_one_event_for_each_crossing(unsigned seed) {
 int main(int, char** arguments) {
   const unsigned count = std::stoul(arguments[1]);
   for (unsigned seed = 0; seed < count; seed++) {
-    a_random_ball_stays_above_its_wave(seed);
-    a_random_rod_stays_above_its_floor(seed);
+    for (const Walls walls : {Walls::drawn, Walls::barriers}) {
+      a_random_ball_stays_above_its_wave(seed, walls);
+      a_random_rod_stays_above_its_floor(seed, walls);
+    }
+    a_random_ball_stays_in_its_trough(seed);
     a_random_cam_has_one_event_for_each_crossing(seed);
   }
 
   // In these, a rounding of the ball's speed or of the wave's angle, or a far part of the wave,
   // looks like a steady speed through the floor.
   for (const unsigned seed : {9669, 48256, 77682, 81869, 138005, 189713}) {
-    a_random_ball_stays_above_its_wave(seed);
+    a_random_ball_stays_above_its_wave(seed, Walls::drawn);
+  }
+
+  // In these, the ball goes through a floor that isn't a barrier.
+  for (const unsigned seed : {67797, 168481, 229374, 244374, 250561}) {
+    a_random_ball_stays_above_its_wave(seed, Walls::barriers);
   }
 }

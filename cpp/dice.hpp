@@ -27,6 +27,13 @@ class Dice {
   std::mt19937 random_;
 };
 
+// Whether a problem's floors and walls have the triggers that are drawn for them, or are barriers.
+enum class Walls { drawn, barriers };
+
+inline motion::Trigger trigger_for(Walls walls, motion::Trigger drawn) {
+  return walls == Walls::barriers ? motion::Trigger::barrier : drawn;
+}
+
 inline void expect_of_draw(bool holds, const char* kind, unsigned seed,
                            const motion::Solution& solution) {
   if (holds) return;

@@ -70,9 +70,13 @@ void a_thousand_balls_each_bounce_on_time() {
   EXPECT(solution.ending == Ending::finished && std::ranges::min(due) > problem.end);
 }
 
+// What a handler does about an overlap. It may leave it or undo it, as is drawn, or else it mirrors
+// it, or sets the parts a little way apart.
+enum class Mend { drawn, mirror, clearance };
+
 // Drops a ball on a floor that may be far off and moving, with a random start, drag and tolerance.
-// The handler may mirror the ball's height in the floor.
-void a_random_drop_piles_up_on_its_floor(unsigned seed, bool mirrors = false) {
+void a_random_drop_piles_up_on_its_floor(unsigned seed, Mend mend = Mend::drawn,
+                                         Walls walls = Walls::drawn) {
   Dice dice(seed);
   const double restitution =
       dice.one_of({0.0, 1e-12, 1e-6, 1e-3, dice.between(0, 0.9), 0.95, 0.99});
@@ -83,7 +87,12 @@ void a_random_drop_piles_up_on_its_floor(unsigned seed, bool mirrors = false) {
   const double drag = dice.one_of({0.0, dice.between(0, 1)});
   const double gain = dice.one_of({1.0, 1e6});
   const bool snaps = dice.one_of({false, true});
+  const auto trigger = dice.one_of({Trigger::falling, Trigger::impact, Trigger::either});
+  motion::Options options{.relative_tolerance = dice.magnitude(-12, -3)};
   int bounces = 0;
+
+  // A clearance would keep the ball hopping steadily for ever.
+  if (mend == Mend::clearance) options.min_event_gap = 1e-3;
 
   const auto solution = motion::solve({
       .start = start,
@@ -95,16 +104,17 @@ void a_random_drop_piles_up_on_its_floor(unsigned seed, bool mirrors = false) {
             rates[1] = -gravity - drag * (y[1] - lift) * std::abs(y[1] - lift);
             rates[2] = lift;
           },
-      .watches = {{dice.one_of({Trigger::falling, Trigger::impact, Trigger::either}),
+      .watches = {{trigger_for(walls, trigger),
                    [&](double, State y) { return gain * (y[0] - y[2]); }}},
       .handler =
           [&](const Event& event, Values y) {
             if (event.direction == Direction::falling) y[1] = lift - restitution * (y[1] - lift);
-            if (mirrors) y[0] += 2 * std::max(y[2] - y[0], 0.0);
-            if (snaps && !mirrors) y[0] = y[2];
+            if (mend == Mend::mirror) y[0] += 2 * std::max(y[2] - y[0], 0.0);
+            if (mend == Mend::clearance) y[0] = y[2] + 1e-9;
+            if (mend == Mend::drawn && snaps) y[0] = y[2];
             return ++bounces < 20'000 ? Reply::proceed : Reply::stop;
           },
-      .options = {.relative_tolerance = dice.magnitude(-12, -3)},
+      .options = options,
   });
 
   const bool is_on_floor = is_near(solution.state[0], solution.state[2], 1e-7);
@@ -113,7 +123,7 @@ void a_random_drop_piles_up_on_its_floor(unsigned seed, bool mirrors = false) {
 
 // Starts a ball at rest where the time and its height are both zero, so that neither has a rounding
 // to stop its bounces from being ever so small. The handler may undo any share of the overlap.
-void a_random_ball_at_the_origin_soon_piles_up(unsigned seed) {
+void a_random_ball_at_the_origin_soon_piles_up(unsigned seed, Walls walls = Walls::drawn) {
   Dice dice(seed);
   const double restitution = dice.between(0, 0.99);
   const double pull = dice.one_of({gravity, dice.magnitude(-3, 3)});
@@ -124,7 +134,7 @@ void a_random_ball_at_the_origin_soon_piles_up(unsigned seed) {
       .end = dice.magnitude(-3, 3),
       .state = {0, 0},
       .rates = [&](double, State y, Values rates) { rates[0] = y[1], rates[1] = -pull; },
-      .watches = {{dice.one_of({Trigger::falling, Trigger::impact}),
+      .watches = {{trigger_for(walls, dice.one_of({Trigger::falling, Trigger::impact})),
                    [](double, State y) { return y[0]; }}},
       .handler =
           [&](const Event&, Values y) {
@@ -136,7 +146,8 @@ void a_random_ball_at_the_origin_soon_piles_up(unsigned seed) {
 }
 
 // Lines up balls with whole-number places and speeds, so that many of their hits are tied.
-void a_random_row_of_balls_keeps_its_order(unsigned seed, bool mirrors = false) {
+void a_random_row_of_balls_keeps_its_order(unsigned seed, Mend mend = Mend::drawn,
+                                           Walls walls = Walls::drawn) {
   Dice dice(seed);
   const std::size_t count = dice.one_of({3, 4, 5, 6, 7});
   const double width = dice.one_of({1.0, 0.37, 1e-3, 1e3});
@@ -146,9 +157,10 @@ void a_random_row_of_balls_keeps_its_order(unsigned seed, bool mirrors = false) 
   const double pull = width * dice.one_of({0.0, 0.0, -gravity});
   // The handler may undo or mirror the overlap, and this is the left ball's share of that move.
   auto snap = dice.one_of<std::optional<double>>({{}, {}, {}, 0.0, 0.5, 1.0});
-  if (mirrors && !snap) snap = 0.5;
-  const auto trigger =
-      dice.one_of({Trigger::falling, Trigger::rising, Trigger::impact, Trigger::either});
+  if (mend != Mend::drawn && !snap) snap = 0.5;
+  const auto trigger = trigger_for(
+      walls, dice.one_of({Trigger::falling, Trigger::rising, Trigger::impact, Trigger::either}));
+  const double clearance = mend == Mend::clearance ? width * dice.one_of({1e-12, 1e-9, 1e-6}) : 0;
   const auto gap = [=](State y, std::size_t i) { return y[2 * i + 2] - y[2 * i] - width; };
 
   Problem problem{.end = 5, .options = {.tie_window = window}};
@@ -172,7 +184,7 @@ void a_random_row_of_balls_keeps_its_order(unsigned seed, bool mirrors = false) 
     const double push = (1 + restitution) / 2 * std::max(y[left + 1] - y[left + 3], 0.0);
     y[left + 1] -= push, y[left + 3] += push;
     const double overlap = -gap(y, event.watch);
-    const double move = mirrors ? 2 * std::max(overlap, 0.0) : overlap;
+    const double move = mend == Mend::mirror ? 2 * std::max(overlap, 0.0) : overlap + clearance;
     if (snap) y[left] -= *snap * move, y[left + 2] += (1 - *snap) * move;
     return Reply::proceed;
   };
@@ -188,14 +200,14 @@ void a_random_row_of_balls_keeps_its_order(unsigned seed, bool mirrors = false) 
 }
 
 // Drops a point on the bottom of a groove that may be far from the origin, or just beside it.
-void a_random_drop_stays_in_its_groove(unsigned seed) {
+void a_random_drop_stays_in_its_groove(unsigned seed, Walls walls = Walls::drawn) {
   Dice dice(seed);
   const double slope = dice.one_of({1.0, std::sqrt(3), 2 + std::sqrt(3), dice.between(0.2, 4)});
   const double restitution = dice.one_of({1.0, 0.8, 0.3, 0.0});
   const double x = dice.one_of({0.0, 0.3, 1000.0, 1000.7});
   const double floor = dice.one_of({0.0, 0.3, -500.7});
   const double start = dice.one_of({0.0, 100.0});
-  const auto trigger = dice.one_of({Trigger::falling, Trigger::impact});
+  const auto trigger = trigger_for(walls, dice.one_of({Trigger::falling, Trigger::impact}));
   const auto height = [&](State y, double normal) { return y[1] - floor + normal * (y[0] - x); };
 
   const auto solution = motion::solve({
@@ -225,9 +237,10 @@ void a_random_drop_stays_in_its_groove(unsigned seed) {
 }
 
 // Rolls three small balls around a unit table. Each has an x, a y and their rates.
-void random_billiard_balls_never_overlap(unsigned seed) {
+void random_billiard_balls_never_overlap(unsigned seed, Walls walls = Walls::drawn) {
   Dice dice(seed);
   const double radius = dice.one_of({0.012, 0.012, 0.05, 1e-3});
+  const auto trigger = trigger_for(walls, Trigger::falling);
   constexpr std::size_t pairs[][2] = {{0, 4}, {0, 8}, {4, 8}};
   constexpr std::size_t coordinates[] = {0, 1, 4, 5, 8, 9};
 
@@ -238,13 +251,13 @@ void random_billiard_balls_never_overlap(unsigned seed) {
                                                dice.between(-1, 1)});
   }
   for (const auto& pair : pairs) {
-    problem.watches.push_back({Trigger::falling, [=, a = pair[0], b = pair[1]](double, State y) {
+    problem.watches.push_back({trigger, [=, a = pair[0], b = pair[1]](double, State y) {
                                  return std::hypot(y[a] - y[b], y[a + 1] - y[b + 1]) - 2 * radius;
                                }});
   }
   for (const std::size_t i : coordinates) {
     problem.watches.push_back(
-        {Trigger::falling, [=](double, State y) { return 0.5 - radius - std::abs(y[i] - 0.5); }});
+        {trigger, [=](double, State y) { return 0.5 - radius - std::abs(y[i] - 0.5); }});
   }
   problem.rates = [&](double, State y, Values rates) {
     for (const std::size_t i : coordinates) rates[i] = y[i + 2], rates[i + 2] = 0;
@@ -564,13 +577,17 @@ int main(int count, char** arguments) {
   a_thermostat_trips_a_million_times();
   a_thousand_balls_each_bounce_on_time();
   for (unsigned seed = 0; seed < 3000; seed++) a_random_drop_piles_up_on_its_floor(seed);
-  for (unsigned seed = 0; seed < 1100; seed++) a_random_drop_piles_up_on_its_floor(seed, true);
+  for (unsigned seed = 0; seed < 1100; seed++) {
+    a_random_drop_piles_up_on_its_floor(seed, Mend::mirror);
+  }
   for (unsigned seed = 0; seed < 3000; seed++) a_random_ball_at_the_origin_soon_piles_up(seed);
   for (unsigned seed = 0; seed < 5000; seed++) a_random_row_of_balls_keeps_its_order(seed);
-  for (unsigned seed = 0; seed < 16000; seed++) a_random_row_of_balls_keeps_its_order(seed, true);
+  for (unsigned seed = 0; seed < 16000; seed++) {
+    a_random_row_of_balls_keeps_its_order(seed, Mend::mirror);
+  }
   // In these, a nudge closes a gap to a rounding, and noise trips it before its next hit.
   for (const unsigned seed : {134469, 240928, 256761, 298213}) {
-    a_random_row_of_balls_keeps_its_order(seed, true);
+    a_random_row_of_balls_keeps_its_order(seed, Mend::mirror);
   }
   for (unsigned seed = 0; seed < 2000; seed++) a_random_drop_stays_in_its_groove(seed);
   for (unsigned seed = 0; seed < 300; seed++) random_billiard_balls_never_overlap(seed);
@@ -578,5 +595,15 @@ int main(int count, char** arguments) {
   a_random_plant_has_each_event_on_time(piling_plant);
   for (const auto& [seed, allowances] : rare_plants) {
     a_rare_plant_needs_just_its_allowances(seed, allowances);
+  }
+
+  for (unsigned seed = 0; seed < 2000; seed++) {
+    for (const Mend mend : {Mend::drawn, Mend::mirror, Mend::clearance}) {
+      if (seed < 1000) a_random_drop_piles_up_on_its_floor(seed, mend, Walls::barriers);
+      a_random_row_of_balls_keeps_its_order(seed, mend, Walls::barriers);
+    }
+    a_random_ball_at_the_origin_soon_piles_up(seed, Walls::barriers);
+    a_random_drop_stays_in_its_groove(seed, Walls::barriers);
+    if (seed < 300) random_billiard_balls_never_overlap(seed, Walls::barriers);
   }
 }
