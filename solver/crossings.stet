@@ -31,10 +31,12 @@ type Crossing {
 }
   claim not (@jump < 0.0)
 
-// Whether its jump is small, or the watch is steep enough for rounding to explain it.
-fn Crossing.is_rounding(self, range: F64) -> Bool {
-  @jump <= max(min_leap, min_leap_fraction * range) or @steepness > 2.0 * @jump
+// Whether a jump is small, or its watch is steep enough for rounding to explain it.
+fn is_rounding(jump: F64, steepness: F64, range: F64) -> Bool {
+  jump <= max(min_leap, min_leap_fraction * range) or steepness > 2.0 * jump
 }
+
+fn Crossing.is_rounding(self, range: F64) -> Bool { is_rounding(@jump, @steepness, range) }
 
 // Whether the watch is discontinuous here, as one that's only ever -1 or 1 is. A coarse sensor's
 // jump isn't a leap if there were others on its approach, but it isn't rounding either.
@@ -53,21 +55,26 @@ fn Lookout.pauses_before(
   claim identical(@end, old @end)
   claim if succeeds and not result { identical(@latest.time, sample.time) }
 
-  if not @is_alarming(sample) {
-    @move_to(sample)
-    return false
+  loop {
+    if not (@latest.time < sample.time and @is_alarming(sample)) {
+      @move_to(sample)
+      return false
+    }
+
+    if @cross_before(sample, step, measure) { break }
   }
 
-  @cross_before(sample, step, measure)
   @cross_ties(extra_times, step, measure)
   @settle()
   @note_crowding(step)
+  @hold_barriers()
   @reach = @reach_after(step)
   true
 }
 
 // Moves to the first alarming time before this sample, and notes the watches that cross there.
-fn Lookout.cross_before(edit self, alarming: Sample, step: Step, measure: Measure) {
+// Returns false if that was only a barrier's rounding.
+fn Lookout.cross_before(edit self, alarming: Sample, step: Step, measure: Measure) -> Bool {
   proved require @latest.time < alarming.time
   claim if succeeds { old @latest.time < @latest.time <= alarming.time }
 
@@ -78,11 +85,16 @@ fn Lookout.cross_before(edit self, alarming: Sample, step: Step, measure: Measur
     bracket => @first_event_fraction(bracket),
   )
 
+  @move_to(before)
+  @remeasure_barriers(after, step, measure)
+  if not @is_alarming(after) {
+    @move_to(after)
+    return false
+  }
+
   approach_time = before.time - approach_fraction * step.length()
   approaching = @sample(approach_time, step.state_at(approach_time), measure)
   var nearby: Sample? = none
-
-  @move_to(before)
   for watch, value in after.values {
     from = @tracks[watch].stance
     direction = from.departure(value) else continue
@@ -105,6 +117,7 @@ fn Lookout.cross_before(edit self, alarming: Sample, step: Step, measure: Measur
   }
 
   @move_to(after)
+  true
 }
 
 // Samples the watches many roundings short of a crossing, to show how steep they are there.
@@ -142,7 +155,7 @@ fn Lookout.cross_ties(edit self, extra_times: [F64], step: Step, measure: Measur
     if sample.has_nan() { return }
 
     while @latest.time < sample.time and not @latest.has_nan() and @is_alarming(sample) {
-      @cross_before(sample, step, measure)
+      _ = @cross_before(sample, step, measure)
     }
   }
 }
@@ -210,8 +223,10 @@ fn Lookout.note_crowding(edit self, step: Step) {
         @latest.time,
         crossing.from,
         track.stance,
+        track.barrier,
         track.has_rebounded,
         step.length(),
+        @latest.time - @resumed_at,
       )
     }
   }

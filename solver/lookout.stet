@@ -1,7 +1,8 @@
 // Follows the watches along each step, and finds the first moment at which any has an event.
 
-part crossings, dips, headings, jump_rules, pacing, rebounds, rounding, switches
+part barriers, crossings, dips, headings, jump_rules, pacing, rebounds, rounding, switches
 
+import ./barrier { Barrier }
 import ./ending { Ending }
 import ./events { Event, is_moment }
 import ./locate { Bracket, Sample, narrow }
@@ -20,6 +21,8 @@ import ./watch { Band, Direction, Stance, Watch }
 type Track {
   watch: Watch,
   stance: Stance = :on_zero,
+  // If it's a barrier, this is what its stance and noise are taken from.
+  barrier: Barrier?,
   // The furthest that it has been from zero, and whether it has ever been held, or been moved
   // about within an overlap of zero.
   range: F64 = 0.0,
@@ -33,6 +36,10 @@ type Track {
 }
   // Its band always includes zero, and is never NaN.
   claim @noise >= 0.0 and @stance.band().low <= 0.0 <= @stance.band().high
+
+fn Track.new(watch: Watch) -> Track {
+  Track { watch, barrier: if watch.trigger is :barrier { Barrier.new() } else { none } }
+}
 
 fn Track.event(self, value: F64) -> Direction? { @watch.trigger.event(@stance, value) }
 
@@ -59,7 +66,7 @@ pub type Lookout {
 pub fn Lookout.new(problem: Problem) -> Lookout {
   watches = problem.watches
   Lookout {
-    tracks: watches.map(watch => Track { watch }),
+    tracks: watches.map(Track.new),
     start: problem.start,
     end: problem.end,
     options: problem.options,
@@ -206,6 +213,7 @@ fn Lookout.move_to(edit self, take sample: Sample) {
   for watch, edit track in @tracks {
     track.stance = track.stance.after(sample.values[watch])
     track.range = track.range.max_ignoring_nan(sample.values[watch].abs())
+    if edit track.barrier is some(barrier) { barrier.see(sample.values[watch]) }
   }
 
   @crowding.see(sample.values)

@@ -1,6 +1,7 @@
 // Notices when events pile up. It goes by each watch's own events, since many different watches may
 // fairly trip together, while events can't be endless unless some one watch's are.
 
+import ./barrier { Barrier }
 import ./watch { Stance }
 
 // This many crowded events in a row are a pile-up. Fewer are let through as a brief rattle.
@@ -62,15 +63,18 @@ pub fn Crowding.see(edit self, values: [F64]) {
 // Notes that a watch's last crossing has turned out to need a wider margin.
 pub fn Crowding.widen(edit self, watch: Int, margin: F64) { @histories[watch].margin = margin }
 
-// Notes an event, and the stances that its watch had before and after it.
+// Notes an event, the stances that its watch had before and after it, and how long it came after
+// the last event of any watch.
 pub fn Crowding.note(
   edit self,
   watch: Int,
   time: F64,
   from: Stance,
   to: Stance,
+  barrier: Barrier?,
   has_rebounded: Bool,
   step_length: F64,
+  waited: F64,
 ) {
   last = @histories[watch]
   gap = if last.time.is_finite() { time - last.time } else { F64.nan() }
@@ -78,7 +82,13 @@ pub fn Crowding.note(
   resolution = min_gap_floats * F64.epsilon() * time.abs()
 
   // A watch that's coarsely rounded, or slow, chatters at gaps that are far above the least one.
-  is_chatter = last.peak <= rattle_margins * last.margin and gap <= chatter_steps * step_length
+  // A barrier may do that at any depth, and take any number of steps to sink to its next hit.
+  is_chatter = if barrier is some(hit) {
+    hit.rise <= rattle_margins * hit.slack and gap <= chatter_steps * max(step_length, waited)
+  } else {
+    last.peak <= rattle_margins * last.margin and gap <= chatter_steps * step_length
+  }
+
   least_gap = @min_event_gap else (default_gap_fraction * (time - @start))
   is_close = gap <= max(least_gap, max(resolution, min_gap_step_fraction * step_length))
   streak = if is_chatter or is_close { last.streak + 1 } else { 0 }

@@ -97,6 +97,7 @@ fn Run.resume(edit self, rates: Rates, measure: Measure) -> Stepper {
   from = Point.new(@time, @state, rates)
   stepper = Stepper.new(from, @problem.end, @problem.options, rates)
   @lookout.resume(from, measure)
+  @lookout.place_barriers(from, measure)
   @lookout.check_pace(from, stepper.length, measure)
   stepper
 }

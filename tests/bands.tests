@@ -101,7 +101,7 @@ test "a watch that's only ever one of two values isn't deaf after a brief pulse"
 test "a ball whose height is read coarsely has its small bounces" {
   least = each(1e-2, 1e-3, 2e-4)
   solution = solve(
-    watched(10.0, [each(1.0, 10.0), 0.0], [each(Trigger.falling, :impact)]),
+    watched(10.0, [each(1.0, 10.0), 0.0], [each(Trigger.falling, :impact, :barrier)]),
     [],
     free_fall,
     (_, state, edit values) => values.fill(coarsely(state[0], least) + least / 2.0),

@@ -1,7 +1,8 @@
 // Floors, walls and neighbors that nothing may pass.
 
 import ../motion { Solution, solve }
-import ../solver/problem { Problem }
+import ../solver/events { Event, Reply }
+import ../solver/problem { Options, Problem }
 import ./models {
   carry_on, coast, expect_event_times, expect_state, free_fall, gravity, position, watched,
   watches_of,
@@ -11,6 +12,11 @@ fn expect_pile_up(solution: Solution, time: F64) {
   expect solution.ending is :piled_up(pile_up) and pile_up.watch == 0
   expect solution.time.is_near(time, 1e-4)
   expect solution.events.all(event => event.direction is :falling)
+}
+
+fn reverse_speed(_event: Event, edit state: [F64]) -> Reply {
+  state[1] *= -1.0
+  :proceed
 }
 
 type Ground = trough | wave
@@ -96,10 +102,7 @@ test "a part that isn't turned back piles up at its barrier" {
 }
 
 test "a part that starts inside a barrier is hit as soon as it goes deeper" {
-  solution = solve(watched(2.0, [-0.5, -1.0], [:barrier]), [], coast, position, (_, edit state) => {
-    state[1] *= -1.0
-    :proceed
-  })
+  solution = solve(watched(2.0, [-0.5, -1.0], [:barrier]), [], coast, position, reverse_speed)
 
   expect_event_times(solution, [0.0], 1e-13)
   expect_state(solution, [1.5, 1.0], 1e-12)
@@ -111,10 +114,7 @@ test "a part that comes out of a barrier is next hit at zero" {
     [],
     (_, state, edit rates) => rates.copy_from([state[1], -10.0]),
     position,
-    (_, edit state) => {
-      state[1] *= -1.0
-      :proceed
-    },
+    reverse_speed,
   )
 
   expect_event_times(solution, [0.887298], 1e-6)
@@ -151,4 +151,75 @@ test "a ball that's hit at each lower reading of a coarse barrier piles up" {
 
   expect solution.events[0].time.is_near(0.451524, 1e-6)
   expect solution.ending is :piled_up(_) and solution.state[0] > -0.02
+}
+
+test "a part that creeps on piles up, though it takes many steps to reach each hit" {
+  problem = watched(100.0, [1000.0, -1e-11], [:barrier])
+  solution = solve(
+    Problem { ..problem, options: Options { max_step: 0.01 } },
+    [],
+    coast,
+    (_, state, edit values) => values.fill(state[0] - 1000.0),
+    carry_on,
+  )
+
+  expect solution.ending is :piled_up(_)
+}
+
+// Throws a ball up from 2 m inside its barrier, too slowly to get out.
+fn bounce_inside(restitution: F64) -> Solution {
+  solve(
+    watched(20.5, [-2.0, gravity / 2.0], [:barrier]),
+    [],
+    free_fall,
+    position,
+    (_, edit state) => {
+      state[1] *= -restitution
+      :proceed
+    },
+  )
+}
+
+test "a ball can bounce for ever at the depth where it was left" {
+  solution = bounce_inside(1.0)
+
+  expect solution.ending == :finished
+  expect_event_times(solution, List.filled_by(20, i => F64(i + 1)), 1e-9)
+}
+
+test "bounces that die away inside a barrier pile up there" {
+  restitution = each(0.0, 0.5, 0.9)
+  solution = bounce_inside(restitution)
+
+  expect_pile_up(solution, 1.0 / (1.0 - restitution))
+  expect solution.state[0].is_near(-2.0, 1e-9)
+}
+
+test "a ball whose barrier is only ever -1 or 1 can bounce for ever" {
+  solution = solve(
+    watched(20.5, [1e-9, gravity / 2.0], [:barrier]),
+    [],
+    free_fall,
+    (_, state, edit values) => values.fill(if state[0] > 0.0 { 1.0 } else { -1.0 }),
+    reverse_speed,
+  )
+
+  expect solution.ending == :finished and solution.events.size == 20
+}
+
+test "a handler lets a part pass by switching its barrier off" {
+  off = each(1.0, 0.0, -1.0)
+  solution = solve(
+    watched(2.0, [1.0, -1.0, 0.0, 0.0], [:barrier]),
+    [],
+    coast,
+    (_, state, edit values) => values.fill(if state[2] == 1.0 { off } else { state[0] }),
+    (_, edit state) => {
+      state[2] = 1.0
+      :proceed
+    },
+  )
+
+  expect_event_times(solution, [1.0], 1e-12)
+  expect_state(solution, [-1.0, -1.0, 1.0, 0.0], 1e-12)
 }

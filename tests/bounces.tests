@@ -35,7 +35,7 @@ fn Ball.drop(self, end: F64) -> Solution {
 test "each bounce is one event, at the time that theory gives" {
   ball = Ball {
     restitution: 0.8,
-    trigger: each(Trigger.falling, :impact),
+    trigger: each(Trigger.falling, :impact, :barrier),
     snaps: each(true, false),
   }
 
@@ -46,7 +46,7 @@ test "each bounce is one event, at the time that theory gives" {
 test "a ball's bounces pile up when theory says, and it never falls through the floor" {
   ball = Ball {
     restitution: each(0.0, 1e-9, 0.01, 0.5, 0.9),
-    trigger: each(Trigger.falling, :impact, :either),
+    trigger: each(Trigger.falling, :impact, :either, :barrier),
     floor: each(0.0, 1.0, -1000.0),
     snaps: each(true, false),
   }
@@ -63,7 +63,7 @@ test "a ball's bounces pile up when theory says, and it never falls through the 
 test "a coarsely measured ball doesn't fall through the floor, or sink for ever" {
   ball = Ball {
     restitution: each(0.0, 1e-12, 1e-6, 1e-3, 0.17),
-    trigger: each(Trigger.falling, :either),
+    trigger: each(Trigger.falling, :either, :barrier),
     floor: each(-2361.65, -25968.2),
     gain: each(1.0, 1e6),
     options: Options { relative_tolerance: each(3e-5, 9e-4) },
@@ -76,6 +76,7 @@ test "a coarsely measured ball doesn't fall through the floor, or sink for ever"
 test "a ball doesn't fall through the floor when its watch's rounding is far above 0.0001" {
   ball = Ball {
     restitution: each(0.0, 1e-3, 0.5),
+    trigger: each(Trigger.falling, :barrier),
     floor: each(1.0, -4864.56, 1e5),
     height: each(0.0, 1e-9, 1e-6, 1e-3),
     gain: each(1e9, 1e15),
@@ -89,7 +90,7 @@ test "a ball doesn't fall through the floor when its watch's rounding is far abo
 test "a ball that starts at rest on the floor piles up at once" {
   ball = Ball {
     restitution: each(0.0, 0.5),
-    trigger: each(Trigger.falling, :impact),
+    trigger: each(Trigger.falling, :impact, :barrier),
     floor: each(0.0, 1000.0, -4864.56),
     height: 0.0,
     gain: each(1.0, 1e6),
@@ -120,7 +121,7 @@ test "a ball that starts at rest on the floor piles up, though its overlaps are 
 
 test "a handler that brings the ball to rest lets the run finish" {
   solution = solve(
-    watched(10.0, [1.0, 0.0, gravity], [each(Trigger.falling, :impact)]),
+    watched(10.0, [1.0, 0.0, gravity], [each(Trigger.falling, :impact, :barrier)]),
     [],
     (_, state, edit rates) => rates.copy_from([state[1], -state[2], 0.0]),
     (_, state, edit values) => values.fill(state[0]),

@@ -67,7 +67,7 @@ test "a ball that's hit from both sides at once hits its first neighbor again" {
   first = each(0, 1)
   solution = Row {
     state: three_balls,
-    trigger: each(Trigger.falling, :rising, :impact),
+    trigger: each(Trigger.falling, :rising, :impact, :barrier),
     favorite: if first == 1 { 1 } else { none },
   }.run()
 
@@ -315,7 +315,7 @@ test "a state that only makes sense after the last handler doesn't repeat a cros
 
 test "a ball piles up when two walls close on it at once" {
   solution = solve(
-    watched(1.0, [0.0, 1.0], List.filled(2, each(Trigger.falling, :impact))),
+    watched(1.0, [0.0, 1.0], List.filled(2, each(Trigger.falling, :impact, :barrier))),
     [],
     coast,
     (time, state, edit values) => {

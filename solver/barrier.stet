@@ -1,0 +1,64 @@
+// Decides where a barrier is next hit. That only depends on where it was left and how high it has
+// been since, and never on which way it seems to be going.
+
+import ./watch { Band, Stance }
+
+pub type Barrier {
+  // Its latest value. It's NaN until the run has begun.
+  pub readonly latest: F64 = F64.nan(),
+  // Where the start, its last hit or a handler left it, and the highest that it has been since.
+  pub readonly left: F64 = 0.0,
+  pub readonly peak: F64 = 0.0,
+  // How much of its value may be rounding.
+  pub readonly noise: F64 = 0.0,
+  // The furthest that it has come out since its last hit.
+  pub readonly rise: F64 = 0.0,
+  // How far rounding and ties have let it past, in all of its hits since it was last clear.
+  pub readonly slack: F64 = 0.0,
+}
+  claim @noise >= 0.0
+
+pub fn Barrier.new() -> Barrier { Barrier {} }
+
+pub fn Barrier.is_clear(self) -> Bool { @peak > @noise }
+
+// The value that it mustn't go below.
+pub fn Barrier.level(self) -> F64 {
+  if @is_clear() { 0.0 } else { @left.min_ignoring_nan(0.0) }
+}
+
+pub fn Barrier.stance(self) -> Stance {
+  if @is_clear() { :above } else { :held(:falling, Band.new(@level(), @noise)) }
+}
+
+// Follows it to a value that it has reached by itself.
+pub fn Barrier.see(edit self, value: F64) {
+  @latest = value
+  @peak = @peak.max_ignoring_nan(value)
+  @rise = @rise.max_ignoring_nan(value - @level())
+}
+
+// A value of exactly zero can be the same by chance, though the watch has been switched.
+pub fn Barrier.is_moved(self, value: F64) -> Bool { value != @latest or value == 0.0 }
+
+// Takes it up where the start or the handlers have put it.
+pub fn Barrier.place(edit self, value: F64, noise: F64) {
+  proved require noise >= 0.0
+
+  (@left, @peak, @noise) = (value, value, noise)
+  @see(value)
+}
+
+// One measurement can be low by chance, so a barrier that isn't clear keeps what it knew.
+pub fn Barrier.remeasure(edit self, noise: F64) {
+  proved require noise >= 0.0
+
+  @noise = if @is_clear() { noise } else { max(@noise, noise) }
+}
+
+// Leaves it where it has just been hit. `jump` is how much it changed across the hit itself.
+pub fn Barrier.hit(edit self, jump: F64) {
+  slack = @noise.max_ignoring_nan(@level() - @latest - jump)
+  @slack = if @is_clear() { slack } else { @slack + slack }
+  (@left, @peak, @rise) = (@latest, @latest, 0.0)
+}
