@@ -31,6 +31,11 @@ pub fn Barrier.stance(self) -> Stance {
   if @is_clear() { :above } else { :held(:falling, Band.new(@level(), @noise)) }
 }
 
+// Whether this much noise would explain both its peak and this value.
+pub fn Barrier.is_within(self, value: F64, noise: F64) -> Bool {
+  @peak <= noise and value >= @left.min_ignoring_nan(0.0) - noise
+}
+
 // Follows it to a value that it has reached by itself.
 pub fn Barrier.see(edit self, value: F64) {
   @latest = value

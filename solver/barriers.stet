@@ -2,6 +2,10 @@
 
 part of lookout
 
+// A barrier's noise is only measured again once its rounding has outgrown it. The search for dips
+// allows for more, so that it doesn't chase that rounding in the meantime.
+const wobble_factor = 4.0
+
 // Takes up the barriers once `resume` has run. Whatever stance that guessed for one is overruled.
 pub fn Lookout.place_barriers(edit self, from: Point, measure: Measure) {
   values = @latest.values
@@ -24,7 +28,7 @@ pub fn Lookout.place_barriers(edit self, from: Point, measure: Measure) {
 
 fn Track.follow_barrier(edit self) {
   barrier = @barrier else return
-  (@stance, @noise) = (barrier.stance(), barrier.noise)
+  (@stance, @noise) = (barrier.stance(), wobble_factor * barrier.noise)
 }
 
 fn Lookout.barrier_roundings(self, point: Point, values: [F64], measure: Measure) -> List<F64> {
@@ -42,17 +46,48 @@ fn Lookout.remeasure_barriers(edit self, after: Sample, step: Step, measure: Mea
   roundings = @barrier_roundings(point, @latest.values, measure)
   nearby = @sample_short_of(@latest.time, step, measure)
   for watch in suspects {
-    edit track = @tracks[watch]
-    edit barrier = track.barrier else continue
+    barrier = @tracks[watch].barrier else continue
+    value = after.values[watch]
     steepness = (barrier.latest - nearby.values[watch]).abs()
+    is_near = barrier.is_within(value, jitter_margin_factor * min_leap)
+    rise = if is_near { @steepest_rise(watch, after.time, step, measure) } else { 0.0 }
+
+    // One that only comes down from above zero isn't wobbling, however small its jumps are.
+    may_wobble = barrier.left <= 0.0 or barrier.peak > barrier.left or rise > 0.0
     var rounding = 0.0
-    for jump in [roundings[watch], barrier.latest - after.values[watch]] {
-      if jump > rounding and is_rounding(jump, steepness, track.range) { rounding = jump }
+    for jump in [roundings[watch], barrier.latest - value, rise] {
+      is_noise = is_steep(jump, steepness) or (may_wobble and jump <= min_leap)
+      if is_noise and jump > rounding { rounding = jump }
     }
 
-    barrier.remeasure(jitter_margin_factor * rounding)
+    edit track = @tracks[watch]
+    if edit track.barrier is some(kept) { kept.remeasure(jitter_margin_factor * rounding) }
     track.follow_barrier()
   }
+}
+
+// Looks through the rest of a step for a watch's largest rise in a rounding of the time. Large
+// constants make a watch a saw's edge along a slanting wall, and jittering is too fine to show it.
+// A part that's leaving can slide down one of its teeth, but then it jumps up to the next.
+fn Lookout.steepest_rise(self, watch: Int, from: F64, step: Step, measure: Measure) -> F64 {
+  var end = step.end.time
+  var start = min(from, end - step.length() / 2.0)
+  var first = @value_at(watch, start, step, measure), last = @value_at(watch, end, step, measure)
+  while end - start > finest_spacing(step) {
+    middle = start + (end - start) / 2.0
+    value = @value_at(watch, middle, step, measure)
+    if last - value > value - first {
+      (start, first) = (middle, value)
+    } else {
+      (end, last) = (middle, value)
+    }
+  }
+
+  last - first
+}
+
+fn Lookout.value_at(self, watch: Int, time: F64, step: Step, measure: Measure) -> F64 {
+  @sample(time, step.state_at(time), measure).values[watch]
 }
 
 fn Track.is_barrier_hit(self, value: F64) -> Bool {

@@ -31,12 +31,12 @@ type Crossing {
 }
   claim not (@jump < 0.0)
 
-// Whether a jump is small, or its watch is steep enough for rounding to explain it.
-fn is_rounding(jump: F64, steepness: F64, range: F64) -> Bool {
-  jump <= max(min_leap, min_leap_fraction * range) or steepness > 2.0 * jump
+// Whether its jump is small, or the watch is steep enough for rounding to explain it.
+fn Crossing.is_rounding(self, range: F64) -> Bool {
+  @jump <= max(min_leap, min_leap_fraction * range) or is_steep(@jump, @steepness)
 }
 
-fn Crossing.is_rounding(self, range: F64) -> Bool { is_rounding(@jump, @steepness, range) }
+fn is_steep(jump: F64, steepness: F64) -> Bool { steepness > 2.0 * jump }
 
 // Whether the watch is discontinuous here, as one that's only ever -1 or 1 is. A coarse sensor's
 // jump isn't a leap if there were others on its approach, but it isn't rounding either.

@@ -21,6 +21,9 @@ dist/load
 compile cpp/curves.cpp -o dist/curves
 dist/curves 5000
 
+compile cpp/barriers.cpp -o dist/barriers
+dist/barriers 1000
+
 compile examples/demo.cpp -o dist/demo
 dist/demo > dist/demo.txt
 grep -q '29 impacts, the last at 4.0567 s. Reached the end' dist/demo.txt

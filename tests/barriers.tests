@@ -223,3 +223,15 @@ test "a handler lets a part pass by switching its barrier off" {
   expect_event_times(solution, [1.0], 1e-12)
   expect_state(solution, [-1.0, -1.0, 1.0, 0.0], 1e-12)
 }
+
+test "a barrier that jumps by less than 0.0001 still has its first hit" {
+  solution = solve(
+    watched(2.0, [1.0, -1.0], [:barrier]),
+    [],
+    coast,
+    (_, state, edit values) => values.fill(F64(1e-5).copysign(state[0])),
+    reverse_speed,
+  )
+
+  expect_event_times(solution, [1.0], 1e-12)
+}

@@ -1,0 +1,100 @@
+// Random problems for what only barriers promise.
+#include <algorithm>
+#include <cmath>
+#include <string>
+
+#include "dice.hpp"
+#include "motion.hpp"
+
+namespace {
+
+using motion::Ending;
+using motion::Event;
+using motion::Problem;
+using motion::Reply;
+using motion::State;
+using motion::Trigger;
+using motion::Values;
+
+// The state is each part's place and then its speed.
+void coast(double, State y, Values rates) {
+  for (std::size_t i = 0; i < y.size(); i += 2) rates[i] = y[i + 1], rates[i + 1] = 0;
+}
+
+// A way in which a watch may round a place, which the state's own rounding doesn't show.
+struct Rounding {
+  bool is_float;
+  double origin;
+
+  explicit Rounding(Dice& dice)
+      : is_float(dice.one_in(4)), origin(dice.one_of({0.0, 3.14, dice.magnitude(1, 7)})) {}
+
+  double operator()(double place) const {
+    return is_float ? float(place) : (place + origin) - origin;
+  }
+};
+
+// A puck slides along a slanting wall, or away from it. It may first come in and bounce.
+void a_random_puck_is_only_hit_on_its_way_in(unsigned seed) {
+  Dice dice(seed);
+  const Rounding round_x(dice), round_y(dice);
+  const double slope = dice.one_of({1.0, -1.0, dice.between(-3, 3)});
+  const double x = dice.one_of({0.0, dice.between(-5, 5)});
+  const double along = dice.one_of({1.0, -1.0}) * dice.magnitude(-1, 1);
+  const bool comes_in = dice.one_in(2);
+  const double away = comes_in ? -dice.magnitude(-3, 0) : dice.one_of({0.0, dice.magnitude(-9, 0)});
+  const double height = comes_in ? -away : dice.one_of({0.0, 0.0, -0.5});
+  const double start = dice.one_of({0.0, 0.0, 1000.0});
+
+  const auto solution = motion::solve({
+      .start = start,
+      .end = start + 3,
+      .state = {x, along, slope * x + height, slope * along + away},
+      .rates = coast,
+      .watches = {{Trigger::barrier,
+                   [&](double, State y) { return round_y(y[2]) - slope * round_x(y[0]); }}},
+      .handler = [&](const Event&, Values y) { return y[3] -= 2 * away, Reply::proceed; },
+  });
+
+  const bool is_right = solution.ending == Ending::finished && solution.events.size() == comes_in;
+  expect_of_draw(is_right, "puck", seed, solution);
+}
+
+// Two parts that touch travel together, to where their places are rounded far more coarsely. A
+// timer keeps restarting the run.
+void a_random_pair_that_travels_together_is_never_hit(unsigned seed) {
+  Dice dice(seed);
+  const double place = dice.one_of({0.0, dice.between(-1, 1)});
+  const double width = dice.one_of({1.0, 0.37, dice.magnitude(-3, 3)});
+  const double speed = dice.one_of({0.0, dice.magnitude(-3, 3)});
+  const double pull = dice.one_of({0.0, -9.81, dice.magnitude(-3, 3)});
+  const double gain = dice.one_of({1.0, 1e-6, 1e6, 1e15});
+  const double tick = dice.one_of({1000.0, 30.0, 3.0});
+
+  const auto solution = motion::solve({
+      .end = 100,
+      .state = {place, speed, place + width, speed},
+      .rates =
+          [&](double time, State y, Values rates) {
+            coast(time, y, rates);
+            rates[1] = rates[3] = pull;
+          },
+      .watches = {{Trigger::barrier, [&](double, State y) { return gain * (y[2] - y[0] - width); }},
+                  {Trigger::either, [&](double time, State) { return std::cos(time / tick); }}},
+  });
+
+  const bool is_right = solution.ending == Ending::finished &&
+                        std::ranges::count(solution.events, 0u, &Event::watch) == 0;
+  expect_of_draw(is_right, "pair", seed, solution);
+}
+
+}  // namespace
+
+// Takes how many problems of each kind to draw.
+int main(int, char** arguments) {
+  const unsigned count = std::stoul(arguments[1]);
+  for (unsigned seed = 0; seed < count; seed++) {
+    a_random_puck_is_only_hit_on_its_way_in(seed);
+    a_random_pair_that_travels_together_is_never_hit(seed);
+  }
+}
