@@ -88,6 +88,47 @@ void a_random_pair_that_travels_together_is_never_hit(unsigned seed) {
   expect_of_draw(is_right, "pair", seed, solution);
 }
 
+// A part is sent at its floor again and again, by gravity or by a timer, and stopped at each hit.
+// Its height is read coarsely, or else each hit is tied with a later event, so it sinks each time.
+void a_random_part_that_keeps_sinking_piles_up(unsigned seed) {
+  Dice dice(seed);
+  const bool is_coarse = !dice.one_in(4);
+  const double least = dice.magnitude(-5.5, is_coarse ? -2 : -4);
+  const double pull = is_coarse ? dice.one_of({0.0, 9.81}) : 0;
+  const double tick = dice.one_of({1.0, 0.1, pull > 0 ? 1e-3 : 0.3});
+  const double depth = dice.one_of({0.0, 0.5});
+  double due = tick, echo = -1;
+  enum { floor, timer, echo_timer };
+
+  const auto solution = motion::solve({
+      .end = 1000,
+      .state = {-depth, 0},
+      .rates = [&](double, State y, Values rates) { rates[0] = y[1], rates[1] = -pull; },
+      .watches = {{Trigger::barrier,
+                   [&](double, State y) {
+                     return is_coarse ? least * (std::floor(y[0] / least) + 0.5) : y[0];
+                   }},
+                  {Trigger::rising, [&](double time, State) { return time - due; }},
+                  {Trigger::rising, [&](double time, State) { return time - echo; }}},
+      .handler =
+          [&](const Event& event, Values y) {
+            if (event.watch == floor) y[1] = 0;
+            if (event.watch == timer) {
+              due += tick;
+              if (pull == 0) y[1] = -1;
+              if (!is_coarse) echo = event.time + least;
+            }
+            return Reply::proceed;
+          },
+      .options = {.max_step = dice.one_of<double>({INFINITY, pull > 0 ? 1e-4 : 0.1}),
+                  .tie_window = is_coarse ? 0 : 2 * least},
+  });
+
+  const bool is_right = solution.ending == Ending::piled_up && solution.culprit == floor &&
+                        solution.state[0] + depth > -(0.007 + 13 * least);
+  expect_of_draw(is_right, "sinker", seed, solution);
+}
+
 }  // namespace
 
 // Takes how many problems of each kind to draw.
@@ -96,5 +137,6 @@ int main(int, char** arguments) {
   for (unsigned seed = 0; seed < count; seed++) {
     a_random_puck_is_only_hit_on_its_way_in(seed);
     a_random_pair_that_travels_together_is_never_hit(seed);
+    a_random_part_that_keeps_sinking_piles_up(seed);
   }
 }

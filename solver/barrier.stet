@@ -3,6 +3,18 @@
 
 import ./watch { Band, Stance }
 
+// A barrier has slipped each time that its hits have taken it this much deeper.
+const slip_depth = 1e-4
+
+// How a barrier has given way since it was last clear.
+data Sinking {
+  // How much deeper its hits have taken it, less what handlers have undone.
+  depth: F64 = 0.0,
+  // How many times it has slipped, and that depth at the last of them.
+  slips: Int = 0,
+  slipped_to: F64 = 0.0,
+}
+
 pub type Barrier {
   // Its latest value. It's NaN until the run has begun.
   pub readonly latest: F64 = F64.nan(),
@@ -11,10 +23,13 @@ pub type Barrier {
   pub readonly peak: F64 = 0.0,
   // How much of its value may be rounding.
   pub readonly noise: F64 = 0.0,
+  // Whether that's only the rounding of the time and the state, and not a coarse reading.
+  is_exact: Bool = false,
   // The furthest that it has come out since its last hit.
   pub readonly rise: F64 = 0.0,
   // How far rounding and ties have let it past, in all of its hits since it was last clear.
   pub readonly slack: F64 = 0.0,
+  sinking: Sinking = Sinking {},
 }
   claim @noise >= 0.0
 
@@ -41,6 +56,7 @@ pub fn Barrier.see(edit self, value: F64) {
   @latest = value
   @peak = @peak.max_ignoring_nan(value)
   @rise = @rise.max_ignoring_nan(value - @level())
+  if @is_clear() { @sinking = Sinking {} }
 }
 
 // A value of exactly zero can be the same by chance, though the watch has been switched.
@@ -50,20 +66,37 @@ pub fn Barrier.is_moved(self, value: F64) -> Bool { value != @latest or value ==
 pub fn Barrier.place(edit self, value: F64, noise: F64) {
   proved require noise >= 0.0
 
+  if value > @latest {
+    @sinking.depth = max(@sinking.depth - (value - @latest), 0.0)
+  }
+
   (@left, @peak, @noise) = (value, value, noise)
   @see(value)
 }
 
 // One measurement can be low by chance, so a barrier that isn't clear keeps what it knew.
-pub fn Barrier.remeasure(edit self, noise: F64) {
+pub fn Barrier.remeasure(edit self, noise: F64, is_exact: Bool) {
   proved require noise >= 0.0
 
   @noise = if @is_clear() { noise } else { max(@noise, noise) }
+  @is_exact = is_exact
 }
+
+pub fn Barrier.slips(self) -> Int { @sinking.slips }
 
 // Leaves it where it has just been hit. `jump` is how much it changed across the hit itself.
 pub fn Barrier.hit(edit self, jump: F64) {
-  slack = @noise.max_ignoring_nan(@level() - @latest - jump)
+  // The last hit's handlers have now had their chance to undo it.
+  if @sinking.depth > @sinking.slipped_to + slip_depth {
+    @sinking.slips += 1
+    @sinking.slipped_to = @sinking.depth
+  }
+
+  // Any hit takes a part a rounding deeper, and parts that touch may have no end of those.
+  drop = @level() - @latest
+  @sinking.depth += (drop - (if @is_exact { 2.0 * @noise } else { 0.0 })).max_ignoring_nan(0.0)
+
+  slack = @noise.max_ignoring_nan(drop - jump)
   @slack = if @is_clear() { slack } else { @slack + slack }
   (@left, @peak, @rise) = (@latest, @latest, 0.0)
 }

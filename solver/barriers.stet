@@ -60,8 +60,12 @@ fn Lookout.remeasure_barriers(edit self, after: Sample, step: Step, measure: Mea
       if is_noise and jump > rounding { rounding = jump }
     }
 
+    is_exact = is_steep(rounding, steepness)
     edit track = @tracks[watch]
-    if edit track.barrier is some(kept) { kept.remeasure(jitter_margin_factor * rounding) }
+    if edit track.barrier is some(kept) {
+      kept.remeasure(jitter_margin_factor * rounding, is_exact)
+    }
+
     track.follow_barrier()
   }
 }

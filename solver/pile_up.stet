@@ -100,9 +100,12 @@ pub fn Crowding.note(
   is_jostled = has_rebounded and @latest_watch != watch
   is_collapsing = from.is_clear() and trend < 1.0 and gap * trend <= resolution and not is_jostled
 
+  // A part that gets deeper at each hit would go through, however far apart they are.
+  is_sinking = barrier is some(hit) and hit.slips() >= streak_limit
+
   @latest_watch = watch
   @histories[watch] = History { time, gap, ratio, streak, margin: to.margin() }
-  if (streak >= streak_limit or is_collapsing) and @pile_up is none {
+  if (streak >= streak_limit or is_collapsing or is_sinking) and @pile_up is none {
     @pile_up = PileUp { watch, gap }
   }
 }

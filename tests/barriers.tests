@@ -235,3 +235,31 @@ test "a barrier that jumps by less than 0.0001 still has its first hit" {
 
   expect_event_times(solution, [1.0], 1e-12)
 }
+
+test "a part that's knocked into a barrier many times, and gets no deeper, doesn't pile up" {
+  // A timer knocks it each second. A second timer holds up each hit, unless it's set for the end.
+  (gain, delay, is_set_back) = each((1.0, 99.0, false), (1e15, 99.0, false), (1.0, 2e-4, true))
+  problem = watched(50.5, [1.0, 0.0, 1.0, 99.0], [:barrier, :rising, :rising])
+  solution = solve(
+    Problem { ..problem, options: Options { tie_window: 1e-3 } },
+    [],
+    (_, state, edit rates) => rates.copy_from([state[1], 0.0, 0.0, 0.0]),
+    (time, state, edit values) => {
+      values.copy_from([gain * (state[0] - 1.0), time - state[2], time - state[3]])
+    },
+    (event, edit state) => {
+      if event.watch == 0 {
+        state[..2].copy_from([if is_set_back { 1.0 } else { state[0] }, 0.0])
+      }
+
+      if event.watch == 1 {
+        state[1..].copy_from([-1.0, state[2] + 1.0, state[2] + delay])
+      }
+
+      :proceed
+    },
+  )
+
+  expect solution.ending == :finished and watches_of(solution).count(watch => watch == 0) == 50
+  expect solution.state[0].is_near(1.0, 1e-9)
+}
