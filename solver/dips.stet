@@ -5,9 +5,31 @@ part of lookout
 // Five evenly spaced samples.
 type Span = [Sample]
 
-fn profile(span: Span, watch: Int) -> [F64; 5] {
+// A value that a watch has to be followed across, and how near to that counts as being there.
+data Line { watch: Int, level: F64, margin: F64 }
+
+// Each watch's zero, and the depth of each barrier that has been left well inside.
+fn Lookout.lines(self) -> List<Line> {
+  var lines = List<Line>()
+  lines.reserve(@tracks.size)
+  for watch, track in @tracks {
+    var margin = track.stance.margin()
+    if track.barrier is some(barrier) and barrier.level() < -track.noise {
+      margin = barrier.noise
+      lines.push(Line { watch, level: barrier.level(), margin })
+    }
+
+    lines.push(Line { watch, level: 0.0, margin })
+  }
+
+  lines
+}
+
+fn Line.height(self, sample: Sample) -> F64 { sample.values[@watch] - @level }
+
+fn profile(span: Span, line: Line) -> [F64; 5] {
   var values = [0.0; 5]
-  for i, sample in span { values[i] = sample.values[watch] }
+  for i, sample in span { values[i] = line.height(sample) }
   values
 }
 
@@ -27,8 +49,7 @@ data Search {
 // The times in a step at which a watch might be across zero though the quarters don't show it.
 fn Lookout.dip_times(self, span: Span, step: Step, measure: Measure) -> List<F64> {
   var search = Search { spare_halvings: step.length() / @shortest_step_after(step) }
-  watches = List.filled_by(@tracks.size, watch => watch)
-  @search_span(span, @earlier, watches, step, measure, edit search)
+  @search_span(span, @earlier, @lines(), step, measure, edit search)
   search.times
 }
 
@@ -38,23 +59,23 @@ fn Lookout.search_span(
   self,
   span: Span,
   earlier: Sample,
-  watches: [Int],
+  lines: [Line],
   step: Step,
   measure: Measure,
   edit search: Search,
 ) {
   can_halve = spacing(span) > finest_spacing(step)
   is_whole_step = span[0].time == step.start and span[4].time == step.end.time
-  var unsettled = List<Int>(), is_tangled = false
-  for watch in watches {
-    values = profile(span, watch)
-    shape = Shape.new(values, @tracks[watch].stance.margin(), @tracks[watch].noise)
-    speed = (earlier.values[watch].abs() - values[0].abs()) / (span[0].time - earlier.time)
-    is_clear = values[0].abs() > @tracks[watch].stance.margin()
+  var unsettled = List<Line>(), is_tangled = false
+  for line in lines {
+    values = profile(span, line)
+    shape = Shape.new(values, line.margin, @tracks[line.watch].noise)
+    speed = (line.height(earlier).abs() - values[0].abs()) / (span[0].time - earlier.time)
+    is_clear = values[0].abs() > line.margin
     may_dip =
       shape.is_too_rough() or (is_clear and shape.has_slowed_suddenly(speed * spacing(span)))
     if can_halve and may_dip and (shape.is_valley() or search.spare_halvings > 0.0) {
-      unsettled.push(watch)
+      unsettled.push(line)
       if not shape.is_valley() { is_tangled = true }
       continue
     }
@@ -62,7 +83,11 @@ fn Lookout.search_span(
     for position in shape.turns { search.times.push(time_at(span, position)) }
     if is_whole_step { continue }
     for i in 1..5 {
-      if Stance.of(values[i]) != Stance.of(values[i - 1]) { search.times.push(span[i].time) }
+      // The first value under a barrier's depth may only be a rounding under it.
+      is_under = line.level < 0.0 and values[i] < 0.0
+      if is_under or Stance.of(values[i]) != Stance.of(values[i - 1]) {
+        search.times.push(span[i].time)
+      }
     }
   }
 

@@ -21,11 +21,14 @@ pub fn Lookout.limit_step(self, length: F64) -> F64 {
 pub fn Lookout.check_pace(edit self, from: Point, proposed: F64, measure: Measure) {
   if @longest_step is none { return }
 
+  lines = @lines()
+
   // A coarse watch can look smooth over so short a time, so there's a longer try too.
   for fraction in [first_step_fraction, first_step_fraction.sqrt()] {
     span = @span_along(from, fraction * min(proposed, @end - from.time), measure)
-    for watch, track in @tracks {
-      values = profile(span, watch)
+    for line in lines {
+      track = @tracks[line.watch]
+      values = profile(span, line)
       if not (fourth_difference(values).abs() > margin_factor * track.noise) { continue }
 
       growth = max(growth_for(values, track.range, track.noise), 1.0)
@@ -50,8 +53,9 @@ fn Lookout.span_along(self, from: Point, length: F64, measure: Measure) -> List<
 fn Lookout.longest_step_after(self, step: Step, span: Span) -> F64 {
   // Roughness can be low by chance, so it's never trusted for more than a doubling.
   var longest = 2.0 * (@longest_step else step.length())
-  for watch, track in @tracks {
-    growth = growth_for(profile(span, watch), track.range, track.noise)
+  for line in @lines() {
+    track = @tracks[line.watch]
+    growth = growth_for(profile(span, line), track.range, track.noise)
     longest = longest.min_ignoring_nan(growth * step.length())
   }
 

@@ -105,3 +105,50 @@ test "every post that's hit has its events, and no other does" (
   events = solution.events.filter(event => event.watch == 0)
   expect_event_times(Solution { ..solution, events }, times, 1e-12)
 }
+
+// Slides a puck past a post, as `slide` does, but stops it at its first event.
+fn slide_to_barrier(watch: fn(F64) -> F64) -> Solution {
+  solve(
+    watched(5.0, [0.0, 1.0], [:barrier]),
+    [],
+    coast,
+    (_, state, edit values) => { values.fill(watch(state[0])) },
+    (_, edit _state) => :stop,
+  )
+}
+
+test "a barrier's dips are found at whatever depth it was left" (post: Post, gauge: Gauge) {
+  depth = each(0.0, 2.0, 100.0)
+  center = 1.0 + F64(post.place) / 255.0
+  radius = F64(10).powi(-post.digits)
+  aside = radius * F64(post.aside) / 8.0
+
+  // It starts at that depth, and comes a little way out before it meets the post.
+  solution = slide_to_barrier(x => min(x, gauge.read(x - center, aside, radius) / 200.0) - depth)
+
+  rounding = 100.0 * F64.epsilon() * (1.0 + depth)
+  if aside >= radius {
+    expect solution.events.is_empty()
+  } else if gauge.read(0.0, aside, radius) / 200.0 < -rounding {
+    ahead = solution.state[0] - center
+    expect solution.events.size == 1 and ahead < 0.0
+
+    // A steep watch is rounded by more, so this allows for the time's rounding too.
+    expect gauge.read(ahead, aside, radius) / 200.0 < rounding
+    expect gauge.read(ahead - 1e-13, aside, radius) / 200.0 > -rounding
+  }
+}
+
+test "a barrier that comes out only briefly is hit as it gets back to zero" {
+  width = each(0.1, 1e-4, 1e-9)
+  expect_event_times(slide_to_barrier(x => width - (x - 3.0).abs()), [3.0 + width], 1e-12)
+}
+
+test "a barrier that swings far inside is hit when it first goes lower than it began" {
+  // Only its seventh trough, near x = 0.44, is that low.
+  solution = slide_to_barrier(x => {
+    1.0 - (100.0 * x).cos() + x * ((x - 0.44).powi(2) - 1e-3) - 1000.0
+  })
+
+  expect_event_times(solution, [0.44], 1e-3)
+}
