@@ -2,6 +2,7 @@
 #include <algorithm>
 #include <cmath>
 #include <string>
+#include <vector>
 
 #include "dice.hpp"
 #include "motion.hpp"
@@ -129,6 +130,79 @@ void a_random_part_that_keeps_sinking_piles_up(unsigned seed) {
   expect_of_draw(is_right, "sinker", seed, solution);
 }
 
+// Parts go straight from one moment to the next, and each has a barrier. The handlers move them in
+// or out by any amount, and change their speeds and their watches' scales. Each hit is checked
+// against the time at which NOTES.md's rules make it due.
+void random_jumps_leave_each_hit_on_time(unsigned seed) {
+  struct Wall {
+    double mark, gain = 1;
+    // The place at which it's next hit, and when that's due.
+    double level = 0, due = 0;
+  };
+
+  Dice dice(seed);
+  std::vector<Wall> walls(dice.one_of({1, 2, 4}));
+  Problem problem{.start = dice.one_of({0.0, -3.0, 100.0})};
+  problem.end = problem.start + 10;
+  problem.state.resize(2 * walls.size());
+  problem.rates = coast;
+
+  const auto jump = [&](std::size_t i, Values y) {
+    const double size = dice.one_of({0.0, 0.25, dice.between(0, 1), dice.magnitude(-9, 2)});
+    // No part comes out to just zero as an event is due, where rounding would say if it's clear.
+    y[2 * i] = walls[i].mark + dice.one_of({1.0, 1.0, -0.9}) * size;
+    walls[i].gain = dice.one_of({walls[i].gain, walls[i].gain, 1.0, 1e-6, 1e9});
+    walls[i].level = std::min(y[2 * i], walls[i].mark);
+  };
+  const auto forecast = [&](double time, State y) {
+    for (std::size_t i = 0; i < walls.size(); i++) {
+      if (y[2 * i] > walls[i].mark) walls[i].level = walls[i].mark;
+      const double speed = y[2 * i + 1];
+      walls[i].due = speed < 0 ? time + (walls[i].level - y[2 * i]) / speed : INFINITY;
+    }
+  };
+  for (std::size_t i = 0; i < walls.size(); i++) {
+    walls[i].mark = dice.one_of({0.0, 0.3, 20.0});
+    jump(i, problem.state);
+    problem.state[2 * i + 1] = -1;
+    problem.watches.push_back(
+        {Trigger::barrier, [&, i](double, State y) { return walls[i].gain * (y[2 * i] - walls[i].mark); }});
+  }
+
+  // A timer keeps things going. It's set afresh by every handler, sometimes to a time that's past.
+  const std::size_t timer = walls.size();
+  double alarm = problem.start + 0.5, moment = problem.start;
+  problem.watches.push_back({Trigger::rising, [&](double time, State) { return time - alarm; }});
+  forecast(problem.start, problem.state);
+
+  bool is_right = true;
+  std::vector<double> dues;
+  const auto arrive = [&](double time) {
+    dues.clear();
+    for (const Wall& wall : walls) dues.push_back(wall.due);
+    dues.push_back(alarm > moment ? alarm : INFINITY);
+    is_right &= time < std::ranges::min(dues) + 1e-10;
+    moment = time;
+  };
+  problem.handler = [&](const Event& event, Values y) {
+    if (event.time != moment) arrive(event.time);
+    is_right &= std::abs(event.time - dues[event.watch]) < 1e-10;
+
+    for (std::size_t i = 0; i < walls.size(); i++) {
+      if (y[2 * i] > walls[i].mark) walls[i].level = walls[i].mark;
+      if (dice.one_in(4)) y[2 * i + 1] = dice.one_of({0.0, 1.0, -1.0, -dice.between(0.1, 3)});
+      if (dice.one_in(3)) jump(i, y);
+    }
+    if (event.watch != timer) y[2 * event.watch + 1] = dice.one_of({0.0, 1.0, dice.between(0.1, 3)});
+    alarm = event.time + (dice.one_in(30) ? -1 : 1) * dice.one_of({0.25, dice.between(0.01, 1)});
+    forecast(event.time, y);
+    return Reply::proceed;
+  };
+  const auto solution = motion::solve(problem);
+  arrive(solution.time);
+  expect_of_draw(is_right && solution.ending == Ending::finished, "jumps", seed, solution);
+}
+
 }  // namespace
 
 // Takes how many problems of each kind to draw.
@@ -138,5 +212,6 @@ int main(int, char** arguments) {
     a_random_puck_is_only_hit_on_its_way_in(seed);
     a_random_pair_that_travels_together_is_never_hit(seed);
     a_random_part_that_keeps_sinking_piles_up(seed);
+    random_jumps_leave_each_hit_on_time(seed);
   }
 }

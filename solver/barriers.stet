@@ -108,3 +108,11 @@ fn Lookout.hold_barriers(edit self) {
     track.has_rebounded = true
   }
 }
+
+// Whether it's a barrier that was well inside before its hit. That depth is no overlap, and undoing
+// it mustn't make other watches' resets pass for nudges.
+fn Track.was_buried(self) -> Bool {
+  @barrier is not none
+    and @crossing is some(crossing)
+    and not is_resting(crossing.from.margin(), @noise)
+}

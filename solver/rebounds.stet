@@ -117,7 +117,7 @@ fn Lookout.nudges(self, resumed: Sample) -> List<Nudge> {
 
 fn Track.has_undone_overlap(self, from: F64, to: F64, passed_on: F64 = 0.0) -> Bool {
   reach = undo_factor * max(from.abs(), passed_on) + margin_factor * @noise
-  @crossing is not none and to != from and to.abs() <= reach
+  @crossing is not none and to != from and to.abs() <= reach and not @was_buried()
 }
 
 // Follows each watch that the handlers have moved to its new value, and returns those that they've

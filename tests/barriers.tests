@@ -263,3 +263,36 @@ test "a part that's knocked into a barrier many times, and gets no deeper, doesn
   expect solution.ending == :finished and watches_of(solution).count(watch => watch == 0) == 50
   expect solution.state[0].is_near(1.0, 1e-9)
 }
+
+test "lifting a part out from deep in a barrier doesn't make another watch's jump a nudge" {
+  // The handler also flips a switch, whose watch jumps over zero and goes on rising.
+  solution = solve(
+    watched(1.0, [-0.5, -1.0, -1.0, 0.1], [:barrier, :rising]),
+    [],
+    coast,
+    (_, state, edit values) => values.copy_from([state[0], state[2]]),
+    (_, edit state) => {
+      state[..3].copy_from([0.0, 1.0, 1.0])
+      :proceed
+    },
+  )
+
+  expect watches_of(solution) == [0] and solution.ending == :finished
+}
+
+test "undoing a barrier's overlap may nudge another watch, which keeps its side" {
+  // A timer holds up the hit, and the handler passes that overlap on to a falling watch.
+  problem = watched(2.0, [1.0, -1.0, 1e-5, 0.0], [:barrier, :falling, :rising])
+  solution = solve(
+    Problem { ..problem, options: Options { tie_window: 2e-4 } },
+    [],
+    coast,
+    (time, state, edit values) => values.copy_from([state[0], state[2], time - 1.0001]),
+    (event, edit state) => {
+      if event.watch == 0 { state.copy_from([0.0, 0.0, state[2] + state[0], -1.0]) }
+      :proceed
+    },
+  )
+
+  expect watches_of(solution) == [0, 2, 1]
+}
