@@ -593,6 +593,10 @@ int main(int count, char** arguments) {
   for (unsigned seed = 0; seed < 300; seed++) random_billiard_balls_never_overlap(seed);
   for (unsigned seed = 0; seed < 5000; seed++) a_random_plant_has_each_event_on_time(seed);
   a_random_plant_has_each_event_on_time(piling_plant);
+  // In these, a watch is switched to a far smaller scale by a jump that counts as a nudge.
+  for (const unsigned seed : {1343893, 1378652, 1884194}) {
+    a_random_plant_has_each_event_on_time(seed);
+  }
   for (const auto& [seed, allowances] : rare_plants) {
     a_rare_plant_needs_just_its_allowances(seed, allowances);
   }

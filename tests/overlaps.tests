@@ -139,3 +139,39 @@ test "an overlap that's passed to a neighbor and back is still only a nudge" {
   expect watches_of(solution) == [0, 1, 2, 0]
   expect_event_times(solution, [tie, tie, tie, tie], 1e-12)
 }
+
+// A timer's event is tied with a second timer's overlap, which the handler undoes. So it's only a
+// nudge when the first is switched to a new gain, and left just past zero. At t = 1.5, a third
+// timer sets it to be due after `wait`, from the other side.
+fn run_switched(trigger: Trigger, old_gain: F64, gain: F64, wait: F64) -> Solution {
+  // The state is the first timer's gain and setting, and the second's setting.
+  problem = watched(2.0, [-old_gain, tie, 1.0], [trigger, :rising, :rising])
+  solve(
+    Problem { ..problem, options: Options { tie_window: 2.0 * overlap } },
+    [],
+    standstill,
+    (time, state, edit values) => {
+      values.copy_from([state[0] * (time - state[1]), 1e12 * (time - state[2]), time - 1.5])
+    },
+    (event, edit state) => {
+      if event.time <= tie {
+        state.copy_from([gain, 1.75, tie + overlap])
+      } else if event.watch == 1 {
+        state[2] = 9.0
+      } else if event.watch == 2 {
+        state[..2].copy_from([-gain, 1.5 + wait])
+      }
+
+      :proceed
+    },
+  )
+}
+
+fn expect_event_after_reset(solution: Solution, wait: F64) {
+  events = solution.events.filter(event => event.watch == 0 and event.time > 1.5)
+  expect_event_times(Solution { ..solution, events }, [1.5 + wait], 1e-12)
+}
+
+test "a watch that's switched by a nudge has its next event once it's set clear" {
+  expect_event_after_reset(run_switched(:either, 1e9, 1.0, 1e-7), 1e-7)
+}
