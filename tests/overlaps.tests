@@ -175,3 +175,21 @@ fn expect_event_after_reset(solution: Solution, wait: F64) {
 test "a watch that's switched by a nudge has its next event once it's set clear" {
   expect_event_after_reset(run_switched(:either, 1e9, 1.0, 1e-7), 1e-7)
 }
+
+type Power = Int where -6 <= it <= 11
+type Digits = Int where 1 <= it <= 11
+
+test "a watch that's set clear has its next event, whatever scales it has had" (
+  old_gain: Power,
+  gain: Power,
+  wait: Digits,
+) {
+  solution = run_switched(
+    each(Trigger.falling, :either, :impact),
+    F64(10).powi(old_gain),
+    F64(10).powi(gain),
+    F64(10).powi(-wait),
+  )
+
+  expect_event_after_reset(solution, F64(10).powi(-wait))
+}
