@@ -187,6 +187,7 @@ fn Track.settle(edit self, value: F64) {
   }
 
   crossing = @crossing else return
+  if crossing.from.is_clear() { @may_be_switched = false }
   if crossing.is_leap(@range) {
     // One that lands on zero is still at this crossing.
     @stance = if value == 0.0 {

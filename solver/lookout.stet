@@ -29,6 +29,8 @@ type Track {
   has_rebounded: Bool = false,
   // How much of its value near zero may be rounding, when that was last measured.
   noise: F64 = 0.0,
+  // Whether a nudge has since carried it too far to tell if it was switched to another scale.
+  may_be_switched: Bool = false,
   // Its crossing at the latest pause, if it had one.
   crossing: Crossing? = none,
   // Whether one of that pause's handlers has turned it back or stopped it, whatever the rest did.

@@ -143,8 +143,12 @@ fn Lookout.follow_handlers(edit self, resumed: Sample) -> List<Int> {
     by_others = nudges.first_where(nudge => nudge.source != watch)?.size else 0.0
     prove if has_undone { (old self).may_have_undone(watch, resumed) }
     proof a_nudge_is_small(old self, watch, resumed, nudges, by_itself)
+    is_far = not track.is_near_band(to)
     track.stance = track.stance_after_jump(from, to, by_itself + by_others)
-    if not track.stance.is_clear() { continue }
+    if not track.stance.is_clear() {
+      if is_far { track.may_be_switched = true }
+      continue
+    }
 
     if has_undone or max(from.abs(), to.abs()) < by_others {
       // Its parts are as good as touching. If noise trips it, that mustn't pass for going through.

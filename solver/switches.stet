@@ -6,6 +6,9 @@ part of lookout
 // A watch whose slope is now under this fraction of what it was has been switched.
 const min_slope_ratio = 0.5
 
+// So has one whose noise, which is measured far more roughly, is now under this fraction.
+const min_noise_ratio = 0.01
+
 // How much each watch has gained over a short run up to a state, at the given rates.
 fn Lookout.slopes(self, at: Sample, state: [F64], rates: [F64], measure: Measure) -> List<F64> {
   run_up = approach_fraction * @reach
@@ -13,6 +16,9 @@ fn Lookout.slopes(self, at: Sample, state: [F64], rates: [F64], measure: Measure
   earlier = @sample(at.time - run_up, earlier_state, measure)
   List.filled_by(@tracks.size, watch => at.values[watch] - earlier.values[watch])
 }
+
+// Whether a watch is near enough to zero for its old band to matter.
+fn Track.is_near_band(self, value: F64) -> Bool { value.abs() < margin_factor * @stance.margin() }
 
 // Fits the bands to what the watches measure once the handlers have had their turn.
 fn Lookout.refit_bands(
@@ -38,7 +44,7 @@ fn Lookout.refit_bands(
   var moving = List<Int>(), resting = List<Int>()
   for watch, track in @tracks {
     value = resumed.values[watch]
-    if not (value.abs() < margin_factor * track.stance.margin()) { continue }
+    if not track.is_near_band(value) { continue }
 
     // A value of exactly zero can be the same by chance.
     has_changed = value != @latest.values[watch]
@@ -49,8 +55,9 @@ fn Lookout.refit_bands(
     }
   }
 
+  stale = @stale_watches(from, resumed, measure)
   switched = @rescale(moving, arrival, from, resumed, measure)
-  @remeasure(resting, from, resumed, measure)
+  @remeasure(resting + stale, from, resumed, measure)
   if arrival.has_woken(from) or not switched.is_empty() {
     @widen_margins(from, resumed.values, measure)
   }
@@ -67,6 +74,23 @@ fn Lookout.refit_bands(
 
     @tracks[watch].stance = @tracks[watch].stance.after(resumed.values[watch])
   }
+}
+
+// The watches that a nudge did switch, and that have now been moved to where their old rounding
+// would hide their next event.
+fn Lookout.stale_watches(self, from: Point, resumed: Sample, measure: Measure) -> List<Int> {
+  var stale = List<Int>()
+  for watch, track in @tracks {
+    value = resumed.values[watch]
+    is_moved_near = value != @latest.values[watch] and value.abs() < margin_factor * track.noise
+    if track.may_be_switched and is_moved_near { stale.push(watch) }
+  }
+
+  if stale.is_empty() { return stale }
+
+  roundings = @roundings(from.time, from.state, @uncertainties(from), resumed.values, measure)
+  stale.retain(watch => margin_factor * roundings[watch] < min_noise_ratio * @tracks[watch].noise)
+  stale
 }
 
 // Returns those of these watches that have been switched, and shrinks their bands to the new scale.
@@ -105,7 +129,7 @@ fn Lookout.rescale(
   switched
 }
 
-// Measures the rounding of these watches again, since they had no slope to compare.
+// Measures the rounding of these watches again, since their slopes can't show a switch.
 fn Lookout.remeasure(edit self, watches: [Int], from: Point, resumed: Sample, measure: Measure) {
   claim @tracks.size == (old @tracks).size and identical(@latest, old @latest)
   claim every watch, track in @tracks { track.has_narrowed((old @tracks)[watch]) }
