@@ -610,4 +610,11 @@ int main(int count, char** arguments) {
     a_random_drop_stays_in_its_groove(seed, Walls::barriers);
     if (seed < 300) random_billiard_balls_never_overlap(seed, Walls::barriers);
   }
+
+  // In these, a fast ball is stopped dead so late that a rounding of the time takes it a long way.
+  for (const unsigned seed : {1575, 29058, 34281}) {
+    for (const Mend mend : {Mend::drawn, Mend::mirror}) {
+      a_random_drop_piles_up_on_its_floor(seed, mend, Walls::barriers);
+    }
+  }
 }

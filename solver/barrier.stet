@@ -74,12 +74,10 @@ pub fn Barrier.place(edit self, value: F64, noise: F64) {
   @see(value)
 }
 
-// One measurement can be low by chance, so a barrier that isn't clear keeps what it knew.
 pub fn Barrier.remeasure(edit self, noise: F64, is_exact: Bool) {
   proved require noise >= 0.0
 
-  @noise = if @is_clear() { noise } else { max(@noise, noise) }
-  @is_exact = is_exact
+  (@noise, @is_exact) = (noise, is_exact)
 }
 
 pub fn Barrier.slips(self) -> Int { @sinking.slips }
