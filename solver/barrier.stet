@@ -53,6 +53,8 @@ pub fn Barrier.is_within(self, value: F64, noise: F64) -> Bool {
 
 // Follows it to a value that it has reached by itself.
 pub fn Barrier.see(edit self, value: F64) {
+  claim identical((@latest, @left, @noise), (value, old @left, old @noise))
+
   @latest = value
   @peak = @peak.max_ignoring_nan(value)
   @rise = @rise.max_ignoring_nan(value - @level())

@@ -6,8 +6,29 @@ part of lookout
 // allows for more, so that it doesn't chase that rounding in the meantime.
 const wobble_factor = 4.0
 
+// A barrier has an event just when it gets to zero, if it has been above its noise since it was
+// left. Otherwise that's just when it's lower than both zero and where it was left, by more than
+// its noise. Its events are all falling ones.
+spec fn Track.obeys_barrier(self) -> Bool {
+  barrier = @barrier else return true
+  every value: F64 {
+    is_hit = if barrier.peak > barrier.noise {
+      value <= 0.0
+    } else {
+      value < barrier.left.min_ignoring_nan(0.0) - barrier.noise
+    }
+
+    @event(value) == (if is_hit { Direction.falling } else { none })
+  }
+}
+
 // Takes up the barriers once `resume` has run. Whatever stance that guessed for one is overruled.
 pub fn Lookout.place_barriers(edit self, from: Point, measure: Measure) {
+  claim @tracks.size == (old @tracks).size and identical((@latest, @end), (old @latest, old @end))
+  claim if succeeds {
+    every watch, track in @tracks { track.is_placed((old @tracks)[watch], @latest.value(watch)) }
+  }
+
   values = @latest.values
   var is_any_moved = false
   for watch, track in @tracks {
@@ -16,17 +37,42 @@ pub fn Lookout.place_barriers(edit self, from: Point, measure: Measure) {
 
   roundings = if is_any_moved { @barrier_roundings(from, values, measure) } else { [] }
   for watch, edit track in @tracks {
-    edit barrier = track.barrier else continue
-    if barrier.is_moved(values[watch]) {
-      rounding = if roundings[watch] <= min_leap { roundings[watch] } else { 0.0 }
-      barrier.place(values[watch], jitter_margin_factor * rounding)
-    }
-
-    track.follow_barrier()
+    track.place_barrier(values[watch], if is_any_moved { roundings[watch] } else { 0.0 })
   }
 }
 
+fn Track.place_barrier(edit self, value: F64, rounding: F64) {
+  claim @is_placed(old self, value)
+
+  edit barrier = @barrier else return
+  if barrier.is_moved(value) {
+    barrier.place(
+      value,
+      if 0.0 < rounding <= min_leap { jitter_margin_factor * rounding } else { 0.0 },
+    )
+  }
+
+  @follow_barrier()
+}
+
+// A barrier that has been moved, however far, is left there with no event for the jump. One that
+// hasn't is still where it was left before. No other watch is touched.
+spec fn Track.is_placed(self, earlier: Track, value: F64) -> Bool {
+  before = earlier.barrier else return identical(self, earlier)
+  barrier = @barrier else return false
+  @obeys_barrier()
+    and if value == before.latest and value != 0.0 {
+      identical(barrier, before)
+    } else {
+      identical((barrier.left, barrier.peak), (value, value))
+        and barrier.noise <= 0.0004
+        and @event(value) is none
+    }
+}
+
 fn Track.follow_barrier(edit self) {
+  claim @obeys_barrier() and identical(@barrier, old @barrier)
+
   barrier = @barrier else return
   (@stance, @noise) = (barrier.stance(), wobble_factor * barrier.noise)
 }
@@ -38,6 +84,8 @@ fn Lookout.barrier_roundings(self, point: Point, values: [F64], measure: Measure
 // Measures the rounding of each barrier that seems to be hit by this sample, which is just after
 // the latest. It may have grown enough to explain that.
 fn Lookout.remeasure_barriers(edit self, after: Sample, step: Step, measure: Measure) {
+  claim identical((@latest, @end), (old @latest, old @end))
+
   var suspects = List.filled_by(@tracks.size, watch => watch)
   suspects.retain(watch => @tracks[watch].is_barrier_hit(after.values[watch]))
   if suspects.is_empty() { return }
@@ -51,23 +99,36 @@ fn Lookout.remeasure_barriers(edit self, after: Sample, step: Step, measure: Mea
     steepness = (barrier.latest - nearby.values[watch]).abs()
     is_near = barrier.is_within(value, jitter_margin_factor * min_leap)
     rise = if is_near { @steepest_rise(watch, after.time, step, measure) } else { 0.0 }
-
-    // One that only comes down from above zero isn't wobbling, however small its jumps are.
-    may_wobble = barrier.left <= 0.0 or barrier.peak > barrier.left or rise > 0.0
-    var rounding = 0.0
-    for jump in [roundings[watch], barrier.latest - value, rise] {
-      is_noise = is_steep(jump, steepness) or (may_wobble and jump <= min_leap)
-      if is_noise and jump > rounding { rounding = jump }
-    }
-
-    is_exact = is_steep(rounding, steepness)
-    edit track = @tracks[watch]
-    if edit track.barrier is some(kept) {
-      kept.remeasure(jitter_margin_factor * rounding, is_exact)
-    }
-
-    track.follow_barrier()
+    @tracks[watch].remeasure_barrier(roundings[watch], barrier.latest - value, rise, steepness)
   }
+}
+
+// Takes a barrier's rounding to be the largest of its changes that could be one. They're those that
+// jittering makes, its fall to this sample, and its steepest rise nearby.
+fn Track.remeasure_barrier(edit self, jittered: F64, fall: F64, rise: F64, steepness: F64) {
+  claim (@barrier is none) == (old @barrier is none) and @obeys_barrier()
+
+  // That never moves where it was left, and only takes a large jump for rounding if it's steep.
+  claim if @barrier is some(barrier) and old @barrier is some(earlier) {
+    identical(barrier.left, earlier.left)
+      and (barrier.noise <= 0.0004 or barrier.noise <= 4.0 * (steepness / 2.0))
+  }
+
+  edit barrier = @barrier else return
+
+  // One that only comes down from above zero isn't wobbling, however small its jumps are.
+  may_wobble = barrier.left <= 0.0 or barrier.peak > barrier.left or rise > 0.0
+  var rounding = 0.0
+  for jump in [jittered, fall, rise] {
+    invariant rounding >= 0.0 and (rounding <= min_leap or is_steep(rounding, steepness))
+
+    is_noise = is_steep(jump, steepness) or (may_wobble and jump <= min_leap)
+    if is_noise and jump > rounding { rounding = jump }
+  }
+
+  prove if is_steep(rounding, steepness) { rounding <= steepness / 2.0 }
+  barrier.remeasure(jitter_margin_factor * rounding, is_exact: is_steep(rounding, steepness))
+  @follow_barrier()
 }
 
 // Looks through the rest of a step for a watch's largest rise in a rounding of the time. Large
@@ -100,13 +161,31 @@ fn Track.is_barrier_hit(self, value: F64) -> Bool {
 
 // Has each barrier that was hit at this pause wait for its next hit.
 fn Lookout.hold_barriers(edit self) {
-  for edit track in @tracks {
-    crossing = track.crossing else continue
-    edit barrier = track.barrier else continue
-    barrier.hit(crossing.jump)
-    track.follow_barrier()
-    track.has_rebounded = true
-  }
+  claim @tracks.size == (old @tracks).size and identical((@latest, @end), (old @latest, old @end))
+  claim every watch, track in @tracks { track.is_held((old @tracks)[watch]) }
+
+  for edit track in @tracks { track.hold_barrier() }
+}
+
+fn Track.hold_barrier(edit self) {
+  claim @is_held(old self)
+
+  crossing = @crossing else return
+  edit barrier = @barrier else return
+  barrier.hit(crossing.jump)
+  @follow_barrier()
+  @has_rebounded = true
+}
+
+// A barrier that's hit is left there, so going on is another hit. No other watch is touched.
+spec fn Track.is_held(self, earlier: Track) -> Bool {
+  if earlier.crossing is none { return identical(self, earlier) }
+
+  before = earlier.barrier else return identical(self, earlier)
+  barrier = @barrier else return false
+  @obeys_barrier()
+    and identical((barrier.left, barrier.peak), (before.latest, before.latest))
+    and identical((barrier.noise, @crossing), (before.noise, earlier.crossing))
 }
 
 // Whether it's a barrier that was well inside before its hit. That depth is no overlap, and undoing

@@ -56,6 +56,8 @@ fn Lookout.pauses_before(
   claim if succeeds and not result { identical(@latest.time, sample.time) }
 
   loop {
+    invariant identical(@end, old @end) and old @latest.time <= @latest.time <= sample.time
+
     if not (@latest.time < sample.time and @is_alarming(sample)) {
       @move_to(sample)
       return false
@@ -160,7 +162,8 @@ fn Lookout.cross_ties(edit self, extra_times: [F64], step: Step, measure: Measur
   }
 }
 
-// Gives a band to each watch that has just crossed, unless it leapt clear.
+// Gives a band to each watch that has just crossed, unless it leapt clear. A barrier's is overruled
+// before the run goes on.
 fn Lookout.settle(edit self) {
   claim @tracks.size == (old @tracks).size
   claim every watch, track in @tracks {

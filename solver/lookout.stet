@@ -38,6 +38,7 @@ type Track {
 }
   // Its band always includes zero, and is never NaN.
   claim @noise >= 0.0 and @stance.band().low <= 0.0 <= @stance.band().high
+  claim (@barrier is not none) == (@watch.trigger is :barrier)
 
 fn Track.new(watch: Watch) -> Track {
   Track { watch, barrier: if watch.trigger is :barrier { Barrier.new() } else { none } }
