@@ -19,7 +19,7 @@ int main() {
       .end = 10,
       .state = {1, 0},
       .rates = [](double, State y, Values rates) { rates[0] = y[1], rates[1] = -9.81; },
-      .watches = {{Trigger::falling, [](double, State y) { return y[0]; }}},
+      .watches = {{Trigger::barrier, [](double, State y) { return y[0]; }}},
       .handler = [](const Event&, Values y) {
         y[1] *= -0.8;
         return Reply::proceed;
@@ -44,19 +44,33 @@ It prints three heights and the first impact, and explains that the bounces pile
 
 | Trigger | Use it for |
 |-|-|
-| `falling`, `rising` | A floor, a set point or a timer. It's an event when the watch reaches zero going that way. |
+| `barrier` | A floor, wall or neighbor that nothing may pass, with the free side above zero. |
+| `falling`, `rising` | A set point or a timer. It's an event when the watch reaches zero going that way. |
 | `either` | A switch that acts both ways. If a handler turns the watch back, that's a second event, so don't use it for bounces. |
-| `impact` | A wall that can be hit from both sides. The rebound isn't an event. |
+| `impact` | Arriving at zero from either side. The rebound isn't an event. |
+
+**A part can pass any trigger but `barrier`,** even if the handler turns back every hit, and the run may still say that it finished. The other four have to guess whether a handler meant to let it through.
 
 - **Check `ending`.** A run that piles up, blows up or meets a NaN returns what it found up to then, with an explanation. A bad problem throws `std::invalid_argument`, and an exception from your own functions reaches your caller.
 - **Ties** go to the higher `priority`, and then to the earlier watch. Times that differ only by rounding are tied, and `tie_window` widens that.
 - **Change modes only in the handler.** The rates and watches are also called at times that the run only tries, including some past a crossing, so they have to be defined there.
 - **A handler may reset, switch, start or stop anything.** The jump is no event, and a watch that's left clear of zero has its next event when it next gets there. The exception is a watch that's handled a little past zero: setting it back may nudge others over zero by up to 16 times that overlap, and they keep their sides. A `tie_window` makes overlaps larger, so keep it far below your shortest wait, and keep your watches on similar scales.
+- **A nudge can cost a watch its next event,** or misplace it. With a tie window, or scales that differ about a billionfold, a small reset can pass for a nudge. And a watch that's switched to another scale stays in its overlap if its new value lies between zero and the old one, so it can have an event without reaching zero. A barrier is never nudged.
 - **A dip needs sloping sides.** A watch that heads steadily for zero and then draws steadily away, as a distance does, has its crossings found however brief they are. For any other watch, **set `max_step` below the time that the shorter side of its V lasts.** That goes for a narrow pulse, for `1 - radius / distance`, and for the least of many distances, so it's best to give each pair of parts its own watch.
-- **Give a floor or a wall a continuous watch that goes negative beyond it,** such as a signed distance. It may be curved or moving. One that jumps, as a coarse sensor does, or that's clamped at zero, suits a switch, but a part may sink through it.
+- **A watch that jumps by less than 0.0001 has to be scaled up.** Such a jump is taken for rounding, so a watch that's only ever -0.00001 or 0.00001 has its first event and no more.
 - **A part can be hit again in the same moment,** when one handler turns it back and a later one sends it at its watch again. That's a new event, a rounding later. Ten in a row on one watch are a pile-up.
 
-An event costs about 5 µs with a small state. Each one restarts the whole system, so 1,000 balls in one problem take about 0.5 ms for each bounce, or 0.03 ms if they all land at once.
+An event costs about 6 µs with a small state. Each one restarts the whole system, so 1,000 balls in one problem take about 0.4 ms for each bounce, or 0.03 ms if they all land at once. If they all pile up on barriers together, that takes about 5 s.
+
+### Barriers
+A barrier is hit when its watch falls to zero. While it's at or below zero, it's hit as soon as it goes lower than where it was left, by more than rounding, whether a hit, the start or a handler's jump put it there. Once it's clear above zero, its next hit is at zero again.
+
+- **To let a part rest or pass, take away the force or switch the watch off,** by having it return a constant. A part that isn't turned back, or that's pressed onward, is hit again and piles up. So does one that only its rates keep on a curved or moving wall, if the steps' error takes it in.
+- **The watch has to keep falling beyond its wall,** as a signed distance does. It may be curved, moving or coarse. One that's flat there, such as -1 or 1, or `max(gap, 0)`, can't show a part going deeper, so a part can sink through it.
+- **A coarse watch lets a part in by a reading at each hit,** so it piles up about ten readings deep. Readings under 0.0001 apart are taken for rounding, and it may then get about 0.005 deep.
+- **Only turn a part back if it's closing.** Rounding that's hidden in a watch, as in a `float`, very rarely gets a part hit as it skims along its wall.
+- **A handler that sets a ball clear of its floor keeps it hopping.** Bring it to rest, or set `min_event_gap` to have that end the run.
+- The limit on dips applies at zero, and at the depth where the barrier was left.
 
 ## How sure it is
 The proofs are of the library's Stet code, for any rates, watches and handler. Those about a solution cover the calls that return one. That every run comes to an end is only tested.
@@ -70,14 +84,21 @@ The proofs are of the library's Stet code, for any rates, watches and handler. T
 - Each step's estimated error is within the tolerances. That the estimate is a good one is only tested.
 - The last state is finite unless the ending is `rates_not_finite`, whatever the handlers write. So is a value at the time of the ending. Earlier values are **checked as it runs**: a step that could overflow is given up, and if one were missed, you'd get an exception.
 
-**Proved of the steps that decide on a crossing.** Just after one, a watch has no event while it stays in a *band*, which spans zero and its overlap, give or take its *noise*.
+**Proved of the steps that decide on a barrier:**
+- After a hit, a restart or a new measure of its rounding, a barrier has an event for just the values that the rules above give, going by where it was left and the highest value seen since. It's always a falling one.
+- A barrier that a handler has moved, however far, is left there with no event for the jump. One that hasn't been moved is still where it was left before, unless it reads exactly zero.
+- What's taken for its rounding is at most 0.0004, or else twice its measured change over a few thousand roundings of the time and state. That measurement, and that it really is as small as rounding, are only tested.
+
+That the run samples a barrier often enough, and piles up when a part keeps going in, is only tested.
+
+**Proved of the steps that decide on the other four triggers' crossings.** Just after one, a watch has no event while it stays in a *band*, which spans zero and its overlap, give or take its *noise*.
 - Comparing two samples of a watch finds an event just when it has gone from one side to zero or across, in a direction that its trigger wants. This doesn't cover a watch that's at zero or in its band.
 - A crossing leaves its watch with no second event for going on the same way, even if it jumped to exactly zero. Handlers can then stop it, so that it can be hit again. Telling whether they have is only tested.
 - A band always includes zero, and is never NaN. The band that a crossing is given spans no more than its overlap and noise. That noise is at most the largest of what the watch had before, 0.0001, and 16 of the jumps that NOTES.md takes for rounding.
 - Once the handlers have run, a band only grows to where they left the watch, give or take noise. However far they move it, they can't raise its noise above 0.0016. That's in the watch's units, so that the noise really is as small as rounding is only tested.
 - A watch that the handlers move takes the side that it's left on, unless it's still in its band or within noise of zero, or the jump is small enough for NOTES.md's rule on nudges. If a nudge takes the place of an event, by carrying a watch over zero or deeper after a rebound, it has that event once it goes further by more than noise. That the jumps that should be nudges are taken for them is only tested.
 
-These don't add up to a proof of NOTES.md's rules 7 and 8, which also depend on where the watches are sampled, and on telling a rebound from a part that's passing through.
+These don't add up to a proof of NOTES.md's rules 7 and 8, which also depend on where the watches are sampled.
 
 **By construction,** output times can't change the steps, since the code that steps and finds events is never given them. Tests also compare every call of the simulator's functions, with and without extra times, in runs that have rejected steps and end in every way.
 
@@ -85,11 +106,11 @@ These don't add up to a proof of NOTES.md's rules 7 and 8, which also depend on 
 - The accuracy of steps, values and event times, against exact solutions.
 - Finding crossings, including brief and sharp ones, and not finding the same one again a moment later.
 - That a part that's set back by 500 roundings has its next event, over twelve orders of magnitude of gain, speed, place and time.
-- That timers and switches have each event on time, whatever their handlers reset, switch, start or stop, in 5,000 random plants. slow/plants.sh runs 600,000. Eight of those have an event lost or misplaced, and the tests show that each is a case of NOTES.md's first two open questions.
-- That parts don't pass through each other, in thousands of random rows of balls, grooves and billiard tables.
-- That a ball stays above a wavy or shaking floor, and a spinning rod above a flat one, in 5,000 random drops of each. In longer runs about one ball in 60,000 sinks, which is an open question in NOTES.md.
+- That timers and switches have each event on time, whatever their handlers reset, switch, start or stop, in 5,000 random plants. slow/plants.sh runs 600,000. Eight of those have an event lost or misplaced, and the tests show that each is a case of the limits on nudges and overlaps.
+- That no part goes through a barrier, in thousands of random drops, rows of balls, grooves, waves, troughs and rods, and hundreds of billiard tables. Some of their handlers set the parts a little way apart. The draws with no trough or clearance run with the other triggers too.
+- That a barrier's hits are on time wherever handlers put it, that a part that keeps sinking piles up, and that one that's leaving or resting isn't hit, in 1,000 random problems of each kind. In longer runs, about one skimming part in 80,000 has a needless hit, and each had a `float` in its watch.
 - That each crossing is one event, in 5,000 random cams that may be started partway through, read by eight kinds of sensor. In longer runs, a coarse sensor with no `max_step` sometimes loses events.
-- That pile-ups end the run, and that a ball never falls through its floor, in thousands of random drops.
+- That pile-ups end the run, in thousands of random drops.
 - Which ending a NaN or a blow-up gets, its explanation, and the C++ header.
 
 Indexes that aren't proved safe are checked as it runs. A fault there, or a lack of memory, becomes a C++ exception.

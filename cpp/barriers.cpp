@@ -165,8 +165,9 @@ void random_jumps_leave_each_hit_on_time(unsigned seed) {
     walls[i].mark = dice.one_of({0.0, 0.3, 20.0});
     jump(i, problem.state);
     problem.state[2 * i + 1] = -1;
-    problem.watches.push_back(
-        {Trigger::barrier, [&, i](double, State y) { return walls[i].gain * (y[2 * i] - walls[i].mark); }});
+    problem.watches.push_back({Trigger::barrier, [&, i](double, State y) {
+                                 return walls[i].gain * (y[2 * i] - walls[i].mark);
+                               }});
   }
 
   // A timer keeps things going. It's set afresh by every handler, sometimes to a time that's past.
@@ -193,7 +194,9 @@ void random_jumps_leave_each_hit_on_time(unsigned seed) {
       if (dice.one_in(4)) y[2 * i + 1] = dice.one_of({0.0, 1.0, -1.0, -dice.between(0.1, 3)});
       if (dice.one_in(3)) jump(i, y);
     }
-    if (event.watch != timer) y[2 * event.watch + 1] = dice.one_of({0.0, 1.0, dice.between(0.1, 3)});
+    if (event.watch != timer) {
+      y[2 * event.watch + 1] = dice.one_of({0.0, 1.0, dice.between(0.1, 3)});
+    }
     alarm = event.time + (dice.one_in(30) ? -1 : 1) * dice.one_of({0.25, dice.between(0.01, 1)});
     forecast(event.time, y);
     return Reply::proceed;

@@ -23,7 +23,7 @@ using Values = std::span<double>;
 
 enum class Direction { rising = motion_Direction_rising, falling = motion_Direction_falling };
 
-// Which crossings of a watch are events.
+// Which crossings of a watch are events. A part can pass any watch but a barrier.
 enum class Trigger {
   rising = motion_Trigger_rising,
   falling = motion_Trigger_falling,
@@ -32,7 +32,9 @@ enum class Trigger {
   // Arriving at zero from either side. Rebounding from it isn't another event. A watch that starts
   // at zero is taken to be above it.
   impact = motion_Trigger_impact,
-  // A floor, wall or neighbor that nothing may pass, with the free side above zero.
+  // A floor, wall or neighbor that nothing may pass, with the free side above zero. It's hit on
+  // falling to zero, and whenever it then goes lower than where it was left. So a part that isn't
+  // turned back piles up, unless the handler takes away the force or switches the watch off.
   barrier = motion_Trigger_barrier,
 };
 

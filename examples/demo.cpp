@@ -22,7 +22,7 @@ static void drop_ball(double rest_speed) {
             rates[height] = y[velocity];
             rates[velocity] = is_resting ? 0 : -9.81;
           },
-      .watches = {{Trigger::falling, [](double, State y) { return y[height]; }}},
+      .watches = {{Trigger::barrier, [](double, State y) { return y[height]; }}},
       .handler =
           [&](const Event&, Values y) {
             is_resting = -y[velocity] < rest_speed;

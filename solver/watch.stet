@@ -11,7 +11,8 @@ pub type Trigger =
   // Arriving at zero from either side. Rebounding from it isn't another event. A watch that starts
   // at zero is taken to be above it.
   | impact
-  // A floor, wall or neighbor that nothing may pass, with the free side above zero.
+  // A floor, wall or neighbor that nothing may pass, with the free side above zero. It's hit again
+  // whenever it goes lower than where it was left.
   | barrier
 
 pub data Watch {
