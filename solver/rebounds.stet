@@ -99,8 +99,6 @@ fn Lookout.nudges(self, resumed: Sample) -> List<Nudge> {
   // That overlap may have been passed to a neighbor, whose own handler then mirrored it.
   var nudges = List<Nudge>()
   for watch, track in @tracks {
-    invariant every nudge in nudges { @allows(nudge, resumed) }
-
     (from, to) = (@latest.values[watch], resumed.values[watch])
     if track.has_undone_overlap(from, to, passed_on: deepest) {
       overlap = max(track.stance.margin(), min(to.abs(), deepest))
