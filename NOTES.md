@@ -1,6 +1,8 @@
 # Notes
 
 ## Open questions
+Is it enough that rule 9 very rarely fails for a part that skims along a wall whose watch holds a `float`? That rounding can only be measured from outside, within one step, and if it's missed there, the part has a needless hit. The alternative is for the simulator to say each barrier's rounding.
+
 Should a watch that's switched to another scale by a nudge lose its old rounding at once? For now it keeps it until a handler moves it to within that rounding of zero, which is all that rule 8 needs. Until then, its event on coming back out can be late or lost. Measuring it at the nudge would change the answers of some problems that have no barrier.
 
 ## Rules that must always hold
