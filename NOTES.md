@@ -1,9 +1,7 @@
 # Notes
 
 ## Open questions
-Is it enough that rule 9 very rarely fails for a part that skims along a wall whose watch holds a `float`? That rounding can only be measured from outside, within one step, and if it's missed there, the part has a needless hit. The alternative is for the simulator to say each barrier's rounding.
-
-Should a watch that's switched to another scale by a nudge lose its old rounding at once? For now it keeps it until a handler moves it to within that rounding of zero, which is all that rule 8 needs. Until then, its event on coming back out can be late or lost. Measuring it at the nudge would change the answers of some problems that have no barrier.
+Should an open run go on after a handler both stops it and leaves a NaN, in case a skipped event's handler mends that? Rule 10 says so, but a stop with a NaN in its state would pass for an answer, which rule 6 forbids. For now it ends as `rates_not_finite`, as a single run does, and returns those events as `skipped`.
 
 ## Rules that must always hold
 1. Each event that's detected is handled once: never twice, and never dropped in silence. A crossing that no handler turned back or stopped is one event, whatever is tied with it. The exception is a barrier, which is hit again if its part goes on.
@@ -14,10 +12,14 @@ Should a watch that's switched to another scale by a nudge lose its old rounding
 6. A run that can't go on says why and when. Bad input and NaNs never crash my simulator or pass for an answer.
 7. No part goes through a barrier while the run carries on, however its watch is curved or rounded, and whatever a handler has pushed it into. That's within README.md's limit on dips. It doesn't cover a watch that's flat beyond its wall, such as -1 or 1, or one that's clamped at zero.
 8. A watch that a moment's handlers leave clear of zero, by more than rounding, has its next event when it next reaches zero, within the limit on dips. That holds for every trigger and for tied events, whatever else they reset, switch, start or stop. A watch that's only been nudged, or is still in its overlap, isn't clear, so the rule on nudges outranks this one.
-9. A barrier that's left clear above zero has its next event on time, and a part that's leaving it or resting on it isn't hit.
+9. A barrier that's left clear above zero has its next event on time, and a part that's leaving it or resting on it isn't hit, within README.md's limit on a `float` in its watch.
+10. With no changes, however frames and stops cut up an open run, its steps, events, values and ending are exactly those of a single run whose handlers never stop. Rule 6 outranks this one.
+11. These rules hold across frames, stops and changes. A change is no event, and the rules for a handler's jumps apply to it. A crossing that has already happened is still owed after one, and it never hides a pile-up.
+12. An advance handles no event after its time, and reports no ending before that ending's time. Every ending but a stop is final, and a refusal leaves the run as it was.
+13. Open runs share nothing, and their memory doesn't grow with frames or events.
 
 ## Other rules that a user would notice
-- A stop cancels the remaining events of its moment, so that a trip with a high priority can keep the rest from acting. They're returned as `skipped`.
+- A stop cancels the remaining events of its moment, so that a trip with a high priority can keep the rest from acting. They're returned as `skipped`. An open run handles them first if it's advanced again, and an output at that time waits for them.
 - It isn't an event when a handler makes a watch jump across zero. A watch that depends on a mode would otherwise undo its own event.
 - A handler that only undoes an overlap may nudge another watch over zero, by up to 16 times that overlap and its rounding. That watch hasn't changed sides, and has its event if it goes any further. A watch has been reset, and makes no other jump a nudge, if it's left further from zero than four times its own overlap and any other that was undone with it.
 - A barrier is never nudged, since any jump just leaves it where it lands. Undoing its overlap may nudge other watches, unless it was already well inside before that hit.
@@ -44,3 +46,7 @@ Should a watch that's switched to another scale by a nudge lose its old rounding
 - A quickly swinging watch can't cut a step below a ten-thousandth of the time since the last event. So one that swings for more than about 2,000 cycles without any event needs `max_step`. So does one that a handler sets swinging over a thousand times faster than the state's own steps, or that's read coarsely.
 - There's no limit on steps or events. To abandon a long run, throw from any of its functions.
 - The relative tolerance can't be under 1e-14, where rounding would swamp it.
+- An open run's step count includes the step that it's partway through, and any that a change cut short.
+- An advance to a time that's earlier, NaN or past the end is refused even once the run has ended.
+- A change may come before the first advance, or after a stop at the end. An output at its time shows it, unless that value has already been returned.
+- A change that leaves a NaN or an infinity in the state ends the run at once, so a second change can't mend it. The next advance returns any events that were owed as `skipped`.

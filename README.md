@@ -56,6 +56,7 @@ It prints three heights and the first impact, and explains that the bounces pile
 - **Change modes only in the handler.** The rates and watches are also called at times that the run only tries, including some past a crossing, so they have to be defined there.
 - **A handler may reset, switch, start or stop anything.** The jump is no event, and a watch that's left clear of zero has its next event when it next gets there. The exception is a watch that's handled a little past zero: setting it back may nudge others over zero by up to 16 times that overlap, and they keep their sides. A `tie_window` makes overlaps larger, so keep it far below your shortest wait, and keep your watches on similar scales.
 - **A nudge can cost a watch its next event,** or misplace it. With a tie window, or scales that differ about a billionfold, a small reset can pass for a nudge. And a watch that's switched to another scale stays in its overlap if its new value lies between zero and the old one, so it can have an event without reaching zero. A barrier is never nudged.
+- **A watch that's switched to another scale by a nudge keeps its old rounding,** until a handler moves it to within that rounding of zero. Until then, its event on coming back out can be late or lost.
 - **A dip needs sloping sides.** A watch that heads steadily for zero and then draws steadily away, as a distance does, has its crossings found however brief they are. For any other watch, **set `max_step` below the time that the shorter side of its V lasts.** That goes for a narrow pulse, for `1 - radius / distance`, and for the least of many distances, so it's best to give each pair of parts its own watch.
 - **A watch that jumps by less than 0.0001 has to be scaled up.** Such a jump is taken for rounding, so a watch that's only ever -0.00001 or 0.00001 has its first event and no more.
 - **A part can be hit again in the same moment,** when one handler turns it back and a later one sends it at its watch again. That's a new event, a rounding later. Ten in a row on one watch are a pile-up.
