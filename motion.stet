@@ -5,23 +5,11 @@ import ./solver/events {
   Event, Handler, call_handler, is_at, is_in_order, match_the_calls, may_handle, was_told_to_stop,
 }
 import ./solver/model { Canceled, Measure, Rates, is_finite }
-import ./solver/outputs { Outputs }
+import ./solver/open_run { OpenRun }
 import ./solver/problem { Problem, Refusal, is_valid }
-import ./solver/run { Run, has_every_event_found }
+import ./solver/run { has_every_event_found }
 
-pub data Solution {
-  ending: Ending,
-  // The time and the state at which the run ended.
-  time: F64,
-  state: List<F64>,
-  // The state at each output time that the run reached, in the same order.
-  values: List<List<F64>>,
-  // The events that were handled, in that order.
-  events: List<Event>,
-  // Events at the last moment that weren't handled, since an earlier one stopped the run.
-  skipped: List<Event>,
-  step_count: Int,
-}
+pub type Solution = open_run.Solution
 
 // Solves a problem. A run that ends early still returns all that it found up to then.
 export fn solve(
@@ -53,6 +41,8 @@ export fn solve(
   claim if succeeds { problem.start <= result.time <= problem.end }
   claim if succeeds and result.ending is :finished { result.time == problem.end }
 
+  claim if succeeds { result.ending is not :waiting }
+
   // Each event lies within the run.
   claim if succeeds {
     every event in result.events { problem.start < event.time <= result.time }
@@ -73,45 +63,8 @@ export fn solve(
     every value in result.values { is_finite(value) or identical(value, result.state) }
   }
 
-  problem.check()
-  problem.check_output_times(output_times)
-
-  var run = Run.new(problem), outputs = Outputs.new(output_times)
-  ending = {
-    while run.time < problem.end {
-      // The prover can find this by itself, but far more slowly.
-      invariant identical(run.problem, problem) and identical(outputs.times, output_times)
-
-      // A state that isn't finite ends the run.
-      invariant is_finite(run.state) and every value in outputs.values { is_finite(value) }
-
-      invariant match_the_calls(run.log.handled)
-      invariant has_every_event_found(run.log.handled)
-      invariant run.log.skipped.is_empty() and not was_told_to_stop()
-
-      // The run never goes back, so each value stays within it.
-      invariant every i in 0..outputs.values.size { output_times[i] <= run.time }
-
-      stride = run.advance(rates, measure)
-      outputs.record_before(run.time, time => stride.step.state_at(time))
-      if stride.events is some(events) { run.handle(events, rates, measure, handler) }
-    }
-
-    Ending.finished
-  } catch Ending(early) {
-    early
-  }
-
-  outputs.record_last(run.time, run.state)
-  Solution {
-    ending,
-    time: run.time,
-    state: run.state,
-    values: outputs.values,
-    events: run.log.handled,
-    skipped: run.log.skipped,
-    step_count: run.step_count,
-  }
+  var run = OpenRun.new(problem, output_times)
+  run.carry_on(problem.end, rates, measure, handler)
 }
 
 // Says why a run ended, and what to try if it ended badly.

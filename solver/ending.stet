@@ -1,6 +1,6 @@
 import ./pile_up { PileUp }
 
-// Why a run ended.
+// Why a run ended, or an advance of an open one did.
 pub type Ending =
   | finished
   // A handler asked to stop.
@@ -13,10 +13,13 @@ pub type Ending =
   | step_too_small
   // This watch's value wasn't finite.
   | watch_not_finite(Int)
+  // An open run has reached the time that it was advanced to.
+  | waiting
 
 pub fn Ending.explain(self, time: F64) -> Text {
   match self {
     :finished => "Reached the end, at t = {time}."
+    :waiting => "Waiting at t = {time}."
     :stopped => "A handler stopped the run at t = {time}."
     :piled_up(PileUp { watch, gap }) =>
       "Events pile up at t = {time}: watch {watch} keeps tripping with almost no time between "

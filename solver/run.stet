@@ -20,11 +20,9 @@ pub type Run {
   // How far the run has come.
   pub readonly time: F64,
   pub readonly state: List<F64>,
-  pub readonly log: EventLog,
   pub readonly step_count: Int = 0,
 }
   claim @problem.start <= @time <= @problem.end and identical(@lookout.end, @problem.end)
-  claim every event in @log.handled { @problem.start < event.time <= @time }
   claim if @stepper is some(stepper) {
     stepper.from.time == @time == @lookout.latest.time
       and identical((stepper.end, stepper.options), (@problem.end, @problem.options))
@@ -34,15 +32,8 @@ pub fn Run.new(problem: Problem) -> Run {
   proved require problem.start <= problem.end
   claim identical(result.problem, problem) and identical(result.time, problem.start)
   claim identical(result.state, problem.state)
-  claim result.log.handled.is_empty() and result.log.skipped.is_empty()
 
-  Run {
-    problem,
-    lookout: Lookout.new(problem),
-    time: problem.start,
-    state: problem.state,
-    log: EventLog.new(),
-  }
+  Run { problem, lookout: Lookout.new(problem), time: problem.start, state: problem.state }
 }
 
 // A step, and the events that the run has paused for, if it didn't simply follow that to its end.
@@ -60,7 +51,7 @@ pub spec fn has_every_event_found(events: [Event]) -> Bool {
 // Takes one step, as far as its first events. Fails with an Ending if the run can't go on.
 pub fn Run.advance(edit self, rates: Rates, measure: Measure) -> Stride {
   proved require @time < @problem.end
-  claim identical(@problem, old @problem) and identical(@log, old @log)
+  claim identical(@problem, old @problem)
   claim if succeeds { @time > old @time } else { identical(@time, old @time) }
   claim if succeeds {
     result.step.start == old @time and meets_tolerance(result.step, @problem.options)
@@ -70,6 +61,7 @@ pub fn Run.advance(edit self, rates: Rates, measure: Measure) -> Stride {
   claim if succeeds and result.events is none { is_finite(@state) }
   claim if succeeds and result.events is some(events) { is_moment(events, @time) }
   claim never fails Ending.finished
+  claim never fails Ending.waiting
   claim never fails Ending.stopped
   claim call_handler never called
 
@@ -103,28 +95,37 @@ fn Run.resume(edit self, rates: Rates, measure: Measure) -> Stepper {
 }
 
 // Handles the events that the run has paused for. Fails with an Ending if they end it.
-pub fn Run.handle(edit self, events: [Event], rates: Rates, measure: Measure, handler: Handler) {
-  proved require is_moment(events, @time) and @problem.start < @time
-  proved require every event in @log.handled { event.time < @time }
+pub fn Run.handle(
+  edit self,
+  events: [Event],
+  edit log: EventLog,
+  rates: Rates,
+  measure: Measure,
+  handler: Handler,
+) {
+  proved require is_moment(events, @time)
+  proved require every event in log.handled { event.time < @time }
   claim identical(@problem, old @problem) and identical(@time, old @time)
   claim never fails Ending.finished
+  claim never fails Ending.waiting
   claim is_finite(@state) or fails Ending.rates_not_finite or fails Canceled {}
 
-  spec first = (old @log.handled).size
+  spec first = (old log.handled).size
   claim before call_handler(event, _, _) { event.time == old @time and may_handle(event) }
-  claim first <= @log.handled.size and identical(@log.handled[..first], old @log.handled)
-  claim fails Canceled {} or match_the_calls(@log.handled[first..])
+  claim first <= log.handled.size and identical(log.handled[..first], old log.handled)
+  claim first <= log.handled.size and is_at(log.handled[first..], @time)
+  claim fails Canceled {} or match_the_calls(log.handled[first..])
   claim fails Canceled {} or every event in events {
-    @log.handled.has(event) or (was_told_to_stop() and @log.skipped.has(event))
+    log.handled.has(event) or (was_told_to_stop() and log.skipped.has(event))
   }
 
-  claim was_told_to_stop() or identical(@log.skipped, old @log.skipped)
-  claim identical(@log.skipped, old @log.skipped) or is_at(@log.skipped, @time)
+  claim was_told_to_stop() or identical(log.skipped, old log.skipped)
+  claim identical(log.skipped, old log.skipped) or is_at(log.skipped, @time)
   claim if succeeds { not was_told_to_stop() }
   claim if fails Ending.stopped { was_told_to_stop() }
   claim not was_told_to_stop() or fails Ending.stopped or fails Ending.rates_not_finite
 
-  reply = @log.handle(@time, events, edit @state, handler, state => {
+  reply = log.handle(@time, events, edit @state, handler, state => {
     @lookout.note_turns(Point.new(@time, state, rates), measure)
   })
 
