@@ -64,7 +64,7 @@ export fn solve(
   }
 
   var run = OpenRun.new(problem, output_times)
-  run.carry_on(problem.end, rates, measure, handler)
+  run.carry_on(problem.end, rates, measure, handler, is_last: true)
 }
 
 // Says why a run ended, and what to try if it ended badly.

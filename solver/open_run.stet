@@ -41,6 +41,8 @@ pub type OpenRun {
   // The present time, and the stride that has taken `run` beyond it, if any has.
   time: F64,
   ahead: Stride? = none,
+  // Events at the present time that are still to be handled.
+  owed: List<Event> = [],
   outputs: Outputs,
   final_ending: Ending? = none,
   // Whether one of the simulator's functions has failed.
@@ -64,18 +66,20 @@ export fn OpenRun.advance(
   if @is_abandoned { fail Misuse.abandoned }
   if not (@time <= until <= @run.problem.end) { fail Misuse.bad_time }
 
-  @carry_on(until, rates, measure, handler) catch canceled {
+  @carry_on(until, rates, measure, handler, is_last: false) catch canceled {
     @is_abandoned = true
     fail canceled
   }
 }
 
+// If no other advance will follow, an output has no reason to wait for skipped events.
 pub fn OpenRun.carry_on(
   edit self,
   until: F64,
   rates: Rates,
   measure: Measure,
   handler: Handler,
+  is_last: Bool,
 ) -> Solution fails Canceled {
   var log = EventLog.new(), values = List<List<F64>>()
   ending = @final_ending
@@ -83,11 +87,12 @@ pub fn OpenRun.carry_on(
       early
     })
 
-  if ending is not :waiting { @final_ending = ending }
+  if ending is :stopped { @owed = log.skipped }
+  if ending is not :waiting | :stopped { @final_ending = ending }
 
   @time = if @ahead is none { @run.time } else { until }
   state = if @ahead is some(stride) { stride.step.state_at(until) } else { @run.state }
-  @outputs.record_last(@time, edit values, state)
+  if is_last or @owed.is_empty() { @outputs.record_last(@time, edit values, state) }
   Solution {
     ending,
     time: @time,
@@ -109,6 +114,13 @@ fn OpenRun.follow(
   measure: Measure,
   handler: Handler,
 ) -> Ending {
+  // A stop leaves its moment unfinished, even if it skipped nothing.
+  if @ahead is none and @run.problem.start < @time {
+    owed = replace(edit @owed, [])
+    if not owed.is_empty() { @run.note_turns(rates, measure) }
+    @run.handle(owed, edit log, rates, measure, handler)
+  }
+
   while @ahead is not none or @run.time < @run.problem.end {
     stride = @ahead.take() else @run.advance(rates, measure)
     @outputs.record_before(min(@run.time, until), edit values, time => stride.step.state_at(time))

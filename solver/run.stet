@@ -137,3 +137,8 @@ pub fn Run.handle(
   // At any other time, the watches are checked as the run resumes.
   if @time == @problem.end { _ = @lookout.finite_sample(@time, @state, measure) }
 }
+
+// Looks at the watches before a moment that was interrupted goes on, as between two handlers.
+pub fn Run.note_turns(edit self, rates: Rates, measure: Measure) {
+  @lookout.note_turns(Point.new(@time, @state, rates), measure)
+}
