@@ -5,7 +5,7 @@ import ./solver/events {
   Event, Handler, call_handler, is_at, is_in_order, match_the_calls, may_handle, was_told_to_stop,
 }
 import ./solver/model { Canceled, Measure, Rates, is_finite }
-import ./solver/open_run { OpenRun }
+import ./solver/open_run { Misuse, OpenRun }
 import ./solver/problem { Problem, Refusal, is_valid }
 import ./solver/run { has_every_event_found }
 
@@ -72,3 +72,6 @@ export fn explain_ending(ending: Ending, time: F64) -> Text { ending.explain(tim
 
 // Says what's wrong with a problem that was refused.
 export fn explain_refusal(refusal: Refusal) -> Text { "{refusal}" }
+
+// Says why an open run refused a call.
+export fn explain_misuse(misuse: Misuse) -> Text { "{misuse}" }

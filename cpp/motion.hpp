@@ -6,11 +6,13 @@
 #include <exception>
 #include <functional>
 #include <limits>
+#include <memory>
 #include <new>
 #include <optional>
 #include <span>
 #include <stdexcept>
 #include <string>
+#include <utility>
 #include <vector>
 
 #include "motion.h"
@@ -93,22 +95,26 @@ enum class Ending {
   watch_not_finite = motion_Ending_watch_not_finite,
   rates_not_finite = motion_Ending_rates_not_finite,
   step_too_small = motion_Ending_step_too_small,
+  // An open run has reached the time that it was advanced to. A single run never ends this way.
+  waiting = motion_Ending_waiting,
 };
 
+// What a single run found, or one advance of an open run.
 struct Solution {
   Ending ending;
   std::string explanation;
   // The watch that piled up, or that wasn't finite.
   std::optional<std::size_t> culprit;
-  // The time and the state at which the run ended.
+  // The time that it reached, and the state there.
   double time;
   std::vector<double> state;
-  // The state at each output time that the run reached.
+  // The state at each output time that it reached.
   std::vector<std::vector<double>> values;
-  // The events that were handled, in that order.
+  // The events that it handled, in that order.
   std::vector<Event> events;
   // Events at the last moment that weren't handled, since an earlier one stopped the run.
   std::vector<Event> skipped;
+  // The steps since the start of the run.
   std::int64_t step_count;
 };
 
@@ -116,15 +122,59 @@ struct Solution {
 #pragma GCC visibility push(hidden)
 namespace detail {
 
-// One call of solve. It owns all the memory that the library allocates for that call.
-class Call {
+// Calls the library for one run. It owns all the memory that the library allocates for that run.
+class Caller {
  public:
-  explicit Call(const Problem& problem) : problem_(problem) {}
-  Call(const Call&) = delete;
-  Call& operator=(const Call&) = delete;
-  ~Call() { motion_free_heap(&heap_); }
+  explicit Caller(const Problem& problem) : problem_(problem) {}
+  Caller(const Caller&) = delete;
+  Caller& operator=(const Caller&) = delete;
+  ~Caller() { motion_free_heap(&heap_); }
 
   Solution solve() {
+    motion_SolutionOrCanceledOrRefusal result;
+    with_problem([&](const motion_Problem* problem, motion_F64Slice times) {
+      check(motion_try_solve(&heap_, problem, times, rates, this, measure, this, handle, this,
+                             &result));
+    });
+    if (result.kind == motion_SolutionOrCanceledOrRefusal_ok) return take(result.ok);
+    if (result.failed.kind == motion_CanceledOrRefusal_Canceled) std::rethrow_exception(thrown_);
+    refuse(result.failed.Refusal);
+  }
+
+  motion_OpenRun open() {
+    motion_OpenRunOrRefusal result;
+    with_problem([&](const motion_Problem* problem, motion_F64Slice times) {
+      check(motion_try_OpenRun_new(&heap_, problem, times, &result));
+    });
+    if (result.kind != motion_OpenRunOrRefusal_ok) refuse(result.failed);
+    return result.ok;
+  }
+
+  Solution advance(motion_OpenRun& run, double time) {
+    const Busy busy(is_busy_);
+    motion_SolutionOrCanceledOrMisuse result;
+    check(motion_try_OpenRun_advance(&heap_, &run, time, rates, this, measure, this, handle, this,
+                                     &result));
+    if (result.kind != motion_SolutionOrCanceledOrMisuse_ok) pass_on(result.failed);
+    return take(result.ok);
+  }
+
+ private:
+  // Marks a run as being in a call. The library can't tell if it's entered again.
+  class Busy {
+   public:
+    explicit Busy(bool& is_busy) : is_busy_(is_busy) {
+      if (is_busy) throw std::logic_error("a run can't be used from inside its own functions");
+      is_busy = true;
+    }
+    ~Busy() { is_busy_ = false; }
+
+   private:
+    bool& is_busy_;
+  };
+
+  template <typename Use>
+  void with_problem(Use use) {
     if (!problem_.rates) throw std::invalid_argument("rates must be set");
 
     std::vector<motion_Watch> watches;
@@ -147,20 +197,24 @@ class Call {
                     .min_event_gap = {options.min_event_gap.has_value(),
                                       options.min_event_gap.value_or(0)}},
     };
-    const motion_F64Slice times{problem_.output_times.data(), problem_.output_times.size()};
-
-    motion_SolutionOrCanceledOrRefusal result;
-    check(motion_try_solve(&heap_, &problem, times, rates, this, measure, this, handle, this,
-                           &result));
-    if (result.kind == motion_SolutionOrCanceledOrRefusal_ok) return convert(result.ok);
-    if (result.failed.kind == motion_CanceledOrRefusal_Canceled) std::rethrow_exception(thrown_);
-
-    motion_Text reason;
-    check(motion_try_explain_refusal(&heap_, &result.failed.Refusal, &reason));
-    throw std::invalid_argument(std::string(reason.data, reason.size));
+    use(&problem, {problem_.output_times.data(), problem_.output_times.size()});
   }
 
- private:
+  [[noreturn]] void refuse(const motion_Refusal& refusal) {
+    motion_Text reason;
+    check(motion_try_explain_refusal(&heap_, &refusal, &reason));
+    throw std::invalid_argument(take(reason));
+  }
+
+  [[noreturn]] void pass_on(const motion_CanceledOrMisuse& failure) {
+    if (failure.kind == motion_CanceledOrMisuse_Canceled) std::rethrow_exception(thrown_);
+
+    motion_Text reason;
+    check(motion_try_explain_misuse(&heap_, failure.Misuse, &reason));
+    if (failure.Misuse == motion_Misuse_bad_time) throw std::invalid_argument(take(reason));
+    throw std::logic_error(take(reason));
+  }
+
   static void check(motion_TryStatus status) {
     if (status == motion_OUT_OF_MEMORY) throw std::bad_alloc();
     if (status != motion_RETURNED) throw std::runtime_error(motion_stopped());
@@ -186,7 +240,7 @@ class Call {
 
   static motion_NothingOrCanceled rates(void* context, double time, motion_F64Slice state,
                                         motion_MutableF64Slice rates) {
-    Call& call = *static_cast<Call*>(context);
+    Caller& call = *static_cast<Caller*>(context);
     return outcome(call.attempt([&] {
       call.problem_.rates(time, {state.data, state.size}, {rates.data, rates.size});
     }));
@@ -194,7 +248,7 @@ class Call {
 
   static motion_NothingOrCanceled measure(void* context, double time, motion_F64Slice state,
                                           motion_MutableF64Slice values) {
-    Call& call = *static_cast<Call*>(context);
+    Caller& call = *static_cast<Caller*>(context);
     return outcome(call.attempt([&] {
       for (std::size_t i = 0; i < values.size; i++) {
         values.data[i] = call.problem_.watches.at(i).value(time, {state.data, state.size});
@@ -204,7 +258,7 @@ class Call {
 
   static motion_ReplyOrCanceled handle(void* context, const motion_Event* event,
                                        motion_MutableF64Slice state) {
-    Call& call = *static_cast<Call*>(context);
+    Caller& call = *static_cast<Caller*>(context);
     Reply reply = Reply::proceed;
     const bool has_returned = !call.problem_.handler || call.attempt([&] {
       reply = call.problem_.handler(convert(*event), {state.data, state.size});
@@ -237,7 +291,14 @@ class Call {
     return std::nullopt;
   }
 
-  Solution convert(const motion_Solution& found) {
+  // These free what they convert, since an open run's heap lasts for any number of frames.
+  std::string take(motion_Text& text) {
+    std::string copy(text.data, text.size);
+    check(motion_try_drop_Text(&heap_, &text));
+    return copy;
+  }
+
+  Solution take(motion_Solution& found) {
     motion_Text explanation;
     check(motion_try_explain_ending(&heap_, &found.ending, found.time, &explanation));
 
@@ -246,9 +307,9 @@ class Call {
       values.push_back(convert(row));
     }
 
-    return {
+    Solution solution{
         .ending = static_cast<Ending>(found.ending.kind),
-        .explanation = {explanation.data, explanation.size},
+        .explanation = take(explanation),
         .culprit = culprit(found.ending),
         .time = found.time,
         .state = convert(found.state),
@@ -257,11 +318,20 @@ class Call {
         .skipped = convert(found.skipped),
         .step_count = found.step_count,
     };
+    check(motion_try_drop_Solution(&heap_, &found));
+    return solution;
   }
 
   const Problem& problem_;
   motion_Heap heap_{};
   std::exception_ptr thrown_;
+  bool is_busy_ = false;
+};
+
+struct OpenRun {
+  Problem problem;
+  Caller caller{problem};
+  motion_OpenRun handle = caller.open();
 };
 
 }  // namespace detail
@@ -271,8 +341,41 @@ class Call {
 // Throws std::invalid_argument for a bad problem, and passes on whatever your functions throw.
 // Calls share nothing, so they may be nested, or run on several threads.
 [[nodiscard]] inline Solution solve(const Problem& problem) {
-  return detail::Call(problem).solve();
+  return detail::Caller(problem).solve();
 }
+
+// A run that's kept open, and carried on frame by frame. Runs share nothing, but each is for one
+// thread at a time. One can be moved, and not copied.
+//
+// A call that's refused throws, and leaves the run as it was. That's std::logic_error for any call
+// from inside the run's own functions, or after one of those has thrown.
+class Run {
+ public:
+  // Keeps its own copy of the problem. Throws std::invalid_argument for a bad one.
+  explicit Run(Problem problem)
+      : open_(new detail::OpenRun{std::move(problem)},
+              [](void* open) { delete static_cast<detail::OpenRun*>(open); }) {}
+
+  // Handles the events up to and including a time, and returns those and the values on the way.
+  // The rates and watches may be called beyond it. Throws std::invalid_argument unless that time is
+  // between the present one and the end.
+  //
+  // After a stop, the next advance begins with the events that were skipped. Any other ending but
+  // `waiting` is final, and later advances return it again.
+  [[nodiscard]] Solution advance(double time) {
+    detail::OpenRun& run = open();
+    return run.caller.advance(run.handle, time);
+  }
+
+ private:
+  detail::OpenRun& open() {
+    if (!open_) throw std::logic_error("the run has been moved");
+    return *static_cast<detail::OpenRun*>(open_.get());
+  }
+
+  // Its type is left out, or every class of yours that held a Run would have to be hidden too.
+  std::unique_ptr<void, void (*)(void*)> open_;
+};
 
 }  // namespace motion
 

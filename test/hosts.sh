@@ -15,6 +15,9 @@ compile() {
 compile cpp/tests.cpp -o dist/tests
 dist/tests
 
+compile cpp/frames.cpp -o dist/frames
+dist/frames
+
 compile cpp/load.cpp -o dist/load
 dist/load
 

@@ -1,0 +1,184 @@
+// Tests open runs through the C++ interface.
+#include <malloc.h>
+
+#include <algorithm>
+#include <cmath>
+#include <thread>
+
+#include "expect.hpp"
+#include "motion.hpp"
+
+// This only compiles if a class with the usual visibility may hold a run.
+struct Simulator {
+  motion::Run run;
+};
+
+namespace {
+
+using motion::Ending;
+using motion::Event;
+using motion::Problem;
+using motion::Reply;
+using motion::Run;
+using motion::Solution;
+using motion::State;
+using motion::Trigger;
+using motion::Values;
+
+// Returns the message of the exception that some work throws.
+template <typename Exception>
+std::string thrown_by(auto work) {
+  try {
+    (void)work();
+  } catch (const Exception& exception) {
+    return exception.what();
+  }
+  return "nothing was thrown";
+}
+
+Problem ball() {
+  return {
+      .end = 10,
+      .state = {1, 0},
+      .rates = [](double, State y, Values rates) { rates[0] = y[1], rates[1] = -9.81; },
+      .watches = {{Trigger::barrier, [](double, State y) { return y[0]; }}},
+      .handler = [](const Event&, Values y) { return y[1] *= -0.8, Reply::proceed; },
+      .output_times = {0, 0.5, 4},
+  };
+}
+
+void a_ball_by_frames_is_as_in_a_single_run() {
+  const Solution single = motion::solve(ball());
+  Simulator simulator{Run(ball())};
+  std::vector<Event> events;
+  std::vector<std::vector<double>> values;
+  for (int number = 1; number <= 245; number++) {
+    const Solution frame = simulator.run.advance(number / 60.0);
+    events.insert(events.end(), frame.events.begin(), frame.events.end());
+    values.insert(values.end(), frame.values.begin(), frame.values.end());
+    if (number == 30) EXPECT(frame.explanation == "Waiting at t = 0.5." && !frame.culprit);
+    if (number < 244) {
+      EXPECT(frame.ending == Ending::waiting && frame.time == number / 60.0);
+    } else {
+      EXPECT(frame.ending == Ending::piled_up && frame.culprit == 0);
+      EXPECT(frame.explanation == single.explanation && frame.state == single.state);
+      EXPECT(frame.step_count == single.step_count);
+    }
+  }
+  EXPECT(events == single.events && values == single.values);
+}
+
+void bad_problems_and_times_are_refused() {
+  EXPECT(thrown_by<std::invalid_argument>([] { return Run({}); }) == "rates must be set");
+  Problem problem = ball();
+  problem.state[1] = NAN;
+  EXPECT(thrown_by<std::invalid_argument>([&] { return Run(problem); }) ==
+         "state[1] must be finite");
+
+  Run run(ball());
+  (void)run.advance(0.9);
+  for (const double time : {0.8, double(NAN), 11.0}) {
+    EXPECT(thrown_by<std::invalid_argument>([&] { return run.advance(time); }) ==
+           "the time to advance to must be between the run's present time and its end");
+  }
+
+  Run moved = std::move(run);
+  EXPECT(thrown_by<std::logic_error>([&] { return run.advance(1); }) == "the run has been moved");
+  EXPECT(moved.advance(10).state == motion::solve(ball()).state);
+}
+
+// The ball, with something more for one of its functions to do.
+enum class Inside { rates, watch, handler };
+
+Problem ball_that_calls(Inside inside, std::function<void()> work) {
+  Problem problem = ball();
+  const auto add_to = [&](auto& function) {
+    function = [=](auto... arguments) { return work(), function(arguments...); };
+  };
+  if (inside == Inside::rates) add_to(problem.rates);
+  if (inside == Inside::watch) add_to(problem.watches[0].value);
+  if (inside == Inside::handler) add_to(problem.handler);
+  return problem;
+}
+
+void a_run_is_refused_inside_its_own_functions(Inside inside) {
+  const std::string refusal = "a run can't be used from inside its own functions";
+  int calls = 0;
+  std::optional<Run> run;
+  run.emplace(ball_that_calls(inside, [&] {
+    if (++calls > 3) return;
+    EXPECT(thrown_by<std::logic_error>([&] { return run->advance(5); }) == refusal);
+    EXPECT(Run(ball()).advance(0.5).events.size() == 1);
+  }));
+  EXPECT(run->advance(10).events == motion::solve(ball()).events && calls > 3);
+}
+
+const std::string abandoned = "the run can't go on after an exception";
+
+void an_exception_reaches_the_caller_and_ends_the_run(Inside inside) {
+  Run run(ball_that_calls(inside, [] { throw std::range_error("mine"); }));
+  EXPECT(thrown_by<std::range_error>([&] { return run.advance(1); }) == "mine");
+  EXPECT(thrown_by<std::logic_error>([&] { return run.advance(1); }) == abandoned);
+}
+
+// Each run is handed to a new thread for each frame, while the others' threads run too.
+void runs_share_nothing() {
+  std::vector<Run> runs;
+  for (int i = 0; i < 4; i++) runs.emplace_back(ball());
+  for (int time = 1; time <= 4; time++) {
+    const auto alone = Run(ball()).advance(time).state;
+    std::vector<std::jthread> threads;
+    for (Run& run : runs) threads.emplace_back([&] { EXPECT(run.advance(time).state == alone); });
+  }
+}
+
+std::size_t bytes_in_use() {
+  const auto usage = mallinfo2();
+  return usage.uordblks + usage.hblkhd;
+}
+
+constexpr int month = 30 * 86'400, year = 365 * 86'400;
+
+Problem room(bool& is_on) {
+  return {
+      .end = year,
+      .state = {20},
+      .rates = [&](double, State y, Values rates) { rates[0] = ((is_on ? 30 : 10) - y[0]) / 3600; },
+      .watches = {{Trigger::rising, [](double, State y) { return y[0] - 21; }},
+                  {Trigger::falling, [](double, State y) { return y[0] - 19; }}},
+      .handler = [&](const Event& event, Values) { return is_on = event.watch, Reply::proceed; },
+  };
+}
+
+void a_year_by_minutes_takes_no_more_steps_or_memory() {
+  bool is_on = true;
+  const Solution single = motion::solve(room(is_on));
+
+  is_on = true;
+  Run run(room(is_on));
+  std::size_t events = 0, first_bytes = 0, last_bytes = 0;
+  for (int time = 60; time < year; time += 60) {
+    events += run.advance(time).events.size();
+    if (time % 3600 != 0) continue;
+    if (time <= month) first_bytes = std::max(first_bytes, bytes_in_use());
+    if (time > year - month) last_bytes = std::max(last_bytes, bytes_in_use());
+  }
+
+  const Solution last = run.advance(year);
+  EXPECT(last.ending == Ending::finished && events + last.events.size() == 43'654);
+  EXPECT(last.step_count == 463'225 && single.step_count == 463'225 && last.state == single.state);
+  EXPECT(last_bytes <= first_bytes);
+}
+
+}  // namespace
+
+int main() {
+  a_ball_by_frames_is_as_in_a_single_run();
+  bad_problems_and_times_are_refused();
+  for (const Inside inside : {Inside::rates, Inside::watch, Inside::handler}) {
+    a_run_is_refused_inside_its_own_functions(inside);
+    an_exception_reaches_the_caller_and_ends_the_run(inside);
+  }
+  runs_share_nothing();
+  a_year_by_minutes_takes_no_more_steps_or_memory();
+}
