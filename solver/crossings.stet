@@ -67,11 +67,18 @@ fn Lookout.pauses_before(
   }
 
   @cross_ties(extra_times, step, measure)
+  @pause(step)
+  true
+}
+
+// Sets the watches up for a pause at the latest sample.
+fn Lookout.pause(edit self, step: Step) {
+  claim identical((@latest, @end), (old @latest, old @end))
+
   @settle()
   @note_crowding(step)
   @hold_barriers()
   @reach = @reach_after(step)
-  true
 }
 
 // Moves to the first alarming time before this sample, and notes the watches that cross there.

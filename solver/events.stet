@@ -91,11 +91,7 @@ pub fn EventLog.handle(
   claim every event in @handled { event.time <= time }
   claim first <= @handled.size and is_at(@handled[first..], time)
 
-  var queue = copy events
-  queue.sort_with(
-    (a, b) => a.priority > b.priority or (a.priority == b.priority and a.watch < b.watch)
-  )
-
+  queue = by_priority(events)
   for turn, event in queue {
     invariant call_handler.calls.size == turn
     invariant every call_handler(earlier, _, _) returned reply {
@@ -112,6 +108,16 @@ pub fn EventLog.handle(
   }
 
   :proceed
+}
+
+// Puts the events of one moment in order.
+pub fn by_priority(events: [Event]) -> List<Event> {
+  var queue = copy events
+  queue.sort_with(
+    (a, b) => a.priority > b.priority or (a.priority == b.priority and a.watch < b.watch)
+  )
+
+  queue
 }
 
 // A claim can't name a closure's calls, so they all go through here.

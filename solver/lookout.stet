@@ -1,6 +1,6 @@
 // Follows the watches along each step, and finds the first moment at which any has an event.
 
-part barriers, crossings, dips, headings, jump_rules, pacing, rebounds, rounding, switches
+part barriers, changes, crossings, dips, headings, jump_rules, pacing, rebounds, rounding, switches
 
 import ./barrier { Barrier }
 import ./ending { Ending }
@@ -56,6 +56,8 @@ pub type Lookout {
   options: Options,
   // The sample that the tracks have been followed to.
   pub readonly latest: Sample,
+  // The samples that they were followed through before that, since the last step began.
+  trail: List<Sample> = [],
   // The third quarter of the last step that was followed to its end.
   earlier: Sample,
   resumed_at: F64,
@@ -137,6 +139,7 @@ pub fn Lookout.scan(edit self, step: Step, measure: Measure) -> F64? {
     return none
   }
 
+  @trail.clear()
   span = @span_of(step, measure)
   @longest_step = @longest_step_after(step, span)
   extra_times = @extra_times(step, span, measure)
@@ -220,5 +223,5 @@ fn Lookout.move_to(edit self, take sample: Sample) {
   }
 
   @crowding.see(sample.values)
-  @latest = sample
+  @trail.push(replace(edit @latest, sample))
 }

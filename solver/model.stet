@@ -16,6 +16,9 @@ pub fn call_rates(rates: Rates, time: F64, state: [F64], edit found: [F64]) {
   rates(time, state, edit found)
 }
 
+// Makes a change between frames, to the state or to whatever the rates and watches read.
+pub type Change = fn(edit [F64]) fails Canceled
+
 // Given a time and a state, writes the value of each watch.
 pub type Measure = fn(F64, [F64], edit [F64]) fails Canceled
 

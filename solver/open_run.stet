@@ -3,7 +3,7 @@
 
 import ./ending { Ending }
 import ./events { Event, EventLog, Handler }
-import ./model { Canceled, Measure, Rates }
+import ./model { Canceled, Change, Measure, Rates }
 import ./outputs { Outputs }
 import ./problem { Problem, Refusal }
 import ./run { Run, Stride }
@@ -25,12 +25,13 @@ pub data Solution {
 }
 
 // Why an open run refused a call.
-pub type Misuse = bad_time | abandoned
+pub type Misuse = bad_time | ended | abandoned
 
 pub Misuse is Shown {
   fn text(self) -> Text {
     match self {
       :bad_time => "the time to advance to must be between the run's present time and its end"
+      :ended => "the run has ended, so it can't be changed"
       :abandoned => "the run can't go on after an exception"
     }
   }
@@ -72,6 +73,33 @@ export fn OpenRun.advance(
   }
 }
 
+// Makes a change at the present time. It's no event, but the rules for a handler's jumps apply.
+export fn OpenRun.change(edit self, rates: Rates, measure: Measure, change: Change)
+    fails Misuse | Canceled {
+  if @is_abandoned { fail Misuse.abandoned }
+  if @final_ending is not none { fail Misuse.ended }
+
+  {
+    @pause(rates, measure)
+    @run.change(change)
+  } catch canceled {
+    @is_abandoned = true
+    fail canceled
+  }
+
+  if not @run.state.all(x => x.is_finite()) { @final_ending = :rates_not_finite }
+}
+
+// Pauses the run at the present time, as it does for events.
+fn OpenRun.pause(edit self, rates: Rates, measure: Measure) fails Canceled {
+  if @ahead.take() is some(stride) {
+    @owed = @run.rewind(stride, @time, rates, measure)
+    if @run.broken_watch() is some(watch) { @final_ending = :watch_not_finite(watch) }
+  } else if @run.problem.start < @time {
+    @run.note_turns(rates, measure)
+  }
+}
+
 // If no other advance will follow, an output has no reason to wait for skipped events.
 pub fn OpenRun.carry_on(
   edit self,
@@ -87,8 +115,11 @@ pub fn OpenRun.carry_on(
       early
     })
 
-  if ending is :stopped { @owed = log.skipped }
   if ending is not :waiting | :stopped { @final_ending = ending }
+
+  // Events are still owed here if a change ended the run.
+  skipped = log.skipped + replace(edit @owed, [])
+  if ending is :stopped { @owed = skipped }
 
   @time = if @ahead is none { @run.time } else { until }
   state = if @ahead is some(stride) { stride.step.state_at(until) } else { @run.state }
@@ -99,7 +130,7 @@ pub fn OpenRun.carry_on(
     state,
     values,
     events: log.handled,
-    skipped: log.skipped,
+    skipped,
     step_count: @run.step_count,
   }
 }
@@ -114,7 +145,7 @@ fn OpenRun.follow(
   measure: Measure,
   handler: Handler,
 ) -> Ending {
-  // A stop leaves its moment unfinished, even if it skipped nothing.
+  // A stop or a change leaves its moment unfinished, even if no event is owed.
   if @ahead is none and @run.problem.start < @time {
     owed = replace(edit @owed, [])
     if not owed.is_empty() { @run.note_turns(rates, measure) }
@@ -122,7 +153,7 @@ fn OpenRun.follow(
   }
 
   while @ahead is not none or @run.time < @run.problem.end {
-    stride = @ahead.take() else @run.advance(rates, measure)
+    stride = @ahead.take() else @run.advance(until, rates, measure)
     @outputs.record_before(min(@run.time, until), edit values, time => stride.step.state_at(time))
     if @run.time > until {
       @ahead = stride

@@ -3,11 +3,11 @@
 
 import ./ending { Ending }
 import ./events {
-  Event, EventLog, Handler, call_handler, is_at, is_moment, match_the_calls, may_handle,
-  was_told_to_stop,
+  Event, EventLog, Handler, by_priority, call_handler, is_at, is_moment, match_the_calls,
+  may_handle, was_told_to_stop,
 }
 import ./lookout { Lookout }
-import ./model { Canceled, Measure, Rates, is_finite }
+import ./model { Canceled, Change, Measure, Rates, is_finite }
 import ./problem { Problem }
 import ./step { Point, Step }
 import ./stepper { Stepper, meets_tolerance }
@@ -36,8 +36,13 @@ pub fn Run.new(problem: Problem) -> Run {
   Run { problem, lookout: Lookout.new(problem), time: problem.start, state: problem.state }
 }
 
-// A step, and the events that the run has paused for, if it didn't simply follow that to its end.
-pub data Stride { step: Step, events: List<Event>? }
+pub data Stride {
+  step: Step,
+  // The events that the run has paused for, if it didn't simply follow the step to its end.
+  events: List<Event>?,
+  // The lookout as the step began, if the run may have to be rewound.
+  lookout: Lookout?,
+}
 
 // Whether these include each event that the run has paused for so far.
 pub spec fn has_every_event_found(events: [Event]) -> Bool {
@@ -48,8 +53,9 @@ pub spec fn has_every_event_found(events: [Event]) -> Bool {
   }
 }
 
-// Takes one step, as far as its first events. Fails with an Ending if the run can't go on.
-pub fn Run.advance(edit self, rates: Rates, measure: Measure) -> Stride {
+// Takes one step, as far as its first events. Fails with an Ending if the run can't go on. The end
+// of the frame only decides whether to keep what `rewind` needs.
+pub fn Run.advance(edit self, frame_end: F64, rates: Rates, measure: Measure) -> Stride {
   proved require @time < @problem.end
   claim identical(@problem, old @problem)
   claim if succeeds { @time > old @time } else { identical(@time, old @time) }
@@ -69,6 +75,10 @@ pub fn Run.advance(edit self, rates: Rates, measure: Measure) -> Stride {
   // if it left the state alone.
   var stepper = @stepper.take() else @resume(rates, measure)
   step = stepper.next(@lookout.limit_step(stepper.length), rates)
+
+  // A tie may take the run a little past the end of its step.
+  may_pass = frame_end < @problem.end and frame_end < step.end.time + step.length()
+  lookout = if may_pass { copy @lookout } else { none }
   pause = @lookout.scan(step, measure)
   time = pause else step.end.time
   state = step.state_at(time)
@@ -80,7 +90,7 @@ pub fn Run.advance(edit self, rates: Rates, measure: Measure) -> Stride {
 
   (@time, @state) = (time, state)
   @step_count += 1
-  Stride { step, events: if pause is none { none } else { @lookout.events() } }
+  Stride { step, events: if pause is none { none } else { @lookout.events() }, lookout }
 }
 
 fn Run.resume(edit self, rates: Rates, measure: Measure) -> Stepper {
@@ -142,3 +152,25 @@ pub fn Run.handle(
 pub fn Run.note_turns(edit self, rates: Rates, measure: Measure) {
   @lookout.note_turns(Point.new(@time, @state, rates), measure)
 }
+
+// Forgets the part of the latest stride that's after a time, and pauses there. Returns the events
+// of any crossings that have happened by then.
+pub fn Run.rewind(
+  edit self,
+  take stride: Stride,
+  time: F64,
+  rates: Rates,
+  measure: Measure,
+) -> List<Event> {
+  lookout = take stride.lookout else panic("a stride that passes its frame keeps its lookout")
+  (@stepper, @time, @state) = (none, time, stride.step.state_at(time))
+  @lookout.rewind(lookout, stride.step, time, measure)
+  @lookout.note_arrival(Point.new(time, @state, rates), measure)
+  by_priority(@lookout.events())
+}
+
+// The first watch that wasn't finite as the run paused.
+pub fn Run.broken_watch(self) -> Int? { @lookout.latest.values.find_where(value => value.is_nan()) }
+
+// Lets the simulator make a change during a pause.
+pub fn Run.change(edit self, change: Change) { change(edit @state) }
