@@ -87,6 +87,36 @@ void bad_problems_and_times_are_refused() {
   EXPECT(moved.advance(10).state == motion::solve(ball()).state);
 }
 
+void change_nothing(Run& run) {
+  run.change([](Values) {});
+}
+
+void a_change_sets_a_control_or_the_state() {
+  double speed = 1;
+  Run run({
+      .end = 10,
+      .state = {0},
+      .rates = [&](double, State, Values rates) { rates[0] = speed; },
+      .watches = {{Trigger::rising, [](double, State x) { return x[0] - 1; }}},
+  });
+  (void)run.advance(0.9);
+  EXPECT(thrown_by<std::invalid_argument>([&] { run.change({}); }) == "the change must be set");
+  run.change([&](Values) { speed = -1; });
+  const Solution back = run.advance(2);
+  EXPECT(back.events.empty() && is_near(back.state[0], -0.2, 1e-12));
+
+  run.change([&](Values) { speed = 2; });
+  const Solution on = run.advance(3);
+  EXPECT(on.events.size() == 1 && is_near(on.events[0].time, 2.6, 1e-12));
+  EXPECT(is_near(on.state[0], 1.8, 1e-12));
+
+  run.change([](Values x) { x[0] = NAN; });
+  const Solution last = run.advance(4);
+  EXPECT(last.ending == Ending::rates_not_finite && last.time == 3);
+  EXPECT(thrown_by<std::logic_error>([&] { change_nothing(run); }) ==
+         "the run has ended, so it can't be changed");
+}
+
 // The ball, with something more for one of its functions to do.
 enum class Inside { rates, watch, handler };
 
@@ -101,24 +131,42 @@ Problem ball_that_calls(Inside inside, std::function<void()> work) {
   return problem;
 }
 
-void a_run_is_refused_inside_its_own_functions(Inside inside) {
+void expect_to_be_busy(Run& run) {
   const std::string refusal = "a run can't be used from inside its own functions";
+  EXPECT(thrown_by<std::logic_error>([&] { return run.advance(5); }) == refusal);
+  EXPECT(thrown_by<std::logic_error>([&] { change_nothing(run); }) == refusal);
+}
+
+void a_run_is_refused_inside_its_own_functions(Inside inside) {
   int calls = 0;
   std::optional<Run> run;
   run.emplace(ball_that_calls(inside, [&] {
     if (++calls > 3) return;
-    EXPECT(thrown_by<std::logic_error>([&] { return run->advance(5); }) == refusal);
+    expect_to_be_busy(*run);
     EXPECT(Run(ball()).advance(0.5).events.size() == 1);
   }));
+  run->change([&](Values) { expect_to_be_busy(*run); });
   EXPECT(run->advance(10).events == motion::solve(ball()).events && calls > 3);
 }
 
-const std::string abandoned = "the run can't go on after an exception";
+void expect_to_be_abandoned(Run& run) {
+  const std::string refusal = "the run can't go on after an exception";
+  EXPECT(thrown_by<std::logic_error>([&] { return run.advance(1); }) == refusal);
+  EXPECT(thrown_by<std::logic_error>([&] { change_nothing(run); }) == refusal);
+}
 
 void an_exception_reaches_the_caller_and_ends_the_run(Inside inside) {
   Run run(ball_that_calls(inside, [] { throw std::range_error("mine"); }));
   EXPECT(thrown_by<std::range_error>([&] { return run.advance(1); }) == "mine");
-  EXPECT(thrown_by<std::logic_error>([&] { return run.advance(1); }) == abandoned);
+  expect_to_be_abandoned(run);
+}
+
+void an_exception_from_a_change_reaches_the_caller_and_ends_the_run() {
+  Run run(ball());
+  (void)run.advance(0.1);
+  const auto fail = [](Values) { throw std::range_error("mine"); };
+  EXPECT(thrown_by<std::range_error>([&] { run.change(fail); }) == "mine");
+  expect_to_be_abandoned(run);
 }
 
 // Each run is handed to a new thread for each frame, while the others' threads run too.
@@ -170,15 +218,30 @@ void a_year_by_minutes_takes_no_more_steps_or_memory() {
   EXPECT(last_bytes <= first_bytes);
 }
 
+void changes_take_no_more_memory() {
+  bool is_on = true;
+  Run run(room(is_on));
+  std::size_t first_bytes = 0;
+  for (int time = 600; time <= 3 * month; time += 600) {
+    EXPECT(run.advance(time).ending == Ending::waiting);
+    change_nothing(run);
+    if (time <= month) first_bytes = std::max(first_bytes, bytes_in_use());
+  }
+  EXPECT(bytes_in_use() <= first_bytes);
+}
+
 }  // namespace
 
 int main() {
   a_ball_by_frames_is_as_in_a_single_run();
   bad_problems_and_times_are_refused();
+  a_change_sets_a_control_or_the_state();
   for (const Inside inside : {Inside::rates, Inside::watch, Inside::handler}) {
     a_run_is_refused_inside_its_own_functions(inside);
     an_exception_reaches_the_caller_and_ends_the_run(inside);
   }
+  an_exception_from_a_change_reaches_the_caller_and_ends_the_run();
   runs_share_nothing();
   a_year_by_minutes_takes_no_more_steps_or_memory();
+  changes_take_no_more_memory();
 }

@@ -118,6 +118,9 @@ struct Solution {
   std::int64_t step_count;
 };
 
+// May alter the state, and whatever the rates and watches read.
+using Change = std::function<void(Values state)>;
+
 // The generated types are hidden, so whatever holds one has to be.
 #pragma GCC visibility push(hidden)
 namespace detail {
@@ -157,6 +160,17 @@ class Caller {
                                      &result));
     if (result.kind != motion_SolutionOrCanceledOrMisuse_ok) pass_on(result.failed);
     return take(result.ok);
+  }
+
+  void change(motion_OpenRun& run, const Change& change) {
+    const Busy busy(is_busy_);
+    if (!change) throw std::invalid_argument("the change must be set");
+
+    change_ = &change;
+    motion_NothingOrCanceledOrMisuse result;
+    check(motion_try_OpenRun_change(&heap_, &run, rates, this, measure, this, make_change, this,
+                                    &result));
+    if (result.kind != motion_NothingOrCanceledOrMisuse_ok) pass_on(result.failed);
   }
 
  private:
@@ -270,6 +284,11 @@ class Caller {
     return result;
   }
 
+  static motion_NothingOrCanceled make_change(void* context, motion_MutableF64Slice state) {
+    Caller& call = *static_cast<Caller*>(context);
+    return outcome(call.attempt([&] { (*call.change_)({state.data, state.size}); }));
+  }
+
   static Event convert(const motion_Event& event) {
     return {event.time, static_cast<std::size_t>(event.watch),
             static_cast<Direction>(event.direction)};
@@ -326,6 +345,7 @@ class Caller {
   motion_Heap heap_{};
   std::exception_ptr thrown_;
   bool is_busy_ = false;
+  const Change* change_ = nullptr;  // the one that's being made
 };
 
 struct OpenRun {
@@ -365,6 +385,14 @@ class Run {
   [[nodiscard]] Solution advance(double time) {
     detail::OpenRun& run = open();
     return run.caller.advance(run.handle, time);
+  }
+
+  // Calls a function that makes a change at the present time. That's the only way to alter the
+  // state, or what the rates and watches read, between frames. It's no event, but the rules for a
+  // handler's jumps apply to it. Throws std::logic_error if the run has had a final ending.
+  void change(const Change& change) {
+    detail::OpenRun& run = open();
+    run.caller.change(run.handle, change);
   }
 
  private:
