@@ -17,6 +17,8 @@ pub type Run {
   lookout: Lookout,
   // There's none at the start, or after a pause for events.
   stepper: Stepper? = none,
+  // Where a change has cut a step short, until the run resumes.
+  cut: Point? = none,
   // How far the run has come.
   pub readonly time: F64,
   pub readonly state: List<F64>,
@@ -96,7 +98,8 @@ pub fn Run.advance(edit self, frame_end: F64, rates: Rates, measure: Measure) ->
 fn Run.resume(edit self, rates: Rates, measure: Measure) -> Stepper {
   proved require @stepper is none
 
-  from = Point.new(@time, @state, rates)
+  var from = Point.new(@time, copy @state, rates)
+  if @cut.take() is some(cut) { from.carry_remainders(cut) }
   stepper = Stepper.new(from, @problem.end, @problem.options, rates)
   @lookout.resume(from, measure)
   @lookout.place_barriers(from, measure)
@@ -165,7 +168,9 @@ pub fn Run.rewind(
   lookout = take stride.lookout else panic("a stride that passes its frame keeps its lookout")
   (@stepper, @time, @state) = (none, time, stride.step.state_at(time))
   @lookout.rewind(lookout, stride.step, time, measure)
-  @lookout.note_arrival(Point.new(time, @state, rates), measure)
+  point = Point.new(time, @state, rates)
+  @lookout.note_arrival(point, measure)
+  @cut = Point { ..point, remainders: stride.step.remainders_at(time) }
   by_priority(@lookout.events())
 }
 

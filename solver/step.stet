@@ -50,12 +50,27 @@ pub data Point {
   // What rounding has left out of the state. Without this, a state at the edge of where its rates
   // are defined could take steps that are too short to change it, for ever.
   remainders: List<F64>,
+  // Whether those come from a step that a change cut short. They then count all through the next
+  // step, and not just at its end, since a change may cut that one short too.
+  is_cut: Bool = false,
 }
 
 pub fn Point.new(time: F64, take state: List<F64>, rates: Rates) -> Point {
   var found = List.filled(state.size, 0.0)
   call_rates(rates, time, state, edit found)
   Point { time, state, rates: found, remainders: List.filled(found.size, 0.0) }
+}
+
+// Takes on the remainders of the parts that a change has left alone. If they were lost at every
+// frame, a slow part would never move, and parts that travel together would drift.
+pub fn Point.carry_remainders(edit self, cut: Point) {
+  claim identical(@time, old @time)
+
+  for i, edit remainder in @remainders {
+    if @state[i] == cut.state[i] { remainder = cut.remainders[i] }
+  }
+
+  @is_cut = true
 }
 
 pub fn Point.is_finite(self) -> Bool {
@@ -70,14 +85,27 @@ pub fn Point.along_tangent(self, duration: F64) -> List<F64> {
 // The nearest offset that moves its time either way with no rounding, to keep the state in step.
 pub fn Point.exact_offset(self, offset: F64) -> F64 { (@time.abs() + offset) - @time.abs() }
 
+// How one part of the state moves through a step.
+data Curve {
+  // Its whole change, and three terms that bend the straight line between its ends.
+  terms: [F64; 4],
+  // What rounding had left out of it at the start.
+  remainder: F64,
+}
+
+fn Curve.change_by(self, done: F64) -> F64 {
+  left = 1.0 - done
+  done * (@terms[0] + left * (@terms[1] + done * (@terms[2] + left * @terms[3])))
+}
+
 pub type Step {
   pub readonly start: F64,
   pub readonly start_state: List<F64>,
   pub readonly end: Point,
   // An estimate of the error that this step adds to each part of the state.
   pub readonly errors: List<F64>,
-  // The state's whole change, and three terms that bend the straight line between its ends.
-  curves: List<[F64; 4]>,
+  curves: List<Curve>,
+  follows_cut: Bool,
 }
   claim is_finite(@end.state)
   claim @errors.size == @start_state.size == @end.state.size
@@ -117,11 +145,11 @@ pub fn Step.attempt(from: Point, until: F64, rates: Rates) -> Step? {
     bend = length * from.rates[i] - changes[i]
     curve = [changes[i], bend, changes[i] - length * end.rates[i] - bend, quartic_terms[i]]
     if may_overflow(from.state[i], curve) { is_bounded = false }
-    curve
+    Curve { terms: curve, remainder: from.remainders[i] }
   })
 
   if not is_bounded { return none }
-  Step { start: from.time, start_state: from.state, end, errors, curves }
+  Step { start: from.time, start_state: from.state, end, errors, curves, follows_cut: from.is_cut }
 }
 
 // A curve can overflow between ends that are finite. Its terms are doubled, since a tie may follow
@@ -151,9 +179,17 @@ pub fn Step.state_at(self, time: F64) -> List<F64> {
   if time == @end.time { return @end.state }
 
   done = (time - @start) / @length()
-  left = 1.0 - done
   List.filled_by(@curves.size, i => {
-    curve = @curves[i]
-    @start_state[i] + done * (curve[0] + left * (curve[1] + done * (curve[2] + left * curve[3])))
+    change = @curves[i].change_by(done)
+    @start_state[i] + if @follows_cut { change + @curves[i].remainder } else { change }
+  })
+}
+
+// What rounding has left out of the state at a time in the step.
+pub fn Step.remainders_at(self, time: F64) -> List<F64> {
+  state = @state_at(time)
+  done = (time - @start) / @length()
+  List.filled_by(@curves.size, i => {
+    @curves[i].change_by(done) + @curves[i].remainder - (state[i] - @start_state[i])
   })
 }

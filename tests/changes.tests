@@ -147,3 +147,15 @@ test "a run is abandoned once a change fails" {
   expect change_nothing(edit run, rise, over_one) fails Misuse.abandoned
   expect advance_idly(edit run, 1.0) fails Misuse.abandoned
 }
+
+test "a part that moves less than a rounding in each frame still moves" {
+  var run = OpenRun.new(watched(10.0, [1e9], []), [])
+  for number in 1..600 {
+    _ = run.advance(frame(number), creep, position, carry_on)
+    change_nothing(edit run, creep, position)
+  }
+
+  expect run.advance(10.0, creep, position, carry_on).state == [1e9 + 1e-5]
+}
+
+fn creep(_time: F64, _state: [F64], edit rates: [F64]) { rates.fill(1e-6) }
