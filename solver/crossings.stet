@@ -67,6 +67,7 @@ fn Lookout.pauses_before(
   }
 
   @cross_ties(extra_times, step, measure)
+  if @latest.time < @lull.prompt_until { @lull = Lull { start: @resumed_at } }
   @pause(step)
   true
 }
@@ -237,7 +238,8 @@ fn Lookout.note_crowding(edit self, step: Step) {
         track.barrier,
         track.has_rebounded,
         step.length(),
-        @latest.time - @resumed_at,
+        @lull.usual_step,
+        @waited(),
       )
     }
   }

@@ -15,6 +15,7 @@ import ./sampling {
 }
 import ./shape { Shape }
 import ./step { Point, Step }
+import ./stepper { max_growth }
 import ./watch { Band, Direction, Stance, Watch }
 
 // What's known about one watch.
@@ -61,6 +62,8 @@ pub type Lookout {
   // The third quarter of the last step that was followed to its end.
   earlier: Sample,
   resumed_at: F64,
+  // The time since the last event, which changes don't interrupt.
+  lull: Lull,
   longest_step: F64? = none,
   arrival: Arrival? = none,
   // How far to look for a watch's heading.
@@ -78,6 +81,7 @@ pub fn Lookout.new(problem: Problem) -> Lookout {
     latest: Sample { time: problem.start, values: List.filled(watches.size, 0.0) },
     earlier: Sample { time: -F64.infinity(), values: List.filled(watches.size, 0.0) },
     resumed_at: problem.start,
+    lull: Lull { start: problem.start },
     crowding: Crowding.new(watches.size, problem.start, problem.options.min_event_gap),
   }
 }
@@ -104,6 +108,7 @@ pub fn Lookout.resume(edit self, from: Point, measure: Measure) {
   }
 
   @resumed_at = from.time
+  if @has_crossings() { @lull = Lull { start: from.time } }
   resumed = @finite_sample(from.time, from.state, measure)
   last_arrival = @arrival.take()
   if last_arrival is some(arrival) { @refit_bands(arrival, from, resumed, measure) }
@@ -206,6 +211,9 @@ pub fn Lookout.finite_sample(self, time: F64, state: [F64], measure: Measure) ->
 
   sample
 }
+
+// Whether any watch has crossed at this pause. If none has, it's only for a change.
+fn Lookout.has_crossings(self) -> Bool { @tracks.any(track => track.crossing is not none) }
 
 fn Lookout.is_alarming(self, sample: Sample) -> Bool {
   for watch, value in sample.values {

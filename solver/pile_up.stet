@@ -63,8 +63,14 @@ pub fn Crowding.see(edit self, values: [F64]) {
 // Notes that a watch's last crossing has turned out to need a wider margin.
 pub fn Crowding.widen(edit self, watch: Int, margin: F64) { @histories[watch].margin = margin }
 
+// Whether a watch has hardly left zero since its last event.
+pub fn Crowding.is_rattling(self, watch: Int) -> Bool {
+  last = @histories[watch]
+  last.time.is_finite() and last.peak <= rattle_margins * last.margin
+}
+
 // Notes an event, the stances that its watch had before and after it, and how long it came after
-// the last event of any watch.
+// the last event of any watch. `usual_step` is how long its step could have been but for changes.
 pub fn Crowding.note(
   edit self,
   watch: Int,
@@ -74,6 +80,7 @@ pub fn Crowding.note(
   barrier: Barrier?,
   has_rebounded: Bool,
   step_length: F64,
+  usual_step: F64,
   waited: F64,
 ) {
   last = @histories[watch]
@@ -86,7 +93,7 @@ pub fn Crowding.note(
   is_chatter = if barrier is some(hit) {
     hit.rise <= rattle_margins * hit.slack and gap <= chatter_steps * max(step_length, waited)
   } else {
-    last.peak <= rattle_margins * last.margin and gap <= chatter_steps * step_length
+    @is_rattling(watch) and gap <= chatter_steps * max(step_length, usual_step)
   }
 
   least_gap = @min_event_gap else (default_gap_fraction * (time - @start))

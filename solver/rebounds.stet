@@ -198,7 +198,7 @@ fn Track.stance_after_jump(self, from: F64, to: F64, largest_nudge: F64) -> Stan
 }
 
 // The state and the watches' headings and slopes at the latest pause, before any handler had run,
-// and the time since the pause before it.
+// and the time since the last event.
 data Arrival { point: Point, headings: List<Heading?>, slopes: List<F64>, waited: F64 }
 
 // Whether the handlers have set a part of the state moving that was still.
@@ -219,7 +219,7 @@ pub fn Lookout.note_arrival(edit self, point: Point, measure: Measure) {
   }
 
   slopes = @slopes(@latest, point.state, point.rates, measure)
-  @arrival = Arrival { point, headings, slopes, waited: point.time - @resumed_at }
+  @arrival = Arrival { point, headings, slopes, waited: @waited() }
 }
 
 // Whether a watch that has crossed isn't really on its way through, even before the handlers run.
@@ -312,7 +312,7 @@ fn Lookout.reach_after(self, step: Step) -> F64 {
   var reach = step.length()
   for track in @tracks {
     if track.crossing is none { continue }
-    time_per_margin = (@latest.time - @resumed_at) * track.stance.margin() / track.range
+    time_per_margin = @waited() * track.stance.margin() / track.range
     reach = reach.max_ignoring_nan(margin_factor * time_per_margin)
   }
 

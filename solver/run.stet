@@ -80,7 +80,7 @@ pub fn Run.advance(edit self, frame_end: F64, rates: Rates, measure: Measure) ->
 
   // A tie may take the run a little past the end of its step.
   may_pass = frame_end < @problem.end and frame_end < step.end.time + step.length()
-  lookout = if may_pass { copy @lookout } else { none }
+  lookout = if may_pass { @lookout.checkpoint() } else { none }
   pause = @lookout.scan(step, measure)
   time = pause else step.end.time
   state = step.state_at(time)
@@ -104,6 +104,11 @@ fn Run.resume(edit self, rates: Rates, measure: Measure) -> Stepper {
   @lookout.resume(from, measure)
   @lookout.place_barriers(from, measure)
   @lookout.check_pace(from, stepper.length, measure)
+  @lookout.find_usual_step(length => {
+    var trial = copy stepper
+    trial.next(length, rates).length()
+  })
+
   stepper
 }
 

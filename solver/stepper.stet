@@ -7,7 +7,7 @@ import ./step { Point, Step }
 
 // A step aims a little under the tolerance, and its length changes by a limited factor.
 const safety = 0.9
-const max_growth = 10.0
+pub const max_growth = 10.0
 const max_shrink = 0.2
 
 pub type Stepper {
