@@ -64,6 +64,9 @@ pub fn Lookout.rewind(edit self, take before: Lookout, step: Step, time: F64, me
     @move_to(sample)
   }
 
+  // If changes cut every step short, nothing else would show how the watches are closing on zero.
+  if @trail.last() is some(sample) { @earlier = sample }
+
   // If a watch wasn't finite on the way, the run can't be said to have ended any earlier.
   @latest.time = time
 

@@ -59,7 +59,7 @@ pub type Lookout {
   pub readonly latest: Sample,
   // The samples that they were followed through before that, since the last step began.
   trail: List<Sample> = [],
-  // The third quarter of the last step that was followed to its end.
+  // The third quarter of the last step that was followed to its end, or a sample before a change.
   earlier: Sample,
   resumed_at: F64,
   // The time since the last event, which changes don't interrupt.

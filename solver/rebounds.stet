@@ -273,9 +273,15 @@ fn Lookout.hold_rebounds(edit self, arrival: Arrival, from: Point, measure: Meas
 
   replayed = @headings(with_modes_of(arrival.point, from.state), measure, Track.is_passing)
   headings = @headings(from, measure, Track.is_passing)
+  is_change = not @has_crossings()
   for watch, edit track in @tracks {
     :passing(crossed, band) = track.stance else continue
     was_moving = arrival.headings[watch]?.direction == crossed
+
+    // Changes may come at every frame, and each guess would be a chance to repeat its event.
+    is_left_alone = arrival.headings[watch] == headings[watch]
+    if is_change and is_left_alone and not (was_moving and track.was_turned_back) { continue }
+
     way_on = track.way_on(arrival.headings[watch], headings[watch], arrival.waited)
     is_hit_again = track.was_turned_back and way_on == crossed
 
