@@ -26,7 +26,9 @@ spec fn Track.obeys_barrier(self) -> Bool {
 pub fn Lookout.place_barriers(edit self, from: Point, measure: Measure) {
   claim @tracks.size == (old @tracks).size and identical((@latest, @end), (old @latest, old @end))
   claim if succeeds {
-    every watch, track in @tracks { track.is_placed((old @tracks)[watch], @latest.value(watch)) }
+    every watch, track in @tracks {
+      track.is_placed((old @tracks)[watch], @latest.value(watch), old @waited() > 0.0)
+    }
   }
 
   values = @latest.values
@@ -36,16 +38,20 @@ pub fn Lookout.place_barriers(edit self, from: Point, measure: Measure) {
   }
 
   roundings = if is_any_moved { @barrier_roundings(from, values, measure) } else { [] }
+  is_change = @waited() > 0.0
   for watch, edit track in @tracks {
-    track.place_barrier(values[watch], if is_any_moved { roundings[watch] } else { 0.0 })
+    track.place_barrier(values[watch], if is_any_moved { roundings[watch] } else { 0.0 }, is_change)
   }
 }
 
-fn Track.place_barrier(edit self, value: F64, rounding: F64) {
-  claim @is_placed(old self, value)
+fn Track.place_barrier(edit self, value: F64, rounding: F64, is_change: Bool) {
+  claim @is_placed(old self, value, is_change)
 
   edit barrier = @barrier else return
-  if barrier.is_moved(value) {
+
+  // Rounding this large can't always be measured anew, so changes mustn't drop it at every frame.
+  is_as_rough = rounding > min_leap and 0.0 < barrier.noise <= margin_factor * rounding
+  if barrier.is_moved(value) and not (is_change and value == barrier.latest and is_as_rough) {
     barrier.place(
       value,
       if 0.0 < rounding <= min_leap { jitter_margin_factor * rounding } else { 0.0 },
@@ -56,17 +62,19 @@ fn Track.place_barrier(edit self, value: F64, rounding: F64) {
 }
 
 // A barrier that has been moved, however far, is left there with no event for the jump. One that
-// hasn't is still where it was left before. No other watch is touched.
-spec fn Track.is_placed(self, earlier: Track, value: F64) -> Bool {
+// hasn't is still where it was left before. So may one be that reads zero on both sides of a
+// change. No other watch is touched.
+spec fn Track.is_placed(self, earlier: Track, value: F64, is_change: Bool) -> Bool {
   before = earlier.barrier else return identical(self, earlier)
   barrier = @barrier else return false
   @obeys_barrier()
     and if value == before.latest and value != 0.0 {
       identical(barrier, before)
     } else {
-      identical((barrier.left, barrier.peak), (value, value))
-        and barrier.noise <= 0.0004
-        and @event(value) is none
+      (is_change and value == before.latest and identical(barrier, before))
+        or (identical((barrier.left, barrier.peak), (value, value))
+          and barrier.noise <= 0.0004
+          and @event(value) is none)
     }
 }
 

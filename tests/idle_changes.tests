@@ -42,3 +42,15 @@ test "a watch that has bounced, and then crosses a dead zone, has one event ther
   expect single.events.size == 2
   expect_event_times(changed, single.events.map(event => event.time), 1e-4)
 }
+
+test "parts that touch aren't hit for a change when their watch's rounding is large" {
+  // Near -1.53, jittering the two places moves them equally, so the rounding can't be measured
+  // anew.
+  (place, speed) = each((-1.5292, -0.004), (-1.5, -0.31))
+  problem = watched(0.1, [place, speed, place + 1.0, speed], [:barrier])
+  solution = solve_with_changes(problem, 0.005, coast, (_, state, edit values) => {
+    values.fill(1e15 * (state[2] - state[0] - 1.0))
+  }, carry_on)
+
+  expect solution.ending == :finished and solution.events.is_empty()
+}
