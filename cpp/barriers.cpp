@@ -4,6 +4,7 @@
 #include <string>
 #include <vector>
 
+#include "cuts.hpp"
 #include "dice.hpp"
 #include "motion.hpp"
 
@@ -47,7 +48,7 @@ void a_random_puck_is_only_hit_on_its_way_in(unsigned seed) {
   const double height = comes_in ? -away : dice.one_of({0.0, 0.0, -0.5});
   const double start = dice.one_of({0.0, 0.0, 1000.0});
 
-  const auto solution = motion::solve({
+  const auto solution = solve_draw({
       .start = start,
       .end = start + 3,
       .state = {x, along, slope * x + height, slope * along + away},
@@ -72,7 +73,7 @@ void a_random_pair_that_travels_together_is_never_hit(unsigned seed) {
   const double gain = dice.one_of({1.0, 1e-6, 1e6, 1e15});
   const double tick = dice.one_of({1000.0, 30.0, 3.0});
 
-  const auto solution = motion::solve({
+  const auto solution = solve_draw({
       .end = 100,
       .state = {place, speed, place + width, speed},
       .rates =
@@ -101,7 +102,7 @@ void a_random_part_that_keeps_sinking_piles_up(unsigned seed) {
   double due = tick, echo = -1;
   enum { floor, timer, echo_timer };
 
-  const auto solution = motion::solve({
+  const auto solution = solve_draw({
       .end = 1000,
       .state = {-depth, 0},
       .rates = [&](double, State y, Values rates) { rates[0] = y[1], rates[1] = -pull; },
@@ -201,7 +202,7 @@ void random_jumps_leave_each_hit_on_time(unsigned seed) {
     forecast(event.time, y);
     return Reply::proceed;
   };
-  const auto solution = motion::solve(problem);
+  const auto solution = solve_draw(problem);
   arrive(solution.time);
   expect_of_draw(is_right && solution.ending == Ending::finished, "jumps", seed, solution);
 }

@@ -4,6 +4,7 @@
 #include <numbers>
 #include <string>
 
+#include "cuts.hpp"
 #include "dice.hpp"
 #include "motion.hpp"
 
@@ -45,7 +46,7 @@ double draw_restitution(Dice& dice) { return dice.one_of({0.0, 1e-3, dice.betwee
 // The run may pile up, but no watch may be below zero at any time that it reaches.
 void expect_nothing_to_sink(Problem problem, const char* kind, unsigned seed) {
   ask_for_values(problem, problem.start, 300);
-  const auto solution = motion::solve(problem);
+  const auto solution = solve_draw(problem);
 
   bool is_right = solution.ending == Ending::finished || solution.ending == Ending::piled_up;
   for (const motion::Watch& watch : problem.watches) {
@@ -208,7 +209,7 @@ void a_random_cam_has_one_event_for_each_crossing(unsigned seed) {
     if (varies) y[1] = top_speed * dice.between(0.2, 1);
     return event.watch == last_turn ? Reply::stop : Reply::proceed;
   };
-  const auto solution = motion::solve(problem);
+  const auto solution = solve_draw(problem);
 
   const auto count = [&](Direction direction) -> std::size_t {
     return std::ranges::count_if(solution.events, [&](const Event& event) {

@@ -6,6 +6,7 @@
 #include <optional>
 #include <set>
 
+#include "cuts.hpp"
 #include "dice.hpp"
 #include "expect.hpp"
 #include "motion.hpp"
@@ -94,7 +95,7 @@ void a_random_drop_piles_up_on_its_floor(unsigned seed, Mend mend = Mend::drawn,
   // A clearance would keep the ball hopping steadily for ever.
   if (mend == Mend::clearance) options.min_event_gap = 1e-3;
 
-  const auto solution = motion::solve({
+  const auto solution = solve_draw({
       .start = start,
       .end = start + 1e4,
       .state = {floor + height, lift, floor},
@@ -130,7 +131,7 @@ void a_random_ball_at_the_origin_soon_piles_up(unsigned seed, Walls walls = Wall
   const double set_back = dice.one_of({0.0, 1.0, 2.0, dice.between(0, 2)});
   int bounces = 0;
 
-  const auto solution = motion::solve({
+  const auto solution = solve_draw({
       .end = dice.magnitude(-3, 3),
       .state = {0, 0},
       .rates = [&](double, State y, Values rates) { rates[0] = y[1], rates[1] = -pull; },
@@ -188,7 +189,7 @@ void a_random_row_of_balls_keeps_its_order(unsigned seed, Mend mend = Mend::draw
     if (snap) y[left] -= *snap * move, y[left + 2] += (1 - *snap) * move;
     return Reply::proceed;
   };
-  const auto solution = motion::solve(problem);
+  const auto solution = solve_draw(problem);
 
   // Balls that lose energy can have endless hits.
   bool is_right = solution.ending == Ending::finished ||
@@ -210,7 +211,7 @@ void a_random_drop_stays_in_its_groove(unsigned seed, Walls walls = Walls::drawn
   const auto trigger = trigger_for(walls, dice.one_of({Trigger::falling, Trigger::impact}));
   const auto height = [&](State y, double normal) { return y[1] - floor + normal * (y[0] - x); };
 
-  const auto solution = motion::solve({
+  const auto solution = solve_draw({
       .start = start,
       .end = start + 2,
       .state = {x + dice.one_of({0.0, dice.magnitude(-16, -6)}), floor + 1, 0, 0},
@@ -286,7 +287,7 @@ void random_billiard_balls_never_overlap(unsigned seed, Walls walls = Walls::dra
     y[a + 2] -= push * dx, y[a + 3] -= push * dy, y[b + 2] += push * dx, y[b + 3] += push * dy;
     return Reply::proceed;
   };
-  const auto solution = motion::solve(problem);
+  const auto solution = solve_draw(problem);
   look_back(solution.time, solution.state);
 
   const bool is_right = solution.ending == Ending::finished && nearest > 2 * radius - 1e-9;
@@ -334,10 +335,10 @@ class RandomPlant {
     problem_.handler = [&](const Event& event, Values y) { return handle(event, y); };
   }
 
-  motion::Solution run() {
+  motion::Solution run(auto solve) {
     moments_.push_back({problem_.start});
     forecast(problem_.start, problem_.state);
-    return motion::solve(problem_);
+    return solve(problem_);
   }
 
   // Whether each watch that a moment left clear had its event just when it next reached zero.
@@ -545,7 +546,7 @@ constexpr unsigned piling_plant = 173239;
 
 void a_random_plant_has_each_event_on_time(unsigned seed) {
   RandomPlant plant(seed, rare_plants.contains(seed) ? rare_plants.at(seed) : Allowances{});
-  const auto solution = plant.run();
+  const auto solution = plant.run(solve_draw);
   const Ending ending = seed == piling_plant ? Ending::piled_up : Ending::finished;
   const bool is_right = solution.ending == ending && plant.was_on_time(solution.time);
   expect_of_draw(is_right, "plant", seed, solution);
@@ -559,7 +560,7 @@ void a_rare_plant_needs_just_its_allowances(unsigned seed, const Allowances& all
     Allowances others = allowances;
     others.erase(left_out);
     RandomPlant plant(seed, others);
-    const auto solution = plant.run();
+    const auto solution = plant.run(motion::solve);
     expect_of_draw(!plant.was_on_time(solution.time), "the allowance for plant", seed, solution);
   }
 }

@@ -1,0 +1,15 @@
+#!/bin/sh
+set -eu
+# Runs every draw of test/hosts.sh by frames, with stops and with changes, which takes about five
+# minutes. Run it in the package's folder.
+
+out=dist/cuts
+. cpp/build.sh
+
+for program in load curves barriers; do
+  compile cpp/$program.cpp -o $out/$program
+done
+
+run_with_cuts $out/load
+run_with_cuts $out/curves 5000
+run_with_cuts $out/barriers 1000
