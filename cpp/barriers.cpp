@@ -133,8 +133,9 @@ void a_random_part_that_keeps_sinking_piles_up(unsigned seed) {
 
 // Parts go straight from one moment to the next, and each has a barrier. The handlers move them in
 // or out by any amount, and change their speeds and their watches' scales. Each hit is checked
-// against the time at which NOTES.md's rules make it due.
-void random_jumps_leave_each_hit_on_time(unsigned seed) {
+// against the time at which NOTES.md's rules make it due. Changes between frames may do the same.
+void random_jumps_leave_each_hit_on_time(unsigned seed, bool has_changes,
+                                         Ending ending = Ending::finished) {
   struct Wall {
     double mark, gain = 1;
     // The place at which it's next hit, and when that's due.
@@ -186,15 +187,18 @@ void random_jumps_leave_each_hit_on_time(unsigned seed) {
     is_right &= time < std::ranges::min(dues) + 1e-10;
     moment = time;
   };
-  problem.handler = [&](const Event& event, Values y) {
-    if (event.time != moment) arrive(event.time);
-    is_right &= std::abs(event.time - dues[event.watch]) < 1e-10;
-
+  const auto upset = [&](Values y) {
     for (std::size_t i = 0; i < walls.size(); i++) {
       if (y[2 * i] > walls[i].mark) walls[i].level = walls[i].mark;
       if (dice.one_in(4)) y[2 * i + 1] = dice.one_of({0.0, 1.0, -1.0, -dice.between(0.1, 3)});
       if (dice.one_in(3)) jump(i, y);
     }
+  };
+  problem.handler = [&](const Event& event, Values y) {
+    if (event.time != moment) arrive(event.time);
+    is_right &= std::abs(event.time - dues[event.watch]) < 1e-10;
+
+    upset(y);
     if (event.watch != timer) {
       y[2 * event.watch + 1] = dice.one_of({0.0, 1.0, dice.between(0.1, 3)});
     }
@@ -202,9 +206,15 @@ void random_jumps_leave_each_hit_on_time(unsigned seed) {
     forecast(event.time, y);
     return Reply::proceed;
   };
-  const auto solution = solve_draw(problem);
+  const auto change = [&](double time, Values y) {
+    if (!dice.one_in(4)) return;
+    if (time != moment) arrive(time);
+    upset(y);
+    forecast(time, y);
+  };
+  const auto solution = has_changes ? solve_by_frames(problem, change) : solve_draw(problem);
   arrive(solution.time);
-  expect_of_draw(is_right && solution.ending == Ending::finished, "jumps", seed, solution);
+  expect_of_draw(is_right && solution.ending == ending, "jumps", seed, solution);
 }
 
 }  // namespace
@@ -216,6 +226,13 @@ int main(int, char** arguments) {
     a_random_puck_is_only_hit_on_its_way_in(seed);
     a_random_pair_that_travels_together_is_never_hit(seed);
     a_random_part_that_keeps_sinking_piles_up(seed);
-    random_jumps_leave_each_hit_on_time(seed);
+    for (const bool has_changes : {false, true}) {
+      random_jumps_leave_each_hit_on_time(seed, has_changes);
+    }
+  }
+
+  // In these, a change sends a part back a few hundred roundings after a hit, so its gaps collapse.
+  for (const unsigned seed : {8299, 9533}) {
+    random_jumps_leave_each_hit_on_time(seed, true, Ending::piled_up);
   }
 }

@@ -341,6 +341,13 @@ class RandomPlant {
     return solve(problem_);
   }
 
+  // Now and then, does between frames what a handler might.
+  void change(double time, Values y) {
+    if (!dice_.one_in(4)) return;
+    if (time != moments_.back().time) arrive(time, y);
+    upset(std::nullopt, time, y);
+  }
+
   // Whether each watch that a moment left clear had its event just when it next reached zero.
   bool was_on_time(double end) const {
     for (std::size_t i = 0; i < moments_.size(); i++) {
@@ -424,16 +431,19 @@ class RandomPlant {
   Reply handle(const Event& event, Values y) {
     if (event.time != moments_.back().time) arrive(event.time, y);
     moments_.back().tripped.push_back(event.watch);
+    upset(event.watch, event.time, y);
+    return Reply::proceed;
+  }
 
+  void upset(std::optional<std::size_t> tripped, double time, Values y) {
     for (std::size_t i = 0; i < part_count; i++) {
       if (dice_.one_in(3)) y[2 * i + 1] = draw_speed();
     }
     for (std::size_t watch = 0; watch < gauges_.size(); watch++) {
-      const bool is_set = watch == event.watch ? !dice_.one_in(12) : dice_.one_in(4);
-      if (is_set) set(gauges_[watch], problem_.watches[watch].trigger, event.time, y);
+      const bool is_set = watch == tripped ? !dice_.one_in(12) : dice_.one_in(4);
+      if (is_set) set(gauges_[watch], problem_.watches[watch].trigger, time, y);
     }
-    forecast(event.time, y);
-    return Reply::proceed;
+    forecast(time, y);
   }
 
   void arrive(double time, State y) {
@@ -552,6 +562,15 @@ void a_random_plant_has_each_event_on_time(unsigned seed) {
   expect_of_draw(is_right, "plant", seed, solution);
 }
 
+void a_random_plant_that_is_changed_has_each_event_on_time(unsigned seed) {
+  RandomPlant plant(seed, {});
+  const auto solution = plant.run([&](const Problem& problem) {
+    return solve_by_frames(problem, [&](double time, Values y) { plant.change(time, y); });
+  });
+  const bool is_right = solution.ending == Ending::finished && plant.was_on_time(solution.time);
+  expect_of_draw(is_right, "changed plant", seed, solution);
+}
+
 // A rare plant agrees with its forecast given its allowances, and not if any one of them is left
 // out. That shows that they're the cause.
 void a_rare_plant_needs_just_its_allowances(unsigned seed, const Allowances& allowances) {
@@ -594,6 +613,9 @@ int main(int count, char** arguments) {
   for (unsigned seed = 0; seed < 300; seed++) random_billiard_balls_never_overlap(seed);
   for (unsigned seed = 0; seed < 5000; seed++) a_random_plant_has_each_event_on_time(seed);
   a_random_plant_has_each_event_on_time(piling_plant);
+  for (unsigned seed = 0; seed < 1000; seed++) {
+    a_random_plant_that_is_changed_has_each_event_on_time(seed);
+  }
   // In these, a watch is switched to a far smaller scale by a jump that counts as a nudge.
   for (const unsigned seed : {1343893, 1378652, 1884194}) {
     a_random_plant_has_each_event_on_time(seed);
