@@ -179,9 +179,10 @@ pub fn Step.state_at(self, time: F64) -> List<F64> {
   if time == @end.time { return @end.state }
 
   done = (time - @start) / @length()
+  adds_remainders = @follows_cut and time != @start
   List.filled_by(@curves.size, i => {
     change = @curves[i].change_by(done)
-    @start_state[i] + if @follows_cut { change + @curves[i].remainder } else { change }
+    @start_state[i] + if adds_remainders { change + @curves[i].remainder } else { change }
   })
 }
 

@@ -6,7 +6,7 @@ import ../solver/watch { Trigger }
 import ./frames {
   advance_idly, bounce, close_levels_problem, frame, half_second_timer, rise, two_close_levels,
 }
-import ./models { carry_on, coast, free_fall, position, standstill, watched, watches_of }
+import ./models { carry_on, coast, free_fall, position, spring, standstill, watched, watches_of }
 import ./stops { over_one, stop_or_empty, tank }
 
 pub fn change_nothing(edit run: OpenRun, rates: Rates, measure: Measure) {
@@ -156,6 +156,15 @@ test "a part that moves less than a rounding in each frame still moves" {
   }
 
   expect run.advance(10.0, creep, position, carry_on).state == [1e9 + 1e-5]
+}
+
+test "advancing to the present time shows the state just as a change left it" {
+  var run = OpenRun.new(watched(10.0, [1.0, 0.0], []), [])
+  for number in 1..=100 {
+    state = run.advance(F64(number) / 10.0 - 0.01, spring, position, carry_on).state
+    run.change(spring, position, (edit seen) => { expect seen == state })
+    expect run.advance(F64(number) / 10.0 - 0.01, spring, position, carry_on).state == state
+  }
 }
 
 fn creep(_time: F64, _state: [F64], edit rates: [F64]) { rates.fill(1e-6) }
