@@ -43,6 +43,9 @@ pub fn Lookout.checkpoint(edit self) -> Lookout {
 // Goes back to how things stood before a step was scanned, and follows it only as far as a time.
 // A crossing on the way has happened, though a tie window may have been holding it.
 pub fn Lookout.rewind(edit self, take before: Lookout, step: Step, time: F64, measure: Measure) {
+  claim identical(@end, (old before).end)
+  claim if succeeds { identical(@latest.time, time) }
+
   var forgotten = replace(edit self, before)
 
   // The pace is judged from a whole step, as it is when an event cuts one short.

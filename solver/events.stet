@@ -87,7 +87,8 @@ pub fn EventLog.handle(
   claim if succeeds and result is :stop { is_permutation(@handled[first..] + @skipped, events) }
   claim if succeeds { (result is :stop) == (call_handler returned :stop) }
   claim if fails or result is :proceed { identical(@skipped, old @skipped) }
-  claim identical(@skipped, old @skipped) or is_at(@skipped, time)
+  claim identical(@skipped, old @skipped) or is_moment(@skipped, time)
+  claim every event in @handled[first..] { events.has(event) }
   claim every event in @handled { event.time <= time }
   claim first <= @handled.size and is_at(@handled[first..], time)
 
@@ -112,6 +113,11 @@ pub fn EventLog.handle(
 
 // Puts the events of one moment in order.
 pub fn by_priority(events: [Event]) -> List<Event> {
+  claim is_permutation(result, events)
+  claim every time: F64 {
+    if is_moment(events, time) { is_moment(result, time) and is_in_order(result) }
+  }
+
   var queue = copy events
   queue.sort_with(
     (a, b) => a.priority > b.priority or (a.priority == b.priority and a.watch < b.watch)

@@ -46,6 +46,12 @@ pub data Stride {
   lookout: Lookout?,
 }
 
+// Whether a stride could be the one that has brought the run to its time.
+pub spec fn Run.has_taken(self, stride: Stride) -> Bool {
+  (if stride.events is some(events) { is_moment(events, @time) } else { is_finite(@state) })
+    and if stride.lookout is some(lookout) { identical(lookout.end, @problem.end) }
+}
+
 // Whether these include each event that the run has paused for so far.
 pub spec fn has_every_event_found(events: [Event]) -> Bool {
   every Run.advance returned stride {
@@ -66,8 +72,7 @@ pub fn Run.advance(edit self, frame_end: F64, rates: Rates, measure: Measure) ->
   }
 
   claim if fails { identical(@state, old @state) }
-  claim if succeeds and result.events is none { is_finite(@state) }
-  claim if succeeds and result.events is some(events) { is_moment(events, @time) }
+  claim if succeeds { @has_taken(result) }
   claim never fails Ending.finished
   claim never fails Ending.waiting
   claim never fails Ending.stopped
@@ -97,6 +102,12 @@ pub fn Run.advance(edit self, frame_end: F64, rates: Rates, measure: Measure) ->
 
 fn Run.resume(edit self, rates: Rates, measure: Measure) -> Stepper {
   proved require @stepper is none
+  claim @stepper is none
+    and identical((@problem, @time, @state), (old @problem, old @time, old @state))
+  claim if succeeds {
+    result.from.time == @time == @lookout.latest.time
+      and identical((result.end, result.options), (@problem.end, @problem.options))
+  }
 
   var from = Point.new(@time, copy @state, rates)
   if @cut.take() is some(cut) { from.carry_remainders(cut) }
@@ -137,8 +148,16 @@ pub fn Run.handle(
     log.handled.has(event) or (was_told_to_stop() and log.skipped.has(event))
   }
 
+  // These say it again without the calls, so that callers' claims about their results can use it.
+  claim fails Canceled {}
+    or every event in events { log.handled.has(event) or log.skipped.has(event) }
+  claim if succeeds {
+    identical(log.skipped, old log.skipped) and every event in events { log.handled.has(event) }
+  }
+
   claim was_told_to_stop() or identical(log.skipped, old log.skipped)
-  claim identical(log.skipped, old log.skipped) or is_at(log.skipped, @time)
+  claim identical(log.skipped, old log.skipped) or is_moment(log.skipped, @time)
+  claim every event in log.handled[first..] { events.has(event) }
   claim if succeeds { not was_told_to_stop() }
   claim if fails Ending.stopped { was_told_to_stop() }
   claim not was_told_to_stop() or fails Ending.stopped or fails Ending.rates_not_finite
@@ -153,7 +172,7 @@ pub fn Run.handle(
   if @lookout.crowding.pile_up is some(pile_up) { fail Ending.piled_up(pile_up) }
 
   // At any other time, the watches are checked as the run resumes.
-  if @time == @problem.end { _ = @lookout.finite_sample(@time, @state, measure) }
+  if @problem.start < @time == @problem.end { _ = @lookout.finite_sample(@time, @state, measure) }
 }
 
 // Looks at the watches before a moment that was interrupted goes on, as between two handlers.
@@ -170,6 +189,10 @@ pub fn Run.rewind(
   rates: Rates,
   measure: Measure,
 ) -> List<Event> {
+  proved require @problem.start <= time < @time and @has_taken(stride)
+  claim identical(@problem, old @problem)
+  claim if succeeds { @time == time and is_moment(result, time) }
+
   lookout = take stride.lookout else panic("a stride that passes its frame keeps its lookout")
   (@stepper, @time, @state) = (none, time, stride.step.state_at(time))
   @lookout.rewind(lookout, stride.step, time, measure)
