@@ -23,7 +23,7 @@ Should an open run go on after a handler both stops it and leaves a NaN, in case
 - It isn't an event when a handler makes a watch jump across zero. A watch that depends on a mode would otherwise undo its own event.
 - A handler that only undoes an overlap may nudge another watch over zero, by up to 16 times that overlap and its rounding. That watch hasn't changed sides, and has its event if it goes any further. A watch has been reset, and makes no other jump a nudge, if it's left further from zero than four times its own overlap and any other that was undone with it.
 - A barrier is never nudged, since any jump just leaves it where it lands. Undoing its overlap may nudge other watches, unless it was already well inside before that hit.
-- A barrier that has come part of the way out by itself is still only hit at the depth where it was left. If it reads exactly zero at any event, it counts as left there.
+- A barrier that has come part of the way out by itself is still only hit at the depth where it was left. If it reads exactly zero at any event, it counts as left there. So it does at a change, unless its rounding is over 0.0001 and hasn't shrunk.
 - A watch that's switched to another scale stays in its overlap, if it was resting there and its new value lies between zero and the old one.
 - A watch that's left between zero and its overlap is still at that crossing. If it moves part of the way out by itself and turns back, it's only hit again at the overlap's full depth. Coming back out is an event if its trigger wants that direction, but it isn't an impact.
 - A part that a handler stops dead trips its watch again if the rates still push it onward, and so piles up. To let a part sink, the handler has to switch its watch off. Except at a barrier, a speed too small to tell from the watch's curve or rounding counts as none.
@@ -37,7 +37,8 @@ Should an open run go on after a handler both stops it and leaves a NaN, in case
 - The rates and watches are also called between the handlers of one moment. If the rates aren't finite there, that look is ignored.
 - It's a pile-up when ten of one watch's events in a row are crowded. One is crowded if it's within `min_event_gap` or a hundred-billionth of a step of the last, or if the watch has hardly left zero since the last, within a few steps. Gaps that shrink so fast that the next would be lost in rounding are a pile-up at once, unless the watch has rebounded and other watches' events come between its own.
 - A barrier's hit is crowded in the same way if it has hardly come out since the last, at whatever depth. That holds over any number of steps, if no other event came between. It's also a pile-up when hits have taken a barrier over 0.0001 deeper ten times, however far apart they were, and it hasn't been clear since. What handlers undo of that doesn't count, and nor does the rounding of the time and state.
-- The event that completes a pile-up is still handled, and its handler may stop the run first.
+- The event that completes a pile-up is still handled, and its handler may stop the run first. An open run then ends at its next advance, whatever is changed in between.
+- Changes don't space events out, since the steps that count for a pile-up are those that the run could have taken without them. But an event that a change brings about, in under a sixteenth of the time that was foreseen to have none, is judged as if that change were an event. So a control can push a resting part into its barrier any number of times.
 - A watch that closes on zero and draws away has its crossings found from either side, for every trigger, if the dip is deeper than rounding. A near miss has no event.
 - A watch may be discontinuous, such as -1 or 1, if it jumps by more than 0.0001. A smaller jump is taken for rounding. So is one that a few thousand roundings of the time and state would more than double, and, except at a barrier, one under a hundred-millionth of the furthest that the watch has been from zero.
 - A watch that stays on exactly zero on its way across, as a coarse sensor may, has one event, when it gets there.
@@ -49,4 +50,4 @@ Should an open run go on after a handler both stops it and leaves a NaN, in case
 - An open run's step count includes the step that it's partway through, and any that a change cut short.
 - An advance to a time that's earlier, NaN or past the end is refused even once the run has ended.
 - A change may come before the first advance, or after a stop at the end. An output at its time shows it, unless that value has already been returned.
-- A change that leaves a NaN or an infinity in the state ends the run at once, so a second change can't mend it. The next advance returns any events that were owed as `skipped`.
+- A change that leaves a NaN or an infinity in the state ends the run at once, so neither a second change nor an owed event's handler can mend it. The next advance returns any events that were owed as `skipped`.

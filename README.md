@@ -2,7 +2,7 @@
 
 A library that solves a C++ simulator's equations of motion with adaptive steps. It locates moments such as impacts and switch trips, and lets the simulator change the state or stop there.
 
-You supply rates of change, and watch functions that cross zero when something happens. You get back the state at the times that you ask for, a log of events, and why the run ended. The method is Dormand–Prince 5(4), which is explicit, so stiff equations take many short steps.
+You supply rates of change, and watch functions that cross zero when something happens. You get back the state at the times that you ask for, a log of events, and why the run ended. A run can also be kept open, and carried on frame by frame. The method is Dormand–Prince 5(4), which is explicit, so stiff equations take many short steps.
 
 ## Using it
 Save this as ball.cpp.
@@ -40,7 +40,7 @@ cc -O2 -c dist/c/motion_try.c -o dist/c/motion_try.o
 c++ -std=c++20 -O2 -Icpp -Idist/c ball.cpp dist/c/*.o dist/c/libmotion.a -pthread -o dist/ball
 dist/ball
 ```
-It prints three heights and the first impact, and explains that the bounces pile up at t = 4.0637. examples/demo.cpp builds the same way, and has a ball that comes to rest and a thermostat. cpp/motion.hpp describes every field and option.
+It prints three heights and the first impact, and explains that the bounces pile up at t = 4.0637. examples/demo.cpp builds the same way, and has a ball that comes to rest, a thermostat and a frame loop. cpp/motion.hpp describes every field and option.
 
 | Trigger | Use it for |
 |-|-|
@@ -53,7 +53,7 @@ It prints three heights and the first impact, and explains that the bounces pile
 
 - **Check `ending`.** A run that piles up, blows up or meets a NaN returns what it found up to then, with an explanation. A bad problem throws `std::invalid_argument`, and an exception from your own functions reaches your caller.
 - **Ties** go to the higher `priority`, and then to the earlier watch. Times that differ only by rounding are tied, and `tie_window` widens that.
-- **Change modes only in the handler.** The rates and watches are also called at times that the run only tries, including some past a crossing, so they have to be defined there.
+- **Change modes only in the handler,** or in an open run's `change`. The rates and watches are also called at times that the run only tries, including some past a crossing, so they have to be defined there.
 - **A handler may reset, switch, start or stop anything.** The jump is no event, and a watch that's left clear of zero has its next event when it next gets there. The exception is a watch that's handled a little past zero: setting it back may nudge others over zero by up to 16 times that overlap, and they keep their sides. A `tie_window` makes overlaps larger, so keep it far below your shortest wait, and keep your watches on similar scales.
 - **A nudge can cost a watch its next event,** or misplace it. With a tie window, or scales that differ about a billionfold, a small reset can pass for a nudge. And a watch that's switched to another scale stays in its overlap if its new value lies between zero and the old one, so it can have an event without reaching zero. A barrier is never nudged.
 - **A watch that's switched to another scale by a nudge keeps its old rounding,** until a handler moves it to within that rounding of zero. Until then, its event on coming back out can be late or lost.
@@ -73,10 +73,58 @@ A barrier is hit when its watch falls to zero. While it's at or below zero, it's
 - **A handler that sets a ball clear of its floor keeps it hopping.** Bring it to rest, or set `min_event_gap` to have that end the run.
 - The limit on dips applies at zero, and at the depth where the barrier was left.
 
+### Frame by frame
+A `Run` stays open between frames. This one fills a tank, pauses when it's full, and goes on once the control has been moved.
+```cpp
+#include <cstdio>
+
+#include "motion.hpp"
+
+int main() {
+  using namespace motion;
+
+  double flow = 0.8;
+  Run run({
+      .end = 1e9,
+      .state = {0},
+      .rates = [&](double, State, Values rates) { rates[0] = flow; },
+      .watches = {{Trigger::rising, [](double, State y) { return y[0] - 1; }}},
+      .handler = [](const Event&, Values) { return Reply::stop; },
+  });
+
+  double time = 0;
+  bool is_paused = false;
+  for (int frame = 1; frame <= 180; frame++) {
+    const double control = frame < 120 ? 0.8 : -0.5;  // Read your controls here.
+    if (control != flow) {
+      run.change([&](Values) { flow = control; });
+      is_paused = false;
+    }
+    if (is_paused) continue;
+
+    const Solution shown = run.advance(time + 1 / 60.0);
+    time = shown.time;
+    is_paused = shown.ending == Ending::stopped;
+    std::printf("level %.3f at %.3f s\n", shown.state[0], time);  // Draw it here.
+    if (!is_paused && shown.ending != Ending::waiting) {
+      std::puts(shown.explanation.c_str());
+      break;
+    }
+  }
+}
+```
+An advance handles the events up to and including its time, and returns just its own events and values. With no changes, they add up to exactly those of a single run whose handlers never stop.
+
+- **Alter what the rates and watches read only inside `change`.** The run has usually worked out part of what comes after the frame, and calls them both before and after your function. A change is no event, and the rules for a handler's jumps apply to it.
+- **Only make a change when something has changed.** Each costs about what an event does, since it restarts the steps. A frame with none costs under 1 µs more than its steps, with a small state.
+- **A stop ends the advance at its event,** so go on from the `time` that it returns. The next advance begins with the `skipped` events, and an output at that time waits for them. A crossing that a stop skipped or a tie window was holding is still handled after a change, at that change's time.
+- **Any other ending but `waiting` is final.** Later advances return it again, and changes are refused. A stop that leaves a NaN is final too, and ends as `rates_not_finite`.
+- **A refusal throws, and leaves the run as it was.** It's `std::invalid_argument` for a time that's earlier, NaN or past the end. It's `std::logic_error` for a change after the ending, for any call from inside the run's own functions, and for any call after one of those has thrown.
+
 ## How sure it is
 The proofs are of the library's Stet code, for any rates, watches and handler. Those about a solution cover the calls that return one. That every run comes to an end is only tested.
 
-**Proved of a whole run:**
+**Proved of a single run:**
 - A problem is refused just if its span, state, options or output times are invalid.
 - The handler is called in strict order of time, then priority, then watch, so never twice for one event, and never after a stop. The log is just those calls.
 - Each event that the run finds is handled, or else set aside as `skipped`, which is empty unless a handler asked to stop. Finding the right events, and labeling each with its watch's priority and direction, is only tested.
@@ -84,6 +132,15 @@ The proofs are of the library's Stet code, for any rates, watches and handler. T
 - An output time has a value just if the run reached it. That it's the right value is only tested.
 - Each step's estimated error is within the tolerances. That the estimate is a good one is only tested.
 - The last state is finite unless the ending is `rates_not_finite`, whatever the handlers write. So is a value at the time of the ending. Earlier values are **checked as it runs**: a step that could overflow is given up, and if one were missed, you'd get an exception.
+
+**Proved of an open run:**
+- Opening it refuses just the problems that a single run does. An advance is refused just if its time is bad or one of your functions has thrown, and a change just if one has thrown or the run has ended. That leaves the run as it was. Refusing a call from inside your functions is in the C++ header, and only tested.
+- An advance never goes back or beyond its time, and only says `waiting` there, or `finished` at the end.
+- It calls the handler in strict order, never after a stop, and never for a later time. Its log is just those calls. Each is for an event that was owed, or that's later than the time that the run had reached.
+- Each event that it finds, or that was owed or found before, is handled, returned as `skipped`, or kept for a time beyond the frame. Those that a stop skips are what's owed next.
+- The next output times that it reaches get one value each, unless events are owed.
+- After any ending but a stop, an advance returns that ending and time again, with no events, and calls neither the rates nor the handler.
+- A change takes no time, calls no handler, keeps the events that were owed and forgets those found beyond it. If it leaves a state that isn't finite, the run ends. Finding the crossings that a tie window was holding is only tested.
 
 **Proved of the steps that decide on a barrier:**
 - After a hit, a restart or a new measure of its rounding, a barrier has an event for just the values that the rules above give, going by where it was left and the highest value seen since. It's always a falling one.
@@ -112,6 +169,9 @@ These don't add up to a proof of NOTES.md's rules 7 and 8, which also depend on 
 - That a barrier's hits are on time wherever handlers put it, that a part that keeps sinking piles up, and that one that's leaving or resting isn't hit, in 1,000 random problems of each kind. In longer runs, about one skimming part in 80,000 has a needless hit, and each had a `float` in its watch.
 - That each crossing is one event, in 5,000 random cams that may be started partway through, read by eight kinds of sensor. In longer runs, a coarse sensor with no `max_step` sometimes loses events.
 - That pile-ups end the run, in thousands of random drops.
+- That frames and stops change no step, event, value or ending. A single run is the same code, advanced once. slow/cuts.sh compares the two exactly on some 80,000 of the draws above.
+- That changes lose no event, repeat none, hide no pile-up and let nothing through a barrier. Those draws still pass their tests with a change that does nothing after every frame and stop. In 1,000 plants and 1,000 sets of barriers, changes also do what handlers do.
+- That an open run's memory doesn't grow, over a thermostat's year.
 - Which ending a NaN or a blow-up gets, its explanation, and the C++ header.
 
 Indexes that aren't proved safe are checked as it runs. A fault there, or a lack of memory, becomes a C++ exception.

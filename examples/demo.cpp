@@ -1,8 +1,10 @@
-// A small simulator: a bouncing ball, and a room with a thermostat.
+// A small simulator: a bouncing ball, a room with a thermostat, and a tank that's run by frames.
+#include <algorithm>
 #include <cstdio>
 
 #include "motion.hpp"
 
+using motion::Ending;
 using motion::Event;
 using motion::Reply;
 using motion::State;
@@ -70,6 +72,43 @@ static void heat_room() {
   std::printf("  %s\n", solution.explanation.c_str());
 }
 
+// Fills a tank at 60 frames a second. It pauses when the level trips, until the operator has turned
+// the valve to drain it.
+static void run_tank() {
+  double flow = 0.8;
+  motion::Run run({
+      .end = 3,
+      .state = {0},
+      .rates = [&](double, State, Values rates) { rates[0] = flow; },
+      .watches = {{Trigger::rising, [](double, State y) { return y[0] - 1; }}},
+      .handler = [](const Event&, Values) { return Reply::stop; },
+  });
+
+  double time = 0;
+  bool is_paused = false;
+  for (int frame = 1;; frame++) {
+    // The operator takes until frame 120 to act.
+    const double valve = frame < 120 ? 0.8 : -0.5;
+    if (valve != flow) {
+      run.change([&](Values) { flow = valve; });
+      is_paused = false;
+    }
+    if (is_paused) continue;
+
+    const auto shown = run.advance(std::min(time + 1 / 60.0, 3.0));
+    time = shown.time;
+    is_paused = shown.ending == Ending::stopped;
+    if (frame % 60 == 0 || shown.ending != Ending::waiting) {
+      std::printf("  frame %d: level %.3f at %.3f s%s\n", frame, shown.state[0], time,
+                  is_paused ? ", paused" : "");
+    }
+    if (!is_paused && shown.ending != Ending::waiting) {
+      std::printf("  %s\n", shown.explanation.c_str());
+      return;
+    }
+  }
+}
+
 int main() {
   std::puts("A ball that comes to rest:");
   drop_ball(0.01);
@@ -77,4 +116,6 @@ int main() {
   drop_ball(0);
   std::puts("A thermostat:");
   heat_room();
+  std::puts("A tank, frame by frame:");
+  run_tank();
 }

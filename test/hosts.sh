@@ -23,3 +23,5 @@ grep -q '29 impacts, the last at 4.0567 s. Reached the end' dist/demo.txt
 grep -q 'Events pile up at t = 4.06371' dist/demo.txt
 grep -q '0.5108 h: heater off' dist/demo.txt
 grep -q 'A handler stopped the run at t = 1\.$' dist/demo.txt
+grep -q 'level 1.000 at 1.250 s, paused' dist/demo.txt
+grep -q 'level 0.125 at 3.000 s$' dist/demo.txt
