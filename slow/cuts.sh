@@ -1,6 +1,6 @@
 #!/bin/sh
 set -eu
-# Runs every draw of test/hosts.sh by frames, with stops and with changes, which takes about five
+# Runs every draw of the C++ tests by frames, with stops and with changes, which takes about five
 # minutes. Run it in the package's folder.
 
 out=dist/cuts

@@ -8,12 +8,6 @@ out=dist
 compile cpp/tests.cpp -o dist/tests
 dist/tests
 
-compile cpp/load.cpp -o dist/load
-dist/load
-
-compile cpp/curves.cpp -o dist/curves
-dist/curves 5000
-
 compile cpp/barriers.cpp -o dist/barriers
 dist/barriers 1000
 
