@@ -1,11 +1,11 @@
 # Notes
 
 ## Open questions
-Should an open run go on after a handler both stops it and leaves a NaN, in case a skipped event's handler mends that? Rule 10 says so, but a stop with a NaN in its state would pass for an answer, which rule 6 forbids. For now it ends as `rates_not_finite`, as a single run does, and returns those events as `skipped`.
+Is a jump's event tied with the event whose handler made the jump? It comes "at once", so at the same time, but only once that moment's handlers have all run. So it can't go first, whatever its priority. For now it isn't tied, and rule 2 orders each round by itself. The other way to keep rule 2 is to put it a rounding later, which would lose it at the end of a run.
 
 ## Rules that must always hold
 1. Each event that's detected is handled once: never twice, and never dropped in silence. A crossing that no handler turned back or stopped is one event, whatever is tied with it. The exception is a barrier, which is hit again if its part goes on.
-2. Events are handled in time order, and those at the same moment in order of priority.
+2. Events are handled in time order, and those at the same moment in order of priority. The events of a moment's jumps come after it, at the same time, as a new round in order of priority.
 3. Asking for more output times never changes the steps, the events or the other values.
 4. Events that pile up end the run with an explanation. The run doesn't hang, and a bouncing part doesn't fall through a floor that's a barrier, within rule 7's limits.
 5. Each requested time that the run reaches gets one value, from steps that met my tolerance.
@@ -13,14 +13,20 @@ Should an open run go on after a handler both stops it and leaves a NaN, in case
 7. No part goes through a barrier while the run carries on, however its watch is curved or rounded, and whatever a handler has pushed it into. That's within README.md's limit on dips. It doesn't cover a watch that's flat beyond its wall, such as -1 or 1, or one that's clamped at zero.
 8. A watch that a moment's handlers leave clear of zero, by more than rounding, has its next event when it next reaches zero, within the limit on dips. That holds for every trigger and for tied events, whatever else they reset, switch, start or stop. A watch that's only been nudged, or is still in its overlap, isn't clear, so the rule on nudges outranks this one.
 9. A barrier that's left clear above zero has its next event on time, and a part that's leaving it or resting on it isn't hit, within README.md's limit on a `float` in its watch.
-10. With no changes, however frames and stops cut up an open run, its steps, events, values and ending are exactly those of a single run whose handlers never stop. Rule 6 outranks this one.
-11. These rules hold across frames, stops and changes. A change is no event, and the rules for a handler's jumps apply to it. A crossing that has already happened is still owed after one, and it never hides a pile-up.
+10. With no changes, however frames and stops cut up an open run, its steps, events, values and ending are exactly those of a single run whose handlers never stop. Rule 6 outranks this one, so a stop that leaves a NaN ends the run for good.
+11. These rules hold across frames, stops and changes. A change is no event itself, and the rules for a handler's jumps apply to it. A crossing that has already happened is still owed after one, and it never hides a pile-up.
 12. An advance handles no event after its time, and reports no ending before that ending's time. Every ending but a stop is final, and a refusal leaves the run as it was.
 13. Open runs share nothing, and their memory doesn't grow with frames or events.
+14. A marked watch that passes zero in a direction that its trigger wants has one event, whether it moved there or jumped. Only where a moment's handlers, or the changes before an advance, leave it counts. The start is no jump, a nudge is no event, and nor is setting a watch that has just crossed back to zero.
+15. Marks make no difference to a run that has none. A problem with a marked impact or barrier is refused.
 
 ## Other rules that a user would notice
 - A stop cancels the remaining events of its moment, so that a trip with a high priority can keep the rest from acting. They're returned as `skipped`. An open run handles them first if it's advanced again, and an output at that time waits for them.
-- It isn't an event when a handler makes a watch jump across zero. A watch that depends on a mode would otherwise undo its own event.
+- It isn't an event when a handler makes an unmarked watch jump across zero. A watch that depends on a mode would otherwise undo its own event.
+- If a handler stops the run and is its moment's last, the events of that moment's jumps are `skipped`, and so are owed even if a change undoes them. If the stop skips other events, jumps aren't judged until those have been handled, along with any change in between.
+- A marked watch that starts at zero has an event if it jumps off in a direction that its trigger wants, as it does if it moves off. One that's NaN until a change before the first advance starts where that leaves it.
+- A marked watch that has jumped or leapt across zero has "just crossed" until time moves on. Setting it back to within rounding of zero counts as setting it to zero. While it then rests there, it's on its new side.
+- A discontinuous watch's leap is no overlap, so undoing it never makes a marked watch's jump a nudge.
 - A handler that only undoes an overlap may nudge another watch over zero, by up to 16 times that overlap and its rounding. That watch hasn't changed sides, and has its event if it goes any further. A watch has been reset, and makes no other jump a nudge, if it's left further from zero than four times its own overlap and any other that was undone with it.
 - A barrier is never nudged, since any jump just leaves it where it lands. Undoing its overlap may nudge other watches, unless it was already well inside before that hit.
 - A barrier that has come part of the way out by itself is still only hit at the depth where it was left. If it reads exactly zero at any event, it counts as left there. So it does at a change, unless its rounding is over 0.0001 and hasn't shrunk.
@@ -36,6 +42,7 @@ Should an open run go on after a handler both stops it and leaves a NaN, in case
 - If one handler turns a watch back or stops it, and that moment's handlers end by sending it at zero again, that's a new hit with its own event. It comes after all the events of that moment, a rounding later. This goes for `either` watches too.
 - The rates and watches are also called between the handlers of one moment. If the rates aren't finite there, that look is ignored.
 - It's a pile-up when ten of one watch's events in a row are crowded. One is crowded if it's within `min_event_gap` or a hundred-billionth of a step of the last, or if the watch has hardly left zero since the last, within a few steps. Gaps that shrink so fast that the next would be lost in rounding are a pile-up at once, unless the watch has rebounded and other watches' events come between its own.
+- The events of a watch's jumps are counted apart from its others. One is crowded if it's within `min_event_gap` of the last, and ten in a row are a pile-up. A jump event that a change brings about starts every such count afresh, so a dial can be turned any number of times while the run is paused.
 - A barrier's hit is crowded in the same way if it has hardly come out since the last, at whatever depth. That holds over any number of steps, if no other event came between. It's also a pile-up when hits have taken a barrier over 0.0001 deeper ten times, however far apart they were, and it hasn't been clear since. What handlers undo of that doesn't count, and nor does the rounding of the time and state.
 - The event that completes a pile-up is still handled, and its handler may stop the run first. An open run then ends at its next advance, whatever is changed in between.
 - Changes don't space events out, since the steps that count for a pile-up are those that the run could have taken without them. But an event that a change brings about, in under a sixteenth of the time that was foreseen to have none, is judged as if that change were an event. So a control can push a resting part into its barrier any number of times.
