@@ -47,6 +47,10 @@ struct Watch {
   std::function<double(double time, State state)> value;
   // Of events at the same moment, the one with the higher priority is handled first.
   std::int64_t priority = 0;
+  // Marks it, so that it also has an event when a handler or a change leaves it at zero or across,
+  // in a direction that its trigger wants. That comes at the same time, after the events of that
+  // moment. An impact or a barrier can't be marked.
+  bool counts_jumps = false;
 };
 
 struct Event {
@@ -194,7 +198,9 @@ class Caller {
     std::vector<motion_Watch> watches;
     for (const Watch& watch : problem_.watches) {
       if (!watch.value) throw std::invalid_argument("each watch's value must be set");
-      watches.push_back({static_cast<motion_Trigger>(watch.trigger), watch.priority});
+      watches.push_back({.trigger = static_cast<motion_Trigger>(watch.trigger),
+                         .priority = watch.priority,
+                         .counts_jumps = watch.counts_jumps});
     }
 
     const Options& options = problem_.options;

@@ -64,6 +64,13 @@ void bad_problems_are_refused() {
   problem.state[1] = NAN;
   EXPECT(thrown_by<std::invalid_argument>(problem) == "state[1] must be finite");
   EXPECT(thrown_by<std::invalid_argument>({}) == "rates must be set");
+
+  problem = spring();
+  problem.watches = {{.trigger = Trigger::barrier,
+                      .value = [](double, State y) { return y[0]; },
+                      .counts_jumps = true}};
+  EXPECT(thrown_by<std::invalid_argument>(problem) ==
+         "watches[0] can't count jumps, since it's an impact or a barrier");
 }
 
 void a_forgotten_rate_ends_the_run() {

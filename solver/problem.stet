@@ -42,6 +42,7 @@ pub type Refusal =
   | bad_tie_window
   | bad_min_event_gap
   | bad_output_time(Int)
+  | bad_mark(Int)
 
 pub Refusal is Shown {
   fn text(self) -> Text {
@@ -56,6 +57,7 @@ pub Refusal is Shown {
       :bad_min_event_gap => "min_event_gap must be finite, and at least 0"
       :bad_output_time(index) =>
         "output_times[{index}] must be between start and end, and can't be before the one before it"
+      :bad_mark(index) => "watches[{index}] can't count jumps, since it's an impact or a barrier"
     }
   }
 }
@@ -77,6 +79,9 @@ spec fn Problem.is_valid(self) -> Bool {
     and options.max_step > 0.0
     and options.tie_window >= 0.0
     and gap >= 0.0
+    and every watch in @watches {
+      if watch.counts_jumps { watch.trigger is :rising | :falling | :either }
+    }
 }
 
 spec fn Problem.has_times_in_order(self, times: [F64]) -> Bool {
@@ -92,6 +97,9 @@ pub fn Problem.check(self) fails Refusal {
   if not (@start <= @end and (@end - @start).is_finite()) { fail :bad_span }
   if @state.find_where(x => not x.is_finite()) is some(index) { fail :bad_state(index) }
   @options.check()
+  for index, watch in @watches {
+    if watch.counts_jumps and watch.trigger is :impact | :barrier { fail :bad_mark(index) }
+  }
 }
 
 pub fn Problem.check_output_times(self, times: [F64]) fails Refusal {

@@ -19,6 +19,8 @@ pub data Watch {
   trigger: Trigger,
   // Of events at the same moment, the one with the higher priority is handled first.
   priority: Int = 0,
+  // Marks it, so that it has an event when a handler or a change takes it to zero or across.
+  counts_jumps: Bool = false,
 }
 
 // The values at which a watch is still at its last crossing. They're those from zero to its
