@@ -77,6 +77,7 @@ fn Lookout.pause(edit self, step: Step) {
   claim identical((@latest, @end), (old @latest, old @end))
 
   @settle()
+  @note_sides()
   @note_crowding(step)
   @hold_barriers()
   @reach = @reach_after(step)

@@ -5,6 +5,8 @@ import ./watch { Direction }
 
 pub data Event {
   time: F64,
+  // It's 0 for a crossing. The events of the jumps that one round leaves are the next round.
+  round: Int = 0,
   // The watch's position in the problem's list, and its priority.
   watch: Int,
   priority: Int,
@@ -16,10 +18,12 @@ pub type Reply = proceed | stop
 // Is given an event and the state at its time, which it may change.
 pub type Handler = fn(Event, edit [F64]) -> Reply fails Canceled
 
-// The order of events: by time, then by higher priority, and then by the order of their watches.
+// The order of events: by time, round and higher priority, and then by the order of their watches.
 pub spec fn precedes(a: Event, b: Event) -> Bool {
   a.time < b.time
+    or (a.time == b.time and a.round < b.round)
     or (a.time == b.time
+      and a.round == b.round
       and (a.priority > b.priority or (a.priority == b.priority and a.watch < b.watch)))
 }
 
@@ -31,10 +35,12 @@ pub spec fn is_at(events: [Event], time: F64) -> Bool {
   every event in events { event.time == time }
 }
 
-// Events at one time, each from a different watch.
+// Events at one time and of one round, each from a different watch.
 pub spec fn is_moment(events: [Event], time: F64) -> Bool {
   is_at(events, time) and every i in 0..events.size {
-    every j in 0..i { events[i].watch != events[j].watch }
+    every j in 0..i {
+      events[i].watch != events[j].watch and events[i].round == events[j].round
+    }
   }
 }
 
@@ -110,6 +116,9 @@ pub fn EventLog.handle(
 
   :proceed
 }
+
+// Sets aside the next round, when the last one's final handler has stopped the run.
+pub fn EventLog.skip(edit self, events: [Event]) { @skipped = by_priority(events) }
 
 // Puts the events of one moment in order.
 pub fn by_priority(events: [Event]) -> List<Event> {

@@ -1,6 +1,16 @@
 // Follows the watches along each step, and finds the first moment at which any has an event.
 
-part barriers, changes, crossings, dips, headings, jump_rules, pacing, rebounds, rounding, switches
+part barriers
+part changes
+part crossings
+part dips
+part headings
+part jump_rules
+part marks
+part pacing
+part rebounds
+part rounding
+part switches
 
 import ./barrier { Barrier }
 import ./ending { Ending }
@@ -24,6 +34,8 @@ type Track {
   stance: Stance = :on_zero,
   // If it's a barrier, this is what its stance and noise are taken from.
   barrier: Barrier?,
+  // If its jumps count, this is what they're judged by.
+  mark: Mark?,
   // The furthest that it has been from zero, and whether it has ever been held, or been moved
   // about within an overlap of zero.
   range: F64 = 0.0,
@@ -42,7 +54,11 @@ type Track {
   claim (@barrier is not none) == (@watch.trigger is :barrier)
 
 fn Track.new(watch: Watch) -> Track {
-  Track { watch, barrier: if watch.trigger is :barrier { Barrier.new() } else { none } }
+  Track {
+    watch,
+    barrier: if watch.trigger is :barrier { Barrier.new() } else { none },
+    mark: if watch.counts_jumps { Mark {} } else { none },
+  }
 }
 
 fn Track.event(self, value: F64) -> Direction? { @watch.trigger.event(@stance, value) }
@@ -87,7 +103,7 @@ pub fn Lookout.new(problem: Problem) -> Lookout {
 }
 
 // Takes up the watches at the start of the run, or after handlers have had their turn. A watch that
-// they've moved takes its new stance, and has no event for the jump.
+// they've moved takes its new stance, and only `jumps` finds events for that.
 pub fn Lookout.resume(edit self, from: Point, measure: Measure) {
   claim identical(@end, old @end)
   claim if succeeds { identical(@latest.time, from.time) }
@@ -225,6 +241,10 @@ fn Lookout.is_alarming(self, sample: Sample) -> Bool {
 
 fn Lookout.move_to(edit self, take sample: Sample) {
   for watch, edit track in @tracks {
+    if edit track.mark is some(mark) and track.stance.departure(sample.values[watch]) is some(way) {
+      mark.cross(way)
+    }
+
     track.stance = track.stance.after(sample.values[watch])
     track.range = track.range.max_ignoring_nan(sample.values[watch].abs())
     if edit track.barrier is some(barrier) { barrier.see(sample.values[watch]) }

@@ -42,10 +42,15 @@ data History {
   peak: F64 = 0.0,
 }
 
+// One watch's recent jump events. They're kept apart, since their gap from a crossing at the same
+// time would look like a collapse.
+data Jumps { time: F64 = -F64.infinity(), streak: Int = 0 }
+
 pub type Crowding {
   start: F64,
   min_event_gap: F64?,
   histories: List<History>,
+  jumps: Map<Int, Jumps> = Map(),
   // The watch that had the latest event.
   latest_watch: Int? = none,
   pub readonly pile_up: PileUp? = none,
@@ -96,8 +101,7 @@ pub fn Crowding.note(
     @is_rattling(watch) and gap <= chatter_steps * max(step_length, usual_step)
   }
 
-  least_gap = @min_event_gap else (default_gap_fraction * (time - @start))
-  is_close = gap <= max(least_gap, max(resolution, min_gap_step_fraction * step_length))
+  is_close = gap <= max(@least_gap(time), max(resolution, min_gap_step_fraction * step_length))
   streak = if is_chatter or is_close { last.streak + 1 } else { 0 }
 
   // Gaps that shrink quickly run out of floats before they make a streak, and the next event would
@@ -115,4 +119,17 @@ pub fn Crowding.note(
   if (streak >= streak_limit or is_collapsing or is_sinking) and @pile_up is none {
     @pile_up = PileUp { watch, gap }
   }
+}
+
+fn Crowding.least_gap(self, time: F64) -> F64 {
+  @min_event_gap else (default_gap_fraction * (time - @start))
+}
+
+// Notes the event of a marked watch's jump.
+pub fn Crowding.note_jump(edit self, watch: Int, time: F64) {
+  last = @jumps.get(watch) else Jumps {}
+  gap = time - last.time
+  streak = if gap <= @least_gap(time) { last.streak + 1 } else { 0 }
+  @jumps[watch] = Jumps { time, streak }
+  if streak >= streak_limit and @pile_up is none { @pile_up = PileUp { watch, gap } }
 }

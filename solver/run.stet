@@ -114,6 +114,7 @@ fn Run.resume(edit self, rates: Rates, measure: Measure) -> Stepper {
   stepper = Stepper.new(from, @problem.end, @problem.options, rates)
   @lookout.resume(from, measure)
   @lookout.place_barriers(from, measure)
+  @lookout.place_marks(from, measure)
   @lookout.check_pace(from, stepper.length, measure)
   @lookout.find_usual_step(length => {
     var trial = copy stepper
@@ -123,7 +124,8 @@ fn Run.resume(edit self, rates: Rates, measure: Measure) -> Stepper {
   stepper
 }
 
-// Handles the events that the run has paused for. Fails with an Ending if they end it.
+// Handles the events that the run has paused for, and then those of the jumps that they make. Fails
+// with an Ending if they end it.
 pub fn Run.handle(
   edit self,
   events: [Event],
@@ -162,17 +164,40 @@ pub fn Run.handle(
   claim if fails Ending.stopped { was_told_to_stop() }
   claim not was_told_to_stop() or fails Ending.stopped or fails Ending.rates_not_finite
 
-  reply = log.handle(@time, events, edit @state, handler, state => {
-    @lookout.note_turns(Point.new(@time, state, rates), measure)
-  })
+  var round = copy events
+  loop {
+    reply = log.handle(@time, round, edit @state, handler, state => {
+      @lookout.note_turns(Point.new(@time, state, rates), measure)
+    })
 
-  // This comes first, since a stopped or finished run passes for an answer.
-  if not @state.all(x => x.is_finite()) { fail Ending.rates_not_finite }
-  if reply is :stop { fail Ending.stopped }
+    // This comes first, since a stopped or finished run passes for an answer.
+    if not @state.all(x => x.is_finite()) { fail Ending.rates_not_finite }
+
+    // A skipped event's handler may yet undo a jump.
+    if not log.skipped.is_empty() { fail Ending.stopped }
+
+    round = if round.first() is some(event) { @jumps(event.round + 1, rates, measure) } else { [] }
+    if reply is :stop {
+      log.skip(round)
+      fail Ending.stopped
+    }
+
+    if round.is_empty() { break }
+    @note_turns(rates, measure)
+  }
+
   if @lookout.crowding.pile_up is some(pile_up) { fail Ending.piled_up(pile_up) }
 
   // At any other time, the watches are checked as the run resumes.
   if @problem.start < @time == @problem.end { _ = @lookout.finite_sample(@time, @state, measure) }
+}
+
+// The events of the marked watches that have jumped since the last round. A pile-up has no next.
+fn Run.jumps(edit self, round: Int, rates: Rates, measure: Measure) -> List<Event> {
+  has_marks = @problem.watches.any(watch => watch.counts_jumps)
+  if not has_marks or @lookout.crowding.pile_up is not none { return [] }
+
+  @lookout.jumps(Point.new(@time, @state, rates), round, measure)
 }
 
 // Looks at the watches before a moment that was interrupted goes on, as between two handlers.

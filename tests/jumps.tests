@@ -1,11 +1,12 @@
 // Marked watches, which have events when handlers make them jump.
 
-import ../motion { solve }
+import ../motion { Solution, solve }
+import ../solver/events { Event, Reply }
 import ../solver/open_run { OpenRun }
 import ../solver/problem { Problem, Refusal }
-import ../solver/watch { Trigger, Watch }
-import ./frames { rise }
-import ./models { carry_on }
+import ../solver/watch { Direction, Trigger, Watch }
+import ./frames { half_second_timer, joined, rise }
+import ./models { carry_on, expect_state, standstill, watches_of }
 import ./stops { over_one }
 
 pub fn marked(trigger: Trigger, priority: Int = 0) -> Watch {
@@ -16,8 +17,184 @@ pub fn until_ten(state: [F64], watches: [Watch]) -> Problem {
   Problem { start: 0.0, end: 10.0, state, watches }
 }
 
+// Takes each event's watch, direction and time.
+pub fn expect_events(solution: Solution, events: [(Int, Direction, F64)]) {
+  expect solution.events.map(event => (event.watch, event.direction))
+    == events.map(event => (event.0, event.1))
+  for i, event in solution.events { expect event.time.is_near(events[i].2, 1e-9) }
+}
+
 test "a marked barrier or impact is refused" {
   problem = until_ten([0.0], [marked(:either), marked(each<Trigger>(:barrier, :impact))])
   expect solve(problem, [], rise, over_one, carry_on) fails Refusal.bad_mark(1)
   expect OpenRun.new(problem, []) fails Refusal.bad_mark(1)
+}
+
+// The state is a room's temperature, its rate and the dial. A third watch is a timer.
+pub fn room(_time: F64, state: [F64], edit rates: [F64]) { rates.copy_from([state[1], 0.0, 0.0]) }
+
+pub fn set_points(time: F64, state: [F64], edit values: [F64]) {
+  values[0] = state[0] - (state[2] + 1.0)
+  values[1] = state[0] - (state[2] - 1.0)
+  if values.size > 2 { values[2] = time - 0.5 }
+}
+
+pub fn switch_heater(event: Event, edit state: [F64]) -> Reply {
+  match event.watch {
+    0 => state[1] = -1.0
+    1 => state[1] = 1.0
+    else => state[2] = 17.0
+  }
+
+  :proceed
+}
+
+test "a thermostat trips when a timer turns its dial down, whatever the timer's priority" {
+  clock = Watch { trigger: :rising, priority: each(1, 0, -1) }
+  problem = until_ten([20.0, 1.0, 21.0], [marked(:rising), marked(:falling), clock])
+  solution = solve(Problem { ..problem, end: 6.0 }, [0.5], room, set_points, switch_heater)
+
+  expect_events(solution, [(2, :rising, 0.5), (0, :rising, 0.5), (1, :falling, 5.0)])
+  expect_state(solution, [17.0, 1.0, 17.0], 1e-9)
+  expect solution.events[1].time == 0.5 and solution.values[0][1] == -1.0
+}
+
+test "a jump at the end of the run has its event" {
+  watches = [marked(:rising, 1), marked(:falling), Watch { trigger: :rising }]
+  problem = Problem { ..until_ten([20.0, 1.0, 21.0], watches), end: 0.5 }
+  solution = solve(problem, [], room, set_points, switch_heater)
+  expect_events(solution, [(2, :rising, 0.5), (0, :rising, 0.5)])
+  expect_state(solution, [20.5, -1.0, 17.0], 1e-9)
+}
+
+test "setting a watch that has just crossed back to zero is no event" {
+  solution = solve(until_ten([0.0], [marked(:either)]), [], rise, over_one, (_, edit state) => {
+    state[0] = 1.0
+    :proceed
+  })
+
+  expect_events(solution, [(0, :rising, 1.0)])
+  expect_state(solution, [10.0], 1e-9)
+}
+
+test "a watch that its own handler resets has both events, and doesn't pile up" {
+  problem = Problem { ..until_ten([0.0], [marked(:either)]), end: 20.5 }
+  solution = solve(problem, [], rise, over_one, (_, edit state) => {
+    state[0] = 0.0
+    :proceed
+  })
+
+  laps = List.filled_by(20, lap => F64(lap + 1))
+  expect_events(solution, laps.flat_map(time => [
+    (0, Direction.rising, time),
+    (0, Direction.falling, time),
+  ]))
+  expect_state(solution, [0.5], 1e-9)
+}
+
+// The state is what's in a bucket and in a tank.
+fn fill_bucket(_time: F64, _state: [F64], edit rates: [F64]) { rates.copy_from([1.0, 0.0]) }
+
+fn solve_bucket(mark: F64, reply: Reply) -> Solution {
+  problem = until_ten([0.0, 0.0], [Watch { trigger: :rising, priority: 1 }, marked(:rising)])
+  solve(
+    problem,
+    [],
+    fill_bucket,
+    (_, state, edit values) => values.copy_from([state[0] - 1.0, state[1] - mark]),
+    (event, edit state) => {
+      if event.watch == 1 { return reply }
+      state.copy_from([0.0, state[1] + 1.0])
+      :proceed
+    },
+  )
+}
+
+test "an alarm trips when a bucket tips its tank over the mark, or just to it" {
+  solution = solve_bucket(each(2.5, 3.0), :stop)
+  expect_events(solution, [
+    (0, :rising, 1.0),
+    (0, :rising, 2.0),
+    (0, :rising, 3.0),
+    (1, :rising, 3.0),
+  ])
+  expect solution.ending == :stopped and solution.time.is_near(3.0, 1e-9)
+  expect solution.state[1] == 3.0 and solution.skipped.is_empty()
+}
+
+test "later buckets don't trip the alarm again" {
+  solution = solve_bucket(each(2.5, 3.0), :proceed)
+  expect solution.ending == :finished and watches_of(solution).count(watch => watch == 1) == 1
+}
+
+// Each watch is a part of the state, except that a part that's 9 makes its watch a timer.
+pub fn parts_and_timers(time: F64, state: [F64], edit values: [F64]) {
+  half_second_timer(time, state, edit values)
+  for i, part in state {
+    if part != 9.0 { values[i] = part }
+  }
+}
+
+pub const timer = Watch { trigger: :rising }
+
+test "a jump that the same moment's handlers undo is no event, even across a stop" {
+  var run = OpenRun.new(until_ten([9.0, 9.0, -1.0], [timer, timer, marked(:either)]), [])
+  reply = each(Reply.all)
+  var whole = run.advance(0.0, standstill, parts_and_timers, carry_on)
+  while whole.ending is not :finished {
+    whole = joined(whole, run.advance(10.0, standstill, parts_and_timers, (_, edit state) => {
+      state[2] *= -1.0
+      reply
+    }))
+  }
+
+  expect watches_of(whole) == [0, 1]
+}
+
+// The timer trips watches 1 and 2, and watch 2 trips watch 3.
+fn set_off(event: Event, edit state: [F64]) -> Reply {
+  if event.watch == 0 { state.copy_from([9.0, 1.0, 1.0, -1.0]) }
+  if event.watch == 2 { state[3] = 1.0 }
+  :proceed
+}
+
+fn chain() -> Problem {
+  watches = [timer, marked(:rising, 1), marked(:rising, 2), marked(:rising, 3)]
+  until_ten([9.0, -1.0, -1.0, -1.0], watches)
+}
+
+test "jumps come in rounds, each in order of priority" {
+  solution = solve(chain(), [0.5], standstill, parts_and_timers, set_off)
+  expect watches_of(solution) == [0, 2, 1, 3] and solution.events.all(event => event.time == 0.5)
+  expect solution.values == [[9.0, 1.0, 1.0, 1.0]]
+}
+
+test "a stop skips the events of its jumps, and an output waits for them" {
+  var run = OpenRun.new(chain(), [0.5])
+  var whole = run.advance(0.0, standstill, parts_and_timers, carry_on)
+  for skipped in List<List<Int>>() + [[2, 1], [1], [3], []] {
+    latest = run.advance(10.0, standstill, parts_and_timers, (event, edit state) => {
+      _ = set_off(event, edit state)
+      :stop
+    })
+
+    expect latest.skipped.map(event => event.watch) == skipped
+    expect latest.values.is_empty() != skipped.is_empty()
+    whole = joined(whole, latest)
+  }
+
+  whole = joined(whole, run.advance(10.0, standstill, parts_and_timers, set_off))
+  expect whole == solve(chain(), [0.5], standstill, parts_and_timers, set_off)
+}
+
+pub fn flip(_event: Event, edit state: [F64]) -> Reply {
+  state[1] *= -1.0
+  :proceed
+}
+
+test "jumps that set each other off without end pile up" {
+  problem = until_ten([9.0, -1.0], [timer, marked(:either)])
+  solution = solve(problem, [], standstill, parts_and_timers, flip)
+  expect solution.ending is :piled_up(pile_up) and pile_up.watch == 1
+  expect solution.time == 0.5 and solution.events.size == 12
 }

@@ -1,0 +1,126 @@
+// Finds the events of marked watches' jumps. All the rounds at one time are one pause to the rest
+// of the lookout, which only takes up the watches after the last.
+
+part of lookout
+
+// What's known about a marked watch.
+data Mark {
+  // Which side it's on, even if it's at zero or has been nudged over. It's only `on_zero` if it has
+  // been there since the start, and there's none before that.
+  side: Stance? = none,
+  // When it last jumped to a new side.
+  leapt_at: F64 = F64.nan(),
+}
+
+// Reaching zero counts as crossing it.
+fn Mark.cross(edit self, direction: Direction) {
+  @side = if direction is :rising { Stance.above } else { Stance.below }
+}
+
+// Which way a watch has passed zero, if it has. It's at its crossing if it's in its band, or has
+// only been nudged.
+fn Mark.jump(self, time: F64, left: F64, noise: F64, is_at_crossing: Bool) -> Direction? {
+  side = try @side
+
+  // One that has just leapt has no band, but it can still be set back to zero.
+  has_stayed = if @leapt_at == time { left.abs() <= noise } else { is_at_crossing }
+  if has_stayed { none } else { side.departure(left) }
+}
+
+// Notes the new side of each marked watch that has crossed at this pause.
+fn Lookout.note_sides(edit self) {
+  for edit track in @tracks {
+    crossing = track.crossing else continue
+    edit mark = track.mark else continue
+    mark.cross(crossing.direction)
+  }
+}
+
+// Puts each marked watch on the side where a round has left it, and returns the next round's
+// events.
+pub fn Lookout.jumps(edit self, point: Point, round: Int, measure: Measure) -> List<Event> {
+  // A watch that isn't finite ends the run as it resumes.
+  left = @sample(point.time, point.state, measure)
+  if left.has_nan() or not @may_have_jumped(left) { return [] }
+
+  noises = @noises_at(point, left.values, measure)
+  stances = @stances_after(point, left, measure)
+  var events = List<Event>()
+  for watch, edit track in @tracks {
+    value = left.values[watch]
+    is_at_crossing =
+      value == @latest.values[watch] or stances[watch] is :passing(_, _) | :held(_, _)
+    direction = track.jump(point.time, value, noises[watch], is_at_crossing) else continue
+    events.push(Event { time: point.time, round, watch, priority: track.watch.priority, direction })
+  }
+
+  for event in events { @crowding.note_jump(event.watch, event.time) }
+  events
+}
+
+fn Lookout.may_have_jumped(self, left: Sample) -> Bool {
+  for watch, track in @tracks {
+    mark = track.mark else continue
+    value = left.values[watch]
+    if mark.jump(left.time, value, 0.0, value == @latest.values[watch]) is not none { return true }
+  }
+
+  false
+}
+
+// Follows a marked watch to where it has been left, and returns the direction of any event.
+fn Track.jump(edit self, time: F64, left: F64, noise: F64, is_at_crossing: Bool) -> Direction? {
+  edit mark = @mark else return none
+  side = try mark.side
+  direction = try mark.jump(time, left, noise, is_at_crossing)
+  mark.cross(direction)
+  mark.leapt_at = time
+  @watch.trigger.event(side, left)
+}
+
+// The stances that the watches would take if the run resumed here.
+fn Lookout.stances_after(self, point: Point, left: Sample, measure: Measure) -> List<Stance> {
+  proved require not left.has_nan()
+
+  var trial = copy self
+  if @arrival is some(arrival) { trial.refit_bands(arrival, point, left, measure) }
+  _ = trial.follow_handlers(left)
+  trial.tracks.map(track => track.stance)
+}
+
+// How near zero each watch has to be to count as being there.
+fn Lookout.noises_at(self, point: Point, values: [F64], measure: Measure) -> List<F64> {
+  roundings = @roundings(point.time, point.state, @uncertainties(point), values, measure)
+  roundings.map(rounding => if rounding <= min_leap { margin_factor * rounding } else { 0.0 })
+}
+
+// Takes up the marked watches once `resume` has run. Whatever stance that guessed for one that has
+// just leapt is overruled.
+pub fn Lookout.place_marks(edit self, from: Point, measure: Measure) {
+  claim identical((@latest, @end), (old @latest, old @end))
+
+  has_any_leapt = @tracks.any(track => track.mark?.leapt_at == from.time)
+  noises = if has_any_leapt { @noises_at(from, @latest.values, measure) } else { [] }
+  for watch, edit track in @tracks {
+    track.place_mark(
+      from.time,
+      @latest.values[watch],
+      if has_any_leapt { noises[watch] } else { 0.0 },
+    )
+  }
+}
+
+fn Track.place_mark(edit self, time: F64, value: F64, noise: F64) {
+  mark = @mark else return
+  if mark.leapt_at == time and value.abs() <= noise {
+    // It has had its event, so going on from zero isn't another, however long it rests first.
+    direction = if mark.side == :above { Direction.rising } else { Direction.falling }
+    (@stance, @noise) = (:passing(direction, Band.new(0.0, noise)), noise)
+    @has_rebounded = false
+  } else if mark.leapt_at == time {
+    @stance = Stance.of(value)
+  }
+
+  side = if @stance.is_clear() { @stance } else { mark.side else Stance.on_zero }
+  @mark = Mark { ..mark, side }
+}
