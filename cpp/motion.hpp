@@ -395,7 +395,8 @@ class Run {
 
   // Calls a function that makes a change at the present time. That's the only way to alter the
   // state, or what the rates and watches read, between frames. It's no event, but the rules for a
-  // handler's jumps apply to it. Throws std::logic_error if the run has had a final ending.
+  // handler's jumps apply to it, so the next advance begins with those of marked watches. Throws
+  // std::logic_error if the run has had a final ending.
   void change(const Change& change) {
     detail::OpenRun& run = open();
     run.caller.change(run.handle, change);

@@ -27,6 +27,21 @@ fn Mark.jump(self, time: F64, left: F64, noise: F64, is_at_crossing: Bool) -> Di
   if has_stayed { none } else { side.departure(left) }
 }
 
+// Takes up the marked watches as they are at the start, before a change moves them.
+pub fn Lookout.start_marks(edit self, from: Point, measure: Measure) {
+  values = @sample(from.time, from.state, measure).values
+  noises = @noises_at(from, values, measure)
+  for watch, edit track in @tracks {
+    (value, noise) = (values[watch], noises[watch])
+    if not (track.mark is some(mark) and mark.side is none) or value.is_nan() { continue }
+
+    is_at_zero = value.abs() <= noise
+    track.mark = Mark { side: if is_at_zero { Stance.on_zero } else { Stance.of(value) } }
+    track.stance = if is_at_zero { :held(:falling, Band.new(0.0, noise)) } else { Stance.of(value) }
+    @latest.values[watch] = value
+  }
+}
+
 // Notes the new side of each marked watch that has crossed at this pause.
 fn Lookout.note_sides(edit self) {
   for edit track in @tracks {
@@ -36,15 +51,16 @@ fn Lookout.note_sides(edit self) {
   }
 }
 
-// Puts each marked watch on the side where a round has left it, and returns the next round's
-// events.
-pub fn Lookout.jumps(edit self, point: Point, round: Int, measure: Measure) -> List<Event> {
+// Puts each marked watch on the side where it has been left, and returns the events of those jumps.
+// They follow a round that had this event, or else changes alone.
+pub fn Lookout.jumps(edit self, point: Point, after: Event?, measure: Measure) -> List<Event> {
   // A watch that isn't finite ends the run as it resumes.
   left = @sample(point.time, point.state, measure)
   if left.has_nan() or not @may_have_jumped(left) { return [] }
 
   noises = @noises_at(point, left.values, measure)
   stances = @stances_after(point, left, measure)
+  round = (after?.round else 0) + 1
   var events = List<Event>()
   for watch, edit track in @tracks {
     value = left.values[watch]
@@ -54,6 +70,7 @@ pub fn Lookout.jumps(edit self, point: Point, round: Int, measure: Measure) -> L
     events.push(Event { time: point.time, round, watch, priority: track.watch.priority, direction })
   }
 
+  if after is none and not events.is_empty() { @crowding.forget_jumps() }
   for event in events { @crowding.note_jump(event.watch, event.time) }
   events
 }

@@ -155,13 +155,21 @@ export fn OpenRun.advance(
   if @is_abandoned { fail Misuse.abandoned }
   if not (@time() <= until <= @run.problem.end) { fail Misuse.bad_time }
 
-  @carry_on(until, rates, measure, handler, is_last: false) catch canceled {
+  {
+    // If events are owed, their handlers may yet undo a change's jumps.
+    if @ahead is none and @owed.is_empty() and @final_ending is none {
+      @owed = @run.jumps(none, rates, measure)
+    }
+
+    @carry_on(until, rates, measure, handler, is_last: false)
+  } catch canceled {
     @is_abandoned = true
     fail canceled
   }
 }
 
-// Makes a change at the present time. It's no event, but the rules for a handler's jumps apply.
+// Makes a change at the present time. It's no event, but the rules for a handler's jumps apply. The
+// next advance finds those of marked watches.
 export fn OpenRun.change(edit self, rates: Rates, measure: Measure, change: Change)
     fails Misuse | Canceled {
   // It's refused just if the run has ended or a function has failed, and that changes nothing.
@@ -199,6 +207,8 @@ fn OpenRun.pause(edit self, rates: Rates, measure: Measure) fails Canceled {
     if @run.broken_watch() is some(watch) { @final_ending = :watch_not_finite(watch) }
   } else if @run.problem.start < @run.time {
     @run.note_turns(rates, measure)
+  } else {
+    @run.start_marks(rates, measure)
   }
 }
 

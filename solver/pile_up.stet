@@ -133,3 +133,6 @@ pub fn Crowding.note_jump(edit self, watch: Int, time: F64) {
   @jumps[watch] = Jumps { time, streak }
   if streak >= streak_limit and @pile_up is none { @pile_up = PileUp { watch, gap } }
 }
+
+// Jumps that a change sets off aren't more of those that came before it.
+pub fn Crowding.forget_jumps(edit self) { @jumps.clear() }

@@ -33,6 +33,8 @@ pub data Problem {
   options: Options = Options {},
 }
 
+pub fn Problem.has_marks(self) -> Bool { @watches.any(watch => watch.counts_jumps) }
+
 pub type Refusal =
   | bad_span
   | bad_state(Int)

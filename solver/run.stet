@@ -176,7 +176,7 @@ pub fn Run.handle(
     // A skipped event's handler may yet undo a jump.
     if not log.skipped.is_empty() { fail Ending.stopped }
 
-    round = if round.first() is some(event) { @jumps(event.round + 1, rates, measure) } else { [] }
+    round = if round.is_empty() { [] } else { @jumps(round[0], rates, measure) }
     if reply is :stop {
       log.skip(round)
       fail Ending.stopped
@@ -192,12 +192,19 @@ pub fn Run.handle(
   if @problem.start < @time == @problem.end { _ = @lookout.finite_sample(@time, @state, measure) }
 }
 
-// The events of the marked watches that have jumped since the last round. A pile-up has no next.
-fn Run.jumps(edit self, round: Int, rates: Rates, measure: Measure) -> List<Event> {
-  has_marks = @problem.watches.any(watch => watch.counts_jumps)
-  if not has_marks or @lookout.crowding.pile_up is not none { return [] }
+// The events of the marked watches that have jumped, after a round that had this event, or else
+// after changes alone. There are none once events have piled up.
+pub fn Run.jumps(edit self, after: Event?, rates: Rates, measure: Measure) -> List<Event> {
+  if not @problem.has_marks() or @lookout.crowding.pile_up is not none { return [] }
 
-  @lookout.jumps(Point.new(@time, @state, rates), round, measure)
+  @lookout.jumps(Point.new(@time, @state, rates), after, measure)
+}
+
+// Looks at the marked watches before a change at the start, so that its jumps can be told.
+pub fn Run.start_marks(edit self, rates: Rates, measure: Measure) {
+  if @problem.has_marks() {
+    @lookout.start_marks(Point.new(@time, @state, rates), measure)
+  }
 }
 
 // Looks at the watches before a moment that was interrupted goes on, as between two handlers.
