@@ -8,7 +8,7 @@ data Mark {
   // Which side it's on, even if it's at zero or has been nudged over. It's only `on_zero` if it has
   // been there since the start, and there's none before that.
   side: Stance? = none,
-  // When it last jumped to a new side.
+  // When it last got to a new side by a jump, or by a leap that left it no band.
   leapt_at: F64 = F64.nan(),
 }
 
@@ -48,6 +48,7 @@ fn Lookout.note_sides(edit self) {
     crossing = track.crossing else continue
     edit mark = track.mark else continue
     mark.cross(crossing.direction)
+    if track.stance.is_clear() { mark.leapt_at = @latest.time }
   }
 }
 
@@ -99,7 +100,12 @@ fn Track.jump(edit self, time: F64, left: F64, noise: F64, is_at_crossing: Bool)
 fn Lookout.stances_after(self, point: Point, left: Sample, measure: Measure) -> List<Stance> {
   proved require not left.has_nan()
 
+  // A leap is no overlap, so undoing it mustn't make a jump pass for a nudge.
   var trial = copy self
+  for edit track in trial.tracks {
+    if track.stance.is_clear() { track.crossing = none }
+  }
+
   if @arrival is some(arrival) { trial.refit_bands(arrival, point, left, measure) }
   _ = trial.follow_handlers(left)
   trial.tracks.map(track => track.stance)

@@ -180,10 +180,11 @@ fn Track.stance_after_jump(self, from: F64, to: F64, largest_nudge: F64) -> Stan
   band = Band.new(to, @noise)
   direction = @stance.departure(to) else return @stance.with_band(band.intersection(@stance.band()))
 
-  // Only a jump that would swallow a hit is refused, so a timer can still be set a little later.
+  // Only a jump that would swallow a hit is refused, so a timer can still be set a little later. A
+  // marked watch can't be taken back across zero without the event that it wants for that.
   would_lose_hit = if @stance is :passing(last, _) {
     has_just_arrived = @crossing is some(crossing) and crossing.from.is_clear()
-    last == direction or (@event(to) is not none and not has_just_arrived)
+    last == direction or (@event(to) is not none and (@mark is not none or not has_just_arrived))
   } else {
     @event(to) is not none
   }
