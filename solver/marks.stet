@@ -8,8 +8,10 @@ data Mark {
   // Which side it's on, even if it's at zero or has been nudged over. It's only `on_zero` if it has
   // been there since the start, and there's none before that.
   side: Stance? = none,
-  // When it last got to a new side by a jump, or by a leap that left it no band.
-  leapt_at: F64 = F64.nan(),
+  // The last pause at which it changed sides.
+  crossed_at: F64 = F64.nan(),
+  // When handlers or changes last moved it, by more than a nudge and out of any band.
+  moved_at: F64 = F64.nan(),
 }
 
 // Reaching zero counts as crossing it.
@@ -17,14 +19,9 @@ fn Mark.cross(edit self, direction: Direction) {
   @side = if direction is :rising { Stance.above } else { Stance.below }
 }
 
-// Which way a watch has passed zero, if it has. It's at its crossing if it's in its band, or has
-// only been nudged.
-fn Mark.jump(self, time: F64, left: F64, noise: F64, is_at_crossing: Bool) -> Direction? {
-  side = try @side
-
-  // One that has just leapt has no band, but it can still be set back to zero.
-  has_stayed = if @leapt_at == time { left.abs() <= noise } else { is_at_crossing }
-  if has_stayed { none } else { side.departure(left) }
+// Whether it has just crossed, and has been left within rounding of zero.
+fn Mark.is_at_crossing(self, time: F64, left: F64, noise: F64) -> Bool {
+  @crossed_at == time and left.abs() <= noise
 }
 
 // Takes up the marked watches as they are at the start, before a change moves them.
@@ -48,7 +45,7 @@ fn Lookout.note_sides(edit self) {
     crossing = track.crossing else continue
     edit mark = track.mark else continue
     mark.cross(crossing.direction)
-    if track.stance.is_clear() { mark.leapt_at = @latest.time }
+    mark.crossed_at = @latest.time
   }
 }
 
@@ -57,7 +54,7 @@ fn Lookout.note_sides(edit self) {
 pub fn Lookout.jumps(edit self, point: Point, after: Event?, measure: Measure) -> List<Event> {
   // A watch that isn't finite ends the run as it resumes.
   left = @sample(point.time, point.state, measure)
-  if left.has_nan() or not @may_have_jumped(left) { return [] }
+  if left.has_nan() or not @has_moved_marks(left) { return [] }
 
   noises = @noises_at(point, left.values, measure)
   stances = @stances_after(point, left, measure)
@@ -65,9 +62,8 @@ pub fn Lookout.jumps(edit self, point: Point, after: Event?, measure: Measure) -
   var events = List<Event>()
   for watch, edit track in @tracks {
     value = left.values[watch]
-    is_at_crossing =
-      value == @latest.values[watch] or stances[watch] is :passing(_, _) | :held(_, _)
-    direction = track.jump(point.time, value, noises[watch], is_at_crossing) else continue
+    is_moved = value != @latest.values[watch] and stances[watch] is :above | :below | :on_zero
+    direction = track.jump(point.time, value, noises[watch], is_moved) else continue
     events.push(Event { time: point.time, round, watch, priority: track.watch.priority, direction })
   }
 
@@ -76,23 +72,24 @@ pub fn Lookout.jumps(edit self, point: Point, after: Event?, measure: Measure) -
   events
 }
 
-fn Lookout.may_have_jumped(self, left: Sample) -> Bool {
+fn Lookout.has_moved_marks(self, left: Sample) -> Bool {
   for watch, track in @tracks {
     mark = track.mark else continue
-    value = left.values[watch]
-    if mark.jump(left.time, value, 0.0, value == @latest.values[watch]) is not none { return true }
+    if mark.moved_at == left.time or left.values[watch] != @latest.values[watch] { return true }
   }
 
   false
 }
 
 // Follows a marked watch to where it has been left, and returns the direction of any event.
-fn Track.jump(edit self, time: F64, left: F64, noise: F64, is_at_crossing: Bool) -> Direction? {
+fn Track.jump(edit self, time: F64, left: F64, noise: F64, is_moved: Bool) -> Direction? {
   edit mark = @mark else return none
   side = try mark.side
-  direction = try mark.jump(time, left, noise, is_at_crossing)
-  mark.cross(direction)
-  mark.leapt_at = time
+  if is_moved { mark.moved_at = time }
+  if mark.moved_at != time or mark.is_at_crossing(time, left, noise) { return none }
+
+  mark.cross(try side.departure(left))
+  mark.crossed_at = time
   @watch.trigger.event(side, left)
 }
 
@@ -118,29 +115,26 @@ fn Lookout.noises_at(self, point: Point, values: [F64], measure: Measure) -> Lis
 }
 
 // Takes up the marked watches once `resume` has run. Whatever stance that guessed for one that has
-// just leapt is overruled.
+// been moved is overruled.
 pub fn Lookout.place_marks(edit self, from: Point, measure: Measure) {
   claim identical((@latest, @end), (old @latest, old @end))
 
-  has_any_leapt = @tracks.any(track => track.mark?.leapt_at == from.time)
-  noises = if has_any_leapt { @noises_at(from, @latest.values, measure) } else { [] }
+  values = @latest.values
+  is_any_moved = @tracks.any(track => track.mark?.moved_at == from.time)
+  noises = if is_any_moved { @noises_at(from, values, measure) } else { [] }
   for watch, edit track in @tracks {
-    track.place_mark(
-      from.time,
-      @latest.values[watch],
-      if has_any_leapt { noises[watch] } else { 0.0 },
-    )
+    track.place_mark(from.time, values[watch], if is_any_moved { noises[watch] } else { 0.0 })
   }
 }
 
 fn Track.place_mark(edit self, time: F64, value: F64, noise: F64) {
   mark = @mark else return
-  if mark.leapt_at == time and value.abs() <= noise {
+  if mark.moved_at == time and mark.is_at_crossing(time, value, noise) {
     // It has had its event, so going on from zero isn't another, however long it rests first.
     direction = if mark.side == :above { Direction.rising } else { Direction.falling }
     (@stance, @noise) = (:passing(direction, Band.new(0.0, noise)), noise)
     @has_rebounded = false
-  } else if mark.leapt_at == time {
+  } else if mark.moved_at == time {
     @stance = Stance.of(value)
   }
 

@@ -6,7 +6,7 @@ import ../solver/problem { Options, Problem }
 import ../solver/watch { Trigger, Watch }
 import ./changes { change_nothing }
 import ./frames { close_levels_problem, joined, rise, two_close_levels }
-import ./jumps { expect_events, marked, timer, until_ten }
+import ./jumps { expect_events, marked, parts_and_timers, timer, until_ten }
 import ./models { carry_on, coast, expect_state, standstill, watches_of }
 import ./stops { over_one }
 
@@ -38,6 +38,14 @@ test "a watch that jumps to zero and rests there is on its new side" {
   expect_events(latest, if push > 0.0 { [] } else { [(0, :falling, 2.0)] })
 }
 
+test "a watch that has just jumped to zero has no second event for being sent onward" {
+  var run = OpenRun.new(until_ten([0.0, -1.0], [marked(:either)]), [])
+  run.change(coast, over_one, (edit state) => { state[0] = 1.0 })
+  expect_events(run.advance(0.0, coast, over_one, carry_on), [(0, :rising, 0.0)])
+  run.change(coast, over_one, (edit state) => { state[1] = 1.0 })
+  expect_events(run.advance(1.0, coast, over_one, carry_on), [])
+}
+
 test "a watch that has stopped on its set point has no event for jumping further" {
   var run = OpenRun.new(until_ten([0.0, 1.0], [marked(:either)]), [])
   first = run.advance(2.0, coast, over_one, (_, edit state) => {
@@ -50,6 +58,20 @@ test "a watch that has stopped on its set point has no event for jumping further
   run.change(coast, over_one, (edit state) => { state[0] = 1.0 })
   latest = run.advance(4.0, coast, over_one, carry_on)
   expect_events(joined(whole, latest), [(0, :rising, 1.0), (0, :falling, 3.0)])
+}
+
+test "a watch that one round takes clear of zero has an event when the next brings it back" {
+  var run = OpenRun.new(until_ten([1.0, -1.0], [marked(:rising), marked(:rising)]), [])
+  run.change(standstill, parts_and_timers, (edit state) => { state[0] = 0.0 })
+  expect_events(run.advance(1.0, standstill, parts_and_timers, carry_on), [])
+
+  run.change(standstill, parts_and_timers, (edit state) => state.copy_from([-1.0, 1.0]))
+  latest = run.advance(2.0, standstill, parts_and_timers, (_, edit state) => {
+    state[0] = 0.0
+    :proceed
+  })
+
+  expect_events(latest, [(1, :rising, 1.0), (0, :rising, 1.0)])
 }
 
 // It leaps from -1 to 1 as the level gets to 1, and reads 0 once that has been set far higher.
