@@ -177,7 +177,7 @@ double read(Sensor sensor, double value) {
 
 // A cam lifts a lever past a mark and lowers it again on each turn. A timer may start it. The
 // handler may change its speed, but never stops it or turns it back.
-void a_random_cam_has_one_event_for_each_crossing(unsigned seed) {
+void a_random_cam_has_one_event_for_each_crossing(unsigned seed, Walls walls) {
   Dice dice(seed);
   Problem problem = draw_span(dice);
   const auto sensor = static_cast<Sensor>(dice.one_of({0, 1, 2, 3, 4, 5, 6, 7}));
@@ -209,7 +209,7 @@ void a_random_cam_has_one_event_for_each_crossing(unsigned seed) {
     if (varies) y[1] = top_speed * dice.between(0.2, 1);
     return event.watch == last_turn ? Reply::stop : Reply::proceed;
   };
-  const auto solution = solve_draw(problem);
+  const auto solution = solve_draw(with_marks_for(walls, problem));
 
   const auto count = [&](Direction direction) -> std::size_t {
     return std::ranges::count_if(solution.events, [&](const Event& event) {
@@ -233,7 +233,8 @@ int main(int, char** arguments) {
       a_random_rod_stays_above_its_floor(seed, walls);
     }
     a_random_ball_stays_in_its_trough(seed);
-    a_random_cam_has_one_event_for_each_crossing(seed);
+    a_random_cam_has_one_event_for_each_crossing(seed, Walls::drawn);
+    if (seed < 1000) a_random_cam_has_one_event_for_each_crossing(seed, Walls::marked);
   }
 
   // In these, a rounding of the ball's speed or of the wave's angle, or a far part of the wave,

@@ -28,10 +28,18 @@ class Dice {
 };
 
 // Whether a problem's floors and walls have the triggers that are drawn for them, or are barriers.
-enum class Walls { drawn, barriers };
+// Those that are drawn may be marked.
+enum class Walls { drawn, marked, barriers };
 
 inline motion::Trigger trigger_for(Walls walls, motion::Trigger drawn) {
   return walls == Walls::barriers ? motion::Trigger::barrier : drawn;
+}
+
+inline motion::Problem with_marks_for(Walls walls, motion::Problem problem) {
+  for (motion::Watch& watch : problem.watches) {
+    watch.counts_jumps = walls == Walls::marked && watch.trigger != motion::Trigger::impact;
+  }
+  return problem;
 }
 
 inline void expect_of_draw(bool holds, const char* kind, unsigned seed,

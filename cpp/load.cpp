@@ -95,7 +95,7 @@ void a_random_drop_piles_up_on_its_floor(unsigned seed, Mend mend = Mend::drawn,
   // A clearance would keep the ball hopping steadily for ever.
   if (mend == Mend::clearance) options.min_event_gap = 1e-3;
 
-  const auto solution = solve_draw({
+  const auto solution = solve_draw(with_marks_for(walls, {
       .start = start,
       .end = start + 1e4,
       .state = {floor + height, lift, floor},
@@ -116,7 +116,7 @@ void a_random_drop_piles_up_on_its_floor(unsigned seed, Mend mend = Mend::drawn,
             return ++bounces < 20'000 ? Reply::proceed : Reply::stop;
           },
       .options = options,
-  });
+  }));
 
   const bool is_on_floor = is_near(solution.state[0], solution.state[2], 1e-7);
   expect_of_draw(solution.ending == Ending::piled_up && is_on_floor, "drop", seed, solution);
@@ -131,7 +131,7 @@ void a_random_ball_at_the_origin_soon_piles_up(unsigned seed, Walls walls = Wall
   const double set_back = dice.one_of({0.0, 1.0, 2.0, dice.between(0, 2)});
   int bounces = 0;
 
-  const auto solution = solve_draw({
+  const auto solution = solve_draw(with_marks_for(walls, {
       .end = dice.magnitude(-3, 3),
       .state = {0, 0},
       .rates = [&](double, State y, Values rates) { rates[0] = y[1], rates[1] = -pull; },
@@ -142,7 +142,7 @@ void a_random_ball_at_the_origin_soon_piles_up(unsigned seed, Walls walls = Wall
             y[0] -= set_back * std::min(y[0], 0.0), y[1] *= -restitution;
             return ++bounces < 5000 ? Reply::proceed : Reply::stop;
           },
-  });
+  }));
   expect_of_draw(solution.ending == Ending::piled_up, "origin", seed, solution);
 }
 
@@ -189,7 +189,7 @@ void a_random_row_of_balls_keeps_its_order(unsigned seed, Mend mend = Mend::draw
     if (snap) y[left] -= *snap * move, y[left + 2] += (1 - *snap) * move;
     return Reply::proceed;
   };
-  const auto solution = solve_draw(problem);
+  const auto solution = solve_draw(with_marks_for(walls, problem));
 
   // Balls that lose energy can have endless hits.
   bool is_right = solution.ending == Ending::finished ||
@@ -632,6 +632,15 @@ int main(int count, char** arguments) {
     a_random_ball_at_the_origin_soon_piles_up(seed, Walls::barriers);
     a_random_drop_stays_in_its_groove(seed, Walls::barriers);
     if (seed < 300) random_billiard_balls_never_overlap(seed, Walls::barriers);
+  }
+
+  // Undoing or mirroring an overlap is a jump too, and mustn't lose a hit or hide a pile-up.
+  for (unsigned seed = 0; seed < 500; seed++) {
+    for (const Mend mend : {Mend::drawn, Mend::mirror}) {
+      a_random_drop_piles_up_on_its_floor(seed, mend, Walls::marked);
+      a_random_row_of_balls_keeps_its_order(seed, mend, Walls::marked);
+    }
+    a_random_ball_at_the_origin_soon_piles_up(seed, Walls::marked);
   }
 
   // In these, a fast ball is stopped dead so late that a rounding of the time takes it a long way.

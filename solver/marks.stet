@@ -8,8 +8,8 @@ data Mark {
   // Which side it's on, even if it's at zero or has been nudged over. It's only `on_zero` if it has
   // been there since the start, and there's none before that.
   side: Stance? = none,
-  // The last pause at which it changed sides.
-  crossed_at: F64 = F64.nan(),
+  // When it last got to a new side by a jump, or by a leap that left it no band.
+  leapt_at: F64 = F64.nan(),
   // When handlers or changes last moved it, by more than a nudge and out of any band.
   moved_at: F64 = F64.nan(),
 }
@@ -17,11 +17,6 @@ data Mark {
 // Reaching zero counts as crossing it.
 fn Mark.cross(edit self, direction: Direction) {
   @side = if direction is :rising { Stance.above } else { Stance.below }
-}
-
-// Whether it has just crossed, and has been left within rounding of zero.
-fn Mark.is_at_crossing(self, time: F64, left: F64, noise: F64) -> Bool {
-  @crossed_at == time and left.abs() <= noise
 }
 
 // Takes up the marked watches as they are at the start, before a change moves them.
@@ -45,7 +40,7 @@ fn Lookout.note_sides(edit self) {
     crossing = track.crossing else continue
     edit mark = track.mark else continue
     mark.cross(crossing.direction)
-    mark.crossed_at = @latest.time
+    if track.stance.is_clear() { mark.leapt_at = @latest.time }
   }
 }
 
@@ -86,10 +81,21 @@ fn Track.jump(edit self, time: F64, left: F64, noise: F64, is_moved: Bool) -> Di
   edit mark = @mark else return none
   side = try mark.side
   if is_moved { mark.moved_at = time }
-  if mark.moved_at != time or mark.is_at_crossing(time, left, noise) { return none }
+
+  // One that has just crossed may be set back to zero, whatever earlier rounds did. Any other's
+  // band is no excuse once a round has taken it out.
+  has_stayed = if mark.leapt_at == time {
+    left.abs() <= noise
+  } else {
+    not is_moved and (@crossing is not none or mark.moved_at != time)
+  }
+
+  if has_stayed { return none }
 
   mark.cross(try side.departure(left))
-  mark.crossed_at = time
+
+  // Mirroring a rounding is no leap. A new band would deepen each of a bouncing part's hits.
+  if @crossing is none or left.abs() > noise { mark.leapt_at = time }
   @watch.trigger.event(side, left)
 }
 
@@ -115,26 +121,26 @@ fn Lookout.noises_at(self, point: Point, values: [F64], measure: Measure) -> Lis
 }
 
 // Takes up the marked watches once `resume` has run. Whatever stance that guessed for one that has
-// been moved is overruled.
+// just leapt is overruled.
 pub fn Lookout.place_marks(edit self, from: Point, measure: Measure) {
   claim identical((@latest, @end), (old @latest, old @end))
 
   values = @latest.values
-  is_any_moved = @tracks.any(track => track.mark?.moved_at == from.time)
-  noises = if is_any_moved { @noises_at(from, values, measure) } else { [] }
+  has_any_leapt = @tracks.any(track => track.mark?.leapt_at == from.time)
+  noises = if has_any_leapt { @noises_at(from, values, measure) } else { [] }
   for watch, edit track in @tracks {
-    track.place_mark(from.time, values[watch], if is_any_moved { noises[watch] } else { 0.0 })
+    track.place_mark(from.time, values[watch], if has_any_leapt { noises[watch] } else { 0.0 })
   }
 }
 
 fn Track.place_mark(edit self, time: F64, value: F64, noise: F64) {
   mark = @mark else return
-  if mark.moved_at == time and mark.is_at_crossing(time, value, noise) {
+  if mark.leapt_at == time and value.abs() <= noise {
     // It has had its event, so going on from zero isn't another, however long it rests first.
     direction = if mark.side == :above { Direction.rising } else { Direction.falling }
     (@stance, @noise) = (:passing(direction, Band.new(0.0, noise)), noise)
     @has_rebounded = false
-  } else if mark.moved_at == time {
+  } else if mark.leapt_at == time {
     @stance = Stance.of(value)
   }
 
