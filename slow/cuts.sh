@@ -6,10 +6,11 @@ set -eu
 out=dist/cuts
 . cpp/build.sh
 
-for program in load curves barriers; do
+for program in load curves barriers jumps; do
   compile cpp/$program.cpp -o $out/$program
 done
 
 run_with_cuts $out/load
 run_with_cuts $out/curves 5000
 run_with_cuts $out/barriers 1000
+run_with_cuts $out/jumps 5000

@@ -1,0 +1,254 @@
+// Compares random panels of switches with a plain model of the rules for marked watches.
+#include <algorithm>
+#include <cmath>
+#include <string>
+
+#include "cuts.hpp"
+#include "dice.hpp"
+#include "motion.hpp"
+
+namespace {
+
+using motion::Direction;
+using motion::Ending;
+using motion::Event;
+using motion::Problem;
+using motion::Reply;
+using motion::State;
+using motion::Trigger;
+using motion::Values;
+
+// Each part of a panel has a level that goes straight, and a dial that its watches compare it with.
+enum { level, speed, dial, part_size };
+
+struct Gauge {
+  std::size_t part;
+  double gain;
+};
+
+// Handlers and changes move a panel's levels and dials at random. Two with one seed do the same, as
+// long as they're given the same events.
+class Panel {
+ public:
+  explicit Panel(unsigned seed) : dice_(seed) {
+    problem.start = dice_.one_of({0.0, 0.0, -3.0, 100.0});
+    problem.end = problem.start + 10;
+    for (std::size_t part = 0; part < part_count; part++) {
+      const double set_point = dice_.one_of({0.0, 0.3, 21.0});
+      const bool is_tank = part > 0 && dice_.one_in(3);
+      problem.state.insert(problem.state.end(),
+                           {set_point + draw_offset(), is_tank ? 0 : draw_speed(), set_point});
+
+      // The first part has two watches, whose events are tied.
+      is_marked_[part] = !dice_.one_in(4);
+      const double gain = dice_.one_of({1.0, -1.0, 1e-3, -1e3});
+      for (int i = part == 0 ? 2 : 1; i > 0; i--) add_watch(part, gain);
+    }
+    problem.rates = [](double, State y, Values rates) {
+      for (std::size_t i = 0; i < y.size(); i++) {
+        rates[i] = i % part_size == level ? y[i + speed] : 0;
+      }
+    };
+    problem.handler = [this](const Event& event, Values y) {
+      return upset(event.time, y), Reply::proceed;
+    };
+  }
+  Panel(const Panel&) = delete;
+
+  void upset(double time, Values y) {
+    for (std::size_t part = 0; part < part_count; part++) {
+      const Values at = y.subspan(part * part_size, part_size);
+      const bool is_at_zero = is_near(at[level], at[dial], 1e-9);
+      switch (dice_.one_of({0, 0, 0, 0, 0, 0, 0, 0, 0, 0, 0, 0, 1, 2, 3, 4})) {
+        case 1: at[level] = at[dial] + draw_offset(); break;
+        case 2: at[dial] = at[level] + draw_offset(); break;
+        case 3:
+          if (is_marked_[part] && may_touch_zero(part, time)) at[level] = at[dial];
+          break;
+        case 4:
+          // A part that's turned twice at its crossing is hit again, which the model leaves out.
+          if (at[speed] == 0 || time < turned_at_[part] + 1e-9) break;
+          if (is_at_zero && !may_touch_zero(part, time)) break;
+          at[speed] = draw_speed(), turned_at_[part] = time;
+      }
+    }
+  }
+
+  Problem problem;
+  std::vector<Gauge> gauges;
+
+ private:
+  static constexpr std::size_t part_count = 4;
+
+  double draw_offset() { return dice_.one_of({1, -1}) * dice_.between(0.01, 1); }
+  double draw_speed() { return dice_.one_of({1, -1}) * dice_.between(0.5, 2); }
+
+  void add_watch(std::size_t part, double gain) {
+    gauges.push_back({part, gain});
+    problem.watches.push_back({
+        .trigger = dice_.one_of({Trigger::rising, Trigger::falling, Trigger::either}),
+        .value = [at = part * part_size, gain](double, State y) {
+          return gain * (y[at + level] - y[at + dial]);
+        },
+        .priority = dice_.one_of({0, 0, 1, -1}),
+        .counts_jumps = is_marked_[part],
+    });
+  }
+
+  // Only one watch at a time is sent off from zero, since rounding would decide the order of two.
+  bool may_touch_zero(std::size_t part, double time) {
+    if (part == 0 || (time < touched_at_ + 1e-9 && part != touched_)) return false;
+    touched_ = part, touched_at_ = time;
+    return true;
+  }
+
+  Dice dice_;
+  bool is_marked_[part_count];
+  double turned_at_[part_count] = {-INFINITY, -INFINITY, -INFINITY, -INFINITY};
+  std::size_t touched_ = 0;
+  double touched_at_ = -INFINITY;
+};
+
+// Runs a panel by the ticket's rules, with no steps, bands or rounding.
+class Model {
+ public:
+  explicit Model(Panel& panel)
+      : panel_(panel), time_(panel.problem.start), y_(panel.problem.state) {
+    for (std::size_t i = 0; i < panel.gauges.size(); i++) {
+      tracks_.push_back({.side = sign(value(i)), .seen = value(i)});
+    }
+  }
+
+  void change() { panel_.upset(time_, y_); }
+
+  void advance(double until) {
+    for (;;) {
+      while (handle(jumps())) {}
+
+      std::vector<double> due;
+      for (std::size_t i = 0; i < tracks_.size(); i++) due.push_back(next_crossing(i));
+      const double first = std::ranges::min(due);
+      move_to(std::min(first, until));
+      if (first > until) return;
+
+      std::vector<Event> round;
+      for (std::size_t i = 0; i < tracks_.size(); i++) {
+        if (due[i] != first) continue;
+        const std::size_t at = panel_.gauges[i].part * part_size;
+        y_[at + level] = y_[at + dial];
+        cross(i, round);
+      }
+      handle(round);
+    }
+  }
+
+  std::vector<Event> events;
+
+ private:
+  struct Track {
+    int side;
+    // Its value before the latest handlers or changes, and when it last changed sides.
+    double seen, crossed_at = NAN;
+  };
+
+  static int sign(double value) { return (value > 0) - (value < 0); }
+
+  double value(std::size_t i) const { return panel_.problem.watches[i].value(time_, y_); }
+
+  // One that's at zero and heading back crosses a rounding later.
+  double next_crossing(std::size_t i) const {
+    const auto [part, gain] = panel_.gauges[i];
+    const double rate = gain * y_[part * part_size + speed];
+    return sign(rate) == -tracks_[i].side ? time_ + std::max(-value(i) / rate, 1e-12) : INFINITY;
+  }
+
+  void move_to(double time) {
+    for (std::size_t at = 0; at < y_.size(); at += part_size) {
+      y_[at + level] += (time - time_) * y_[at + speed];
+    }
+    time_ = time;
+    for (std::size_t i = 0; i < tracks_.size(); i++) tracks_[i].seen = value(i);
+  }
+
+  void cross(std::size_t i, std::vector<Event>& round) {
+    Track& track = tracks_[i];
+    track = {.side = -track.side, .seen = value(i), .crossed_at = time_};
+    const Trigger unwanted = track.side > 0 ? Trigger::falling : Trigger::rising;
+    if (panel_.problem.watches[i].trigger == unwanted) return;
+    round.push_back({time_, i, track.side > 0 ? Direction::rising : Direction::falling});
+  }
+
+  std::vector<Event> jumps() {
+    std::vector<Event> round, ignored;
+    for (std::size_t i = 0; i < tracks_.size(); i++) {
+      Track& track = tracks_[i];
+      const bool is_set_back = track.crossed_at == time_ || std::abs(track.seen) < 1e-8;
+      if (value(i) == 0 ? !is_set_back : sign(value(i)) != track.side) {
+        cross(i, panel_.problem.watches[i].counts_jumps ? round : ignored);
+      }
+      track.seen = value(i);
+    }
+    return round;
+  }
+
+  bool handle(std::vector<Event> round) {
+    std::ranges::stable_sort(round, std::greater{}, [&](const Event& event) {
+      return panel_.problem.watches[event.watch].priority;
+    });
+    for (const Event& event : round) events.push_back(event), panel_.upset(time_, y_);
+    return !round.empty();
+  }
+
+  Panel& panel_;
+  double time_;
+  std::vector<double> y_;
+  std::vector<Track> tracks_;
+};
+
+bool are_alike(const std::vector<Event>& found, const std::vector<Event>& modeled) {
+  return std::ranges::equal(found, modeled, [](const Event& a, const Event& b) {
+    return a.watch == b.watch && a.direction == b.direction && is_near(a.time, b.time, 1e-8);
+  });
+}
+
+void a_random_panel_has_the_events_of_its_model(unsigned seed) {
+  Panel panel(seed), twin(seed);
+  const auto solution = solve_draw(panel.problem);
+  Model model(twin);
+  model.advance(twin.problem.end);
+  const bool is_right =
+      solution.ending == Ending::finished && are_alike(solution.events, model.events);
+  expect_of_draw(is_right, "panel", seed, solution);
+}
+
+// Each frame has to have just its own events. Some frames have no length.
+void a_random_panel_that_is_changed_has_the_events_of_its_model(unsigned seed) {
+  Panel panel(seed), twin(seed);
+  motion::Run run(panel.problem);
+  Model model(twin);
+  Dice dice(~seed);
+  for (double time = panel.problem.start; time < panel.problem.end;) {
+    for (int changes = dice.one_of({0, 1, 1, 2}); changes > 0; changes--) {
+      run.change([&](Values y) { panel.upset(time, y); });
+      model.change();
+    }
+
+    time = std::min(time + dice.one_of({0.0, 0.25, dice.between(0.01, 1)}), panel.problem.end);
+    const auto frame = run.advance(time);
+    model.advance(time);
+    const bool is_right = frame.time == time && are_alike(frame.events, model.events);
+    expect_of_draw(is_right, "changed panel", seed, frame);
+    model.events.clear();
+  }
+}
+
+}  // namespace
+
+// Takes how many panels of each kind to draw.
+int main(int, char** arguments) {
+  const unsigned count = std::stoul(arguments[1]);
+  for (unsigned seed = 0; seed < count; seed++) {
+    a_random_panel_has_the_events_of_its_model(seed);
+    a_random_panel_that_is_changed_has_the_events_of_its_model(seed);
+  }
+}
