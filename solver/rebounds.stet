@@ -294,9 +294,10 @@ fn Lookout.hold_rebounds(edit self, arrival: Arrival, from: Point, measure: Meas
       crossed
     }
 
-    // If it was moving and now has no heading, it was stopped dead.
+    // If it was moving and now has no heading, it was stopped dead. A marked watch that's been
+    // mirrored is on its way back to the other side.
     is_held = if way_on is some(way) {
-      way != direction or is_hit_again
+      way != direction or is_hit_again or (track.mark is not none and way != crossed)
     } else {
       was_moving or track.was_turned_back
     }

@@ -141,3 +141,18 @@ test "a watch that's nudged over zero keeps its side, and has its event if it ju
   latest = run.advance(2.0, coast, levels, carry_on)
   expect_events(latest, if level > 0.0 { [(2, :rising, 1.0)] } else { [] })
 }
+
+test "a watch that's mirrored as it crosses has an event for going back" {
+  solution = solve(
+    until_ten([0.0, 1.0, 1.0, 0.0], [marked(:either)]),
+    [],
+    coast,
+    (_, state, edit values) => values.fill(state[2] * (state[0] - 1.0)),
+    (_, edit state) => {
+      state[2] = -1.0
+      :proceed
+    },
+  )
+
+  expect_events(solution, [(0, :rising, 1.0), (0, :falling, 1.0)])
+}
