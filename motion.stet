@@ -28,6 +28,9 @@ export fn solve(
     match_the_calls(result.events) and is_in_order(result.events)
   }
 
+  // Only jumps have rounds of their own.
+  claim if succeeds { problem.allows_rounds(result.events) }
+
   // No event that the run finds is dropped.
   claim if succeeds { has_every_event_found(result.events + result.skipped) }
 

@@ -251,13 +251,14 @@ spec fn Track.has_event(self) -> Bool { @crossing is some(crossing) and crossing
 // The events at the time that `scan` returned.
 pub fn Lookout.events(self) -> List<Event> {
   claim if not @latest.time.is_nan() { is_moment(result, @latest.time) }
+  claim every event in result { event.round == 0 }
   claim every watch in 0..@tracks.size {
     @tracks[watch].has_event() == result.any(event => event.watch == watch)
   }
 
   var events = List<Event>()
   for watch, track in @tracks {
-    invariant every event in events { event.watch < watch }
+    invariant every event in events { event.watch < watch and event.round == 0 }
 
     if track.crossing is some(crossing) and crossing.is_event {
       priority = track.watch.priority

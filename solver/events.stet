@@ -6,7 +6,7 @@ import ./watch { Direction }
 pub data Event {
   time: F64,
   // It's 0 for a crossing. The events of the jumps that one round leaves are the next round.
-  round: Int = 0,
+  round: Size = 0,
   // The watch's position in the problem's list, and its priority.
   watch: Int,
   priority: Int,
@@ -44,6 +44,16 @@ pub spec fn is_moment(events: [Event], time: F64) -> Bool {
   }
 }
 
+pub spec fn are_crossings(events: [Event]) -> Bool {
+  every event in events { event.round == 0 }
+}
+
+// Whether an event is from before a round of events at a time.
+pub spec fn is_before(earlier: Event, time: F64, events: [Event]) -> Bool {
+  earlier.time < time
+    or (earlier.time == time and every event in events { earlier.round < event.round })
+}
+
 pub type EventLog {
   pub readonly handled: List<Event> = [],
   // Events that were still waiting their turn when a handler stopped the run.
@@ -79,7 +89,7 @@ pub fn EventLog.handle(
   between: fn([F64]) fails Canceled,
 ) -> Reply {
   proved require is_moment(events, time)
-  proved require every event in @handled { event.time < time }
+  proved require every event in @handled { is_before(event, time, events) }
 
   spec first = (old @handled).size
 
@@ -92,6 +102,7 @@ pub fn EventLog.handle(
   claim if succeeds and result is :proceed { is_permutation(@handled[first..], events) }
   claim if succeeds and result is :stop { is_permutation(@handled[first..] + @skipped, events) }
   claim if succeeds { (result is :stop) == (call_handler returned :stop) }
+  claim if fails { not was_told_to_stop() }
   claim if fails or result is :proceed { identical(@skipped, old @skipped) }
   claim identical(@skipped, old @skipped) or is_moment(@skipped, time)
   claim every event in @handled[first..] { events.has(event) }

@@ -21,6 +21,8 @@ fn Mark.cross(edit self, direction: Direction) {
 
 // Takes up the marked watches as they are at the start, before a change moves them.
 pub fn Lookout.start_marks(edit self, from: Point, measure: Measure) {
+  claim identical((@latest.time, @end), (old @latest.time, old @end))
+
   values = @sample(from.time, from.state, measure).values
   noises = @noises_at(from, values, measure)
   for watch, edit track in @tracks {
@@ -47,15 +49,25 @@ fn Lookout.note_sides(edit self) {
 // Puts each marked watch on the side where it has been left, and returns the events of those jumps.
 // They follow a round that had this event, or else changes alone.
 pub fn Lookout.jumps(edit self, point: Point, after: Event?, measure: Measure) -> List<Event> {
+  claim identical((@latest, @end), (old @latest, old @end))
+  claim if succeeds and not point.time.is_nan() { is_moment(result, point.time) }
+  claim if succeeds {
+    every event in result { event.round == (after?.round else 0) + 1 }
+  }
+
   // A watch that isn't finite ends the run as it resumes.
   left = @sample(point.time, point.state, measure)
   if left.has_nan() or not @has_moved_marks(left) { return [] }
 
   noises = @noises_at(point, left.values, measure)
   stances = @stances_after(point, left, measure)
-  round = (after?.round else 0) + 1
+  round: Size = (after?.round else 0) + 1
   var events = List<Event>()
   for watch, edit track in @tracks {
+    invariant every event in events {
+      event.watch < watch and identical((event.time, event.round), (point.time, round))
+    }
+
     value = left.values[watch]
     is_moved = value != @latest.values[watch] and stances[watch] is :above | :below | :on_zero
     direction = track.jump(point.time, value, noises[watch], is_moved) else continue
@@ -78,6 +90,33 @@ fn Lookout.has_moved_marks(self, left: Sample) -> Bool {
 
 // Follows a marked watch to where it has been left, and returns the direction of any event.
 fn Track.jump(edit self, time: F64, left: F64, noise: F64, is_moved: Bool) -> Direction? {
+  spec has_leapt = old @mark?.leapt_at == time
+  spec is_left_there = is_moved and not (has_leapt and left.abs() <= noise)
+  spec trigger = old @watch.trigger
+
+  // One that has been moved has an event just if that's from one side to zero or across, in a
+  // direction that its trigger wants.
+  claim if is_left_there and old @mark?.side == :below {
+    result
+      == if left >= 0.0 and trigger is not :falling | :barrier { Direction.rising } else { none }
+  }
+
+  claim if is_left_there and old @mark?.side == :above {
+    result == if left <= 0.0 and trigger is not :rising { Direction.falling } else { none }
+  }
+
+  // There's none for an unmarked watch, at the start, for staying put or for being set back to
+  // zero.
+  claim if old @mark?.side is none { result is none }
+  claim if not (is_moved or has_leapt or old @mark?.moved_at == time) { result is none }
+  claim if has_leapt and left == 0.0 and noise >= 0.0 { result is none }
+
+  // An event always leaves it on the side that it went to, so its next can't be the same one.
+  claim if result is some(way) {
+    side = if way is :rising { Stance.above } else { Stance.below }
+    @mark?.side == side and old @mark?.side != side
+  }
+
   edit mark = @mark else return none
   side = try mark.side
   if is_moved { mark.moved_at = time }
@@ -116,6 +155,10 @@ fn Lookout.stances_after(self, point: Point, left: Sample, measure: Measure) -> 
 
 // How near zero each watch has to be to count as being there.
 fn Lookout.noises_at(self, point: Point, values: [F64], measure: Measure) -> List<F64> {
+  claim if succeeds {
+    every noise in result { noise >= 0.0 }
+  }
+
   roundings = @roundings(point.time, point.state, @uncertainties(point), values, measure)
   roundings.map(rounding => if rounding <= min_leap { margin_factor * rounding } else { 0.0 })
 }
@@ -134,6 +177,18 @@ pub fn Lookout.place_marks(edit self, from: Point, measure: Measure) {
 }
 
 fn Track.place_mark(edit self, time: F64, value: F64, noise: F64) {
+  proved require noise >= 0.0
+  claim if old @mark is none { identical(self, old self) }
+
+  // A jump is one event. Going on from where it has been left, however far, isn't another.
+  claim if old @mark is some(mark) and mark.leapt_at == time {
+    every further: F64 {
+      is_onward = (mark.side == :above and 0.0 <= value <= further)
+        or (mark.side == :below and further <= value <= 0.0)
+      not is_onward or @event(further) is none
+    }
+  }
+
   mark = @mark else return
   if mark.leapt_at == time and value.abs() <= noise {
     // It has had its event, so going on from zero isn't another, however long it rests first.

@@ -60,7 +60,7 @@ pub type OpenRun {
       and @final_ending is none
   }
 
-  claim is_moment(@owed, @run.time)
+  claim is_moment(@owed, @run.time) and @run.problem.allows_rounds(@owed)
   claim @final_ending != :waiting and @final_ending != :stopped
   claim if @final_ending == :finished { @run.time == @run.problem.end }
 
@@ -75,6 +75,11 @@ spec fn OpenRun.coming(self) -> [Event] {
 spec fn OpenRun.has_kept(self, earlier: OpenRun, events: [Event]) -> Bool {
   (every event in earlier.owed { events.has(event) })
     and every event in earlier.coming() { events.has(event) or @coming().has(event) }
+}
+
+// Whether an event is owed, or could be for a jump that an owed event's handler makes.
+spec fn OpenRun.may_begin_with(self, event: Event) -> Bool {
+  @owed.has(event) or (@run.problem.may_jump(event) and not @owed.is_empty())
 }
 
 export fn OpenRun.new(problem: Problem, output_times: [F64]) -> OpenRun fails Refusal {
@@ -111,10 +116,14 @@ export fn OpenRun.advance(
     match_the_calls(result.events) and is_in_order(result.events)
   }
 
-  // Only an event that was owed can be from the time that an earlier advance reached.
+  // Only jumps have rounds of their own.
+  claim if succeeds { @run.problem.allows_rounds(result.events) }
+
+  // Only an event that was owed, or a jump's, can be from the time that an earlier advance reached.
   claim if succeeds {
     every event in result.events {
-      event.time <= result.time and (began < event.time or (old @owed).has(event))
+      event.time <= result.time
+        and (began < event.time or (old @owed).has(event) or @run.problem.may_jump(event))
     }
   }
 
@@ -274,8 +283,10 @@ fn OpenRun.follow(
   claim before call_handler(event, _, _) { may_handle(event) and event.time <= until }
   claim fails Canceled {} or match_the_calls(log.handled)
   claim every event in log.handled {
-    event.time <= @time() and (began < event.time or (old @owed).has(event))
+    event.time <= @time() and (began < event.time or (old self).may_begin_with(event))
   }
+
+  claim @run.problem.allows_rounds(log.handled + log.skipped)
 
   claim fails Canceled {} or @has_kept(old self, log.handled + log.skipped)
   claim fails Canceled {} or has_every_event_found(log.handled + log.skipped + @coming())
@@ -283,7 +294,10 @@ fn OpenRun.follow(
   claim log.skipped.is_empty() or was_told_to_stop()
   claim is_moment(log.skipped, @run.time)
   claim if fails Ending.stopped { was_told_to_stop() }
-  claim not was_told_to_stop() or fails Ending.stopped or fails Ending.rates_not_finite
+  claim not was_told_to_stop()
+    or fails Ending.stopped
+    or fails Ending.rates_not_finite
+    or (fails Canceled {} and @run.problem.has_marks())
 
   claim if @ahead is none {
     is_finite(@run.state) or fails Ending.rates_not_finite or fails Canceled {}
@@ -310,8 +324,10 @@ fn OpenRun.follow(
 
     invariant match_the_calls(log.handled)
     invariant every event in log.handled {
-      event.time <= @time() and (began < event.time or (old @owed).has(event))
+      event.time <= @time() and (began < event.time or (old self).may_begin_with(event))
     }
+
+    invariant @run.problem.allows_rounds(log.handled)
 
     invariant @has_kept(old self, log.handled) and has_every_event_found(log.handled)
     invariant log.skipped.is_empty() and not was_told_to_stop()

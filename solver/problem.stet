@@ -1,5 +1,6 @@
 // What the simulator asks for, and why that may be refused.
 
+import ./events { Event }
 import ./model { is_finite }
 import ./watch { Watch }
 
@@ -34,6 +35,14 @@ pub data Problem {
 }
 
 pub fn Problem.has_marks(self) -> Bool { @watches.any(watch => watch.counts_jumps) }
+
+// Whether an event could be a jump's.
+pub spec fn Problem.may_jump(self, event: Event) -> Bool { event.round > 0 and @has_marks() }
+
+// Whether these events are all in round 0, if no watch is marked.
+pub spec fn Problem.allows_rounds(self, events: [Event]) -> Bool {
+  every event in events { event.round == 0 or @has_marks() }
+}
 
 pub type Refusal =
   | bad_span

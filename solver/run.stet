@@ -3,8 +3,8 @@
 
 import ./ending { Ending }
 import ./events {
-  Event, EventLog, Handler, by_priority, call_handler, is_at, is_moment, match_the_calls,
-  may_handle, was_told_to_stop,
+  Event, EventLog, Handler, by_priority, are_crossings, call_handler, is_at, is_before, is_moment,
+  match_the_calls, may_handle, was_told_to_stop,
 }
 import ./lookout { Lookout }
 import ./model { Canceled, Change, Measure, Rates, is_finite }
@@ -48,16 +48,26 @@ pub data Stride {
 
 // Whether a stride could be the one that has brought the run to its time.
 pub spec fn Run.has_taken(self, stride: Stride) -> Bool {
-  (if stride.events is some(events) { is_moment(events, @time) } else { is_finite(@state) })
-    and if stride.lookout is some(lookout) { identical(lookout.end, @problem.end) }
+  (if stride.events is some(events) {
+    is_moment(events, @time) and are_crossings(events)
+  } else {
+    is_finite(@state)
+  }) and if stride.lookout is some(lookout) { identical(lookout.end, @problem.end) }
 }
 
-// Whether these include each event that the run has paused for so far.
+// Whether these include each event that the run has paused for so far, and each jump's.
 pub spec fn has_every_event_found(events: [Event]) -> Bool {
-  every Run.advance returned stride {
-    if stride.events is some(found) {
-      every event in found { events.has(event) }
+  has_every_jump_found(events)
+    and every Run.advance returned stride {
+      if stride.events is some(found) {
+        every event in found { events.has(event) }
+      }
     }
+}
+
+spec fn has_every_jump_found(events: [Event]) -> Bool {
+  every Run.jumps returned found {
+    every event in found { events.has(event) }
   }
 }
 
@@ -135,7 +145,7 @@ pub fn Run.handle(
   handler: Handler,
 ) {
   proved require is_moment(events, @time)
-  proved require every event in log.handled { event.time < @time }
+  proved require log.skipped.is_empty() and every event in log.handled { event.time < @time }
   claim identical(@problem, old @problem) and identical(@time, old @time)
   claim never fails Ending.finished
   claim never fails Ending.waiting
@@ -159,13 +169,34 @@ pub fn Run.handle(
 
   claim was_told_to_stop() or identical(log.skipped, old log.skipped)
   claim identical(log.skipped, old log.skipped) or is_moment(log.skipped, @time)
-  claim every event in log.handled[first..] { events.has(event) }
+  claim every event in log.handled[first..] + log.skipped {
+    events.has(event) or (@problem.may_jump(event) and not events.is_empty())
+  }
+
+  claim fails Canceled {} or has_every_jump_found(log.handled + log.skipped)
   claim if succeeds { not was_told_to_stop() }
   claim if fails Ending.stopped { was_told_to_stop() }
-  claim not was_told_to_stop() or fails Ending.stopped or fails Ending.rates_not_finite
+
+  // Marked watches are still looked at after a stop, and that may fail.
+  claim not was_told_to_stop()
+    or fails Ending.stopped
+    or fails Ending.rates_not_finite
+    or (fails Canceled {} and @problem.has_marks())
 
   var round = copy events
   loop {
+    invariant identical(@problem, old @problem) and identical(@time, old @time)
+    invariant first <= log.handled.size and identical(log.handled[..first], old log.handled)
+    invariant is_at(log.handled[first..], @time) and match_the_calls(log.handled[first..])
+    invariant identical(log.skipped, old log.skipped) and not was_told_to_stop()
+    invariant is_moment(round, @time)
+      and every event in log.handled { is_before(event, @time, round) }
+    invariant every event in events { log.handled.has(event) or round.has(event) }
+    invariant has_every_jump_found(log.handled + round)
+    invariant every event in log.handled[first..] + round {
+      events.has(event) or (@problem.may_jump(event) and not events.is_empty())
+    }
+
     reply = log.handle(@time, round, edit @state, handler, state => {
       @lookout.note_turns(Point.new(@time, state, rates), measure)
     })
@@ -195,6 +226,14 @@ pub fn Run.handle(
 // The events of the marked watches that have jumped, after a round that had this event, or else
 // after changes alone. There are none once events have piled up.
 pub fn Run.jumps(edit self, after: Event?, rates: Rates, measure: Measure) -> List<Event> {
+  claim identical((@problem, @time, @state), (old @problem, old @time, old @state))
+  claim if succeeds { is_moment(result, @time) }
+  claim if succeeds {
+    every event in result {
+      @problem.may_jump(event) and event.round == (after?.round else 0) + 1
+    }
+  }
+
   if not @problem.has_marks() or @lookout.crowding.pile_up is not none { return [] }
 
   @lookout.jumps(Point.new(@time, @state, rates), after, measure)
@@ -223,7 +262,9 @@ pub fn Run.rewind(
 ) -> List<Event> {
   proved require @problem.start <= time < @time and @has_taken(stride)
   claim identical(@problem, old @problem)
-  claim if succeeds { @time == time and is_moment(result, time) }
+  claim if succeeds {
+    @time == time and is_moment(result, time) and are_crossings(result)
+  }
 
   lookout = take stride.lookout else panic("a stride that passes its frame keeps its lookout")
   (@stepper, @time, @state) = (none, time, stride.step.state_at(time))
