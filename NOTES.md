@@ -26,6 +26,7 @@ Is a jump's event tied with the event whose handler made the jump? It comes "at 
 - If a handler stops the run and is its moment's last, the events of that moment's jumps are `skipped`, and so are owed even if a change undoes them. If the stop skips other events, jumps aren't judged until those have been handled, along with any change in between.
 - A marked watch that starts at zero has an event if it jumps off in a direction that its trigger wants, as it does if it moves off. One that's NaN until a change before the first advance starts where that leaves it.
 - A marked watch that has jumped or leapt across zero has "just crossed" until time moves on. Setting it back to within rounding of zero counts as setting it to zero. While it then rests there, it's on its new side.
+- A marked watch that a change of mode mirrors at its crossing is going back to its old side, and has an event for that if its trigger wants one. So does one whose overlap is mirrored by more than rounding.
 - A discontinuous watch's leap is no overlap, so undoing it never makes a marked watch's jump a nudge.
 - A handler that only undoes an overlap may nudge another watch over zero, by up to 16 times that overlap and its rounding. That watch hasn't changed sides, and has its event if it goes any further. A watch has been reset, and makes no other jump a nudge, if it's left further from zero than four times its own overlap and any other that was undone with it.
 - A barrier is never nudged, since any jump just leaves it where it lands. Undoing its overlap may nudge other watches, unless it was already well inside before that hit.

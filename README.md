@@ -40,7 +40,7 @@ cc -O2 -c dist/c/motion_try.c -o dist/c/motion_try.o
 c++ -std=c++20 -O2 -Icpp -Idist/c ball.cpp dist/c/*.o dist/c/libmotion.a -pthread -o dist/ball
 dist/ball
 ```
-It prints three heights and the first impact, and explains that the bounces pile up at t = 4.0637. examples/demo.cpp builds the same way, and has a ball that comes to rest, a thermostat and a frame loop. cpp/motion.hpp describes every field and option.
+It prints three heights and the first impact, and explains that the bounces pile up at t = 4.0637. examples/demo.cpp builds the same way, and has a ball that comes to rest, a thermostat, a frame loop and a dial. cpp/motion.hpp describes every field and option.
 
 | Trigger | Use it for |
 |-|-|
@@ -54,7 +54,7 @@ It prints three heights and the first impact, and explains that the bounces pile
 - **Check `ending`.** A run that piles up, blows up or meets a NaN returns what it found up to then, with an explanation. A bad problem throws `std::invalid_argument`, and an exception from your own functions reaches your caller.
 - **Ties** go to the higher `priority`, and then to the earlier watch. Times that differ only by rounding are tied, and `tie_window` widens that.
 - **Change modes only in the handler,** or in an open run's `change`. The rates and watches are also called at times that the run only tries, including some past a crossing, so they have to be defined there.
-- **A handler may reset, switch, start or stop anything.** The jump is no event, and a watch that's left clear of zero has its next event when it next gets there. The exception is a watch that's handled a little past zero: setting it back may nudge others over zero by up to 16 times that overlap, and they keep their sides. A `tie_window` makes overlaps larger, so keep it far below your shortest wait, and keep your watches on similar scales.
+- **A handler may reset, switch, start or stop anything.** The jump is no event unless its watch is marked, and a watch that's left clear of zero has its next event when it next gets there. The exception is a watch that's handled a little past zero: setting it back may nudge others over zero by up to 16 times that overlap, and they keep their sides. A `tie_window` makes overlaps larger, so keep it far below your shortest wait, and keep your watches on similar scales.
 - **A nudge can cost a watch its next event,** or misplace it. With a tie window, or scales that differ about a billionfold, a small reset can pass for a nudge. And a watch that's switched to another scale stays in its overlap if its new value lies between zero and the old one, so it can have an event without reaching zero. A barrier is never nudged.
 - **A watch that's switched to another scale by a nudge keeps its old rounding,** until a handler moves it to within that rounding of zero. Until then, its event on coming back out can be late or lost.
 - **A dip needs sloping sides.** A watch that heads steadily for zero and then draws steadily away, as a distance does, has its crossings found however brief they are. For any other watch, **set `max_step` below the time that the shorter side of its V lasts.** That goes for a narrow pulse, for `1 - radius / distance`, and for the least of many distances, so it's best to give each pair of parts its own watch.
@@ -115,19 +115,61 @@ int main() {
 ```
 An advance handles the events up to and including its time, and returns just its own events and values. With no changes, they add up to exactly those of a single run whose handlers never stop.
 
-- **Alter what the rates and watches read only inside `change`.** The run has usually worked out part of what comes after the frame, and calls them both before and after your function. A change is no event, and the rules for a handler's jumps apply to it.
+- **Alter what the rates and watches read only inside `change`.** The run has usually worked out part of what comes after the frame, and calls them both before and after your function. A change is no event itself, and the rules for a handler's jumps apply to it.
 - **Only make a change when something has changed.** Each costs about what an event does, since it restarts the steps. A frame with none costs under 1 µs more than its steps, with a small state.
 - **A stop ends the advance at its event,** so go on from the `time` that it returns. The next advance begins with the `skipped` events, and an output at that time waits for them. A crossing that a stop skipped or a tie window was holding is still handled after a change, at that change's time.
 - **Any other ending but `waiting` is final.** Later advances return it again, and changes are refused. A stop that leaves a NaN is final too, and ends as `rates_not_finite`.
 - **A refusal throws, and leaves the run as it was.** It's `std::invalid_argument` for a time that's earlier, NaN or past the end. It's `std::logic_error` for a change after the ending, for any call from inside the run's own functions, and for any call after one of those has thrown.
 
+### Switches that trip on a jump
+Mark a watch with `counts_jumps`, and it also has an event when a handler or a change takes it from one side to zero or across, in a direction that its trigger wants. This thermostat's dial is turned down while the heater is on.
+```cpp
+#include <cstdio>
+
+#include "motion.hpp"
+
+int main() {
+  using namespace motion;
+
+  double dial = 21;
+  bool is_on = true;
+  Run run({
+      .end = 10,
+      .state = {20},
+      .rates = [&](double, State, Values rates) { rates[0] = is_on ? 1 : -1; },
+      .watches = {{.trigger = Trigger::rising,
+                   .value = [&](double, State y) { return y[0] - (dial + 1); },
+                   .counts_jumps = true},
+                  {.trigger = Trigger::falling,
+                   .value = [&](double, State y) { return y[0] - (dial - 1); },
+                   .counts_jumps = true}},
+      .handler = [&](const Event& event, Values) {
+        is_on = event.watch == 1;
+        std::printf("heater %s at %.1f\n", is_on ? "on" : "off", event.time);
+        return Reply::proceed;
+      },
+  });
+
+  (void)run.advance(0.5);
+  run.change([&](Values) { dial = 17; });
+  std::printf("room at %.1f\n", run.advance(6).state[0]);
+}
+```
+The heater goes off at 0.5 and on at 5, and the room ends at 17. Without the marks it would run up to 26. `rising`, `falling` and `either` watches can be marked, and a problem with a marked `impact` or `barrier` is refused.
+
+- **Only where it's left counts,** once all of a moment's handlers have run, or at the next advance after changes. The start is no jump, but a change before the first advance can make one.
+- **Jumps' events come in *rounds*.** They have the time of the jump, and come after the events that caused them, whatever their priority. Each round is in order of priority, and its handlers may set off another. Eleven such events of one watch, set off at one time, are a pile-up.
+- **A watch that has just crossed is on its new side.** Setting it back to zero is no event, but resetting it to the other side is a jump like any other. So a marked `either` watch that its own handler resets has two events each time.
+- **A nudge is no event,** so the limits on nudges apply. With a tie window and watches on very different scales, a real jump can pass for one.
+- **A stop doesn't lose a jump's event.** It's returned as `skipped`, unless the stop skipped other events, in which case it isn't looked for until an open run has handled those.
+
 ## How sure it is
 The proofs are of the library's Stet code, for any rates, watches and handler. Those about a solution cover the calls that return one. That every run comes to an end is only tested.
 
 **Proved of a single run:**
-- A problem is refused just if its span, state, options or output times are invalid.
-- The handler is called in strict order of time, then priority, then watch, so never twice for one event, and never after a stop. The log is just those calls.
-- Each event that the run finds is handled, or else set aside as `skipped`, which is empty unless a handler asked to stop. Finding the right events, and labeling each with its watch's priority and direction, is only tested.
+- A problem is refused just if its span, state, options, marks or output times are invalid.
+- The handler is called in strict order of time, then round, then priority, then watch, so never twice for one event, and never after a stop. The log is just those calls. With no marked watch, there's one round at each time.
+- Each event that the run finds, for a crossing or a jump, is handled, or else set aside as `skipped`, which is empty unless a handler asked to stop. Finding the right events, and labeling each with its watch's priority and direction, is only tested.
 - The run ends within its span, and only says `finished` at the end of it. Each event is after the start, and no later than the ending.
 - An output time has a value just if the run reached it. That it's the right value is only tested.
 - Each step's estimated error is within the tolerances. That the estimate is a good one is only tested.
@@ -136,7 +178,7 @@ The proofs are of the library's Stet code, for any rates, watches and handler. T
 **Proved of an open run:**
 - Opening it refuses just the problems that a single run does. An advance is refused just if its time is bad or one of your functions has thrown, and a change just if one has thrown or the run has ended. That leaves the run as it was. Refusing a call from inside your functions is in the C++ header, and only tested.
 - An advance never goes back or beyond its time, and only says `waiting` there, or `finished` at the end.
-- It calls the handler in strict order, never after a stop, and never for a later time. Its log is just those calls. Each is for an event that was owed, or that's later than the time that the run had reached.
+- It calls the handler in strict order, never after a stop, and never for a later time. Its log is just those calls. Each is for an event that was owed, a jump's, or one that's later than the time that the run had reached.
 - Each event that it finds, or that was owed or found before, is handled, returned as `skipped`, or kept for a time beyond the frame. Those that a stop skips are what's owed next.
 - The next output times that it reaches get one value each, unless events are owed.
 - After any ending but a stop, an advance returns that ending and time again, with no events, and calls neither the rates nor the handler.
@@ -156,7 +198,14 @@ That the run samples a barrier often enough, and piles up when a part keeps goin
 - Once the handlers have run, a band only grows to where they left the watch, give or take noise. However far they move it, they can't raise its noise above 0.0016. That's in the watch's units, so that the noise really is as small as rounding is only tested.
 - A watch that the handlers move takes the side that it's left on, unless it's still in its band or within noise of zero, or the jump is small enough for NOTES.md's rule on nudges. If a nudge takes the place of an event, by carrying a watch over zero or deeper after a rebound, it has that event once it goes further by more than noise. That the jumps that should be nudges are taken for them is only tested.
 
-These don't add up to a proof of NOTES.md's rules 7 and 8, which also depend on where the watches are sampled.
+**Proved of the steps that decide on a marked watch's jump:**
+- One that has been moved has an event just if that's from one side to zero or across, in a direction that its trigger wants. The event has that direction, and leaves it on its new side. This doesn't cover one that has been at zero since the start, or that has just jumped and is now within rounding of zero. Setting the latter to exactly zero is never an event.
+- There's none for an unmarked watch, or for one that hasn't been moved.
+- As the run resumes, one that has jumped to its new side is given no second event for going on the same way. This doesn't cover a jump that only mirrors a rounding.
+
+Telling a move from a nudge or from staying in its band, and keeping track of its side between jumps, are only tested.
+
+These don't add up to a proof of NOTES.md's rules 7, 8 and 14, which also depend on where the watches are sampled.
 
 **By construction,** output times can't change the steps, since the code that steps and finds events is never given them. Tests also compare every call of the simulator's functions, with and without extra times, in runs that have rejected steps and end in every way.
 
@@ -171,6 +220,7 @@ These don't add up to a proof of NOTES.md's rules 7 and 8, which also depend on 
 - That pile-ups end the run, in thousands of random drops.
 - That frames and stops change no step, event, value or ending. A single run is the same code, advanced once. slow/cuts.sh compares the two exactly on some 80,000 of the draws above.
 - That changes lose no event, repeat none, hide no pile-up and let nothing through a barrier. Those draws still pass their tests with a change that does nothing after every frame and stop. In 1,000 plants and 1,000 sets of barriers, changes also do what handlers do.
+- That marked watches have just the events that a plain model of their rules gives, in 5,000 random panels of switches with handlers alone and 5,000 with changes too. Some of the drops, rows and cams also run with marks.
 - That an open run's memory doesn't grow, over a thermostat's year.
 - Which ending a NaN or a blow-up gets, its explanation, and the C++ header.
 

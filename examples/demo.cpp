@@ -1,4 +1,5 @@
-// A small simulator: a bouncing ball, a room with a thermostat, and a tank that's run by frames.
+// A small simulator: a bouncing ball, a room with a thermostat, a tank that's run by frames, and a
+// dial that trips its switch.
 #include <algorithm>
 #include <cstdio>
 
@@ -109,6 +110,35 @@ static void run_tank() {
   }
 }
 
+// Turns a thermostat's dial down while its heater is on. Its watches are marked, so that trips it.
+static void turn_dial() {
+  enum { too_warm, too_cold };
+  double dial = 21;
+  bool is_heating = true;
+  motion::Run run({
+      .end = 10,
+      .state = {20},
+      .rates = [&](double, State, Values rates) { rates[0] = is_heating ? 1 : -1; },
+      .watches = {{.trigger = Trigger::rising,
+                   .value = [&](double, State y) { return y[0] - (dial + 1); },
+                   .counts_jumps = true},
+                  {.trigger = Trigger::falling,
+                   .value = [&](double, State y) { return y[0] - (dial - 1); },
+                   .counts_jumps = true}},
+      .handler =
+          [&](const Event& event, Values y) {
+            is_heating = event.watch == too_cold;
+            std::printf("  %.1f h: heater %s at %.1f °C\n", event.time, is_heating ? "on" : "off",
+                        y[0]);
+            return Reply::proceed;
+          },
+  });
+
+  (void)run.advance(0.5);
+  run.change([&](Values) { dial = 17; });
+  std::printf("  6.0 h: %.1f °C\n", run.advance(6).state[0]);
+}
+
 int main() {
   std::puts("A ball that comes to rest:");
   drop_ball(0.01);
@@ -118,4 +148,6 @@ int main() {
   heat_room();
   std::puts("A tank, frame by frame:");
   run_tank();
+  std::puts("A dial that's turned down:");
+  turn_dial();
 }

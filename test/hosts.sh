@@ -19,3 +19,5 @@ grep -q '0.5108 h: heater off' dist/demo.txt
 grep -q 'A handler stopped the run at t = 1\.$' dist/demo.txt
 grep -q 'level 1.000 at 1.250 s, paused' dist/demo.txt
 grep -q 'level 0.125 at 3.000 s$' dist/demo.txt
+grep -q '0.5 h: heater off at 20.5' dist/demo.txt
+grep -q '5.0 h: heater on at 16.0' dist/demo.txt
