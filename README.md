@@ -166,10 +166,12 @@ The heater goes off at 0.5 and on at 5, and the room ends at 17. Without the mar
 ## How sure it is
 The proofs are of the library's Stet code, for any rates, watches and handler. Those about a solution cover the calls that return one. That every run comes to an end is only tested.
 
+**It isn't proved that each crossing or jump is found, or found only once.** The proofs about runs say what happens to the events that are found. The rest are about single steps of the search for them. REVIEWS.md has cases where an event is lost or repeated.
+
 **Proved of a single run:**
 - A problem is refused just if its span, state, options, marks or output times are invalid.
-- The handler is called in strict order of time, then round, then priority, then watch, so never twice for one event, and never after a stop. The log is just those calls. With no marked watch, there's one round at each time.
-- Each event that the run finds, for a crossing or a jump, is handled, or else set aside as `skipped`, which is empty unless a handler asked to stop. Finding the right events, and labeling each with its watch's priority and direction, is only tested.
+- The handler is called in strict order of time, then round, then priority, then watch, and never after a stop. So no event that's found is handled twice. The log is just those calls. With no marked watch, there's one round at each time.
+- Each event that the run finds, for a crossing or a jump, is handled, or else set aside as `skipped`, which is empty unless a handler asked to stop. Labeling each with its watch's priority and direction is only tested.
 - The run ends within its span, and only says `finished` at the end of it. Each event is after the start, and no later than the ending.
 - An output time has a value just if the run reached it. That it's the right value is only tested.
 - Each step's estimated error is within the tolerances. That the estimate is a good one is only tested.
@@ -178,8 +180,9 @@ The proofs are of the library's Stet code, for any rates, watches and handler. T
 **Proved of an open run:**
 - Opening it refuses just the problems that a single run does. An advance is refused just if its time is bad or one of your functions has thrown, and a change just if one has thrown or the run has ended. That leaves the run as it was. Refusing a call from inside your functions is in the C++ header, and only tested.
 - An advance never goes back or beyond its time, and only says `waiting` there, or `finished` at the end.
-- It calls the handler in strict order, never after a stop, and never for a later time. Its log is just those calls. Each is for an event that was owed, a jump's, or one that's later than the time that the run had reached.
-- Each event that it finds, or that was owed or found before, is handled, returned as `skipped`, or kept for a time beyond the frame. Those that a stop skips are what's owed next.
+- Within one advance, the handler is called in strict order, never after a stop, and never for a time beyond the frame. The log is just those calls.
+- Each call is for an event that's later than the last advance's time, one that's *owed* since a stop or a change left it waiting, or a jump's. That a later advance doesn't repeat a jump's event is only tested.
+- Each event that an advance finds, or that was owed or found before, is handled, returned as `skipped`, or kept for a time beyond the frame. Those that a stop skips are what's owed next.
 - The next output times that it reaches get one value each, unless events are owed.
 - After any ending but a stop, an advance returns that ending and time again, with no events, and calls neither the rates nor the handler.
 - A change takes no time, calls no handler, keeps the events that were owed and forgets those found beyond it. If it leaves a state that isn't finite, the run ends. Finding the crossings that a tie window was holding is only tested.
@@ -191,21 +194,24 @@ The proofs are of the library's Stet code, for any rates, watches and handler. T
 
 That the run samples a barrier often enough, and piles up when a part keeps going in, is only tested.
 
-**Proved of the steps that decide on the other four triggers' crossings.** Just after one, a watch has no event while it stays in a *band*, which spans zero and its overlap, give or take its *noise*.
+**Proved of the steps that decide on the other four triggers' crossings.** A watch's *overlap* is how far past zero it was handled, and its *noise* is what's taken for its rounding. Just after a crossing, it has no event while it stays in a *band*, which spans zero and its overlap, give or take its noise.
 - Comparing two samples of a watch finds an event just when it has gone from one side to zero or across, in a direction that its trigger wants. This doesn't cover a watch that's at zero or in its band.
-- A crossing leaves its watch with no second event for going on the same way, even if it jumped to exactly zero. Handlers can then stop it, so that it can be hit again. Telling whether they have is only tested.
+- A crossing leaves its watch with no second event for going on the same way, even if it jumped to exactly zero. But if it's then judged to have stopped or turned back, it can be hit again. That judgment is only tested.
 - A band always includes zero, and is never NaN. The band that a crossing is given spans no more than its overlap and noise. That noise is at most the largest of what the watch had before, 0.0001, and 16 of the jumps that NOTES.md takes for rounding.
 - Once the handlers have run, a band only grows to where they left the watch, give or take noise. However far they move it, they can't raise its noise above 0.0016. That's in the watch's units, so that the noise really is as small as rounding is only tested.
 - A watch that the handlers move takes the side that it's left on, unless it's still in its band or within noise of zero, or the jump is small enough for NOTES.md's rule on nudges. If a nudge takes the place of an event, by carrying a watch over zero or deeper after a rebound, it has that event once it goes further by more than noise. That the jumps that should be nudges are taken for them is only tested.
 
-**Proved of the steps that decide on a marked watch's jump:**
-- One that has been moved has an event just if that's from one side to zero or across, in a direction that its trigger wants. The event has that direction, and leaves it on its new side. This doesn't cover one that has been at zero since the start, or that has just jumped and is now within rounding of zero. Setting the latter to exactly zero is never an event.
-- There's none for an unmarked watch, or for one that hasn't been moved.
-- As the run resumes, one that has jumped to its new side is given no second event for going on the same way. This doesn't cover a jump that only mirrors a rounding.
+It isn't proved that overlaps and nudges are small. A coarse watch's overlap can be a whole reading. The last two points above also leave out a marked watch that has just jumped, whose band and noise are set afterward and only tested.
 
-Telling a move from a nudge or from staying in its band, and keeping track of its side between jumps, are only tested.
+**Proved of the steps that decide on a marked watch's jump.** They're told which side it was on, whether it has really moved, and whether it has just jumped. A nudge doesn't count as a move, and nor does staying in its band.
+- A move is an event just if it's from one side to zero or across, in a direction that the trigger wants. The event has that direction, and leaves the watch on its new side. This doesn't cover a watch that has been at zero since the start, or one that has just jumped and is now within rounding of zero.
+- Setting a watch that has just jumped to exactly zero is never an event.
+- There's no event for an unmarked watch, or for one that hasn't moved or jumped at this time.
+- A watch that has just jumped to its new side has no second event for going on the same way. This doesn't cover a jump that only mirrors a rounding.
 
-These don't add up to a proof of NOTES.md's rules 7, 8 and 14, which also depend on where the watches are sampled.
+That those steps are told the truth is only tested, so a real jump could pass for a nudge. It's also only tested that they're run after handlers and changes, and that the run gets the events that they decide on.
+
+These don't add up to a proof of NOTES.md's rules 1, 7, 8 and 14, which also depend on where the watches are sampled.
 
 **By construction,** output times can't change the steps, since the code that steps and finds events is never given them. Tests also compare every call of the simulator's functions, with and without extra times, in runs that have rejected steps and end in every way.
 
@@ -220,7 +226,7 @@ These don't add up to a proof of NOTES.md's rules 7, 8 and 14, which also depend
 - That pile-ups end the run, in thousands of random drops.
 - That frames and stops change no step, event, value or ending. A single run is the same code, advanced once. slow/cuts.sh compares the two exactly on some 80,000 of the draws above.
 - That changes lose no event, repeat none, hide no pile-up and let nothing through a barrier. Those draws still pass their tests with a change that does nothing after every frame and stop. In 1,000 plants and 1,000 sets of barriers, changes also do what handlers do.
-- That marked watches have just the events that a plain model of their rules gives, in 5,000 random panels of switches with handlers alone and 5,000 with changes too. Some of the drops, rows and cams also run with marks.
+- That marked watches have just the events that a plain model of their rules gives, in 5,000 random panels of switches with handlers alone and 5,000 with changes too. Those watches are all linear, with no tie window. Some of the drops, rows and cams also run with marks.
 - That an open run's memory doesn't grow, over a thermostat's year.
 - Which ending a NaN or a blow-up gets, its explanation, and the C++ header.
 
