@@ -1,11 +1,11 @@
 # Notes
 
 ## Open questions
-Is a jump's event tied with the event whose handler made the jump? It comes "at once", so at the same time, but only once that moment's handlers have all run. So it can't go first, whatever its priority. For now it isn't tied, and rule 2 orders each round by itself. The other way to keep rule 2 is to put it a rounding later, which would lose it at the end of a run.
+None.
 
 ## Rules that must always hold
 1. Each event that's detected is handled once: never twice, and never dropped in silence. A crossing that no handler turned back or stopped is one event, whatever is tied with it. The exception is a barrier, which is hit again if its part goes on.
-2. Events are handled in time order, and those at the same moment in order of priority. The events of a moment's jumps come after it, at the same time, as a new round in order of priority.
+2. Events are handled in time order, and those at the same moment in order of priority. The events of a moment's jumps aren't tied with it. They come after it, at the same time, as a new round in order of priority.
 3. Asking for more output times never changes the steps, the events or the other values.
 4. Events that pile up end the run with an explanation. The run doesn't hang, and a bouncing part doesn't fall through a floor that's a barrier, within rule 7's limits.
 5. Each requested time that the run reaches gets one value, from steps that met my tolerance.
