@@ -19,6 +19,7 @@ None.
 13. Open runs share nothing, and their memory doesn't grow with frames or events.
 14. A marked watch that passes zero in a direction that its trigger wants has one event, whether it moved there or jumped. Only where a moment's handlers, or the changes before an advance, leave it counts. The start is no jump, a nudge is no event, and nor is setting a watch that has just crossed back to zero.
 15. Marks make no difference to a run that has none. A problem with a marked impact or barrier is refused.
+16. A watch that keeps up a steady wave has its events in every cycle, within README.md's limit on waves.
 
 ## Other rules that a user would notice
 - A stop cancels the remaining events of its moment, so that a trip with a high priority can keep the rest from acting. They're returned as `skipped`. An open run handles them first if it's advanced again, and an output at that time waits for them.
@@ -52,7 +53,7 @@ None.
 - A watch that stays on exactly zero on its way across, as a coarse sensor may, has one event, when it gets there.
 - A watch that's infinite or NaN ends the run. So do such rates, or a state that would overflow, if no shorter step avoids them. A rate that isn't written counts as NaN.
 - A moment's handlers that leave a NaN or an infinity in the state end the run as `rates_not_finite`, even at its end or with a stop. The state and any output at that time are as they left them.
-- A quickly swinging watch can't cut a step below a ten-thousandth of the time since the last event. So one that swings for more than about 2,000 cycles without any event needs `max_step`. So does one that a handler sets swinging over a thousand times faster than the state's own steps, or that's read coarsely.
+- A quickly swinging watch can't cut a step below a ten-thousandth of the time since the last event. That's why README.md's limit on waves counts the cycles since any watch last had an event.
 - There's no limit on steps or events. To abandon a long run, throw from any of its functions.
 - The relative tolerance can't be under 1e-14, where rounding would swamp it.
 - An open run's step count includes the step that it's partway through, and any that a change cut short.

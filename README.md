@@ -58,6 +58,10 @@ It prints three heights and the first impact, and explains that the bounces pile
 - **A nudge can cost a watch its next event,** or misplace it. With a tie window, or scales that differ about a billionfold, a small reset can pass for a nudge. And a watch that's switched to another scale stays in its overlap if its new value lies between zero and the old one, so it can have an event without reaching zero. A barrier is never nudged.
 - **A watch that's switched to another scale by a nudge keeps its old rounding,** until a handler moves it to within that rounding of zero. Until then, its event on coming back out can be late or lost.
 - **A dip needs sloping sides.** A watch that heads steadily for zero and then draws steadily away, as a distance does, has its crossings found however brief they are. For any other watch, **set `max_step` below the time that the shorter side of its V lasts.** That goes for a narrow pulse, for `1 - radius / distance`, and for the least of many distances, so it's best to give each pair of parts its own watch.
+- **A steady sine, triangle or sawtooth wave needs no `max_step`,** however long the run. For these other waves, **set `max_step` below the shortest time that the watch stays on one side of zero:**
+  - One with flat parts, such as a square wave, a train of pulses or a wave that's read coarsely.
+  - One that starts, or first reaches zero, long after the last event. That's over 100 cycles for a triangle or sawtooth, or about 2,000 for a sine.
+  - One that suddenly speeds up with no event, or that a handler sets going over a thousand times faster than the state's own steps.
 - **A watch that jumps by less than 0.0001 has to be scaled up.** Such a jump is taken for rounding, so a watch that's only ever -0.00001 or 0.00001 has its first event and no more.
 - **A part can be hit again in the same moment,** when one handler turns it back and a later one sends it at its watch again. That's a new event, a rounding later. Ten in a row on one watch are a pile-up.
 
@@ -211,7 +215,7 @@ It isn't proved that overlaps and nudges are small. A coarse watch's overlap can
 
 That those steps are told the truth is only tested, so a real jump could pass for a nudge. It's also only tested that they're run after handlers and changes, and that the run gets the events that they decide on.
 
-These don't add up to a proof of NOTES.md's rules 1, 7, 8 and 14, which also depend on where the watches are sampled.
+These don't add up to a proof of NOTES.md's rules 1, 7, 8, 14 and 16, which also depend on where the watches are sampled.
 
 **By construction,** output times can't change the steps, since the code that steps and finds events is never given them. Tests also compare every call of the simulator's functions, with and without extra times, in runs that have rejected steps and end in every way.
 
@@ -223,6 +227,7 @@ These don't add up to a proof of NOTES.md's rules 1, 7, 8 and 14, which also dep
 - That no part goes through a barrier, in thousands of random drops, rows of balls, grooves, waves, troughs and rods, and hundreds of billiard tables. Some of their handlers set the parts a little way apart. The draws with no trough or clearance run with the other triggers too.
 - That a barrier's hits are on time wherever handlers put it, that a part that keeps sinking piles up, and that one that's leaving or resting isn't hit, in 1,000 random problems of each kind. In longer runs, about one skimming part in 80,000 has a needless hit, and each had a `float` in its watch.
 - That each crossing is one event, in 5,000 random cams that may be started partway through, read by eight kinds of sensor. In longer runs, a coarse sensor with no `max_step` sometimes loses events.
+- That a triangle or sawtooth wave has its events in every cycle, in 1,000 random waves of 100 cycles and 20 of 5,000.
 - That pile-ups end the run, in thousands of random drops.
 - That frames and stops change no step, event, value or ending. A single run is the same code, advanced once. slow/cuts.sh compares the two exactly on some 80,000 of the draws above.
 - That changes lose no event, repeat none, hide no pile-up and let nothing through a barrier. Those draws still pass their tests with a change that does nothing after every frame and stop. In 1,000 plants and 1,000 sets of barriers, changes also do what handlers do.

@@ -2,6 +2,10 @@
 
 part of lookout
 
+// A wave is followed for this many cycles without an event. So a span that's under this fraction of
+// the time since the last event is shorter than a cycle.
+const max_quiet_cycles = 100.0
+
 // Five evenly spaced samples.
 type Span = [Sample]
 
@@ -37,6 +41,23 @@ fn spacing(span: Span) -> F64 { (span[4].time - span[0].time) / last_position }
 
 fn time_at(span: Span, position: F64) -> F64 { span[0].time + position * spacing(span) }
 
+// Two more samples, just after a span's first. Its own five can't tell a straight line from a wave
+// that has a whole number of cycles between them. A corner can only hide one of these two moves.
+fn Lookout.close_up(self, span: Span, step: Step, measure: Measure) -> List<Sample> {
+  may_span_cycles = span[4].time - span[0].time > (span[4].time - @resumed_at) / max_quiet_cycles
+  if not (may_span_cycles and close_fraction * spacing(span) > finest_spacing(step)) { return [] }
+
+  [1.0, 2.0].map(i => @sample_at(span, i * close_fraction, step, measure))
+}
+
+// A watch's largest move in a close-up, if that's too fast for what its span shows, or else 0.
+fn Line.unseen_move(self, span: Span, close_up: [Sample]) -> F64 {
+  [first, second] = close_up else return 0.0
+  middle = @height(first)
+  move = max((middle - @height(span[0])).abs(), (@height(second) - middle).abs())
+  if is_too_fast_for(profile(span, self), move) { move } else { 0.0 }
+}
+
 // A search of one step.
 data Search {
   // The times that it has found at which a watch is on a new side of zero, or may be.
@@ -47,9 +68,15 @@ data Search {
 }
 
 // The times in a step at which a watch might be across zero though the quarters don't show it.
-fn Lookout.dip_times(self, span: Span, step: Step, measure: Measure) -> List<F64> {
+fn Lookout.dip_times(
+  self,
+  span: Span,
+  close_up: [Sample],
+  step: Step,
+  measure: Measure,
+) -> List<F64> {
   var search = Search { spare_halvings: step.length() / @shortest_step_after(step) }
-  @search_span(span, @earlier, @lines(), step, measure, edit search)
+  @search_span(span, close_up, @earlier, @lines(), step, measure, edit search)
   search.times
 }
 
@@ -58,6 +85,7 @@ fn Lookout.dip_times(self, span: Span, step: Step, measure: Measure) -> List<F64
 fn Lookout.search_span(
   self,
   span: Span,
+  close_up: [Sample],
   earlier: Sample,
   lines: [Line],
   step: Step,
@@ -72,8 +100,9 @@ fn Lookout.search_span(
     shape = Shape.new(values, line.margin, @tracks[line.watch].noise)
     speed = (line.height(earlier).abs() - values[0].abs()) / (span[0].time - earlier.time)
     is_clear = values[0].abs() > line.margin
-    may_dip =
-      shape.is_too_rough() or (is_clear and shape.has_slowed_suddenly(speed * spacing(span)))
+    may_dip = shape.is_too_rough()
+      or shape.may_have_swung(line.unseen_move(span, close_up))
+      or (is_clear and shape.has_slowed_suddenly(speed * spacing(span)))
     if can_halve and may_dip and (shape.is_valley() or search.spare_halvings > 0.0) {
       unsettled.push(line)
       if not shape.is_valley() { is_tangled = true }
@@ -104,7 +133,15 @@ fn Lookout.search_span(
     ]
 
     // allow(may-not-terminate): It stops at the finest spacing, about 50 halvings down.
-    @search_span(half, before_half, unsettled, step, measure, edit search)
+    @search_span(
+      half,
+      @close_up(half, step, measure),
+      before_half,
+      unsettled,
+      step,
+      measure,
+      edit search,
+    )
     before_half = half[3]
   }
 }

@@ -23,7 +23,7 @@ import ./quartic { fourth_difference, last_position }
 import ./sampling {
   finest_spacing, growth_for, offset_ratio, quarter_times, rising_offsets, tie_horizon,
 }
-import ./shape { Shape }
+import ./shape { Shape, close_fraction, is_too_fast_for }
 import ./step { Point, Step }
 import ./stepper { max_growth }
 import ./watch { Band, Direction, Stance, Watch }
@@ -162,8 +162,9 @@ pub fn Lookout.scan(edit self, step: Step, measure: Measure) -> F64? {
 
   @trail.clear()
   span = @span_of(step, measure)
-  @longest_step = @longest_step_after(step, span)
-  extra_times = @extra_times(step, span, measure)
+  close_up = @close_up(span, step, measure)
+  @longest_step = @longest_step_after(step, span, close_up)
+  extra_times = @extra_times(step, span, close_up, measure)
   for done, quarter in span[1..] {
     invariant identical(@end, old @end) and old @latest.time <= @latest.time <= step.end.time
     invariant if done == 4 { @latest.time == step.end.time }
@@ -200,8 +201,14 @@ fn Lookout.span_of(self, step: Step, measure: Measure) -> List<Sample> {
 }
 
 // The times, in order, at which a watch might be across zero though the quarters don't show it.
-fn Lookout.extra_times(self, step: Step, span: Span, measure: Measure) -> List<F64> {
-  var times = @dip_times(span, step, measure)
+fn Lookout.extra_times(
+  self,
+  step: Step,
+  span: Span,
+  close_up: [Sample],
+  measure: Measure,
+) -> List<F64> {
+  var times = @dip_times(span, close_up, step, measure)
 
   // A watch that resumes at zero may leave and come back in a tiny part of the step.
   if step.start == @resumed_at and not @tracks.all(track => track.stance.is_clear()) {

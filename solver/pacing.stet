@@ -50,12 +50,13 @@ fn Lookout.span_along(self, from: Point, length: F64, measure: Measure) -> List<
   span
 }
 
-fn Lookout.longest_step_after(self, step: Step, span: Span) -> F64 {
+fn Lookout.longest_step_after(self, step: Step, span: Span, close_up: [Sample]) -> F64 {
   // Roughness can be low by chance, so it's never trusted for more than a doubling.
   var longest = 2.0 * (@longest_step else step.length())
   for line in @lines() {
     track = @tracks[line.watch]
-    growth = growth_for(profile(span, line), track.range, track.noise)
+    growth =
+      growth_for(profile(span, line), track.range, track.noise, line.unseen_move(span, close_up))
     longest = longest.min_ignoring_nan(growth * step.length())
   }
 

@@ -25,10 +25,10 @@ pub fn finest_spacing(step: Step) -> F64 {
 
 // How many times as long as this step the next may be, for its samples to keep up with a watch.
 // The error estimate can't say, since a watch may swing quickly while the state stands still.
-pub fn growth_for(profile: [F64; 5], range: F64, noise: F64) -> F64 {
+pub fn growth_for(profile: [F64; 5], range: F64, noise: F64, unseen_move: F64 = 0.0) -> F64 {
   var size = max(noise_fraction * range, noise / target_roughness)
   for value in profile { size = max(size, value.abs()) }
-  (target_roughness * size / fourth_difference(profile).abs()).sqrt().sqrt()
+  (target_roughness * size / max(fourth_difference(profile).abs(), unseen_move)).sqrt().sqrt()
 }
 
 // The latest time at which an event is tied with one at `first`. It may be a little past the step's

@@ -6,6 +6,10 @@ import ./quartic { turns_near_zero, value_at }
 // the nearest value within about once its roughness, and a cusp somewhat further.
 const clearance_factor = 8.0
 
+// A close-up shows how far a watch moves in this fraction of the time between two values. It's
+// no round number, since a wave's cycle may be.
+pub const close_fraction = 1.0 / 61.0
+
 pub type Shape {
   values: [F64; 5],
   // Where the quartic through the values turns, if that's near zero.
@@ -40,7 +44,7 @@ pub fn Shape.is_too_rough(self) -> Bool {
   // A watch that stops being finite may have dipped first.
   if @values.any(value => value.is_nan()) { return not @values[0].is_nan() }
 
-  @roughness > @noise and @clearance < clearance_factor * min(@roughness, @pace())
+  @roughness > @noise and @clearance < clearance_factor * min(@roughness, pace(@values))
 }
 
 // Whether it was closing fast enough to reach zero before the second value, and seems to have
@@ -51,10 +55,20 @@ pub fn Shape.has_slowed_suddenly(self, drop: F64) -> Bool {
   @noise < height < 2.0 * drop and height - @values[1].abs() < drop / 2.0
 }
 
+// Whether a move that the values don't show is fast enough to have reached zero between two.
+pub fn Shape.may_have_swung(self, unseen_move: F64) -> Bool {
+  unseen_move > @noise and @clearance < 2.0 * unseen_move / close_fraction
+}
+
+// Whether a watch that kept up a close-up's speed would change far more than these values do.
+pub fn is_too_fast_for(values: [F64; 5], move: F64) -> Bool {
+  move / close_fraction > 2.0 * pace(values)
+}
+
 // The most that it changes from one value to the next, apart from one jump with values on both
 // sides to show that it wasn't heading for zero. A jump is rough at every scale, but hides nothing.
-fn Shape.pace(self) -> F64 {
-  [a, b, c, d] = changes(@values)
+fn pace(values: [F64; 5]) -> F64 {
+  [a, b, c, d] = changes(values)
   max(max(a, d), min(b, c))
 }
 
