@@ -1,0 +1,101 @@
+// Random watches that cross zero just once, at a time that's known beforehand.
+#include <algorithm>
+#include <cmath>
+#include <string>
+#include <vector>
+
+#include "cuts.hpp"
+#include "dice.hpp"
+#include "motion.hpp"
+
+namespace {
+
+using motion::Direction;
+using motion::Ending;
+using motion::Event;
+using motion::Problem;
+using motion::Reply;
+using motion::State;
+using motion::Trigger;
+using motion::Values;
+
+// Reads a gap in any units, and as any power of it, either way up.
+struct Gauge {
+  double gain, power;
+  Trigger trigger;
+  bool is_marked;
+
+  explicit Gauge(Dice& dice)
+      : gain(dice.one_of({1, -1}) * dice.one_of({1.0, 1e6, dice.magnitude(-9, 15)})),
+        power(dice.one_of({1.0, 1.0, 0.5, 2.0, 3.0, dice.between(0.3, 5)})),
+        trigger(dice.one_of({gain > 0 ? Trigger::rising : Trigger::falling, Trigger::either,
+                             Trigger::impact})),
+        is_marked(dice.one_in(3) && trigger != Trigger::impact) {}
+
+  motion::Watch watch(auto gap) const {
+    const auto value = [=, *this](double time, State y) {
+      return gain * std::copysign(std::pow(std::abs(gap(time, y)), power), gap(time, y));
+    };
+    return {.trigger = trigger, .value = value, .counts_jumps = is_marked};
+  }
+
+  // Whether the first watch's events are just those of its gap rising through zero at these times.
+  bool has_risen_at(const motion::Solution& solution, const std::vector<double>& times,
+                    double tolerance) const {
+    auto events = solution.events;
+    std::erase_if(events, [](const Event& event) { return event.watch != 0; });
+    return solution.ending == Ending::finished &&
+           std::ranges::equal(events, times, [&](const Event& event, double time) {
+             return (event.direction == Direction::rising) == (gain > 0) &&
+                    is_near(event.time, time, tolerance);
+           });
+  }
+};
+
+// The state is each part's place and then its speed.
+void coast(double, State y, Values rates) {
+  for (std::size_t i = 0; i < y.size(); i += 2) rates[i] = y[i + 1], rates[i + 1] = 0;
+}
+
+// A part overtakes a mark that may be far off. The mark is a second part, or moves with the time.
+// They're rounded differently, so their gap wobbles on its way through zero.
+void a_random_overtaking_is_one_event(unsigned seed) {
+  Dice dice(seed);
+  const Gauge gauge(dice);
+  const double place = dice.one_of({1, -1}) * dice.one_of({1e5, 1.5e11, dice.magnitude(0, 15)});
+  const double closing = dice.one_of({0.2, dice.magnitude(-3, 3)});
+  const double speed = closing * dice.one_of({0.0, -5.0, 4.0, dice.between(-100, 100)});
+  const double start = dice.one_of({0.0, 0.0, -3.0, 1000.0});
+  const double rounding = 1e-16 * (std::abs(place) + (std::abs(speed) + closing) * std::abs(start));
+
+  // A root magnifies rounding, and README.md asks that a watch has been well clear of that.
+  const double least_lead = rounding * dice.magnitude(6, 9) * (gauge.power < 0.5 ? 1e3 : 1);
+  const double lead = std::max(dice.one_of({5.0, 1000.0}), least_lead);
+  const double wait = lead / closing;
+  const bool is_a_part = dice.one_in(2);
+  const auto gap = [=](double time, State y) {
+    return y[0] - place - (is_a_part ? y[2] : speed * (time - start));
+  };
+
+  int count = 0;
+  const auto solution = solve_draw({
+      .start = start,
+      .end = start + wait * dice.magnitude(0.1, 4),
+      .state = {place - lead, speed + closing, 0, speed},
+      .rates = coast,
+      .watches = {gauge.watch(gap)},
+      .handler = [&](const Event&, Values) { return ++count < 100 ? Reply::proceed : Reply::stop; },
+      .options = {.relative_tolerance = dice.one_of({1e-8, dice.magnitude(-12, -3)})},
+  });
+
+  const bool is_right = gauge.has_risen_at(solution, {start + wait}, 1e-4 * wait);
+  expect_of_draw(is_right, "overtaking", seed, solution);
+}
+
+}  // namespace
+
+// Takes how many problems of each kind to draw.
+int main(int, char** arguments) {
+  const unsigned count = std::stoul(arguments[1]);
+  for (unsigned seed = 0; seed < count; seed++) a_random_overtaking_is_one_event(seed);
+}
