@@ -4,7 +4,7 @@
 None.
 
 ## Rules that must always hold
-1. Each event that's detected is handled once: never twice, and never dropped in silence. A crossing that no handler turned back or stopped is one event, whatever is tied with it. The exception is a barrier, which is hit again if its part goes on.
+1. Each event that's detected is handled once: never twice, and never dropped in silence. A crossing that no handler turned back or stopped is one event, whatever is tied with it and however large its watch is, within README.md's limits on rounding. The exception is a barrier, which is hit again if its part goes on.
 2. Events are handled in time order, and those at the same moment in order of priority. The events of a moment's jumps aren't tied with it. They come after it, at the same time, as a new round in order of priority.
 3. Asking for more output times never changes the steps, the events or the other values.
 4. Events that pile up end the run with an explanation. The run doesn't hang, and a bouncing part doesn't fall through a floor that's a barrier, within rule 7's limits.

@@ -63,6 +63,10 @@ It prints three heights and the first impact, and explains that the bounces pile
   - One that starts, or first reaches zero, long after the last event. That's over 100 cycles for a triangle or sawtooth, or about 2,000 for a sine.
   - One that suddenly speeds up with no event, or that a handler sets going over a thousand times faster than the state's own steps.
 - **A watch that jumps by less than 0.0001 has to be scaled up.** Such a jump is taken for rounding, so a watch that's only ever -0.00001 or 0.00001 has its first event and no more.
+- **A watch's units don't matter to a crossing,** since the rounding of the time and state is measured there. But one crossing can be several events in these cases:
+  - The watch has rounding of its own, as from a `float` or a large constant that's added and taken away.
+  - It has never been further from zero than a thousand times its rounding. A root magnifies rounding.
+  - Its rounding is over 0.0001, and it started on zero or a handler set it there.
 - **A part can be hit again in the same moment,** when one handler turns it back and a later one sends it at its watch again. That's a new event, a rounding later. Ten in a row on one watch are a pile-up.
 
 An event costs about 6 µs with a small state. Each one restarts the whole system, so 1,000 balls in one problem take about 0.4 ms for each bounce, or 0.03 ms if they all land at once. If they all pile up on barriers together, that takes about 5 s.
@@ -201,7 +205,7 @@ That the run samples a barrier often enough, and piles up when a part keeps goin
 **Proved of the steps that decide on the other four triggers' crossings.** A watch's *overlap* is how far past zero it was handled, and its *noise* is what's taken for its rounding. Just after a crossing, it has no event while it stays in a *band*, which spans zero and its overlap, give or take its noise.
 - Comparing two samples of a watch finds an event just when it has gone from one side to zero or across, in a direction that its trigger wants. This doesn't cover a watch that's at zero or in its band.
 - A crossing leaves its watch with no second event for going on the same way, even if it jumped to exactly zero. But if it's then judged to have stopped or turned back, it can be hit again. That judgment is only tested.
-- A band always includes zero, and is never NaN. The band that a crossing is given spans no more than its overlap and noise. That noise is at most the largest of what the watch had before, 0.0001, and 16 of the jumps that NOTES.md takes for rounding.
+- A band always includes zero, and is never NaN. The band that a crossing is given spans no more than its overlap and noise. That noise is at most the largest of what the watch had before, 0.0001, and 16 of the jumps that NOTES.md takes for rounding. Measuring it before the handlers run can only raise it to 0.0001, or to twice the watch's change over a few thousand roundings of the time and state. That change's measurement is only tested.
 - Once the handlers have run, a band only grows to where they left the watch, give or take noise. However far they move it, they can't raise its noise above 0.0016. That's in the watch's units, so that the noise really is as small as rounding is only tested.
 - A watch that the handlers move takes the side that it's left on, unless it's still in its band or within noise of zero, or the jump is small enough for NOTES.md's rule on nudges. If a nudge takes the place of an event, by carrying a watch over zero or deeper after a rebound, it has that event once it goes further by more than noise. That the jumps that should be nudges are taken for them is only tested.
 
@@ -227,6 +231,7 @@ These don't add up to a proof of NOTES.md's rules 1, 7, 8, 14 and 16, which also
 - That no part goes through a barrier, in thousands of random drops, rows of balls, grooves, waves, troughs and rods, and hundreds of billiard tables. Some of their handlers set the parts a little way apart. The draws with no trough or clearance run with the other triggers too.
 - That a barrier's hits are on time wherever handlers put it, that a part that keeps sinking piles up, and that one that's leaving or resting isn't hit, in 1,000 random problems of each kind. In longer runs, about one skimming part in 80,000 has a needless hit, and each had a `float` in its watch.
 - That each crossing is one event, in 5,000 random cams that may be started partway through, read by eight kinds of sensor. In longer runs, a coarse sensor with no `max_step` sometimes loses events.
+- That a part that overtakes a mark has one event, in 10,000 draws with any units, distance and power of the gap.
 - That a triangle or sawtooth wave has its events in every cycle, in 1,000 random waves of 100 cycles and 20 of 5,000.
 - That pile-ups end the run, in thousands of random drops.
 - That frames and stops change no step, event, value or ending. A single run is the same code, advanced once. slow/cuts.sh compares the two exactly on some 80,000 of the draws above.

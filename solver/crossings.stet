@@ -80,7 +80,7 @@ fn Lookout.pause(edit self, step: Step) {
   @note_sides()
   @note_crowding(step)
   @hold_barriers()
-  @reach = @reach_after(step)
+  @reach = step.length()
 }
 
 // Moves to the first alarming time before this sample, and notes the watches that cross there.
@@ -135,8 +135,8 @@ fn Lookout.cross_before(edit self, alarming: Sample, step: Step, measure: Measur
 fn Lookout.sample_short_of(self, time: F64, step: Step, measure: Measure) -> Sample {
   run_up = steepness_roundings * finest_spacing(step)
   earlier = Point { ..step.end, state: step.state_at(time) }.along_tangent(-run_up)
-  sizes = moving_sizes(earlier, step.end.rates).map(size => steepness_roundings * size)
-  @sample(time - run_up, jitter(earlier, sizes, jitters[0]), measure)
+  sizes = moving_sizes(earlier, step.end.rates)
+  @sample(time - run_up, jitter(earlier, sizes, jitters[0], steepness_roundings), measure)
 }
 
 // How far across a bracket its first event would be, if each watch moved in a straight line.

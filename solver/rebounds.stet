@@ -40,26 +40,40 @@ fn Lookout.hold_at_zero(edit self, from: Point, measure: Measure) {
 
 // The narrowest bracket of a crossing may only show the rounding of the finest part of the state.
 // This widens the margins for all that are moving, such as the x of a ball that has hit a slope.
-fn Lookout.widen_margins(edit self, point: Point, values: [F64], measure: Measure) {
+// A large rounding only counts on arrival, and if the watch is steep enough to explain it.
+fn Lookout.widen_margins(
+  edit self,
+  point: Point,
+  values: [F64],
+  measure: Measure,
+  is_arrival: Bool = false,
+) {
   claim @tracks.size == (old @tracks).size and identical(@latest, old @latest)
-  claim every watch, track in @tracks {
-    track.has_widened((old @tracks)[watch], @latest.value(watch))
+  claim is_arrival or every watch, track in @tracks {
+    track.has_widened((old @tracks)[watch], @latest.value(watch), 0.0)
   }
 
   roundings = @moving_roundings(point, values, measure)
+  steepnesses = if is_arrival
+      and roundings.any(rounding => jitter_margin_factor * rounding > min_leap) {
+    @moving_roundings(point, values, measure, steepness_roundings)
+  } else {
+    List.filled(roundings.size, 0.0)
+  }
+
   for watch, edit track in @tracks {
-    noise = jitter_margin_factor * roundings[watch]
     margin = track.stance.margin()
-    track.widen(@latest.values[watch], noise)
+    track.widen(@latest.values[watch], roundings[watch], steepnesses[watch])
     if track.stance.margin() > margin { @crowding.widen(watch, track.stance.margin()) }
   }
 }
 
-fn Track.widen(edit self, arrived: F64, noise: F64) {
-  proved require not (noise < 0.0)
-  claim @has_widened(old self, arrived)
+fn Track.widen(edit self, arrived: F64, rounding: F64, steepness: F64) {
+  proved require not (rounding < 0.0)
+  claim @has_widened(old self, arrived, steepness)
 
-  if @stance.is_clear() or not (noise <= min_leap) { return }
+  noise = jitter_margin_factor * rounding
+  if @stance.is_clear() or not (noise <= min_leap or is_steep(rounding, steepness)) { return }
 
   // The overlap is what the watch arrived with. How far a handler has moved it isn't rounding.
   overlap = if @crossing is none { 0.0 } else { arrived }
@@ -67,12 +81,13 @@ fn Track.widen(edit self, arrived: F64, noise: F64) {
   @stance = @stance.with_band(@stance.band().union(Band.new(overlap, noise)))
 }
 
-// A band only grows by rounding of up to 0.0001, around zero and the value that its watch arrived
-// with if it has just crossed.
-spec fn Track.has_widened(self, earlier: Track, arrived: F64) -> Bool {
+// A band only grows by rounding, around zero and the value that its watch arrived with if it has
+// just crossed. That's up to 0.0001, or twice the watch's change over many roundings.
+spec fn Track.has_widened(self, earlier: Track, arrived: F64, steepness: F64) -> Bool {
   overlap = if earlier.crossing is none { 0.0 } else { arrived }
   @stance.band().has_grown_within(earlier.stance.band(), overlap, @noise)
-    and earlier.noise <= @noise <= max(earlier.noise, 1e-4)
+    and earlier.noise <= @noise
+    and (@noise <= max(earlier.noise, 1e-4) or (steepness > 0.0 and @noise <= 2.0 * steepness))
     and identical(@stance, earlier.stance.with_band(@stance.band()))
     and identical(@crossing, earlier.crossing)
 }
@@ -212,7 +227,8 @@ fn Arrival.has_woken(self, point: Point) -> Bool {
 }
 
 pub fn Lookout.note_arrival(edit self, point: Point, measure: Measure) {
-  @widen_margins(point, @latest.values, measure)
+  @widen_margins(point, @latest.values, measure, is_arrival: true)
+  @reach = @reach_from(@reach)
   headings = @headings(point, measure, Track.is_passing)
   ahead = @values_along(point, approach_fraction * @reach, measure)
   for watch, edit track in @tracks {
@@ -315,9 +331,10 @@ fn with_modes_of(point: Point, state: [F64]) -> Point {
 }
 
 // A step's length is far enough to show a heading, unless the watch has hardly moved in the whole
-// run, as when a part starts at rest on its floor.
-fn Lookout.reach_after(self, step: Step) -> F64 {
-  var reach = step.length()
+// run, as when a part starts at rest on its floor. That goes by its margin, once that's been
+// widened.
+fn Lookout.reach_from(self, least: F64) -> F64 {
+  var reach = least
   for track in @tracks {
     if track.crossing is none { continue }
     time_per_margin = @waited() * track.stance.margin() / track.range

@@ -16,14 +16,15 @@ const jitters = [
   Jitter { time_roundings: -1.0, stride: 1.4142135623730951, phase: 0.75 },
 ]
 
-fn jitter(state: [F64], sizes: [F64], way: Jitter) -> List<F64> {
+fn jitter(state: [F64], sizes: [F64], way: Jitter, scale: F64) -> List<F64> {
   List.filled_by(state.size, i => {
     if sizes[i] == 0.0 { return state[i] }
-    state[i] + sizes[i] * (1.0 + 8.0 * (way.phase + F64(i) * way.stride).floor_mod(1.0))
+    state[i] + scale * sizes[i] * (1.0 + 8.0 * (way.phase + F64(i) * way.stride).floor_mod(1.0))
   })
 }
 
-// How far jittering moves each watch from these values, given the rounding of each part.
+// How far jittering moves each watch from these values, given the rounding of each part. `scale`
+// makes the jitter that many times as large.
 fn Lookout.roundings(
   self,
   time: F64,
@@ -31,16 +32,17 @@ fn Lookout.roundings(
   sizes: [F64],
   values: [F64],
   measure: Measure,
+  scale: F64 = 1.0,
 ) -> List<F64> {
   claim if succeeds {
     every rounding in result { not (rounding < 0.0) }
   }
 
   // A watch may count its time from the start of the run.
-  tick = F64.epsilon() * max(time.abs(), time - @start)
+  tick = scale * F64.epsilon() * max(time.abs(), time - @start)
   var roundings = List.filled(values.size, 0.0)
   for way in jitters {
-    jittered = @sample(time + way.time_roundings * tick, jitter(state, sizes, way), measure)
+    jittered = @sample(time + way.time_roundings * tick, jitter(state, sizes, way, scale), measure)
     for watch, edit rounding in roundings {
       rounding = max(rounding, (jittered.values[watch] - values[watch]).abs())
     }
@@ -49,12 +51,25 @@ fn Lookout.roundings(
   roundings
 }
 
-fn Lookout.moving_roundings(self, point: Point, values: [F64], measure: Measure) -> List<F64> {
+fn Lookout.moving_roundings(
+  self,
+  point: Point,
+  values: [F64],
+  measure: Measure,
+  scale: F64 = 1.0,
+) -> List<F64> {
   claim if succeeds {
     every rounding in result { not (rounding < 0.0) }
   }
 
-  @roundings(point.time, point.state, moving_sizes(point.state, point.rates), values, measure)
+  @roundings(
+    point.time,
+    point.state,
+    moving_sizes(point.state, point.rates),
+    values,
+    measure,
+    scale,
+  )
 }
 
 // The rounding of each part of a state, or 0 for one that's still.
