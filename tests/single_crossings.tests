@@ -1,8 +1,12 @@
 // A crossing that nothing stops or turns back is one event, whatever its watch is like.
 
 import ../motion { Solution, solve }
+import ../solver/events { Event, Reply }
+import ../solver/open_run { OpenRun }
 import ../solver/watch { Trigger }
-import ./models { coast, expect_event_times, watched }
+import ./frames { joined }
+import ./jumps { expect_events }
+import ./models { coast, expect_event_times, expect_state, watched }
 
 // A part moves at 0.8, and is overtaken by a mark that starts at `place` and moves at 1.
 fn overtake(place: F64, lead: F64, gain: F64, trigger: Trigger, end: F64) -> Solution {
@@ -30,4 +34,44 @@ test "so does a gap between two places that are far away, in meters" {
   solution = overtake(1.5e11, lead, 1.0, :falling, 1e7)
   expect_event_times(solution, [5.0 * lead], 0.01)
   expect solution.ending == :finished
+}
+
+// The state is a level and its flow, how many events its watch has had, and that watch's power. A
+// second watch is a timer.
+fn level_and_timer(time: F64, state: [F64], edit values: [F64]) {
+  excess = state[0] - 1.0
+  values[0] = excess.abs().pow(state[3]).copysign(excess)
+  if values.size > 1 { values[1] = time - 2.0 }
+}
+
+fn fill(_time: F64, state: [F64], edit rates: [F64]) { rates.copy_from([state[1], 0.0, 0.0, 0.0]) }
+
+fn hold_once(_event: Event, edit state: [F64]) -> Reply {
+  if state[2] == 0.0 { state[1] = 0.0 }
+  state[2] += 1.0
+  :proceed
+}
+
+test "a curved watch that rested at its crossing has one event as a timer sends it on" {
+  (power, flow, level) = (each(1.0, 0.5, 2.0, 3.0), each(0.5, 1.0), each(0.0, 1.0))
+  problem = watched(10.0, [level, 1.0, 0.0, power], [:rising, :rising])
+  solution = solve(problem, [], fill, level_and_timer, (event, edit state) => {
+    if event.watch == 0 { return hold_once(event, edit state) }
+    state[1] = flow
+    :proceed
+  })
+
+  expect_events(solution, [(0, :rising, 1.0 - level), (1, :rising, 2.0), (0, :rising, 2.0)])
+  expect_state(solution, [1.0 + 8.0 * flow, flow, 2.0, power], 1e-9)
+}
+
+test "it has one as a change sends it on" {
+  (power, flow) = (each(1.0, 0.5, 2.0, 3.0), each(0.5, 1.0))
+  var run = OpenRun.new(watched(10.0, [0.0, 1.0, 0.0, power], [:rising]), [])
+  first = run.advance(2.0, fill, level_and_timer, hold_once)
+  run.change(fill, level_and_timer, (edit state) => { state[1] = flow })
+  whole = joined(first, run.advance(10.0, fill, level_and_timer, hold_once))
+
+  expect_events(whole, [(0, :rising, 1.0), (0, :rising, 2.0)])
+  expect_state(whole, [1.0 + 8.0 * flow, flow, 2.0, power], 1e-9)
 }
