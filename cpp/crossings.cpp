@@ -92,10 +92,68 @@ void a_random_overtaking_is_one_event(unsigned seed) {
   expect_of_draw(is_right, "overtaking", seed, solution);
 }
 
+// A level rises to its mark, and is stopped there. A timer or a change later sends it on. It may be
+// stopped again as it does, and at last it's let through, at the same speed or another.
+void a_random_part_that_rests_has_one_more_event(unsigned seed) {
+  Dice dice(seed);
+  const Gauge gauge(dice);
+  const double mark = dice.one_of({0.0, 1.0, 21.0, -dice.magnitude(-3, 4)});
+  const double start = dice.one_of({0.0, 0.0, -3.0, 1000.0});
+  const double first_speed = dice.one_of({1.0, dice.magnitude(-2, 2)});
+  const bool snaps = dice.one_in(3), varies = dice.one_in(3), has_timer = !dice.one_in(3);
+  const int rests = dice.one_of({1, 1, 2, 3});
+  const auto draw_speed = [&] { return first_speed * dice.one_of({1.0, dice.between(0.3, 3)}); };
+
+  int hits = 0;
+  double due = start + 2;
+  const auto send_on = [&](Values y) { y[1] = draw_speed(), due += hits < rests ? 1 : 100; };
+  Problem problem{
+      .start = start,
+      .end = start + 10,
+      .state = {mark - first_speed, first_speed},
+      .rates = coast,
+      .watches = {gauge.watch([=](double, State y) { return y[0] - mark; })},
+      .handler =
+          [&](const Event& event, Values y) {
+            if (event.watch == 1) {
+              send_on(y);
+            } else if (++hits <= rests) {
+              y[1] = 0;
+              if (snaps) y[0] = mark;
+            } else if (varies) {
+              y[1] = draw_speed();
+            }
+            return Reply::proceed;
+          },
+  };
+
+  motion::Solution solution{};
+  if (has_timer) {
+    problem.watches.push_back({Trigger::rising, [&](double time, State) { return time - due; }});
+    solution = solve_draw(problem);
+  } else {
+    motion::Run run(problem);
+    do {
+      const auto earlier = solution.events;
+      solution = run.advance(std::min(due, problem.end));
+      solution.events.insert(solution.events.begin(), earlier.begin(), earlier.end());
+      if (solution.ending == Ending::waiting) run.change(send_on);
+    } while (solution.ending == Ending::waiting);
+  }
+
+  std::vector<double> times;
+  for (int hit = 0; hit <= rests; hit++) times.push_back(start + 1 + hit);
+  const bool is_right = gauge.has_risen_at(solution, times, 1e-4);
+  expect_of_draw(is_right, "rest", seed, solution);
+}
+
 }  // namespace
 
 // Takes how many problems of each kind to draw.
 int main(int, char** arguments) {
   const unsigned count = std::stoul(arguments[1]);
-  for (unsigned seed = 0; seed < count; seed++) a_random_overtaking_is_one_event(seed);
+  for (unsigned seed = 0; seed < count; seed++) {
+    a_random_overtaking_is_one_event(seed);
+    a_random_part_that_rests_has_one_more_event(seed);
+  }
 }
