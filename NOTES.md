@@ -4,7 +4,7 @@
 None.
 
 ## Rules that must always hold
-1. Each event that's detected is handled once: never twice, and never dropped in silence. A crossing that no handler turned back or stopped is one event, whatever is tied with it and however large its watch is, within README.md's limits on rounding. The exception is a barrier, which is hit again if its part goes on.
+1. Each event that's detected is handled once: never twice, and never dropped in silence. A crossing that no handler turned back or stopped is one event, whatever is tied with it and however large or curved its watch is, within README.md's limits on rounding. The exception is a barrier, which is hit again if its part goes on.
 2. Events are handled in time order, and those at the same moment in order of priority. The events of a moment's jumps aren't tied with it. They come after it, at the same time, as a new round in order of priority.
 3. Asking for more output times never changes the steps, the events or the other values.
 4. Events that pile up end the run with an explanation. The run doesn't hang, and a bouncing part doesn't fall through a floor that's a barrier, within rule 7's limits.
@@ -34,7 +34,7 @@ None.
 - A barrier that has come part of the way out by itself is still only hit at the depth where it was left. If it reads exactly zero at any event, it counts as left there. So it does at a change, unless its rounding is over 0.0001 and hasn't shrunk.
 - A watch that's switched to another scale stays in its overlap, if it was resting there and its new value lies between zero and the old one.
 - A watch that's left between zero and its overlap is still at that crossing. If it moves part of the way out by itself and turns back, it's only hit again at the overlap's full depth. Coming back out is an event if its trigger wants that direction, but it isn't an impact.
-- A part that a handler stops dead trips its watch again if the rates still push it onward, and so piles up. To let a part sink, the handler has to switch its watch off. Except at a barrier, a speed too small to tell from the watch's curve or rounding counts as none.
+- A part that a handler stops dead trips its watch again if the rates still push it onward, and so piles up. To let a part sink, the handler has to switch its watch off. Except at a barrier, a speed too small to tell from the watch's curve or rounding counts as none. A stopped watch that's sent on has one event as it goes, and its curve is taken to be the one that it arrived with.
 - A run can't go backward in time. An end before the start is refused.
 - An event's time is the first at which its watch has reached zero, so a handler may find the state a rounding past it.
 - An event exactly at the end is handled. An output at an event's time is the state that its handlers left.

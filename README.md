@@ -231,7 +231,7 @@ These don't add up to a proof of NOTES.md's rules 1, 7, 8, 14 and 16, which also
 - That no part goes through a barrier, in thousands of random drops, rows of balls, grooves, waves, troughs and rods, and hundreds of billiard tables. Some of their handlers set the parts a little way apart. The draws with no trough or clearance run with the other triggers too.
 - That a barrier's hits are on time wherever handlers put it, that a part that keeps sinking piles up, and that one that's leaving or resting isn't hit, in 1,000 random problems of each kind. In longer runs, about one skimming part in 80,000 has a needless hit, and each had a `float` in its watch.
 - That each crossing is one event, in 5,000 random cams that may be started partway through, read by eight kinds of sensor. In longer runs, a coarse sensor with no `max_step` sometimes loses events.
-- That a part that overtakes a mark has one event, in 10,000 draws with any units, distance and power of the gap.
+- That a part that overtakes a mark has one event, in 10,000 draws with any units, distance and power of the gap. So does one that moves on after resting at its mark, in 10,000 more.
 - That a triangle or sawtooth wave has its events in every cycle, in 1,000 random waves of 100 cycles and 20 of 5,000.
 - That pile-ups end the run, in thousands of random drops.
 - That frames and stops change no step, event, value or ending. A single run is the same code, advanced once. slow/cuts.sh compares the two exactly on some 80,000 of the draws above.

@@ -111,6 +111,15 @@ fn Lookout.values_along(self, point: Point, offset: F64, measure: Measure) -> Li
   values
 }
 
+// Remembers how a watch grows at zero, for when it moves on after a rest. One that has never been
+// clear may only be showing its wall's curve, unless it has no heading once it's been stopped.
+fn Track.note_growth(edit self, arrived: Heading?, now: Heading?) {
+  crossing = @crossing else return
+  if crossing.from.is_clear() or (not @has_rebounded and now is none) {
+    @growth_at_zero = arrived?.growth else F64.nan()
+  }
+}
+
 // Which way a watch is going once handlers have run, given the heading that it arrived with. A part
 // that has no speed toward its wall can still show a change, from the wall's curve or its rounding.
 fn Track.way_on(self, arrived: Heading?, now: Heading?, waited: F64) -> Direction? {
@@ -119,7 +128,11 @@ fn Track.way_on(self, arrived: Heading?, now: Heading?, waited: F64) -> Directio
 
   // If it may be rattling, what a handler has left of its speed has to be more than a creep.
   may_be_rattling = @crossing is not none and (@has_rebounded or not is_from_clear)
-  if may_be_rattling and arrived != heading and heading.look > creep_factor * waited { return none }
+
+  // A watch that's sheer at zero takes far longer to show any speed than it does to trip.
+  is_sheer = @growth_at_zero < min_growth_factor * offset_ratio
+  took = if is_sheer { max(waited, arrived?.look else 0.0) } else { waited }
+  if may_be_rattling and arrived != heading and heading.look > creep_factor * took { return none }
 
   // One that has kept most of its speed hasn't been stopped, whatever its shape.
   if is_from_clear and arrived is some(before) and heading.look <= offset_ratio * before.look {
@@ -129,7 +142,11 @@ fn Track.way_on(self, arrived: Heading?, now: Heading?, waited: F64) -> Directio
   // A watch that's flat or sheer at zero isn't steady at any speed. Its arrival shows how it grows,
   // unless that may have been too slow to show a speed either.
   is_untouched = not @has_rebounded and arrived == heading
-  usual = if is_from_clear or is_untouched { arrived?.growth else F64.nan() } else { F64.nan() }
+  usual = if is_from_clear or is_untouched {
+    arrived?.growth else F64.nan()
+  } else {
+    @growth_at_zero
+  }
 
   least = min_growth_factor * offset_ratio.min_ignoring_nan(usual)
   most = max_growth_factor * offset_ratio.max_ignoring_nan(usual)

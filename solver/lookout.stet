@@ -40,6 +40,8 @@ type Track {
   // about within an overlap of zero.
   range: F64 = 0.0,
   has_rebounded: Bool = false,
+  // Its heading's growth when it last arrived at zero at a speed that could be trusted.
+  growth_at_zero: F64 = F64.nan(),
   // How much of its value near zero may be rounding, when that was last measured.
   noise: F64 = 0.0,
   // Whether a nudge has since carried it too far to tell if it was switched to another scale.

@@ -299,6 +299,7 @@ fn Lookout.hold_rebounds(edit self, arrival: Arrival, from: Point, measure: Meas
     is_left_alone = arrival.headings[watch] == headings[watch]
     if is_change and is_left_alone and not (was_moving and track.was_turned_back) { continue }
 
+    track.note_growth(arrival.headings[watch], headings[watch])
     way_on = track.way_on(arrival.headings[watch], headings[watch], arrival.waited)
     is_hit_again = track.was_turned_back and way_on == crossed
 
