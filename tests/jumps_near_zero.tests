@@ -156,3 +156,24 @@ test "a watch that's mirrored as it crosses has an event for going back" {
 
   expect_events(solution, [(0, :rising, 1.0), (0, :falling, 1.0)])
 }
+
+test "an alarm trips when the handler that fills its tank also moves a coarse clock on" {
+  // The state is the tank's level, and the second at which the clock next trips.
+  next = each(10.0, 1000.0, 1e5, 1e9)
+  solution = solve(
+    Problem { ..until_ten([2.0, next], [timer, marked(:rising)]), end: next + 10.5 },
+    [],
+    standstill,
+    (time, state, edit values) => {
+      values.copy_from([time.floor() - (state[1] - 0.5), state[0] - 2.5])
+    },
+    (event, edit state) => {
+      if event.watch == 1 { return :stop }
+      state.copy_from([3.0, state[1] + 1.0])
+      :proceed
+    },
+  )
+
+  expect_events(solution, [(0, :rising, next), (1, :rising, next)])
+  expect solution.ending == :stopped and solution.time == next and solution.state[0] == 3.0
+}
