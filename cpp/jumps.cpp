@@ -1,4 +1,5 @@
-// Compares random panels of switches with a plain model of the rules for marked watches.
+// Compares random panels of switches with a plain model of the rules for marked watches, and tries
+// those rules in settings that the model leaves out.
 #include <algorithm>
 #include <cmath>
 #include <string>
@@ -242,13 +243,63 @@ void a_random_panel_that_is_changed_has_the_events_of_its_model(unsigned seed) {
   }
 }
 
+// A clock that's read coarsely trips a few times, however late in the run. Each time, its handler
+// moves it on, along with a smooth timer that may be tied with it, and fills or drains a tank.
+void a_random_clock_never_hides_an_alarm(unsigned seed) {
+  Dice dice(seed);
+  const double tick = dice.one_of({1.0, 60.0, 1e-3, dice.magnitude(-3, 3)});
+  const double reading = dice.one_of({1.0, tick, dice.magnitude(-3, 6)});
+  const double offset = dice.one_of({0.5, 0.0, dice.between(0, 1)});
+  const double start = dice.one_of({0.0, 0.0, -3.0, 1.7e9});
+  const double leap = dice.one_of({0.5, dice.magnitude(-2, 1)});
+  const double stride = dice.one_of({1, 1, 2, 3});
+  const bool is_in_state = dice.one_in(3), is_wound_back = dice.one_in(3);
+  double next = std::floor(dice.magnitude(0, 9)), due = start + next * tick;
+  enum { clock, alarm, timer };
+
+  // The state is the tank's level, and a count of ticks.
+  Problem problem{
+      .start = start,
+      .end = due + 5.5 * tick,
+      .state = {2.5 - leap, 0},
+      .rates = [&](double, State, Values rates) { rates[0] = 0, rates[1] = is_in_state / tick; },
+      .watches = {{Trigger::rising,
+                   [&](double time, State y) {
+                     const double count = y[1] + (is_in_state ? 0 : (time - start) / tick);
+                     return reading * (std::floor(count) - (next - offset));
+                   }},
+                  {Trigger::either, [](double, State y) { return y[0] - 2.5; }, 0, true}},
+      .handler =
+          [&](const Event& event, Values y) {
+            if (event.watch != clock) return Reply::proceed;
+            if (is_wound_back) y[1] -= stride;
+            if (!is_wound_back) next += stride;
+            y[0] = 5 - y[0], due += stride * tick;
+            return Reply::proceed;
+          },
+  };
+
+  // README.md's limit on nudges applies to the timer's own rounding, so that's kept small.
+  if (dice.one_in(3) && due < 1e9) {
+    problem.watches.push_back({Trigger::rising, [&](double time, State) { return time - due; }});
+  }
+  const auto solution = solve_draw(problem);
+
+  std::vector<double> times[3];
+  for (const Event& event : solution.events) times[event.watch].push_back(event.time);
+  const bool is_right = solution.ending == Ending::finished && !times[clock].empty() &&
+                        times[alarm] == times[clock];
+  expect_of_draw(is_right, "clock", seed, solution);
+}
+
 }  // namespace
 
-// Takes how many panels of each kind to draw.
+// Takes how many problems of each kind to draw.
 int main(int, char** arguments) {
   const unsigned count = std::stoul(arguments[1]);
   for (unsigned seed = 0; seed < count; seed++) {
     a_random_panel_has_the_events_of_its_model(seed);
     a_random_panel_that_is_changed_has_the_events_of_its_model(seed);
+    a_random_clock_never_hides_an_alarm(seed);
   }
 }
