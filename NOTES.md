@@ -17,7 +17,7 @@ None.
 11. These rules hold across frames, stops and changes. A change is no event itself, and the rules for a handler's jumps apply to it. A crossing that has already happened is still owed after one, and it never hides a pile-up.
 12. An advance handles no event after its time, and reports no ending before that ending's time. Every ending but a stop is final, and a refusal leaves the run as it was.
 13. Open runs share nothing, and their memory doesn't grow with frames or events.
-14. A marked watch that passes zero in a direction that its trigger wants has one event, whether it moved there or jumped. Only where a moment's handlers, or the changes before an advance, leave it counts. The start is no jump, a nudge is no event, and nor is setting a watch that has just crossed back to zero.
+14. A marked watch that passes zero in a direction that its trigger wants has one event, whether it moved there or jumped, and whatever coarse watch is reset with it. Only where a moment's handlers, or the changes before an advance, leave it counts. The start is no jump, a nudge is no event, and nor is setting a watch that has just crossed back to zero.
 15. Marks make no difference to a run that has none. A problem with a marked impact or barrier is refused.
 16. A watch that keeps up a steady wave has its events in every cycle, within README.md's limit on waves.
 
@@ -28,7 +28,7 @@ None.
 - A marked watch that starts at zero has an event if it jumps off in a direction that its trigger wants, as it does if it moves off. One that's NaN until a change before the first advance starts where that leaves it.
 - A marked watch that has jumped or leapt across zero has "just crossed" until time moves on. Setting it back to within rounding of zero counts as setting it to zero. While it then rests there, it's on its new side.
 - A marked watch that a change of mode mirrors at its crossing is going back to its old side, and has an event for that if its trigger wants one. So does one whose overlap is mirrored by more than rounding.
-- A discontinuous watch's leap is no overlap, so undoing it never makes a marked watch's jump a nudge.
+- Resetting a coarse or discontinuous watch never makes a marked watch's jump a nudge. That's one that crossed by a jump of over 0.0001, and of more than about a hundred roundings of the time and state. It may still nudge an unmarked watch.
 - A handler that only undoes an overlap may nudge another watch over zero, by up to 16 times that overlap and its rounding. That watch hasn't changed sides, and has its event if it goes any further. A watch has been reset, and makes no other jump a nudge, if it's left further from zero than four times its own overlap and any other that was undone with it.
 - A barrier is never nudged, since any jump just leaves it where it lands. Undoing its overlap may nudge other watches, unless it was already well inside before that hit.
 - A barrier that has come part of the way out by itself is still only hit at the depth where it was left. If it reads exactly zero at any event, it counts as left there. So it does at a change, unless its rounding is over 0.0001 and hasn't shrunk.

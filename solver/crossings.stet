@@ -17,6 +17,9 @@ const min_leap_fraction = 1e-8
 // more than twice as much.
 const steepness_roundings = 4096.0
 
+// A watch is read coarsely if those roundings move it by fewer than this many of its jumps.
+const min_fine_jumps = 64.0
+
 // A watch that has crossed zero at the moment that's being handled.
 type Crossing {
   direction: Direction,
@@ -41,6 +44,9 @@ fn is_steep(jump: F64, steepness: F64) -> Bool { steepness > 2.0 * jump }
 // Whether the watch is discontinuous here, as one that's only ever -1 or 1 is. A coarse sensor's
 // jump isn't a leap if there were others on its approach, but it isn't rounding either.
 fn Crossing.is_leap(self, range: F64) -> Bool { @jump > @approach and not @is_rounding(range) }
+
+// Whether its jump is a leap or a coarse watch's reading, however far the watch has come.
+fn Crossing.is_coarse(self) -> Bool { @jump > min_leap and @steepness < min_fine_jumps * @jump }
 
 // Moves on to a sample, or else to the first events before it, and then returns true.
 fn Lookout.pauses_before(

@@ -142,12 +142,7 @@ fn Track.jump(edit self, time: F64, left: F64, noise: F64, is_moved: Bool) -> Di
 fn Lookout.stances_after(self, point: Point, left: Sample, measure: Measure) -> List<Stance> {
   proved require not left.has_nan()
 
-  // A leap is no overlap, so undoing it mustn't make a jump pass for a nudge.
   var trial = copy self
-  for edit track in trial.tracks {
-    if track.stance.is_clear() { track.crossing = none }
-  }
-
   if @arrival is some(arrival) { trial.refit_bands(arrival, point, left, measure) }
   _ = trial.follow_handlers(left)
   trial.tracks.map(track => track.stance)

@@ -97,8 +97,9 @@ data Nudge { source: Int, size: F64 }
 
 // A handler that sets a part back on its wall moves it by about a margin, and so may nudge it into
 // a neighbor. The factor allows for a chain of those, and for watches with different gains. The
-// largest comes first.
-fn Lookout.nudges(self, resumed: Sample) -> List<Nudge> {
+// largest comes first. Moving a coarse watch on to its next reading looks just like mirroring its
+// overlap, so that isn't allowed to nudge a marked watch.
+fn Lookout.nudges(self, resumed: Sample, is_for_marks: Bool) -> List<Nudge> {
   claim every nudge in result { @allows(nudge, resumed) }
 
   var deepest = 0.0
@@ -107,6 +108,8 @@ fn Lookout.nudges(self, resumed: Sample) -> List<Nudge> {
       @tracks[other].crossing is not none and deepest == @latest.value(other).abs()
     }
 
+    if is_for_marks and track.has_crossed_coarsely() { continue }
+
     (from, to) = (@latest.values[watch], resumed.values[watch])
     if track.has_undone_overlap(from, to) { deepest = max(deepest, from.abs()) }
   }
@@ -114,6 +117,8 @@ fn Lookout.nudges(self, resumed: Sample) -> List<Nudge> {
   // That overlap may have been passed to a neighbor, whose own handler then mirrored it.
   var nudges = List<Nudge>()
   for watch, track in @tracks {
+    if is_for_marks and track.has_crossed_coarsely() { continue }
+
     (from, to) = (@latest.values[watch], resumed.values[watch])
     if track.has_undone_overlap(from, to, passed_on: deepest) {
       overlap = max(track.stance.margin(), min(to.abs(), deepest))
@@ -127,6 +132,8 @@ fn Lookout.nudges(self, resumed: Sample) -> List<Nudge> {
   nudges.sort_by(nudge => -nudge.size)
   nudges
 }
+
+fn Track.has_crossed_coarsely(self) -> Bool { @crossing is some(crossing) and crossing.is_coarse() }
 
 fn Track.has_undone_overlap(self, from: F64, to: F64, passed_on: F64 = 0.0) -> Bool {
   reach = undo_factor * max(from.abs(), passed_on) + margin_factor * @noise
@@ -143,7 +150,8 @@ fn Lookout.follow_handlers(edit self, resumed: Sample) -> List<Int> {
     0 <= watch < @tracks.size and @tracks[watch].stance.is_clear()
   }
 
-  nudges = @nudges(resumed)
+  for_unmarked = @nudges(resumed, is_for_marks: false)
+  for_marks = @nudges(resumed, is_for_marks: true)
   var reset = List<Int>()
   for watch, edit track in @tracks {
     (from, to) = (@latest.values[watch], resumed.values[watch])
@@ -153,6 +161,7 @@ fn Lookout.follow_handlers(edit self, resumed: Sample) -> List<Int> {
     has_undone = track.has_undone_overlap(from, to)
     way_back = if (to < from) == (from > 0.0) { from.abs() } else { 0.0 }
     by_itself = if has_undone { way_back + margin_factor * track.noise } else { 0.0 }
+    nudges = if track.mark is none { for_unmarked } else { for_marks }
     by_others = nudges.first_where(nudge => nudge.source != watch)?.size else 0.0
     prove if has_undone { (old self).may_have_undone(watch, resumed) }
     proof a_nudge_is_small(old self, watch, resumed, nudges, by_itself)
