@@ -183,3 +183,30 @@ test "stops and changes don't hide a pile-up of jumps" {
   last = run.advance(1.0, standstill, parts_and_timers, flip)
   expect last.ending is :piled_up(_) and last.events.is_empty() and last.time == 0.5
 }
+
+// The state is a temperature, its rate and the dial. The second watch has a set point of its own.
+fn dial_and_limit(_time: F64, state: [F64], edit values: [F64]) {
+  values.copy_from([state[0] - state[2], state[0] - 21.0])
+}
+
+fn advance_and_stop(edit run: OpenRun) -> Solution {
+  run.advance(2.0, room, dial_and_limit, (_, edit _state) => Reply.stop)
+}
+
+test "a dial can be turned any number of times after a stop has skipped an event" {
+  var run = OpenRun.new(until_ten([20.0, 1.0, 21.0], [marked(:either), timer]), [])
+  var whole = advance_and_stop(edit run)
+  expect watches_of(whole) == [0] and whole.skipped.size == 1
+
+  var events: List<(Int, Direction, F64)> = [(0, :rising, 1.0), (1, :rising, 1.0)]
+  for turn in 0..100 {
+    dial = if turn % 2 == 0 { 25.0 } else { 17.0 }
+    run.change(room, dial_and_limit, (edit state) => { state[2] = dial })
+    whole = joined(whole, advance_and_stop(edit run))
+    events.push((0, if dial > 21.0 { :falling } else { :rising }, 1.0))
+  }
+
+  while whole.ending is :stopped { whole = joined(whole, advance_and_stop(edit run)) }
+  expect_room(whole, events, 22.0)
+  expect whole.time == 2.0
+}
