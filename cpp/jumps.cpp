@@ -292,6 +292,49 @@ void a_random_clock_never_hides_an_alarm(unsigned seed) {
   expect_of_draw(is_right, "clock", seed, solution);
 }
 
+// A run pauses at tied timers, and its handler may stop at any event, so that others are owed. Each
+// advance follows some changes. They either turn a dial, which is never a pile-up, or leave it on
+// its side while the handler keeps tripping it, which always is.
+void a_random_pause_only_piles_up_if_its_handlers_do(unsigned seed) {
+  Dice dice(seed);
+  const bool trips_itself = dice.one_in(3), always_stops = dice.one_in(2);
+  const int timers = dice.one_of({1, 2, 2, 5});
+
+  // The state is how far the dial is from its set point.
+  Problem problem{
+      .end = 2,
+      .state = {1},
+      .rates = [](double, State, Values rates) { rates[0] = 0; },
+      .watches = {{Trigger::either, [](double, State y) { return y[0]; }, 0, true}},
+      .handler =
+          [&](const Event& event, Values y) {
+            if (trips_itself && event.watch <= 1) y[0] *= -1;
+            return always_stops || !dice.one_in(20) ? Reply::stop : Reply::proceed;
+          },
+  };
+  for (int i = 0; i < timers; i++) {
+    problem.watches.push_back({Trigger::rising, [](double time, State) { return time - 1; }});
+  }
+
+  motion::Run run(problem);
+  motion::Solution frame = run.advance(1);
+  long jumps = std::ranges::count(frame.events, 0u, &Event::watch), turns = 0;
+  for (int i = 0; i < 100 && frame.ending != Ending::piled_up; i++) {
+    // Jumps aren't judged until the timers have all been handled.
+    const bool is_turned = !trips_itself && frame.skipped.size() <= 1;
+    const int flips = dice.one_of({0, 0, 2}) + is_turned;
+    for (int flip = 0; flip < flips; flip++) run.change([](Values y) { y[0] *= -1; });
+    run.change([&](Values y) { y[0] = std::copysign(dice.between(0.1, 5), y[0]); });
+    frame = run.advance(1);
+    jumps += std::ranges::count(frame.events, 0u, &Event::watch), turns += is_turned;
+  }
+
+  const bool is_right =
+      trips_itself ? frame.ending == Ending::piled_up && jumps == 11
+                   : frame.ending != Ending::piled_up && jumps + std::ssize(frame.skipped) == turns;
+  expect_of_draw(is_right, "pause", seed, frame);
+}
+
 }  // namespace
 
 // Takes how many problems of each kind to draw.
@@ -301,5 +344,6 @@ int main(int, char** arguments) {
     a_random_panel_has_the_events_of_its_model(seed);
     a_random_panel_that_is_changed_has_the_events_of_its_model(seed);
     a_random_clock_never_hides_an_alarm(seed);
+    if (seed < 1000) a_random_pause_only_piles_up_if_its_handlers_do(seed);
   }
 }
