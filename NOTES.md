@@ -17,7 +17,7 @@ None.
 11. These rules hold across frames, stops and changes. A change is no event itself, and the rules for a handler's jumps apply to it. A crossing that has already happened is still owed after one, and it never hides a pile-up.
 12. An advance handles no event after its time, and reports no ending before that ending's time. Every ending but a stop is final, and a refusal leaves the run as it was.
 13. Open runs share nothing, and their memory doesn't grow with frames or events.
-14. A marked watch that passes zero in a direction that its trigger wants has one event, whether it moved there or jumped, and whatever coarse watch is reset with it. Only where a moment's handlers, or the changes before an advance, leave it counts. The start is no jump, a nudge is no event, and nor is setting a watch that has just crossed back to zero.
+14. A marked watch that passes zero in a direction that its trigger wants has one event, whether it moved there or jumped, whatever coarse watch is reset with it and however often I've paused. Only where a moment's handlers, or the changes before an advance, leave it counts. The start is no jump, a nudge is no event, and nor is setting a watch that has just crossed back to zero.
 15. Marks make no difference to a run that has none. A problem with a marked impact or barrier is refused.
 16. A watch that keeps up a steady wave has its events in every cycle, within README.md's limit on waves.
 
@@ -44,7 +44,7 @@ None.
 - If one handler turns a watch back or stops it, and that moment's handlers end by sending it at zero again, that's a new hit with its own event. It comes after all the events of that moment, a rounding later. This goes for `either` watches too.
 - The rates and watches are also called between the handlers of one moment. If the rates aren't finite there, that look is ignored.
 - It's a pile-up when ten of one watch's events in a row are crowded. One is crowded if it's within `min_event_gap` or a hundred-billionth of a step of the last, or if the watch has hardly left zero since the last, within a few steps. Gaps that shrink so fast that the next would be lost in rounding are a pile-up at once, unless the watch has rebounded and other watches' events come between its own.
-- The events of a watch's jumps are counted apart from its others. One is crowded if it's within `min_event_gap` of the last, and ten in a row are a pile-up. A jump event that a change brings about starts every such count afresh, so a dial can be turned any number of times while the run is paused.
+- The events of a watch's jumps are counted apart from its others. One is crowded if it's within `min_event_gap` of the last, and ten in a row are a pile-up. Changes that make a marked watch jump, in a direction that its trigger wants, start every such count afresh, even if events are owed. So a dial can be turned any number of times while the run is paused.
 - A barrier's hit is crowded in the same way if it has hardly come out since the last, at whatever depth. That holds over any number of steps, if no other event came between. It's also a pile-up when hits have taken a barrier over 0.0001 deeper ten times, however far apart they were, and it hasn't been clear since. What handlers undo of that doesn't count, and nor does the rounding of the time and state.
 - The event that completes a pile-up is still handled, and its handler may stop the run first. An open run then ends at its next advance, whatever is changed in between.
 - Changes don't space events out, since the steps that count for a pile-up are those that the run could have taken without them. But an event that a change brings about, in under a sixteenth of the time that was foreseen to have none, is judged as if that change were an event. So a control can push a resting part into its barrier any number of times.

@@ -166,7 +166,7 @@ int main() {
 The heater goes off at 0.5 and on at 5, and the room ends at 17. Without the marks it would run up to 26. `rising`, `falling` and `either` watches can be marked, and a problem with a marked `impact` or `barrier` is refused.
 
 - **Only where it's left counts,** once all of a moment's handlers have run, or at the next advance after changes. The start is no jump, but a change before the first advance can make one.
-- **Jumps' events come in *rounds*.** They have the time of the jump, and come after the events that caused them, whatever their priority. Each round is in order of priority, and its handlers may set off another. Eleven such events of one watch, set off at one time, are a pile-up.
+- **Jumps' events come in *rounds*.** They have the time of the jump, and come after the events that caused them, whatever their priority. Each round is in order of priority, and its handlers may set off another. Eleven such events of one watch, set off at one time, are a pile-up. Changes that make a marked watch jump start that count afresh, whatever a stop has skipped.
 - **A watch that has just crossed is on its new side.** Setting it back to zero is no event, but resetting it to the other side is a jump like any other. So a marked `either` watch that its own handler resets has two events each time.
 - **A nudge is no event,** so the limits on nudges apply. With a tie window and watches on very different scales, a real jump can pass for one. But resetting a coarse watch, such as a clock that reads whole seconds, never nudges a marked one, as long as its readings are over 0.0001 and a few hundred roundings apart.
 - **A stop doesn't lose a jump's event.** It's returned as `skipped`, unless the stop skipped other events, in which case it isn't looked for until an open run has handled those.
@@ -238,6 +238,7 @@ These don't add up to a proof of NOTES.md's rules 1, 7, 8, 14 and 16, which also
 - That changes lose no event, repeat none, hide no pile-up and let nothing through a barrier. Those draws still pass their tests with a change that does nothing after every frame and stop. In 1,000 plants and 1,000 sets of barriers, changes also do what handlers do.
 - That marked watches have just the events that a plain model of their rules gives, in 5,000 random panels of switches with handlers alone and 5,000 with changes too. Those watches are all linear, with no tie window. Some of the drops, rows and cams also run with marks.
 - That a marked alarm has its jump's event when a coarse clock is moved on with it, in 5,000 random clocks.
+- That turning a dial while paused is never a pile-up, and that handlers that keep tripping it still are, in 1,000 random pauses.
 - That an open run's memory doesn't grow, over a thermostat's year.
 - Which ending a NaN or a blow-up gets, its explanation, and the C++ header.
 

@@ -84,6 +84,8 @@ pub type Lookout {
   lull: Lull,
   longest_step: F64? = none,
   arrival: Arrival? = none,
+  // The watches before the changes that have been made since a stop or a change left events owed.
+  unchanged: Sample? = none,
   // How far to look for a watch's heading.
   reach: F64 = 0.0,
   pub readonly crowding: Crowding,

@@ -79,6 +79,27 @@ pub fn Lookout.jumps(edit self, point: Point, after: Event?, measure: Measure) -
   events
 }
 
+// While events are owed, a change's jumps are only found along with those of their handlers. So
+// this looks at the watches before the first change, and `note_changes` after the last.
+pub fn Lookout.note_unchanged(edit self, time: F64, state: [F64], measure: Measure) {
+  claim identical((@latest, @end), (old @latest, old @end))
+
+  if @unchanged is none { @unchanged = @sample(time, state, measure) }
+}
+
+// Counts jumps afresh, if those changes have made one.
+pub fn Lookout.note_changes(edit self, state: [F64], measure: Measure) {
+  claim identical((@latest, @end), (old @latest, old @end))
+
+  before = @unchanged.take() else return
+  for watch, value in @sample(before.time, state, measure).values {
+    Watch { trigger, counts_jumps, .. } = @tracks[watch].watch
+    if counts_jumps and trigger.event(Stance.of(before.values[watch]), value) is not none {
+      @crowding.forget_jumps()
+    }
+  }
+}
+
 fn Lookout.has_moved_marks(self, left: Sample) -> Bool {
   for watch, track in @tracks {
     mark = track.mark else continue

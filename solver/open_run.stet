@@ -200,6 +200,7 @@ export fn OpenRun.change(edit self, rates: Rates, measure: Measure, change: Chan
 
   {
     @pause(rates, measure)
+    if not @owed.is_empty() { @run.note_unchanged(measure) }
     @run.change(change)
   } catch canceled {
     @is_abandoned = true
@@ -309,7 +310,11 @@ fn OpenRun.follow(
   // A stop or a change leaves its moment unfinished, even if no event is owed.
   if @ahead is none {
     owed = replace(edit @owed, [])
-    if not owed.is_empty() { @run.note_turns(rates, measure) }
+    if not owed.is_empty() {
+      @run.note_changes(measure)
+      @run.note_turns(rates, measure)
+    }
+
     @run.handle(owed, edit log, rates, measure, handler)
   }
 

@@ -246,6 +246,14 @@ pub fn Run.start_marks(edit self, rates: Rates, measure: Measure) {
   }
 }
 
+// Looks at the marked watches before a change that's made while events are owed.
+pub fn Run.note_unchanged(edit self, measure: Measure) {
+  if @problem.has_marks() { @lookout.note_unchanged(@time, @state, measure) }
+}
+
+// Looks at them again before those events are handled.
+pub fn Run.note_changes(edit self, measure: Measure) { @lookout.note_changes(@state, measure) }
+
 // Looks at the watches before a moment that was interrupted goes on, as between two handlers.
 pub fn Run.note_turns(edit self, rates: Rates, measure: Measure) {
   @lookout.note_turns(Point.new(@time, @state, rates), measure)
