@@ -41,21 +41,24 @@ fn spacing(span: Span) -> F64 { (span[4].time - span[0].time) / last_position }
 
 fn time_at(span: Span, position: F64) -> F64 { span[0].time + position * spacing(span) }
 
-// Two more samples, just after a span's first. Its own five can't tell a straight line from a wave
-// that has a whole number of cycles between them. A corner can only hide one of these two moves.
-fn Lookout.close_up(self, span: Span, step: Step, measure: Measure) -> List<Sample> {
+// Each watch's largest move in two brief looks at a span's start, since a corner can hide one. Its
+// five samples can't tell a straight line from a wave that has whole cycles between them.
+fn Lookout.close_up(self, span: Span, step: Step, measure: Measure) -> List<F64>? {
   may_span_cycles = span[4].time - span[0].time > (span[4].time - @resumed_at) / max_quiet_cycles
-  if not (may_span_cycles and close_fraction * spacing(span) > finest_spacing(step)) { return [] }
+  if not (may_span_cycles and close_fraction * spacing(span) > finest_spacing(step)) { return none }
 
-  [1.0, 2.0].map(i => @sample_at(span, i * close_fraction, step, measure))
+  first = @sample_at(span, close_fraction, step, measure).values
+  second = @sample_at(span, 2.0 * close_fraction, step, measure).values
+  List.filled_by(
+    first.size,
+    i => max((first[i] - span[0].values[i]).abs(), (second[i] - first[i]).abs()),
+  )
 }
 
-// A watch's largest move in a close-up, if that's too fast for what its span shows, or else 0.
-fn Line.unseen_move(self, span: Span, close_up: [Sample]) -> F64 {
-  [first, second] = close_up else return 0.0
-  middle = @height(first)
-  move = max((middle - @height(span[0])).abs(), (@height(second) - middle).abs())
-  if is_too_fast_for(profile(span, self), move) { move } else { 0.0 }
+// A watch's move in a close-up, if that's too fast for what its span shows, or else 0.
+fn Line.unseen_move(self, span: Span, close_up: List<F64>?) -> F64 {
+  moves = close_up else return 0.0
+  if is_too_fast_for(profile(span, self), moves[@watch]) { moves[@watch] } else { 0.0 }
 }
 
 // A search of one step.
@@ -71,7 +74,7 @@ data Search {
 fn Lookout.dip_times(
   self,
   span: Span,
-  close_up: [Sample],
+  close_up: List<F64>?,
   step: Step,
   measure: Measure,
 ) -> List<F64> {
@@ -85,7 +88,7 @@ fn Lookout.dip_times(
 fn Lookout.search_span(
   self,
   span: Span,
-  close_up: [Sample],
+  close_up: List<F64>?,
   earlier: Sample,
   lines: [Line],
   step: Step,

@@ -116,7 +116,7 @@ fn Lookout.values_along(self, point: Point, offset: F64, measure: Measure) -> Li
 fn Track.note_growth(edit self, arrived: Heading?, now: Heading?) {
   crossing = @crossing else return
   if crossing.from.is_clear() or (not @has_rebounded and now is none) {
-    @growth_at_zero = arrived?.growth else F64.nan()
+    @growth_at_zero = F32(arrived?.growth else F64.nan())
   }
 }
 

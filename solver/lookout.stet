@@ -40,8 +40,9 @@ type Track {
   // about within an overlap of zero.
   range: F64 = 0.0,
   has_rebounded: Bool = false,
-  // Its heading's growth when it last arrived at zero at a speed that could be trusted.
-  growth_at_zero: F64 = F64.nan(),
+  // Its heading's growth when it last arrived at zero at a speed that could be trusted. An F32 is
+  // exact enough, and makes a track no larger.
+  growth_at_zero: F32 = F32.nan(),
   // How much of its value near zero may be rounding, when that was last measured.
   noise: F64 = 0.0,
   // Whether a nudge has since carried it too far to tell if it was switched to another scale.
@@ -209,7 +210,7 @@ fn Lookout.extra_times(
   self,
   step: Step,
   span: Span,
-  close_up: [Sample],
+  close_up: List<F64>?,
   measure: Measure,
 ) -> List<F64> {
   var times = @dip_times(span, close_up, step, measure)

@@ -50,7 +50,7 @@ fn Lookout.span_along(self, from: Point, length: F64, measure: Measure) -> List<
   span
 }
 
-fn Lookout.longest_step_after(self, step: Step, span: Span, close_up: [Sample]) -> F64 {
+fn Lookout.longest_step_after(self, step: Step, span: Span, close_up: List<F64>?) -> F64 {
   // Roughness can be low by chance, so it's never trusted for more than a doubling.
   var longest = 2.0 * (@longest_step else step.length())
   for line in @lines() {
