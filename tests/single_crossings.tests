@@ -6,7 +6,7 @@ import ../solver/open_run { OpenRun }
 import ../solver/watch { Trigger }
 import ./frames { joined }
 import ./jumps { expect_events }
-import ./models { coast, expect_event_times, expect_state, watched }
+import ./models { carry_on, coast, expect_event_times, expect_state, watched }
 
 // A part moves at 0.8, and is overtaken by a mark that starts at `place` and moves at 1.
 fn overtake(place: F64, lead: F64, gain: F64, trigger: Trigger, end: F64) -> Solution {
@@ -74,4 +74,15 @@ test "it has one as a change sends it on" {
 
   expect_events(whole, [(0, :rising, 1.0), (0, :rising, 2.0)])
   expect_state(whole, [1.0 + 8.0 * flow, flow, 2.0, power], 1e-9)
+}
+
+test "a curved watch that wobbles through zero has no event if its trigger is the other way" {
+  (place, power) = (each(1e5, 1.5e11), each(0.5, 2.0, 3.0))
+  problem = watched(1e4, [place + 1000.0, 0.8], [:rising])
+  solution = solve(problem, [], coast, (time, state, edit values) => {
+    gap = state[0] - place - time
+    values.fill(gap.abs().pow(power).copysign(gap))
+  }, carry_on)
+
+  expect solution.ending == :finished and solution.events.is_empty()
 }
