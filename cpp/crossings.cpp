@@ -58,10 +58,12 @@ void coast(double, State y, Values rates) {
 }
 
 // A part overtakes a mark that may be far off. The mark is a second part, or moves with the time.
-// They're rounded differently, so their gap wobbles on its way through zero.
-void a_random_overtaking_is_one_event(unsigned seed) {
+// They're rounded differently, so their gap wobbles on its way through zero. That's no event if
+// the trigger wants the other direction.
+void a_random_overtaking_is_one_event(unsigned seed, bool is_wanted) {
   Dice dice(seed);
-  const Gauge gauge(dice);
+  Gauge gauge(dice);
+  if (!is_wanted) gauge.trigger = gauge.gain > 0 ? Trigger::falling : Trigger::rising;
   const double place = dice.one_of({1, -1}) * dice.one_of({1e5, 1.5e11, dice.magnitude(0, 15)});
   const double closing = dice.one_of({0.2, dice.magnitude(-3, 3)});
   const double speed = closing * dice.one_of({0.0, -5.0, 4.0, dice.between(-100, 100)});
@@ -88,7 +90,8 @@ void a_random_overtaking_is_one_event(unsigned seed) {
       .options = {.relative_tolerance = dice.one_of({1e-8, dice.magnitude(-12, -3)})},
   });
 
-  const bool is_right = gauge.has_risen_at(solution, {start + wait}, 1e-4 * wait);
+  const std::vector<double> times(is_wanted, start + wait);
+  const bool is_right = gauge.has_risen_at(solution, times, 1e-4 * wait);
   expect_of_draw(is_right, "overtaking", seed, solution);
 }
 
@@ -153,7 +156,8 @@ void a_random_part_that_rests_has_one_more_event(unsigned seed) {
 int main(int, char** arguments) {
   const unsigned count = std::stoul(arguments[1]);
   for (unsigned seed = 0; seed < count; seed++) {
-    a_random_overtaking_is_one_event(seed);
+    a_random_overtaking_is_one_event(seed, true);
+    if (seed < 2000) a_random_overtaking_is_one_event(seed, false);
     a_random_part_that_rests_has_one_more_event(seed);
   }
 }
