@@ -209,7 +209,7 @@ That the run samples a barrier often enough, and piles up when a part keeps goin
 - Once the handlers have run, a band only grows to where they left the watch, give or take noise. However far they move it, they can't raise its noise above 0.0016. That's in the watch's units, so that the noise really is as small as rounding is only tested.
 - A watch that the handlers move takes the side that it's left on, unless it's still in its band or within noise of zero, or the jump is small enough for NOTES.md's rule on nudges. If a nudge takes the place of an event, by carrying a watch over zero or deeper after a rebound, it has that event once it goes further by more than noise. That the jumps that should be nudges are taken for them is only tested.
 
-It isn't proved that overlaps and nudges are small. A coarse watch's overlap can be a whole reading. The last two points above also leave out a marked watch that has just jumped, whose band and noise are set afterward and only tested.
+It isn't proved that overlaps and nudges are small. A coarse watch's overlap can be a whole reading. The last two points above also leave out a marked watch that has just jumped, whose band and noise are set afterward and only tested. So are those of a watch that's sampled a rounding past zero, in a direction that its trigger doesn't want.
 
 **Proved of the steps that decide on a marked watch's jump.** They're told which side it was on, whether it has really moved, and whether it has just jumped. A nudge doesn't count as a move, and nor does staying in its band.
 - A move is an event just if it's from one side to zero or across, in a direction that the trigger wants. The event has that direction, and leaves the watch on its new side. This doesn't cover a watch that has been at zero since the start, or one that has just jumped and is now within rounding of zero.
@@ -231,7 +231,7 @@ These don't add up to a proof of NOTES.md's rules 1, 7, 8, 14 and 16, which also
 - That no part goes through a barrier, in thousands of random drops, rows of balls, grooves, waves, troughs and rods, and hundreds of billiard tables. Some of their handlers set the parts a little way apart. The draws with no trough or clearance run with the other triggers too.
 - That a barrier's hits are on time wherever handlers put it, that a part that keeps sinking piles up, and that one that's leaving or resting isn't hit, in 1,000 random problems of each kind. In longer runs, about one skimming part in 80,000 has a needless hit, and each had a `float` in its watch.
 - That each crossing is one event, in 5,000 random cams that may be started partway through, read by eight kinds of sensor. In longer runs, a coarse sensor with no `max_step` sometimes loses events.
-- That a part that overtakes a mark has one event, in 10,000 draws with any units, distance and power of the gap. So does one that moves on after resting at its mark, in 10,000 more.
+- That a part that overtakes a mark has one event, in 10,000 draws with any units, distance and power of the gap, and none if its trigger wants the other direction. One that moves on after resting at its mark has one too, in 10,000 more.
 - That a triangle or sawtooth wave has its events in every cycle, in 1,000 random waves of 100 cycles and 20 of 5,000.
 - That pile-ups end the run, in thousands of random drops.
 - That frames and stops change no step, event, value or ending. A single run is the same code, advanced once. slow/cuts.sh compares the two exactly on some 80,000 of the draws above.

@@ -64,7 +64,7 @@ pub fn Lookout.rewind(edit self, take before: Lookout, step: Step, time: F64, me
     }
 
     if @latest.has_nan() { break }
-    @move_to(sample)
+    @pass_to(sample, step, measure)
   }
 
   // If changes cut every step short, nothing else would show how the watches are closing on zero.

@@ -65,7 +65,7 @@ fn Lookout.pauses_before(
     invariant identical(@end, old @end) and old @latest.time <= @latest.time <= sample.time
 
     if not (@latest.time < sample.time and @is_alarming(sample)) {
-      @move_to(sample)
+      @pass_to(sample, step, measure)
       return false
     }
 
@@ -76,6 +76,33 @@ fn Lookout.pauses_before(
   if @latest.time < @lull.prompt_until { @lull = Lull { start: @resumed_at } }
   @pause(step)
   true
+}
+
+// Moves on to a sample that has no event. A watch that's only a rounding across zero there is given
+// a band, or its wobble could be an event in the other direction.
+fn Lookout.pass_to(edit self, take sample: Sample, step: Step, measure: Measure) {
+  claim identical((@latest, @end), (old sample, old @end))
+
+  var crossed = List<(Int, Direction)>()
+  for watch, track in @tracks {
+    if track.stance.is_clear() and track.stance.departure(sample.values[watch]) is some(way) {
+      crossed.push((watch, way))
+    }
+  }
+
+  @move_to(sample)
+  if crossed.is_empty() { return }
+
+  point = Point { ..step.end, time: @latest.time, state: step.state_at(@latest.time) }
+  roundings = @moving_roundings(point, @latest.values, measure)
+  steepnesses = @steepnesses(point, @latest.values, roundings, measure)
+  for (watch, way) in crossed {
+    noise = margin_factor * roundings[watch]
+    is_near = 0.0 < noise and @latest.values[watch].abs() <= noise
+    if is_near and is_wobble(roundings[watch], steepnesses[watch]) {
+      (@tracks[watch].stance, @tracks[watch].noise) = (:passing(way, Band.new(0.0, noise)), noise)
+    }
+  }
 }
 
 // Sets the watches up for a pause at the latest sample.

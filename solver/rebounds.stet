@@ -54,9 +54,8 @@ fn Lookout.widen_margins(
   }
 
   roundings = @moving_roundings(point, values, measure)
-  steepnesses = if is_arrival
-      and roundings.any(rounding => jitter_margin_factor * rounding > min_leap) {
-    @moving_roundings(point, values, measure, steepness_roundings)
+  steepnesses = if is_arrival {
+    @steepnesses(point, values, roundings, measure)
   } else {
     List.filled(roundings.size, 0.0)
   }
@@ -73,7 +72,7 @@ fn Track.widen(edit self, arrived: F64, rounding: F64, steepness: F64) {
   claim @has_widened(old self, arrived, steepness)
 
   noise = jitter_margin_factor * rounding
-  if @stance.is_clear() or not (noise <= min_leap or is_steep(rounding, steepness)) { return }
+  if @stance.is_clear() or not is_wobble(rounding, steepness) { return }
 
   // The overlap is what the watch arrived with. How far a handler has moved it isn't rounding.
   overlap = if @crossing is none { 0.0 } else { arrived }

@@ -72,6 +72,26 @@ fn Lookout.moving_roundings(
   )
 }
 
+// How far a far larger jitter moves each watch, if any of these roundings is large enough to ask.
+fn Lookout.steepnesses(
+  self,
+  point: Point,
+  values: [F64],
+  roundings: [F64],
+  measure: Measure,
+) -> List<F64> {
+  if roundings.any(rounding => not is_wobble(rounding, 0.0)) {
+    @moving_roundings(point, values, measure, steepness_roundings)
+  } else {
+    List.filled(values.size, 0.0)
+  }
+}
+
+// Whether a jitter's move is small, or else the watch is steep enough for rounding to explain it.
+fn is_wobble(rounding: F64, steepness: F64) -> Bool {
+  jitter_margin_factor * rounding <= min_leap or is_steep(rounding, steepness)
+}
+
 // The rounding of each part of a state, or 0 for one that's still.
 fn moving_sizes(state: [F64], rates: [F64]) -> List<F64> {
   List.filled_by(state.size, i => if rates[i] == 0.0 {
