@@ -49,8 +49,9 @@ fn Lookout.widen_margins(
   is_arrival: Bool = false,
 ) {
   claim @tracks.size == (old @tracks).size and identical(@latest, old @latest)
-  claim is_arrival or every watch, track in @tracks {
-    track.has_widened((old @tracks)[watch], @latest.value(watch), 0.0)
+  claim every watch, track in @tracks {
+    steepest = if is_arrival { F64.infinity() } else { 0.0 }
+    track.has_widened((old @tracks)[watch], @latest.value(watch), steepest)
   }
 
   roundings = @moving_roundings(point, values, measure)
@@ -74,6 +75,9 @@ fn Track.widen(edit self, arrived: F64, rounding: F64, steepness: F64) {
   noise = jitter_margin_factor * rounding
   if @stance.is_clear() or not is_wobble(rounding, steepness) { return }
 
+  prove if is_steep(rounding, steepness) { rounding <= steepness / 2.0 }
+  prove if is_steep(rounding, steepness) { noise <= 4.0 * (steepness / 2.0) }
+
   // The overlap is what the watch arrived with. How far a handler has moved it isn't rounding.
   overlap = if @crossing is none { 0.0 } else { arrived }
   @noise = max(@noise, noise)
@@ -86,7 +90,8 @@ spec fn Track.has_widened(self, earlier: Track, arrived: F64, steepness: F64) ->
   overlap = if earlier.crossing is none { 0.0 } else { arrived }
   @stance.band().has_grown_within(earlier.stance.band(), overlap, @noise)
     and earlier.noise <= @noise
-    and (@noise <= max(earlier.noise, 1e-4) or (steepness > 0.0 and @noise <= 2.0 * steepness))
+    and (@noise <= max(earlier.noise, 1e-4)
+      or (steepness > 0.0 and @noise <= 4.0 * (steepness / 2.0)))
     and identical(@stance, earlier.stance.with_band(@stance.band()))
     and identical(@crossing, earlier.crossing)
 }
@@ -340,8 +345,7 @@ fn with_modes_of(point: Point, state: [F64]) -> Point {
 }
 
 // A step's length is far enough to show a heading, unless the watch has hardly moved in the whole
-// run, as when a part starts at rest on its floor. That goes by its margin, once that's been
-// widened.
+// run, as when a part starts at rest on its floor. That goes by its widened margin.
 fn Lookout.reach_from(self, least: F64) -> F64 {
   var reach = least
   for track in @tracks {
