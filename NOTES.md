@@ -1,7 +1,7 @@
 # Notes
 
 ## Open questions
-None.
+Should a watch whose rounding is over 0.0001 count as starting at zero, when it's within that rounding of it? That's bug 6 in REVIEWS.md, which the ticket on the other five left out. For now it doesn't, so it can lack its event for moving off, and README.md gives that as a limit. Allowing it would loosen the proved bound on a watch's noise as a run starts or resumes.
 
 ## Rules that must always hold
 1. Each event that's detected is handled once: never twice, and never dropped in silence. A crossing that no handler turned back or stopped is one event, whatever is tied with it and however large or curved its watch is, within README.md's limits on rounding. The exception is a barrier, which is hit again if its part goes on.
@@ -39,7 +39,7 @@ None.
 - An event's time is the first at which its watch has reached zero, so a handler may find the state a rounding past it.
 - An event exactly at the end is handled. An output at an event's time is the state that its handlers left.
 - Output times have to be in order and within the run, and may repeat.
-- A watch that starts at zero, or within the state's or the time's rounding of it, has an event when it moves off in a direction that its trigger wants. So a thermostat that starts on its set point still trips.
+- A watch that starts at zero, or within the state's or the time's rounding of it, has an event when it moves off in a direction that its trigger wants. So a thermostat that starts on its set point still trips. That rounding has to be under 0.0001.
 - Every event of a moment is handled, even if an earlier handler has moved its watch away from zero.
 - If one handler turns a watch back or stops it, and that moment's handlers end by sending it at zero again, that's a new hit with its own event. It comes after all the events of that moment, a rounding later. This goes for `either` watches too.
 - The rates and watches are also called between the handlers of one moment. If the rates aren't finite there, that look is ignored.

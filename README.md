@@ -66,7 +66,7 @@ It prints three heights and the first impact, and explains that the bounces pile
 - **A watch's units don't matter to a crossing,** since the rounding of the time and state is measured there. But one crossing can be several events in these cases:
   - The watch has rounding of its own, as from a `float` or a large constant that's added and taken away.
   - It has never been further from zero than a thousand times its rounding. A root magnifies rounding.
-  - Its rounding is over 0.0001, and it started on zero or a handler set it there.
+  - Its rounding is over 0.0001, and it started on zero or a handler set it there. One that starts a rounding past zero can also lack its event.
 - **A part can be hit again in the same moment,** when one handler turns it back and a later one sends it at its watch again. That's a new event, a rounding later. Ten in a row on one watch are a pile-up.
 
 An event costs about 6 µs with a small state. Each one restarts the whole system, so 1,000 balls in one problem take about 0.4 ms for each bounce, or 0.03 ms if they all land at once. If they all pile up on barriers together, that takes about 5 s.
@@ -234,7 +234,7 @@ These don't add up to a proof of NOTES.md's rules 1, 7, 8, 14 and 16, which also
 - That a part that overtakes a mark has one event, in 10,000 draws with any units, distance and power of the gap, and none if its trigger wants the other direction. One that moves on after resting at its mark has one too, in 10,000 more.
 - That a triangle or sawtooth wave has its events in every cycle, in 1,000 random waves of 100 cycles and 20 of 5,000.
 - That pile-ups end the run, in thousands of random drops.
-- That frames and stops change no step, event, value or ending. A single run is the same code, advanced once. slow/cuts.sh compares the two exactly on some 80,000 of the draws above.
+- That frames and stops change no step, event, value or ending. A single run is the same code, advanced once. slow/cuts.sh compares the two exactly on over 100,000 of the draws above.
 - That changes lose no event, repeat none, hide no pile-up and let nothing through a barrier. Those draws still pass their tests with a change that does nothing after every frame and stop. In 1,000 plants and 1,000 sets of barriers, changes also do what handlers do.
 - That marked watches have just the events that a plain model of their rules gives, in 5,000 random panels of switches with handlers alone and 5,000 with changes too. Those watches are all linear, with no tie window. Some of the drops, rows and cams also run with marks.
 - That a marked alarm has its jump's event when a coarse clock is moved on with it, in 5,000 random clocks.

@@ -1,4 +1,5 @@
 # Reviews
+Bugs 1 to 5 below have since been fixed, and their inputs are tests. Bug 6 and the limits stand.
 
 ## 2027-01-07, of e4835bc
 I tried the library from C++ callers that aren't committed. That included some 360,000 random open runs with marked watches of nine shapes, with changes, stops and ties. I also tried README.md's three programs, an oscillator on time scales from 1e-12 to 1e9, on/off buttons, 10,000 tied watches, a million output times, and four threads whose handlers throw.

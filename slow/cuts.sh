@@ -1,12 +1,12 @@
 #!/bin/sh
 set -eu
-# Runs every draw of the C++ tests by frames, with stops and with changes, which takes about five
+# Runs every draw of the C++ tests by frames, with stops and with changes, which takes about six
 # minutes. Run it in the package's folder.
 
 out=dist/cuts
 . cpp/build.sh
 
-for program in load curves barriers jumps; do
+for program in load curves barriers jumps crossings waves; do
   compile cpp/$program.cpp -o $out/$program
 done
 
@@ -14,3 +14,5 @@ run_with_cuts $out/load
 run_with_cuts $out/curves 5000
 run_with_cuts $out/barriers 1000
 run_with_cuts $out/jumps 5000
+run_with_cuts $out/crossings 10000
+run_with_cuts $out/waves 1000 100
