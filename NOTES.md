@@ -1,25 +1,19 @@
 # Notes
 
-## Open questions
-Should a watch whose rounding is over 0.0001 count as starting at zero, when it's within that rounding of it? That's bug 6 in REVIEWS.md, which the ticket on the other five left out. For now it doesn't, so it can lack its event for moving off, and README.md gives that as a limit. Allowing it would loosen the proved bound on a watch's noise as a run starts or resumes.
-
 ## Rules that must always hold
 1. Each event that's detected is handled once: never twice, and never dropped in silence. A crossing that no handler turned back or stopped is one event, whatever is tied with it and however large or curved its watch is, within README.md's limits on rounding. The exception is a barrier, which is hit again if its part goes on.
 2. Events are handled in time order, and those at the same moment in order of priority. The events of a moment's jumps aren't tied with it. They come after it, at the same time, as a new round in order of priority.
 3. Asking for more output times never changes the steps, the events or the other values.
-4. Events that pile up end the run with an explanation. The run doesn't hang, and a bouncing part doesn't fall through a floor that's a barrier, within rule 7's limits.
+4. Events that pile up end the run with an explanation. The run doesn't hang, and no part goes through a barrier while it carries on, however the watch is curved or rounded, and whatever a handler has pushed the part into. That's within README.md's limit on dips. It doesn't cover a watch that's flat beyond its wall, such as -1 or 1, or one that's clamped at zero.
 5. Each requested time that the run reaches gets one value, from steps that met my tolerance.
 6. A run that can't go on says why and when. Bad input and NaNs never crash my simulator or pass for an answer.
-7. No part goes through a barrier while the run carries on, however its watch is curved or rounded, and whatever a handler has pushed it into. That's within README.md's limit on dips. It doesn't cover a watch that's flat beyond its wall, such as -1 or 1, or one that's clamped at zero.
-8. A watch that a moment's handlers leave clear of zero, by more than rounding, has its next event when it next reaches zero, within the limit on dips. That holds for every trigger and for tied events, whatever else they reset, switch, start or stop. A watch that's only been nudged, or is still in its overlap, isn't clear, so the rule on nudges outranks this one.
-9. A barrier that's left clear above zero has its next event on time, and a part that's leaving it or resting on it isn't hit, within README.md's limit on a `float` in its watch.
-10. With no changes, however frames and stops cut up an open run, its steps, events, values and ending are exactly those of a single run whose handlers never stop. Rule 6 outranks this one, so a stop that leaves a NaN ends the run for good.
-11. These rules hold across frames, stops and changes. A change is no event itself, and the rules for a handler's jumps apply to it. A crossing that has already happened is still owed after one, and it never hides a pile-up.
-12. An advance handles no event after its time, and reports no ending before that ending's time. Every ending but a stop is final, and a refusal leaves the run as it was.
-13. Open runs share nothing, and their memory doesn't grow with frames or events.
-14. A marked watch that passes zero in a direction that its trigger wants has one event, whether it moved there or jumped, whatever coarse watch is reset with it and however often I've paused. Only where a moment's handlers, or the changes before an advance, leave it counts. The start is no jump, a nudge is no event, and nor is setting a watch that has just crossed back to zero.
-15. Marks make no difference to a run that has none. A problem with a marked impact or barrier is refused.
-16. A watch that keeps up a steady wave has its events in every cycle, within README.md's limit on waves.
+7. A watch that a moment's handlers leave clear of zero, by more than rounding, has its next event when it next reaches zero, within the limit on dips. That holds for every trigger, including a barrier that's left above zero, and for tied events, whatever else they reset, switch, start or stop. A watch that's only been nudged, or is still in its overlap, isn't clear, so the rule on nudges outranks this one. A part that's leaving a barrier or resting on it isn't hit, within README.md's limit on a `float` in its watch.
+8. With no changes, however frames and stops cut up an open run, its steps, events, values and ending are exactly those of a single run whose handlers never stop. Rule 6 outranks this one, so a stop that leaves a NaN ends the run for good.
+9. These rules hold across frames, stops and changes. A change is no event itself, and the rules for a handler's jumps apply to it. A crossing that has already happened is still owed after one, and it never hides a pile-up.
+10. An advance handles no event after its time, and reports no ending before that ending's time. Every ending but a stop is final, and a refusal leaves the run as it was.
+11. Open runs share nothing, and their memory doesn't grow with frames or events.
+12. A marked watch that passes zero in a direction that its trigger wants has one event, whether it moved there or jumped, whatever coarse watch is reset with it and however often I've paused. Only where a moment's handlers, or the changes before an advance, leave it counts. The start is no jump, a nudge is no event, and nor is setting a watch that has just crossed back to zero. A problem with a marked impact or barrier is refused.
+13. A watch that keeps up a steady wave has its events in every cycle, within README.md's limit on waves.
 
 ## Other rules that a user would notice
 - A stop cancels the remaining events of its moment, so that a trip with a high priority can keep the rest from acting. They're returned as `skipped`. An open run handles them first if it's advanced again, and an output at that time waits for them.

@@ -219,7 +219,7 @@ It isn't proved that overlaps and nudges are small. A coarse watch's overlap can
 
 That those steps are told the truth is only tested, so a real jump could pass for a nudge. It's also only tested that they're run after handlers and changes, and that the run gets the events that they decide on.
 
-These don't add up to a proof of NOTES.md's rules 1, 7, 8, 14 and 16, which also depend on where the watches are sampled.
+These don't add up to a proof of NOTES.md's rules 1, 4, 7, 12 and 13, which also depend on where the watches are sampled.
 
 **By construction,** output times can't change the steps, since the code that steps and finds events is never given them. Tests also compare every call of the simulator's functions, with and without extra times, in runs that have rejected steps and end in every way.
 
