@@ -109,6 +109,25 @@ test "an event that a stop skipped is still owed, and sees the change" {
   expect latest.events == stop.skipped and latest.state[0].is_near(-4.5, 1e-12)
 }
 
+fn timer_at_one(time: F64, _state: [F64], edit values: [F64]) { values.fill(time - 1.0) }
+
+test "a change may come before the first advance, and after a stop at the end" {
+  var run = OpenRun.new(watched(1.0, [0.0], [:rising]), [0.0, 1.0])
+  run.change(rise, timer_at_one, (edit state) => { state[0] = 2.0 })
+  stop = run.advance(1.0, rise, timer_at_one, (_, edit _state) => :stop)
+  expect stop.ending == :stopped and stop.time == 1.0 and stop.events.size == 1
+  expect stop.values.map(value => value[0].round_to(6)) == [2.0, 3.0]
+
+  run.change(rise, timer_at_one, (edit state) => { state[0] = 7.0 })
+  last = run.advance(1.0, rise, timer_at_one, (_, edit _state) => :stop)
+  expect last.ending == :finished and last.state == [7.0]
+  expect last.events.is_empty() and last.values.is_empty()
+
+  expect advance_idly(edit run, 0.5) fails Misuse.bad_time
+  expect change_nothing(edit run, rise, timer_at_one) fails Misuse.ended
+  expect advance_idly(edit run, 1.0) == last
+}
+
 test "a change that leaves a NaN ends the run" {
   var run = OpenRun.new(watched(10.0, [0.0], [:rising]), [])
   _ = run.advance(0.9, rise, over_one, carry_on)

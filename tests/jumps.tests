@@ -3,10 +3,10 @@
 import ../motion { Solution, solve }
 import ../solver/events { Event, Reply }
 import ../solver/open_run { OpenRun }
-import ../solver/problem { Problem, Refusal }
+import ../solver/problem { Options, Problem, Refusal }
 import ../solver/watch { Direction, Trigger, Watch }
 import ./frames { half_second_timer, joined, rise }
-import ./models { carry_on, expect_state, standstill, watches_of }
+import ./models { carry_on, expect_event_times, expect_state, gravity, standstill, watches_of }
 import ./stops { over_one }
 
 pub fn marked(trigger: Trigger, priority: Int = 0) -> Watch {
@@ -197,4 +197,69 @@ test "jumps that set each other off without end pile up" {
   solution = solve(problem, [], standstill, parts_and_timers, flip)
   expect solution.ending is :piled_up(pile_up) and pile_up.watch == 1
   expect solution.time == 0.5 and solution.events.size == 12
+}
+
+test "an alarm on a count of bounces stops a ball at its third" {
+  // The state is the ball's height and velocity, and the count.
+  solution = solve(
+    until_ten([1.0, 0.0, 0.0], [Watch { trigger: :barrier }, marked(:rising, 1)]),
+    [],
+    (_, state, edit rates) => rates.copy_from([state[1], -gravity, 0.0]),
+    (_, state, edit values) => values.copy_from([state[0], state[2] - 2.5]),
+    (event, edit state) => {
+      if event.watch == 1 { return :stop }
+      state[1] *= -0.8
+      state[2] += 1.0
+      :proceed
+    },
+  )
+
+  expect watches_of(solution) == [0, 0, 0, 1]
+  expect_event_times(solution, [0.451524, 1.173961, 1.751912, 1.751912], 1e-6)
+  expect solution.ending == :stopped and solution.time.is_near(1.751912, 1e-6)
+  expect solution.state[1].is_near(2.267877, 1e-6) and solution.skipped.is_empty()
+}
+
+test "a single run's stop skips its jump's event, unless it skips a tied one" {
+  (due, skipped) = each((1.0, 1), (1.5, 2))
+  solution = solve(
+    Problem { ..until_ten([2.0], [timer, timer, marked(:rising)]), end: 2.0 },
+    [1.0],
+    standstill,
+    (time, state, edit values) => values.copy_from([time - 1.0, time - due, state[0] - 2.5]),
+    (_, edit state) => {
+      state[0] = 3.0
+      :stop
+    },
+  )
+
+  expect solution.ending == :stopped and solution.time == 1.0 and solution.values == [[3.0]]
+  expect watches_of(solution) == [0] and solution.skipped.map(event => event.watch) == [skipped]
+}
+
+// Twelve timers are due a tenth apart, and each makes a marked watch jump across zero.
+fn flip_every_tenth(min_event_gap: F64) -> Solution {
+  watches = List.filled_by(13, watch => if watch == 0 { marked(:either) } else { timer })
+  solve(
+    Problem { start: 0.0, end: 2.0, state: [-1.0], watches, options: Options { min_event_gap } },
+    [],
+    standstill,
+    (time, state, edit values) => {
+      values[0] = state[0]
+      for watch in 1..values.size { values[watch] = time - F64(watch) / 10.0 }
+    },
+    (event, edit state) => {
+      if event.watch > 0 { state[0] *= -1.0 }
+      :proceed
+    },
+  )
+}
+
+test "jumps pile up just if they keep coming within min_event_gap" {
+  crowded = flip_every_tenth(0.15)
+  expect crowded.ending is :piled_up(pile_up) and pile_up.watch == 0
+  expect crowded.time.is_near(1.1, 1e-6) and crowded.events.size == 22 and crowded.state == [1.0]
+
+  spaced = flip_every_tenth(0.05)
+  expect spaced.ending == :finished and spaced.events.size == 24 and spaced.state == [-1.0]
 }

@@ -1,6 +1,7 @@
 import ../motion { Solution, solve }
 import ../solver/problem { Options, Problem }
 import ../solver/watch { Watch }
+import ./frames { rise }
 import ./models { carry_on, free_fall, standstill }
 
 // Runs a timer for each due time. Each has a higher priority than the one before.
@@ -31,6 +32,21 @@ test "times that really differ go in time order, whatever their priorities" {
 test "a tie window counts from the first event, and doesn't chain" {
   solution = run_timers([0.5, 0.5008, 0.5016], Options { tie_window: 0.001 })
   expect times_and_watches(solution) == [(0.5008, 1), (0.5008, 0), (0.5016, 2)]
+}
+
+test "a tie window is at most a sixteenth of the step" {
+  (due, events) = each((0.505, [(0.5, 0), (0.505, 1)]), (0.5005, [(0.5005, 1), (0.5005, 0)]))
+  watches: List<Watch> = [Watch { trigger: :rising }, Watch { trigger: :rising, priority: 1 }]
+  options = Options { max_step: 0.016, tie_window: 0.01 }
+  solution = solve(
+    Problem { start: 0.0, end: 1.0, state: [0.0], watches, options },
+    [],
+    rise,
+    (time, _, edit values) => values.copy_from([time - 0.5, time - due]),
+    carry_on,
+  )
+
+  expect times_and_watches(solution) == events
 }
 
 test "a tie holds when a step ends inside it" {

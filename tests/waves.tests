@@ -1,9 +1,10 @@
 // Triangle and sawtooth waves, whose straight sides give no warning of their corners.
 
+import math { tau }
 import ../motion { Solution, solve }
 import ../solver/events { Event, Reply }
 import ./frames { rise }
-import ./models { carry_on, expect_event_times, expect_state, watched }
+import ./models { carry_on, expect_event_times, expect_state, watched, watches_of }
 
 fn sawtooth(phase: F64) -> F64 { phase - phase.floor() }
 
@@ -63,4 +64,24 @@ test "so does a sawtooth" {
   }, carry_on)
 
   expect_cycles(solution, 1000, 1.0, [0.5])
+}
+
+test "an inverter that compares three sines with one triangle wave has every pulse" {
+  solution = solve(
+    watched(0.1, [0.0], [:either, :either, :either]),
+    [],
+    rise,
+    (time, _, edit values) => {
+      carrier = 2.0 * triangle(2000.0 * time) - 1.0
+      for phase, edit value in values {
+        value = 0.8 * (tau * (50.0 * time - F64(phase) / 3.0)).sin() - carrier
+      }
+    },
+    carry_on,
+  )
+
+  expect solution.ending == :finished
+  for phase in 0..3 {
+    expect watches_of(solution).count(watch => watch == phase) == 400
+  }
 }
