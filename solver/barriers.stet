@@ -37,7 +37,7 @@ pub fn Lookout.place_barriers(edit self, from: Point, measure: Measure) {
     if track.barrier is some(barrier) and barrier.is_moved(values[watch]) { is_any_moved = true }
   }
 
-  roundings = if is_any_moved { @barrier_roundings(from, values, measure) } else { [] }
+  roundings = if is_any_moved { @placed_roundings(from, values, measure) } else { [] }
   is_change = @waited() > 0.0
   for watch, edit track in @tracks {
     track.place_barrier(values[watch], if is_any_moved { roundings[watch] } else { 0.0 }, is_change)
@@ -85,10 +85,6 @@ fn Track.follow_barrier(edit self) {
   (@stance, @noise) = (barrier.stance(), wobble_factor * barrier.noise)
 }
 
-fn Lookout.barrier_roundings(self, point: Point, values: [F64], measure: Measure) -> List<F64> {
-  @roundings(point.time, point.state, @uncertainties(point), values, measure)
-}
-
 // Measures the rounding of each barrier that seems to be hit by this sample, which is just after
 // the latest. It may have grown enough to explain that.
 fn Lookout.remeasure_barriers(edit self, after: Sample, step: Step, measure: Measure) {
@@ -99,15 +95,15 @@ fn Lookout.remeasure_barriers(edit self, after: Sample, step: Step, measure: Mea
   if suspects.is_empty() { return }
 
   point = Point { ..step.end, time: @latest.time, state: step.state_at(@latest.time) }
-  roundings = @barrier_roundings(point, @latest.values, measure)
-  nearby = @sample_short_of(@latest.time, step, measure)
+  roundings = @placed_roundings(point, @latest.values, measure)
+  steepnesses = @steepnesses_behind(step, measure)
   for watch in suspects {
     barrier = @tracks[watch].barrier else continue
     value = after.values[watch]
-    steepness = (barrier.latest - nearby.values[watch]).abs()
+    fall = barrier.latest - value
     is_near = barrier.is_within(value, jitter_margin_factor * min_leap)
     rise = if is_near { @steepest_rise(watch, after.time, step, measure) } else { 0.0 }
-    @tracks[watch].remeasure_barrier(roundings[watch], barrier.latest - value, rise, steepness)
+    @tracks[watch].remeasure_barrier(roundings[watch], fall, rise, steepnesses[watch])
   }
 }
 

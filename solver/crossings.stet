@@ -13,11 +13,7 @@ const approach_fraction = 1.0 / 64.0
 const min_leap = 1e-4
 const min_leap_fraction = 1e-8
 
-// A larger jump may be rounding too, if this many roundings of the time and state move the watch by
-// more than twice as much.
-const steepness_roundings = 4096.0
-
-// A watch is read coarsely if those roundings move it by fewer than this many of its jumps.
+// A watch is read coarsely if its steepness is less than this many of its jumps.
 const min_fine_jumps = 64.0
 
 // A watch that has crossed zero at the moment that's being handled.
@@ -95,7 +91,7 @@ fn Lookout.pass_to(edit self, take sample: Sample, step: Step, measure: Measure)
 
   point = Point { ..step.end, time: @latest.time, state: step.state_at(@latest.time) }
   roundings = @moving_roundings(point, @latest.values, measure)
-  steepnesses = @steepnesses(point, @latest.values, roundings, measure)
+  steepnesses = @steepnesses_around(point, @latest.values, roundings, measure)
   for (watch, way) in crossed {
     noise = margin_factor * roundings[watch]
     is_near = 0.0 < noise and @latest.values[watch].abs() <= noise
@@ -138,7 +134,7 @@ fn Lookout.cross_before(edit self, alarming: Sample, step: Step, measure: Measur
 
   approach_time = before.time - approach_fraction * step.length()
   approaching = @sample(approach_time, step.state_at(approach_time), measure)
-  var nearby: Sample? = none
+  var steepnesses = List<F64>()
   for watch, value in after.values {
     from = @tracks[watch].stance
     direction = from.departure(value) else continue
@@ -148,11 +144,11 @@ fn Lookout.cross_before(edit self, alarming: Sample, step: Step, measure: Measur
     if is_event or from.is_clear() {
       jump = (value - before.values[watch]).abs()
       approach = (before.values[watch] - approaching.values[watch]).abs()
-      if jump > min_leap and nearby is none {
-        nearby = @sample_short_of(before.time, step, measure)
+      if jump > min_leap and steepnesses.is_empty() {
+        steepnesses = @steepnesses_behind(step, measure)
       }
 
-      steepness = nearby.map(sample => (before.values[watch] - sample.values[watch]).abs()) else 0.0
+      steepness = if steepnesses.is_empty() { 0.0 } else { steepnesses[watch] }
       @tracks[watch].crossing = Crossing { direction, is_event, from, jump, approach, steepness }
 
       // It can't cross again until this moment is settled.
@@ -162,14 +158,6 @@ fn Lookout.cross_before(edit self, alarming: Sample, step: Step, measure: Measur
 
   @move_to(after)
   true
-}
-
-// Samples the watches many roundings short of a crossing, to show how steep they are there.
-fn Lookout.sample_short_of(self, time: F64, step: Step, measure: Measure) -> Sample {
-  run_up = steepness_roundings * finest_spacing(step)
-  earlier = Point { ..step.end, state: step.state_at(time) }.along_tangent(-run_up)
-  sizes = moving_sizes(earlier, step.end.rates)
-  @sample(time - run_up, jitter(earlier, sizes, jitters[0], steepness_roundings), measure)
 }
 
 // How far across a bracket its first event would be, if each watch moved in a straight line.

@@ -5,11 +5,11 @@ part changes
 part crossings
 part dips
 part headings
+part jitter
 part jump_rules
 part marks
 part pacing
 part rebounds
-part rounding
 part switches
 
 import ./barrier { Barrier }

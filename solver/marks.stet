@@ -175,7 +175,7 @@ fn Lookout.noises_at(self, point: Point, values: [F64], measure: Measure) -> Lis
     every noise in result { noise >= 0.0 }
   }
 
-  roundings = @roundings(point.time, point.state, @uncertainties(point), values, measure)
+  roundings = @placed_roundings(point, values, measure)
   roundings.map(rounding => if rounding <= min_leap { margin_factor * rounding } else { 0.0 })
 }
 

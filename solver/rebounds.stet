@@ -26,7 +26,7 @@ fn Lookout.hold_at_zero(edit self, from: Point, measure: Measure) {
   is_start = from.time == @start
   if not (is_start or @tracks.any(track => track.stance is :on_zero)) { return }
 
-  jumps = @roundings(from.time, from.state, @uncertainties(from), @latest.values, measure)
+  jumps = @placed_roundings(from, @latest.values, measure)
   for watch, edit track in @tracks {
     value = @latest.values[watch]
     jump = jumps[watch]
@@ -56,7 +56,7 @@ fn Lookout.widen_margins(
 
   roundings = @moving_roundings(point, values, measure)
   steepnesses = if is_arrival {
-    @steepnesses(point, values, roundings, measure)
+    @steepnesses_around(point, values, roundings, measure)
   } else {
     List.filled(roundings.size, 0.0)
   }

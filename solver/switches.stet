@@ -88,7 +88,7 @@ fn Lookout.stale_watches(self, from: Point, resumed: Sample, measure: Measure) -
 
   if stale.is_empty() { return stale }
 
-  roundings = @roundings(from.time, from.state, @uncertainties(from), resumed.values, measure)
+  roundings = @placed_roundings(from, resumed.values, measure)
   stale.retain(watch => margin_factor * roundings[watch] < min_noise_ratio * @tracks[watch].noise)
   stale
 }
@@ -136,7 +136,7 @@ fn Lookout.remeasure(edit self, watches: [Int], from: Point, resumed: Sample, me
 
   if watches.is_empty() { return }
 
-  roundings = @roundings(from.time, from.state, @uncertainties(from), resumed.values, measure)
+  roundings = @placed_roundings(from, resumed.values, measure)
   for watch in watches {
     noise = margin_factor * roundings[watch]
 

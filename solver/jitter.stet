@@ -1,10 +1,14 @@
-// Measures the watches' rounding, by how much they change when the time and the state are jittered.
+// Measures each watch's rounding, which is how much it changes when the time and the state are
+// jittered by theirs, and its steepness, which is how much it changes over thousands of those.
 
 part of lookout
 
 // A part of the state that's near 0 is taken to be uncertain by this fraction of the absolute
 // tolerance.
 const jitter_fraction = 1e-6
+
+// Steepness is measured over this many roundings of the time and state.
+const steepness_roundings = 4096.0
 
 // One way to jitter a point. Each part of the state moves by one to nine times its rounding, and an
 // irrational stride makes those differ, for a watch that subtracts one part from another.
@@ -51,6 +55,18 @@ fn Lookout.roundings(
   roundings
 }
 
+// The roundings that a watch may have been put here with. Even a part that's still may have been
+// rounded as it was set, as 0.1 + 0.2 is.
+fn Lookout.placed_roundings(self, point: Point, values: [F64], measure: Measure) -> List<F64> {
+  claim if succeeds {
+    every rounding in result { not (rounding < 0.0) }
+  }
+
+  @roundings(point.time, point.state, @uncertainties(point), values, measure)
+}
+
+// The roundings that can make a watch wobble from here on. A part that's still has no share in
+// those.
 fn Lookout.moving_roundings(
   self,
   point: Point,
@@ -72,8 +88,9 @@ fn Lookout.moving_roundings(
   )
 }
 
-// How far a far larger jitter moves each watch, if any of these roundings is large enough to ask.
-fn Lookout.steepnesses(
+// Each watch's steepness on both sides of a point, if any of these roundings is large enough to
+// ask. It's their own jitter made larger, so that a leap counts equally in both.
+fn Lookout.steepnesses_around(
   self,
   point: Point,
   values: [F64],
@@ -85,6 +102,17 @@ fn Lookout.steepnesses(
   } else {
     List.filled(values.size, 0.0)
   }
+}
+
+// Each watch's steepness on its way to the latest sample, which is just short of a crossing. This
+// one only looks back, since a leap at that crossing would otherwise count as a slope.
+fn Lookout.steepnesses_behind(self, step: Step, measure: Measure) -> List<F64> {
+  run_up = steepness_roundings * finest_spacing(step)
+  earlier = Point { ..step.end, state: step.state_at(@latest.time) }.along_tangent(-run_up)
+  state = jitter(earlier, moving_sizes(earlier, step.end.rates), jitters[0], steepness_roundings)
+  var changes = @sample(@latest.time - run_up, state, measure).values
+  for watch, edit change in changes { change = (@latest.values[watch] - change).abs() }
+  changes
 }
 
 // Whether a jitter's move is small, or else the watch is steep enough for rounding to explain it.
