@@ -50,7 +50,7 @@ fn Track.place_barrier(edit self, value: F64, rounding: F64, is_change: Bool) {
   edit barrier = @barrier else return
 
   // Rounding this large can't always be measured anew, so changes mustn't drop it at every frame.
-  is_as_rough = rounding > min_leap and 0.0 < barrier.noise <= margin_factor * rounding
+  is_as_rough = rounding > min_leap and 0.0 < barrier.noise <= noise_factor * rounding
   if barrier.is_moved(value) and not (is_change and value == barrier.latest and is_as_rough) {
     barrier.place(
       value,

@@ -2,8 +2,8 @@
 
 part of lookout
 
-// A watch's margin is this many times its change across the narrowest bracket of its crossing.
-const margin_factor = 16.0
+// A watch's noise is this many times a change that's put down to rounding.
+const noise_factor = 16.0
 
 // How a watch approached zero is judged over this fraction of the step.
 const approach_fraction = 1.0 / 64.0
@@ -93,7 +93,7 @@ fn Lookout.pass_to(edit self, take sample: Sample, step: Step, measure: Measure)
   roundings = @moving_roundings(point, @latest.values, measure)
   steepnesses = @steepnesses_around(point, @latest.values, roundings, measure)
   for (watch, way) in crossed {
-    noise = margin_factor * roundings[watch]
+    noise = noise_factor * roundings[watch]
     is_near = 0.0 < noise and @latest.values[watch].abs() <= noise
     if is_near and is_wobble(roundings[watch], steepnesses[watch]) {
       (@tracks[watch].stance, @tracks[watch].noise) = (:passing(way, Band.new(0.0, noise)), noise)
@@ -232,7 +232,7 @@ fn Track.settle(edit self, value: F64) {
     return
   }
 
-  noise = if crossing.is_rounding(@range) { margin_factor * crossing.jump } else { 0.0 }
+  noise = if crossing.is_rounding(@range) { noise_factor * crossing.jump } else { 0.0 }
 
   // One bracket can be narrow by chance, so a watch that hasn't left zero keeps what it knew.
   @noise = if crossing.from.is_clear() { noise } else { max(@noise, noise) }

@@ -29,7 +29,7 @@ pub fn Lookout.check_pace(edit self, from: Point, proposed: F64, measure: Measur
     for line in lines {
       track = @tracks[line.watch]
       values = profile(span, line)
-      if not (fourth_difference(values).abs() > margin_factor * track.noise) { continue }
+      if not (fourth_difference(values).abs() > hidden_rounding_factor * track.noise) { continue }
 
       growth = max(growth_for(values, track.range, track.noise), 1.0)
       longest = growth * last_position * spacing(span)

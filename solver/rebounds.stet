@@ -12,6 +12,13 @@ const resting_factor = 1000.0
 // since a handler may mirror an overlap that its neighbors' handlers have just deepened.
 const undo_factor = 4.0
 
+// Undoing an overlap may nudge other watches by this many times as much. That allows for a chain of
+// neighbors, and for watches with different gains.
+const nudge_factor = 16.0
+
+// A look for a heading may go on for as long as its watch took to move by this many margins.
+const look_margins = 16.0
+
 // Holds each watch that starts the run within rounding of zero, or that a handler has put there, as
 // if it had just landed. Otherwise noise could trip it before it had begun to move, and its real
 // departure would then pass for the same crossing.
@@ -30,7 +37,7 @@ fn Lookout.hold_at_zero(edit self, from: Point, measure: Measure) {
   for watch, edit track in @tracks {
     value = @latest.values[watch]
     jump = jumps[watch]
-    noise = margin_factor * jump
+    noise = noise_factor * jump
     if jump <= min_leap and (track.stance is :on_zero or (is_start and value.abs() <= noise)) {
       track.noise = noise
       track.stance = :held(:falling, Band.new(0.0, noise))
@@ -100,9 +107,8 @@ spec fn Track.has_widened(self, earlier: Track, arrived: F64, steepness: F64) ->
 data Nudge { source: Int, size: F64 }
 
 // A handler that sets a part back on its wall moves it by about a margin, and so may nudge it into
-// a neighbor. The factor allows for a chain of those, and for watches with different gains. The
-// largest comes first. Moving a coarse watch on to its next reading looks just like mirroring its
-// overlap, so that isn't allowed to nudge a marked watch.
+// a neighbor. The largest comes first. Moving a coarse watch on to its next reading looks just like
+// mirroring its overlap, so that isn't allowed to nudge a marked watch.
 fn Lookout.nudges(self, resumed: Sample, is_for_marks: Bool) -> List<Nudge> {
   claim every nudge in result { @allows(nudge, resumed) }
 
@@ -128,8 +134,8 @@ fn Lookout.nudges(self, resumed: Sample, is_for_marks: Bool) -> List<Nudge> {
       overlap = max(track.stance.margin(), min(to.abs(), deepest))
       prove @may_have_undone(watch, resumed)
       prove overlap <= max(track.stance.margin(), to.abs())
-      prove margin_factor * overlap <= @largest_nudge_by(watch, resumed)
-      nudges.push(Nudge { source: watch, size: margin_factor * overlap })
+      prove nudge_factor * overlap <= @largest_nudge_by(watch, resumed)
+      nudges.push(Nudge { source: watch, size: nudge_factor * overlap })
     }
   }
 
@@ -140,7 +146,7 @@ fn Lookout.nudges(self, resumed: Sample, is_for_marks: Bool) -> List<Nudge> {
 fn Track.has_crossed_coarsely(self) -> Bool { @crossing is some(crossing) and crossing.is_coarse() }
 
 fn Track.has_undone_overlap(self, from: F64, to: F64, passed_on: F64 = 0.0) -> Bool {
-  reach = undo_factor * max(from.abs(), passed_on) + margin_factor * @noise
+  reach = undo_factor * max(from.abs(), passed_on) + hidden_rounding_factor * @noise
   @crossing is not none and to != from and to.abs() <= reach and not @was_buried()
 }
 
@@ -164,7 +170,7 @@ fn Lookout.follow_handlers(edit self, resumed: Sample) -> List<Int> {
     // Undoing its own overlap only takes a watch back as far as zero, give or take rounding.
     has_undone = track.has_undone_overlap(from, to)
     way_back = if (to < from) == (from > 0.0) { from.abs() } else { 0.0 }
-    by_itself = if has_undone { way_back + margin_factor * track.noise } else { 0.0 }
+    by_itself = if has_undone { way_back + hidden_rounding_factor * track.noise } else { 0.0 }
     nudges = if track.mark is none { for_unmarked } else { for_marks }
     by_others = nudges.first_where(nudge => nudge.source != watch)?.size else 0.0
     prove if has_undone { (old self).may_have_undone(watch, resumed) }
@@ -351,7 +357,7 @@ fn Lookout.reach_from(self, least: F64) -> F64 {
   for track in @tracks {
     if track.crossing is none { continue }
     time_per_margin = @waited() * track.stance.margin() / track.range
-    reach = reach.max_ignoring_nan(margin_factor * time_per_margin)
+    reach = reach.max_ignoring_nan(look_margins * time_per_margin)
   }
 
   reach

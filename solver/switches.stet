@@ -9,6 +9,9 @@ const min_slope_ratio = 0.5
 // So has one whose noise, which is measured far more roughly, is now under this fraction.
 const min_noise_ratio = 0.01
 
+// A watch's old band only matters while it's within this many margins of zero.
+const near_margins = 16.0
+
 // How much each watch has gained over a short run up to a state, at the given rates.
 fn Lookout.slopes(self, at: Sample, state: [F64], rates: [F64], measure: Measure) -> List<F64> {
   run_up = approach_fraction * @reach
@@ -17,8 +20,7 @@ fn Lookout.slopes(self, at: Sample, state: [F64], rates: [F64], measure: Measure
   List.filled_by(@tracks.size, watch => at.values[watch] - earlier.values[watch])
 }
 
-// Whether a watch is near enough to zero for its old band to matter.
-fn Track.is_near_band(self, value: F64) -> Bool { value.abs() < margin_factor * @stance.margin() }
+fn Track.is_near_band(self, value: F64) -> Bool { value.abs() < near_margins * @stance.margin() }
 
 // Fits the bands to what the watches measure once the handlers have had their turn.
 fn Lookout.refit_bands(
@@ -82,14 +84,15 @@ fn Lookout.stale_watches(self, from: Point, resumed: Sample, measure: Measure) -
   var stale = List<Int>()
   for watch, track in @tracks {
     value = resumed.values[watch]
-    is_moved_near = value != @latest.values[watch] and value.abs() < margin_factor * track.noise
+    is_moved_near =
+      value != @latest.values[watch] and value.abs() < hidden_rounding_factor * track.noise
     if track.may_be_switched and is_moved_near { stale.push(watch) }
   }
 
   if stale.is_empty() { return stale }
 
   roundings = @placed_roundings(from, resumed.values, measure)
-  stale.retain(watch => margin_factor * roundings[watch] < min_noise_ratio * @tracks[watch].noise)
+  stale.retain(watch => noise_factor * roundings[watch] < min_noise_ratio * @tracks[watch].noise)
   stale
 }
 
@@ -138,7 +141,7 @@ fn Lookout.remeasure(edit self, watches: [Int], from: Point, resumed: Sample, me
 
   roundings = @placed_roundings(from, resumed.values, measure)
   for watch in watches {
-    noise = margin_factor * roundings[watch]
+    noise = noise_factor * roundings[watch]
 
     // A value that was only rounding is no overlap on the new scale.
     rested_at = @latest.values[watch]
@@ -180,7 +183,7 @@ fn Lookout.start_afresh(edit self, watches: [Int], from: Point, measure: Measure
   for watch in watches {
     edit track = @tracks[watch]
     track.range = @latest.values[watch].abs()
-    noise = margin_factor * roundings[watch]
+    noise = noise_factor * roundings[watch]
 
     // Far from zero, its rounding may be coarse enough to hide a dip.
     track.noise = if is_resting(track.range, noise) and noise <= min_leap { noise } else { 0.0 }
