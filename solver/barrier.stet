@@ -84,8 +84,8 @@ pub fn Barrier.remeasure(edit self, noise: F64, is_exact: Bool) {
 
 pub fn Barrier.slips(self) -> Int { @sinking.slips }
 
-// Leaves it where it has just been hit. `jump` is how much it changed across the hit itself.
-pub fn Barrier.hit(edit self, jump: F64) {
+// Leaves it where it has just been hit. `grain` is how much it changed across the hit itself.
+pub fn Barrier.hit(edit self, grain: F64) {
   // The last hit's handlers have now had their chance to undo it.
   if @sinking.depth > @sinking.slipped_to + slip_depth {
     @sinking.slips += 1
@@ -96,7 +96,7 @@ pub fn Barrier.hit(edit self, jump: F64) {
   drop = @level() - @latest
   @sinking.depth += (drop - (if @is_exact { 2.0 * @noise } else { 0.0 })).max_ignoring_nan(0.0)
 
-  slack = @noise.max_ignoring_nan(drop - jump)
+  slack = @noise.max_ignoring_nan(drop - grain)
   @slack = if @is_clear() { slack } else { @slack + slack }
   (@left, @peak, @rise) = (@latest, @latest, 0.0)
 }

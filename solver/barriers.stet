@@ -50,12 +50,9 @@ fn Track.place_barrier(edit self, value: F64, rounding: F64, is_change: Bool) {
   edit barrier = @barrier else return
 
   // Rounding this large can't always be measured anew, so changes mustn't drop it at every frame.
-  is_as_rough = rounding > min_leap and 0.0 < barrier.noise <= noise_factor * rounding
-  if barrier.is_moved(value) and not (is_change and value == barrier.latest and is_as_rough) {
-    barrier.place(
-      value,
-      if 0.0 < rounding <= min_leap { jitter_margin_factor * rounding } else { 0.0 },
-    )
+  is_kept = is_change and value == barrier.latest and is_as_rough(rounding, barrier.noise)
+  if barrier.is_moved(value) and not is_kept {
+    barrier.place(value, placed_barrier_noise(rounding))
   }
 
   @follow_barrier()
@@ -101,7 +98,7 @@ fn Lookout.remeasure_barriers(edit self, after: Sample, step: Step, measure: Mea
     barrier = @tracks[watch].barrier else continue
     value = after.values[watch]
     fall = barrier.latest - value
-    is_near = barrier.is_within(value, jitter_margin_factor * min_leap)
+    is_near = barrier.is_within(value, max_small_barrier_noise)
     rise = if is_near { @steepest_rise(watch, after.time, step, measure) } else { 0.0 }
     @tracks[watch].remeasure_barrier(roundings[watch], fall, rise, steepnesses[watch])
   }
@@ -112,7 +109,7 @@ fn Lookout.remeasure_barriers(edit self, after: Sample, step: Step, measure: Mea
 fn Track.remeasure_barrier(edit self, jittered: F64, fall: F64, rise: F64, steepness: F64) {
   claim (@barrier is none) == (old @barrier is none) and @obeys_barrier()
 
-  // That never moves where it was left, and only takes a large jump for rounding if it's steep.
+  // That never moves where it was left, and only takes a large change for rounding if it's steep.
   claim if @barrier is some(barrier) and old @barrier is some(earlier) {
     identical(barrier.left, earlier.left)
       and (barrier.noise <= 0.0004 or barrier.noise <= 4.0 * (steepness / 2.0))
@@ -120,24 +117,17 @@ fn Track.remeasure_barrier(edit self, jittered: F64, fall: F64, rise: F64, steep
 
   edit barrier = @barrier else return
 
-  // One that only comes down from above zero isn't wobbling, however small its jumps are.
+  // One that only comes down from above zero isn't wobbling, however small its leaps are.
   may_wobble = barrier.left <= 0.0 or barrier.peak > barrier.left or rise > 0.0
-  var rounding = 0.0
-  for jump in [jittered, fall, rise] {
-    invariant rounding >= 0.0 and (rounding <= min_leap or is_steep(rounding, steepness))
-
-    is_noise = is_steep(jump, steepness) or (may_wobble and jump <= min_leap)
-    if is_noise and jump > rounding { rounding = jump }
-  }
-
+  rounding = largest_wobble([jittered, fall, rise], steepness, may_wobble)
   prove if is_steep(rounding, steepness) { rounding <= steepness / 2.0 }
-  barrier.remeasure(jitter_margin_factor * rounding, is_exact: is_steep(rounding, steepness))
+  barrier.remeasure(wobble_noise(rounding), is_exact: is_steep(rounding, steepness))
   @follow_barrier()
 }
 
 // Looks through the rest of a step for a watch's largest rise in a rounding of the time. Large
 // constants make a watch a saw's edge along a slanting wall, and jittering is too fine to show it.
-// A part that's leaving can slide down one of its teeth, but then it jumps up to the next.
+// A part that's leaving can slide down one of its teeth, but then it leaps up to the next.
 fn Lookout.steepest_rise(self, watch: Int, from: F64, step: Step, measure: Measure) -> F64 {
   var end = step.end.time
   var start = min(from, end - step.length() / 2.0)
@@ -176,7 +166,7 @@ fn Track.hold_barrier(edit self) {
 
   crossing = @crossing else return
   edit barrier = @barrier else return
-  barrier.hit(crossing.jump)
+  barrier.hit(crossing.grain.size)
   @follow_barrier()
   @has_rebounded = true
 }

@@ -2,19 +2,8 @@
 
 part of lookout
 
-// A watch's noise is this many times a change that's put down to rounding.
-const noise_factor = 16.0
-
 // How a watch approached zero is judged over this fraction of the step.
 const approach_fraction = 1.0 / 64.0
-
-// A jump is put down to rounding unless it's more than this, and this fraction of the watch's
-// range.
-const min_leap = 1e-4
-const min_leap_fraction = 1e-8
-
-// A watch is read coarsely if its steepness is less than this many of its jumps.
-const min_fine_jumps = 64.0
 
 // A watch that has crossed zero at the moment that's being handled.
 type Crossing {
@@ -22,27 +11,8 @@ type Crossing {
   is_event: Bool,
   // Its stance beforehand.
   from: Stance,
-  // How much its value changed across the narrowest bracket, and on its approach to that.
-  jump: F64,
-  approach: F64,
-  // How much it changed over many roundings just before, if its jump was large enough to ask.
-  steepness: F64,
+  grain: Grain,
 }
-  claim not (@jump < 0.0)
-
-// Whether its jump is small, or the watch is steep enough for rounding to explain it.
-fn Crossing.is_rounding(self, range: F64) -> Bool {
-  @jump <= max(min_leap, min_leap_fraction * range) or is_steep(@jump, @steepness)
-}
-
-fn is_steep(jump: F64, steepness: F64) -> Bool { steepness > 2.0 * jump }
-
-// Whether the watch is discontinuous here, as one that's only ever -1 or 1 is. A coarse sensor's
-// jump isn't a leap if there were others on its approach, but it isn't rounding either.
-fn Crossing.is_leap(self, range: F64) -> Bool { @jump > @approach and not @is_rounding(range) }
-
-// Whether its jump is a leap or a coarse watch's reading, however far the watch has come.
-fn Crossing.is_coarse(self) -> Bool { @jump > min_leap and @steepness < min_fine_jumps * @jump }
 
 // Moves on to a sample, or else to the first events before it, and then returns true.
 fn Lookout.pauses_before(
@@ -93,7 +63,7 @@ fn Lookout.pass_to(edit self, take sample: Sample, step: Step, measure: Measure)
   roundings = @moving_roundings(point, @latest.values, measure)
   steepnesses = @steepnesses_around(point, @latest.values, roundings, measure)
   for (watch, way) in crossed {
-    noise = noise_factor * roundings[watch]
+    noise = noise_of(roundings[watch])
     is_near = 0.0 < noise and @latest.values[watch].abs() <= noise
     if is_near and is_wobble(roundings[watch], steepnesses[watch]) {
       (@tracks[watch].stance, @tracks[watch].noise) = (:passing(way, Band.new(0.0, noise)), noise)
@@ -142,14 +112,14 @@ fn Lookout.cross_before(edit self, alarming: Sample, step: Step, measure: Measur
 
     // A crossing that isn't an event needs a margin too, or noise could make one by undoing it.
     if is_event or from.is_clear() {
-      jump = (value - before.values[watch]).abs()
-      approach = (before.values[watch] - approaching.values[watch]).abs()
-      if jump > min_leap and steepnesses.is_empty() {
+      change = value - before.values[watch]
+      if may_be_leap(change) and steepnesses.is_empty() {
         steepnesses = @steepnesses_behind(step, measure)
       }
 
       steepness = if steepnesses.is_empty() { 0.0 } else { steepnesses[watch] }
-      @tracks[watch].crossing = Crossing { direction, is_event, from, jump, approach, steepness }
+      grain = Grain.new(change, before.values[watch] - approaching.values[watch], steepness)
+      @tracks[watch].crossing = Crossing { direction, is_event, from, grain }
 
       // It can't cross again until this moment is settled.
       @tracks[watch].stance = :passing(direction, Band.new(0.0, F64.infinity()))
@@ -221,7 +191,7 @@ fn Track.settle(edit self, value: F64) {
 
   crossing = @crossing else return
   if crossing.from.is_clear() { @may_be_switched = false }
-  if crossing.is_leap(@range) {
+  if crossing.grain.is_leap(@range) {
     // One that lands on zero is still at this crossing.
     @stance = if value == 0.0 {
       :passing(crossing.direction, Band.new(0.0, 0.0))
@@ -232,7 +202,7 @@ fn Track.settle(edit self, value: F64) {
     return
   }
 
-  noise = if crossing.is_rounding(@range) { noise_factor * crossing.jump } else { 0.0 }
+  noise = crossing.grain.noise(@range)
 
   // One bracket can be narrow by chance, so a watch that hasn't left zero keeps what it knew.
   @noise = if crossing.from.is_clear() { noise } else { max(@noise, noise) }
@@ -240,13 +210,13 @@ fn Track.settle(edit self, value: F64) {
 }
 
 // A band is no wider than its watch's overlap and noise. That noise is at most 16 of the watch's
-// jumps, and only if such a jump could be rounding.
+// grains, and only if such a grain could be rounding.
 spec fn Track.has_settled(self, earlier: Track, overlap: F64) -> Bool {
   crossing = earlier.crossing else return identical(self, earlier)
-  jump = crossing.jump
-  may_be_rounding = jump <= 1e-4 or jump <= 1e-8 * earlier.range or crossing.steepness > 2.0 * jump
+  (grain, steepness) = (crossing.grain.size, crossing.grain.steepness)
+  may_be_rounding = grain <= 1e-4 or grain <= 1e-8 * earlier.range or steepness > 2.0 * grain
   @stance.band().is_within(overlap, @noise)
-    and (@noise <= earlier.noise or (may_be_rounding and @noise <= 16.0 * jump))
+    and (@noise <= earlier.noise or (may_be_rounding and @noise <= 16.0 * grain))
 }
 
 fn Lookout.note_crowding(edit self, step: Step) {

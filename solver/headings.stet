@@ -8,9 +8,6 @@ part of lookout
 const min_growth_factor = 0.5
 const max_growth_factor = 2.5
 
-// Rounding may be this many times what it was measured to be, if a watch has large constants.
-const hidden_rounding_factor = 16.0
-
 // A speed counts for nothing if it takes this many times longer to show than a watch took to trip.
 const creep_factor = 1000.0
 
@@ -68,7 +65,7 @@ fn Lookout.headings(
     var longer = List<F64>()
     for watch in unknown {
       // The margin won't do here, since a tie window widens it until a slow watch seems stopped.
-      noise = max(@tracks[watch].noise, jitter_margin_factor * roundings[watch])
+      noise = max(@tracks[watch].noise, wobble_noise(roundings[watch]))
       direction = Band.new(0.0, noise).departure(changes[watch]) else continue
       if longer.is_empty() {
         longer = @changes_across(from, offset_ratio * offset, measure)

@@ -97,7 +97,7 @@ fn Lookout.steepnesses_around(
   roundings: [F64],
   measure: Measure,
 ) -> List<F64> {
-  if roundings.any(rounding => not is_wobble(rounding, 0.0)) {
+  if roundings.any(rounding => not is_slight(rounding)) {
     @moving_roundings(point, values, measure, steepness_roundings)
   } else {
     List.filled(values.size, 0.0)
@@ -113,11 +113,6 @@ fn Lookout.steepnesses_behind(self, step: Step, measure: Measure) -> List<F64> {
   var changes = @sample(@latest.time - run_up, state, measure).values
   for watch, edit change in changes { change = (@latest.values[watch] - change).abs() }
   changes
-}
-
-// Whether a jitter's move is small, or else the watch is steep enough for rounding to explain it.
-fn is_wobble(rounding: F64, steepness: F64) -> Bool {
-  jitter_margin_factor * rounding <= min_leap or is_steep(rounding, steepness)
 }
 
 // The rounding of each part of a state, or 0 for one that's still.

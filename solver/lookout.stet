@@ -20,6 +20,11 @@ import ./model { Measure, call_measure }
 import ./pile_up { Crowding }
 import ./problem { Options, Problem }
 import ./quartic { fourth_difference, last_position }
+import ./rounding {
+  Grain, hidden_rounding_factor, is_as_rough, is_resting, is_slight, is_steep, is_wobble,
+  largest_wobble, max_small_barrier_noise, may_be_leap, noise_after_reset, noise_at_zero, noise_of,
+  placed_barrier_noise, wobble_noise,
+}
 import ./sampling {
   finest_spacing, growth_for, offset_ratio, quarter_times, rising_offsets, tie_horizon,
 }

@@ -176,7 +176,7 @@ fn Lookout.noises_at(self, point: Point, values: [F64], measure: Measure) -> Lis
   }
 
   roundings = @placed_roundings(point, values, measure)
-  roundings.map(rounding => if rounding <= min_leap { noise_factor * rounding } else { 0.0 })
+  roundings.map(rounding => noise_at_zero(rounding) else 0.0)
 }
 
 // Takes up the marked watches once `resume` has run. Whatever stance that guessed for one that has

@@ -2,12 +2,6 @@
 
 part of lookout
 
-// A margin is at least this many times the change that jittering the moving parts makes.
-const jitter_margin_factor = 4.0
-
-// A watch that has never been further from zero than this many times its noise has been resting.
-const resting_factor = 1000.0
-
 // A watch that's left more than this many overlaps from zero has been reset. One isn't enough,
 // since a handler may mirror an overlap that its neighbors' handlers have just deepened.
 const undo_factor = 4.0
@@ -33,12 +27,11 @@ fn Lookout.hold_at_zero(edit self, from: Point, measure: Measure) {
   is_start = from.time == @start
   if not (is_start or @tracks.any(track => track.stance is :on_zero)) { return }
 
-  jumps = @placed_roundings(from, @latest.values, measure)
+  roundings = @placed_roundings(from, @latest.values, measure)
   for watch, edit track in @tracks {
     value = @latest.values[watch]
-    jump = jumps[watch]
-    noise = noise_factor * jump
-    if jump <= min_leap and (track.stance is :on_zero or (is_start and value.abs() <= noise)) {
+    noise = noise_at_zero(roundings[watch]) else continue
+    if track.stance is :on_zero or (is_start and value.abs() <= noise) {
       track.noise = noise
       track.stance = :held(:falling, Band.new(0.0, noise))
     }
@@ -79,7 +72,7 @@ fn Track.widen(edit self, arrived: F64, rounding: F64, steepness: F64) {
   proved require not (rounding < 0.0)
   claim @has_widened(old self, arrived, steepness)
 
-  noise = jitter_margin_factor * rounding
+  noise = wobble_noise(rounding)
   if @stance.is_clear() or not is_wobble(rounding, steepness) { return }
 
   prove if is_steep(rounding, steepness) { rounding <= steepness / 2.0 }
@@ -143,7 +136,9 @@ fn Lookout.nudges(self, resumed: Sample, is_for_marks: Bool) -> List<Nudge> {
   nudges
 }
 
-fn Track.has_crossed_coarsely(self) -> Bool { @crossing is some(crossing) and crossing.is_coarse() }
+fn Track.has_crossed_coarsely(self) -> Bool {
+  @crossing is some(crossing) and crossing.grain.is_coarse()
+}
 
 fn Track.has_undone_overlap(self, from: F64, to: F64, passed_on: F64 = 0.0) -> Bool {
   reach = undo_factor * max(from.abs(), passed_on) + hidden_rounding_factor * @noise
@@ -272,8 +267,6 @@ fn Track.is_false_start(self, heading: Direction?, value_ahead: F64) -> Bool {
 }
 
 fn Track.is_resting(self) -> Bool { is_resting(@range, @noise) }
-
-fn is_resting(range: F64, noise: F64) -> Bool { range <= resting_factor * noise }
 
 // Looks at the watches between two handlers of one moment. If the second undoes a rebound, nothing
 // afterward would tell that new hit from the first one carrying on.

@@ -65,8 +65,8 @@ pub fn is_too_fast_for(values: [F64; 5], move: F64) -> Bool {
   move / close_fraction > 2.0 * pace(values)
 }
 
-// The most that it changes from one value to the next, apart from one jump with values on both
-// sides to show that it wasn't heading for zero. A jump is rough at every scale, but hides nothing.
+// The most that it changes from one value to the next, apart from one leap with values on both
+// sides to show that it wasn't heading for zero. A leap is rough at every scale, but hides nothing.
 fn pace(values: [F64; 5]) -> F64 {
   [a, b, c, d] = changes(values)
   max(max(a, d), min(b, c))

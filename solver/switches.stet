@@ -92,7 +92,7 @@ fn Lookout.stale_watches(self, from: Point, resumed: Sample, measure: Measure) -
   if stale.is_empty() { return stale }
 
   roundings = @placed_roundings(from, resumed.values, measure)
-  stale.retain(watch => noise_factor * roundings[watch] < min_noise_ratio * @tracks[watch].noise)
+  stale.retain(watch => noise_of(roundings[watch]) < min_noise_ratio * @tracks[watch].noise)
   stale
 }
 
@@ -141,7 +141,7 @@ fn Lookout.remeasure(edit self, watches: [Int], from: Point, resumed: Sample, me
 
   roundings = @placed_roundings(from, resumed.values, measure)
   for watch in watches {
-    noise = noise_factor * roundings[watch]
+    noise = noise_of(roundings[watch])
 
     // A value that was only rounding is no overlap on the new scale.
     rested_at = @latest.values[watch]
@@ -183,9 +183,6 @@ fn Lookout.start_afresh(edit self, watches: [Int], from: Point, measure: Measure
   for watch in watches {
     edit track = @tracks[watch]
     track.range = @latest.values[watch].abs()
-    noise = noise_factor * roundings[watch]
-
-    // Far from zero, its rounding may be coarse enough to hide a dip.
-    track.noise = if is_resting(track.range, noise) and noise <= min_leap { noise } else { 0.0 }
+    track.noise = noise_after_reset(roundings[watch], track.range)
   }
 }
