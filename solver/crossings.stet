@@ -1,4 +1,4 @@
-// Locates the crossings of one moment, and sets their watches up for what follows.
+// Locates the crossings of one moment.
 
 part of lookout
 
@@ -69,17 +69,6 @@ fn Lookout.pass_to(edit self, take sample: Sample, step: Step, measure: Measure)
       (@tracks[watch].stance, @tracks[watch].noise) = (:passing(way, Band.new(0.0, noise)), noise)
     }
   }
-}
-
-// Sets the watches up for a pause at the latest sample.
-fn Lookout.pause(edit self, step: Step) {
-  claim identical((@latest, @end), (old @latest, old @end))
-
-  @settle()
-  @note_sides()
-  @note_crowding(step)
-  @hold_barriers()
-  @reach = step.length()
 }
 
 // Moves to the first alarming time before this sample, and notes the watches that cross there.
@@ -158,81 +147,6 @@ fn Lookout.cross_ties(edit self, extra_times: [F64], step: Step, measure: Measur
 
     while @latest.time < sample.time and not @latest.has_nan() and @is_alarming(sample) {
       _ = @cross_before(sample, step, measure)
-    }
-  }
-}
-
-// Gives a band to each watch that has just crossed, unless it leapt clear. A barrier's is overruled
-// before the run goes on.
-fn Lookout.settle(edit self) {
-  claim @tracks.size == (old @tracks).size
-  claim every watch, track in @tracks {
-    track.has_settled((old @tracks)[watch], @latest.value(watch))
-  }
-
-  for watch, edit track in @tracks { track.settle(@latest.values[watch]) }
-}
-
-fn Track.settle(edit self, value: F64) {
-  claim @has_settled(old self, value)
-
-  // A crossing is one event. Going on from there, however far, isn't another.
-  claim if old @crossing is some(crossed) {
-    every further: F64 {
-      is_onward = if crossed.direction is :rising {
-        0.0 <= value <= further
-      } else {
-        further <= value <= 0.0
-      }
-
-      not is_onward or @event(further) is none
-    }
-  }
-
-  crossing = @crossing else return
-  if crossing.from.is_clear() { @may_be_switched = false }
-  if crossing.grain.is_leap(@range) {
-    // One that lands on zero is still at this crossing.
-    @stance = if value == 0.0 {
-      :passing(crossing.direction, Band.new(0.0, 0.0))
-    } else {
-      Stance.of(value)
-    }
-
-    return
-  }
-
-  noise = crossing.grain.noise(@range)
-
-  // One bracket can be narrow by chance, so a watch that hasn't left zero keeps what it knew.
-  @noise = if crossing.from.is_clear() { noise } else { max(@noise, noise) }
-  @stance = :passing(crossing.direction, Band.new(value, noise).union(Band.new(0.0, @noise)))
-}
-
-// A band is no wider than its watch's overlap and noise. That noise is at most 16 of the watch's
-// grains, and only if such a grain could be rounding.
-spec fn Track.has_settled(self, earlier: Track, overlap: F64) -> Bool {
-  crossing = earlier.crossing else return identical(self, earlier)
-  (grain, steepness) = (crossing.grain.size, crossing.grain.steepness)
-  may_be_rounding = grain <= 1e-4 or grain <= 1e-8 * earlier.range or steepness > 2.0 * grain
-  @stance.band().is_within(overlap, @noise)
-    and (@noise <= earlier.noise or (may_be_rounding and @noise <= 16.0 * grain))
-}
-
-fn Lookout.note_crowding(edit self, step: Step) {
-  for watch, track in @tracks {
-    if track.crossing is some(crossing) and crossing.is_event {
-      @crowding.note(
-        watch,
-        @latest.time,
-        crossing.from,
-        track.stance,
-        track.barrier,
-        track.has_rebounded,
-        step.length(),
-        @lull.usual_step,
-        @waited(),
-      )
     }
   }
 }

@@ -1,5 +1,6 @@
 // Follows the watches along each step, and finds the first moment at which any has an event.
 
+part bands
 part barriers
 part changes
 part crossings
@@ -8,8 +9,11 @@ part headings
 part jitter
 part jump_rules
 part marks
+part nudges
 part pacing
+part pauses
 part rebounds
+part restarts
 part switches
 
 import ./barrier { Barrier }
@@ -73,6 +77,8 @@ fn Track.event(self, value: F64) -> Direction? { @watch.trigger.event(@stance, v
 
 fn Track.is_passing(self) -> Bool { @stance is :passing(_, _) }
 
+fn Track.is_resting(self) -> Bool { is_resting(@range, @noise) }
+
 pub type Lookout {
   tracks: List<Track>,
   // The run's span. The watches are never asked about a time outside it.
@@ -110,51 +116,6 @@ pub fn Lookout.new(problem: Problem) -> Lookout {
     lull: Lull { start: problem.start },
     crowding: Crowding.new(watches.size, problem.start, problem.options.min_event_gap),
   }
-}
-
-// Takes up the watches at the start of the run, or after handlers have had their turn. A watch that
-// they've moved takes its new stance, and only `jumps` finds events for that.
-pub fn Lookout.resume(edit self, from: Point, measure: Measure) {
-  claim identical(@end, old @end)
-  claim if succeeds { identical(@latest.time, from.time) }
-  claim if fails Ending(ending) { ending is :watch_not_finite(_) }
-  claim @tracks.size == (old @tracks).size
-
-  // A band only grows to reach where its watch was left, give or take noise. However far the
-  // handlers have moved a watch, that's never taken for noise.
-  claim if succeeds { @has_bands_within(old self, @latest) }
-
-  // If they've undone no overlap, each watch that they've moved clear takes the side that it's on.
-  claim if succeeds and (old self).is_all_reset(@latest) {
-    every watch, track in @tracks {
-      left = @latest.value(watch)
-      not (old @tracks)[watch].is_moved_clear((old @latest).value(watch), left)
-        or identical(track.stance, Stance.of(left))
-    }
-  }
-
-  @resumed_at = from.time
-  if @has_crossings() { @lull = Lull { start: from.time } }
-  resumed = @finite_sample(from.time, from.state, measure)
-  last_arrival = @arrival.take()
-  if last_arrival is some(arrival) { @refit_bands(arrival, from, resumed, measure) }
-
-  spec refitted = self
-  reset = @follow_handlers(resumed)
-  proof if (old self).is_all_reset(resumed) {
-    resets_nudge_nothing(old self, refitted, self, resumed)
-  }
-
-  prove @has_bands_within(old self, resumed)
-  @latest = resumed
-  @start_afresh(reset, from, measure)
-  prove @has_bands_within(old self, @latest)
-  @hold_at_zero(from, measure)
-  prove @has_bands_within(old self, @latest)
-  @crowding.see(@latest.values)
-  if last_arrival is some(arrival) { @hold_rebounds(arrival, from, measure) }
-  prove @has_bands_within(old self, @latest)
-  for edit track in @tracks { (track.crossing, track.was_turned_back) = (none, false) }
 }
 
 // Follows the watches to the end of a step, or else returns the time at which the run has to pause.
@@ -244,9 +205,6 @@ pub fn Lookout.finite_sample(self, time: F64, state: [F64], measure: Measure) ->
 
   sample
 }
-
-// Whether any watch has crossed at this pause. If none has, it's only for a change.
-fn Lookout.has_crossings(self) -> Bool { @tracks.any(track => track.crossing is not none) }
 
 fn Lookout.is_alarming(self, sample: Sample) -> Bool {
   for watch, value in sample.values {
