@@ -61,25 +61,12 @@ spec fn Track.has_settled(self, earlier: Track, overlap: F64) -> Bool {
 
 // The narrowest bracket of a crossing may only show the rounding of the finest part of the state.
 // This widens the margins for all that are moving, such as the x of a ball that has hit a slope.
-// A large rounding only counts on arrival, and if the watch is steep enough to explain it.
-fn Lookout.widen_margins(
-  edit self,
-  point: Point,
-  values: [F64],
-  measure: Measure,
-  is_arrival: Bool = false,
-) {
+// A large rounding only counts if its watch's steepness explains it.
+fn Lookout.widen_margins(edit self, roundings: [F64], steepnesses: [F64]) {
+  proved require every rounding in roundings { not (rounding < 0.0) }
   claim @tracks.size == (old @tracks).size and identical(@latest, old @latest)
   claim every watch, track in @tracks {
-    steepest = if is_arrival { F64.infinity() } else { 0.0 }
-    track.has_widened((old @tracks)[watch], @latest.value(watch), steepest)
-  }
-
-  roundings = @moving_roundings(point, values, measure)
-  steepnesses = if is_arrival {
-    @steepnesses_around(point, values, roundings, measure)
-  } else {
-    List.filled(roundings.size, 0.0)
+    track.has_widened((old @tracks)[watch], @latest.value(watch), steepnesses.get(watch) else 0.0)
   }
 
   for watch, edit track in @tracks {

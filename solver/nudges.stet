@@ -13,10 +13,23 @@ const nudge_factor = 16.0
 // How far the undoing of one watch's overlap may have moved the others.
 data Nudge { source: Int, size: F64 }
 
+// The nudges that one moment's handlers may have given, with the largest first.
+data Nudges { for_unmarked: List<Nudge>, for_marked: List<Nudge> }
+
 // A handler that sets a part back on its wall moves it by about a margin, and so may nudge it into
-// a neighbor. The largest comes first. Moving a coarse watch on to its next reading looks just like
-// mirroring its overlap, so that isn't allowed to nudge a marked watch.
-fn Lookout.nudges(self, resumed: Sample, is_for_marks: Bool) -> List<Nudge> {
+// a neighbor. Moving a coarse watch on to its next reading looks just like mirroring its overlap,
+// so that isn't allowed to nudge a marked watch.
+fn Lookout.nudges(self, resumed: Sample) -> Nudges {
+  claim every nudge in result.for_unmarked { @allows(nudge, resumed) }
+  claim every nudge in result.for_marked { @allows(nudge, resumed) }
+
+  Nudges {
+    for_unmarked: @nudges_from(resumed, _ => true),
+    for_marked: @nudges_from(resumed, track => not track.has_crossed_coarsely()),
+  }
+}
+
+fn Lookout.nudges_from(self, resumed: Sample, is_source: fn(Track) -> Bool) -> List<Nudge> {
   claim every nudge in result { @allows(nudge, resumed) }
 
   var deepest = 0.0
@@ -25,7 +38,7 @@ fn Lookout.nudges(self, resumed: Sample, is_for_marks: Bool) -> List<Nudge> {
       @tracks[other].crossing is not none and deepest == @latest.value(other).abs()
     }
 
-    if is_for_marks and track.has_crossed_coarsely() { continue }
+    if not is_source(track) { continue }
 
     (from, to) = (@latest.values[watch], resumed.values[watch])
     if track.has_undone_overlap(from, to) { deepest = max(deepest, from.abs()) }
@@ -34,7 +47,7 @@ fn Lookout.nudges(self, resumed: Sample, is_for_marks: Bool) -> List<Nudge> {
   // That overlap may have been passed to a neighbor, whose own handler then mirrored it.
   var nudges = List<Nudge>()
   for watch, track in @tracks {
-    if is_for_marks and track.has_crossed_coarsely() { continue }
+    if not is_source(track) { continue }
 
     (from, to) = (@latest.values[watch], resumed.values[watch])
     if track.has_undone_overlap(from, to, passed_on: deepest) {
@@ -48,6 +61,19 @@ fn Lookout.nudges(self, resumed: Sample, is_for_marks: Bool) -> List<Nudge> {
 
   nudges.sort_by(nudge => -nudge.size)
   nudges
+}
+
+// The furthest that any other watch may have nudged this one.
+fn nudge_by_others(nudges: [Nudge], watch: Int) -> F64 {
+  nudges.first_where(nudge => nudge.source != watch)?.size else 0.0
+}
+
+// Undoing its own overlap only takes a watch back as far as zero, give or take rounding.
+fn Track.nudge_by_itself(self, from: F64, to: F64) -> F64 {
+  if not @has_undone_overlap(from, to) { return 0.0 }
+
+  way_back = if (to < from) == (from > 0.0) { from.abs() } else { 0.0 }
+  way_back + hidden_rounding_factor * @noise
 }
 
 fn Track.has_crossed_coarsely(self) -> Bool {

@@ -51,7 +51,8 @@ fn Lookout.note_crowding(edit self, step: Step) {
 }
 
 pub fn Lookout.note_arrival(edit self, point: Point, measure: Measure) {
-  @widen_margins(point, @latest.values, measure, is_arrival: true)
+  roundings = @moving_roundings(point, @latest.values, measure)
+  @widen_margins(roundings, @steepnesses_around(point, @latest.values, roundings, measure))
   @reach = @reach_from(@reach)
   headings = @headings(point, measure, Track.is_passing)
   ahead = @values_along(point, approach_fraction * @reach, measure)

@@ -57,37 +57,49 @@ fn Lookout.follow_handlers(edit self, resumed: Sample) -> List<Int> {
     0 <= watch < @tracks.size and @tracks[watch].stance.is_clear()
   }
 
-  for_unmarked = @nudges(resumed, is_for_marks: false)
-  for_marks = @nudges(resumed, is_for_marks: true)
+  nudges = @nudges(resumed)
   var reset = List<Int>()
   for watch, edit track in @tracks {
     (from, to) = (@latest.values[watch], resumed.values[watch])
     if to == from { continue }
 
-    // Undoing its own overlap only takes a watch back as far as zero, give or take rounding.
-    has_undone = track.has_undone_overlap(from, to)
-    way_back = if (to < from) == (from > 0.0) { from.abs() } else { 0.0 }
-    by_itself = if has_undone { way_back + hidden_rounding_factor * track.noise } else { 0.0 }
-    nudges = if track.mark is none { for_unmarked } else { for_marks }
-    by_others = nudges.first_where(nudge => nudge.source != watch)?.size else 0.0
-    prove if has_undone { (old self).may_have_undone(watch, resumed) }
-    proof a_nudge_is_small(old self, watch, resumed, nudges, by_itself)
-    is_far = not track.is_near_band(to)
-    track.stance = track.stance_after_jump(from, to, by_itself + by_others)
-    if not track.stance.is_clear() {
-      if is_far { track.may_be_switched = true }
-      continue
-    }
-
-    if has_undone or max(from.abs(), to.abs()) < by_others {
-      // Its parts are as good as touching. If noise trips it, that mustn't pass for going through.
-      track.has_rebounded = true
-    } else if (to - from).abs() >= by_others {
-      reset.push(watch)
-    }
+    allowed = if track.mark is none { nudges.for_unmarked } else { nudges.for_marked }
+    prove if track.has_undone_overlap(from, to) { (old self).may_have_undone(watch, resumed) }
+    proof a_nudge_is_small(old self, watch, resumed, allowed, track.nudge_by_itself(from, to))
+    if track.follow_jump(from, to, nudge_by_others(allowed, watch)) is :reset { reset.push(watch) }
   }
 
   reset
+}
+
+// What a jump has done to a watch.
+type Landing =
+  // It's at zero, or in a band.
+  | not_clear
+  // It's clear, but its parts are as good as touching.
+  | touching
+  // It's clear, and has moved by no more than a nudge.
+  | nudged
+  | reset
+
+// Takes a watch to where it has jumped, given how far others may have nudged it.
+fn Track.follow_jump(edit self, from: F64, to: F64, by_others: F64) -> Landing {
+  proved require not to.is_nan()
+
+  is_far = not @is_near_band(to)
+  @stance = @stance_after_jump(from, to, @nudge_by_itself(from, to) + by_others)
+  landing = @landing(from, to, by_others)
+  if landing is :not_clear and is_far { @may_be_switched = true }
+
+  // If noise then trips it, that mustn't pass for going through.
+  if landing is :touching { @has_rebounded = true }
+  landing
+}
+
+fn Track.landing(self, from: F64, to: F64, by_others: F64) -> Landing {
+  if not @stance.is_clear() { return :not_clear }
+  if @has_undone_overlap(from, to) or max(from.abs(), to.abs()) < by_others { return :touching }
+  if (to - from).abs() >= by_others { :reset } else { :nudged }
 }
 
 // A watch that has only been nudged over zero hasn't left its side, and can still be hit from

@@ -61,7 +61,8 @@ fn Lookout.refit_bands(
   switched = @rescale(moving, arrival, from, resumed, measure)
   @remeasure(resting + stale, from, resumed, measure)
   if arrival.has_woken(from) or not switched.is_empty() {
-    @widen_margins(from, resumed.values, measure)
+    // Steepness doesn't count where handlers have put a watch.
+    @widen_margins(@moving_roundings(from, resumed.values, measure), List.filled(@tracks.size, 0.0))
   }
 
   // Being switched is neither a nudge nor the undoing of an overlap.
