@@ -1,7 +1,7 @@
 // Follows the watches along each step, and finds the first moment at which any has an event.
 
 part bands
-part barriers
+part barrier_tracks
 part changes
 part crossings
 part dips

@@ -1,5 +1,6 @@
 // Keeps a run open between frames. Its steps never stop for a frame, so it's usually partway
-// through one. A single run is one of these that's advanced straight to its end.
+// through one. A single run is one of these that's advanced straight to its end. C++ knows it as
+// `motion::Run`.
 
 import ./ending { Ending }
 import ./events {
@@ -344,7 +345,7 @@ fn OpenRun.follow(
     stride = if @ahead.take() is some(ahead) {
       ahead.stride
     } else {
-      @run.advance(until, rates, measure)
+      @run.take_stride(until, rates, measure)
     }
 
     @outputs.record_before(min(@run.time, until), edit values, time => stride.step.state_at(time))

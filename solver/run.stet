@@ -58,7 +58,7 @@ pub spec fn Run.has_taken(self, stride: Stride) -> Bool {
 // Whether these include each event that the run has paused for so far, and each jump's.
 pub spec fn has_every_event_found(events: [Event]) -> Bool {
   has_every_jump_found(events)
-    and every Run.advance returned stride {
+    and every Run.take_stride returned stride {
       if stride.events is some(found) {
         every event in found { events.has(event) }
       }
@@ -73,7 +73,7 @@ spec fn has_every_jump_found(events: [Event]) -> Bool {
 
 // Takes one step, as far as its first events. Fails with an Ending if the run can't go on. The end
 // of the frame only decides whether to keep what `rewind` needs.
-pub fn Run.advance(edit self, frame_end: F64, rates: Rates, measure: Measure) -> Stride {
+pub fn Run.take_stride(edit self, frame_end: F64, rates: Rates, measure: Measure) -> Stride {
   proved require @time < @problem.end
   claim identical(@problem, old @problem)
   claim if succeeds { @time > old @time } else { identical(@time, old @time) }

@@ -1,4 +1,5 @@
-// Keeps each barrier's stance in step with where it was left, and measures its rounding.
+// Keeps each barrier's track in step with its `Barrier`, which decides where it's next hit, and
+// measures its rounding.
 
 part of lookout
 
