@@ -23,12 +23,12 @@ spec fn Track.obeys_barrier(self) -> Bool {
   }
 }
 
-// Takes up the barriers once `resume` has run. Whatever stance that guessed for one is overruled.
-pub fn Lookout.place_barriers(edit self, from: Point, measure: Measure) {
+// Takes up the barriers where they've been left. There's no cause at the start.
+fn Lookout.place_barriers(edit self, from: Point, cause: Cause?, measure: Measure) {
   claim @tracks.size == (old @tracks).size and identical((@latest, @end), (old @latest, old @end))
   claim if succeeds {
     every watch, track in @tracks {
-      track.is_placed((old @tracks)[watch], @latest.value(watch), old @waited() > 0.0)
+      track.is_placed((old @tracks)[watch], @latest.value(watch), cause)
     }
   }
 
@@ -39,19 +39,19 @@ pub fn Lookout.place_barriers(edit self, from: Point, measure: Measure) {
   }
 
   roundings = if is_any_moved { @placed_roundings(from, values, measure) } else { [] }
-  is_change = @waited() > 0.0
   for watch, edit track in @tracks {
-    track.place_barrier(values[watch], if is_any_moved { roundings[watch] } else { 0.0 }, is_change)
+    track.place_barrier(values[watch], if is_any_moved { roundings[watch] } else { 0.0 }, cause)
   }
 }
 
-fn Track.place_barrier(edit self, value: F64, rounding: F64, is_change: Bool) {
-  claim @is_placed(old self, value, is_change)
+fn Track.place_barrier(edit self, value: F64, rounding: F64, cause: Cause?) {
+  claim @is_placed(old self, value, cause)
 
   edit barrier = @barrier else return
 
   // Rounding this large can't always be measured anew, so changes mustn't drop it at every frame.
-  is_kept = is_change and value == barrier.latest and is_as_rough(rounding, barrier.noise)
+  is_kept =
+    cause == :change_later and value == barrier.latest and is_as_rough(rounding, barrier.noise)
   if barrier.is_moved(value) and not is_kept {
     barrier.place(value, placed_barrier_noise(rounding))
   }
@@ -61,15 +61,15 @@ fn Track.place_barrier(edit self, value: F64, rounding: F64, is_change: Bool) {
 
 // A barrier that has been moved, however far, is left there with no event for the jump. One that
 // hasn't is still where it was left before. So may one be that reads zero on both sides of a
-// change. No other watch is touched.
-spec fn Track.is_placed(self, earlier: Track, value: F64, is_change: Bool) -> Bool {
+// change between events. No other watch is touched.
+spec fn Track.is_placed(self, earlier: Track, value: F64, cause: Cause?) -> Bool {
   before = earlier.barrier else return identical(self, earlier)
   barrier = @barrier else return false
   @obeys_barrier()
     and if value == before.latest and value != 0.0 {
       identical(barrier, before)
     } else {
-      (is_change and value == before.latest and identical(barrier, before))
+      (cause == :change_later and value == before.latest and identical(barrier, before))
         or (identical((barrier.left, barrier.peak), (value, value))
           and barrier.noise <= 0.0004
           and @event(value) is none)

@@ -179,9 +179,8 @@ fn Lookout.noises_at(self, point: Point, values: [F64], measure: Measure) -> Lis
   roundings.map(rounding => noise_at_zero(rounding) else 0.0)
 }
 
-// Takes up the marked watches once `resume` has run. Whatever stance that guessed for one that has
-// just leapt is overruled.
-pub fn Lookout.place_marks(edit self, from: Point, measure: Measure) {
+// Takes up the marked watches where they've been left.
+fn Lookout.place_marks(edit self, from: Point, measure: Measure) {
   claim identical((@latest, @end), (old @latest, old @end))
 
   values = @latest.values

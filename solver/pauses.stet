@@ -1,13 +1,32 @@
-// Records how the watches stand when the run pauses, before any handler or change has touched them.
+// Records how the watches stand when the run pauses. A pause goes like this:
+// 1. `scan` stops at a crossing, or `rewind` at a change's time. Either calls `pause`.
+// 2. `note_arrival` looks at the watches before anything has touched them.
+// 3. Handlers and changes have their turns. `note_turns` looks between them, and `jumps` after each
+//    round. A stop only draws this stage out, so a change after one is part of the same pause.
+// 4. `resume` takes up the watches where they've been left.
 
 part of lookout
 
 // A look for a heading may go on for as long as its watch took to move by this many margins.
 const look_margins = 16.0
 
+// Why the run has paused.
+type Cause =
+  // A watch has crossed, even if it took a change to show that a tie window was holding it.
+  | crossings
+  // A change came at the time of the start or the last crossings, once the run had resumed there.
+  | change_at_once
+  | change_later
+
 // The state and the watches' headings and slopes at the latest pause, before any handler had run,
 // and the time since the last event.
-data Arrival { point: Point, headings: List<Heading?>, slopes: List<F64>, waited: F64 }
+data Arrival {
+  cause: Cause,
+  point: Point,
+  headings: List<Heading?>,
+  slopes: List<F64>,
+  waited: F64,
+}
 
 // Whether the handlers have set a part of the state moving that was still.
 fn Arrival.has_woken(self, point: Point) -> Bool {
@@ -17,9 +36,6 @@ fn Arrival.has_woken(self, point: Point) -> Bool {
 
   false
 }
-
-// Whether any watch has crossed at this pause. If none has, it's only for a change.
-fn Lookout.has_crossings(self) -> Bool { @tracks.any(track => track.crossing is not none) }
 
 // Sets the watches up for a pause at the latest sample.
 fn Lookout.pause(edit self, step: Step) {
@@ -61,7 +77,12 @@ pub fn Lookout.note_arrival(edit self, point: Point, measure: Measure) {
   }
 
   slopes = @slopes(@latest, point.state, point.rates, measure)
-  @arrival = Arrival { point, headings, slopes, waited: @waited() }
+  @arrival = Arrival { cause: @cause(), point, headings, slopes, waited: @waited() }
+}
+
+fn Lookout.cause(self) -> Cause {
+  if @tracks.any(track => track.crossing is not none) { return :crossings }
+  if @waited() > 0.0 { :change_later } else { :change_at_once }
 }
 
 // A step's length is far enough to show a heading, unless the watch has hardly moved in the whole

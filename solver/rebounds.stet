@@ -49,7 +49,7 @@ fn Lookout.hold_rebounds(edit self, arrival: Arrival, from: Point, measure: Meas
 
   replayed = @headings(with_modes_of(arrival.point, from.state), measure, Track.is_passing)
   headings = @headings(from, measure, Track.is_passing)
-  is_change = not @has_crossings()
+  is_change = arrival.cause is :change_at_once | :change_later
   for watch, edit track in @tracks {
     :passing(crossed, band) = track.stance else continue
     was_moving = arrival.headings[watch]?.direction == crossed

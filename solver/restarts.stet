@@ -2,9 +2,25 @@
 
 part of lookout
 
-// Takes up the watches at the start of the run, or after handlers have had their turn. A watch that
-// they've moved takes its new stance, and only `jumps` finds events for that.
+// Takes up the watches at the start of the run, or after a pause. A watch that has been moved takes
+// its new stance, and only `jumps` finds events for that.
 pub fn Lookout.resume(edit self, from: Point, measure: Measure) {
+  claim identical(@end, old @end)
+  claim if succeeds { identical(@latest.time, from.time) }
+  claim if fails Ending(ending) { ending is :watch_not_finite(_) }
+
+  cause = @arrival?.cause
+  @resumed_at = from.time
+  if cause == :crossings { @lull = Lull { start: from.time } }
+  @place_tracks(from, measure)
+
+  // Barriers, and marked watches that have just jumped, have rules of their own that outrank those.
+  @place_barriers(from, cause, measure)
+  @place_marks(from, measure)
+}
+
+// Gives each watch its stance and noise, by the rules that they all share.
+fn Lookout.place_tracks(edit self, from: Point, measure: Measure) {
   claim identical(@end, old @end)
   claim if succeeds { identical(@latest.time, from.time) }
   claim if fails Ending(ending) { ending is :watch_not_finite(_) }
@@ -23,8 +39,6 @@ pub fn Lookout.resume(edit self, from: Point, measure: Measure) {
     }
   }
 
-  @resumed_at = from.time
-  if @has_crossings() { @lull = Lull { start: from.time } }
   resumed = @finite_sample(from.time, from.state, measure)
   last_arrival = @arrival.take()
   if last_arrival is some(arrival) { @refit_bands(arrival, from, resumed, measure) }

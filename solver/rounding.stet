@@ -9,7 +9,7 @@
 // A small change is rounding. So is a large one, if the watch is steep enough to explain it. The
 // rules below differ from that in three ways:
 // - Steepness only counts where a watch has arrived by itself. Where it has been put, its noise has
-//   to be small, so that no handler can leave it deaf. `Lookout.resume` claims that.
+//   to be small, so that no handler can leave it deaf. `Lookout.place_tracks` claims that.
 // - A watch that's put at zero would trip at once with no noise, so only its measurement has to be
 //   small. For one that has a band already, or is clear, the noise itself has to be.
 // - A new band has only one measurement to go by, so it allows 16 times that. A band that's widened

@@ -123,8 +123,6 @@ fn Run.resume(edit self, rates: Rates, measure: Measure) -> Stepper {
   if @cut.take() is some(cut) { from.carry_remainders(cut) }
   stepper = Stepper.new(from, @problem.end, @problem.options, rates)
   @lookout.resume(from, measure)
-  @lookout.place_barriers(from, measure)
-  @lookout.place_marks(from, measure)
   @lookout.check_pace(from, stepper.length, measure)
   @lookout.find_usual_step(length => {
     var trial = copy stepper
