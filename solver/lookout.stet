@@ -21,7 +21,7 @@ import ./ending { Ending }
 import ./events { Event, is_moment }
 import ./locate { Bracket, Sample, narrow }
 import ./model { Measure, call_measure }
-import ./pile_up { Crowding }
+import ./pile_up { Crowding, Hit, Pace }
 import ./problem { Options, Problem }
 import ./quartic { fourth_difference, last_position }
 import ./rounding {

@@ -49,19 +49,19 @@ fn Lookout.pause(edit self, step: Step) {
 }
 
 fn Lookout.note_crowding(edit self, step: Step) {
+  pace = Pace { step: step.length(), usual_step: @lull.usual_step, waited: @waited() }
   for watch, track in @tracks {
     if track.crossing is some(crossing) and crossing.is_event {
-      @crowding.note(
+      hit = Hit {
         watch,
-        @latest.time,
-        crossing.from,
-        track.stance,
-        track.barrier,
-        track.has_rebounded,
-        step.length(),
-        @lull.usual_step,
-        @waited(),
-      )
+        time: @latest.time,
+        from: crossing.from,
+        to: track.stance,
+        barrier: track.barrier,
+        has_rebounded: track.has_rebounded,
+      }
+
+      @crowding.note(hit, pace)
     }
   }
 }

@@ -46,6 +46,26 @@ data History {
 // time would look like a collapse.
 data Jumps { time: F64 = -F64.infinity(), streak: Int = 0 }
 
+// A watch's event for a crossing.
+pub data Hit {
+  watch: Int,
+  time: F64,
+  // The watch's stances before and after it.
+  from: Stance,
+  to: Stance,
+  barrier: Barrier?,
+  has_rebounded: Bool,
+}
+
+// The lengths of time that the gap before an event is compared with.
+pub data Pace {
+  step: F64,
+  // How long that step could have been but for changes.
+  usual_step: F64,
+  // The time since the last event of any watch.
+  waited: F64,
+}
+
 pub type Crowding {
   start: F64,
   min_event_gap: F64?,
@@ -74,20 +94,8 @@ pub fn Crowding.is_rattling(self, watch: Int) -> Bool {
   last.time.is_finite() and last.peak <= rattle_margins * last.margin
 }
 
-// Notes an event, the stances that its watch had before and after it, and how long it came after
-// the last event of any watch. `usual_step` is how long its step could have been but for changes.
-pub fn Crowding.note(
-  edit self,
-  watch: Int,
-  time: F64,
-  from: Stance,
-  to: Stance,
-  barrier: Barrier?,
-  has_rebounded: Bool,
-  step_length: F64,
-  usual_step: F64,
-  waited: F64,
-) {
+pub fn Crowding.note(edit self, hit: Hit, pace: Pace) {
+  Hit { watch, time, .. } = hit
   last = @histories[watch]
   gap = if last.time.is_finite() { time - last.time } else { F64.nan() }
   ratio = gap / last.gap
@@ -95,27 +103,29 @@ pub fn Crowding.note(
 
   // A watch that's coarsely rounded, or slow, chatters at gaps that are far above the least one.
   // A barrier may do that at any depth, and take any number of steps to sink to its next hit.
-  is_chatter = if barrier is some(hit) {
-    hit.rise <= rattle_margins * hit.slack and gap <= chatter_steps * max(step_length, waited)
+  is_chatter = if hit.barrier is some(barrier) {
+    barrier.rise <= rattle_margins * barrier.slack
+      and gap <= chatter_steps * max(pace.step, pace.waited)
   } else {
-    @is_rattling(watch) and gap <= chatter_steps * max(step_length, usual_step)
+    @is_rattling(watch) and gap <= chatter_steps * max(pace.step, pace.usual_step)
   }
 
-  is_close = gap <= max(@least_gap(time), max(resolution, min_gap_step_fraction * step_length))
+  is_close = gap <= max(@least_gap(time), max(resolution, min_gap_step_fraction * pace.step))
   streak = if is_chatter or is_close { last.streak + 1 } else { 0 }
 
   // Gaps that shrink quickly run out of floats before they make a streak, and the next event would
   // be lost in rounding. But a part that's knocked between its neighbors has gaps that shrink by
   // chance, and its hits can't be lost, since it's held after each one.
   trend = max(ratio, last.ratio)
-  is_jostled = has_rebounded and @latest_watch != watch
-  is_collapsing = from.is_clear() and trend < 1.0 and gap * trend <= resolution and not is_jostled
+  is_jostled = hit.has_rebounded and @latest_watch != watch
+  is_collapsing =
+    hit.from.is_clear() and trend < 1.0 and gap * trend <= resolution and not is_jostled
 
   // A part that gets deeper at each hit would go through, however far apart they are.
-  is_sinking = barrier is some(hit) and hit.slips() >= streak_limit
+  is_sinking = hit.barrier is some(barrier) and barrier.slips() >= streak_limit
 
   @latest_watch = watch
-  @histories[watch] = History { time, gap, ratio, streak, margin: to.margin() }
+  @histories[watch] = History { time, gap, ratio, streak, margin: hit.to.margin() }
   if (streak >= streak_limit or is_collapsing or is_sinking) and @pile_up is none {
     @pile_up = PileUp { watch, gap }
   }
