@@ -96,8 +96,6 @@ pub type Lookout {
   lull: Lull,
   longest_step: F64? = none,
   arrival: Arrival? = none,
-  // The watches before the changes that have been made since a stop or a change left events owed.
-  unchanged: Sample? = none,
   // How far to look for a watch's heading.
   reach: F64 = 0.0,
   pub readonly crowding: Crowding,
@@ -114,7 +112,7 @@ pub fn Lookout.new(problem: Problem) -> Lookout {
     earlier: Sample { time: -F64.infinity(), values: List.filled(watches.size, 0.0) },
     resumed_at: problem.start,
     lull: Lull { start: problem.start },
-    crowding: Crowding.new(watches.size, problem.start, problem.options.min_event_gap),
+    crowding: Crowding.new(watches.size, problem.least_gap()),
   }
 }
 

@@ -46,13 +46,13 @@ fn Lookout.note_sides(edit self) {
   }
 }
 
-// Puts each marked watch on the side where it has been left, and returns the events of those jumps.
-// They follow a round that had this event, or else changes alone.
-pub fn Lookout.jumps(edit self, point: Point, after: Event?, measure: Measure) -> List<Event> {
+// Puts each marked watch on the side where it has been left, and returns the events of those jumps,
+// as this round.
+pub fn Lookout.jumps(edit self, point: Point, round: Size, measure: Measure) -> List<Event> {
   claim identical((@latest, @end), (old @latest, old @end))
   claim if succeeds and not point.time.is_nan() { is_moment(result, point.time) }
   claim if succeeds {
-    every event in result { event.round == (after?.round else 0) + 1 }
+    every event in result { event.round == round }
   }
 
   // A watch that isn't finite ends the run as it resumes.
@@ -61,7 +61,6 @@ pub fn Lookout.jumps(edit self, point: Point, after: Event?, measure: Measure) -
 
   noises = @noises_at(point, left.values, measure)
   stances = @stances_after(point, left, measure)
-  round: Size = (after?.round else 0) + 1
   var events = List<Event>()
   for watch, edit track in @tracks {
     invariant every event in events {
@@ -74,30 +73,7 @@ pub fn Lookout.jumps(edit self, point: Point, after: Event?, measure: Measure) -
     events.push(Event { time: point.time, round, watch, priority: track.watch.priority, direction })
   }
 
-  if after is none and not events.is_empty() { @crowding.forget_jumps() }
-  for event in events { @crowding.note_jump(event.watch, event.time) }
   events
-}
-
-// While events are owed, a change's jumps are only found along with those of their handlers. So
-// this looks at the watches before the first change, and `note_changes` after the last.
-pub fn Lookout.note_unchanged(edit self, time: F64, state: [F64], measure: Measure) {
-  claim identical((@latest, @end), (old @latest, old @end))
-
-  if @unchanged is none { @unchanged = @sample(time, state, measure) }
-}
-
-// Counts jumps afresh, if those changes have made one.
-pub fn Lookout.note_changes(edit self, state: [F64], measure: Measure) {
-  claim identical((@latest, @end), (old @latest, old @end))
-
-  before = @unchanged.take() else return
-  for watch, value in @sample(before.time, state, measure).values {
-    Watch { trigger, counts_jumps, .. } = @tracks[watch].watch
-    if counts_jumps and trigger.event(Stance.of(before.values[watch]), value) is not none {
-      @crowding.forget_jumps()
-    }
-  }
 }
 
 fn Lookout.has_moved_marks(self, left: Sample) -> Bool {

@@ -168,7 +168,7 @@ export fn OpenRun.advance(
   {
     // If events are owed, their handlers may yet undo a change's jumps.
     if @ahead is none and @owed.is_empty() and @final_ending is none {
-      @owed = @run.jumps(none, rates, measure)
+      @owed = @run.jumps(:changes, rates, measure)
     }
 
     @carry_on(until, rates, measure, handler, is_last: false)
@@ -201,8 +201,7 @@ export fn OpenRun.change(edit self, rates: Rates, measure: Measure, change: Chan
 
   {
     @pause(rates, measure)
-    if not @owed.is_empty() { @run.note_unchanged(measure) }
-    @run.change(change)
+    @run.change(@owed, measure, change)
   } catch canceled {
     @is_abandoned = true
     fail canceled
@@ -311,11 +310,7 @@ fn OpenRun.follow(
   // A stop or a change leaves its moment unfinished, even if no event is owed.
   if @ahead is none {
     owed = replace(edit @owed, [])
-    if not owed.is_empty() {
-      @run.note_changes(measure)
-      @run.note_turns(rates, measure)
-    }
-
+    if not owed.is_empty() { @run.reopen_moment(rates, measure) }
     @run.handle(owed, edit log, rates, measure, handler)
   }
 

@@ -42,10 +42,6 @@ data History {
   peak: F64 = 0.0,
 }
 
-// One watch's recent jump events. They're kept apart, since their gap from a crossing at the same
-// time would look like a collapse.
-data Jumps { time: F64 = -F64.infinity(), streak: Int = 0 }
-
 // A watch's event for a crossing.
 pub data Hit {
   watch: Int,
@@ -66,18 +62,24 @@ pub data Pace {
   waited: F64,
 }
 
+// How close together a run's events may keep coming.
+pub data GapLimit { start: F64, min_event_gap: F64? }
+
+fn GapLimit.at(self, time: F64) -> F64 {
+  @min_event_gap else (default_gap_fraction * (time - @start))
+}
+
+// How crowded the events of the watches' crossings are.
 pub type Crowding {
-  start: F64,
-  min_event_gap: F64?,
+  least_gap: GapLimit,
   histories: List<History>,
-  jumps: Map<Int, Jumps> = Map(),
   // The watch that had the latest event.
   latest_watch: Int? = none,
   pub readonly pile_up: PileUp? = none,
 }
 
-pub fn Crowding.new(watch_count: Size, start: F64, min_event_gap: F64?) -> Crowding {
-  Crowding { start, min_event_gap, histories: List.filled(watch_count, History {}) }
+pub fn Crowding.new(watch_count: Size, least_gap: GapLimit) -> Crowding {
+  Crowding { least_gap, histories: List.filled(watch_count, History {}) }
 }
 
 // Notes how far the watches are from zero.
@@ -110,7 +112,7 @@ pub fn Crowding.note(edit self, hit: Hit, pace: Pace) {
     @is_rattling(watch) and gap <= chatter_steps * max(pace.step, pace.usual_step)
   }
 
-  is_close = gap <= max(@least_gap(time), max(resolution, min_gap_step_fraction * pace.step))
+  is_close = gap <= max(@least_gap.at(time), max(resolution, min_gap_step_fraction * pace.step))
   streak = if is_chatter or is_close { last.streak + 1 } else { 0 }
 
   // Gaps that shrink quickly run out of floats before they make a streak, and the next event would
@@ -131,18 +133,26 @@ pub fn Crowding.note(edit self, hit: Hit, pace: Pace) {
   }
 }
 
-fn Crowding.least_gap(self, time: F64) -> F64 {
-  @min_event_gap else (default_gap_fraction * (time - @start))
+// One watch's latest jump event, and how many in a row were crowded.
+data Streak { time: F64 = -F64.infinity(), length: Int = 0 }
+
+// How crowded the events of marked watches' jumps are. They're counted apart, since their gap from
+// a crossing at the same time would look like a collapse.
+pub type JumpCrowding {
+  least_gap: GapLimit,
+  streaks: Map<Int, Streak> = Map(),
+  pub readonly pile_up: PileUp? = none,
 }
 
-// Notes the event of a marked watch's jump.
-pub fn Crowding.note_jump(edit self, watch: Int, time: F64) {
-  last = @jumps.get(watch) else Jumps {}
+pub fn JumpCrowding.new(least_gap: GapLimit) -> JumpCrowding { JumpCrowding { least_gap } }
+
+pub fn JumpCrowding.note(edit self, watch: Int, time: F64) {
+  last = @streaks.get(watch) else Streak {}
   gap = time - last.time
-  streak = if gap <= @least_gap(time) { last.streak + 1 } else { 0 }
-  @jumps[watch] = Jumps { time, streak }
-  if streak >= streak_limit and @pile_up is none { @pile_up = PileUp { watch, gap } }
+  length = if gap <= @least_gap.at(time) { last.length + 1 } else { 0 }
+  @streaks[watch] = Streak { time, length }
+  if length >= streak_limit and @pile_up is none { @pile_up = PileUp { watch, gap } }
 }
 
 // Jumps that a change sets off aren't more of those that came before it.
-pub fn Crowding.forget_jumps(edit self) { @jumps.clear() }
+pub fn JumpCrowding.start_afresh(edit self) { @streaks.clear() }

@@ -2,6 +2,7 @@
 
 import ./events { Event }
 import ./model { is_finite }
+import ./pile_up { GapLimit }
 import ./watch { Watch }
 
 export const default_relative_tolerance = 1e-8
@@ -32,6 +33,10 @@ pub data Problem {
   state: List<F64>,
   watches: List<Watch> = [],
   options: Options = Options {},
+}
+
+pub fn Problem.least_gap(self) -> GapLimit {
+  GapLimit { start: @start, min_event_gap: @options.min_event_gap }
 }
 
 pub fn Problem.has_marks(self) -> Bool { @watches.any(watch => watch.counts_jumps) }

@@ -7,10 +7,12 @@ import ./events {
   match_the_calls, may_handle, was_told_to_stop,
 }
 import ./lookout { Lookout }
-import ./model { Canceled, Change, Measure, Rates, is_finite }
+import ./model { Canceled, Change, Measure, Rates, call_measure, is_finite }
+import ./pile_up { JumpCrowding, PileUp }
 import ./problem { Problem }
 import ./step { Point, Step }
 import ./stepper { Stepper, meets_tolerance }
+import ./watch { Stance }
 
 pub type Run {
   pub readonly problem: Problem,
@@ -19,6 +21,9 @@ pub type Run {
   stepper: Stepper? = none,
   // Where a change has cut a step short, until the run resumes.
   cut: Point? = none,
+  // The watches' values before any changes that have been made while events were owed.
+  before_changes: List<F64>? = none,
+  jump_crowding: JumpCrowding,
   // How far the run has come.
   pub readonly time: F64,
   pub readonly state: List<F64>,
@@ -35,7 +40,13 @@ pub fn Run.new(problem: Problem) -> Run {
   claim identical(result.problem, problem) and identical(result.time, problem.start)
   claim identical(result.state, problem.state)
 
-  Run { problem, lookout: Lookout.new(problem), time: problem.start, state: problem.state }
+  Run {
+    problem,
+    lookout: Lookout.new(problem),
+    jump_crowding: JumpCrowding.new(problem.least_gap()),
+    time: problem.start,
+    state: problem.state,
+  }
 }
 
 pub data Stride {
@@ -205,7 +216,7 @@ pub fn Run.handle(
     // A skipped event's handler may yet undo a jump.
     if not log.skipped.is_empty() { fail Ending.stopped }
 
-    round = if round.is_empty() { [] } else { @jumps(round[0], rates, measure) }
+    round = if round.is_empty() { [] } else { @jumps(:handlers(round[0].round), rates, measure) }
     if reply is :stop {
       log.skip(round)
       fail Ending.stopped
@@ -215,26 +226,35 @@ pub fn Run.handle(
     @note_turns(rates, measure)
   }
 
-  if @lookout.crowding.pile_up is some(pile_up) { fail Ending.piled_up(pile_up) }
+  if @pile_up() is some(pile_up) { fail Ending.piled_up(pile_up) }
 
   // At any other time, the watches are checked as the run resumes.
   if @problem.start < @time == @problem.end { _ = @lookout.finite_sample(@time, @state, measure) }
 }
 
-// The events of the marked watches that have jumped, after a round that had this event, or else
-// after changes alone. There are none once events have piled up.
-pub fn Run.jumps(edit self, after: Event?, rates: Rates, measure: Measure) -> List<Event> {
+fn Run.pile_up(self) -> PileUp? { @lookout.crowding.pile_up else @jump_crowding.pile_up }
+
+// What may have made watches jump: changes alone, or the handlers of a round.
+pub type Mover = changes | handlers(Size)
+
+// The events of the marked watches that have jumped. There are none once events have piled up.
+pub fn Run.jumps(edit self, mover: Mover, rates: Rates, measure: Measure) -> List<Event> {
   claim identical((@problem, @time, @state), (old @problem, old @time, old @state))
   claim if succeeds { is_moment(result, @time) }
   claim if succeeds {
     every event in result {
-      @problem.may_jump(event) and event.round == (after?.round else 0) + 1
+      @problem.may_jump(event)
+        and event.round == (if mover is :handlers(last) { last + 1 } else { 1 })
     }
   }
 
-  if not @problem.has_marks() or @lookout.crowding.pile_up is not none { return [] }
+  if not @problem.has_marks() or @pile_up() is not none { return [] }
 
-  @lookout.jumps(Point.new(@time, @state, rates), after, measure)
+  round: Size = if mover is :handlers(last) { last + 1 } else { 1 }
+  events = @lookout.jumps(Point.new(@time, @state, rates), round, measure)
+  if mover is :changes and not events.is_empty() { @jump_crowding.start_afresh() }
+  for event in events { @jump_crowding.note(event.watch, event.time) }
+  events
 }
 
 // Looks at the marked watches before a change at the start, so that its jumps can be told.
@@ -243,14 +263,6 @@ pub fn Run.start_marks(edit self, rates: Rates, measure: Measure) {
     @lookout.start_marks(Point.new(@time, @state, rates), measure)
   }
 }
-
-// Looks at the marked watches before a change that's made while events are owed.
-pub fn Run.note_unchanged(edit self, measure: Measure) {
-  if @problem.has_marks() { @lookout.note_unchanged(@time, @state, measure) }
-}
-
-// Looks at them again before those events are handled.
-pub fn Run.note_changes(edit self, measure: Measure) { @lookout.note_changes(@state, measure) }
 
 // Looks at the watches before a moment that was interrupted goes on, as between two handlers.
 pub fn Run.note_turns(edit self, rates: Rates, measure: Measure) {
@@ -284,5 +296,31 @@ pub fn Run.rewind(
 // The first watch that wasn't finite as the run paused.
 pub fn Run.broken_watch(self) -> Int? { @lookout.latest.values.find_where(value => value.is_nan()) }
 
-// Lets the simulator make a change during a pause.
-pub fn Run.change(edit self, change: Change) { change(edit @state) }
+// Lets the simulator make a change during a pause, at which these events are owed.
+pub fn Run.change(edit self, owed: [Event], measure: Measure, change: Change) {
+  if not owed.is_empty() and @problem.has_marks() and @before_changes is none {
+    @before_changes = @watch_values(measure)
+  }
+
+  change(edit @state)
+}
+
+// Goes back to a moment whose events are still owed. Any changes' jumps are only found later, along
+// with those of its handlers, but they start the count of jumps afresh now. `Track.jump` can't tell
+// them apart, since it goes by the side from before this round. So this compares signs.
+pub fn Run.reopen_moment(edit self, rates: Rates, measure: Measure) {
+  if @before_changes.take() is some(before) {
+    for i, value in @watch_values(measure) {
+      watch = @problem.watches[i]
+      if watch.counts_jumps and watch.trigger.event(Stance.of(before[i]), value) is not none {
+        @jump_crowding.start_afresh()
+      }
+    }
+  }
+
+  @note_turns(rates, measure)
+}
+
+fn Run.watch_values(self, measure: Measure) -> List<F64> {
+  call_measure(measure, @time, @state, @problem.watches.size)
+}
