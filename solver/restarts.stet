@@ -74,6 +74,11 @@ fn Lookout.follow_handlers(edit self, resumed: Sample) -> List<Int> {
   nudges = @nudges(resumed)
   var reset = List<Int>()
   for watch, edit track in @tracks {
+    invariant @tracks.size == (old @tracks).size and identical(@latest, old @latest)
+    invariant every done in 0..watch { (old self).has_followed(done, resumed, @tracks[done]) }
+    invariant every later in watch..@tracks.size { identical(@tracks[later], (old @tracks)[later]) }
+    invariant every done in reset { 0 <= done < watch and @tracks[done].stance.is_clear() }
+
     (from, to) = (@latest.values[watch], resumed.values[watch])
     if to == from { continue }
 
@@ -99,6 +104,11 @@ type Landing =
 // Takes a watch to where it has jumped, given how far others may have nudged it.
 fn Track.follow_jump(edit self, from: F64, to: F64, by_others: F64) -> Landing {
   proved require not to.is_nan()
+  spec is_nudge = (to - from).abs() < (old self).nudge_by_itself(from, to) + by_others
+
+  claim (result is :not_clear) == not @stance.is_clear()
+  claim identical(@noise, old @noise) and @stance.band().is_within(to, @noise)
+  claim identical(@stance, Stance.of(to)) or (old @stance).covers(to) or is_nudge
 
   is_far = not @is_near_band(to)
   @stance = @stance_after_jump(from, to, @nudge_by_itself(from, to) + by_others)

@@ -240,6 +240,7 @@ pub type Mover = changes | handlers(Size)
 // The events of the marked watches that have jumped. There are none once events have piled up.
 pub fn Run.jumps(edit self, mover: Mover, rates: Rates, measure: Measure) -> List<Event> {
   claim identical((@problem, @time, @state), (old @problem, old @time, old @state))
+  claim succeeds or @problem.has_marks()
   claim if succeeds { is_moment(result, @time) }
   claim if succeeds {
     every event in result {
