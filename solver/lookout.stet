@@ -187,7 +187,7 @@ fn Lookout.extra_times(
   times.sorted()
 }
 
-fn Lookout.sample(self, time: F64, state: [F64], measure: Measure) -> Sample {
+pub fn Lookout.sample(self, time: F64, state: [F64], measure: Measure) -> Sample {
   Sample { time, values: call_measure(measure, time.clamp(@start, @end), state, @tracks.size) }
 }
 

@@ -7,7 +7,7 @@ import ./events {
   match_the_calls, may_handle, was_told_to_stop,
 }
 import ./lookout { Lookout }
-import ./model { Canceled, Change, Measure, Rates, call_measure, is_finite }
+import ./model { Canceled, Change, Measure, Rates, is_finite }
 import ./pile_up { JumpCrowding, PileUp }
 import ./problem { Problem }
 import ./step { Point, Step }
@@ -300,7 +300,7 @@ pub fn Run.broken_watch(self) -> Int? { @lookout.latest.values.find_where(value 
 // Lets the simulator make a change during a pause, at which these events are owed.
 pub fn Run.change(edit self, owed: [Event], measure: Measure, change: Change) {
   if not owed.is_empty() and @problem.has_marks() and @before_changes is none {
-    @before_changes = @watch_values(measure)
+    @before_changes = @lookout.sample(@time, @state, measure).values
   }
 
   change(edit @state)
@@ -311,7 +311,7 @@ pub fn Run.change(edit self, owed: [Event], measure: Measure, change: Change) {
 // them apart, since it goes by the side from before this round. So this compares signs.
 pub fn Run.reopen_moment(edit self, rates: Rates, measure: Measure) {
   if @before_changes.take() is some(before) {
-    for i, value in @watch_values(measure) {
+    for i, value in @lookout.sample(@time, @state, measure).values {
       watch = @problem.watches[i]
       if watch.counts_jumps and watch.trigger.event(Stance.of(before[i]), value) is not none {
         @jump_crowding.start_afresh()
@@ -320,8 +320,4 @@ pub fn Run.reopen_moment(edit self, rates: Rates, measure: Measure) {
   }
 
   @note_turns(rates, measure)
-}
-
-fn Run.watch_values(self, measure: Measure) -> List<F64> {
-  call_measure(measure, @time, @state, @problem.watches.size)
 }
