@@ -4,10 +4,10 @@ set -eu
 # minutes. Run it in the package's folder.
 
 out=dist/cuts
-. cpp/build.sh
+. test/cpp/build.sh
 
 for program in load curves barriers jumps crossings waves; do
-  compile cpp/$program.cpp -o $out/$program
+  compile test/cpp/$program.cpp -o $out/$program
 done
 
 run_with_cuts $out/load

@@ -1,10 +1,10 @@
 #!/bin/sh
 set -eu
-# Runs the C++ draws of single crossings. It runs in the package's folder.
+# Runs the draws of single crossings.
 
-out=dist/crossing_tests
-. cpp/build.sh
+out=dist/test/crossings
+. test/cpp/build.sh
 
-compile cpp/crossings.cpp -o $out/crossings
+compile test/cpp/crossings.cpp -o $out/crossings
 $out/crossings 10000
 run_with_cuts $out/crossings 2000

@@ -1,9 +1,10 @@
 #!/bin/sh
 set -eu
-# Runs the C++ draws whose watches are curved. It runs in the package's folder.
+# Runs the draws whose watches are curved.
 
-out=dist/curve_tests
-. cpp/build.sh
+out=dist/test/curves
+. test/cpp/build.sh
 
-compile cpp/curves.cpp -o $out/curves
+compile test/cpp/curves.cpp -o $out/curves
 $out/curves 5000
+run_with_cuts $out/curves 300

@@ -1,10 +1,10 @@
 #!/bin/sh
 set -eu
-# Compares marked watches with a model of their rules. It runs in the package's folder.
+# Compares marked watches with a model of their rules.
 
-out=dist/jump_tests
-. cpp/build.sh
+out=dist/test/jumps
+. test/cpp/build.sh
 
-compile cpp/jumps.cpp -o $out/jumps
+compile test/cpp/jumps.cpp -o $out/jumps
 $out/jumps 5000
 run_with_cuts $out/jumps 1000

@@ -1,9 +1,9 @@
 #!/bin/sh
 set -eu
-# Runs the C++ tests that are long, or draw the most problems. It runs in the package's folder.
+# Runs the C++ tests that are long, or draw the most problems.
 
-out=dist/load_tests
-. cpp/build.sh
+out=dist/test/load
+. test/cpp/build.sh
 
-compile cpp/load.cpp -o $out/load
+compile test/cpp/load.cpp -o $out/load
 $out/load

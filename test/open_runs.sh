@@ -1,15 +1,9 @@
 #!/bin/sh
 set -eu
-# Runs the C++ tests of open runs. It runs in the package's folder.
+# Tests open runs through the C++ header.
 
-out=dist/open_runs
-. cpp/build.sh
+out=dist/test/open_runs
+. test/cpp/build.sh
 
-compile cpp/frames.cpp -o $out/frames
-$out/frames
-
-compile cpp/curves.cpp -o $out/curves
-run_with_cuts $out/curves 300
-
-compile cpp/barriers.cpp -o $out/barriers
-run_with_cuts $out/barriers 100
+compile test/cpp/open_runs.cpp -o $out/open_runs
+$out/open_runs

@@ -110,7 +110,7 @@ class Panel {
   double touched_at_ = -INFINITY;
 };
 
-// Runs a panel by the ticket's rules, with no steps, bands or rounding.
+// Runs a panel by NOTES.md's rules for marked watches, with no steps, bands or rounding.
 class Model {
  public:
   explicit Model(Panel& panel)

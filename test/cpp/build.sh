@@ -1,4 +1,5 @@
-# Builds the library in the folder $out, and defines `compile`. The scripts of tests source this.
+# Builds the library in the folder $out, and defines `compile`. The scripts in test/ and slow/
+# source this, and run in the package's folder.
 
 stet build --lib c motion.stet -o "$out/c"
 for part in motion_rt motion_try; do
