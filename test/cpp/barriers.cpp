@@ -7,6 +7,7 @@
 #include "cuts.hpp"
 #include "dice.hpp"
 #include "motion.hpp"
+#include "physics.hpp"
 
 namespace {
 
@@ -17,11 +18,6 @@ using motion::Reply;
 using motion::State;
 using motion::Trigger;
 using motion::Values;
-
-// The state is each part's place and then its speed.
-void coast(double, State y, Values rates) {
-  for (std::size_t i = 0; i < y.size(); i += 2) rates[i] = y[i + 1], rates[i + 1] = 0;
-}
 
 // A way in which a watch may round a place, which the state's own rounding doesn't show.
 struct Rounding {

@@ -7,6 +7,7 @@
 #include "cuts.hpp"
 #include "dice.hpp"
 #include "motion.hpp"
+#include "physics.hpp"
 
 namespace {
 
@@ -51,11 +52,6 @@ struct Gauge {
            });
   }
 };
-
-// The state is each part's place and then its speed.
-void coast(double, State y, Values rates) {
-  for (std::size_t i = 0; i < y.size(); i += 2) rates[i] = y[i + 1], rates[i + 1] = 0;
-}
 
 // A part overtakes a mark that may be far off. The mark is a second part, or moves with the time.
 // They're rounded differently, so their gap wobbles on its way through zero. That's no event if

@@ -7,6 +7,7 @@
 #include "cuts.hpp"
 #include "dice.hpp"
 #include "motion.hpp"
+#include "physics.hpp"
 
 namespace {
 
@@ -19,7 +20,6 @@ using motion::State;
 using motion::Trigger;
 using motion::Values;
 
-constexpr double gravity = 9.81;
 constexpr double pi = std::numbers::pi;
 
 // A run of three seconds, with a random start and options.

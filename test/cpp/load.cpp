@@ -10,6 +10,7 @@
 #include "dice.hpp"
 #include "expect.hpp"
 #include "motion.hpp"
+#include "physics.hpp"
 
 namespace {
 
@@ -21,8 +22,6 @@ using motion::Reply;
 using motion::State;
 using motion::Trigger;
 using motion::Values;
-
-constexpr double gravity = 9.81;
 
 void a_thermostat_trips_a_million_times() {
   bool is_on = true;
@@ -329,9 +328,7 @@ class RandomPlant {
                                   dice_.one_of({0, 0, 1})});
       set(gauge, trigger, problem_.start, problem_.state);
     }
-    problem_.rates = [](double, State y, Values rates) {
-      for (std::size_t i = 0; i < y.size(); i += 2) rates[i] = y[i + 1], rates[i + 1] = 0;
-    };
+    problem_.rates = coast;
     problem_.handler = [&](const Event& event, Values y) { return handle(event, y); };
   }
 

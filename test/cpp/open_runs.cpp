@@ -25,17 +25,6 @@ using motion::State;
 using motion::Trigger;
 using motion::Values;
 
-// Returns the message of the exception that some work throws.
-template <typename Exception>
-std::string thrown_by(auto work) {
-  try {
-    (void)work();
-  } catch (const Exception& exception) {
-    return exception.what();
-  }
-  return "nothing was thrown";
-}
-
 Problem ball() {
   return {
       .end = 10,

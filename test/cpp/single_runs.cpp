@@ -16,17 +16,6 @@ using motion::State;
 using motion::Trigger;
 using motion::Values;
 
-// Returns the message of the exception that solving a problem throws.
-template <typename Exception>
-std::string thrown_by(const Problem& problem) {
-  try {
-    (void)motion::solve(problem);
-  } catch (const Exception& exception) {
-    return exception.what();
-  }
-  return "nothing was thrown";
-}
-
 Problem spring() {
   return {
       .end = 10,
@@ -62,14 +51,16 @@ void each_option_reaches_the_solver() {
 void bad_problems_are_refused() {
   Problem problem = spring();
   problem.state[1] = NAN;
-  EXPECT(thrown_by<std::invalid_argument>(problem) == "state[1] must be finite");
-  EXPECT(thrown_by<std::invalid_argument>({}) == "rates must be set");
+  EXPECT(thrown_by<std::invalid_argument>([&] { return motion::solve(problem); }) ==
+         "state[1] must be finite");
+  EXPECT(thrown_by<std::invalid_argument>([&] { return motion::solve({}); }) ==
+         "rates must be set");
 
   problem = spring();
   problem.watches = {{.trigger = Trigger::barrier,
                       .value = [](double, State y) { return y[0]; },
                       .counts_jumps = true}};
-  EXPECT(thrown_by<std::invalid_argument>(problem) ==
+  EXPECT(thrown_by<std::invalid_argument>([&] { return motion::solve(problem); }) ==
          "watches[0] can't count jumps, since it's an impact or a barrier");
 }
 
@@ -82,7 +73,7 @@ void a_forgotten_rate_ends_the_run() {
 void an_exception_from_the_rates_reaches_the_caller() {
   Problem problem = spring();
   problem.rates = [](double, State, Values) { throw std::out_of_range("off the table"); };
-  EXPECT(thrown_by<std::out_of_range>(problem) == "off the table");
+  EXPECT(thrown_by<std::out_of_range>([&] { return motion::solve(problem); }) == "off the table");
 }
 
 double one_second_timer(double time, State) { return time - 1; }
@@ -128,13 +119,14 @@ void exceptions_from_watches_and_handlers_reach_the_caller() {
   Problem problem = spring();
   problem.watches = {{Trigger::rising, one_second_timer}};
   problem.handler = [](const Event&, Values) -> Reply { throw std::logic_error("handler"); };
-  EXPECT(thrown_by<std::logic_error>(problem) == "handler");
+  EXPECT(thrown_by<std::logic_error>([&] { return motion::solve(problem); }) == "handler");
 
   problem.watches[0].value = [](double, State) -> double { throw std::logic_error("watch"); };
-  EXPECT(thrown_by<std::logic_error>(problem) == "watch");
+  EXPECT(thrown_by<std::logic_error>([&] { return motion::solve(problem); }) == "watch");
 
   problem.watches[0].value = nullptr;
-  EXPECT(thrown_by<std::invalid_argument>(problem) == "each watch's value must be set");
+  EXPECT(thrown_by<std::invalid_argument>([&] { return motion::solve(problem); }) ==
+         "each watch's value must be set");
 }
 
 void a_bad_ending_names_its_watch() {
