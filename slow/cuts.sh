@@ -6,11 +6,12 @@ set -eu
 out=dist/cuts
 . test/cpp/build.sh
 
-for program in load curves barriers jumps crossings waves; do
+for program in load plants curves barriers jumps crossings waves; do
   compile test/cpp/$program.cpp -o $out/$program
 done
 
 run_with_cuts $out/load
+run_with_cuts $out/plants 5000
 run_with_cuts $out/curves 5000
 run_with_cuts $out/barriers 1000
 run_with_cuts $out/jumps 5000

@@ -5,5 +5,5 @@ set -eu
 out=dist/plants
 . test/cpp/build.sh
 
-compile test/cpp/load.cpp -o $out/load
-$out/load 600000
+compile test/cpp/plants.cpp -o $out/plants
+$out/plants 600000
