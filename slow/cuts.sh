@@ -6,11 +6,11 @@ set -eu
 out=dist/cuts
 . test/cpp/build.sh
 
-for program in load plants curves barriers jumps crossings waves; do
+for program in contacts plants curves barriers jumps crossings waves; do
   compile test/cpp/$program.cpp -o $out/$program
 done
 
-run_with_cuts $out/load
+run_with_cuts $out/contacts
 run_with_cuts $out/plants 5000
 run_with_cuts $out/curves 5000
 run_with_cuts $out/barriers 1000

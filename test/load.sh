@@ -1,6 +1,6 @@
 #!/bin/sh
 set -eu
-# Runs the C++ tests that are long, or draw the most problems.
+# Runs a million events, and a thousand balls at once.
 
 out=dist/test/load
 . test/cpp/build.sh
