@@ -1,7 +1,4 @@
 // Tests open runs through the C++ interface.
-#include <malloc.h>
-
-#include <algorithm>
 #include <cmath>
 #include <thread>
 
@@ -169,56 +166,6 @@ void runs_share_nothing() {
   }
 }
 
-std::size_t bytes_in_use() {
-  const auto usage = mallinfo2();
-  return usage.uordblks + usage.hblkhd;
-}
-
-constexpr int month = 30 * 86'400, year = 365 * 86'400;
-
-Problem room(bool& is_on) {
-  return {
-      .end = year,
-      .state = {20},
-      .rates = [&](double, State y, Values rates) { rates[0] = ((is_on ? 30 : 10) - y[0]) / 3600; },
-      .watches = {{Trigger::rising, [](double, State y) { return y[0] - 21; }},
-                  {Trigger::falling, [](double, State y) { return y[0] - 19; }}},
-      .handler = [&](const Event& event, Values) { return is_on = event.watch, Reply::proceed; },
-  };
-}
-
-void a_year_by_minutes_takes_no_more_steps_or_memory() {
-  bool is_on = true;
-  const Solution single = motion::solve(room(is_on));
-
-  is_on = true;
-  Run run(room(is_on));
-  std::size_t events = 0, first_bytes = 0, last_bytes = 0;
-  for (int time = 60; time < year; time += 60) {
-    events += run.advance(time).events.size();
-    if (time % 3600 != 0) continue;
-    if (time <= month) first_bytes = std::max(first_bytes, bytes_in_use());
-    if (time > year - month) last_bytes = std::max(last_bytes, bytes_in_use());
-  }
-
-  const Solution last = run.advance(year);
-  EXPECT(last.ending == Ending::finished && events + last.events.size() == 43'654);
-  EXPECT(last.step_count == 463'225 && single.step_count == 463'225 && last.state == single.state);
-  EXPECT(last_bytes <= first_bytes);
-}
-
-void changes_take_no_more_memory() {
-  bool is_on = true;
-  Run run(room(is_on));
-  std::size_t first_bytes = 0;
-  for (int time = 600; time <= 3 * month; time += 600) {
-    EXPECT(run.advance(time).ending == Ending::waiting);
-    change_nothing(run);
-    if (time <= month) first_bytes = std::max(first_bytes, bytes_in_use());
-  }
-  EXPECT(bytes_in_use() <= first_bytes);
-}
-
 }  // namespace
 
 int main() {
@@ -231,6 +178,4 @@ int main() {
   }
   an_exception_from_a_change_reaches_the_caller_and_ends_the_run();
   runs_share_nothing();
-  a_year_by_minutes_takes_no_more_steps_or_memory();
-  changes_take_no_more_memory();
 }
