@@ -1,9 +1,8 @@
 import ../motion { explain_ending, explain_refusal }
 import ../solver/model { Canceled }
 import ../solver/problem { Options, Problem }
-import ./models { solve_smooth, spring }
-
-const released = Problem { start: 0.0, end: 10.0, state: [1.0, 0.0] }
+import ./helpers/models { spring }
+import ./helpers/problems { released, solve_smooth }
 
 test "the error follows the tolerance" {
   tolerance = each(1e-4, 1e-8, 1e-12)

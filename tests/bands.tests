@@ -4,7 +4,9 @@
 import ../motion { solve }
 import ../solver/problem { Options, Problem }
 import ../solver/watch { Trigger }
-import ./models { Passable, carry_on, coast, expect_event_times, free_fall, standstill, watched }
+import ./helpers/expectations { expect_event_times }
+import ./helpers/models { carry_on, coast, free_fall, reverse_speed, standstill }
+import ./helpers/problems { Passable, watched }
 
 type Power = Int where -6 <= it <= 6
 
@@ -76,10 +78,7 @@ test "a thermostat with a coarse sensor keeps to its set points, however cold it
       excess = coarsely(state[0], least) - (20.0 + least / 2.0)
       values.copy_from([excess, excess + swing])
     },
-    (_, edit state) => {
-      state[1] = -state[1]
-      :proceed
-    },
+    reverse_speed,
   )
 
   expect solution.ending == :finished

@@ -1,22 +1,15 @@
 // Floors, walls and neighbors that nothing may pass.
 
 import ../motion { Solution, solve }
-import ../solver/events { Event, Reply }
 import ../solver/problem { Options, Problem }
-import ./models {
-  carry_on, coast, expect_event_times, expect_state, free_fall, gravity, position, watched,
-  watches_of,
-}
+import ./helpers/expectations { expect_event_times, expect_state, watches_of }
+import ./helpers/models { carry_on, coast, free_fall, gravity, position, reverse_speed }
+import ./helpers/problems { watched }
 
 fn expect_pile_up(solution: Solution, time: F64) {
   expect solution.ending is :piled_up(pile_up) and pile_up.watch == 0
   expect solution.time.is_near(time, 1e-4)
   expect solution.events.all(event => event.direction is :falling)
-}
-
-fn reverse_speed(_event: Event, edit state: [F64]) -> Reply {
-  state[1] *= -1.0
-  :proceed
 }
 
 type Ground = trough | wave

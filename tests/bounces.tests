@@ -1,7 +1,9 @@
 import ../motion { Solution, solve }
 import ../solver/problem { Options, Problem }
 import ../solver/watch { Trigger }
-import ./models { carry_on, expect_event_times, free_fall, gravity, grid, standstill, watched }
+import ./helpers/expectations { expect_event_times }
+import ./helpers/models { carry_on, free_fall, gravity, standstill }
+import ./helpers/problems { grid, watched }
 
 // How long a ball takes to fall 1 m.
 const drop_time = (2.0 / gravity).sqrt()

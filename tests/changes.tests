@@ -1,17 +1,15 @@
 // Changes that are made to an open run between its frames.
 
-import ../solver/model { Canceled, Measure, Rates }
+import ../solver/model { Canceled }
 import ../solver/open_run { Misuse, OpenRun }
 import ../solver/watch { Trigger }
-import ./frames {
-  advance_idly, bounce, close_levels_problem, frame, half_second_timer, rise, two_close_levels,
+import ./helpers/expectations { watches_of }
+import ./helpers/models {
+  bounce, carry_on, coast, free_fall, half_second_timer, over_one, position, reverse_speed, rise,
+  spring, standstill, two_close_levels,
 }
-import ./models { carry_on, coast, free_fall, position, spring, standstill, watched, watches_of }
-import ./stops { over_one, stop_or_empty, tank }
-
-pub fn change_nothing(edit run: OpenRun, rates: Rates, measure: Measure) {
-  run.change(rates, measure, (edit _state) => {})
-}
+import ./helpers/open_runs { advance_idly, change_nothing, frame, stop_or_empty, tank }
+import ./helpers/problems { close_levels_problem, watched }
 
 test "a change that does nothing doesn't put off a ball's pile-up" {
   var run = OpenRun.new(watched(10.0, [1.0, 0.0], [:barrier]), [])
@@ -57,11 +55,7 @@ test "a part that a change puts inside a barrier is hit as it goes on" {
   var run = OpenRun.new(watched(10.0, [1.0, -1.0], [:barrier]), [])
   _ = run.advance(0.5, coast, position, carry_on)
   run.change(coast, position, (edit state) => { state[0] = -0.2 })
-  latest = run.advance(1.0, coast, position, (_, edit state) => {
-    state[1] *= -1.0
-    :proceed
-  })
-
+  latest = run.advance(1.0, coast, position, reverse_speed)
   expect latest.events.size == 1 and 0.5 < latest.events[0].time < 0.5 + 1e-12
   expect latest.state[0].is_near(0.3, 1e-12)
 }

@@ -1,33 +1,13 @@
 // Changes between frames neither hide a pile-up nor make one.
 
-import ../motion { Solution, solve }
-import ../solver/events { Event, Handler, Reply }
-import ../solver/model { Measure, Rates }
+import ../motion { solve }
+import ../solver/events { Event, Reply }
 import ../solver/open_run { OpenRun }
 import ../solver/problem { Options, Problem }
 import ../solver/watch { Trigger }
-import ./changes { change_nothing }
-import ./frames { joined }
-import ./models { carry_on, coast, free_fall, position, spring, watched }
-
-// Runs a problem by frames, with a change that does nothing after each.
-pub fn solve_with_changes(
-  problem: Problem,
-  length: F64,
-  rates: Rates,
-  measure: Measure,
-  handler: Handler,
-) -> Solution {
-  var run = OpenRun.new(problem, [])
-  var whole = run.advance(problem.start, rates, measure, handler)
-  while whole.ending is :waiting {
-    change_nothing(edit run, rates, measure)
-    whole =
-      joined(whole, run.advance(min(whole.time + length, problem.end), rates, measure, handler))
-  }
-
-  whole
-}
+import ./helpers/models { carry_on, coast, free_fall, position, spring }
+import ./helpers/open_runs { change_nothing, solve_with_changes }
+import ./helpers/problems { watched }
 
 fn coarse_position(_time: F64, state: [F64], edit values: [F64]) {
   values.fill(5e-5 * ((state[0] / 5e-5).floor() + 0.5))

@@ -3,9 +3,9 @@
 import ../motion { Solution, solve }
 import ../solver/problem { Options, Problem }
 import ../solver/watch { Trigger, Watch }
-import ./models {
-  coast, expect_event_times, expect_state, gravity, grid, position, watched, watches_of,
-}
+import ./helpers/expectations { expect_event_times, expect_state, watches_of }
+import ./helpers/models { coast, gravity, position }
+import ./helpers/problems { grid, watched }
 
 // Equal balls on a line, with a watch for each gap. They run until t = 3.
 data Row {

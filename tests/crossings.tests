@@ -1,8 +1,9 @@
 import math { pi }
 import ../motion { explain_ending, solve }
-import ./models {
-  carry_on, expect_event_times, free_fall, gravity, position, spring, standstill, watched,
-}
+import ../solver/watch { Watch }
+import ./helpers/expectations { expect_event_times }
+import ./helpers/models { carry_on, free_fall, gravity, position, spring, standstill }
+import ./helpers/problems { watched }
 
 test "each crossing of a spring is one event, whichever ways are watched" {
   problem = watched(10.0, [1.0, 0.0], [:rising, :falling, :either])

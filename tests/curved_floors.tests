@@ -3,7 +3,9 @@
 import ../motion { Solution, solve }
 import ../solver/problem { Problem }
 import ../solver/watch { Trigger }
-import ./models { carry_on, expect_event_times, free_fall, gravity, standstill, watched }
+import ./helpers/expectations { expect_event_times }
+import ./helpers/models { carry_on, free_fall, gravity, standstill }
+import ./helpers/problems { watched }
 
 fn expect_to_pile_up(solution: Solution, height: F64) {
   expect solution.ending is :piled_up(_) and height.is_near(0.0, 1e-9)

@@ -5,13 +5,11 @@ import ../solver/events { Reply }
 import ../solver/open_run { OpenRun }
 import ../solver/problem { Problem }
 import ../solver/watch { Direction, Trigger, Watch }
-import ./changes { change_nothing }
-import ./frames { joined, rise }
-import ./jumps {
-  expect_events, flip, marked, parts_and_timers, room, set_points, switch_heater, timer, until_ten,
-}
-import ./models { carry_on, standstill, watches_of }
-import ./stops { over_one }
+import ./helpers/expectations { expect_events, watches_of }
+import ./helpers/heating { room, set_points, switch_heater }
+import ./helpers/models { carry_on, flip, over_one, parts_and_timers, rise, standstill }
+import ./helpers/open_runs { change_nothing, joined }
+import ./helpers/problems { marked, timer, until_ten }
 
 fn thermostat(dial: F64 = 21.0, counts_jumps: Bool = true) -> OpenRun {
   watches = [Watch { trigger: :rising, counts_jumps }, Watch { trigger: :falling, counts_jumps }]

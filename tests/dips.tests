@@ -2,7 +2,9 @@
 
 import ../motion { Solution, solve }
 import ../solver/watch { Trigger }
-import ./models { carry_on, coast, expect_event_times, watched }
+import ./helpers/expectations { expect_event_times }
+import ./helpers/models { carry_on, coast }
+import ./helpers/problems { watched }
 
 // Slides a puck from x = 0 at speed 1, and only logs the events of a watch of its x.
 fn slide(end: F64, trigger: Trigger, watch: fn(F64) -> F64) -> Solution {

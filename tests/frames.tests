@@ -1,49 +1,16 @@
 // Runs that are kept open, and advanced a frame at a time.
 
 import ../motion { Solution, solve }
-import ../solver/events { Event, Reply }
 import ../solver/model { Canceled }
 import ../solver/open_run { Misuse, OpenRun }
-import ../solver/problem { Options, Problem, Refusal }
-import ./models { carry_on, free_fall, grid, position, spring, standstill, watched, watches_of }
-
-pub fn frame(number: Int) -> F64 { F64(number) / 60.0 }
-
-pub fn bounce(_event: Event, edit state: [F64]) -> Reply {
-  state[1] *= -0.8
-  :proceed
+import ../solver/problem { Refusal }
+import ./helpers/expectations { watches_of }
+import ./helpers/models {
+  bounce, carry_on, free_fall, half_second_timer, position, rise, spring, standstill,
+  two_close_levels,
 }
-
-pub fn rise(_time: F64, _state: [F64], edit rates: [F64]) { rates.fill(1.0) }
-
-pub fn half_second_timer(time: F64, _state: [F64], edit values: [F64]) { values.fill(time - 0.5) }
-
-pub fn two_close_levels(_time: F64, state: [F64], edit values: [F64]) {
-  values.copy_from([state[0] - 0.4999, state[0] - 0.5001])
-}
-
-pub fn close_levels_problem() -> Problem {
-  Problem { ..watched(10.0, [0.0], [:rising, :rising]), options: Options { tie_window: 0.001 } }
-}
-
-// Advances a run that mustn't call any of its functions.
-pub fn advance_idly(edit run: OpenRun, until: F64) -> Solution {
-  run.advance(
-    until,
-    (_, _, edit _rates) => panic("the rates were called"),
-    (_, _, edit _values) => panic("the watches were called"),
-    (_, edit _state) => panic("the handler was called"),
-  )
-}
-
-// The latest advance, with the events and values of those before it.
-pub fn joined(earlier: Solution, latest: Solution) -> Solution {
-  Solution {
-    ..latest,
-    values: earlier.values + latest.values,
-    events: earlier.events + latest.events,
-  }
-}
+import ./helpers/open_runs { advance_idly, frame, joined }
+import ./helpers/problems { close_levels_problem, grid, watched }
 
 test "a ball that's run by frames bounces and piles up as in a single run" {
   problem = watched(10.0, [1.0, 0.0], [:barrier])

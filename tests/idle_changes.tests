@@ -4,8 +4,10 @@ import ../motion { solve }
 import ../solver/events { Event, Reply }
 import ../solver/problem { Options, Problem }
 import ../solver/watch { Trigger }
-import ./chatter { solve_with_changes }
-import ./models { carry_on, coast, expect_event_times, watched }
+import ./helpers/expectations { expect_event_times }
+import ./helpers/models { carry_on, coast }
+import ./helpers/open_runs { solve_with_changes }
+import ./helpers/problems { watched }
 
 test "a watch that levels off just after its dip has its event" {
   // It comes back to where it was as the frame began, and every step is cut short.

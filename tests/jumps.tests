@@ -5,48 +5,16 @@ import ../solver/events { Event, Reply }
 import ../solver/open_run { OpenRun }
 import ../solver/problem { Options, Problem, Refusal }
 import ../solver/watch { Direction, Trigger, Watch }
-import ./frames { half_second_timer, joined, rise }
-import ./models { carry_on, expect_event_times, expect_state, gravity, standstill, watches_of }
-import ./stops { over_one }
-
-pub fn marked(trigger: Trigger, priority: Int = 0) -> Watch {
-  Watch { trigger, priority, counts_jumps: true }
-}
-
-pub fn until_ten(state: [F64], watches: [Watch]) -> Problem {
-  Problem { start: 0.0, end: 10.0, state, watches }
-}
-
-// Takes each event's watch, direction and time.
-pub fn expect_events(solution: Solution, events: [(Int, Direction, F64)]) {
-  expect solution.events.map(event => (event.watch, event.direction))
-    == events.map(event => (event.0, event.1))
-  for i, event in solution.events { expect event.time.is_near(events[i].2, 1e-9) }
-}
+import ./helpers/expectations { expect_event_times, expect_events, expect_state, watches_of }
+import ./helpers/heating { room, set_points, switch_heater }
+import ./helpers/models { carry_on, flip, gravity, over_one, parts_and_timers, rise, standstill }
+import ./helpers/open_runs { joined }
+import ./helpers/problems { marked, timer, until_ten }
 
 test "a marked barrier or impact is refused" {
   problem = until_ten([0.0], [marked(:either), marked(each<Trigger>(:barrier, :impact))])
   expect solve(problem, [], rise, over_one, carry_on) fails Refusal.bad_mark(1)
   expect OpenRun.new(problem, []) fails Refusal.bad_mark(1)
-}
-
-// The state is a room's temperature, its rate and the dial. A third watch is a timer.
-pub fn room(_time: F64, state: [F64], edit rates: [F64]) { rates.copy_from([state[1], 0.0, 0.0]) }
-
-pub fn set_points(time: F64, state: [F64], edit values: [F64]) {
-  values[0] = state[0] - (state[2] + 1.0)
-  values[1] = state[0] - (state[2] - 1.0)
-  if values.size > 2 { values[2] = time - 0.5 }
-}
-
-pub fn switch_heater(event: Event, edit state: [F64]) -> Reply {
-  match event.watch {
-    0 => state[1] = -1.0
-    1 => state[1] = 1.0
-    else => state[2] = 17.0
-  }
-
-  :proceed
 }
 
 test "a thermostat trips when a timer turns its dial down, whatever the timer's priority" {
@@ -127,16 +95,6 @@ test "later buckets don't trip the alarm again" {
   expect solution.ending == :finished and watches_of(solution).count(watch => watch == 1) == 1
 }
 
-// Each watch is a part of the state, except that a part that's 9 makes its watch a timer.
-pub fn parts_and_timers(time: F64, state: [F64], edit values: [F64]) {
-  half_second_timer(time, state, edit values)
-  for i, part in state {
-    if part != 9.0 { values[i] = part }
-  }
-}
-
-pub const timer = Watch { trigger: :rising }
-
 test "a jump that the same moment's handlers undo is no event, even across a stop" {
   var run = OpenRun.new(until_ten([9.0, 9.0, -1.0], [timer, timer, marked(:either)]), [])
   reply = each(Reply.all)
@@ -185,11 +143,6 @@ test "a stop skips the events of its jumps, and an output waits for them" {
 
   whole = joined(whole, run.advance(10.0, standstill, parts_and_timers, set_off))
   expect whole == solve(chain(), [0.5], standstill, parts_and_timers, set_off)
-}
-
-pub fn flip(_event: Event, edit state: [F64]) -> Reply {
-  state[1] *= -1.0
-  :proceed
 }
 
 test "jumps that set each other off without end pile up" {

@@ -4,11 +4,12 @@ import ../motion { solve }
 import ../solver/open_run { OpenRun }
 import ../solver/problem { Options, Problem }
 import ../solver/watch { Trigger, Watch }
-import ./changes { change_nothing }
-import ./frames { close_levels_problem, joined, rise, two_close_levels }
-import ./jumps { expect_events, marked, parts_and_timers, timer, until_ten }
-import ./models { carry_on, coast, expect_state, standstill, watches_of }
-import ./stops { over_one }
+import ./helpers/expectations { expect_events, expect_state, watches_of }
+import ./helpers/models {
+  carry_on, coast, over_one, parts_and_timers, rise, standstill, two_close_levels,
+}
+import ./helpers/open_runs { change_nothing, joined }
+import ./helpers/problems { close_levels_problem, marked, timer, until_ten }
 
 test "setting a watch that has just jumped across back to zero is no event" {
   var run = OpenRun.new(until_ten([0.0], [marked(each<Trigger>(:rising, :either))]), [])

@@ -4,9 +4,9 @@ import math { pi }
 import ../motion { Solution, solve }
 import ../solver/problem { Problem }
 import ../solver/watch { Trigger, Watch }
-import ./models {
-  Passable, coast, expect_event_times, expect_state, standstill, watched, watches_of,
-}
+import ./helpers/expectations { expect_event_times, expect_state, watches_of }
+import ./helpers/models { coast, standstill }
+import ./helpers/problems { Passable, timer, watched }
 
 // A timer turns a pump on and off. The pump starts off, and raises its level at 1.
 data Pump { period: F64, watch: Watch = Watch { trigger: :rising } }

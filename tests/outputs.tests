@@ -1,7 +1,6 @@
 import ../solver/problem { Options, Problem }
-import ./models { grid, solve_smooth, spring }
-
-const released = Problem { start: 0.0, end: 10.0, state: [1.0, 0.0] }
+import ./helpers/models { spring }
+import ./helpers/problems { grid, released, solve_smooth }
 
 test "values between the steps are as accurate as those at their ends" {
   times = grid(10.0, 1000)

@@ -5,7 +5,9 @@ import ../motion { Solution, solve }
 import ../solver/events { Handler }
 import ../solver/problem { Options, Problem }
 import ../solver/watch { Trigger }
-import ./models { coast, expect_event_times, standstill, watched, watches_of }
+import ./helpers/expectations { expect_event_times, watches_of }
+import ./helpers/models { coast, standstill }
+import ./helpers/problems { watched }
 
 const overlap = 1e-4
 const tie = 1.0 + overlap

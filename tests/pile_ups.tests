@@ -1,7 +1,8 @@
 import ../motion { Solution, explain_ending, solve }
 import ../solver/problem { Options, Problem }
 import ../solver/watch { Trigger }
-import ./models { carry_on, standstill, watched }
+import ./helpers/models { carry_on, standstill }
+import ./helpers/problems { watched }
 
 // Runs a timer until t = 3. It's first due at 1, and `gap_after` says how long to wait after so
 // many events. The state is that count and the next due time.

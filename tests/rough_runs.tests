@@ -3,8 +3,9 @@
 import ../motion { Solution, explain_ending, solve }
 import ../solver/events { Event, Reply }
 import ../solver/problem { Options, Problem }
-import ../solver/watch { Trigger }
-import ./models { free_fall, grid, spring, standstill, watched }
+import ../solver/watch { Trigger, Watch }
+import ./helpers/models { bounce, free_fall, position, spring }
+import ./helpers/problems { grid, timer, watched }
 
 // The state is a position and a velocity.
 type Physics =

@@ -4,9 +4,10 @@ import ../motion { Solution, solve }
 import ../solver/events { Event, Reply }
 import ../solver/open_run { OpenRun }
 import ../solver/watch { Trigger }
-import ./frames { joined }
-import ./jumps { expect_events }
-import ./models { carry_on, coast, expect_event_times, expect_state, watched }
+import ./helpers/expectations { expect_event_times, expect_events, expect_state }
+import ./helpers/models { carry_on, coast }
+import ./helpers/open_runs { joined }
+import ./helpers/problems { watched }
 
 // A part moves at 0.8, and is overtaken by a mark that starts at `place` and moves at 1.
 fn overtake(place: F64, lead: F64, gain: F64, trigger: Trigger, end: F64) -> Solution {

@@ -1,26 +1,12 @@
 // Open runs that go on after their handlers have stopped them.
 
-import ../motion { Solution, solve }
+import ../motion { solve }
 import ../solver/events { Event, Reply }
 import ../solver/open_run { OpenRun }
-import ../solver/problem { Problem }
-import ../solver/watch { Watch }
-import ./frames { advance_idly, bounce, half_second_timer, joined, rise }
-import ./models { coast, free_fall, grid, position, watched, watches_of }
-
-// Two watches trip together when a level gets to 1. The first stops, and the second empties it.
-pub fn tank(output_times: [F64] = []) -> OpenRun {
-  watches: List<Watch> = [Watch { trigger: :rising, priority: 1 }, Watch { trigger: :rising }]
-  OpenRun.new(Problem { start: 0.0, end: 10.0, state: [0.0], watches }, output_times)
-}
-
-pub fn over_one(_time: F64, state: [F64], edit values: [F64]) { values.fill(state[0] - 1.0) }
-
-pub fn stop_or_empty(event: Event, edit state: [F64]) -> Reply {
-  if event.watch == 0 { return :stop }
-  state[0] = 0.0
-  :proceed
-}
+import ./helpers/expectations { watches_of }
+import ./helpers/models { bounce, coast, free_fall, half_second_timer, over_one, position, rise }
+import ./helpers/open_runs { advance_idly, joined, stop_or_empty, tank }
+import ./helpers/problems { grid, watched }
 
 test "skipped events are handled first, at their own time" {
   var run = tank()

@@ -2,7 +2,9 @@
 
 import math { pi }
 import ../motion { Solution, solve }
-import ./models { coast, expect_event_times, watched }
+import ./helpers/expectations { expect_event_times }
+import ./helpers/models { coast }
+import ./helpers/problems { watched }
 
 // A timer starts a rotor at t = 100, and it then has ten turns. The state is its angle and speed.
 fn spin_up(angle: F64, speed: F64, watch: fn(F64, [F64]) -> F64) -> Solution {

@@ -1,8 +1,7 @@
 import ../motion { Solution, solve }
 import ../solver/problem { Options, Problem }
 import ../solver/watch { Watch }
-import ./frames { rise }
-import ./models { carry_on, free_fall, standstill }
+import ./helpers/models { carry_on, free_fall, rise, standstill }
 
 // Runs a timer for each due time. Each has a higher priority than the one before.
 fn run_timers(due: [F64], options: Options = Options {}, is_two_valued: Bool = false) -> Solution {

@@ -3,8 +3,9 @@
 import math { tau }
 import ../motion { Solution, solve }
 import ../solver/events { Event, Reply }
-import ./frames { rise }
-import ./models { carry_on, expect_event_times, expect_state, watched, watches_of }
+import ./helpers/expectations { expect_event_times, expect_state, watches_of }
+import ./helpers/models { carry_on, rise }
+import ./helpers/problems { watched }
 
 fn sawtooth(phase: F64) -> F64 { phase - phase.floor() }
 

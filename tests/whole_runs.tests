@@ -4,7 +4,7 @@ import ../motion { Solution, solve }
 import ../solver/events { Event }
 import ../solver/problem { Problem }
 import ../solver/watch { Watch }
-import ./models { grid }
+import ./helpers/problems { grid }
 
 // A slider runs back and forth between stops at 0 and 1. Small whole numbers make ties common.
 type Speed = Int where 1 <= it <= 3
