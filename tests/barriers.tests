@@ -2,7 +2,7 @@
 
 import ../motion { Solution, solve }
 import ../solver/problem { Options, Problem }
-import ./helpers/expectations { expect_event_times, expect_state, watches_of }
+import ./helpers/expectations { expect_event_times, expect_to_finish_with, watches_of }
 import ./helpers/models { carry_on, coast, free_fall, gravity, position, reverse_speed }
 import ./helpers/problems { watched }
 
@@ -77,14 +77,14 @@ test "a ball that's set clear of one neighbor isn't sent through the other" {
 
   expect watches_of(solution) == [0, 1, 3]
   expect_event_times(solution, [1.0, 1.0, 2.0], 1e-8)
-  expect_state(solution, [1.0, 0.0, 2.0, 0.0, 3.5, -1.0], 1e-8)
+  expect_to_finish_with(solution, [1.0, 0.0, 2.0, 0.0, 3.5, -1.0], 1e-8)
 }
 
 test "balls that touch pass their hits on for as long as they run" {
   solution = run_cradle(600.0, clearance: if each(true, false) { 1e-9 } else { none })
 
   expect solution.events.size == 600
-  expect_state(solution, cradle, 1e-4)
+  expect_to_finish_with(solution, cradle, 1e-4)
 }
 
 test "a part that isn't turned back piles up at its barrier" {
@@ -98,7 +98,7 @@ test "a part that starts inside a barrier is hit as soon as it goes deeper" {
   solution = solve(watched(2.0, [-0.5, -1.0], [:barrier]), [], coast, position, reverse_speed)
 
   expect_event_times(solution, [0.0], 1e-13)
-  expect_state(solution, [1.5, 1.0], 1e-12)
+  expect_to_finish_with(solution, [1.5, 1.0], 1e-12)
 }
 
 test "a part that comes out of a barrier is next hit at zero" {
@@ -111,7 +111,7 @@ test "a part that comes out of a barrier is next hit at zero" {
   )
 
   expect_event_times(solution, [0.887298], 1e-6)
-  expect_state(solution, [0.372983, 2.745967], 1e-6)
+  expect_to_finish_with(solution, [0.372983, 2.745967], 1e-6)
 }
 
 test "a ball rests on a barrier once its weight is taken away" {
@@ -127,7 +127,7 @@ test "a ball rests on a barrier once its weight is taken away" {
   )
 
   expect_event_times(solution, [0.451524], 1e-6)
-  expect_state(solution, [0.0, 0.0, 0.0], 1e-12)
+  expect_to_finish_with(solution, [0.0, 0.0, 0.0], 1e-12)
 }
 
 test "a ball that's hit at each lower reading of a coarse barrier piles up" {
@@ -214,7 +214,7 @@ test "a handler lets a part pass by switching its barrier off" {
   )
 
   expect_event_times(solution, [1.0], 1e-12)
-  expect_state(solution, [-1.0, -1.0, 1.0, 0.0], 1e-12)
+  expect_to_finish_with(solution, [-1.0, -1.0, 1.0, 0.0], 1e-12)
 }
 
 test "a barrier that jumps by less than 0.0001 still has its first hit" {

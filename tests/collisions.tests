@@ -3,7 +3,7 @@
 import ../motion { Solution, solve }
 import ../solver/problem { Options, Problem }
 import ../solver/watch { Trigger, Watch }
-import ./helpers/expectations { expect_event_times, expect_state, watches_of }
+import ./helpers/expectations { expect_event_times, expect_to_finish_with, watches_of }
 import ./helpers/models { coast, gravity, position }
 import ./helpers/problems { grid, watched }
 
@@ -73,7 +73,7 @@ test "a ball that's hit from both sides at once hits its first neighbor again" {
 
   expect watches_of(solution) == [first, 1 - first, first]
   expect_event_times(solution, [1.0, 1.0, 1.0], 1e-12)
-  expect_state(solution, [-3.0, -1.0, 0.0, 0.0, 3.0, 1.0], 1e-12)
+  expect_to_finish_with(solution, [-3.0, -1.0, 0.0, 0.0, 3.0, 1.0], 1e-12)
 }
 
 test "a ball that's hit from both sides with a restitution of a half" {
@@ -81,7 +81,7 @@ test "a ball that's hit from both sides with a restitution of a half" {
 
   expect watches_of(solution) == [0, 1, 0]
   expect_event_times(solution, [1.0, 1.0, 1.0], 1e-12)
-  expect_state(solution, [-1.71875, -0.359375, 0.09375, 0.046875, 1.625, 0.3125], 1e-12)
+  expect_to_finish_with(solution, [-1.71875, -0.359375, 0.09375, 0.046875, 1.625, 0.3125], 1e-12)
 }
 
 test "tied crossings that no handler turns back are one event each" {
@@ -89,13 +89,13 @@ test "tied crossings that no handler turns back are one event each" {
 
   expect watches_of(solution) == [0, 1]
   expect_event_times(solution, [1.0, 1.0], 1e-12)
-  expect_state(solution, [1.0, 1.0, 0.0, 0.0, -1.0, -1.0], 1e-12)
+  expect_to_finish_with(solution, [1.0, 1.0, 0.0, 0.0, -1.0, -1.0], 1e-12)
 }
 
 test "hits from both ends pass through three balls that touch" {
   state = [-2.0, 1.0, 0.0, 0.0, 1.0, 0.0, 2.0, 0.0, 4.0, -1.0]
   solution = Row { state, is_careful: true }.run()
-  expect_state(solution, [-3.0, -1.0, 0.0, 0.0, 1.0, 0.0, 2.0, 0.0, 5.0, 1.0], 1e-12)
+  expect_to_finish_with(solution, [-3.0, -1.0, 0.0, 0.0, 1.0, 0.0, 2.0, 0.0, 5.0, 1.0], 1e-12)
 }
 
 // A point is dropped from 1 above the bottom of a groove.
@@ -132,7 +132,7 @@ test "a point that's dropped into a groove comes straight back out" {
 
   expect watches_of(solution) == [0, 1, 0]
   expect_event_times(solution, [0.451524, 0.451524, 0.451524], 1e-6)
-  expect_state(solution, [0.0, 0.999954, 0.0, 0.029894], 1e-6)
+  expect_to_finish_with(solution, [0.0, 0.999954, 0.0, 0.029894], 1e-6)
 }
 
 test "a point stays in a groove that's far from the origin" {

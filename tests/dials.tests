@@ -7,9 +7,9 @@ import ../solver/problem { Problem }
 import ../solver/watch { Direction, Trigger, Watch }
 import ./helpers/expectations { expect_events, watches_of }
 import ./helpers/heating { room, set_points, switch_heater }
-import ./helpers/models { carry_on, flip, over_one, parts_and_timers, rise, standstill }
+import ./helpers/models { carry_on, jump_across, over_one, rise, standstill, timers_then_parts }
 import ./helpers/open_runs { change_nothing, joined }
-import ./helpers/problems { marked, timer, until_ten }
+import ./helpers/problems { marked, unmarked, until_ten }
 
 fn thermostat(dial: F64 = 21.0, counts_jumps: Bool = true) -> OpenRun {
   watches = [Watch { trigger: :rising, counts_jumps }, Watch { trigger: :falling, counts_jumps }]
@@ -122,7 +122,11 @@ test "a jump is only an event in a direction that its trigger wants" {
 }
 
 test "a change in a run that has no length can make a jump, and an output shows its handler" {
-  problem = Problem { ..until_ten([20.0, 1.0, 21.0], [marked(:rising), timer]), end: 0.0 }
+  problem = Problem {
+    ..until_ten([20.0, 1.0, 21.0], [marked(:rising), unmarked(:rising)]),
+    end: 0.0,
+  }
+
   var run = OpenRun.new(problem, [0.0])
   turn_dial(edit run, 17.0)
   latest = heat(edit run, 0.0)
@@ -131,12 +135,13 @@ test "a change in a run that has no length can make a jump, and an output shows 
 }
 
 test "a change's jump waits for owed events, whose handlers may undo it" {
-  var run = OpenRun.new(until_ten([9.0, 9.0, -1.0], [timer, timer, marked(:rising, 1)]), [])
-  _ = run.advance(1.0, standstill, parts_and_timers, (_, edit _state) => Reply.stop)
-  run.change(standstill, parts_and_timers, (edit state) => { state[2] = 1.0 })
+  var run =
+    OpenRun.new(until_ten([-1.0], [unmarked(:rising), unmarked(:rising), marked(:rising, 1)]), [])
+  _ = run.advance(1.0, standstill, timers_then_parts, (_, edit _state) => Reply.stop)
+  run.change(standstill, timers_then_parts, (edit state) => { state[0] = 1.0 })
   left = each(-1.0, 2.0)
-  latest = run.advance(1.0, standstill, parts_and_timers, (_, edit state) => {
-    state[2] = left
+  latest = run.advance(1.0, standstill, timers_then_parts, (_, edit state) => {
+    state[0] = left
     :proceed
   })
 
@@ -144,14 +149,14 @@ test "a change's jump waits for owed events, whose handlers may undo it" {
 }
 
 test "a jump that a stop skipped is still owed after a change undoes it" {
-  var run = OpenRun.new(until_ten([9.0, -1.0], [timer, marked(:either)]), [])
-  _ = run.advance(1.0, standstill, parts_and_timers, (_, edit state) => {
-    state[1] = 1.0
+  var run = OpenRun.new(until_ten([-1.0], [unmarked(:rising), marked(:either)]), [])
+  _ = run.advance(1.0, standstill, timers_then_parts, (_, edit state) => {
+    state[0] = 1.0
     :stop
   })
 
-  run.change(standstill, parts_and_timers, (edit state) => { state[1] = -1.0 })
-  latest = run.advance(1.0, standstill, parts_and_timers, carry_on)
+  run.change(standstill, timers_then_parts, (edit state) => { state[0] = -1.0 })
+  latest = run.advance(1.0, standstill, timers_then_parts, carry_on)
   expect_events(latest, [(1, :rising, 0.5), (1, :falling, 0.5)])
 }
 
@@ -167,18 +172,18 @@ test "a dial can be turned any number of times while the run is paused" {
 }
 
 test "stops and changes don't hide a pile-up of jumps" {
-  var run = OpenRun.new(until_ten([9.0, -1.0], [timer, marked(:either)]), [])
+  var run = OpenRun.new(until_ten([-1.0], [unmarked(:rising), marked(:either)]), [])
   for _ in 0..12 {
-    latest = run.advance(1.0, standstill, parts_and_timers, (event, edit state) => {
-      _ = flip(event, edit state)
+    latest = run.advance(1.0, standstill, timers_then_parts, (event, edit state) => {
+      _ = jump_across(event, edit state)
       :stop
     })
 
     expect latest.ending == :stopped and latest.events.size == 1
-    change_nothing(edit run, standstill, parts_and_timers)
+    change_nothing(edit run, standstill, timers_then_parts)
   }
 
-  last = run.advance(1.0, standstill, parts_and_timers, flip)
+  last = run.advance(1.0, standstill, timers_then_parts, jump_across)
   expect last.ending is :piled_up(_) and last.events.is_empty() and last.time == 0.5
 }
 
@@ -192,7 +197,7 @@ fn advance_and_stop(edit run: OpenRun) -> Solution {
 }
 
 test "a dial can be turned any number of times after a stop has skipped an event" {
-  var run = OpenRun.new(until_ten([20.0, 1.0, 21.0], [marked(:either), timer]), [])
+  var run = OpenRun.new(until_ten([20.0, 1.0, 21.0], [marked(:either), unmarked(:rising)]), [])
   var whole = advance_and_stop(edit run)
   expect watches_of(whole) == [0] and whole.skipped.size == 1
 

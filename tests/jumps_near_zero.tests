@@ -4,12 +4,12 @@ import ../motion { solve }
 import ../solver/open_run { OpenRun }
 import ../solver/problem { Options, Problem }
 import ../solver/watch { Trigger, Watch }
-import ./helpers/expectations { expect_events, expect_state, watches_of }
+import ./helpers/expectations { expect_events, expect_to_finish_with, watches_of }
 import ./helpers/models {
-  carry_on, coast, over_one, parts_and_timers, rise, standstill, two_close_levels,
+  carry_on, coast, over_one, rise, standstill, timers_then_parts, two_close_levels,
 }
 import ./helpers/open_runs { change_nothing, joined }
-import ./helpers/problems { close_levels_problem, marked, timer, until_ten }
+import ./helpers/problems { close_levels_problem, marked, unmarked, until_ten }
 
 test "setting a watch that has just jumped across back to zero is no event" {
   var run = OpenRun.new(until_ten([0.0], [marked(each<Trigger>(:rising, :either))]), [])
@@ -22,7 +22,7 @@ test "setting a watch that has just jumped across back to zero is no event" {
   })
 
   expect_events(latest, [(0, :rising, 0.5)])
-  expect_state(latest, [10.5], 1e-9)
+  expect_to_finish_with(latest, [10.5], 1e-9)
 }
 
 test "a watch that jumps to zero and rests there is on its new side" {
@@ -63,11 +63,11 @@ test "a watch that has stopped on its set point has no event for jumping further
 
 test "a watch that one round takes clear of zero has an event when the next brings it back" {
   var run = OpenRun.new(until_ten([1.0, -1.0], [marked(:rising), marked(:rising)]), [])
-  run.change(standstill, parts_and_timers, (edit state) => { state[0] = 0.0 })
-  expect_events(run.advance(1.0, standstill, parts_and_timers, carry_on), [])
+  run.change(standstill, timers_then_parts, (edit state) => { state[0] = 0.0 })
+  expect_events(run.advance(1.0, standstill, timers_then_parts, carry_on), [])
 
-  run.change(standstill, parts_and_timers, (edit state) => state.copy_from([-1.0, 1.0]))
-  latest = run.advance(2.0, standstill, parts_and_timers, (_, edit state) => {
+  run.change(standstill, timers_then_parts, (edit state) => state.copy_from([-1.0, 1.0]))
+  latest = run.advance(2.0, standstill, timers_then_parts, (_, edit state) => {
     state[0] = 0.0
     :proceed
   })
@@ -92,7 +92,7 @@ test "setting a watch that has just leapt across back to zero is no event" {
 test "undoing a leap doesn't make a jump a nudge" {
   // The state is whether a two-valued timer has been switched off, and a tank's level.
   solution = solve(
-    until_ten([0.0, 0.0], [timer, marked(:rising)]),
+    until_ten([0.0, 0.0], [unmarked(:rising), marked(:rising)]),
     [],
     standstill,
     (time, state, edit values) => {
@@ -108,7 +108,7 @@ test "undoing a leap doesn't make a jump a nudge" {
 }
 
 test "a watch that has just crossed has no event for being nudged back, until it goes further" {
-  watches = [timer, marked(:either)]
+  watches = [unmarked(:rising), marked(:either)]
   problem = Problem { ..close_levels_problem(), state: [0.0, 1.0], watches }
   speed = each(1.0, -1.0)
   solution = solve(problem, [], coast, two_close_levels, (event, edit state) => {
@@ -127,7 +127,7 @@ fn levels(time: F64, state: [F64], edit values: [F64]) {
 }
 
 test "a watch that's nudged over zero keeps its side, and has its event if it jumps further" {
-  watches: List<Watch> = [timer, timer, marked(:either)]
+  watches: List<Watch> = [unmarked(:rising), unmarked(:rising), marked(:either)]
   problem = until_ten([0.0, 1.0, -1e-4, 0.0], watches)
   var run = OpenRun.new(Problem { ..problem, options: Options { tie_window: 0.001 } }, [])
   first = run.advance(1.0, coast, levels, (_, edit state) => {
@@ -162,7 +162,7 @@ test "an alarm trips when the handler that fills its tank also moves a coarse cl
   // The state is the tank's level, and the second at which the clock next trips.
   next = each(10.0, 1000.0, 1e5, 1e9)
   solution = solve(
-    Problem { ..until_ten([2.0, next], [timer, marked(:rising)]), end: next + 10.5 },
+    Problem { ..until_ten([2.0, next], [unmarked(:rising), marked(:rising)]), end: next + 10.5 },
     [],
     standstill,
     (time, state, edit values) => {

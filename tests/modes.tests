@@ -4,9 +4,9 @@ import math { pi }
 import ../motion { Solution, solve }
 import ../solver/problem { Problem }
 import ../solver/watch { Trigger, Watch }
-import ./helpers/expectations { expect_event_times, expect_state, watches_of }
+import ./helpers/expectations { expect_event_times, expect_to_finish_with, watches_of }
 import ./helpers/models { coast, standstill }
-import ./helpers/problems { Passable, timer, watched }
+import ./helpers/problems { Passable, watched }
 
 // A timer turns a pump on and off. The pump starts off, and raises its level at 1.
 data Pump { period: F64, watch: Watch = Watch { trigger: :rising } }
@@ -43,7 +43,7 @@ test "a timer turns a pump on and off each second" {
   solution = run_pumps([Pump { period: 1.0, watch }], 6.5)
 
   expect_event_times(solution, [1.0, 2.0, 3.0, 4.0, 5.0, 6.0], 1e-12)
-  expect_state(solution, [3.0, 0.0, 7.0], 1e-12)
+  expect_to_finish_with(solution, [3.0, 0.0, 7.0], 1e-12)
 }
 
 test "two pumps keep time when their timers are tied" {
@@ -52,7 +52,7 @@ test "two pumps keep time when their timers are tied" {
 
   expect watches_of(solution) == [0, 1, 0, 0, 1, 0]
   expect_event_times(solution, [1.0, 2.0, 2.0, 3.0, 4.0, 4.0], 1e-12)
-  expect_state(solution, [2.0, 0.0, 5.0, 2.0, 0.0, 6.0], 1e-12)
+  expect_to_finish_with(solution, [2.0, 0.0, 5.0, 2.0, 0.0, 6.0], 1e-12)
 }
 
 test "a sampled controller that starts from rest takes every sample" {
@@ -69,7 +69,7 @@ test "a sampled controller that starts from rest takes every sample" {
   )
 
   expect_event_times(solution, List.filled_by(10, i => F64(i + 1) / 10.0), 1e-12)
-  expect_state(solution, [0.998535, 0.009766, 1.1], 1e-6)
+  expect_to_finish_with(solution, [0.998535, 0.009766, 1.1], 1e-6)
 }
 
 test "a thermostat keeps to its band when a meter runs with the heater" {
@@ -87,7 +87,7 @@ test "a thermostat keeps to its band when a meter runs with the heater" {
   )
 
   expect_event_times(solution, [1.0, 2.0, 4.0, 5.0, 7.0, 8.0], 1e-12)
-  expect_state(solution, [19.5, 9.0, 0.0], 1e-12)
+  expect_to_finish_with(solution, [19.5, 9.0, 0.0], 1e-12)
 }
 
 test "a bucket is tipped into a tank each time that it fills" {
@@ -104,7 +104,7 @@ test "a bucket is tipped into a tank each time that it fills" {
   )
 
   expect_event_times(solution, [1.0, 2.0, 3.0], 1e-12)
-  expect_state(solution, [0.5, 0.911746], 1e-6)
+  expect_to_finish_with(solution, [0.5, 0.911746], 1e-6)
 }
 
 test "a block that's dragged by a spring sticks and slips on time" {
@@ -129,7 +129,7 @@ test "a block that's dragged by a spring sticks and slips on time" {
   slide = 2.0 * (pi - F64(5).atan())
   times = List.filled_by(14, i => 10.0 * F64(i / 2 + 1) + slide * F64((i + 1) / 2))
   expect_event_times(solution, times, 1e-6)
-  expect_state(solution, [9.475469, 0.0, 0.0], 1e-6)
+  expect_to_finish_with(solution, [9.475469, 0.0, 0.0], 1e-6)
 }
 
 test "a ball that's knocked clear of its neighbor hits it again on time" {
@@ -152,7 +152,7 @@ test "a ball that's knocked clear of its neighbor hits it again on time" {
 
   expect watches_of(solution) == [0, 1, 0]
   expect_event_times(solution, [1.0, 3.5, 6.5], 1e-12)
-  expect_state(solution, [0.25, -1.0, 2.5, 0.0], 1e-12)
+  expect_to_finish_with(solution, [0.25, -1.0, 2.5, 0.0], 1e-12)
 }
 
 // What a switch's watch measures, and so what has to be changed to set it.

@@ -5,7 +5,7 @@ import ../solver/events { Event, Reply }
 import ../solver/problem { Options, Problem }
 import ../solver/watch { Trigger, Watch }
 import ./helpers/models { bounce, free_fall, position, spring }
-import ./helpers/problems { grid, timer, watched }
+import ./helpers/problems { grid, watched }
 
 // The state is a position and a velocity.
 type Physics =

@@ -4,7 +4,7 @@ import ../motion { Solution, solve }
 import ../solver/events { Event, Reply }
 import ../solver/open_run { OpenRun }
 import ../solver/watch { Trigger }
-import ./helpers/expectations { expect_event_times, expect_events, expect_state }
+import ./helpers/expectations { expect_event_times, expect_events, expect_to_finish_with }
 import ./helpers/models { carry_on, coast }
 import ./helpers/open_runs { joined }
 import ./helpers/problems { watched }
@@ -63,7 +63,7 @@ test "a curved watch that rested at its crossing has one event as a timer sends 
   })
 
   expect_events(solution, [(0, :rising, 1.0 - level), (1, :rising, 2.0), (0, :rising, 2.0)])
-  expect_state(solution, [1.0 + 8.0 * flow, flow, 2.0, power], 1e-9)
+  expect_to_finish_with(solution, [1.0 + 8.0 * flow, flow, 2.0, power], 1e-9)
 }
 
 test "it has one as a change sends it on" {
@@ -74,7 +74,7 @@ test "it has one as a change sends it on" {
   whole = joined(first, run.advance(10.0, fill, level_and_timer, hold_once))
 
   expect_events(whole, [(0, :rising, 1.0), (0, :rising, 2.0)])
-  expect_state(whole, [1.0 + 8.0 * flow, flow, 2.0, power], 1e-9)
+  expect_to_finish_with(whole, [1.0 + 8.0 * flow, flow, 2.0, power], 1e-9)
 }
 
 test "a curved watch that wobbles through zero has no event if its trigger is the other way" {

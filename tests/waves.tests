@@ -3,7 +3,7 @@
 import math { tau }
 import ../motion { Solution, solve }
 import ../solver/events { Event, Reply }
-import ./helpers/expectations { expect_event_times, expect_state, watches_of }
+import ./helpers/expectations { expect_event_times, expect_to_finish_with, watches_of }
 import ./helpers/models { carry_on, rise }
 import ./helpers/problems { watched }
 
@@ -35,7 +35,7 @@ test "an oven that's pulsed by a sawtooth has every pulse" {
   )
 
   expect_cycles(solution, 1000, 1.0, [0.2, 1.0])
-  expect_state(solution, [35.9994, 1.0], 1e-4)
+  expect_to_finish_with(solution, [35.9994, 1.0], 1e-4)
 }
 
 test "a heater that's pulsed by a triangle wave has every pulse" {
@@ -48,7 +48,7 @@ test "a heater that's pulsed by a triangle wave has every pulse" {
   )
 
   expect_cycles(solution, 1000, 0.5, [0.0125, 0.4875])
-  expect_state(solution, [25.0, 1.0], 1e-4)
+  expect_to_finish_with(solution, [25.0, 1.0], 1e-4)
 }
 
 test "a triangle wave that's watched one way has an event in every cycle" {

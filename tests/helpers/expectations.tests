@@ -17,7 +17,7 @@ pub fn expect_events(solution: Solution, events: [(Int, Direction, F64)]) {
   for i, event in solution.events { expect event.time.is_near(events[i].2, 1e-9) }
 }
 
-pub fn expect_state(solution: Solution, state: [F64], tolerance: F64) {
+pub fn expect_to_finish_with(solution: Solution, state: [F64], tolerance: F64) {
   expect solution.ending == :finished
   for i, part in solution.state { expect part.is_near(state[i], tolerance) }
 }

@@ -39,12 +39,11 @@ pub fn two_close_levels(_time: F64, state: [F64], edit values: [F64]) {
 
 pub fn half_second_timer(time: F64, _state: [F64], edit values: [F64]) { values.fill(time - 0.5) }
 
-// Each watch is a part of the state, except that a part that's 9 makes its watch a timer.
-pub fn parts_and_timers(time: F64, state: [F64], edit values: [F64]) {
-  half_second_timer(time, state, edit values)
-  for i, part in state {
-    if part != 9.0 { values[i] = part }
-  }
+// The last watches are the parts of the state, and any before those are half-second timers.
+pub fn timers_then_parts(time: F64, state: [F64], edit values: [F64]) {
+  timers = values.size - state.size
+  half_second_timer(time, state, edit values[..timers])
+  values[timers..].copy_from(state)
 }
 
 pub fn carry_on(_event: Event, edit _state: [F64]) -> Reply { :proceed }
@@ -59,7 +58,7 @@ pub fn reverse_speed(_event: Event, edit state: [F64]) -> Reply {
   :proceed
 }
 
-pub fn flip(_event: Event, edit state: [F64]) -> Reply {
-  state[1] *= -1.0
+pub fn jump_across(_event: Event, edit state: [F64]) -> Reply {
+  state[0] *= -1.0
   :proceed
 }

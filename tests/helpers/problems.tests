@@ -13,7 +13,7 @@ pub fn marked(trigger: Trigger, priority: Int = 0) -> Watch {
   Watch { trigger, priority, counts_jumps: true }
 }
 
-pub const timer = Watch { trigger: :rising }
+pub fn unmarked(trigger: Trigger, priority: Int = 0) -> Watch { Watch { trigger, priority } }
 
 // A problem that starts at 0, with a watch for each trigger.
 pub fn watched(end: F64, state: [F64], triggers: [Trigger]) -> Problem {
