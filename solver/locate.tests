@@ -32,12 +32,12 @@ test "a curve is located to neighboring floats, far faster than by bisection" {
   expect bracket.before.time.nextafter(4.0) == bracket.after.time and count <= 20
 }
 
-test "a jump, a flat spot and a coarsely rounded value are all located" {
-  (jump, _) = find_rise(time => if time < 1.3 { -1e-9 } else { 1e9 })
+test "a leap, a flat spot and a coarsely rounded value are all located" {
+  (leap, _) = find_rise(time => if time < 1.3 { -1e-9 } else { 1e9 })
   (flat, _) = find_rise(time => (time - 1.3).powi(9))
   (coarse, _) = find_rise(time => (1e6 + time) - (1e6 + 1.3))
 
-  expect jump.after.time == 1.3 and flat.after.time == 1.3
+  expect leap.after.time == 1.3 and flat.after.time == 1.3
   expect coarse.after.time.is_near(1.3, 2e-10)
 }
 

@@ -76,7 +76,7 @@ test "a ball that's hit from both sides at once hits its first neighbor again" {
   expect_to_finish_with(solution, [-3.0, -1.0, 0.0, 0.0, 3.0, 1.0], 1e-12)
 }
 
-test "a ball that's hit from both sides with a restitution of a half" {
+test "a ball that's hit from both sides has three hits at a restitution of a half" {
   solution = Row { state: three_balls, transfer: 0.75 }.run()
 
   expect watches_of(solution) == [0, 1, 0]

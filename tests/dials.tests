@@ -36,7 +36,7 @@ test "a thermostat trips when its dial is turned down" {
   expect_room(heat(edit run, 6.0), [(0, :rising, 0.5), (1, :falling, 5.0)], 17.0)
 }
 
-test "an unmarked thermostat doesn't" {
+test "an unmarked thermostat doesn't trip when its dial is turned down" {
   var run = thermostat(counts_jumps: false)
   _ = heat(edit run, 0.5)
   turn_dial(edit run, 17.0)
@@ -60,7 +60,7 @@ test "a change before the first advance can make a jump" {
   expect_room(heat(edit run, 5.0), [(0, :rising, 0.0), (1, :falling, 4.0)], 17.0)
 }
 
-test "such a change can take a watch just to zero" {
+test "a change before the first advance trips a watch that it takes just to zero" {
   var run = thermostat()
   turn_dial(edit run, 19.0)
   expect_room(heat(edit run, 1.0), [(0, :rising, 0.0)], 19.0)

@@ -9,7 +9,7 @@ import ./helpers/models { carry_on, coast }
 import ./helpers/open_runs { solve_with_changes }
 import ./helpers/problems { watched }
 
-test "a watch that levels off just after its dip has its event" {
+test "idle changes don't hide the dip of a watch that levels off just after it" {
   // It comes back to where it was as the frame began, and every step is cut short.
   center = 100.0 * 0.0039 + 5e-4
   problem = Problem { ..watched(0.4, [0.0, 1.0], [:falling]), options: Options { max_step: 0.004 } }

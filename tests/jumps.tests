@@ -94,7 +94,7 @@ test "an alarm trips when a bucket tips its tank over the mark, or just to it" {
   expect solution.state[1] == 3.0 and solution.skipped.is_empty()
 }
 
-test "later buckets don't trip the alarm again" {
+test "a tank's alarm trips once, however many more buckets are tipped in" {
   solution = solve_bucket(each(2.5, 3.0), :proceed)
   expect solution.ending == :finished and watches_of(solution).count(watch => watch == 1) == 1
 }

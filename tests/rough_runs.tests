@@ -166,7 +166,7 @@ test "output times change no call, event, ending or value" (scene: Scene, picks:
   expect_outputs_change_nothing(scene, picks)
 }
 
-test "that holds for each way that a run can end" {
+test "output times change nothing, whichever way a run ends" {
   floor = Switch { gauge: :position, trigger: :falling, deed: :bounce }
   stop = Switch { gauge: :timer(3), trigger: :rising, reply: :stop }
   broken = Switch { gauge: :undefined_from(3), trigger: :either }
@@ -184,7 +184,7 @@ test "that holds for each way that a run can end" {
   expect explain_ending(solution.ending, solution.time).contains(explanation)
 }
 
-test "the sudden force does have steps rejected" {
+test "a force that comes on suddenly has steps rejected" {
   solution = Scene { physics: :kicked }.run([])
 
   // The run starts with two calls of the rates, and each step that's tried makes six.

@@ -30,7 +30,7 @@ test "a stiff spring's force crosses zero once" {
   expect solution.ending == :finished and solution.events[0].direction == :falling
 }
 
-test "so does a gap between two places that are far away, in meters" {
+test "a gap in meters between two places that are far away crosses zero once" {
   lead = each(1000.0, 2000.0, 3000.0, 8000.0)
   solution = overtake(1.5e11, lead, 1.0, :falling, 1e7)
   expect_event_times(solution, [5.0 * lead], 0.01)
@@ -66,7 +66,7 @@ test "a curved watch that rested at its crossing has one event as a timer sends 
   expect_to_finish_with(solution, [1.0 + 8.0 * flow, flow, 2.0, power], 1e-9)
 }
 
-test "it has one as a change sends it on" {
+test "a curved watch that rested at its crossing has one event as a change sends it on" {
   (power, flow) = (each(1.0, 0.5, 2.0, 3.0), each(0.5, 1.0))
   var run = OpenRun.new(watched(10.0, [0.0, 1.0, 0.0, power], [:rising]), [])
   first = run.advance(2.0, fill, level_and_timer, hold_once)

@@ -59,7 +59,7 @@ test "a triangle wave that's watched one way has an event in every cycle" {
   expect_cycles(solution, 1000, 1.0, [0.55])
 }
 
-test "so does a sawtooth" {
+test "a sawtooth that's watched one way has an event in every cycle" {
   solution = solve(watched(1000.0, [0.0], [:rising]), [], rise, (time, _, edit values) => {
     values.fill(sawtooth(time) - 0.5)
   }, carry_on)
