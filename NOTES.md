@@ -16,41 +16,52 @@
 13. A watch that keeps up a steady wave has its events in every cycle, within README.md's limit on waves.
 
 ## Other rules that a user would notice
-- A stop cancels the remaining events of its moment, so that a trip with a high priority can keep the rest from acting. They're returned as `skipped`. An open run handles them first if it's advanced again, and an output at that time waits for them.
-- It isn't an event when a handler makes an unmarked watch jump across zero. A watch that depends on a mode would otherwise undo its own event.
-- If a handler stops the run and is its moment's last, the events of that moment's jumps are `skipped`, and so are owed even if a change undoes them. If the stop skips other events, jumps aren't judged until those have been handled, along with any change in between.
-- A marked watch that starts at zero has an event if it jumps off in a direction that its trigger wants, as it does if it moves off. One that's NaN until a change before the first advance starts where that leaves it.
+README.md explains the terms.
+
+### Problems and endings
+- A run can't go backward in time. An end before the start is refused.
+- Output times have to be in order and within the run, and may repeat. An output at an event's time is the state that its handlers left.
+- The relative tolerance can't be under 1e-14, where rounding would swamp it.
+- There's no limit on steps or events. To abandon a long run, throw from any of its functions.
+- A watch that's infinite or NaN ends the run. So do such rates, or a state that would overflow, if no shorter step avoids them. A rate that isn't written counts as NaN.
+- A moment's handlers that leave a NaN or an infinity in the state end the run as `rates_not_finite`, even at its end or with a stop. The state and any output at that time are as they left them. A change that does so ends it at once, so neither a second change nor an owed event's handler can mend it. The next advance then returns any events that were owed as `skipped`.
+
+### Crossings
+- An event's time is the first at which its watch has reached zero. One exactly at the end is handled. A watch that stays on exactly zero on its way across, as a coarse sensor may, has one event, when it gets there.
+- A watch that starts at zero, or within the state's or the time's rounding of it, has an event when it moves off in a direction that its trigger wants. So a thermostat that starts on its set point still trips. A marked one also has that event if it jumps off.
+- A watch may be discontinuous, such as -1 or 1. Even a leap of over 0.0001 is taken for rounding if a few thousand roundings of the time and state would more than double it. Except at a barrier, so is one under a hundred-millionth of the furthest that the watch has been from zero.
+- A dip is found from either side, for every trigger, if it's deeper than rounding. A near miss has no event.
+- A quickly swinging watch can't cut a step below a ten-thousandth of the time since the last event.
+
+### Moments
+- A tie window is never taken as more than a sixteenth of the step.
+- Every event of a moment is handled, even if an earlier handler has moved its watch away from zero. Only a stop keeps the rest from acting, and a single run returns those as `skipped`.
+- If one handler turns a watch back or stops it, and that moment's handlers end by sending it at zero again, that's a new hit with its own event. It comes after all the events of that moment, a rounding later. This goes for `either` watches too.
+- A part that a handler stops dead trips its watch again if the rates still push it onward, whatever its trigger, and so piles up unless the watch is switched off. Except at a barrier, a speed too small to tell from the watch's curve or rounding counts as none. A stopped watch that's sent on has one event as it goes, and its curve is taken to be the one that it arrived with.
+- The rates and watches are also called between the handlers of one moment. If the rates aren't finite there, that look is ignored.
+
+### Overlaps and nudges
+- A nudge may also be as large as 16 times the rounding of the watch whose overlap was undone. A nudged watch has its event if it goes any further.
+- A watch has been reset, and makes no other jump a nudge, if it's left further from zero than four times its own overlap and any other that was undone with it. Undoing a barrier's overlap may nudge other watches, unless it was already well inside before that hit.
+- A watch counts as coarse, and so never nudges a marked one, if it crossed by a leap of over 0.0001, and of more than about a hundred roundings of the time and state.
+- A watch that's left between zero and its overlap is still at that crossing. If it moves part of the way out by itself and turns back, it's only hit again at the overlap's full depth. Coming back out is an event if its trigger wants that direction, but it isn't an impact.
+- A barrier that reads exactly zero at any event counts as left there. So it does at a change, unless its rounding is over 0.0001 and hasn't shrunk.
+
+### Marked watches
 - A marked watch that has jumped or leapt across zero has "just crossed" until time moves on. Setting it back to within rounding of zero counts as setting it to zero. While it then rests there, it's on its new side.
 - A marked watch that a change of mode mirrors at its crossing is going back to its old side, and has an event for that if its trigger wants one. So does one whose overlap is mirrored by more than rounding.
-- Resetting a coarse or discontinuous watch never makes a marked watch's jump a nudge. That's one that crossed by a jump of over 0.0001, and of more than about a hundred roundings of the time and state. It may still nudge an unmarked watch.
-- A handler that only undoes an overlap may nudge another watch over zero, by up to 16 times that overlap and its rounding. That watch hasn't changed sides, and has its event if it goes any further. A watch has been reset, and makes no other jump a nudge, if it's left further from zero than four times its own overlap and any other that was undone with it.
-- A barrier is never nudged, since any jump just leaves it where it lands. Undoing its overlap may nudge other watches, unless it was already well inside before that hit.
-- A barrier that has come part of the way out by itself is still only hit at the depth where it was left. If it reads exactly zero at any event, it counts as left there. So it does at a change, unless its rounding is over 0.0001 and hasn't shrunk.
-- A watch that's switched to another scale stays in its overlap, if it was resting there and its new value lies between zero and the old one.
-- A watch that's left between zero and its overlap is still at that crossing. If it moves part of the way out by itself and turns back, it's only hit again at the overlap's full depth. Coming back out is an event if its trigger wants that direction, but it isn't an impact.
-- A part that a handler stops dead trips its watch again if the rates still push it onward, and so piles up. To let a part sink, the handler has to switch its watch off. Except at a barrier, a speed too small to tell from the watch's curve or rounding counts as none. A stopped watch that's sent on has one event as it goes, and its curve is taken to be the one that it arrived with.
-- A run can't go backward in time. An end before the start is refused.
-- An event's time is the first at which its watch has reached zero, so a handler may find the state a rounding past it.
-- An event exactly at the end is handled. An output at an event's time is the state that its handlers left.
-- Output times have to be in order and within the run, and may repeat.
-- A watch that starts at zero, or within the state's or the time's rounding of it, has an event when it moves off in a direction that its trigger wants. So a thermostat that starts on its set point still trips. That rounding has to be under 0.0001.
-- Every event of a moment is handled, even if an earlier handler has moved its watch away from zero.
-- If one handler turns a watch back or stops it, and that moment's handlers end by sending it at zero again, that's a new hit with its own event. It comes after all the events of that moment, a rounding later. This goes for `either` watches too.
-- The rates and watches are also called between the handlers of one moment. If the rates aren't finite there, that look is ignored.
-- It's a pile-up when ten of one watch's events in a row are crowded. One is crowded if it's within `min_event_gap` or a hundred-billionth of a step of the last, or if the watch has hardly left zero since the last, within a few steps. Gaps that shrink so fast that the next would be lost in rounding are a pile-up at once, unless the watch has rebounded and other watches' events come between its own.
-- The events of a watch's jumps are counted apart from its others. One is crowded if it's within `min_event_gap` of the last, and ten in a row are a pile-up. Changes that make a marked watch jump, in a direction that its trigger wants, start every such count afresh, even if events are owed. So a dial can be turned any number of times while the run is paused.
-- A barrier's hit is crowded in the same way if it has hardly come out since the last, at whatever depth. That holds over any number of steps, if no other event came between. It's also a pile-up when hits have taken a barrier over 0.0001 deeper ten times, however far apart they were, and it hasn't been clear since. What handlers undo of that doesn't count, and nor does the rounding of the time and state.
+- A marked watch that's NaN until a change before the first advance starts where that leaves it.
+- A jump's event that a stop skipped is owed even if a change undoes the jump. While events are owed, a change's jumps aren't judged until those have been handled.
+
+### Pile-ups
+- It's a pile-up when ten of one watch's events in a row are crowded. One is crowded if it's within `min_event_gap` or a hundred-billionth of a step of the last, or if the watch has hardly left zero since the last, within a few steps. For a barrier, that goes for whatever depth it's at, and for any number of steps if no other event came between.
+- Gaps that shrink so fast that the next would be lost in rounding are a pile-up at once, unless the watch has rebounded and other watches' events come between its own.
+- It's also a pile-up when hits have taken a barrier over 0.0001 deeper ten times, however far apart they were, and it hasn't been clear since. What handlers undo of that doesn't count, and nor does the rounding of the time and state.
+- The events of a watch's jumps are counted apart from its others, and are only crowded if they're within `min_event_gap` of the last. So eleven at one time are a pile-up. Changes that make a marked watch jump, in a direction that its trigger wants, start every such count afresh, even if events are owed.
 - The event that completes a pile-up is still handled, and its handler may stop the run first. An open run then ends at its next advance, whatever is changed in between.
 - Changes don't space events out, since the steps that count for a pile-up are those that the run could have taken without them. But an event that a change brings about, in under a sixteenth of the time that was foreseen to have none, is judged as if that change were an event. So a control can push a resting part into its barrier any number of times.
-- A watch that closes on zero and draws away has its crossings found from either side, for every trigger, if the dip is deeper than rounding. A near miss has no event.
-- A watch may be discontinuous, such as -1 or 1, if it jumps by more than 0.0001. A smaller jump is taken for rounding. So is one that a few thousand roundings of the time and state would more than double, and, except at a barrier, one under a hundred-millionth of the furthest that the watch has been from zero.
-- A watch that stays on exactly zero on its way across, as a coarse sensor may, has one event, when it gets there.
-- A watch that's infinite or NaN ends the run. So do such rates, or a state that would overflow, if no shorter step avoids them. A rate that isn't written counts as NaN.
-- A moment's handlers that leave a NaN or an infinity in the state end the run as `rates_not_finite`, even at its end or with a stop. The state and any output at that time are as they left them.
-- A quickly swinging watch can't cut a step below a ten-thousandth of the time since the last event. That's why README.md's limit on waves counts the cycles since any watch last had an event.
-- There's no limit on steps or events. To abandon a long run, throw from any of its functions.
-- The relative tolerance can't be under 1e-14, where rounding would swamp it.
+
+### Open runs
 - An open run's step count includes the step that it's partway through, and any that a change cut short.
-- An advance to a time that's earlier, NaN or past the end is refused even once the run has ended.
+- An advance to a bad time is refused even once the run has ended.
 - A change may come before the first advance, or after a stop at the end. An output at its time shows it, unless that value has already been returned.
-- A change that leaves a NaN or an infinity in the state ends the run at once, so neither a second change nor an owed event's handler can mend it. The next advance returns any events that were owed as `skipped`.
