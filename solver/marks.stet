@@ -9,7 +9,7 @@ data Mark {
   // been there since the start, and there's none before that.
   side: Stance? = none,
   // When it last got to a new side by a jump, or by a leap that left it no band.
-  leapt_at: F64 = F64.nan(),
+  flipped_at: F64 = F64.nan(),
   // When handlers or changes last moved it, by more than a nudge and out of any band.
   moved_at: F64 = F64.nan(),
 }
@@ -42,7 +42,7 @@ fn Lookout.note_sides(edit self) {
     crossing = track.crossing else continue
     edit mark = track.mark else continue
     mark.cross(crossing.direction)
-    if track.stance.is_clear() { mark.leapt_at = @latest.time }
+    if track.stance.is_clear() { mark.flipped_at = @latest.time }
   }
 }
 
@@ -87,8 +87,8 @@ fn Lookout.has_moved_marks(self, left: Sample) -> Bool {
 
 // Follows a marked watch to where it has been left, and returns the direction of any event.
 fn Track.jump(edit self, time: F64, left: F64, noise: F64, is_moved: Bool) -> Direction? {
-  spec has_leapt = old @mark?.leapt_at == time
-  spec is_left_there = is_moved and not (has_leapt and left.abs() <= noise)
+  spec has_flipped = old @mark?.flipped_at == time
+  spec is_left_there = is_moved and not (has_flipped and left.abs() <= noise)
   spec trigger = old @watch.trigger
 
   // One that has been moved has an event just if that's from one side to zero or across, in a
@@ -105,8 +105,8 @@ fn Track.jump(edit self, time: F64, left: F64, noise: F64, is_moved: Bool) -> Di
   // There's none for an unmarked watch, at the start, for staying put or for being set back to
   // zero.
   claim if old @mark?.side is none { result is none }
-  claim if not (is_moved or has_leapt or old @mark?.moved_at == time) { result is none }
-  claim if has_leapt and left == 0.0 and noise >= 0.0 { result is none }
+  claim if not (is_moved or has_flipped or old @mark?.moved_at == time) { result is none }
+  claim if has_flipped and left == 0.0 and noise >= 0.0 { result is none }
 
   // An event always leaves it on the side that it went to, so its next can't be the same one.
   claim if result is some(way) {
@@ -120,7 +120,7 @@ fn Track.jump(edit self, time: F64, left: F64, noise: F64, is_moved: Bool) -> Di
 
   // One that has just crossed may be set back to zero, whatever earlier rounds did. Any other's
   // band is no excuse once a round has taken it out.
-  has_stayed = if mark.leapt_at == time {
+  has_stayed = if mark.flipped_at == time {
     left.abs() <= noise
   } else {
     not is_moved and (@crossing is not none or mark.moved_at != time)
@@ -130,8 +130,8 @@ fn Track.jump(edit self, time: F64, left: F64, noise: F64, is_moved: Bool) -> Di
 
   mark.cross(try side.departure(left))
 
-  // Mirroring a rounding is no leap. A new band would deepen each of a bouncing part's hits.
-  if @crossing is none or left.abs() > noise { mark.leapt_at = time }
+  // Mirroring a rounding is no flip. A new band would deepen each of a bouncing part's hits.
+  if @crossing is none or left.abs() > noise { mark.flipped_at = time }
   @watch.trigger.event(side, left)
 }
 
@@ -160,10 +160,10 @@ fn Lookout.place_marks(edit self, from: Point, measure: Measure) {
   claim identical((@latest, @end), (old @latest, old @end))
 
   values = @latest.values
-  has_any_leapt = @tracks.any(track => track.mark?.leapt_at == from.time)
-  noises = if has_any_leapt { @noises_at(from, values, measure) } else { [] }
+  has_any_flipped = @tracks.any(track => track.mark?.flipped_at == from.time)
+  noises = if has_any_flipped { @noises_at(from, values, measure) } else { [] }
   for watch, edit track in @tracks {
-    track.place_mark(from.time, values[watch], if has_any_leapt { noises[watch] } else { 0.0 })
+    track.place_mark(from.time, values[watch], if has_any_flipped { noises[watch] } else { 0.0 })
   }
 }
 
@@ -172,7 +172,7 @@ fn Track.place_mark(edit self, time: F64, value: F64, noise: F64) {
   claim if old @mark is none { identical(self, old self) }
 
   // A jump is one event. Going on from where it has been left, however far, isn't another.
-  claim if old @mark is some(mark) and mark.leapt_at == time {
+  claim if old @mark is some(mark) and mark.flipped_at == time {
     every further: F64 {
       is_onward = (mark.side == :above and 0.0 <= value <= further)
         or (mark.side == :below and further <= value <= 0.0)
@@ -181,12 +181,12 @@ fn Track.place_mark(edit self, time: F64, value: F64, noise: F64) {
   }
 
   mark = @mark else return
-  if mark.leapt_at == time and value.abs() <= noise {
+  if mark.flipped_at == time and value.abs() <= noise {
     // It has had its event, so going on from zero isn't another, however long it rests first.
     direction = if mark.side == :above { Direction.rising } else { Direction.falling }
     (@stance, @noise) = (:passing(direction, Band.new(0.0, noise)), noise)
     @has_rebounded = false
-  } else if mark.leapt_at == time {
+  } else if mark.flipped_at == time {
     @stance = Stance.of(value)
   }
 

@@ -21,8 +21,8 @@ using motion::State;
 using motion::Trigger;
 using motion::Values;
 
-// A rare case that NOTES.md's rules on overlaps cover. A forecast makes no allowance for these
-// unless it's asked to, so that it holds the library to more than those rules do.
+// A rare case that the rules and limits on overlaps cover. A forecast makes no allowance for
+// these unless it's asked to, so that it holds the library to more than those rules do.
 enum class Allowance {
   // A reset counts as undoing an overlap, since it's within four of another that was undone. The
   // nudge that it allows comes on top of that other overlap.
