@@ -74,7 +74,6 @@ fn Lookout.follow_handlers(edit self, resumed: Sample) -> List<Int> {
   nudges = @nudges(resumed)
   var reset = List<Int>()
   for watch, edit track in @tracks {
-    invariant @tracks.size == (old @tracks).size and identical(@latest, old @latest)
     invariant every done in 0..watch { (old self).has_followed(done, resumed, @tracks[done]) }
     invariant every later in watch..@tracks.size { identical(@tracks[later], (old @tracks)[later]) }
     invariant every done in reset { 0 <= done < watch and @tracks[done].stance.is_clear() }

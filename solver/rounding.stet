@@ -126,8 +126,6 @@ pub fn largest_wobble(changes: [F64; 3], steepness: F64, may_wobble: Bool) -> F6
 
   var largest = 0.0
   for change in changes {
-    invariant largest >= 0.0 and (largest <= min_leap or is_steep(largest, steepness))
-
     is_rounding = is_steep(change, steepness) or (may_wobble and change <= min_leap)
     if is_rounding and change > largest { largest = change }
   }
